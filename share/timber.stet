@@ -1,0 +1,21 @@
+// How logs are measured.
+
+// Both are in centimeters. The limits are far outside any real teak log, and are there to catch a
+// length that was typed in meters, or a diameter in millimeters.
+pub type Diameter = Int where 4 <= it <= 150, "Enter a diameter from 4 to 150 cm."
+pub type Length = Int where 40 <= it <= 2_000, "Enter a length from 40 to 2,000 cm."
+
+// A liter is a thousandth of a cubic meter, which is as finely as the trade counts.
+pub type Liters = Int where 0 <= it <= 40_000
+
+pub data Measures { diameter: Diameter, length: Length }
+
+// The volume of a cylinder, to the nearest liter. 0.7854 is a quarter of pi.
+pub fn Measures.volume(self) -> Liters {
+  (7_854 * @diameter * @diameter * @length + 5_000_000) / 10_000_000
+}
+
+expect Measures { diameter: 30, length: 200 }.volume() == 141
+expect Measures { diameter: 20, length: 200 }.volume() == 63
+expect Measures { diameter: 4, length: 40 }.volume() == 1
+expect Measures { diameter: 150, length: 2_000 }.volume() == 35_343

@@ -1,0 +1,67 @@
+import test_tabs { BrowserTab, css }
+import server/scenarios { kill, start, wait }
+import ./account { joined }
+import ./main { play }
+
+with scenarios
+
+// This comes to 0.100 m³, which keeps sums easy to check by hand.
+pub const medium_log = Measures { diameter: 25, length: 204 }
+
+// Returns each row of a table, with " | " between its cells.
+pub fn table_rows(tab: BrowserTab, label: Str) -> List<Text> {
+  rows: Text = "table[aria-label=\"{label}\"] tbody tr"
+  List.filled_by(tab.count(css(rows)), i => {
+    tab.texts(css("{rows}:nth-child({i + 1}) > *")).join(" | ")
+  })
+}
+
+test "a grower enters logs, and sees their numbers and volumes" with test_tabs {
+  play(() => {
+    _ = joined("budi").send(Server.logs.add(medium_log, 1))
+    tab = joined("sri").open_tab("/logs")
+    expect tab.is_visible("You haven't entered any logs yet.")
+    tab.type("Diameter (cm)", "30")
+    tab.type("Length (cm)", "200")
+    tab.type("How many", "2")
+    tab.click("Add logs")
+    expect tab.is_visible("Added logs 2 to 3. Write each number on a log's end.")
+    expect table_rows(tab, "Logs")
+      == ["Log 3 | 30 × 200 cm | 0.141 m³", "Log 2 | 30 × 200 cm | 0.141 m³"]
+  })
+}
+
+test "a length in meters is refused, and what was typed stays" with test_tabs {
+  play(() => {
+    tab = joined("sri").open_tab("/logs")
+    tab.type("Diameter (cm)", "30")
+    tab.type("Length (cm)", "2")
+    tab.click("Add logs")
+    expect tab.is_visible("Enter a length from 40 to 2,000 cm.")
+    expect tab.value("Diameter (cm)") == "30"
+  })
+}
+
+test "a log is added once, whatever the network does" with test_tabs {
+  play(() => {
+    sri = joined("sri")
+    tab = sri.open_tab("/logs")
+    tab.type("Diameter (cm)", "30")
+    tab.type("Length (cm)", "200")
+    tab.set_network(each(:lost_request(1), :lost_reply(1), :repeat(5s)))
+    tab.click("Add logs")
+    wait(45s)
+    expect sri.send(Server.logs.mine()).size == 1
+  })
+}
+
+test "a restart loses no log, and doesn't give a number out twice" {
+  play(() => {
+    sri = joined("sri")
+    expect sri.send(Server.logs.add(medium_log, 2)) == [1, 2]
+    kill()
+    start([])
+    expect sri.send(Server.logs.add(medium_log, 1)) == [3]
+    expect sri.send(Server.logs.mine()).size == 3
+  })
+}
