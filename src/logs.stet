@@ -14,6 +14,7 @@ export query mine(user: User, db: State) -> List<ListedLog> {
 
 // Adds several logs of one size, and returns the numbers to write on them.
 export mutation add(user: User, edit db: State, measures: Measures, count: BatchSize) -> List<Int> {
+  access.permit(user, :take_part)
   var numbers = List<Int>()
   for _ in 0..count {
     db.last_log_number += 1

@@ -1,7 +1,7 @@
 import test_tabs { BrowserTab, css }
 import server/scenarios { kill, start, wait }
-import ./account { joined }
 import ./main { play }
+import ./people { member }
 
 with scenarios
 
@@ -18,8 +18,8 @@ pub fn table_rows(tab: BrowserTab, label: Str) -> List<Text> {
 
 test "a grower enters logs, and sees their numbers and volumes" with test_tabs {
   play(() => {
-    _ = joined("budi").send(Server.logs.add(medium_log, 1))
-    tab = joined("sri").open_tab("/logs")
+    _ = member("budi").send(Server.logs.add(medium_log, 1))
+    tab = member("sri").open_tab("/logs")
     expect tab.is_visible("You haven't entered any logs yet.")
     tab.type("Diameter (cm)", "30")
     tab.type("Length (cm)", "200")
@@ -33,7 +33,7 @@ test "a grower enters logs, and sees their numbers and volumes" with test_tabs {
 
 test "a length in meters is refused, and what was typed stays" with test_tabs {
   play(() => {
-    tab = joined("sri").open_tab("/logs")
+    tab = member("sri").open_tab("/logs")
     tab.type("Diameter (cm)", "30")
     tab.type("Length (cm)", "2")
     tab.click("Add logs")
@@ -44,7 +44,7 @@ test "a length in meters is refused, and what was typed stays" with test_tabs {
 
 test "a log is added once, whatever the network does" with test_tabs {
   play(() => {
-    sri = joined("sri")
+    sri = member("sri")
     tab = sri.open_tab("/logs")
     tab.type("Diameter (cm)", "30")
     tab.type("Length (cm)", "200")
@@ -57,7 +57,7 @@ test "a log is added once, whatever the network does" with test_tabs {
 
 test "a restart loses no log, and doesn't give a number out twice" {
   play(() => {
-    sri = joined("sri")
+    sri = member("sri")
     expect sri.send(Server.logs.add(medium_log, 2)) == [1, 2]
     kill()
     start([])

@@ -4,7 +4,7 @@ import icons { Icon }
 import router
 import widgets/menus
 import widgets/toasts
-import ../../src/account
+import ../../src/account { Me }
 import ./sign_in { SignInAgain }
 
 // Goes around every screen.
@@ -27,20 +27,37 @@ pub view Lobby(children: view()) in Layout { <main class="flow narrow">children(
 
 // Goes around the screens that need an account.
 pub view Shell(children: view()) in Layout {
-  live name = await Server.account.my_name()
+  live me = await Server.account.me()
 
   task live { await Server.follow_changes() }
 
   <div class="shell">
     <header>
       <a class="brand" href="/"><Icon name={icons.trees}/>"Our Teak"</a>
-      <nav>
-        <a href="/logs" aria-current={current("logs")}><Icon name={icons.cylinder}/>"My logs"</a>
-      </nav>
-      <AccountMenu name={@name}/>
+      if @me.rights.has(:take_part) { <Sections me={@me}/> }
+      <AccountMenu name={@me.name}/>
     </header>
-    <main class="flow">children()</main>
+    <main class="flow">
+      if @me.rights.has(:take_part) { children() } else { <Waiting name={@me.name}/> }
+    </main>
   </div>
+}
+
+view Waiting(name: Str) {
+  <div class="empty">
+    <Icon name={icons.hourglass}/>
+    <h1>"Welcome, {name}"</h1>
+    <p>"Ask the cooperative's manager to let you in. This page will open as soon as they do."</p>
+  </div>
+}
+
+view Sections(me: Me) {
+  <nav>
+    <a href="/logs" aria-current={current("logs")}><Icon name={icons.cylinder}/>"My logs"</a>
+    if me.rights.has(:manage_people) {
+      <a href="/people" aria-current={current("people")}><Icon name={icons.users}/>"People"</a>
+    }
+  </nav>
 }
 
 fn current(section: Str) -> Literal? {
