@@ -7,14 +7,18 @@ import ./state { State, TeakLog }
 
 pub table Right | refusal: Str {
   take_part     | "The cooperative's manager hasn't let you in yet."
+  see_all_logs  | "Only a grader or the manager can see everyone's logs."
+  grade         | "Only a grader can give the cooperative's grade."
   manage_people | "Only the manager can do that."
 }
 
 table role_may(role: Role, right: Right) -> Bool {
-  :newcomer | _              => false
-  _         | :take_part     => true
-  :manager  | :manage_people => true
-  _         | _              => false
+  :newcomer           | _              => false
+  _                   | :take_part     => true
+  :grader or :manager | :see_all_logs  => true
+  :grader             | :grade         => true
+  :manager            | :manage_people => true
+  _                   | _              => false
 }
 
 pub fn may(user: User, right: Right) -> Bool { role_may(roles.with_rank(user.role), right) }
@@ -28,4 +32,45 @@ pub fn permit(user: User, right: Right) {
 pub fn own_logs(db: State, user: User) -> List<(Int, TeakLog)> {
   permit(user, :take_part)
   db.logs.all_with_key(it => it.grower, user.id).to_list()
+}
+
+pub fn yard(db: State, user: User) -> List<(Int, TeakLog)> {
+  permit(user, :see_all_logs)
+  db.logs.all().to_list()
+}
+
+// To correct a log is to remeasure or remove it.
+pub type LogAction = see | grade | correct
+
+// Returns why the user may not do this to a log that they can see, or none if they may. Queries ask
+// this too, so the page offers only what the server would allow.
+pub fn log_refusal(user: User, saved: TeakLog, action: LogAction) -> Str? {
+  log_refusals(
+    action,
+    is_own: saved.grower_id == user.id,
+    is_grader: may(user, :grade),
+    is_graded: not saved.gradings.is_empty(),
+  )
+}
+
+// The first row that matches wins.
+table log_refusals(action: LogAction, is_own: Bool, is_grader: Bool, is_graded: Bool) -> Str? {
+  :see     | _     | _     | _     => none
+  _        | false | true  | _     => none
+  :grade   | _     | false | _     => "Only a grader can give the cooperative's grade."
+  :grade   | _     | _     | _     => "You can't grade your own log. Ask another grader."
+  :correct | true  | _     | false => none
+  :correct | true  | _     | true  => "This log has been graded, so ask a grader to correct it."
+  :correct | _     | _     | _     => "Only its grower or a grader can correct a log."
+}
+
+// Returns the log if the user may do `action` to it. A grower can't tell another's log from one
+// that doesn't exist.
+pub fn log(db: State, user: User, number: Int, action: LogAction) -> TeakLog {
+  permit(user, :take_part)
+  missing = calls.not_found("That log can't be found. It may have been removed.")
+  saved = db.logs.get(number) else fail missing
+  if saved.grower_id != user.id and not may(user, :see_all_logs) { fail missing }
+  if log_refusal(user, saved, action) is some(reason) { fail calls.forbidden(reason) }
+  saved
 }

@@ -44,7 +44,7 @@ fn set_up_users(name: Str) -> Customer {
   Customer {
     people: [grower],
     staff: [copy manager, copy grader],
-    staff_only: ["/_calls/people/*"],
+    staff_only: ["/_calls/people/*", "/_calls/grading/*"],
     refused: [
       (signed_out, "/_calls/account/me"),
       (newcomer, only_for_members),

@@ -1,15 +1,48 @@
 // The logs that a grower has cut.
+import calls { Edit, Seen }
 import server/backend { User }
+import ../share/grades { Grade }
 import ../share/timber { Measures }
 import ./access
+import ./account { name_of }
 import ./state { State, TeakLog }
 
 pub type BatchSize = Int where 1 <= it <= 100, "Enter from 1 to 100 logs at a time."
 
-pub data ListedLog { key number: Int, measures: Measures }
+// What a decision about a log rests on. The page sends this back as it saw it.
+pub data LogFacts { key number: Int, measures: Measures, grade: Grade? }
+
+pub fn LogFacts.new(number: Int, log: TeakLog) -> LogFacts {
+  LogFacts { number, measures: log.measures, grade: log.grade() }
+}
+
+pub data ListedLog { facts: LogFacts, grower: Text, may_grade: Bool, may_correct: Bool }
+
+pub fn ListedLog.new(db: State, user: User, number: Int, log: TeakLog) -> ListedLog {
+  ListedLog {
+    facts: LogFacts(number, log),
+    grower: name_of(db, log.grower_id),
+    may_grade: access.log_refusal(user, log, :grade) is none,
+    may_correct: access.log_refusal(user, log, :correct) is none,
+  }
+}
+
+pub data PastGrade { grade: Grade, note: Text, grader: Text, at: Moment }
+
+// The newest grade comes first in `history`.
+pub data LogStory { log: ListedLog, history: List<PastGrade> }
 
 export query mine(user: User, db: State) -> List<ListedLog> {
-  access.own_logs(db, user).map(((number, log)) => ListedLog { number, measures: log.measures })
+  access.own_logs(db, user).map(((number, log)) => ListedLog(db, user, number, log))
+}
+
+export query one(user: User, db: State, number: Int) -> LogStory {
+  log = access.log(db, user, number, :see)
+  history = log.gradings.reversed().map(it => {
+    PastGrade { grade: it.grade, note: it.note, grader: name_of(db, it.grader_id), at: it.at }
+  })
+
+  LogStory { log: ListedLog(db, user, number, log), history }
 }
 
 // Adds several logs of one size, and returns the numbers to write on them.
@@ -23,4 +56,22 @@ export mutation add(user: User, edit db: State, measures: Measures, count: Batch
   }
 
   numbers
+}
+
+export mutation remeasure(
+  user: User,
+  edit db: State,
+  number: Int,
+  change: Edit<Measures>,
+) -> Measures {
+  var log = access.log(db, user, number, :correct)
+  log.measures = change.over(log.measures)
+  db.logs.put(number, log)
+  log.measures
+}
+
+export mutation remove(user: User, edit db: State, seen: Seen<LogFacts>) {
+  number = seen.value.number
+  seen.check_unchanged(LogFacts(number, access.log(db, user, number, :correct)))
+  db.logs.remove(number)
 }

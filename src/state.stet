@@ -3,14 +3,27 @@
 import server/members
 import server/saved_state
 import server/store
+import ../share/grades { Grade }
 import ../share/timber { Measures }
+import ./log_rules { Actor }
 import ./roles { Role }
 
 // A form shows the message that follows each `where`.
 pub type UserName = Text
   where not it.is_blank() and it.char_count() <= 100, "Enter a name of up to 100 characters."
 
-pub data TeakLog { grower_id: Text, measures: Measures }
+pub type Note = Text where it.char_count() <= 200, "Keep this to 200 characters."
+
+pub data Grading { grade: Grade, note: Note, grader_id: Text, at: Moment }
+
+pub data TeakLog {
+  grower_id: Text,
+  measures: Measures,
+  gradings: List<Grading> = [],  // The last of these stands.
+}
+
+// The cooperative's grade, or none while the log waits for one.
+pub fn TeakLog.grade(self) -> Grade? { @gradings.last()?.grade }
 
 pub data LogIndexes { grower: store.Index<Text> }
 
@@ -45,20 +58,40 @@ pub State is saved_state.Stored {
   keeps_jobs = true
   staff_role = Role.manager.rank()  // The lowest rank for an export that takes `Staff`.
 
-  // This runs after every change, whichever mutation, job or sign-up made it. If a rule is broken,
-  // nothing is saved. To add a rule, copy one of these, and test it in state.tests.
+  // This runs after every change, and if a rule is broken, nothing is saved. Each `proved require`
+  // also has `stet prove` show that no mutation can break that rule.
   fn rules(before: State, after: State, edit tx: saved_state.Tx) {
-    // A new table won't compile until it's listed here. Give it a rule, or write `name: _`.
     State { names, logs, last_log_number: _ } = after
+    actor = Actor { id: tx.user_id, role: roles.with_rank(tx.role) }
 
-    only_own_name = names.all_changes(before.names, (member_id, _, _) => member_id == tx.user_id)
+    only_own_name = names.all_changes(before.names, (member_id, _, _) => member_id == actor.id)
     tx.guard_rule(
       "only a manager can set someone else's name",
-      only_own_name or tx.role >= Role.manager.rank(),
+      only_own_name or actor.role == :manager,
     )
 
-    keeps_grower = logs.all_new_values(before.logs, log => log.grower_id, id => id == tx.user_id)
-    kept_growers = tx.keeps_rule("nobody enters a log in someone else's name", keeps_grower)
+    kept_growers = tx.keeps_rule(
+      "a log belongs to the member who entered it",
+      logs.all_changes(before.logs, (_, was, now) => log_rules.keeps_grower(actor, was, now)),
+    )
     proved require kept_growers
+
+    kept_graders = tx.keeps_rule(
+      "only a grader grades, and never their own log",
+      logs.all_changes(before.logs, (_, was, now) => log_rules.may_grade(actor, was, now)),
+    )
+    proved require kept_graders
+
+    kept_history = tx.keeps_rule(
+      "a log keeps every grade, under the name of who gave it",
+      logs.all_changes(before.logs, (_, was, now) => log_rules.keeps_history(actor, was, now)),
+    )
+    proved require kept_history
+
+    kept_corrections = tx.keeps_rule(
+      "a log is corrected by a grader, or by its grower until it's graded",
+      logs.all_changes(before.logs, (_, was, now) => log_rules.may_correct(actor, was, now)),
+    )
+    proved require kept_corrections
   }
 }

@@ -1,14 +1,14 @@
 // A list of logs that can be sorted and searched.
 import fields
 import extra/data_table { column }
-import ../../src/logs { ListedLog }
+import ../../src/logs { ListedLog, LogFacts }
 import ./figures { cubic_meters, dimensions }
 
 data Row { number: Int, dimensions: Text, volume: Int }
 
 Row is fields.Fields
 
-fn Row.new(log: ListedLog) -> Row {
+fn Row.new(log: LogFacts) -> Row {
   Row { number: log.number, dimensions: dimensions(log.measures), volume: log.measures.volume() }
 }
 
@@ -19,7 +19,7 @@ pub view LogTable(logs: [ListedLog], empty: Str) {
     column("volume", "Volume", searchable: false),
   ]
   live table = data_table.table(
-    logs.map(log => Row(log)),
+    logs.map(log => Row(log.facts)),
     row => "{row.number}",
     @columns,
     default_sort: "-number",

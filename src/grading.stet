@@ -1,0 +1,27 @@
+// The grader's work.
+import calls { Seen }
+import server/backend { Tx, User }
+import ../share/grades { Grade }
+import ./access
+import ./logs { ListedLog, LogFacts }
+import ./state { Grading, Note, State }
+
+export query yard(user: User, db: State) -> List<ListedLog> {
+  access.yard(db, user).map(((number, log)) => ListedLog(db, user, number, log))
+}
+
+// The grade is refused if the log has been remeasured or graded since the grader saw it.
+export mutation give(
+  user: User,
+  edit db: State,
+  edit tx: Tx,
+  seen: Seen<LogFacts>,
+  grade: Grade,
+  note: Note,
+) {
+  number = seen.value.number
+  var log = access.log(db, user, number, :grade)
+  seen.check_unchanged(LogFacts(number, log))
+  log.gradings.push(Grading { grade, note, grader_id: user.id, at: tx.now })
+  db.logs.put(number, log)
+}

@@ -1,0 +1,74 @@
+import calls { Edit }
+import tasks
+import server/scenarios { TestClient }
+import ../share/timber { Measures }
+import ./logs { medium_log }
+import ./main { play }
+import ./people { member }
+
+with scenarios
+
+pub fn seen_log(client: TestClient, number: Int) -> Seen<LogFacts> {
+  Seen.of(client.send(Server.logs.one(number)).log.facts)
+}
+
+pub fn give_grade(grader: TestClient, number: Int, grade: Grade, note: Str = "") {
+  grader.send(Server.grading.give(seen_log(grader, number), grade, note))
+}
+
+test "a grower can't grade, and nor can the manager" {
+  play(() => {
+    (sri, dewi) = (member("sri"), member("dewi", :manager))
+    _ = sri.send(Server.logs.add(medium_log, 1))
+    for client in [sri, dewi] {
+      expect give_grade(client, 1, :a) fails e
+        and e.message == "Only a grader can give the cooperative's grade."
+    }
+  })
+}
+
+test "a grader can't grade a log of their own, but another grader can" {
+  play(() => {
+    (joko, tari) = (member("joko", :grader), member("tari", :grader))
+    _ = joko.send(Server.logs.add(medium_log, 1))
+    expect give_grade(joko, 1, :a) fails e and e.message.contains("your own log")
+    give_grade(tari, 1, :c)
+    expect joko.send(Server.logs.remove(seen_log(joko, 1))) fails e and e.kind is :forbidden
+  })
+}
+
+test "once a log is graded, only a grader can remeasure or remove it" {
+  play(() => {
+    (sri, joko) = (member("sri"), member("joko", :grader))
+    _ = sri.send(Server.logs.add(medium_log, 1))
+    give_grade(joko, 1, :d)
+    longer = Server.logs.remeasure(1, Edit.of(medium_log, Measures { diameter: 25, length: 300 }))
+    expect sri.send(longer) fails e and e.message.contains("ask a grader")
+    expect sri.send(Server.logs.remove(seen_log(sri, 1))) fails e and e.kind is :forbidden
+
+    expect joko.send(longer).length == 300
+    joko.send(Server.logs.remove(seen_log(joko, 1)))
+    expect sri.send(Server.logs.mine()).is_empty()
+  })
+}
+
+test "a grower can't find another's log" {
+  play(() => {
+    (sri, budi) = (member("sri"), member("budi"))
+    _ = sri.send(Server.logs.add(medium_log, 1))
+    expect budi.send(Server.logs.one(1)) fails e and e.kind is :not_found
+    expect budi.send(Server.logs.remove(seen_log(sri, 1))) fails e and e.kind is :not_found
+    expect budi.send(Server.grading.yard()) fails e and e.kind is :forbidden
+  })
+}
+
+test "of two graders who grade one log at once, one is told that it has changed" {
+  play(() => {
+    (sri, graders) = (member("sri"), [member("joko", :grader), member("tari", :grader)])
+    _ = sri.send(Server.logs.add(medium_log, 1))
+    seen = seen_log(sri, 1)
+    replies = tasks.map_index(2, i => graders[i].post_call(Server.grading.give(seen, :b, "")))
+    expect replies.count(reply => reply.contains("changed since you saw it")) == 1
+    expect sri.send(Server.logs.one(1)).history.size == 1
+  })
+}

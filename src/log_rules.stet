@@ -1,0 +1,41 @@
+// How a saved log may change. `State.rules` applies each of these to every log that a change
+// touches. `was` is none for a log that's being added, and `now` for one that's being removed.
+import ./roles { Role }
+import ./state { TeakLog }
+
+// The person who is making the change.
+pub data Actor { id: Text, role: Role }
+
+fn Actor.is_grader_of(self, log: TeakLog) -> Bool { @role == :grader and @id != log.grower_id }
+
+pub fn keeps_grower(actor: Actor, was: TeakLog?, now: TeakLog?) -> Bool {
+  log = now else return true
+  match was {
+    some(earlier) => log.grower_id == earlier.grower_id
+    none => log.grower_id == actor.id and actor.role != :newcomer
+  }
+}
+
+pub fn may_grade(actor: Actor, was: TeakLog?, now: TeakLog?) -> Bool {
+  log = now else return true
+  earlier = was else return log.gradings.is_empty()
+  log.gradings == earlier.gradings or actor.is_grader_of(earlier)
+}
+
+pub fn keeps_history(actor: Actor, was: TeakLog?, now: TeakLog?) -> Bool {
+  log = now else return true
+  earlier = was else return true
+  kept = earlier.gradings.size
+  log.gradings == earlier.gradings
+    or (log.gradings.size == kept + 1
+      and log.gradings[..kept] == earlier.gradings
+      and log.gradings[kept].grader_id == actor.id)
+}
+
+// A grower who could remove a graded log could enter it again, and so be rid of its grade.
+pub fn may_correct(actor: Actor, was: TeakLog?, now: TeakLog?) -> Bool {
+  earlier = was else return true
+  now?.measures == earlier.measures
+    or actor.is_grader_of(earlier)
+    or (actor.id == earlier.grower_id and earlier.gradings.is_empty())
+}
