@@ -1,4 +1,5 @@
 // The grades that the cooperative and its buyers give to logs, from best to worst.
+import fields
 
 pub table Grade | letter: Str | meaning: Str {
   a             | "A"         | "Straight, with no knots or cracks"
@@ -6,3 +7,5 @@ pub table Grade | letter: Str | meaning: Str {
   c             | "C"         | "Many knots, a bend or wide sapwood"
   d             | "D"         | "Cracked, hollow or badly bent"
 }
+
+pub Grade is fields.Fields

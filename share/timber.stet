@@ -1,4 +1,5 @@
 // How logs are measured.
+import fields
 
 // Both are in centimeters. The limits are far outside any real teak log, and are there to catch a
 // length that was typed in meters, or a diameter in millimeters.
@@ -9,6 +10,8 @@ pub type Length = Int where 40 <= it <= 2_000, "Enter a length from 40 to 2,000 
 pub type Liters = Int where 0 <= it <= 40_000
 
 pub data Measures { diameter: Diameter, length: Length }
+
+pub Measures is fields.Fields
 
 // The volume of a cylinder, to the nearest liter. 0.7854 is a quarter of pi.
 pub fn Measures.volume(self) -> Liters {

@@ -17,3 +17,14 @@
 .sign-in-again::backdrop { background: var(--background) }
 fieldset[name=code] { display: contents }
 .short-form { max-width: 28rem }
+
+/* The grades run from dark heartwood to pale sapwood. */
+.grade-a { --grade: #6b3410; --on-grade: #fff }
+.grade-b { --grade: #a85f1c; --on-grade: #fff }
+.grade-c { --grade: #dfa85c; --on-grade: #33200c }
+.grade-d { --grade: #e3d3b5; --on-grade: #33200c }
+
+/* These are large enough for a thumb, out in the yard. */
+.grade-choices { display: inline-flex; gap: 0.375rem }
+.grade-choice { position: relative; display: grid; place-items: center; width: 2.5rem; height: 2.5rem; padding: 0; border: 2px solid var(--grade); border-radius: 50%; font-weight: 700; cursor: pointer }
+.grade-choice[aria-pressed=true] { background: var(--grade); color: var(--on-grade) }

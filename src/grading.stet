@@ -22,6 +22,7 @@ export mutation give(
   number = seen.value.number
   var log = access.log(db, user, number, :grade)
   seen.check_unchanged(LogFacts(number, log))
+  if log.grade() == grade and note.is_blank() { return }  // There's nothing new to record.
   log.gradings.push(Grading { grade, note, grader_id: user.id, at: tx.now })
   db.logs.put(number, log)
 }

@@ -1,8 +1,9 @@
 import calls { Edit }
 import tasks
+import test_tabs { css }
 import server/scenarios { TestClient }
 import ../share/timber { Measures }
-import ./logs { medium_log }
+import ./logs { medium_log, table_rows }
 import ./main { play }
 import ./people { member }
 
@@ -70,5 +71,61 @@ test "of two graders who grade one log at once, one is told that it has changed"
     replies = tasks.map_index(2, i => graders[i].post_call(Server.grading.give(seen, :b, "")))
     expect replies.count(reply => reply.contains("changed since you saw it")) == 1
     expect sri.send(Server.logs.one(1)).history.size == 1
+  })
+}
+
+// ## Through the page
+
+test "a grader works through the queue, and the grower sees the grade" with test_tabs {
+  play(() => {
+    (sri, joko) = (member("sri"), member("joko", :grader))
+    _ = sri.send(Server.logs.add(medium_log, 2))
+    _ = joko.send(Server.logs.add(medium_log, 1))
+    tab = joko.open_tab("/grading")
+    expect tab.texts(css(".card h2, .card a")) == ["sri", "Log 1", "Log 2", "joko", "Log 3"]
+    expect not tab.is_visible("Grade log 3 as A")
+
+    tab.click("Grade log 2 as B")
+    expect tab.attribute("Grade log 2 as B", "aria-pressed") == "true"
+    expect tab.is_visible("Waiting (2)")
+    tab.click("Graded, not sold (1)")
+    expect table_rows(tab, "Logs") == ["Log 2 | sri | B | 25 × 204 cm | 0.100 m³"]
+    expect table_rows(sri.open_tab("/logs"), "Logs") == [
+      "Log 2 | Ready to sell | B | 25 × 204 cm | 0.100 m³",
+      "Log 1 | Waiting for the grader | – | 25 × 204 cm | 0.100 m³",
+    ]
+  })
+}
+
+test "a grower sees that a grade was changed and why, and can't change it" with test_tabs {
+  play(() => {
+    (sri, joko) = (member("sri"), member("joko", :grader))
+    _ = sri.send(Server.logs.add(medium_log, 1))
+    give_grade(joko, 1, :a, note: "Very clean")
+    yard = joko.open_tab("/grading")
+    yard.type("Log number", "1")
+    yard.click("Find")
+    yard.click("D: Cracked, hollow or badly bent")
+    yard.type("Note for the grower", "Hollow at the foot")
+    yard.click("Save grade")
+
+    tab = sri.open_tab("/logs/1")
+    expect tab.texts(css(".list .grade-mark, .list .badge")) == ["D", "A", "Replaced"]
+    expect tab.has_text(css(".list"), "Hollow at the foot") and tab.is_visible("joko, Mar 1, 2027")
+    expect tab.count(css("main button")) == 0
+  })
+}
+
+test "a grade from a screen that's behind doesn't replace another grader's unseen" with test_tabs {
+  play(() => {
+    (sri, tari) = (member("sri"), member("tari", :grader))
+    _ = sri.send(Server.logs.add(medium_log, 1))
+    tab = member("joko", :grader).open_tab("/grading")
+    tab.set_network(:late_request(2s))
+    tab.click("Grade log 1 as A")
+    give_grade(tari, 1, :c)
+    scenarios.wait(10s)
+    expect tab.has_text(css("body"), "changed since")
+    expect tab.attribute("Grade log 1 as C", "aria-pressed") == "true"
   })
 }

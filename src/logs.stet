@@ -16,12 +16,21 @@ pub fn LogFacts.new(number: Int, log: TeakLog) -> LogFacts {
   LogFacts { number, measures: log.measures, grade: log.grade() }
 }
 
-pub data ListedLog { facts: LogFacts, grower: Text, may_grade: Bool, may_correct: Bool }
+pub data ListedLog {
+  facts: LogFacts,
+  grower_id: Text,
+  grower: Text,
+  is_own: Bool,
+  may_grade: Bool,
+  may_correct: Bool,
+}
 
 pub fn ListedLog.new(db: State, user: User, number: Int, log: TeakLog) -> ListedLog {
   ListedLog {
     facts: LogFacts(number, log),
+    grower_id: log.grower_id,
     grower: name_of(db, log.grower_id),
+    is_own: log.grower_id == user.id,
     may_grade: access.log_refusal(user, log, :grade) is none,
     may_correct: access.log_refusal(user, log, :correct) is none,
   }

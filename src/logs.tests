@@ -26,8 +26,10 @@ test "a grower enters logs, and sees their numbers and volumes" with test_tabs {
     tab.type("How many", "2")
     tab.click("Add logs")
     expect tab.is_visible("Added logs 2 to 3. Write each number on a log's end.")
-    expect table_rows(tab, "Logs")
-      == ["Log 3 | 30 × 200 cm | 0.141 m³", "Log 2 | 30 × 200 cm | 0.141 m³"]
+    expect table_rows(tab, "Logs") == [
+      "Log 3 | Waiting for the grader | – | 30 × 200 cm | 0.141 m³",
+      "Log 2 | Waiting for the grader | – | 30 × 200 cm | 0.141 m³",
+    ]
   })
 }
 
@@ -63,5 +65,21 @@ test "a restart loses no log, and doesn't give a number out twice" {
     start([])
     expect sri.send(Server.logs.add(medium_log, 1)) == [3]
     expect sri.send(Server.logs.mine()).size == 3
+  })
+}
+
+test "a grower remeasures a log that hasn't been graded, and then removes it" with test_tabs {
+  play(() => {
+    sri = member("sri")
+    _ = sri.send(Server.logs.add(medium_log, 1))
+    tab = sri.open_tab("/logs")
+    tab.click("Log 1")
+    tab.click("Remeasure")
+    tab.type("Diameter (cm)", "50")
+    tab.click("Save")
+    expect tab.texts(css(".stats dd")) == ["Not yet", "50 × 204 cm", "0.401 m³"]
+    tab.click("Remove")
+    tab.click("Remove it")
+    expect tab.address() == "/logs" and tab.is_visible("You haven't entered any logs yet.")
   })
 }

@@ -4,7 +4,9 @@ import calls { CallError }
 import site
 import ./layout { Lobby }
 import ./account_screen
+import ./grading_screen
 import ./home_screen
+import ./log_screen
 import ./logs_screen
 import ./people_screen
 import ./reset_screens

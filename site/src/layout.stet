@@ -2,6 +2,7 @@
 import avatar { Avatar }
 import icons { Icon }
 import router
+import widgets/dialog
 import widgets/menus
 import widgets/toasts
 import ../../src/account { Me }
@@ -15,6 +16,7 @@ pub view Layout(children: view()) {
   // An invisible screen keeps its typing and its scroll position.
   <div class.signed-out={Server.session_ended}>
     children()
+    <dialog.ConfirmDialog/>
     <toasts.ToastList/>
   </div>
 
@@ -54,6 +56,9 @@ view Waiting(name: Str) {
 view Sections(me: Me) {
   <nav>
     <a href="/logs" aria-current={current("logs")}><Icon name={icons.cylinder}/>"My logs"</a>
+    if me.rights.has(:see_all_logs) {
+      <a href="/grading" aria-current={current("grading")}><Icon name={icons.stamp}/>"Grading"</a>
+    }
     if me.rights.has(:manage_people) {
       <a href="/people" aria-current={current("people")}><Icon name={icons.users}/>"People"</a>
     }
@@ -80,3 +85,11 @@ view AccountMenu(name: Str) {
 // An input and its label. If what's typed is refused, Stet puts the reason after the label, inside
 // the div.
 pub view Field(label: Str, ...input) {<div><label>{label} <input .../></label></div>}
+
+// The buttons at the foot of a form.
+pub view SaveOrCancel(on.cancel) {
+  <footer>
+    <button type="button" on.click={on.cancel()}>"Cancel"</button>
+    <button class="primary">"Save"</button>
+  </footer>
+}
