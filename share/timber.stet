@@ -22,3 +22,19 @@ expect Measures { diameter: 30, length: 200 }.volume() == 141
 expect Measures { diameter: 20, length: 200 }.volume() == 63
 expect Measures { diameter: 4, length: 40 }.volume() == 1
 expect Measures { diameter: 150, length: 2_000 }.volume() == 35_343
+
+// Buyers quote a price for each of these.
+pub table SizeClass | label: Str | diameters: Str {
+  small             | "Small"    | "under 20 cm"
+  medium            | "Medium"   | "20 to 29 cm"
+  large             | "Large"    | "30 cm and up"
+}
+
+pub table size_class(diameter: Diameter) -> SizeClass {
+  4..=19  => :small
+  20..=29 => :medium
+  else    => :large
+}
+
+expect size_class(19) == :small and size_class(20) == :medium
+expect size_class(29) == :medium and size_class(30) == :large

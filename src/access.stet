@@ -3,22 +3,23 @@
 import calls
 import server/backend { User }
 import ./roles { Role }
-import ./state { State, TeakLog }
+import ./state { Buyer, State, TeakLog }
 
 pub table Right | refusal: Str {
   take_part     | "The cooperative's manager hasn't let you in yet."
   see_all_logs  | "Only a grader or the manager can see everyone's logs."
   grade         | "Only a grader can give the cooperative's grade."
+  keep_buyers   | "Only a grader or the manager can change buyers and their prices."
   manage_people | "Only the manager can do that."
 }
 
 table role_may(role: Role, right: Right) -> Bool {
-  :newcomer           | _              => false
-  _                   | :take_part     => true
-  :grader or :manager | :see_all_logs  => true
-  :grader             | :grade         => true
-  :manager            | :manage_people => true
-  _                   | _              => false
+  :newcomer           | _                             => false
+  _                   | :take_part                    => true
+  :grader or :manager | :see_all_logs or :keep_buyers => true
+  :grader             | :grade                        => true
+  :manager            | :manage_people                => true
+  _                   | _                             => false
 }
 
 pub fn may(user: User, right: Right) -> Bool { role_may(roles.with_rank(user.role), right) }
@@ -73,4 +74,17 @@ pub fn log(db: State, user: User, number: Int, action: LogAction) -> TeakLog {
   if saved.grower_id != user.id and not may(user, :see_all_logs) { fail missing }
   if log_refusal(user, saved, action) is some(reason) { fail calls.forbidden(reason) }
   saved
+}
+
+// ## Buyers
+// Every member may see every buyer, with their prices and their grading record.
+
+pub fn buyers(db: State, user: User) -> List<(Text, Buyer)> {
+  permit(user, :take_part)
+  db.buyers.all_by(it => it.name).to_list()
+}
+
+pub fn buyer(db: State, user: User, id: Str, needed: Right) -> Buyer {
+  permit(user, needed)
+  db.buyers.get(id) else fail calls.not_found("There's no such buyer.")
 }

@@ -2,6 +2,7 @@ import server/access_test { Customer }
 import server/scenarios { anonymous }
 import server/two_worlds
 import ./account { joined, signed_in }
+import ./buyers { add_buyer, usual_prices }
 import ./main { play }
 import ./people { invited, member }
 
@@ -12,6 +13,7 @@ test "each route keeps users apart" with scenarios {
   access_test.run(play, set_up_users, [
     :shared("/_calls/account/join"),
     :shared("/_calls/reset/*"),
+    :shared(buyer_reports),
   ])
 }
 
@@ -30,6 +32,8 @@ test "only a manager can tell what a member's email address is" with scenarios {
   })
 }
 
+const buyer_reports = "/_calls/buyers/list /_calls/buyers/one"
+
 // What a newcomer may use comes after `except`, so that a route that's added later is refused too.
 const only_for_members = """
   /_calls/* except /_calls/account/* /_calls/reset/* /_calls/session /_calls/sign_out
@@ -41,10 +45,15 @@ fn set_up_users(name: Str) -> Customer {
   (newcomer, signed_out) = (joined("new-{name}"), member("old-{name}"))
   expect signed_out.post("/_calls/sign_out", "").status() == 204
   (leaver, leaver_id) = invited("left-{name}", :manager)
+  _ = add_buyer(grader, "Mill of {name}", usual_prices)
   Customer {
     people: [grower],
     staff: [copy manager, copy grader],
-    staff_only: ["/_calls/people/*", "/_calls/grading/*"],
+    staff_only: [
+      "/_calls/people/*",
+      "/_calls/grading/*",
+      "/_calls/buyers/* except {buyer_reports}",
+    ],
     refused: [
       (signed_out, "/_calls/account/me"),
       (newcomer, only_for_members),

@@ -6,7 +6,7 @@ import ./access { Right }
 import ./account_mail
 import ./state { database, State }
 
-pub type UserName = state.UserName
+pub type UserName = state.Name
 
 pub fn name_of(db: State, user_id: Str) -> Text { db.names.get(user_id) else "" }
 

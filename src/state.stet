@@ -1,15 +1,18 @@
 // What the server saves, and the rules that it follows. Rows are held in memory, and each change is
 // synced to a log on disk before the reply is sent.
+import time
+import unicode
 import server/members
 import server/saved_state
 import server/store
 import ../share/grades { Grade }
+import ../share/prices { PriceList }
 import ../share/timber { Measures }
 import ./log_rules { Actor }
 import ./roles { Role }
 
 // A form shows the message that follows each `where`.
-pub type UserName = Text
+pub type Name = Text
   where not it.is_blank() and it.char_count() <= 100, "Enter a name of up to 100 characters."
 
 pub type Note = Text where it.char_count() <= 200, "Keep this to 200 characters."
@@ -31,16 +34,38 @@ pub LogIndexes is store.Indexes<Int, TeakLog> {
   fn add_keys(edit self, _number: Int, log: TeakLog) { @grower.add(log.grower_id) }
 }
 
+pub data Buyer { name: Name, place: Note, phone: Note, is_buying: Bool = true }
+
+// Names that differ only in capitals or spacing have the same key.
+pub fn name_key(name: Str) -> Text { unicode.name_key(name).words().list().join(" ") }
+
+pub data BuyerIndexes { name: store.Index<Text> }
+
+pub BuyerIndexes is store.Indexes<Text, Buyer> {
+  fn add_keys(edit self, _id: Text, buyer: Buyer) { @name.add_unique(name_key(buyer.name)) }
+}
+
+pub data PostedPrices { prices: PriceList, day: time.Date, poster_id: Text }
+
 pub type State {
   // By user id. Show these to others, and not email addresses.
-  pub names: store.Table<Text, UserName> = store.Table(),
+  pub names: store.Table<Text, Name> = store.Table(),
 
   // By the number that's written on the log's end. No number is given out twice.
   pub logs: store.Table<Int, TeakLog, store.InMemory, LogIndexes> = store.Table(),
   pub last_log_number: Int = 0,
+
+  pub buyers: store.Table<Text, Buyer, store.InMemory, BuyerIndexes> = store.Table(),
+
+  // By the buyer's id and then the list's, which puts them in the order that they were posted.
+  pub price_lists: store.Table<(Text, Text), PostedPrices> = store.Table(),
 }
 
 pub State is store.Tables
+
+pub fn State.current_prices(self, buyer_id: Str) -> PostedPrices? {
+  @price_lists.all().under(buyer_id).reversed().limit(1).values().first()
+}
 
 pub const database = saved_state.Database<State>.new()
 
@@ -61,7 +86,7 @@ pub State is saved_state.Stored {
   // This runs after every change, and if a rule is broken, nothing is saved. Each `proved require`
   // also has `stet prove` show that no mutation can break that rule.
   fn rules(before: State, after: State, edit tx: saved_state.Tx) {
-    State { names, logs, last_log_number: _ } = after
+    State { names, logs, last_log_number: _, buyers, price_lists } = after
     actor = Actor { id: tx.user_id, role: roles.with_rank(tx.role) }
 
     only_own_name = names.all_changes(before.names, (member_id, _, _) => member_id == actor.id)
@@ -93,5 +118,19 @@ pub State is saved_state.Stored {
       logs.all_changes(before.logs, (_, was, now) => log_rules.may_correct(actor, was, now)),
     )
     proved require kept_corrections
+
+    is_office = actor.role is :grader | :manager
+    kept_buyers = tx.keeps_rule(
+      "only a grader or a manager changes buyers and prices",
+      buyers.all_changes(before.buyers, (_, _, _) => is_office)
+        and price_lists.all_changes(before.price_lists, (_, _, _) => is_office),
+    )
+    proved require kept_buyers
+
+    kept_prices = tx.keeps_rule(
+      "a price list is never rewritten",
+      price_lists.all_old_rows(before.price_lists, _ => false),
+    )
+    proved require kept_prices
   }
 }

@@ -1,0 +1,33 @@
+// What a buyer says that they pay. All money is in whole rupiah.
+import ./grades { Grade }
+import ./timber { Liters, SizeClass }
+
+// This is for a cubic meter. The lower limit catches a price that was typed in thousands.
+pub type Price = Int
+  where 50_000 <= it <= 500_000_000, "Enter a price from 50,000 to 500,000,000 rupiah."
+
+// The prices for logs of one size.
+pub data Rates { a: Price, b: Price, c: Price, d: Price }
+  where a >= b >= c >= d, "A lower grade can't have a higher price."
+
+pub fn Rates.price(self, grade: Grade) -> Price {
+  match grade {
+    :a => @a
+    :b => @b
+    :c => @c
+    :d => @d
+  }
+}
+
+// A size has no rates if the buyer doesn't take it.
+pub data PriceList { small: Rates?, medium: Rates?, large: Rates? }
+  where small is not none or medium is not none or large is not none,
+    "Give prices for at least one size."
+
+pub fn PriceList.rates(self, size: SizeClass) -> Rates? {
+  match size {
+    :small => @small
+    :medium => @medium
+    :large => @large
+  }
+}

@@ -1,0 +1,72 @@
+// The buyers and their price lists, which the cooperative's office keeps for everyone.
+import calls { Edit, Seen }
+import time
+import server/backend { Tx, User }
+import ../share/java_time { date_in_java }
+import ../share/prices { PriceList }
+import ./access
+import ./state { Buyer, Name, Note, PostedPrices, State }
+
+pub data Details { name: Name, place: Note, phone: Note, is_buying: Bool = true }
+
+fn Details.new(buyer: Buyer) -> Details {
+  Details { name: buyer.name, place: buyer.place, phone: buyer.phone, is_buying: buyer.is_buying }
+}
+
+pub data DatedPrices { prices: PriceList, day: time.Date }
+
+// `current` is none until the buyer's first price list is entered.
+pub data BuyerReport { key id: Text, details: Details, current: DatedPrices? }
+
+fn BuyerReport.new(db: State, id: Str, buyer: Buyer) -> BuyerReport {
+  current = db.current_prices(id).map(it => DatedPrices { prices: it.prices, day: it.day })
+  BuyerReport { id, details: Details(buyer), current }
+}
+
+export query list(user: User, db: State) -> List<BuyerReport> {
+  access.buyers(db, user).map(((id, buyer)) => BuyerReport(db, id, buyer))
+}
+
+export query one(user: User, db: State, id: Text) -> BuyerReport {
+  BuyerReport(db, id, access.buyer(db, user, id, :take_part))
+}
+
+export mutation add(user: User, edit db: State, edit tx: Tx, details: Details) -> Text {
+  access.permit(user, :keep_buyers)
+  id = tx.new_id()
+  save(edit db, id, details)
+  id
+}
+
+export mutation update(user: User, edit db: State, id: Text, change: Edit<Details>) -> Details {
+  details = change.over(Details(access.buyer(db, user, id, :keep_buyers)))
+  save(edit db, id, details)
+  details
+}
+
+// A buyer who was listed twice would have their record split in two.
+fn save(edit db: State, id: Str, details: Details) {
+  Details { name, place, phone, is_buying } = details
+  namesake = db.buyers.find(it => it.name, state.name_key(name))
+  if namesake is some((other_id, _)) and other_id != id {
+    fail calls.invalid("There's already a buyer with that name.", field: "name")
+  }
+
+  db.buyers.put(id, Buyer { name, place, phone, is_buying })
+}
+
+// Posting the same prices again records that they still stand today. `replaces` is the list that
+// the form began from.
+export mutation post_prices(
+  user: User,
+  edit db: State,
+  edit tx: Tx,
+  id: Text,
+  replaces: Seen<PriceList?>,
+  prices: PriceList,
+) {
+  _ = access.buyer(db, user, id, :keep_buyers)
+  replaces.check_unchanged(db.current_prices(id)?.prices)
+  posted = PostedPrices { prices, day: date_in_java(tx.now), poster_id: user.id }
+  db.price_lists.insert((id, tx.new_id()), posted)
+}
