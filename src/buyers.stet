@@ -1,5 +1,5 @@
 // The buyers and their price lists, which the cooperative's office keeps for everyone.
-import calls { Edit, Seen }
+import calls { Edit }
 import time
 import server/backend { Tx, User }
 import ../share/java_time { date_in_java }
@@ -55,18 +55,19 @@ fn save(edit db: State, id: Str, details: Details) {
   db.buyers.put(id, Buyer { name, place, phone, is_buying })
 }
 
-// Posting the same prices again records that they still stand today. `replaces` is the list that
-// the form began from.
+// Posting the same prices again records that they still stand today. The form begins from none if
+// the buyer has no list yet.
 export mutation post_prices(
   user: User,
   edit db: State,
   edit tx: Tx,
   id: Text,
-  replaces: Seen<PriceList?>,
-  prices: PriceList,
-) {
+  change: Edit<PriceList?>,
+) -> PriceList? {
   _ = access.buyer(db, user, id, :keep_buyers)
-  replaces.check_unchanged(db.current_prices(id)?.prices)
+  prices = change.over(db.current_prices(id)?.prices)
+    else fail calls.invalid("Give prices for at least one size.")
   posted = PostedPrices { prices, day: date_in_java(tx.now), poster_id: user.id }
   db.price_lists.insert((id, tx.new_id()), posted)
+  prices
 }

@@ -1,5 +1,7 @@
+import test_tabs { css }
 import server/scenarios { TestClient }
 import ../share/prices { Rates }
+import ./logs { table_rows }
 import ./main { play }
 import ./people { member }
 
@@ -15,7 +17,7 @@ pub fn named(name: Str) -> Details { Details { name, place: "", phone: "" } }
 
 pub fn set_prices(office: TestClient, id: Str, prices: PriceList) {
   current = office.send(Server.buyers.one(id)).current?.prices
-  office.send(Server.buyers.post_prices(id, Seen.of(current), prices))
+  _ = office.send(Server.buyers.post_prices(id, Edit.of(current, some(prices))))
 }
 
 pub fn add_buyer(office: TestClient, name: Str, prices: PriceList) -> Text {
@@ -53,8 +55,42 @@ test "the latest price list stands, and one from a screen that's behind is refus
     id = add_buyer(joko, "Jati Mulya", usual_prices)
     raised = medium_prices(5_000, 3_000, 2_000, 1_000)
     set_prices(joko, id, raised)
-    late = Server.buyers.post_prices(id, Seen.of(some(usual_prices)), usual_prices)
+    late = Server.buyers.post_prices(
+      id,
+      Edit.of(some(usual_prices), some(medium_prices(900, 800, 700, 600))),
+    )
     expect joko.send(late) fails e and e.code == "changed_elsewhere"
     expect joko.send(Server.buyers.one(id)).current?.prices == raised
+  })
+}
+
+// ## Through the page
+
+test "a grader adds a buyer and their prices, which a grower then reads" with test_tabs {
+  play(() => {
+    tab = member("joko", :grader).open_tab("/buyers")
+    tab.click("Add a buyer")
+    tab.type("Name", "Jati Mulya")
+    tab.type("Town or village", "Jepara")
+    tab.click("Save")
+    tab.click("Save")
+    expect tab.is_visible("Give prices for at least one size.")
+
+    tab.click("Buys large logs, 30 cm and up")
+    tab.type("Large A", "6,000,000")
+    tab.type("Large B", "50000000")
+    tab.type("Large C", "4000000")
+    tab.type("Large D", "3000000")
+    tab.click("Save")
+    expect tab.has_text(css("form"), "A lower grade can't have a higher price.")
+    tab.type("Large B", "5000000")
+    tab.click("Save")
+
+    growers_tab = member("sri").open_tab("/buyers")
+    expect not growers_tab.is_visible("Add a buyer")
+    growers_tab.click("Jati Mulya")
+    expect growers_tab.is_visible("Jepara") and not growers_tab.is_visible("Update prices")
+    expect table_rows(growers_tab, "Prices")
+      == ["Large, 30 cm and up | Rp 6,000,000 | Rp 5,000,000 | Rp 4,000,000 | Rp 3,000,000"]
   })
 }

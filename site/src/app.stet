@@ -4,11 +4,14 @@ import calls { CallError }
 import site
 import ./layout { Lobby }
 import ./account_screen
+import ./buyer_screen
+import ./buyers_screen
 import ./grading_screen
 import ./home_screen
 import ./log_screen
 import ./logs_screen
 import ./people_screen
+import ./prices_screen
 import ./reset_screens
 import ./sign_in { SignInForm }
 

@@ -7,3 +7,5 @@ pub fn cubic_meters(liters: Int) -> Text {
 }
 
 pub fn dimensions(measures: Measures) -> Text { "{measures.diameter} × {measures.length} cm" }
+
+pub fn rupiah(amount: Int) -> Text { "Rp {locale.number(amount)}" }

@@ -1,0 +1,45 @@
+// One buyer: how they grade, and what they say that they pay.
+import locale
+import ../../src/account
+import ../../src/buyers
+import ./buyer_forms { EditBuyerDialog }
+import ./layout { Shell }
+import ./price_table { PriceTable }
+
+view BuyerScreen(id: Text) at "/buyers/{id}" in Shell {
+  live me = await Server.account.me()
+  live report = await Server.buyers.one(id)
+  live buyer = @report.details
+  var is_editing = false
+
+  <title>{@buyer.name}</title>
+  <header>
+    <hgroup>
+      <h1>{@buyer.name}</h1>
+      <p>{[@buyer.place, @buyer.phone].filter(it => not it.is_blank()).join(" · ")}</p>
+    </hgroup>
+    if @me.rights.has(:keep_buyers) {
+      <button on.click={@is_editing = true}>"Edit details"</button>
+      <a class="button primary" href="/buyers/{id}/prices">"Update prices"</a>
+    }
+  </header>
+  if not @buyer.is_buying {
+    <p class="alert warning">
+      "This buyer no longer buys from us, so they're left out of comparisons."
+    </p>
+  }
+  <section>
+    <h2>"Price list"</h2>
+    if @report.current is some(current) {
+      <p class="muted">
+        "For a cubic meter, by their own grade, as of {locale.date(current.day)}."
+      </p>
+      <PriceTable prices={current.prices}/>
+    } else {
+      <p class="empty">"No prices have been entered yet."</p>
+    }
+  </section>
+  if @is_editing {
+    <EditBuyerDialog report={@report} on.close={@is_editing = false}/>
+  }
+}
