@@ -35,13 +35,24 @@ pub fn own_logs(db: State, user: User) -> List<(Int, TeakLog)> {
   db.logs.all_with_key(it => it.grower, user.id).to_list()
 }
 
+// Everyone's logs that haven't been sold.
 pub fn yard(db: State, user: User) -> List<(Int, TeakLog)> {
   permit(user, :see_all_logs)
-  db.logs.all().to_list()
+  db.logs.all_by(it => it.in_yard).to_list()
 }
 
 // To correct a log is to remeasure or remove it.
-pub type LogAction = see | grade | correct
+pub type LogAction = see | grade | correct | sell
+
+type Stage = waiting | graded | sold | sale_canceled
+
+fn stage_of(saved: TeakLog) -> Stage {
+  match saved.fate {
+    :unsold => if saved.gradings.is_empty() { :waiting } else { :graded }
+    :sold(_) => :sold
+    :sale_canceled => :sale_canceled
+  }
+}
 
 // Returns why the user may not do this to a log that they can see, or none if they may. Queries ask
 // this too, so the page offers only what the server would allow.
@@ -50,19 +61,27 @@ pub fn log_refusal(user: User, saved: TeakLog, action: LogAction) -> Str? {
     action,
     is_own: saved.grower_id == user.id,
     is_grader: may(user, :grade),
-    is_graded: not saved.gradings.is_empty(),
+    stage: stage_of(saved),
   )
 }
 
+const locked = "A sale has been recorded for this log, so it can't be changed."
+
 // The first row that matches wins.
-table log_refusals(action: LogAction, is_own: Bool, is_grader: Bool, is_graded: Bool) -> Str? {
-  :see     | _     | _     | _     => none
-  _        | false | true  | _     => none
-  :grade   | _     | false | _     => "Only a grader can give the cooperative's grade."
-  :grade   | _     | _     | _     => "You can't grade your own log. Ask another grader."
-  :correct | true  | _     | false => none
-  :correct | true  | _     | true  => "This log has been graded, so ask a grader to correct it."
-  :correct | _     | _     | _     => "Only its grower or a grader can correct a log."
+table log_refusals(action: LogAction, is_own: Bool, is_grader: Bool, stage: Stage) -> Str? {
+  :see     | _     | _     | _              => none
+  :sell    | false | _     | _              => "Only its grower can record a log's sale."
+  :sell    | _     | _     | :waiting       => "A log has to be graded before it's sold."
+  :sell    | _     | _     | :sold          => "That log has already been sold."
+  :sell    | _     | _     | _              => none
+  _        | _     | _     | :sold          => locked
+  _        | _     | _     | :sale_canceled => locked
+  _        | false | true  | _              => none
+  :grade   | _     | false | _              => "Only a grader can give the cooperative's grade."
+  :grade   | _     | _     | _              => "You can't grade your own log. Ask another grader."
+  :correct | true  | _     | :waiting       => none
+  :correct | true  | _     | _              => "This log is graded, so ask a grader to correct it."
+  :correct | _     | _     | _              => "Only its grower or a grader can correct a log."
 }
 
 // Returns the log if the user may do `action` to it. A grower can't tell another's log from one

@@ -5,6 +5,7 @@ import ./account { joined, signed_in }
 import ./buyers { add_buyer, usual_prices }
 import ./main { play }
 import ./people { invited, member }
+import ./sales { Village }
 
 // This fails if a grower can see or change what's another's, or if anyone can use what isn't for
 // their role. It finds each export by itself.
@@ -45,7 +46,9 @@ fn set_up_users(name: Str) -> Customer {
   (newcomer, signed_out) = (joined("new-{name}"), member("old-{name}"))
   expect signed_out.post("/_calls/sign_out", "").status() == 204
   (leaver, leaver_id) = invited("left-{name}", :manager)
-  _ = add_buyer(grader, "Mill of {name}", usual_prices)
+  buyer_id = add_buyer(grader, "Mill {name.size}", usual_prices)
+  village = Village { sri: grower, joko: grader, buyer_id }
+  _ = village.sell([(:a, :b)])
   Customer {
     people: [grower],
     staff: [copy manager, copy grader],

@@ -39,3 +39,20 @@ pub fn may_correct(actor: Actor, was: TeakLog?, now: TeakLog?) -> Bool {
     or actor.is_grader_of(earlier)
     or (actor.id == earlier.grower_id and earlier.gradings.is_empty())
 }
+
+pub fn keeps_lock(was: TeakLog?, now: TeakLog?) -> Bool {
+  earlier = was else return true
+  if earlier.fate is :unsold { return true }
+  log = now else return false
+  log.fate is not :unsold and log.gradings == earlier.gradings and log.measures == earlier.measures
+}
+
+// This covers a change to the buyer's grade too.
+pub fn may_sell(actor: Actor, was: TeakLog?, now: TeakLog?) -> Bool {
+  log = now else return true
+  :sold(sold) = log.fate else return true
+  earlier = was else return false
+  if earlier.fate == log.fate { return true }
+  if earlier.fate is :sold(before) and before.sale_id != sold.sale_id { return false }
+  actor.id == log.grower_id and not log.gradings.is_empty()
+}

@@ -19,19 +19,40 @@ pub type Note = Text where it.char_count() <= 200, "Keep this to 200 characters.
 
 pub data Grading { grade: Grade, note: Note, grader_id: Text, at: Moment }
 
+// `grade` is the one that the buyer gave.
+pub data Sold { sale_id: Text, buyer_id: Text, grade: Grade }
+
+// A log whose sale was canceled can be sold again, but stays locked.
+pub type Fate = unsold | sold(Sold) | sale_canceled
+
 pub data TeakLog {
   grower_id: Text,
   measures: Measures,
   gradings: List<Grading> = [],  // The last of these stands.
+  fate: Fate = :unsold,
+}
+
+pub fn TeakLog.is_locked(self) -> Bool { @fate is not :unsold }
+
+pub fn TeakLog.sold(self) -> Sold? {
+  if @fate is :sold(sold) { sold } else { none }
 }
 
 // The cooperative's grade, or none while the log waits for one.
 pub fn TeakLog.grade(self) -> Grade? { @gradings.last()?.grade }
 
-pub data LogIndexes { grower: store.Index<Text> }
+pub data LogIndexes {
+  grower: store.Index<Text>,
+  in_yard: store.Index<Int>,
+  sale: store.Index<Text>,
+}
 
 pub LogIndexes is store.Indexes<Int, TeakLog> {
-  fn add_keys(edit self, _number: Int, log: TeakLog) { @grower.add(log.grower_id) }
+  fn add_keys(edit self, number: Int, log: TeakLog) {
+    @grower.add(log.grower_id)
+    sold = log.sold() else return @in_yard.add(number)
+    @sale.add(sold.sale_id)
+  }
 }
 
 pub data Buyer { name: Name, place: Note, phone: Note, is_buying: Bool = true }
@@ -47,6 +68,19 @@ pub BuyerIndexes is store.Indexes<Text, Buyer> {
 
 pub data PostedPrices { prices: PriceList, day: time.Date, poster_id: Text }
 
+pub data Sale {
+  grower_id: Text,
+  buyer_id: Text,
+  day: time.Date,
+  prices: PriceList?,  // The buyer's list on that day, if they had one.
+}
+
+pub data SaleIndexes { grower: store.Index<Text> }
+
+pub SaleIndexes is store.Indexes<Text, Sale> {
+  fn add_keys(edit self, _id: Text, sale: Sale) { @grower.add(sale.grower_id) }
+}
+
 pub type State {
   // By user id. Show these to others, and not email addresses.
   pub names: store.Table<Text, Name> = store.Table(),
@@ -59,12 +93,18 @@ pub type State {
 
   // By the buyer's id and then the list's, which puts them in the order that they were posted.
   pub price_lists: store.Table<(Text, Text), PostedPrices> = store.Table(),
+
+  pub sales: store.Table<Text, Sale, store.InMemory, SaleIndexes> = store.Table(),
 }
 
 pub State is store.Tables
 
 pub fn State.current_prices(self, buyer_id: Str) -> PostedPrices? {
   @price_lists.all().under(buyer_id).reversed().limit(1).values().first()
+}
+
+pub fn State.prices_on(self, buyer_id: Str, day: time.Date) -> PriceList? {
+  @price_lists.all().under(buyer_id).values().last_where(posted => posted.day <= day)?.prices
 }
 
 pub const database = saved_state.Database<State>.new()
@@ -86,7 +126,7 @@ pub State is saved_state.Stored {
   // This runs after every change, and if a rule is broken, nothing is saved. Each `proved require`
   // also has `stet prove` show that no mutation can break that rule.
   fn rules(before: State, after: State, edit tx: saved_state.Tx) {
-    State { names, logs, last_log_number: _, buyers, price_lists } = after
+    State { names, logs, last_log_number: _, buyers, price_lists, sales } = after
     actor = Actor { id: tx.user_id, role: roles.with_rank(tx.role) }
 
     only_own_name = names.all_changes(before.names, (member_id, _, _) => member_id == actor.id)
@@ -118,6 +158,19 @@ pub State is saved_state.Stored {
       logs.all_changes(before.logs, (_, was, now) => log_rules.may_correct(actor, was, now)),
     )
     proved require kept_corrections
+
+    kept_locks = tx.keeps_rule(
+      "nobody regrades, remeasures or removes a log once a sale is recorded",
+      logs.all_changes(before.logs, (_, was, now) => log_rules.keeps_lock(was, now)),
+    )
+    proved require kept_locks
+
+    kept_sellers = tx.keeps_rule(
+      "only its grower sells a log, once it's graded, and in one sale at a time",
+      logs.all_changes(before.logs, (_, was, now) => log_rules.may_sell(actor, was, now))
+        and sales.all_new_values(before.sales, sale => sale.grower_id, id => id == actor.id),
+    )
+    proved require kept_sellers
 
     is_office = actor.role is :grader | :manager
     kept_buyers = tx.keeps_rule(

@@ -1,5 +1,6 @@
 // These tests break each rule in `State.rules` on purpose. The mutations never do, so nothing else
 // would notice if a rule were weakened or removed.
+import ./buyers { usual_prices }
 
 const sri = Actor { id: "sri", role: :grower }
 const budi = Actor { id: "budi", role: :grower }
@@ -9,13 +10,23 @@ const manager = Actor { id: "dewi", role: :manager }
 // Sri has a log at each stage, under these numbers.
 const waiting = 1
 const graded = 2
+const sold = 3
+const canceled = 4
 
 const new_log = TeakLog { grower_id: "sri", measures: Measures { diameter: 25, length: 200 } }
 
+const mill = Buyer { name: "Mill", place: "", phone: "" }
+const day = time.date(Moment.epoch())
+const posted = PostedPrices { prices: usual_prices, day, poster_id: "joko" }
+
 fn sample_state() -> State {
   var db = State {}
-  for number in [waiting, graded] { db.logs.insert(number, new_log) }
-  regrade(edit db, graded, grader)
+  for number in [waiting, graded, sold, canceled] { db.logs.insert(number, new_log) }
+  for number in [graded, sold, canceled] { regrade(edit db, number, grader) }
+  db.buyers.insert("mill", mill)
+  db.price_lists.insert(("mill", "1"), posted)
+  sell(edit db, sold, "first")
+  change_log(edit db, canceled, log => { log.fate = :sale_canceled })
   db
 }
 
@@ -28,6 +39,13 @@ fn change_log(edit db: State, number: Int, change: fn(edit TeakLog)) {
 fn regrade(edit db: State, number: Int, signer: Actor) {
   grading = Grading { grade: :a, note: "", grader_id: signer.id, at: Moment.epoch() }
   change_log(edit db, number, log => log.gradings.push(grading))
+}
+
+fn sell(edit db: State, number: Int, sale_id: Str, grade: Grade = :b) {
+  db.sales.put(sale_id, Sale { grower_id: "sri", buyer_id: "mill", day, prices: none })
+  change_log(edit db, number, log => {
+    log.fate = :sold(Sold { sale_id, buyer_id: "mill", grade })
+  })
 }
 
 fn is_allowed(actor: Actor, make_edit: fn(edit State)) -> Bool {
@@ -84,4 +102,35 @@ test "a log is corrected by a grader, or by its grower until it's graded" {
   expect may == is_allowed(actor, db => db.logs.remove(number))
   expect may
     == is_allowed(actor, db => change_log(edit db, number, log => { log.measures.length = 300 }))
+}
+
+test "nobody regrades, remeasures or removes a log once a sale is recorded" {
+  (actor, number) = (each(grader, sri, manager), each(sold, canceled))
+  expect not is_allowed(actor, db => regrade(edit db, number, actor))
+  expect not is_allowed(actor, db => db.logs.remove(number))
+  expect not is_allowed(actor, db => change_log(edit db, number, log => {
+    log.measures.length = 300
+  }))
+
+  expect not is_allowed(actor, db => change_log(edit db, number, log => { log.fate = :unsold }))
+}
+
+test "only its grower sells a log, once it's graded, and in one sale at a time" {
+  expect is_allowed(sri, db => sell(edit db, each(graded, canceled), "second"))
+  expect is_allowed(sri, db => sell(edit db, sold, "first", grade: :d))
+  expect not is_allowed(sri, db => sell(edit db, each(waiting, sold), "second"))
+  other = each(budi, grader, manager)
+  expect not is_allowed(other, db => sell(edit db, each(graded, sold), "first", grade: :d))
+}
+
+test "only a grader or a manager changes buyers and prices" {
+  (actor, may) = each((grader, true), (manager, true), (sri, false))
+  expect may == is_allowed(actor, db => db.buyers.put("mill", Buyer { ..mill, place: "Jepara" }))
+  expect may == is_allowed(actor, db => db.price_lists.put(("mill", "2"), posted))
+}
+
+test "a price list is never rewritten" {
+  rewritten = PostedPrices { ..posted, poster_id: "dewi" }
+  expect not is_allowed(manager, db => db.price_lists.put(("mill", "1"), rewritten))
+  expect not is_allowed(manager, db => db.price_lists.remove(("mill", "1")))
 }

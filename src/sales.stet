@@ -1,0 +1,59 @@
+// Recording a sale, with the grade that the buyer gave each log.
+import calls
+import time
+import server/backend { Tx, User }
+import ../share/grades { Grade }
+import ../share/java_time { date_in_java }
+import ./access
+import ./state { Sale, Sold, State, TeakLog }
+
+// One log's grade by the cooperative, as the grower saw it, and by the buyer.
+pub data Verdict { key number: Int, ours: Grade, theirs: Grade }
+
+pub data Terms { buyer_id: Text, day: time.Date }
+
+export mutation record(
+  user: User,
+  edit db: State,
+  edit tx: Tx,
+  verdicts: List<Verdict>,
+  terms: Terms,
+) -> Text {
+  Terms { buyer_id, day } = terms
+  _ = access.buyer(db, user, buyer_id, :take_part)
+  if verdicts.is_empty() {
+    fail calls.invalid("Choose the buyer's grade for each log that you sold.")
+  }
+
+  if day > date_in_java(tx.now) {
+    fail calls.invalid("That day hasn't come yet.", field: "day")
+  }
+
+  sale_id = tx.new_id()
+  db.sales.insert(sale_id, Sale {
+    grower_id: user.id,
+    buyer_id,
+    day,
+    prices: db.prices_on(buyer_id, day),
+  })
+
+  for verdict in verdicts {
+    var log = access.log(db, user, verdict.number, :sell)
+    check_graded_as_seen(log, verdict, day)
+    log.fate = :sold(Sold { sale_id, buyer_id, grade: verdict.theirs })
+    db.logs.put(verdict.number, log)
+  }
+
+  sale_id
+}
+
+// A sale locks the cooperative's grade for good, so that has to be the one that the grower saw.
+fn check_graded_as_seen(log: TeakLog, verdict: Verdict, day: time.Date) {
+  if log.grade() != verdict.ours {
+    fail calls.invalid("Log {verdict.number} has just been regraded. Check it, and save again.")
+  }
+
+  if log.gradings.all(grading => date_in_java(grading.at) > day) {
+    fail calls.invalid("Log {verdict.number} hadn't been graded by that day.", field: "day")
+  }
+}

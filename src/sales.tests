@@ -1,0 +1,117 @@
+import calls { Edit }
+import tasks
+import server/scenarios { TestClient, kill, start, wait }
+import ../share/timber { Measures }
+import ./buyers { add_buyer, usual_prices }
+import ./grading { give_grade, seen_log }
+import ./logs { medium_log }
+import ./main { play }
+import ./people { member }
+
+with scenarios
+
+// A grower, a grader and a buyer, which is the least that a sale takes.
+pub data Village { sri: TestClient, joko: TestClient, buyer_id: Text }
+
+pub fn Village.new() -> Village {
+  joko = member("joko", :grader)
+  Village { sri: member("sri"), buyer_id: add_buyer(joko, "Jati Mulya", usual_prices), joko }
+}
+
+// Sri enters a log, and Joko grades it.
+pub fn Village.graded_log(self, grade: Grade, measures: Measures = medium_log) -> Int {
+  number = @sri.send(Server.logs.add(measures, 1))[0]
+  give_grade(@joko, number, grade)
+  number
+}
+
+// Sri sells a new log for each pair, which is our grade and then the buyer's.
+pub fn Village.sell(self, pairs: [(Grade, Grade)]) -> Text {
+  verdicts = pairs.map(((ours, theirs)) => Verdict { number: @graded_log(ours), ours, theirs })
+  @sri.send(Server.sales.record(verdicts, @terms()))
+}
+
+// A scene starts on the first of March.
+pub fn Village.terms(self, day_of_march: Int = 1) -> Terms {
+  day = time.Date.of(2027, 3, day_of_march) else panic("March has that day")
+  Terms { buyer_id: @buyer_id, day }
+}
+
+pub fn a_as_b(number: Int) -> Verdict { Verdict { number, ours: :a, theirs: :b } }
+
+test "once a sale is recorded, the grader can't change its log, even after a restart" {
+  play(() => {
+    village = Village()
+    _ = village.sell([(:a, :c)])
+    kill()
+    start([])
+    joko = village.joko
+    expect give_grade(joko, 1, :c) fails e
+      and e.message == "A sale has been recorded for this log, so it can't be changed."
+    expect joko.send(Server.logs.remove(seen_log(joko, 1))) fails e and e.kind is :forbidden
+    shorter = Edit.of(medium_log, Measures { diameter: 25, length: 100 })
+    expect joko.send(Server.logs.remeasure(1, shorter)) fails e and e.kind is :forbidden
+    expect joko.send(Server.grading.yard()).is_empty()
+  })
+}
+
+test "a sale with a mistake in it is refused whole, and says why" {
+  play(() => {
+    village = Village()
+    _ = village.sell([(:a, :a)])
+    (ready, regraded) = (village.graded_log(:a), village.graded_log(:c))
+    ungraded = village.sri.send(Server.logs.add(medium_log, 1))[0]
+    for (number, reason) in [
+      (1, "That log has already been sold."),
+      (ready, "That log has already been sold."),
+      (regraded, "Log 3 has just been regraded. Check it, and save again."),
+      (ungraded, "A log has to be graded before it's sold."),
+      (99, "That log can't be found. It may have been removed."),
+    ] {
+      sale = Server.sales.record([a_as_b(ready), a_as_b(number)], village.terms())
+      expect village.sri.send(sale) fails e and e.message == reason
+    }
+
+    expect village.joko.send(Server.grading.yard()).size == 3
+  })
+}
+
+test "nobody records a sale of someone else's log" {
+  play(() => {
+    village = Village()
+    sale = Server.sales.record([a_as_b(village.graded_log(:a))], village.terms())
+    expect member("budi").send(sale) fails e and e.kind is :not_found
+    expect village.joko.send(sale) fails e
+      and e.message == "Only its grower can record a log's sale."
+  })
+}
+
+test "a sale's day is from when its logs were graded until today in Java" {
+  play(() => {
+    village = Village()
+    verdicts = [a_as_b(village.graded_log(:a))]
+    expect village.sri.send(Server.sales.record(verdicts, village.terms(2))) fails e
+      and e.message == "That day hasn't come yet."
+
+    wait(9h)  // It's now the second in Java, and still the first in UTC.
+    later = [a_as_b(village.graded_log(:a))]
+    expect village.sri.send(Server.sales.record(later, village.terms(1))) fails e
+      and e.message == "Log 2 hadn't been graded by that day."
+    _ = village.sri.send(Server.sales.record(later, village.terms(2)))
+    _ = village.sri.send(Server.sales.record(verdicts, village.terms(1)))
+  })
+}
+
+test "of two sales and a regrading that race for one log, just one is saved" {
+  play(() => {
+    village = Village()
+    number = village.graded_log(:a)
+    racers = [
+      village.sri.new_call(Server.sales.record([a_as_b(number)], village.terms())),
+      village.joko.new_call(Server.grading.give(seen_log(village.joko, number), :b, "")),
+      village.sri.new_call(Server.sales.record([a_as_b(number)], village.terms())),
+    ]
+    replies = simulate(only: [], () => tasks.map_index(racers.size, i => racers[i].send()))
+    expect replies.count(reply => reply.status() == 200) == 1
+  })
+}
