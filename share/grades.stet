@@ -9,3 +9,12 @@ pub table Grade | letter: Str | meaning: Str {
 }
 
 pub Grade is fields.Fields
+
+// Which way a buyer moved a log from the cooperative's grade.
+pub type Shift = up | kept | down
+
+pub fn shift(ours: Grade, theirs: Grade) -> Shift {
+  if theirs == ours { :kept } else if Int(theirs) > Int(ours) { :down } else { :up }
+}
+
+expect shift(:b, :a) == :up and shift(:b, :b) == :kept and shift(:b, :d) == :down

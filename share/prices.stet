@@ -19,6 +19,9 @@ pub fn Rates.price(self, grade: Grade) -> Price {
   }
 }
 
+// What a log of this grade and volume comes to, leaving off any part of a rupiah.
+pub fn Rates.value(self, grade: Grade, volume: Liters) -> Int { @price(grade) * volume / 1_000 }
+
 // A size has no rates if the buyer doesn't take it.
 pub data PriceList { small: Rates?, medium: Rates?, large: Rates? }
   where small is not none or medium is not none or large is not none,

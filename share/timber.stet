@@ -30,7 +30,9 @@ pub table SizeClass | label: Str | diameters: Str {
   large             | "Large"    | "30 cm and up"
 }
 
-pub table size_class(diameter: Diameter) -> SizeClass {
+pub fn Measures.size(self) -> SizeClass { size_class(@diameter) }
+
+table size_class(diameter: Diameter) -> SizeClass {
   4..=19  => :small
   20..=29 => :medium
   else    => :large

@@ -2,24 +2,26 @@
 // test the user themselves.
 import calls
 import server/backend { User }
+import server/private_rows
 import ./roles { Role }
-import ./state { Buyer, State, TeakLog }
+import ./state { Amount, Buyer, Sale, State, TeakLog }
 
 pub table Right | refusal: Str {
   take_part     | "The cooperative's manager hasn't let you in yet."
   see_all_logs  | "Only a grader or the manager can see everyone's logs."
   grade         | "Only a grader can give the cooperative's grade."
   keep_buyers   | "Only a grader or the manager can change buyers and their prices."
+  audit_sales   | "Only the manager can see everyone's sales."
   manage_people | "Only the manager can do that."
 }
 
 table role_may(role: Role, right: Right) -> Bool {
-  :newcomer           | _                             => false
-  _                   | :take_part                    => true
-  :grader or :manager | :see_all_logs or :keep_buyers => true
-  :grader             | :grade                        => true
-  :manager            | :manage_people                => true
-  _                   | _                             => false
+  :newcomer           | _                              => false
+  _                   | :take_part                     => true
+  :grader or :manager | :see_all_logs or :keep_buyers  => true
+  :grader             | :grade                         => true
+  :manager            | :audit_sales or :manage_people => true
+  _                   | _                              => false
 }
 
 pub fn may(user: User, right: Right) -> Bool { role_may(roles.with_rank(user.role), right) }
@@ -106,4 +108,30 @@ pub fn buyers(db: State, user: User) -> List<(Text, Buyer)> {
 pub fn buyer(db: State, user: User, id: Str, needed: Right) -> Buyer {
   permit(user, needed)
   db.buyers.get(id) else fail calls.not_found("There's no such buyer.")
+}
+
+// ## Sales
+// A false sale would skew everyone's estimates, so the manager can look into any of them.
+
+pub fn sales(db: State, user: User) -> List<(Text, Sale)> {
+  permit(user, :take_part)
+  if may(user, :audit_sales) { return db.sales.all().to_list() }
+  db.sales.all_with_key(it => it.grower, user.id).to_list()
+}
+
+pub fn sale(db: State, user: User, id: Str) -> Sale {
+  permit(user, :take_part)
+  if db.sales.get(id) is some(saved) and (saved.grower_id == user.id or may(user, :audit_sales)) {
+    return saved
+  }
+
+  fail calls.not_found("That sale can't be found.")
+}
+
+// This is the only function that can look inside a payment, as main.stet claims.
+pub fn own_payment(db: State, user: User, sale_id: Str) -> Amount? {
+  claim if result is not none { db.payments.get(sale_id)?.owner == user.id }
+
+  payment = try db.payments.get(sale_id)
+  payment.read(private_rows.read_as(user.id))?.amount
 }

@@ -1,11 +1,13 @@
+import calls { Edit }
 import server/access_test { Customer }
 import server/scenarios { anonymous }
 import server/two_worlds
 import ./account { joined, signed_in }
 import ./buyers { add_buyer, usual_prices }
+import ./logs { medium_log }
 import ./main { play }
 import ./people { invited, member }
-import ./sales { Village }
+import ./sales { Terms, Village, a_as_b }
 
 // This fails if a grower can see or change what's another's, or if anyone can use what isn't for
 // their role. It finds each export by itself.
@@ -33,6 +35,23 @@ test "only a manager can tell what a member's email address is" with scenarios {
   })
 }
 
+test "nobody else can tell what a grower was paid" with scenarios {
+  set_time_limit(5m)
+  two_worlds.run(play, worlds => {
+    village = Village()
+    verdicts = [a_as_b(village.graded_log(:a))]
+    _ = worlds.secretly_either(
+      owner: village.sri,
+      outsiders: [member("budi"), village.joko, signed_in("admin")],
+      () => village.sri.post_call(Server.sales.record(verdicts, Terms {
+        ..village.terms(),
+        paid: 290_000,
+      })),
+      () => village.sri.post_call(Server.sales.record(verdicts, village.terms())),
+    )
+  })
+}
+
 const buyer_reports = "/_calls/buyers/list /_calls/buyers/one"
 
 // What a newcomer may use comes after `except`, so that a route that's added later is refused too.
@@ -46,9 +65,11 @@ fn set_up_users(name: Str) -> Customer {
   (newcomer, signed_out) = (joined("new-{name}"), member("old-{name}"))
   expect signed_out.post("/_calls/sign_out", "").status() == 204
   (leaver, leaver_id) = invited("left-{name}", :manager)
-  buyer_id = add_buyer(grader, "Mill {name.size}", usual_prices)
+  buyer_id = add_buyer(grader, "Mill of {name}", usual_prices)
   village = Village { sri: grower, joko: grader, buyer_id }
-  _ = village.sell([(:a, :b)])
+  _ = village.sell([(:a, :b)], paid: 290_000)
+  number = grower.send(Server.logs.add(medium_log, 2))[0]
+  _ = grower.send(Server.logs.remeasure(number, Edit.of(medium_log, medium_log)))
   Customer {
     people: [grower],
     staff: [copy manager, copy grader],

@@ -7,6 +7,7 @@ import ./buyers
 import ./grading
 import ./logs
 import ./people
+import ./receipts
 import ./reset
 import ./sales
 import ./state { database }
@@ -25,6 +26,7 @@ pub fn add(edit router: backend.Router) {
   grading.add_routes(edit router)
   logs.add_routes(edit router)
   people.add_routes(edit router)
+  receipts.add_routes(edit router)
   reset.add_routes(edit router)
   sales.add_routes(edit router)
   backend.add_sign_out(edit router, database)

@@ -2,15 +2,16 @@
 import calls
 import time
 import server/backend { Tx, User }
+import server/private_rows { Private }
 import ../share/grades { Grade }
 import ../share/java_time { date_in_java }
 import ./access
-import ./state { Sale, Sold, State, TeakLog }
+import ./state { Amount, Payment, Sale, Sold, State, TeakLog }
 
 // One log's grade by the cooperative, as the grower saw it, and by the buyer.
 pub data Verdict { key number: Int, ours: Grade, theirs: Grade }
 
-pub data Terms { buyer_id: Text, day: time.Date }
+pub data Terms { buyer_id: Text, day: time.Date, paid: Amount? }
 
 export mutation record(
   user: User,
@@ -19,7 +20,7 @@ export mutation record(
   verdicts: List<Verdict>,
   terms: Terms,
 ) -> Text {
-  Terms { buyer_id, day } = terms
+  Terms { buyer_id, day, paid } = terms
   _ = access.buyer(db, user, buyer_id, :take_part)
   if verdicts.is_empty() {
     fail calls.invalid("Choose the buyer's grade for each log that you sold.")
@@ -42,6 +43,10 @@ export mutation record(
     check_graded_as_seen(log, verdict, day)
     log.fate = :sold(Sold { sale_id, buyer_id, grade: verdict.theirs })
     db.logs.put(verdict.number, log)
+  }
+
+  if paid is some(amount) {
+    db.payments.put(sale_id, Private(user.id, Payment { amount }))
   }
 
   sale_id

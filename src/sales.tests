@@ -26,15 +26,15 @@ pub fn Village.graded_log(self, grade: Grade, measures: Measures = medium_log) -
 }
 
 // Sri sells a new log for each pair, which is our grade and then the buyer's.
-pub fn Village.sell(self, pairs: [(Grade, Grade)]) -> Text {
+pub fn Village.sell(self, pairs: [(Grade, Grade)], paid: Amount? = none) -> Text {
   verdicts = pairs.map(((ours, theirs)) => Verdict { number: @graded_log(ours), ours, theirs })
-  @sri.send(Server.sales.record(verdicts, @terms()))
+  @sri.send(Server.sales.record(verdicts, Terms { ..@terms(), paid }))
 }
 
 // A scene starts on the first of March.
 pub fn Village.terms(self, day_of_march: Int = 1) -> Terms {
   day = time.Date.of(2027, 3, day_of_march) else panic("March has that day")
-  Terms { buyer_id: @buyer_id, day }
+  Terms { buyer_id: @buyer_id, day, paid: none }
 }
 
 pub fn a_as_b(number: Int) -> Verdict { Verdict { number, ours: :a, theirs: :b } }

@@ -3,6 +3,7 @@
 import time
 import unicode
 import server/members
+import server/private_rows { Private }
 import server/saved_state
 import server/store
 import ../share/grades { Grade }
@@ -81,6 +82,10 @@ pub SaleIndexes is store.Indexes<Text, Sale> {
   fn add_keys(edit self, _id: Text, sale: Sale) { @grower.add(sale.grower_id) }
 }
 
+pub type Amount = Int where 0 <= it <= 1_000_000_000_000, "Enter an amount in whole rupiah."
+
+pub data Payment { amount: Amount }
+
 pub type State {
   // By user id. Show these to others, and not email addresses.
   pub names: store.Table<Text, Name> = store.Table(),
@@ -95,6 +100,7 @@ pub type State {
   pub price_lists: store.Table<(Text, Text), PostedPrices> = store.Table(),
 
   pub sales: store.Table<Text, Sale, store.InMemory, SaleIndexes> = store.Table(),
+  pub payments: store.Table<Text, Private<Payment>> = store.Table(),  // By the sale's id.
 }
 
 pub State is store.Tables
@@ -105,6 +111,10 @@ pub fn State.current_prices(self, buyer_id: Str) -> PostedPrices? {
 
 pub fn State.prices_on(self, buyer_id: Str, day: time.Date) -> PriceList? {
   @price_lists.all().under(buyer_id).values().last_where(posted => posted.day <= day)?.prices
+}
+
+pub fn State.logs_in_sale(self, sale_id: Str) -> List<(Int, TeakLog)> {
+  @logs.all_with_key(it => it.sale, sale_id).to_list()
 }
 
 pub const database = saved_state.Database<State>.new()
@@ -126,7 +136,7 @@ pub State is saved_state.Stored {
   // This runs after every change, and if a rule is broken, nothing is saved. Each `proved require`
   // also has `stet prove` show that no mutation can break that rule.
   fn rules(before: State, after: State, edit tx: saved_state.Tx) {
-    State { names, logs, last_log_number: _, buyers, price_lists, sales } = after
+    State { names, logs, last_log_number: _, buyers, price_lists, sales, payments } = after
     actor = Actor { id: tx.user_id, role: roles.with_rank(tx.role) }
 
     only_own_name = names.all_changes(before.names, (member_id, _, _) => member_id == actor.id)
@@ -171,6 +181,17 @@ pub State is saved_state.Stored {
         and sales.all_new_values(before.sales, sale => sale.grower_id, id => id == actor.id),
     )
     proved require kept_sellers
+
+    kept_payments = tx.keeps_rule(
+      "only its grower enters or changes a payment",
+      payments.all_old_rows(before.payments, payment => payment.owner == actor.id)
+        and payments.all_new_values(
+          before.payments,
+          payment => payment.owner,
+          id => id == actor.id,
+        ),
+    )
+    proved require kept_payments
 
     is_office = actor.role is :grader | :manager
     kept_buyers = tx.keeps_rule(

@@ -26,6 +26,7 @@ fn sample_state() -> State {
   db.buyers.insert("mill", mill)
   db.price_lists.insert(("mill", "1"), posted)
   sell(edit db, sold, "first")
+  db.payments.insert("first", Private("sri", Payment { amount: 300_000 }))
   change_log(edit db, canceled, log => { log.fate = :sale_canceled })
   db
 }
@@ -133,4 +134,11 @@ test "a price list is never rewritten" {
   rewritten = PostedPrices { ..posted, poster_id: "dewi" }
   expect not is_allowed(manager, db => db.price_lists.put(("mill", "1"), rewritten))
   expect not is_allowed(manager, db => db.price_lists.remove(("mill", "1")))
+}
+
+test "only its grower enters or changes a payment" {
+  (actor, may) = each((sri, true), (budi, false), (manager, false))
+  expect may == is_allowed(actor, db => db.payments.remove("first"))
+  expect may
+    == is_allowed(actor, db => db.payments.put("second", Private("sri", Payment { amount: 1 })))
 }
