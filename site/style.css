@@ -24,8 +24,4 @@ fieldset[name=code] { display: contents }
 .grade-c { --grade: #dfa85c; --on-grade: #33200c }
 .grade-d { --grade: #e3d3b5; --on-grade: #33200c }
 
-/* These are large enough for a thumb, out in the yard. */
-.grade-choices { display: inline-flex; gap: 0.375rem }
-.grade-choice { position: relative; display: grid; place-items: center; width: 2.5rem; height: 2.5rem; padding: 0; border: 2px solid var(--grade); border-radius: 50%; font-weight: 700; cursor: pointer }
-.grade-choice[aria-pressed=true] { background: var(--grade); color: var(--on-grade) }
 .wide-form { max-width: none }

@@ -113,6 +113,10 @@ pub fn buyer(db: State, user: User, id: Str, needed: Right) -> Buyer {
 // ## Sales
 // A false sale would skew everyone's estimates, so the manager can look into any of them.
 
+pub fn may_see_sales_of(user: User, grower_id: Str) -> Bool {
+  grower_id == user.id or may(user, :audit_sales)
+}
+
 pub fn sales(db: State, user: User) -> List<(Text, Sale)> {
   permit(user, :take_part)
   if may(user, :audit_sales) { return db.sales.all().to_list() }
@@ -121,10 +125,7 @@ pub fn sales(db: State, user: User) -> List<(Text, Sale)> {
 
 pub fn sale(db: State, user: User, id: Str) -> Sale {
   permit(user, :take_part)
-  if db.sales.get(id) is some(saved) and (saved.grower_id == user.id or may(user, :audit_sales)) {
-    return saved
-  }
-
+  if db.sales.get(id) is some(saved) and may_see_sales_of(user, saved.grower_id) { return saved }
   fail calls.not_found("That sale can't be found.")
 }
 

@@ -21,6 +21,7 @@ pub data ListedLog {
   grower_id: Text,
   grower: Text,
   is_own: Bool,
+  is_sold: Bool,
   may_grade: Bool,
   may_correct: Bool,
 }
@@ -31,6 +32,7 @@ pub fn ListedLog.new(db: State, user: User, number: Int, log: TeakLog) -> Listed
     grower_id: log.grower_id,
     grower: name_of(db, log.grower_id),
     is_own: log.grower_id == user.id,
+    is_sold: log.sold() is not none,
     may_grade: access.log_refusal(user, log, :grade) is none,
     may_correct: access.log_refusal(user, log, :correct) is none,
   }
@@ -38,11 +40,21 @@ pub fn ListedLog.new(db: State, user: User, number: Int, log: TeakLog) -> Listed
 
 pub data PastGrade { grade: Grade, note: Text, grader: Text, at: Moment }
 
-// The newest grade comes first in `history`.
-pub data LogStory { log: ListedLog, history: List<PastGrade> }
+// The newest grade comes first in `history`. `sale_id` is only for those who may see that sale.
+pub data LogStory { log: ListedLog, history: List<PastGrade>, is_locked: Bool, sale_id: Text? }
+
+pub data ReadyLog { key number: Int, measures: Measures, grade: Grade }
 
 export query mine(user: User, db: State) -> List<ListedLog> {
   access.own_logs(db, user).map(((number, log)) => ListedLog(db, user, number, log))
+}
+
+// The user's logs that are graded and not sold.
+export query ready(user: User, db: State) -> List<ReadyLog> {
+  unsold = access.own_logs(db, user).filter(((_, log)) => log.sold() is none)
+  unsold.filter_map(((number, log)) => {
+    log.grade().map(grade => ReadyLog { number, measures: log.measures, grade })
+  })
 }
 
 export query one(user: User, db: State, number: Int) -> LogStory {
@@ -51,7 +63,12 @@ export query one(user: User, db: State, number: Int) -> LogStory {
     PastGrade { grade: it.grade, note: it.note, grader: name_of(db, it.grader_id), at: it.at }
   })
 
-  LogStory { log: ListedLog(db, user, number, log), history }
+  LogStory {
+    log: ListedLog(db, user, number, log),
+    history,
+    is_locked: log.is_locked(),
+    sale_id: if access.may_see_sales_of(user, log.grower_id) { log.sold()?.sale_id } else { none },
+  }
 }
 
 // Adds several logs of one size, and returns the numbers to write on them.

@@ -1,5 +1,7 @@
+import test_tabs { css }
 import server/scenarios { wait }
 import ./buyers { medium_prices, set_prices }
+import ./logs { table_rows }
 import ./main { play }
 import ./people { member }
 import ./sales { Village, a_as_b }
@@ -39,5 +41,66 @@ test "the manager sees a sale but not its payment, and a grader or another growe
       expect outsider.send(Server.receipts.one(id)) fails e and e.kind is :not_found
       expect outsider.send(Server.receipts.list()).is_empty()
     }
+  })
+}
+
+// ## Through the page
+
+test "a grower records the buyer's grades, and sees what they cost" with test_tabs {
+  play(() => {
+    village = Village()
+    for grade in [Grade.a, :b, :c, :d] { _ = village.graded_log(grade) }
+    tab = village.sri.open_tab("/sales")
+    expect tab.is_visible("No sales have been recorded yet.")
+    tab.click("Record a sale")
+    tab.type("Buyer", "Jati Mulya")
+    tab.click("Record sale of 0 logs")
+    expect tab.is_visible("Choose the buyer's grade for each log that you sold.")
+
+    for pick in ["1 as D", "2 as B", "3 as B", "4 as D", "4 as D"] { tab.click("Sold log {pick}") }
+    tab.type("Rupiah paid, if you know yet", "690,000")
+    tab.click("Record sale of 3 logs")
+    expect tab.texts(css(".stats dd"))
+      == ["1 of 3", "Rp 900,000", "Rp 700,000", "−Rp 200,000", "Rp 690,000"]
+    expect table_rows(tab, "Logs sold") == [
+      "Log 1 | 25 × 204 cm | A | D | Rp 100,000 | −Rp 300,000",
+      "Log 2 | 25 × 204 cm | B | B | Rp 300,000 | No change",
+      "Log 3 | 25 × 204 cm | C | B | Rp 300,000 | +Rp 100,000",
+    ]
+
+    tab.click("Sales")
+    expect table_rows(tab, "Sales")
+      == ["Jati Mulya | Mar 1, 2027 | 3 | 1 | −Rp 200,000 | Rp 690,000"]
+    expect table_rows(member("dewi", :manager).open_tab("/sales"), "Sales")
+      == ["Jati Mulya | Mar 1, 2027 | sri | 3 | 1 | −Rp 200,000 | Private"]
+    tab.click("My logs")
+    expect tab.texts(css("td .status")) == ["Ready to sell", "Sold", "Sold", "Sold"]
+  })
+}
+
+test "a sale is recorded once, even if its reply is lost" with test_tabs {
+  play(() => {
+    village = Village()
+    _ = village.graded_log(:a)
+    tab = village.sri.open_tab("/sales/new?buyer={village.buyer_id}")
+    tab.click("Sold log 1 as B")
+    tab.set_network(each(:lost_reply(1), :repeat(5s)))
+    tab.click("Record sale of 1 log")
+    wait(45s)
+    [sale] = village.sri.send(Server.receipts.list()) else panic("there isn't just one sale")
+    expect tab.address() == "/sales/{sale.id}"
+  })
+}
+
+test "the grader's form goes away when the log is sold" with test_tabs {
+  play(() => {
+    village = Village()
+    verdicts = [a_as_b(village.graded_log(:a))]
+    tab = village.joko.open_tab("/logs/1")
+    expect tab.is_visible("Save grade")
+    _ = village.sri.send(Server.sales.record(verdicts, village.terms()))
+    wait(15s)
+    expect tab.is_visible("This grade was locked when a sale was recorded.")
+    expect tab.count(css("main button")) == 0 and not tab.is_visible("See its sale")
   })
 }

@@ -10,9 +10,12 @@ import ./grading_screen
 import ./home_screen
 import ./log_screen
 import ./logs_screen
+import ./new_sale_screen
 import ./people_screen
 import ./prices_screen
 import ./reset_screens
+import ./sale_screen
+import ./sales_screen
 import ./sign_in { SignInForm }
 
 // The page's settings, which an ordinary app leaves as they are.

@@ -9,3 +9,13 @@ pub fn cubic_meters(liters: Int) -> Text {
 pub fn dimensions(measures: Measures) -> Text { "{measures.diameter} × {measures.length} cm" }
 
 pub fn rupiah(amount: Int) -> Text { "Rp {locale.number(amount)}" }
+
+// Money that was lost or gained, or none if that isn't known.
+pub view Change(amount: Int?) {
+  match amount {
+    none => <span class="muted">"–"</span>
+    some(0) => <span class="muted">"No change"</span>
+    some(gain) if gain > 0 => <span class="success">"+{rupiah(gain)}"</span>
+    some(loss) => <span class="danger">"−{rupiah(-loss)}"</span>
+  }
+}

@@ -13,3 +13,8 @@
 
 .grade-guide { display: flex; flex-wrap: wrap; gap: 0.5rem 1.5rem; padding: 0; list-style: none }
 .grade-guide li { display: flex; align-items: center; gap: 0.5rem; margin: 0 }
+
+/* These are large enough for a thumb, out in the yard. */
+.grade-picker { display: inline-flex; gap: 0.375rem }
+.grade-picker button { width: 2.5rem; height: 2.5rem; padding: 0; border: 2px solid var(--grade); border-radius: 50%; font-weight: 700 }
+.grade-picker button[aria-pressed=true] { background: var(--grade); color: var(--on-grade); box-shadow: 0 0 0 2px var(--foreground) }

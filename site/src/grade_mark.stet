@@ -13,3 +13,20 @@ pub view GradeGuide() {
     }
   </ul>
 }
+
+// A button for each grade. A screen reader says `label` before each one's letter.
+pub view GradePicker(label: Str, chosen: Grade?, on.pick: Grade) {
+  <span class="grade-picker">
+    for grade in Grade.all {
+      <button
+        type="button"
+        class="grade-{grade.name}"
+        aria-label="{label} {grade.letter}"
+        aria-pressed={chosen == grade}
+        on.click={await on.pick(grade)}
+      >
+        {grade.letter}
+      </button>
+    }
+  </span>
+}

@@ -3,11 +3,10 @@ import calls
 import icons { Icon }
 import router
 import widgets/tabs
-import ../../share/grades { Grade }
 import ../../src/grading
 import ../../src/logs { ListedLog }
 import ./figures { cubic_meters, dimensions }
-import ./grade_mark { GradeGuide, GradeMark }
+import ./grade_mark { GradeGuide, GradeMark, GradePicker }
 import ./layout { Shell }
 import ./log_table { LogTable }
 
@@ -100,21 +99,14 @@ view QueueRow(log: ListedLog, on.touch) {
       <small>"{dimensions(@facts.measures)} · {cubic_meters(@facts.measures.volume())}"</small>
     </div>
     if log.may_grade {
-      <span class="grade-choices">
-        for grade in Grade.all {
-          <button
-            class="grade-choice grade-{grade.name}"
-            aria-label="Grade log {@facts.number} as {grade.letter}"
-            aria-pressed={@facts.grade == grade}
-            on.click={
-              on.touch()
-              await Server.grading.give(@decision.seen, grade, "")
-            }
-          >
-            {grade.letter}
-          </button>
+      <GradePicker
+        label="Grade log {@facts.number} as"
+        chosen={@facts.grade}
+        on.pick={
+          on.touch()
+          await Server.grading.give(@decision.seen, value, "")
         }
-      </span>
+      />
     } else if @facts.grade is some(grade) {
       <GradeMark grade={grade}/>
     } else {

@@ -56,6 +56,7 @@ view Waiting(name: Str) {
 view Sections(me: Me) {
   <nav>
     <a href="/logs" aria-current={current("logs")}><Icon name={icons.cylinder}/>"My logs"</a>
+    <a href="/sales" aria-current={current("sales")}><Icon name={icons.receipt_text}/>"Sales"</a>
     <a href="/buyers" aria-current={current("buyers")}><Icon name={icons.truck}/>"Buyers"</a>
     if me.rights.has(:see_all_logs) {
       <a href="/grading" aria-current={current("grading")}><Icon name={icons.stamp}/>"Grading"</a>

@@ -1,6 +1,7 @@
 // One log, with every grade that it has been given.
 import calls
 import editing { Draft }
+import icons { Icon }
 import locale
 import router
 import widgets/dialog
@@ -19,7 +20,11 @@ view LogScreen(number: Int) at "/logs/{number}" in Shell {
   <header>
     <hgroup><h1>"Log {number}"</h1><p>"Grown by {@story.log.grower}"</p></hgroup>
     if @story.log.may_correct { <Corrections log={@story.log}/> }
+    if @story.sale_id is some(id) { <a class="button" href="/sales/{id}">"See its sale"</a> }
   </header>
+  if @story.is_locked {
+    <p class="alert"><Icon name={icons.lock}/>"This grade was locked when a sale was recorded."</p>
+  }
   <dl class="stats">
     <div><dt>"Our grade"</dt><dd>{@facts.grade?.letter else "Not yet"}</dd></div>
     <div><dt>"Diameter × length"</dt><dd>{dimensions(@facts.measures)}</dd></div>

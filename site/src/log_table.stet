@@ -10,6 +10,7 @@ import ./grade_mark { GradeMark }
 table Status | label: Str               | tone: Literal {
   waiting    | "Waiting for the grader" | "warning"
   ready      | "Ready to sell"          | "success"
+  sold       | "Sold"                   | "muted"
 }
 
 Status is fields.Fields
@@ -38,7 +39,7 @@ fn Row.new(log: ListedLog) -> Row {
 }
 
 fn status_of(log: ListedLog) -> Status {
-  if log.facts.grade is none { :waiting } else { :ready }
+  if log.is_sold { :sold } else if log.facts.grade is none { :waiting } else { :ready }
 }
 
 fn option(value: Str, label: Str) -> FilterOption { FilterOption { value, label } }

@@ -1,0 +1,76 @@
+// One sale, log by log.
+import fields
+import locale
+import extra/data_table { column }
+import ../../share/grades { Grade }
+import ../../src/receipts { Line, Summary }
+import ./figures { Change, dimensions, rupiah }
+import ./grade_mark { GradeMark }
+import ./layout { Shell }
+
+view SaleScreen(id: Text) at "/sales/{id}" in Shell {
+  live receipt = await Server.receipts.one(id)
+  live sale = @receipt.summary
+
+  <title>"Sale to {@sale.buyer}"</title>
+  <header>
+    <hgroup>
+      <h1>"Sale to " <a href="/buyers/{@sale.buyer_id}">{@sale.buyer}</a></h1>
+      <p>"By {@sale.grower}, on {locale.date(@sale.day)}"</p>
+    </hgroup>
+  </header>
+  <Totals sale={@sale}/>
+  <LinesTable lines={@receipt.lines}/>
+}
+
+view Totals(sale: Summary) {
+  <dl class="stats">
+    <div><dt>"Logs downgraded"</dt><dd>"{sale.downgraded} of {sale.log_count}"</dd></div>
+    if sale.worth is some(worth) {
+      <div><dt>"Their list, at our grades"</dt><dd>{rupiah(worth.by_ours)}</dd></div>
+      <div>
+        <dt>"At their grades"</dt>
+        <dd>{rupiah(worth.by_theirs)}</dd>
+        <dd><Change amount={worth.by_theirs - worth.by_ours}/></dd>
+      </div>
+    }
+    if sale.is_own {
+      <div><dt>"You were paid"</dt><dd>{sale.paid.map(rupiah) else "Not entered"}</dd></div>
+    }
+  </dl>
+}
+
+data Row { number: Int, dimensions: Text, ours: Grade, theirs: Grade, value: Int?, change: Int? }
+
+Row is fields.Fields
+
+fn Row.new(line: Line) -> Row {
+  Line { number, measures, ours, theirs, worth } = line
+  change = worth.map(it => it.by_theirs - it.by_ours)
+  Row { number, dimensions: dimensions(measures), ours, theirs, value: worth?.by_theirs, change }
+}
+
+view LinesTable(lines: [Line]) {
+  live columns = [
+    column("number", "Log"),
+    column("dimensions", "Diameter × length", sortable: false),
+    column("ours", "Our grade"),
+    column("theirs", "Their grade"),
+    column("value", "At their grade"),
+    column("change", "Their grading"),
+  ]
+  live table = data_table.table(lines.map(line => Row(line)), row => "{row.number}", @columns)
+
+  <data_table.Table table={@table} label="Logs sold">
+    view cell(row, field) {
+      match field {
+        "number" => <a href="/logs/{row.number}">"Log {row.number}"</a>
+        "ours" => <GradeMark grade={row.ours}/>
+        "theirs" => <GradeMark grade={row.theirs}/>
+        "value" => "{row.value.map(rupiah) else "No price"}"
+        "change" => <Change amount={row.change}/>
+        else => "{@table.cell_text(row, field)}"
+      }
+    }
+  </data_table.Table>
+}
