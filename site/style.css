@@ -25,3 +25,8 @@ fieldset[name=code] { display: contents }
 .grade-d { --grade: #e3d3b5; --on-grade: #33200c }
 
 .wide-form { max-width: none }
+
+/* These say which way a buyer moved a log. */
+.shift-down { --shift: light-dark(#c8442c, #ea6f57) }
+.shift-kept { --shift: light-dark(#4f8a5b, #6fae7c) }
+.shift-up { --shift: light-dark(#3b76b8, #6da3df) }

@@ -41,13 +41,13 @@ test "nobody else can tell what a grower was paid" with scenarios {
     village = Village()
     verdicts = [a_as_b(village.graded_log(:a))]
     _ = worlds.secretly_either(
-      owner: village.sri,
-      outsiders: [member("budi"), village.joko, signed_in("admin")],
-      () => village.sri.post_call(Server.sales.record(verdicts, Terms {
+      owner: village.grower,
+      outsiders: [member("budi"), village.grader, signed_in("admin")],
+      () => village.grower.post_call(Server.sales.record(verdicts, Terms {
         ..village.terms(),
         paid: 290_000,
       })),
-      () => village.sri.post_call(Server.sales.record(verdicts, village.terms())),
+      () => village.grower.post_call(Server.sales.record(verdicts, village.terms())),
     )
   })
 }
@@ -66,7 +66,7 @@ fn set_up_users(name: Str) -> Customer {
   expect signed_out.post("/_calls/sign_out", "").status() == 204
   (leaver, leaver_id) = invited("left-{name}", :manager)
   buyer_id = add_buyer(grader, "Mill of {name}", usual_prices)
-  village = Village { sri: grower, joko: grader, buyer_id }
+  village = Village { grower, grader, buyer_id }
   _ = village.sell([(:a, :b)], paid: 290_000)
   number = grower.send(Server.logs.add(medium_log, 2))[0]
   _ = grower.send(Server.logs.remeasure(number, Edit.of(medium_log, medium_log)))

@@ -3,8 +3,10 @@ import calls { Edit }
 import time
 import server/backend { Tx, User }
 import ../share/java_time { date_in_java }
+import ../share/pattern { Pattern }
 import ../share/prices { PriceList }
 import ./access
+import ./learning
 import ./state { Buyer, Name, Note, PostedPrices, State }
 
 pub data Details { name: Name, place: Note, phone: Note, is_buying: Bool = true }
@@ -16,11 +18,11 @@ fn Details.new(buyer: Buyer) -> Details {
 pub data DatedPrices { prices: PriceList, day: time.Date }
 
 // `current` is none until the buyer's first price list is entered.
-pub data BuyerReport { key id: Text, details: Details, current: DatedPrices? }
+pub data BuyerReport { key id: Text, details: Details, current: DatedPrices?, pattern: Pattern }
 
 fn BuyerReport.new(db: State, id: Str, buyer: Buyer) -> BuyerReport {
   current = db.current_prices(id).map(it => DatedPrices { prices: it.prices, day: it.day })
-  BuyerReport { id, details: Details(buyer), current }
+  BuyerReport { id, details: Details(buyer), current, pattern: learning.pattern_of(db, id) }
 }
 
 export query list(user: User, db: State) -> List<BuyerReport> {

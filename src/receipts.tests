@@ -13,9 +13,9 @@ test "a sale is valued by the list of its day, whatever is posted later" {
     village = Village()
     verdicts = [a_as_b(village.graded_log(:a))]
     wait(24h)
-    set_prices(village.joko, village.buyer_id, medium_prices(9_000, 8_000, 7_000, 6_000))
-    id = village.sri.send(Server.sales.record(verdicts, village.terms(1)))
-    expect village.sri.send(Server.receipts.one(id)).summary.worth
+    set_prices(village.grader, village.buyer_id, medium_prices(9_000, 8_000, 7_000, 6_000))
+    id = village.grower.send(Server.sales.record(verdicts, village.terms(1)))
+    expect village.grower.send(Server.receipts.one(id)).summary.worth
       == Worth { by_ours: 400_000, by_theirs: 300_000 }
   })
 }
@@ -25,8 +25,8 @@ test "a sale has no total if the list has no price for one of its logs" {
     village = Village()
     large = village.graded_log(:a, measures: Measures { diameter: 40, length: 200 })
     verdicts = [a_as_b(large), a_as_b(village.graded_log(:a))]
-    id = village.sri.send(Server.sales.record(verdicts, village.terms()))
-    receipt = village.sri.send(Server.receipts.one(id))
+    id = village.grower.send(Server.sales.record(verdicts, village.terms()))
+    receipt = village.grower.send(Server.receipts.one(id))
     expect receipt.summary.worth is none and receipt.lines[1].worth is not none
   })
 }
@@ -35,9 +35,9 @@ test "the manager sees a sale but not its payment, and a grader or another growe
   play(() => {
     village = Village()
     id = village.sell([(:a, :b)], paid: 290_000)
-    expect village.sri.send(Server.receipts.one(id)).summary.paid == 290_000
+    expect village.grower.send(Server.receipts.one(id)).summary.paid == 290_000
     expect member("dewi", :manager).send(Server.receipts.one(id)).summary.paid is none
-    for outsider in [member("budi"), village.joko] {
+    for outsider in [member("budi"), village.grader] {
       expect outsider.send(Server.receipts.one(id)) fails e and e.kind is :not_found
       expect outsider.send(Server.receipts.list()).is_empty()
     }
@@ -50,7 +50,7 @@ test "a grower records the buyer's grades, and sees what they cost" with test_ta
   play(() => {
     village = Village()
     for grade in [Grade.a, :b, :c, :d] { _ = village.graded_log(grade) }
-    tab = village.sri.open_tab("/sales")
+    tab = village.grower.open_tab("/sales")
     expect tab.is_visible("No sales have been recorded yet.")
     tab.click("Record a sale")
     tab.type("Buyer", "Jati Mulya")
@@ -82,12 +82,12 @@ test "a sale is recorded once, even if its reply is lost" with test_tabs {
   play(() => {
     village = Village()
     _ = village.graded_log(:a)
-    tab = village.sri.open_tab("/sales/new?buyer={village.buyer_id}")
+    tab = village.grower.open_tab("/sales/new?buyer={village.buyer_id}")
     tab.click("Sold log 1 as B")
     tab.set_network(each(:lost_reply(1), :repeat(5s)))
     tab.click("Record sale of 1 log")
     wait(45s)
-    [sale] = village.sri.send(Server.receipts.list()) else panic("there isn't just one sale")
+    [sale] = village.grower.send(Server.receipts.list()) else panic("there isn't just one sale")
     expect tab.address() == "/sales/{sale.id}"
   })
 }
@@ -96,9 +96,9 @@ test "the grader's form goes away when the log is sold" with test_tabs {
   play(() => {
     village = Village()
     verdicts = [a_as_b(village.graded_log(:a))]
-    tab = village.joko.open_tab("/logs/1")
+    tab = village.grader.open_tab("/logs/1")
     expect tab.is_visible("Save grade")
-    _ = village.sri.send(Server.sales.record(verdicts, village.terms()))
+    _ = village.grower.send(Server.sales.record(verdicts, village.terms()))
     wait(15s)
     expect tab.is_visible("This grade was locked when a sale was recorded.")
     expect tab.count(css("main button")) == 0 and not tab.is_visible("See its sale")

@@ -11,24 +11,23 @@ import ./people { member }
 with scenarios
 
 // A grower, a grader and a buyer, which is the least that a sale takes.
-pub data Village { sri: TestClient, joko: TestClient, buyer_id: Text }
+pub data Village { grower: TestClient, grader: TestClient, buyer_id: Text }
 
 pub fn Village.new() -> Village {
-  joko = member("joko", :grader)
-  Village { sri: member("sri"), buyer_id: add_buyer(joko, "Jati Mulya", usual_prices), joko }
+  grader = member("joko", :grader)
+  Village { grower: member("sri"), buyer_id: add_buyer(grader, "Jati Mulya", usual_prices), grader }
 }
 
-// Sri enters a log, and Joko grades it.
 pub fn Village.graded_log(self, grade: Grade, measures: Measures = medium_log) -> Int {
-  number = @sri.send(Server.logs.add(measures, 1))[0]
-  give_grade(@joko, number, grade)
+  number = @grower.send(Server.logs.add(measures, 1))[0]
+  give_grade(@grader, number, grade)
   number
 }
 
-// Sri sells a new log for each pair, which is our grade and then the buyer's.
+// Sells a new log for each pair, which is our grade and then the buyer's.
 pub fn Village.sell(self, pairs: [(Grade, Grade)], paid: Amount? = none) -> Text {
   verdicts = pairs.map(((ours, theirs)) => Verdict { number: @graded_log(ours), ours, theirs })
-  @sri.send(Server.sales.record(verdicts, Terms { ..@terms(), paid }))
+  @grower.send(Server.sales.record(verdicts, Terms { ..@terms(), paid }))
 }
 
 // A scene starts on the first of March.
@@ -45,7 +44,7 @@ test "once a sale is recorded, the grader can't change its log, even after a res
     _ = village.sell([(:a, :c)])
     kill()
     start([])
-    joko = village.joko
+    joko = village.grader
     expect give_grade(joko, 1, :c) fails e
       and e.message == "A sale has been recorded for this log, so it can't be changed."
     expect joko.send(Server.logs.remove(seen_log(joko, 1))) fails e and e.kind is :forbidden
@@ -60,7 +59,7 @@ test "a sale with a mistake in it is refused whole, and says why" {
     village = Village()
     _ = village.sell([(:a, :a)])
     (ready, regraded) = (village.graded_log(:a), village.graded_log(:c))
-    ungraded = village.sri.send(Server.logs.add(medium_log, 1))[0]
+    ungraded = village.grower.send(Server.logs.add(medium_log, 1))[0]
     for (number, reason) in [
       (1, "That log has already been sold."),
       (ready, "That log has already been sold."),
@@ -69,10 +68,10 @@ test "a sale with a mistake in it is refused whole, and says why" {
       (99, "That log can't be found. It may have been removed."),
     ] {
       sale = Server.sales.record([a_as_b(ready), a_as_b(number)], village.terms())
-      expect village.sri.send(sale) fails e and e.message == reason
+      expect village.grower.send(sale) fails e and e.message == reason
     }
 
-    expect village.joko.send(Server.grading.yard()).size == 3
+    expect village.grader.send(Server.grading.yard()).size == 3
   })
 }
 
@@ -81,7 +80,7 @@ test "nobody records a sale of someone else's log" {
     village = Village()
     sale = Server.sales.record([a_as_b(village.graded_log(:a))], village.terms())
     expect member("budi").send(sale) fails e and e.kind is :not_found
-    expect village.joko.send(sale) fails e
+    expect village.grader.send(sale) fails e
       and e.message == "Only its grower can record a log's sale."
   })
 }
@@ -90,15 +89,15 @@ test "a sale's day is from when its logs were graded until today in Java" {
   play(() => {
     village = Village()
     verdicts = [a_as_b(village.graded_log(:a))]
-    expect village.sri.send(Server.sales.record(verdicts, village.terms(2))) fails e
+    expect village.grower.send(Server.sales.record(verdicts, village.terms(2))) fails e
       and e.message == "That day hasn't come yet."
 
     wait(9h)  // It's now the second in Java, and still the first in UTC.
     later = [a_as_b(village.graded_log(:a))]
-    expect village.sri.send(Server.sales.record(later, village.terms(1))) fails e
+    expect village.grower.send(Server.sales.record(later, village.terms(1))) fails e
       and e.message == "Log 2 hadn't been graded by that day."
-    _ = village.sri.send(Server.sales.record(later, village.terms(2)))
-    _ = village.sri.send(Server.sales.record(verdicts, village.terms(1)))
+    _ = village.grower.send(Server.sales.record(later, village.terms(2)))
+    _ = village.grower.send(Server.sales.record(verdicts, village.terms(1)))
   })
 }
 
@@ -107,9 +106,9 @@ test "of two sales and a regrading that race for one log, just one is saved" {
     village = Village()
     number = village.graded_log(:a)
     racers = [
-      village.sri.new_call(Server.sales.record([a_as_b(number)], village.terms())),
-      village.joko.new_call(Server.grading.give(seen_log(village.joko, number), :b, "")),
-      village.sri.new_call(Server.sales.record([a_as_b(number)], village.terms())),
+      village.grower.new_call(Server.sales.record([a_as_b(number)], village.terms())),
+      village.grader.new_call(Server.grading.give(seen_log(village.grader, number), :b, "")),
+      village.grower.new_call(Server.sales.record([a_as_b(number)], village.terms())),
     ]
     replies = simulate(only: [], () => tasks.map_index(racers.size, i => racers[i].send()))
     expect replies.count(reply => reply.status() == 200) == 1

@@ -46,6 +46,7 @@ pub data LogIndexes {
   grower: store.Index<Text>,
   in_yard: store.Index<Int>,
   sale: store.Index<Text>,
+  move: store.Index<(Text, Int, Int)>,  // The buyer's id, our grade and their grade.
 }
 
 pub LogIndexes is store.Indexes<Int, TeakLog> {
@@ -53,6 +54,7 @@ pub LogIndexes is store.Indexes<Int, TeakLog> {
     @grower.add(log.grower_id)
     sold = log.sold() else return @in_yard.add(number)
     @sale.add(sold.sale_id)
+    if log.grade() is some(ours) { @move.add((sold.buyer_id, Int(ours), Int(sold.grade))) }
   }
 }
 

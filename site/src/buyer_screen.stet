@@ -3,6 +3,7 @@ import locale
 import ../../src/account
 import ../../src/buyers
 import ./buyer_forms { EditBuyerDialog }
+import ./grading_record { PatternTable, RecordSummary }
 import ./layout { Shell }
 import ./price_table { PriceTable }
 
@@ -28,6 +29,13 @@ view BuyerScreen(id: Text) at "/buyers/{id}" in Shell {
       "This buyer no longer buys from us, so they're left out of comparisons."
     </p>
   }
+  <div class="columns">
+    <section>
+      <h2>"How they grade"</h2>
+      <RecordSummary pattern={@report.pattern}/>
+      if @report.pattern.total() > 0 { <PatternTable pattern={@report.pattern}/> }
+    </section>
+  </div>
   <section>
     <h2>"Price list"</h2>
     if @report.current is some(current) {

@@ -3,6 +3,7 @@ import icons { Icon }
 import ../../src/account
 import ../../src/buyers { BuyerReport }
 import ./buyer_forms { NewBuyerDialog }
+import ./grading_record { RecordSummary, fairest_first }
 import ./layout { Shell }
 
 view BuyersScreen() at "/buyers" in Shell {
@@ -12,7 +13,9 @@ view BuyersScreen() at "/buyers" in Shell {
 
   <title>"Buyers"</title>
   <header>
-    <hgroup><h1>"Buyers"</h1></hgroup>
+    <hgroup>
+      <h1>"How buyers grade our teak"</h1><p>"Those who downgrade the least come first."</p>
+    </hgroup>
     if @me.rights.has(:keep_buyers) {
       <button class="primary" on.click={@is_adding = true}>"Add a buyer"</button>
     }
@@ -24,7 +27,9 @@ view BuyersScreen() at "/buyers" in Shell {
     </div>
   }
   <ul class="buyers">
-    for report in @reports { <BuyerCard report={report}/> }
+    for report in @reports.sorted_by(it => (not it.details.is_buying, fairest_first(it.pattern))) {
+      <BuyerCard report={report}/>
+    }
   </ul>
   if @is_adding { <NewBuyerDialog on.close={@is_adding = false}/> }
 }
@@ -35,6 +40,7 @@ view BuyerCard(report: BuyerReport) {
       <h2><a href="/buyers/{report.id}">{report.details.name}</a></h2>
       <p>{report.details.place}</p>
     </hgroup>
+    <RecordSummary pattern={report.pattern}/>
     if not report.details.is_buying { <span class="badge">"No longer buying"</span> }
   </li>
 }

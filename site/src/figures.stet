@@ -10,6 +10,8 @@ pub fn dimensions(measures: Measures) -> Text { "{measures.diameter} × {measure
 
 pub fn rupiah(amount: Int) -> Text { "Rp {locale.number(amount)}" }
 
+pub fn percent(part: Int, whole: Int) -> Text { locale.percent(F64(part) / F64(whole)) }
+
 // Money that was lost or gained, or none if that isn't known.
 pub view Change(amount: Int?) {
   match amount {

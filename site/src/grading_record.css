@@ -1,0 +1,10 @@
+.record { display: grid; gap: 0.5rem }
+.headline strong { font: 600 2rem/1 var(--font-heading) }
+
+.bar { display: flex; gap: 2px; height: 0.75rem; border-radius: 1rem; overflow: hidden }
+.bar span { background: var(--shift) }
+
+.legend { display: flex; flex-wrap: wrap; gap: 0 1rem; color: var(--muted-foreground) }
+.legend small::before { content: "● " / ""; color: var(--shift) }
+
+.share { padding: 0.25rem 0.375rem; margin-inline: -0.375rem; border-radius: 0.375rem; background: color-mix(in srgb, var(--shift) 25%, transparent) }

@@ -1,0 +1,35 @@
+import test_tabs { css }
+import server/scenarios
+import ./buyers { add_buyer, usual_prices }
+import ./logs { table_rows }
+import ./main { play }
+import ./people { member }
+import ./sales { Village }
+
+with scenarios
+
+test "a buyer's record counts every grower's sales to them, and nothing else" with test_tabs {
+  play(() => {
+    village = Village()
+    budi = member("budi")
+    _ = village.sell([(:a, :a), (:a, :c), (:c, :b)])
+    _ = Village { ..village, grower: budi }.sell([(:a, :c), (:a, :b)])
+    _ = village.graded_log(:d)
+    fair_id = add_buyer(village.grader, "Wana Adil", usual_prices)
+    _ = Village { ..village, buyer_id: fair_id }.sell([(:b, :b)])
+    _ = add_buyer(village.grader, "Baru", usual_prices)
+
+    tab = budi.open_tab("/buyers")
+    expect tab.texts(css(".card h2")) == ["Wana Adil", "Jati Mulya", "Baru"]
+    expect tab.texts(css(".headline")) == ["0% of 1 log downgraded", "60% of 5 logs downgraded"]
+    tab.click("Jati Mulya")
+    expect tab.texts(css(".legend small")) == ["3 downgraded", "1 kept", "1 raised"]
+    expect tab.attribute(css(".bar .shift-down"), "style") == "flex-grow: 3;"
+    expect table_rows(tab, "Their grades for each of ours") == [
+      "A | 4 | 25% | 25% | 50% | –",
+      "B | 0 | – | – | – | –",
+      "C | 1 | – | 100% | – | –",
+      "D | 0 | – | – | – | –",
+    ]
+  })
+}
