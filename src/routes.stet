@@ -6,6 +6,7 @@ import ./account_mail
 import ./buyers
 import ./grading
 import ./logs
+import ./offers
 import ./people
 import ./receipts
 import ./reset
@@ -25,6 +26,7 @@ pub fn add(edit router: backend.Router) {
   buyers.add_routes(edit router)
   grading.add_routes(edit router)
   logs.add_routes(edit router)
+  offers.add_routes(edit router)
   people.add_routes(edit router)
   receipts.add_routes(edit router)
   reset.add_routes(edit router)

@@ -46,7 +46,7 @@ export mutation record(
   }
 
   if paid is some(amount) {
-    db.payments.put(sale_id, Private(user.id, Payment { amount }))
+    db.payments.insert(sale_id, Private(user.id, Payment { amount }))
   }
 
   sale_id

@@ -48,6 +48,7 @@ view SaleForm(ready: [ReadyLog], reports: [BuyerReport], buyer_id: Str) {
   <form
     class="wide-form"
     on.submit={
+      // allow(unchecked-edit): the form only suggests a buyer and today's date, for a new sale.
       id = await Server.sales.record(@verdicts, form)
       router.push("/sales/{id}")
     }

@@ -1,0 +1,80 @@
+// What one buyer would probably pay for a load.
+import ../share/grades { Grade }
+import ../share/pattern { Counts, Pattern }
+import ../share/prices { PriceList, Rates }
+import ../share/timber { Liters, Measures, SizeClass }
+
+// One log in a load, with the cooperative's grade.
+pub data Piece { measures: Measures, grade: Grade }
+
+// `listed` is what the price list promises, if the buyer were to agree with every grade of ours.
+pub data Estimate { listed: Int, probable: Int }
+
+// An estimate, or the reason that there's none.
+pub type Outlook =
+  | estimate(Estimate)
+  | never_bought(List<Grade>)
+  | no_prices
+  | sizes_not_taken(List<SizeClass>)
+
+pub fn outlook(load: [Piece], pattern: Pattern, price_list: PriceList?) -> Outlook {
+  spec is_known = every piece in load { pattern.has_bought(piece.grade) }
+  spec is_priced = price_list is some(list)
+    and every piece in load { list.rates(piece.measures.size()) is not none }
+  claim (result is :never_bought(_)) == not is_known
+  claim (result is :estimate(_)) == (is_known and is_priced)
+
+  if load.any(piece => not pattern.has_bought(piece.grade)) {
+    return :never_bought(grades_in(load).filter(grade => not pattern.has_bought(grade)))
+  }
+
+  prices = price_list else return :no_prices
+  if load.any(piece => prices.rates(piece.measures.size()) is none) {
+    return :sizes_not_taken(sizes_in(load).filter(size => prices.rates(size) is none))
+  }
+
+  var total = Estimate { listed: 0, probable: 0 }
+  for piece in load {
+    rates = prices.rates(piece.measures.size()) else never
+    volume = piece.measures.volume()
+    total.listed += rates.value(piece.grade, volume)
+    total.probable += probable_value(pattern.counts(piece.grade), rates, volume)
+  }
+
+  :estimate(total)
+}
+
+pub fn grades_in(load: [Piece]) -> List<Grade> {
+  Grade.all.filter(grade => load.any(piece => piece.grade == grade))
+}
+
+fn sizes_in(load: [Piece]) -> List<SizeClass> {
+  SizeClass.all.filter(size => load.any(piece => piece.measures.size() == size))
+}
+
+// The average of what a log would fetch in each grade, weighted by how often the buyer has given
+// that grade to logs like it.
+fn probable_value(counts: Counts, rates: Rates, volume: Liters) -> Int {
+  require counts.total() > 0
+  claim result
+    == (
+      counts.a * (rates.a * volume / 1_000) + counts.b * (rates.b * volume / 1_000)
+        + counts.c * (rates.c * volume / 1_000) + counts.d * (rates.d * volume / 1_000)
+    ) / (counts.a + counts.b + counts.c + counts.d)
+
+  // Nobody is led to expect more than the best grade that the buyer has ever given such a log, or
+  // less than the worst.
+  claim any best: Grade {
+    counts.called(best) > 0 and result <= rates.value(best, volume)
+  }
+
+  claim any worst: Grade {
+    counts.called(worst) > 0 and result >= rates.value(worst, volume)
+  }
+
+  weighted = i128(counts.a) * rates.value(:a, volume)
+    + i128(counts.b) * rates.value(:b, volume)
+    + i128(counts.c) * rates.value(:c, volume)
+    + i128(counts.d) * rates.value(:d, volume)
+  Int(weighted / counts.total())
+}
