@@ -16,7 +16,13 @@
 .sign-in-again > .row { order: -1 }
 .sign-in-again::backdrop { background: var(--background) }
 fieldset[name=code] { display: contents }
+
 .short-form { max-width: 28rem }
+.wide-form { max-width: none }
+
+@media (min-width: 56rem) {
+  .stays-in-view { position: sticky; top: 4.5rem; align-self: start }
+}
 
 /* The grades run from dark heartwood to pale sapwood. */
 .grade-a { --grade: #6b3410; --on-grade: #fff }
@@ -24,7 +30,6 @@ fieldset[name=code] { display: contents }
 .grade-c { --grade: #dfa85c; --on-grade: #33200c }
 .grade-d { --grade: #e3d3b5; --on-grade: #33200c }
 
-.wide-form { max-width: none }
 
 /* These say which way a buyer moved a log. */
 .shift-down { --shift: light-dark(#c8442c, #ea6f57) }

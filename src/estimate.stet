@@ -1,21 +1,9 @@
 // What one buyer would probably pay for a load.
 import ../share/grades { Grade }
+import ../share/loads { Estimate, Outlook, Piece }
 import ../share/pattern { Counts, Pattern }
 import ../share/prices { PriceList, Rates }
-import ../share/timber { Liters, Measures, SizeClass }
-
-// One log in a load, with the cooperative's grade.
-pub data Piece { measures: Measures, grade: Grade }
-
-// `listed` is what the price list promises, if the buyer were to agree with every grade of ours.
-pub data Estimate { listed: Int, probable: Int }
-
-// An estimate, or the reason that there's none.
-pub type Outlook =
-  | estimate(Estimate)
-  | never_bought(List<Grade>)
-  | no_prices
-  | sizes_not_taken(List<SizeClass>)
+import ../share/timber { Liters, SizeClass }
 
 pub fn outlook(load: [Piece], pattern: Pattern, price_list: PriceList?) -> Outlook {
   spec is_known = every piece in load { pattern.has_bought(piece.grade) }

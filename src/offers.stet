@@ -1,24 +1,12 @@
 // Compares the buyers for one load.
-import time
 import server/backend { User }
-import ../share/grades { Grade }
-import ../share/pattern { Counts, Pattern }
+import ../share/loads { GradeShare, Offer, Piece }
+import ../share/pattern { Pattern }
 import ../share/prices { PriceList }
 import ./access
-import ./estimate { Estimate, Outlook, Piece, grades_in, outlook }
+import ./estimate { grades_in, outlook }
 import ./learning
 import ./state { Buyer, State }
-
-// The logs of one grade in the load, and what the buyer has done with that grade before.
-pub data GradeShare { key grade: Grade, log_count: Int, record: Counts, estimate: Estimate }
-
-pub data Offer {
-  key buyer_id: Text,
-  buyer: Text,
-  prices_day: time.Date?,
-  outlook: Outlook,
-  by_grade: List<GradeShare>,  // This is empty unless there's an estimate.
-}
 
 // The load needn't be the user's, or even exist, since an offer tells only of the buyer.
 export query compare(user: User, db: State, load: List<Piece>) -> List<Offer> {

@@ -6,8 +6,8 @@ import ./layout { Lobby }
 import ./account_screen
 import ./buyer_screen
 import ./buyers_screen
+import ./compare_screen
 import ./grading_screen
-import ./home_screen
 import ./log_screen
 import ./logs_screen
 import ./new_sale_screen

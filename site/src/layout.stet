@@ -55,6 +55,7 @@ view Waiting(name: Str) {
 
 view Sections(me: Me) {
   <nav>
+    <a href="/" aria-current={current("")}><Icon name={icons.scale}/>"Compare"</a>
     <a href="/logs" aria-current={current("logs")}><Icon name={icons.cylinder}/>"My logs"</a>
     <a href="/sales" aria-current={current("sales")}><Icon name={icons.receipt_text}/>"Sales"</a>
     <a href="/buyers" aria-current={current("buyers")}><Icon name={icons.truck}/>"Buyers"</a>

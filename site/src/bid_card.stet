@@ -1,0 +1,69 @@
+// One buyer's estimate, beside what their price list promises.
+import locale
+import time
+import ../../share/java_time { date_in_java }
+import ../../share/loads { Offer }
+import ./figures { Change, rupiah }
+import ./ranking { Bid }
+
+// With fewer past logs of a grade than this, one more sale could move the estimate a long way.
+const enough_logs = 10
+const days_prices_stay_fresh = 60
+
+pub view BidCard(bid: Bid, among: [Bid]) {
+  live offer = bid.offer
+  live longest = among.map(it => max(it.listed, it.probable)).max() else 0
+
+  <article class="card stack bid" aria-label={@offer.buyer}>
+    <div class="top">
+      <div class="row">
+        <h3><a href="/buyers/{@offer.buyer_id}">{@offer.buyer}</a></h3>
+        if among.size > 1 and among.all(it => it.probable <= bid.probable) {
+          <span class="badge success">"Best payment"</span>
+        }
+        if among.size > 1 and among.all(it => it.listed <= bid.listed) {
+          <span class="badge warning">"Best price list"</span>
+        }
+      </div>
+      <p>
+        <small class="muted">"probably "</small>
+        <strong class="probable">{rupiah(bid.probable)}</strong>
+      </p>
+    </div>
+    <PaymentBar bid={bid} longest={@longest}/>
+    <p class="sums">
+      <span>"Their list says {rupiah(bid.listed)}"</span>
+      <span>"Their grading: " <Change amount={bid.probable - bid.listed}/></span>
+    </p>
+    <Cautions offer={@offer}/>
+  </article>
+}
+
+// The solid part is the probable payment, and the hatched part is what downgrading would take.
+view PaymentBar(bid: Bid, longest: Int) {
+  live paid = F64(bid.probable) * 100.0 / F64(longest)
+  live lost = F64(bid.listed - bid.probable) * 100.0 / F64(longest)
+
+  <div class="bar" aria-hidden="true">
+    <span class="paid" style.width="{@paid}%"></span>
+    if @lost > 0.0 { <span class="lost shift-down" style.width="{@lost}%"></span> }
+  </div>
+}
+
+view Cautions(offer: Offer) {
+  var today = date_in_java(Clock.now())
+  live scarce = offer.by_grade
+    .filter(share => share.record.total() < enough_logs)
+    .map(share => "{share.record.total().with_noun("log", "logs")} of grade {share.grade.letter}")
+
+  if not @scarce.is_empty() {
+    <small class="caution warning">
+      "A rough guess: they've bought only {locale.list(@scarce)}."
+    </small>
+  }
+  if offer.prices_day is some(day) and time.days_between(day, @today) > days_prices_stay_fresh {
+    <small class="caution warning">
+      "These prices are from {locale.date(day)}, so ask if they still stand."
+    </small>
+  }
+}

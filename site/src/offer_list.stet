@@ -1,0 +1,71 @@
+// What each buyer would probably pay, best first, and why the rest have no estimate.
+import icons { Icon }
+import locale
+import ../../share/loads { Offer, Outlook }
+import ./bid_card { BidCard }
+import ./figures { rupiah }
+import ./ranking { Finding }
+
+pub view OfferList(offers: [Offer]) {
+  live bids = ranking.ranked(offers)
+  live unranked = offers.filter(offer => offer.outlook is not :estimate(_))
+
+  if offers.is_empty() {
+    <p class="empty">"There are no buyers yet. A grader or the manager adds them."</p>
+  }
+  if ranking.finding(@bids) is some(finding) { <Headline finding={finding}/> }
+  for bid in @bids key bid.offer.buyer_id { <BidCard bid={bid} among={@bids}/> }
+  if not @unranked.is_empty() {
+    <h2>"No estimate for this load"</h2>
+    <ul class="list" aria-label="No estimate">
+      for offer in @unranked {
+        <li>
+          <div>
+            <a href="/buyers/{offer.buyer_id}">{offer.buyer}</a>
+            <small>{why_not(offer.outlook)}</small>
+          </div>
+        </li>
+      }
+    </ul>
+  }
+}
+
+view Headline(finding: Finding) {
+  <div class="finding" role="status">
+    <Icon name={icons.scale}/>
+    match finding {
+      :list_holds(best) => {
+        <h2>"This time, the best price list holds up"</h2>
+        <p>"Even after their grading, nobody with an estimate beats {best.offer.buyer}."</p>
+      }
+      :list_misleads(tempting, best, pays_least) => {
+        <h2>
+          if pays_least {
+            "The best price list brings the worst payment"
+          } else {
+            "The best price list isn't the best payment"
+          }
+        </h2>
+        <p>
+          "{tempting.offer.buyer} promises the most, but {best.offer.buyer} would probably pay "
+          <strong>"{rupiah(best.probable - tempting.probable)} more"</strong>
+          "."
+        </p>
+      }
+    }
+  </div>
+}
+
+fn why_not(outlook: Outlook) -> Text {
+  match outlook {
+    :never_bought(grades) => {
+      letters = locale.list(grades.map(grade => Text(grade.letter)), :disjunction)
+      "They've never bought a grade {letters} log from the cooperative."
+    }
+    :sizes_not_taken(sizes) => {
+      "They have no price for {locale.list(sizes.map(size => Text(size.name)), :disjunction)} logs."
+    }
+    :no_prices => "Their prices haven't been entered."
+    :estimate(_) => ""
+  }
+}

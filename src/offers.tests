@@ -1,0 +1,106 @@
+import calls { Edit }
+import test_tabs { css }
+import server/scenarios { becomes_true, wait }
+import ./account { signed_in }
+import ./buyers { Details, add_buyer, medium_prices, named, set_prices }
+import ./logs { medium_log }
+import ./main { play }
+import ./sales { Village }
+import ../share/grades
+
+with scenarios
+
+// Jati Mulya lists 400 and 300 thousand for an A and a B log, and has kept our grades. Raja Kayu
+// lists 500 and 400, but has called half of our A logs C, and our only B log D. Sri has two A logs
+// and a B log ready, which are numbers 6 to 8, and one that isn't graded.
+fn village_with_history() -> Village {
+  village = Village()
+  _ = village.sell([(:a, :a), (:b, :b)])
+  harsh_id = add_buyer(village.grader, "Raja Kayu", medium_prices(5_000, 4_000, 2_000, 1_000))
+  _ = Village { ..village, buyer_id: harsh_id }.sell([(:a, :a), (:a, :c), (:b, :d)])
+  for grade in [grades.Grade.a, :a, :b] { _ = village.graded_log(grade) }
+  _ = village.grower.send(Server.logs.add(medium_log, 1))
+  village
+}
+
+test "a grower sees that the best price list brings the worst payment" with test_tabs {
+  play(() => {
+    tab = village_with_history().grower.open_tab("/")
+    expect tab.is_visible("3 logs, 0.300 m³")
+    expect tab.texts(css(".finding h2, .finding p")) == [
+      "The best price list brings the worst payment",
+      "Raja Kayu promises the most, but Jati Mulya would probably pay Rp 300,000 more.",
+    ]
+    expect tab.texts(css(".bid h3, .bid .badge, .probable")) == [
+      "Jati Mulya", "Best payment", "Rp 1,100,000", "Raja Kayu", "Best price list", "Rp 800,000",
+    ]
+    expect tab.texts(css(".sums > span")) == [
+      "Their list says Rp 1,100,000",
+      "Their grading: No change",
+      "Their list says Rp 1,400,000",
+      "Their grading: −Rp 600,000",
+    ]
+    expect tab.is_visible(
+      "A rough guess: they've bought only 2 logs of grade A and 1 log of grade B."
+    )
+
+    tab.click("Log 8, grade B")
+    expect tab.texts(css(".probable")) == ["Rp 800,000", "Rp 700,000"]
+    tab.click("Tick none")
+    expect tab.count(css(".bid")) == 0
+  })
+}
+
+test "the bars are drawn to one scale" with test_tabs {
+  play(() => {
+    tab = village_with_history().grower.open_tab("/")
+    full_width = tab.bounding_boxes(css(".bid .bar"))[0].width
+    parts = tab.bounding_boxes(css(".bid .bar > span"))
+    expect parts.map(part => (part.width / full_width * 140.0).round()) == [110.0, 80.0, 60.0]
+  })
+}
+
+test "a buyer gets no estimate until they've bought every grade in the load" with test_tabs {
+  play(() => {
+    village = village_with_history()
+    _ = village.graded_log(:c)
+    tab = village.grower.open_tab("/")
+    reason = "They've never bought a grade C log from the cooperative."
+    expect tab.texts(css(".list a, .list small")) == ["Jati Mulya", reason, "Raja Kayu", reason]
+    expect not tab.has_text(css("main"), "Rp")
+
+    _ = village.sell([(:c, :d)])
+    expect becomes_true(15s, () => tab.texts(css(".probable")) == ["Rp 1,200,000"])
+    expect tab.texts(css(".list a")) == ["Raja Kayu"] and tab.count(css(".bid .badge")) == 0
+  })
+}
+
+test "an estimate follows the current prices" with test_tabs {
+  play(() => {
+    village = village_with_history()
+    tab = village.grower.open_tab("/")
+    set_prices(village.grader, village.buyer_id, medium_prices(6_000, 5_000, 2_000, 1_000))
+    expect becomes_true(15s, () => tab.texts(css(".probable")) == ["Rp 1,700,000", "Rp 800,000"])
+    expect tab.is_visible("This time, the best price list holds up")
+  })
+}
+
+test "prices that are over 60 days old come with a warning" with test_tabs {
+  play(() => {
+    _ = village_with_history()
+    (days, is_old) = each((60, false), (61, true))
+    wait(24h * days)
+    tab = signed_in("sri").open_tab("/")
+    expect tab.has_text(css("main"), "These prices are from Mar 1, 2027") == is_old
+  })
+}
+
+test "a buyer who no longer buys is left out" {
+  play(() => {
+    village = village_with_history()
+    closing = Edit.of(named("Jati Mulya"), Details { ..named("Jati Mulya"), is_buying: false })
+    _ = village.grader.send(Server.buyers.update(village.buyer_id, closing))
+    offers = village.grower.send(Server.offers.compare([Piece { measures: medium_log, grade: :a }]))
+    expect offers.map(it => it.buyer) == ["Raja Kayu"]
+  })
+}
