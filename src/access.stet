@@ -123,10 +123,27 @@ pub fn sales(db: State, user: User) -> List<(Text, Sale)> {
   db.sales.all_with_key(it => it.grower, user.id).to_list()
 }
 
-pub fn sale(db: State, user: User, id: Str) -> Sale {
+pub type SaleAction = see | correct | cancel
+
+table sale_refusals(action: SaleAction, is_own: Bool, is_canceled: Bool) -> Str? {
+  :see     | _     | _    => none
+  _        | _     | true => "That sale has been canceled."
+  :correct | false | _    => "Only its grower can correct a sale."
+  _        | _     | _    => none
+}
+
+pub fn sale(db: State, user: User, id: Str, action: SaleAction) -> Sale {
   permit(user, :take_part)
-  if db.sales.get(id) is some(saved) and may_see_sales_of(user, saved.grower_id) { return saved }
-  fail calls.not_found("That sale can't be found.")
+  missing = calls.not_found("That sale can't be found.")
+  saved = db.sales.get(id) else fail missing
+  if not may_see_sales_of(user, saved.grower_id) { fail missing }
+  refusal = sale_refusals(
+    action,
+    is_own: saved.grower_id == user.id,
+    is_canceled: saved.canceler_id is not none,
+  )
+  if refusal is some(reason) { fail calls.forbidden(reason) }
+  saved
 }
 
 // This is the only function that can look inside a payment, as main.stet claims.

@@ -4,6 +4,7 @@ import server/scenarios { anonymous }
 import server/two_worlds
 import ./account { joined, signed_in }
 import ./buyers { add_buyer, usual_prices }
+import ./corrections { Correction }
 import ./logs { medium_log }
 import ./main { play }
 import ./people { invited, member }
@@ -68,7 +69,10 @@ fn set_up_users(name: Str) -> Customer {
   (leaver, leaver_id) = invited("left-{name}", :manager)
   buyer_id = add_buyer(grader, "Mill of {name}", usual_prices)
   village = Village { grower, grader, buyer_id }
-  _ = village.sell([(:a, :b)], paid: 290_000)
+  verdicts = [a_as_b(village.graded_log(:a))]
+  sale_id = grower.send(Server.sales.record(verdicts, village.terms()))
+  paying = Edit.of(Correction { verdicts, paid: none }, Correction { verdicts, paid: 290_000 })
+  _ = grower.send(Server.corrections.correct(sale_id, paying))
   number = grower.send(Server.logs.add(medium_log, 2))[0]
   _ = grower.send(Server.logs.remeasure(number, Edit.of(medium_log, medium_log)))
   Customer {

@@ -56,3 +56,9 @@ pub fn may_sell(actor: Actor, was: TeakLog?, now: TeakLog?) -> Bool {
   if earlier.fate is :sold(before) and before.sale_id != sold.sale_id { return false }
   actor.id == log.grower_id and not log.gradings.is_empty()
 }
+
+pub fn may_cancel(actor: Actor, was: TeakLog?, now: TeakLog?) -> Bool {
+  log = now else return true
+  if log.fate is not :sale_canceled or was?.fate == log.fate { return true }
+  was?.sold() is not none and (actor.id == log.grower_id or actor.role == :manager)
+}

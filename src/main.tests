@@ -2,8 +2,6 @@
 import server/scenarios
 
 // These are for `stet eval`, as when taking screenshots.
-import ./account { joined, signed_in }
-import ./routes { busy_village }
 
 // Starts the server and runs a scene. Put any settings that the server needs here, as in "LIMIT=5".
 pub fn play(scene: fn()) {

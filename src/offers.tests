@@ -6,7 +6,7 @@ import ./buyers { Details, add_buyer, medium_prices, named, set_prices }
 import ./logs { medium_log }
 import ./main { play }
 import ./sales { Village }
-import ../share/grades
+import ../share/grades { Grade }
 
 with scenarios
 
@@ -18,7 +18,7 @@ fn village_with_history() -> Village {
   _ = village.sell([(:a, :a), (:b, :b)])
   harsh_id = add_buyer(village.grader, "Raja Kayu", medium_prices(5_000, 4_000, 2_000, 1_000))
   _ = Village { ..village, buyer_id: harsh_id }.sell([(:a, :a), (:a, :c), (:b, :d)])
-  for grade in [grades.Grade.a, :a, :b] { _ = village.graded_log(grade) }
+  for grade in [Grade.a, :a, :b] { _ = village.graded_log(grade) }
   _ = village.grower.send(Server.logs.add(medium_log, 1))
   village
 }

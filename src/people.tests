@@ -19,7 +19,8 @@ pub fn member(name: Str, role: Role = :grower) -> TestClient { invited(name, rol
 
 pub fn id_of(staff: TestClient, name: Str) -> Text {
   everyone = staff.send(Server.people.list())
-  copy (everyone.first_where(it => it.email == "{name.lower_ascii()}@example.com") else panic("not listed")).id
+  copy (everyone.first_where(it => it.email == "{name.lower_ascii()}@example.com")
+    else panic("not listed")).id
 }
 
 test "a newcomer sees nothing until the manager lets them in" with scenarios, test_tabs {

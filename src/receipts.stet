@@ -24,6 +24,7 @@ pub data Summary {
   downgraded: Int,
   worth: Worth?,
   paid: Amount?,  // This is always none in someone else's sale.
+  canceled_by: Text?,
 }
 
 pub data Receipt { summary: Summary, lines: List<Line> }
@@ -33,7 +34,7 @@ export query list(user: User, db: State) -> List<Summary> {
 }
 
 export query one(user: User, db: State, id: Text) -> Receipt {
-  Receipt(db, user, id, access.sale(db, user, id))
+  Receipt(db, user, id, access.sale(db, user, id, :see))
 }
 
 pub fn Receipt.new(db: State, user: User, id: Str, sale: Sale) -> Receipt {
@@ -49,6 +50,7 @@ pub fn Receipt.new(db: State, user: User, id: Str, sale: Sale) -> Receipt {
     downgraded: lines.count(line => grades.shift(line.ours, line.theirs) == :down),
     worth: total_worth(lines),
     paid: access.own_payment(db, user, id),
+    canceled_by: sale.canceler_id.map(canceler_id => name_of(db, canceler_id)),
   }
 
   Receipt { summary, lines }
@@ -66,6 +68,7 @@ fn line_for(sale: Sale, number: Int, log: TeakLog) -> Line? {
 
 // A total that left out a log would mislead, so there's one only if every log has a price.
 fn total_worth(lines: [Line]) -> Worth? {
+  if lines.is_empty() { return none }
   var total = Worth { by_ours: 0, by_theirs: 0 }
   for line in lines {
     worth = try line.worth

@@ -4,6 +4,7 @@ import server/http
 import ./account
 import ./account_mail
 import ./buyers
+import ./corrections
 import ./grading
 import ./logs
 import ./offers
@@ -24,6 +25,7 @@ pub fn config() -> http.Config {
 pub fn add(edit router: backend.Router) {
   account.add_routes(edit router)
   buyers.add_routes(edit router)
+  corrections.add_routes(edit router)
   grading.add_routes(edit router)
   logs.add_routes(edit router)
   offers.add_routes(edit router)

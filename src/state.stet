@@ -76,6 +76,7 @@ pub data Sale {
   buyer_id: Text,
   day: time.Date,
   prices: PriceList?,  // The buyer's list on that day, if they had one.
+  canceler_id: Text? = none,
 }
 
 pub data SaleIndexes { grower: store.Index<Text> }
@@ -184,6 +185,12 @@ pub State is saved_state.Stored {
     )
     proved require kept_sellers
 
+    kept_cancelers = tx.keeps_rule(
+      "only its grower or a manager takes a log out of its sale",
+      logs.all_changes(before.logs, (_, was, now) => log_rules.may_cancel(actor, was, now)),
+    )
+    proved require kept_cancelers
+
     kept_payments = tx.keeps_rule(
       "only its grower enters or changes a payment",
       payments.all_old_rows(before.payments, payment => payment.owner == actor.id)
@@ -208,5 +215,26 @@ pub State is saved_state.Stored {
       price_lists.all_old_rows(before.price_lists, _ => false),
     )
     proved require kept_prices
+  }
+
+  // These are checked on every change, and on all the rows when a new release starts.
+  fn invariants(before: State, after: State, edit checks: saved_state.Checks) {
+    State { logs, sales, .. } = after
+    is_in_sale = logs.all_changes(before.logs, (_, _, now) => {
+      log = now else return true
+      sold = log.sold() else return true
+      sale = sales.get(sold.sale_id) else return false
+      sale.grower_id == log.grower_id
+        and sale.buyer_id == sold.buyer_id
+        and sale.canceler_id is none
+    })
+
+    checks.guard_rule("a sold log is in a sale by its grower to its buyer", is_in_sale)
+
+    is_emptied = sales.all_changes(before.sales, (id, _, now) => {
+      (now is some(sale) and sale.canceler_id is none) or logs.count_by(it => it.sale, id) == 0
+    })
+
+    checks.guard_rule("a canceled sale has no logs left in it", is_emptied)
   }
 }

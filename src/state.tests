@@ -27,7 +27,7 @@ fn sample_state() -> State {
   db.price_lists.insert(("mill", "1"), posted)
   sell(edit db, sold, "first")
   db.payments.insert("first", Private("sri", Payment { amount: 300_000 }))
-  change_log(edit db, canceled, log => { log.fate = :sale_canceled })
+  cancel(edit db, canceled)
   db
 }
 
@@ -47,6 +47,10 @@ fn sell(edit db: State, number: Int, sale_id: Str, grade: Grade = :b) {
   change_log(edit db, number, log => {
     log.fate = :sold(Sold { sale_id, buyer_id: "mill", grade })
   })
+}
+
+fn cancel(edit db: State, number: Int) {
+  change_log(edit db, number, log => { log.fate = :sale_canceled })
 }
 
 fn is_allowed(actor: Actor, make_edit: fn(edit State)) -> Bool {
@@ -141,4 +145,24 @@ test "only its grower enters or changes a payment" {
   expect may == is_allowed(actor, db => db.payments.remove("first"))
   expect may
     == is_allowed(actor, db => db.payments.put("second", Private("sri", Payment { amount: 1 })))
+}
+
+test "only its grower or a manager takes a log out of its sale" {
+  (actor, may) = each((sri, true), (manager, true), (budi, false), (grader, false))
+  expect may == is_allowed(actor, db => cancel(edit db, sold))
+  expect not is_allowed(actor, db => cancel(edit db, graded))
+}
+
+test "a sold log is in a sale by its grower to its buyer" {
+  (sale_id, buyer_id) = each(("unknown", "mill"), ("first", "another mill"))
+  fate = Fate.sold(Sold { sale_id, buyer_id, grade: :b })
+  expect not is_allowed(sri, db => change_log(edit db, graded, log => { log.fate = fate }))
+}
+
+test "a canceled sale has no logs left in it" {
+  expect not is_allowed(sri, db => {
+    _ = db.sales.update("first", sale => { sale.canceler_id = "sri" })
+  })
+
+  expect not is_allowed(sri, db => db.sales.remove("first"))
 }

@@ -7,6 +7,7 @@ import ../../src/receipts { Line, Summary }
 import ./figures { Change, dimensions, rupiah }
 import ./grade_mark { GradeMark }
 import ./layout { Shell }
+import ./sale_corrections { SaleCorrections }
 
 view SaleScreen(id: Text) at "/sales/{id}" in Shell {
   live receipt = await Server.receipts.one(id)
@@ -18,9 +19,16 @@ view SaleScreen(id: Text) at "/sales/{id}" in Shell {
       <h1>"Sale to " <a href="/buyers/{@sale.buyer_id}">{@sale.buyer}</a></h1>
       <p>"By {@sale.grower}, on {locale.date(@sale.day)}"</p>
     </hgroup>
+    if @sale.canceled_by is none { <SaleCorrections receipt={@receipt}/> }
   </header>
-  <Totals sale={@sale}/>
-  <LinesTable lines={@receipt.lines}/>
+  if @sale.canceled_by is some(name) {
+    <p class="alert warning">
+      "{name} canceled this sale, so it doesn't count toward the buyer's record."
+    </p>
+  } else {
+    <Totals sale={@sale}/>
+    <LinesTable lines={@receipt.lines}/>
+  }
 }
 
 view Totals(sale: Summary) {

@@ -17,6 +17,7 @@ data Row {
   change: Int?,
   paid: Int?,
   is_own: Bool,
+  is_canceled: Bool,
 }
 
 Row is fields.Fields
@@ -24,7 +25,8 @@ Row is fields.Fields
 fn Row.new(sale: Summary) -> Row {
   Summary { id, day, buyer, grower, log_count, downgraded, paid, is_own, .. } = sale
   change = sale.worth.map(worth => worth.by_theirs - worth.by_ours)
-  Row { id, day, buyer, grower, log_count, downgraded, change, paid, is_own }
+  is_canceled = sale.canceled_by is not none
+  Row { id, day, buyer, grower, log_count, downgraded, change, paid, is_own, is_canceled }
 }
 
 view SalesScreen() at "/sales" in Shell {
@@ -53,7 +55,10 @@ view SalesTable(rows: List<Row>) {
   <data_table.DataTable table={@table} label="Sales" empty="No sales have been recorded yet.">
     view cell(row, field) {
       match field {
-        "buyer" => <a class="row-link" href="/sales/{row.id}">{row.buyer}</a>
+        "buyer" => {
+          <a class="row-link" href="/sales/{row.id}">{row.buyer}</a>
+          if row.is_canceled { <span class="muted">" (canceled)"</span> }
+        }
         "day" => "{locale.date(row.day)}"
         "change" => <Change amount={row.change}/>
         "paid" => if row.is_own {

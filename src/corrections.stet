@@ -1,0 +1,70 @@
+// Putting a recorded sale right. Neither of these unlocks the cooperative's grades.
+import calls { Edit, Seen }
+import server/backend { User }
+import server/private_rows { Private }
+import ../share/grades { Grade }
+import ./access
+import ./receipts { Receipt, Summary }
+import ./sales { Verdict }
+import ./state { Amount, Payment, Sale, Sold, State, TeakLog }
+
+// The parts of a sale that its grower can change. For any other mistake, they cancel it.
+pub data Correction { verdicts: List<Verdict>, paid: Amount? }
+
+fn Correction.new(receipt: Receipt) -> Correction {
+  verdicts =
+    receipt.lines.map(it => Verdict { number: it.number, ours: it.ours, theirs: it.theirs })
+  Correction { verdicts, paid: receipt.summary.paid }
+}
+
+fn Correction.our_grades(self) -> List<(Int, Grade)> { @verdicts.map(it => (it.number, it.ours)) }
+
+export mutation correct(
+  user: User,
+  edit db: State,
+  id: Text,
+  change: Edit<Correction>,
+) -> Correction {
+  sale = access.sale(db, user, id, :correct)
+  saved = Correction(Receipt(db, user, id, sale))
+  corrected = change.over(saved)
+  if corrected.our_grades() != saved.our_grades() {
+    fail calls.invalid("Only the buyer's grades and the payment can be corrected.")
+  }
+
+  for verdict in corrected.verdicts {
+    var log = sold_log(db, id, sale, verdict.number)
+    log.fate = :sold(Sold { sale_id: id, buyer_id: sale.buyer_id, grade: verdict.theirs })
+    db.logs.put(verdict.number, log)
+  }
+
+  if db.payments.get(id) is some(earlier) and earlier.owner != user.id {
+    panic("a payment belongs to its sale's grower")
+  }
+
+  db.payments.remove(id)
+  if corrected.paid is some(amount) { db.payments.insert(id, Private(user.id, Payment { amount })) }
+  corrected
+}
+
+// The sale stays listed, so that its grower can see who canceled it.
+export mutation cancel(user: User, edit db: State, seen: Seen<Summary>) {
+  id = seen.value.id
+  sale = access.sale(db, user, id, :cancel)
+  seen.check_unchanged(Receipt(db, user, id, sale).summary)
+  db.sales.put(id, Sale { ..sale, canceler_id: user.id })
+  for number in db.logs.all_with_key(it => it.sale, id).keys() {
+    db.logs.put(number, TeakLog { ..sold_log(db, id, sale, number), fate: :sale_canceled })
+  }
+}
+
+fn sold_log(db: State, id: Str, sale: Sale, number: Int) -> TeakLog {
+  if db.logs.get(number) is some(log)
+      and log.sold()?.sale_id == id
+      and log.grower_id == sale.grower_id
+      and log.grade() is not none {
+    return log
+  }
+
+  panic("a sale has only graded logs of its own grower")
+}

@@ -1,0 +1,95 @@
+import test_tabs { css }
+import server/scenarios { TestClient }
+import ../share/pattern { Counts, Pattern }
+import ./grading { give_grade }
+import ./logs { table_rows }
+import ./main { play }
+import ./people { member }
+import ./sales { Village, a_as_b }
+import ./buyers
+
+with scenarios
+
+fn seen_sale(client: TestClient, id: Str) -> Seen<Summary> {
+  Seen.of(client.send(Server.receipts.one(id)).summary)
+}
+
+fn learned(village: Village) -> Pattern {
+  village.grower.send(Server.buyers.one(village.buyer_id)).pattern
+}
+
+const as_recorded = Correction { verdicts: [a_as_b(1)], paid: none }
+
+test "a grower corrects a buyer's grade and adds the payment, and the record follows"
+    with test_tabs {
+  play(() => {
+    village = Village()
+    tab = village.grower.open_tab("/sales/{village.sell([(:a, :b), (:a, :d)])}")
+    tab.click("Edit grades or payment")
+    tab.click("Sold log 2 as A")
+    tab.type("Rupiah paid", "650000")
+    tab.click("Save")
+    expect tab.texts(css(".stats dd"))
+      == ["1 of 2", "Rp 800,000", "Rp 700,000", "−Rp 100,000", "Rp 650,000"]
+    expect learned(village) == Pattern { a: Counts { a: 1, b: 1 } }
+  })
+}
+
+test "a correction can't change our grade or bring in another log" {
+  play(() => {
+    village = Village()
+    id = village.sell([(:a, :b)])
+    for verdict in [Verdict { number: 1, ours: :b, theirs: :b }, a_as_b(village.graded_log(:a))] {
+      change = Edit.of(as_recorded, Correction { verdicts: [verdict], paid: none })
+      expect village.grower.send(Server.corrections.correct(id, change)) fails e
+        and e.message == "Only the buyer's grades and the payment can be corrected."
+    }
+  })
+}
+
+test "only its grower corrects a sale, and only they or the manager cancel it" {
+  play(() => {
+    village = Village()
+    id = village.sell([(:a, :b)])
+    correcting = Server.corrections.correct(id, Edit.of(as_recorded, as_recorded))
+    canceling = Server.corrections.cancel(seen_sale(village.grower, id))
+    expect member("dewi", :manager).send(correcting) fails e and e.kind is :forbidden
+    for outsider in [member("budi"), village.grader] {
+      expect outsider.send(correcting) fails e and e.kind is :not_found
+      expect outsider.send(canceling) fails e and e.kind is :not_found
+    }
+  })
+}
+
+test "a canceled sale stops counting, and its log can be sold again but not regraded" {
+  play(() => {
+    village = Village()
+    id = village.sell([(:a, :b)])
+    canceling = Server.corrections.cancel(seen_sale(village.grower, id))
+    village.grower.send(canceling)
+    expect learned(village) == Pattern {}
+    expect give_grade(village.grader, 1, :b) fails e and e.message.contains("can't be changed")
+
+    // A screen that still shows the first sale can't reach the log in the second.
+    _ = village.grower.send(Server.sales.record([a_as_b(1)], village.terms()))
+    expect village.grower.send(canceling) fails e and e.message == "That sale has been canceled."
+    correcting = Server.corrections.correct(id, Edit.of(as_recorded, as_recorded))
+    expect village.grower.send(correcting) fails e and e.message == "That sale has been canceled."
+    expect learned(village) == Pattern { a: Counts { b: 1 } }
+  })
+}
+
+test "a grower sees that the manager has canceled their sale" with test_tabs {
+  play(() => {
+    village = Village()
+    office = member("dewi", :manager).open_tab("/sales/{village.sell([(:a, :b)])}")
+    expect not office.is_visible("Edit grades or payment")
+    office.click("Cancel sale")
+    office.click("Cancel it")
+
+    tab = village.grower.open_tab("/sales")
+    expect table_rows(tab, "Sales") == ["Jati Mulya (canceled) | Mar 1, 2027 | 0 | 0 | – | –"]
+    tab.click("Jati Mulya")
+    expect tab.has_text(css(".alert"), "dewi canceled this sale")
+  })
+}
