@@ -17,6 +17,7 @@
 .sign-in-again::backdrop { background: var(--background) }
 fieldset[name=code] { display: contents }
 
+.field-pairs { display: grid; grid-template-columns: 1fr 1fr; gap: 0.75rem; align-items: start }
 .short-form { max-width: 28rem }
 .wide-form { max-width: none }
 

@@ -5,6 +5,7 @@ import ./account { signed_in }
 import ./buyers { Details, add_buyer, medium_prices, named, set_prices }
 import ./logs { medium_log }
 import ./main { play }
+import ./people { member }
 import ./sales { Village }
 import ../share/grades { Grade }
 
@@ -66,12 +67,13 @@ test "a buyer gets no estimate until they've bought every grade in the load" wit
     _ = village.graded_log(:c)
     tab = village.grower.open_tab("/")
     reason = "They've never bought a grade C log from the cooperative."
-    expect tab.texts(css(".list a, .list small")) == ["Jati Mulya", reason, "Raja Kayu", reason]
+    expect tab.texts(css(".unranked a, .unranked small"))
+      == ["Jati Mulya", reason, "Raja Kayu", reason]
     expect not tab.has_text(css("main"), "Rp")
 
     _ = village.sell([(:c, :d)])
     expect becomes_true(15s, () => tab.texts(css(".probable")) == ["Rp 1,200,000"])
-    expect tab.texts(css(".list a")) == ["Raja Kayu"] and tab.count(css(".bid .badge")) == 0
+    expect tab.texts(css(".unranked a")) == ["Raja Kayu"] and tab.count(css(".bid .badge")) == 0
   })
 }
 
@@ -102,5 +104,49 @@ test "a buyer who no longer buys is left out" {
     _ = village.grader.send(Server.buyers.update(village.buyer_id, closing))
     offers = village.grower.send(Server.offers.compare([Piece { measures: medium_log, grade: :a }]))
     expect offers.map(it => it.buyer) == ["Raja Kayu"]
+  })
+}
+
+test "the workings show each grade's part, and lead on to recording the sale" with test_tabs {
+  play(() => {
+    tab = village_with_history().grower.open_tab("/")
+    tab.click("How this was worked out for Raja Kayu")
+    card: Text = `.bid[aria-label="Raja Kayu"] .workings`
+    expect tab.texts(css("{card} span, {card} small, {card} strong")) == [
+      "A",
+      "2 logs, listed at Rp 1,000,000",
+      "Of 2 like this, they graded 50% as A and 50% as C.",
+      "Rp 700,000",
+      "B",
+      "1 log, listed at Rp 400,000",
+      "Of 1 like this, they graded 100% as D.",
+      "Rp 100,000",
+    ]
+
+    tab.click("Record a sale to Raja Kayu")
+    tab.click("Sold log 6 as A")
+    tab.click("Record sale of 1 log")
+    expect tab.title() == "Sale to Raja Kayu"
+  })
+}
+
+test "a grower tries a load before it's graded, and nothing is saved" with test_tabs {
+  play(() => {
+    _ = village_with_history()
+    budi = member("budi")
+    tab = budi.open_tab("/")
+    tab.type("Diameter (cm)", "25")
+    tab.type("Length (cm)", "204")
+    tab.type("Likely grade", "A")
+    tab.type("How many", "10")
+    tab.click("Add to the load")
+    expect tab.is_visible("10 logs, 1.000 m³")
+    expect tab.texts(css(".probable")) == ["Rp 4,000,000", "Rp 3,500,000"]
+
+    tab.type("Diameter (cm)", "35")
+    tab.click("Add to the load")
+    expect tab.count(css("small", text: "They have no price for large logs.")) == 2
+    tab.click("Take out 10 logs of 35 × 204 cm")
+    expect tab.count(css(".bid")) == 2 and budi.send(Server.logs.mine()).is_empty()
   })
 }

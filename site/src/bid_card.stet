@@ -5,6 +5,7 @@ import ../../share/java_time { date_in_java }
 import ../../share/loads { Offer }
 import ./figures { Change, rupiah }
 import ./ranking { Bid }
+import ./workings { Workings }
 
 // With fewer past logs of a grade than this, one more sale could move the estimate a long way.
 const enough_logs = 10
@@ -36,6 +37,7 @@ pub view BidCard(bid: Bid, among: [Bid]) {
       <span>"Their grading: " <Change amount={bid.probable - bid.listed}/></span>
     </p>
     <Cautions offer={@offer}/>
+    <Workings offer={@offer}/>
   </article>
 }
 

@@ -8,15 +8,18 @@ import ./figures { cubic_meters, dimensions }
 import ./grade_mark { GradeMark }
 import ./layout { Shell }
 import ./offer_list { OfferList }
+import ./trial_logs { Trial, TrialLogs }
+
+// These outlast the screen, so the load is still there after a look at a buyer. Keeping the logs
+// that are left out lets a newly graded one join the load by itself.
+var left_out = Set<Int>()
+var trials = List<Trial>()
 
 view CompareScreen() at "/" in Shell {
   live ready = await Server.logs.ready()
-
-  // Keeping those that are left out lets a newly graded log join the load by itself.
-  var left_out = Set<Int>()
-  live load = @ready
-    .filter(log => not @left_out.has(log.number))
-    .map(log => Piece { measures: log.measures, grade: log.grade })
+  live ticked = @ready.filter(log => not @left_out.has(log.number))
+  live load = @ticked.map(log => Piece { measures: log.measures, grade: log.grade })
+    + @trials.flat_map(trial => List.filled(trial.count, trial.piece))
   live volume = @load.sum(piece => Int(piece.measures.volume()))
 
   <title>"Compare buyers"</title>
@@ -30,7 +33,8 @@ view CompareScreen() at "/" in Shell {
         <h2>"Your load"</h2>
         <p>"{@load.size.with_noun("log", "logs")}, {cubic_meters(@volume)}"</p>
       </hgroup>
-      <LogPicker ready={@ready} left_out={edit @left_out}/>
+      <LogPicker ready={@ready}/>
+      <TrialLogs trials={edit @trials} starts_open={@ready.is_empty()}/>
     </div>
     if @load.is_empty() {
       <div class="empty">
@@ -43,7 +47,7 @@ view CompareScreen() at "/" in Shell {
   </div>
 }
 
-view LogPicker(ready: [ReadyLog], edit left_out: Set<Int>) {
+view LogPicker(ready: [ReadyLog]) {
   fn include(number: Int, is_included: Bool) {
     if is_included { _ = @left_out.swap_remove(number) } else { _ = @left_out.add(number) }
   }

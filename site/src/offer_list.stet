@@ -17,7 +17,7 @@ pub view OfferList(offers: [Offer]) {
   for bid in @bids key bid.offer.buyer_id { <BidCard bid={bid} among={@bids}/> }
   if not @unranked.is_empty() {
     <h2>"No estimate for this load"</h2>
-    <ul class="list" aria-label="No estimate">
+    <ul class="list unranked">
       for offer in @unranked {
         <li>
           <div>
