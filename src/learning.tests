@@ -33,3 +33,20 @@ test "a buyer's record counts every grower's sales to them, and nothing else" wi
     ]
   })
 }
+
+test "each ribbon runs from our grade to theirs, as thick as its share of the logs" with test_tabs {
+  play(() => {
+    village = Village()
+    _ = village.sell([(:a, :a), (:a, :c), (:a, :c), (:b, :c), (:c, :b)])
+    tab = village.grower.open_tab("/buyers/{village.buyer_id}")
+
+    // Each log is 30 thick, and so is each gap. The first grade starts at 44.
+    expect tab.count(css(".ribbon")) == 4
+    expect tab.attribute(css(".ribbon.shift-down:nth-of-type(2)"), "d")
+      == "M42 74 C200 74 200 164 358 164 V224 C200 224 200 134 42 134 Z"
+    expect tab.attribute(css(".ribbon.shift-down:nth-of-type(3)"), "d")
+      == "M42 164 C200 164 200 224 358 224 V254 C200 254 200 194 42 194 Z"
+    expect tab.attribute(css(".ribbon.shift-up"), "d")
+      == "M42 224 C200 224 200 104 358 104 V134 C200 134 200 254 42 254 Z"
+  })
+}

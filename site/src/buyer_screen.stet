@@ -3,6 +3,7 @@ import locale
 import ../../src/account
 import ../../src/buyers
 import ./buyer_forms { EditBuyerDialog }
+import ./flow_diagram { FlowDiagram }
 import ./grading_record { PatternTable, RecordSummary }
 import ./layout { Shell }
 import ./price_table { PriceTable }
@@ -35,6 +36,9 @@ view BuyerScreen(id: Text) at "/buyers/{id}" in Shell {
       <RecordSummary pattern={@report.pattern}/>
       if @report.pattern.total() > 0 { <PatternTable pattern={@report.pattern}/> }
     </section>
+    if @report.pattern.total() > 0 {
+      <section><h2>"Where our logs end up"</h2><FlowDiagram pattern={@report.pattern}/></section>
+    }
   </div>
   <section>
     <h2>"Price list"</h2>
