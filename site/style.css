@@ -3,13 +3,30 @@
 /* The color is that of oiled teak. */
 @palette { color: #8a4b16; gray: warm }
 
-:root { --font-heading: "Iowan Old Style", Charter, Georgia, "Noto Serif", serif }
+:root { --font-size: 0.9375rem; --font-heading: "Iowan Old Style", Charter, Georgia, "Noto Serif", serif }
 
 /* A short form whose fields and button share a line. The button lines up with the inputs, even when one has a message under it. */
 .field-row { display: grid; grid-template-columns: repeat(auto-fit, minmax(8rem, 1fr)); gap: 1rem; align-items: start; max-width: none }
-.field-row > button { margin-top: 1.65rem }
+.field-row > button { margin-top: calc(1lh + 0.45rem) }
 
-.sign-in { width: 100%; max-width: 24rem; margin-inline: auto }
+.card-grid { display: grid; grid-template-columns: repeat(auto-fill, minmax(min(24rem, 100%), 1fr)); gap: 1rem; padding: 0; list-style: none }
+.card-grid > * { margin: 0 }
+
+/* A dark panel with the rings of a log's end. */
+.end-grain {
+  padding: 1.25rem;
+  border-radius: calc(var(--radius) * 1.5);
+  background: repeating-radial-gradient(circle at 97% 115%, #0000 0 13px, #ffffff12 14px 16px), #55290c;
+  color: #fdf4e7;
+}
+
+.end-grain :is(h1, h2) { color: inherit }
+
+.card > details:last-child { border-bottom: 0; padding-bottom: 0 }
+.scrolls { max-height: 45vh; overflow-y: auto; padding: 0.25rem }
+
+.lobby { max-width: 28rem; margin-inline: auto; padding: 10vh 1rem 2rem }
+.sign-in { width: 100%; max-width: 26rem; margin-inline: auto }
 .signed-out { visibility: hidden }
 .sign-in-again { width: 26rem; border: 0; background: none; box-shadow: none }
 .sign-in-again[open] { display: grid; gap: 1rem }

@@ -43,6 +43,12 @@ pub fn yard(db: State, user: User) -> List<(Int, TeakLog)> {
   db.logs.all_by(it => it.in_yard).to_list()
 }
 
+pub fn count_to_grade(db: State, user: User) -> Int {
+  if not may(user, :grade) { return 0 }
+  yard(db, user)
+    .count(((_, saved)) => saved.grade() is none and log_refusal(user, saved, :grade) is none)
+}
+
 // To correct a log is to remeasure or remove it.
 pub type LogAction = see | grade | correct | sell
 

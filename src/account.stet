@@ -11,10 +11,14 @@ pub type UserName = state.Name
 pub fn name_of(db: State, user_id: Str) -> Text { db.names.get(user_id) else "" }
 
 // The page offers only what's in `rights`, and so needn't know about roles.
-pub data Me { name: Text, rights: List<Right> }
+pub data Me { name: Text, rights: List<Right>, logs_to_grade: Int }
 
 export query me(user: User, db: State) -> Me {
-  Me { name: name_of(db, user.id), rights: Right.all.filter(right => access.may(user, right)) }
+  Me {
+    name: name_of(db, user.id),
+    rights: Right.all.filter(right => access.may(user, right)),
+    logs_to_grade: access.count_to_grade(db, user),
+  }
 }
 
 // The page calls this twice: the first call mails a code, and the second brings it. Without that, a

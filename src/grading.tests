@@ -81,7 +81,8 @@ test "a grader works through the queue, and the grower sees the grade" with test
     (sri, joko) = (member("sri"), member("joko", :grader))
     _ = sri.send(Server.logs.add(medium_log, 2))
     _ = joko.send(Server.logs.add(medium_log, 1))
-    tab = joko.open_tab("/grading")
+    tab = joko.open_tab("/")
+    tab.click("You have 2 logs to grade.")
     expect tab.texts(css(".card h2, .card a")) == ["sri", "Log 1", "Log 2", "joko", "Log 3"]
     expect not tab.is_visible("Grade log 3 as A")
 

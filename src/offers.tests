@@ -30,7 +30,7 @@ test "a grower sees that the best price list brings the worst payment" with test
     expect tab.is_visible("3 logs, 0.300 m³")
     expect tab.texts(css(".finding h2, .finding p")) == [
       "The best price list brings the worst payment",
-      "Raja Kayu promises the most, but Jati Mulya would probably pay Rp 300,000 more.",
+      "Of those with an estimate, Raja Kayu promises the most, but Jati Mulya would probably pay Rp 300,000 more.",
     ]
     expect tab.texts(css(".bid h3, .bid .badge, .probable")) == [
       "Jati Mulya", "Best payment", "Rp 1,100,000", "Raja Kayu", "Best price list", "Rp 800,000",
@@ -67,13 +67,13 @@ test "a buyer gets no estimate until they've bought every grade in the load" wit
     _ = village.graded_log(:c)
     tab = village.grower.open_tab("/")
     reason = "They've never bought a grade C log from the cooperative."
-    expect tab.texts(css(".unranked a, .unranked small"))
+    expect tab.texts(css(".no-estimate a, .no-estimate small"))
       == ["Jati Mulya", reason, "Raja Kayu", reason]
     expect not tab.has_text(css("main"), "Rp")
 
     _ = village.sell([(:c, :d)])
     expect becomes_true(15s, () => tab.texts(css(".probable")) == ["Rp 1,200,000"])
-    expect tab.texts(css(".unranked a")) == ["Raja Kayu"] and tab.count(css(".bid .badge")) == 0
+    expect tab.texts(css(".no-estimate a")) == ["Raja Kayu"] and tab.count(css(".bid .badge")) == 0
   })
 }
 

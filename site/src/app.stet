@@ -26,9 +26,15 @@ const config = site.Config {}
 view ErrorPage(error: CallError) at else in Lobby {
   // If a session has just ended, the layout is already offering a sign-in.
   if error.kind is :signed_out and not Server.session_ended {
+    <div class="end-grain stack">
+      <h1>"How Buyers Grade Our Teak"</h1>
+      <p>
+        "The best price list doesn't always bring the best payment. We pool what each buyer makes of our logs, so that you know before you sell."
+      </p>
+    </div>
     <SignInForm/>
   } else {
     <h1>{error.message}</h1>
-    <a href="/">"Go to the first screen"</a>
+    <a href="/">"Compare buyers"</a>
   }
 }

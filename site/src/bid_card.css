@@ -1,6 +1,6 @@
 .bid { --gap: 0.625rem }
 .top, .sums { display: flex; flex-wrap: wrap; align-items: baseline; justify-content: space-between; gap: 0.25rem 1rem }
-.sums { color: var(--muted-foreground) }
+.sums { max-width: none; color: var(--muted-foreground) }
 
 h3 { font-size: 1.125rem }
 h3 a { color: inherit; text-decoration: none }

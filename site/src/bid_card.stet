@@ -15,7 +15,7 @@ pub view BidCard(bid: Bid, among: [Bid]) {
   live offer = bid.offer
   live longest = among.map(it => max(it.listed, it.probable)).max() else 0
 
-  <article class="card stack bid" aria-label={@offer.buyer}>
+  <div role="group" class="card stack bid" aria-label={@offer.buyer}>
     <div class="top">
       <div class="row">
         <h3><a href="/buyers/{@offer.buyer_id}">{@offer.buyer}</a></h3>
@@ -38,7 +38,7 @@ pub view BidCard(bid: Bid, among: [Bid]) {
     </p>
     <Cautions offer={@offer}/>
     <Workings offer={@offer}/>
-  </article>
+  </div>
 }
 
 // The solid part is the probable payment, and the hatched part is what downgrading would take.
@@ -59,12 +59,10 @@ view Cautions(offer: Offer) {
     .map(share => "{share.record.total().with_noun("log", "logs")} of grade {share.grade.letter}")
 
   if not @scarce.is_empty() {
-    <small class="caution warning">
-      "A rough guess: they've bought only {locale.list(@scarce)}."
-    </small>
+    <small class="warning">"A rough guess: they've bought only {locale.list(@scarce)}."</small>
   }
   if offer.prices_day is some(day) and time.days_between(day, @today) > days_prices_stay_fresh {
-    <small class="caution warning">
+    <small class="warning">
       "These prices are from {locale.date(day)}, so ask if they still stand."
     </small>
   }

@@ -26,7 +26,7 @@ view BuyersScreen() at "/buyers" in Shell {
       <p>"There are no buyers yet. A grader or the manager adds them."</p>
     </div>
   }
-  <ul class="buyers">
+  <ul class="card-grid">
     for report in @reports.sorted_by(it => (not it.details.is_buying, fairest_first(it.pattern))) {
       <BuyerCard report={report}/>
     }

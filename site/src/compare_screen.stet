@@ -2,6 +2,7 @@
 import calls
 import icons { Icon }
 import ../../share/loads { Piece }
+import ../../src/account
 import ../../src/logs { ReadyLog }
 import ../../src/offers
 import ./figures { cubic_meters, dimensions }
@@ -16,6 +17,7 @@ var left_out = Set<Int>()
 var trials = List<Trial>()
 
 view CompareScreen() at "/" in Shell {
+  live me = await Server.account.me()
   live ready = await Server.logs.ready()
   live ticked = @ready.filter(log => not @left_out.has(log.number))
   live load = @ticked.map(log => Piece { measures: log.measures, grade: log.grade })
@@ -23,12 +25,20 @@ view CompareScreen() at "/" in Shell {
   live volume = @load.sum(piece => Int(piece.measures.volume()))
 
   <title>"Compare buyers"</title>
-  <hgroup>
-    <h1>"Who would really pay the most?"</h1>
-    <p>"Each buyer's current prices, adjusted for how they've graded our logs before."</p>
-  </hgroup>
+  <header>
+    <hgroup>
+      <h1>"Who would really pay the most?"</h1>
+      <p>"Each buyer's current prices, adjusted for how they've graded our logs before."</p>
+    </hgroup>
+  </header>
+  if @me.logs_to_grade > 0 {
+    <div class="alert warning">
+      <Icon name={icons.stamp}/>
+      <a href="/grading">"You have {@me.logs_to_grade.with_noun("log", "logs")} to grade."</a>
+    </div>
+  }
   <div class="comparison">
-    <div class="card stack stays-in-view">
+    <div class="card stack">
       <hgroup>
         <h2>"Your load"</h2>
         <p>"{@load.size.with_noun("log", "logs")}, {cubic_meters(@volume)}"</p>

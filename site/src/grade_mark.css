@@ -2,6 +2,7 @@
   display: inline-grid;
   place-items: center;
   flex: none;
+  align-self: center;
   width: 1.9em;
   height: 1.9em;
   border-radius: 50%;
@@ -16,5 +17,5 @@
 
 /* These are large enough for a thumb, out in the yard. */
 .grade-picker { display: inline-flex; gap: 0.375rem }
-.grade-picker button { width: 2.5rem; height: 2.5rem; padding: 0; border: 2px solid var(--grade); border-radius: 50%; font-weight: 700 }
-.grade-picker button[aria-pressed=true] { background: var(--grade); color: var(--on-grade); box-shadow: 0 0 0 2px var(--foreground) }
+.grade-picker button { width: 2.5rem; height: 2.5rem; padding: 0; border: 1px solid var(--input); border-radius: 50%; background: none; font-weight: 700 }
+.grade-picker button[aria-pressed=true] { border-color: transparent; background: var(--grade); color: var(--on-grade); box-shadow: 0 0 0 2px var(--foreground) }

@@ -76,16 +76,18 @@ view Queue(yard: [ListedLog]) {
     } else {
       <GradeGuide/>
     }
-    for id, name in @growers {
-      <section class="card">
-        <h2>{name}</h2>
-        <ul class="list">
-          for log in @queue.filter(it => it.grower_id == id) key log.facts.number {
-            <QueueRow log={log} on.touch={_ = @touched.add(log.facts.number)}/>
-          }
-        </ul>
-      </section>
-    }
+    <div class="card-grid">
+      for id, name in @growers {
+        <section class="card">
+          <h2>{name}</h2>
+          <ul class="list">
+            for log in @queue.filter(it => it.grower_id == id) key log.facts.number {
+              <QueueRow log={log} on.touch={_ = @touched.add(log.facts.number)}/>
+            }
+          </ul>
+        </section>
+      }
+    </div>
   </div>
 }
 

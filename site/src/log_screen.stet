@@ -31,7 +31,7 @@ view LogScreen(number: Int) at "/logs/{number}" in Shell {
     <div><dt>"Volume"</dt><dd>{cubic_meters(@facts.measures.volume())}</dd></div>
   </dl>
   <div class="columns">
-    <section class="wide"><h2>"Grades given"</h2><History history={@story.history}/></section>
+    <section><h2>"Grades given"</h2><History history={@story.history}/></section>
     if @story.log.may_grade {
       <section><h2>"Give a grade"</h2><GradeForm facts={@facts}/></section>
     }

@@ -46,7 +46,7 @@ fn option(value: Str, label: Str) -> FilterOption { FilterOption { value, label 
 
 pub view LogTable(logs: [ListedLog], empty: Str, shows_growers: Bool = false) {
   live columns = [
-    column("number", "Log"),
+    column("number", "Log", width: 88),
     if shows_growers {
       column("grower", "Grower", filter: true)
     } else {

@@ -14,10 +14,12 @@ view NewSaleScreen(buyer: Text = "") at "/sales/new" in Shell {
   live reports = await Server.buyers.list()
 
   <title>"Record a sale"</title>
-  <hgroup>
-    <h1>"Record a sale"</h1>
-    <p>"Every sale that you record makes the estimates better for all of us."</p>
-  </hgroup>
+  <header>
+    <hgroup>
+      <h1>"Record a sale"</h1>
+      <p>"Every sale that you record makes the estimates better for all of us."</p>
+    </hgroup>
+  </header>
   if @ready.is_empty() {
     <div class="empty">
       <p>"You have no graded logs to sell."</p>

@@ -15,10 +15,14 @@ pub view OfferList(offers: [Offer]) {
   }
   if ranking.finding(@bids) is some(finding) { <Headline finding={finding}/> }
   for bid in @bids key bid.offer.buyer_id { <BidCard bid={bid} among={@bids}/> }
-  if not @unranked.is_empty() {
+  if not @unranked.is_empty() { <NoEstimate offers={@unranked}/> }
+}
+
+view NoEstimate(offers: [Offer]) {
+  <div class="card stack no-estimate">
     <h2>"No estimate for this load"</h2>
-    <ul class="list unranked">
-      for offer in @unranked {
+    <ul class="list">
+      for offer in offers {
         <li>
           <div>
             <a href="/buyers/{offer.buyer_id}">{offer.buyer}</a>
@@ -27,11 +31,11 @@ pub view OfferList(offers: [Offer]) {
         </li>
       }
     </ul>
-  }
+  </div>
 }
 
 view Headline(finding: Finding) {
-  <div class="finding" role="status">
+  <div class="end-grain finding" role="status">
     <Icon name={icons.scale}/>
     match finding {
       :list_holds(best) => {
@@ -47,7 +51,7 @@ view Headline(finding: Finding) {
           }
         </h2>
         <p>
-          "{tempting.offer.buyer} promises the most, but {best.offer.buyer} would probably pay "
+          "Of those with an estimate, {tempting.offer.buyer} promises the most, but {best.offer.buyer} would probably pay "
           <strong>"{rupiah(best.probable - tempting.probable)} more"</strong>
           "."
         </p>

@@ -13,12 +13,14 @@ view PricesScreen(id: Text) at "/buyers/{id}/prices" in Shell {
   var draft = Draft.of(@report.current?.prices)
 
   <title>"Prices of {@report.details.name}"</title>
-  <hgroup>
-    <h1>"Prices of {@report.details.name}"</h1>
-    <p>
-      "In rupiah for a cubic meter. If nothing has changed, save to confirm that they still stand."
-    </p>
-  </hgroup>
+  <header>
+    <hgroup>
+      <h1>"Prices of {@report.details.name}"</h1>
+      <p>
+        "In rupiah for a cubic meter. If nothing has changed, save to confirm that they still stand."
+      </p>
+    </hgroup>
+  </header>
   <form
     class="wide-form"
     edits={edit @draft}

@@ -60,10 +60,13 @@ view CorrectionDialog(receipt: Receipt, on.close) {
     >
       <h2>"What did {receipt.summary.buyer} give?"</h2>
       <Field label="Rupiah paid" value={edit @draft.paid} inputmode="numeric" autocomplete="off"/>
-      <ul class="list">
+      <ul class="list scrolls">
         for verdict in @draft.verdicts {
           <li>
-            <div>"Log {verdict.number.text()}"</div>
+            <div>
+              "Log {verdict.number.text()}"
+              if verdict.ours.value() is some(ours) { <small>"Our grade: {ours.letter}"</small> }
+            </div>
             <GradePicker
               label="Sold log {verdict.number.text()} as"
               chosen={verdict.theirs.value()}

@@ -60,7 +60,7 @@ fn Row.new(line: Line) -> Row {
 
 view LinesTable(lines: [Line]) {
   live columns = [
-    column("number", "Log"),
+    column("number", "Log", width: 88),
     column("dimensions", "Diameter × length", sortable: false),
     column("ours", "Our grade"),
     column("theirs", "Their grade"),
