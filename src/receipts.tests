@@ -104,3 +104,13 @@ test "the grader's form goes away when the log is sold" with test_tabs {
     expect tab.count(css("main button")) == 0 and not tab.is_visible("See its sale")
   })
 }
+
+test "every log of a long sale can be reached" with test_tabs {
+  play(() => {
+    village = Village()
+    id = village.sell(List.filled(26, (Grade.a, Grade.b)))
+    tab = village.grower.open_tab("/sales/{id}")
+    tab.click("Next page")
+    expect tab.is_visible("Log 26")
+  })
+}

@@ -81,4 +81,5 @@ view LinesTable(lines: [Line]) {
       }
     }
   </data_table.Table>
+  <data_table.Footer table={@table}/>
 }
