@@ -2,6 +2,9 @@
 // other.
 import ./grades { Grade, Shift }
 
+// With fewer past logs than this, one more sale could change the picture a great deal.
+pub const enough_logs = 10
+
 // Of the logs that had one of the cooperative's grades, how many the buyer called A, B, C and D.
 pub data Counts { a: Size = 0, b: Size = 0, c: Size = 0, d: Size = 0 }
 

@@ -50,3 +50,14 @@ test "each ribbon runs from our grade to theirs, as thick as its share of the lo
       == "M42 224 C200 224 200 104 358 104 V134 C200 134 200 254 42 254 Z"
   })
 }
+
+test "a buyer of fewer than ten logs isn't ranked above a known one" with test_tabs {
+  play(() => {
+    village = Village()
+    _ = village.sell(List.filled(9, (Grade.a, Grade.a)))
+    known_id = add_buyer(village.grader, "Raja Kayu", usual_prices)
+    _ = Village { ..village, buyer_id: known_id }.sell(List.filled(10, (Grade.a, Grade.b)))
+    expect village.grower.open_tab("/buyers").texts(css(".card h2, .card .badge"))
+      == ["Raja Kayu", "Jati Mulya", "Too soon to judge"]
+  })
+}

@@ -3,12 +3,11 @@ import locale
 import time
 import ../../share/java_time { date_in_java }
 import ../../share/loads { Offer }
+import ../../share/pattern { enough_logs }
 import ./figures { Change, rupiah }
 import ./ranking { Bid }
 import ./workings { Workings }
 
-// With fewer past logs of a grade than this, one more sale could move the estimate a long way.
-const enough_logs = 10
 const days_prices_stay_fresh = 60
 
 pub view BidCard(bid: Bid, among: [Bid]) {

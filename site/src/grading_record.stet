@@ -14,12 +14,6 @@ table word_for(shift: Shift) -> Str {
   :up   => "raised"
 }
 
-// Buyers who have bought nothing yet come last.
-pub fn fairest_first(pattern: Pattern) -> (Bool, Int) {
-  total = pattern.total()
-  if total == 0 { (true, 0) } else { (false, pattern.moved(:down) * 10_000 / total) }
-}
-
 pub view RecordSummary(pattern: Pattern) {
   live total = pattern.total()
 
