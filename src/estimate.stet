@@ -11,6 +11,9 @@ pub fn outlook(load: [Piece], pattern: Pattern, price_list: PriceList?) -> Outlo
     and every piece in load { list.rates(piece.measures.size()) is not none }
   claim (result is :never_bought(_)) == not is_known
   claim (result is :estimate(_)) == (is_known and is_priced)
+  claim if result is :estimate(estimate) and price_list is some(current) {
+    estimate.probable == load.sum(piece => expected_for(piece, pattern, current))
+  }
 
   if load.any(piece => not pattern.has_bought(piece.grade)) {
     return :never_bought(grades_in(load).filter(grade => not pattern.has_bought(grade)))
@@ -22,7 +25,9 @@ pub fn outlook(load: [Piece], pattern: Pattern, price_list: PriceList?) -> Outlo
   }
 
   var total = Estimate { listed: 0, probable: 0 }
-  for piece in load {
+  for done, piece in load {
+    invariant total.probable == load[..done].sum(it => expected_for(it, pattern, prices))
+
     rates = prices.rates(piece.measures.size()) else never
     volume = piece.measures.volume()
     total.listed += rates.value(piece.grade, volume)
@@ -44,11 +49,7 @@ fn sizes_in(load: [Piece]) -> List<SizeClass> {
 // that grade to logs like it.
 fn probable_value(counts: Counts, rates: Rates, volume: Liters) -> Int {
   require counts.total() > 0
-  claim result
-    == (
-      counts.a * (rates.a * volume / 1_000) + counts.b * (rates.b * volume / 1_000)
-        + counts.c * (rates.c * volume / 1_000) + counts.d * (rates.d * volume / 1_000)
-    ) / (counts.a + counts.b + counts.c + counts.d)
+  claim result == average_fetched(counts, rates, volume)
 
   // Nobody is led to expect more than the best grade that the buyer has ever given such a log, or
   // less than the worst.
@@ -65,4 +66,20 @@ fn probable_value(counts: Counts, rates: Rates, volume: Liters) -> Int {
     + i128(counts.c) * rates.value(:c, volume)
     + i128(counts.d) * rates.value(:d, volume)
   Int(weighted / counts.total())
+}
+
+// ## What the claims compare with
+
+spec fn expected_for(piece: Piece, pattern: Pattern, prices: PriceList) -> Int {
+  rates = prices.rates(piece.measures.size()) else return 0
+  average_fetched(pattern.counts(piece.grade), rates, piece.measures.volume())
+}
+
+spec fn average_fetched(counts: Counts, rates: Rates, volume: Liters) -> Int {
+  bought = counts.a + counts.b + counts.c + counts.d
+  fetched = counts.a * (rates.a * volume / 1_000)
+    + counts.b * (rates.b * volume / 1_000)
+    + counts.c * (rates.c * volume / 1_000)
+    + counts.d * (rates.d * volume / 1_000)
+  if bought == 0 { 0 } else { fetched / bought }
 }

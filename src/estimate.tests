@@ -1,3 +1,4 @@
+import ../share/timber { Measures }
 import ./buyers { usual_prices }
 import ./logs { medium_log }
 
@@ -13,7 +14,7 @@ test "each log is worth the average of the grades that the buyer has given its l
 
 test "each log is priced by its own size and volume" {
   rates = Rates { a: 9_000_000, b: 7_000_000, c: 5_000_000, d: 3_000_000 }
-  large = Piece { measures: timber.Measures { diameter: 30, length: 200 }, grade: :a }
+  large = Piece { measures: Measures { diameter: 30, length: 200 }, grade: :a }
   pattern = Pattern { a: Counts { a: 1, b: 1 } }
   expect outlook([large, medium(:a)], pattern, PriceList { ..usual_prices, large: rates })
     == :estimate(Estimate { listed: 141 * 9_000 + 400_000, probable: 141 * 8_000 + 350_000 })
