@@ -5,6 +5,7 @@ import server/two_worlds
 import ./account { joined, signed_in }
 import ./buyers { add_buyer, usual_prices }
 import ./corrections { Correction }
+import ./grading { seen_log }
 import ./logs { medium_log }
 import ./main { play }
 import ./people { invited, member }
@@ -50,6 +51,20 @@ test "nobody else can tell what a grower was paid" with scenarios {
         paid: 290_000,
       })),
       () => village.grower.post_call(Server.sales.record(verdicts, village.terms())),
+    )
+  })
+}
+
+test "another grower can't tell what grade a log was given" with scenarios {
+  set_time_limit(5m)
+  two_worlds.run(play, worlds => {
+    village = Village()
+    seen = seen_log(village.grader, village.grower.send(Server.logs.add(medium_log, 1))[0])
+    _ = worlds.secretly_either(
+      owner: village.grower,
+      outsiders: [member("budi")],
+      () => village.grader.post_call(Server.grading.give(seen, :a, "")),
+      () => village.grader.post_call(Server.grading.give(seen, :d, "Hollow")),
     )
   })
 }

@@ -94,3 +94,22 @@ test "a grader adds a buyer and their prices, which a grower then reads" with te
       == ["Large, 30 cm and up | Rp 6,000,000 | Rp 5,000,000 | Rp 4,000,000 | Rp 3,000,000"]
   })
 }
+
+test "the office confirms prices that haven't changed, and marks a buyer who has stopped"
+    with test_tabs {
+  play(() => {
+    joko = member("joko", :grader)
+    id = add_buyer(joko, "Jati Mulya", usual_prices)
+    scenarios.wait(48h)
+    tab = joko.open_tab("/buyers/{id}")
+    tab.click("Update prices")
+    expect tab.value("Medium B") == "3000000"
+    tab.click("Save")
+    expect tab.has_text(css("main"), "as of Mar 3, 2027")
+
+    tab.click("Edit details")
+    tab.click("Still buying from us")
+    tab.click("Save")
+    expect tab.has_text(css(".alert"), "no longer buys from us")
+  })
+}

@@ -3,9 +3,10 @@ import tasks
 import test_tabs { css }
 import server/scenarios { TestClient }
 import ../share/timber { Measures }
+import ./account { signed_in }
 import ./logs { medium_log, table_rows }
 import ./main { play }
-import ./people { member }
+import ./people { invited, member }
 
 with scenarios
 
@@ -128,5 +129,19 @@ test "a grade from a screen that's behind doesn't replace another grader's unsee
     scenarios.wait(10s)
     expect tab.has_text(css("body"), "changed since")
     expect tab.attribute("Grade log 1 as C", "aria-pressed") == "true"
+  })
+}
+
+test "a grader who has been made a grower can't grade from the screen that's still open"
+    with test_tabs {
+  play(() => {
+    (sri, (joko, joko_id)) = (member("sri"), invited("joko", :grader))
+    _ = sri.send(Server.logs.add(medium_log, 1))
+    tab = joko.open_tab("/grading")
+    tab.set_network(:late_request(2s))
+    tab.click("Grade log 1 as A")
+    signed_in("admin").send(Server.people.set_role(joko_id, :grower))
+    scenarios.wait(10s)
+    expect sri.send(Server.logs.one(1)).history.is_empty()
   })
 }

@@ -7,6 +7,7 @@ import ./grading { give_grade, seen_log }
 import ./logs { medium_log }
 import ./main { play }
 import ./people { member }
+import ./receipts
 
 with scenarios
 
@@ -112,5 +113,18 @@ test "of two sales and a regrading that race for one log, just one is saved" {
     ]
     replies = simulate(only: [], () => tasks.map_index(racers.size, i => racers[i].send()))
     expect replies.count(reply => reply.status() == 200) == 1
+  })
+}
+
+test "a sale is saved whole and once, even if the server crashes or its disk fails" {
+  play(() => {
+    village = Village()
+    verdicts = [a_as_b(village.graded_log(:a)), a_as_b(village.graded_log(:a))]
+    recording = Server.sales.record(verdicts, Terms { ..village.terms(), paid: 590_000 })
+    same_call = village.grower.with_header("idempotency-key", "first-sale")
+    _ = simulate(() => same_call.post_call(recording))
+    _ = same_call.send(recording)
+    [sale] = village.grower.send(Server.receipts.list()) else panic("there isn't just one sale")
+    expect sale.log_count == 2 and sale.paid == 590_000
   })
 }
