@@ -2,6 +2,7 @@
 
 ## Open questions
 - **Which grades does the cooperative use?** The brief doesn't say. The app has four, from A (best) to D, and assumes that buyers use the same four.
+- **Do the growers need Indonesian or Javanese?** Today the app is in English only, as the brief is.
 - **Should old sales count for less?** Today every sale counts the same, however old, so a buyer who changes their ways is slow to show it.
 - **What about a log that a buyer turns away?** Today it's left out of the sale, stays ready to sell, and doesn't count against the buyer.
 - **May a sale be taken back?** Today one that was recorded by mistake can be canceled, but the grades of its logs stay locked. Otherwise canceling would be a way round the lock.
@@ -18,13 +19,13 @@ Grades:
 - Only a grader gives or changes the cooperative's grade, and never for a log of their own.
 - Once a log is graded, its grower can't remeasure or remove it.
 - Once a sale is recorded, nobody can regrade, remeasure or remove its logs, even if the sale is canceled.
-- A log keeps every grade that it has been given, with who gave it and when.
+- A log keeps every grade that it has been given, with who gave it and when, unless a grader removes the log.
 - A log never passes to another grower.
 
 Sales:
 - A log is graded before it's sold, and is in one sale at most.
 - Only its grower says what grade the buyer gave a log.
-- Only you see what you were paid.
+- Only you see the payment that you enter. The manager does see what a sale came to by the buyer's price list.
 
 Estimates:
 - A buyer gets no estimate for a load containing a grade that they've never bought from the cooperative. That goes by the cooperative's grade, and not by what the buyer called the log.
@@ -32,3 +33,18 @@ Estimates:
 - A price list is never rewritten. A new one takes its place.
 
 ## Other rules
+- The app numbers each log, for writing on its end. Numbers run across the whole cooperative, and none is used twice.
+- A log is 4 to 150 cm across and 40 to 2,000 cm long. Its volume is a cylinder's, to the nearest 0.001 m³. Up to 100 of one size are entered at a time.
+- A price is for a cubic meter, from Rp 50,000 to Rp 500,000,000, by grade and by diameter: under 20 cm, 20 to 29 cm, or 30 cm and up. A lower grade can't have a higher price.
+- A buyer may leave a size unpriced, and then gets no estimate for a load with that size in it. One who no longer buys is left out of comparisons, though a sale to them can still be recorded.
+- Buyers are never removed, and no two have names that differ only in capitals or spacing.
+- A buyer's pattern counts logs, whatever their size. It shows no names, though with few sales a member may guess whose they were.
+- Each log's value is rounded down to a whole rupiah.
+- An estimate is called a rough guess if the buyer has bought fewer than 10 logs of a grade in the load. Prices over 60 days old get a warning, which saving them again clears.
+- "Best price list" and "best payment" compare only the buyers who have an estimate.
+- Buyers are listed by the share of logs that they've downgraded, least first. Those who have bought fewer than 10 come after the rest.
+- A grower may add logs with a guessed grade to a load. Those are never saved.
+- A sale's day can't be after today in Java, or before the day that one of its logs was first graded.
+- A sale is valued by the latest price list that had been entered by its day. Later lists don't change that.
+- Its grower can correct a sale's payment and the buyer's grades at any time. For a wrong buyer, day or log, they cancel it and record it again.
+- A canceled sale stays listed, with who canceled it, and no longer counts toward the buyer's pattern.
