@@ -6,7 +6,7 @@ A web app for a Javanese teak growers' cooperative. Growers enter their logs, a 
 
     ADMIN_EMAIL=you@example.com ADMIN_PASSWORD=a-long-password stet run --watch
 
-Open http://127.0.0.1:8081 and sign in with those, as the manager. Under People, invite a grader and some growers, or let in those who have joined by themselves. With no mail settings, each mail is printed instead. Under Buyers, add the buyers and their prices. A buyer's estimates begin once a sale to them is recorded.
+Open http://127.0.0.1:8081 and sign in with those, as the manager. Under People, invite a grader and some growers, or let in those who have joined by themselves. With no mail settings, `stet run` prints each mail instead. Under Buyers, add the buyers and their prices. A buyer's estimates begin once a sale to them is recorded.
 
 `stet prove` and `stet test --scripts` check the app. The tests and `--watch` need Node 22.15 or later, and some tests need Chromium.
 
@@ -45,4 +45,4 @@ For a hosting service, run `stet release --verify --target x86_64-linux-gnu` and
 - STET_BEHIND_PROXY=https says that a proxy in front of it handles TLS. With no proxy, as on a local network, set it to `none`. Passwords and cookies then travel unencrypted.
 - DATA is the folder that it saves in, which has to be on a disk that lasts. After the first start, set DATA_THERE=1, so that it won't start empty if that disk is missing. Back it up with `out/backup --from FOLDER --to NEW_FOLDER`, and never with cp.
 - ADMIN_EMAIL and ADMIN_PASSWORD add a manager. Use an address that's yours, since its mail can reset the password. If no manager can sign in, a new address adds another. Managers can demote or disable each other.
-- SMTP is the mail relay's HOST:PORT, and SMTP_LOGIN is user:password@HOST if it needs a login. MAIL_FROM is the sender's address, and SITE_URL is where a mail's links lead.
+- SMTP is the mail relay's HOST:PORT, and SMTP_LOGIN is user:password@HOST if it needs a login. MAIL_FROM is the sender's address, and SITE_URL is where a mail's links lead. Without those, nobody can join or be invited.
