@@ -93,3 +93,18 @@ test "a grower sees that the manager has canceled their sale" with test_tabs {
     expect tab.has_text(css(".alert"), "dewi canceled this sale")
   })
 }
+
+test "a screen that's behind can't cancel or overwrite a sale that has since been corrected" {
+  play(() => {
+    (village, dewi) = (Village(), member("dewi", :manager))
+    id = village.sell([(:a, :b)])
+    canceling = Server.corrections.cancel(seen_sale(dewi, id))
+    regraded = Correction { verdicts: [Verdict { number: 1, ours: :a, theirs: :a }], paid: none }
+    _ = village.grower.send(Server.corrections.correct(id, Edit.of(as_recorded, regraded)))
+
+    expect dewi.send(canceling) fails e and e.code == "changed_elsewhere"
+    paying = Edit.of(as_recorded, Correction { ..as_recorded, paid: 1 })
+    expect village.grower.send(Server.corrections.correct(id, paying)) fails e
+      and e.code == "changed_elsewhere"
+  })
+}

@@ -22,6 +22,16 @@ test "each log is priced by its own size and volume" {
   expect outlook([large], pattern, none) == :no_prices
 }
 
+test "a small log has its own price" {
+  small = Piece { measures: Measures { diameter: 10, length: 200 }, grade: :a }
+  rates = Rates { a: 900_000, b: 700_000, c: 500_000, d: 300_000 }
+  expect outlook(
+    [small],
+    Pattern { a: Counts { c: 1 } },
+    PriceList { ..usual_prices, small: rates },
+  ) == :estimate(Estimate { listed: 16 * 900, probable: 16 * 500 })
+}
+
 test "calling one of our A logs a B isn't buying a B" {
   pattern = Pattern { a: Counts { b: 50 } }
   expect outlook([medium(:d), medium(:a), medium(:b), medium(:b)], pattern, usual_prices)

@@ -49,6 +49,8 @@ test "a grower sees that the best price list brings the worst payment" with test
     expect tab.texts(css(".probable")) == ["Rp 800,000", "Rp 700,000"]
     tab.click("Tick none")
     expect tab.count(css(".bid")) == 0
+    tab.click("Tick all")
+    expect tab.is_visible("3 logs, 0.300 m³")
   })
 }
 
@@ -58,6 +60,17 @@ test "the bars are drawn to one scale" with test_tabs {
     full_width = tab.bounding_boxes(css(".bid .bar"))[0].width
     parts = tab.bounding_boxes(css(".bid .bar > span"))
     expect parts.map(part => (part.width / full_width * 140.0).round()) == [110.0, 80.0, 60.0]
+  })
+}
+
+test "a buyer who raises grades shows a gain, with a bar that still fits" with test_tabs {
+  play(() => {
+    village = Village()
+    _ = village.sell([(:c, :a)])
+    _ = village.graded_log(:c)
+    tab = village.grower.open_tab("/")
+    expect tab.is_visible("Their grading: +Rp 200,000")
+    expect tab.attribute(css(".bid .bar > span"), "style") == "width: 100%;"
   })
 }
 

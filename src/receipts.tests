@@ -12,11 +12,12 @@ test "a sale is valued by the list of its day, whatever is posted later" {
   play(() => {
     village = Village()
     verdicts = [a_as_b(village.graded_log(:a))]
+    set_prices(village.grader, village.buyer_id, medium_prices(5_000, 4_500, 2_000, 1_000))
     wait(24h)
     set_prices(village.grader, village.buyer_id, medium_prices(9_000, 8_000, 7_000, 6_000))
     id = village.grower.send(Server.sales.record(verdicts, village.terms(1)))
     expect village.grower.send(Server.receipts.one(id)).summary.worth
-      == Worth { by_ours: 400_000, by_theirs: 300_000 }
+      == Worth { by_ours: 500_000, by_theirs: 450_000 }
   })
 }
 
@@ -75,6 +76,9 @@ test "a grower records the buyer's grades, and sees what they cost" with test_ta
       == ["Jati Mulya | Mar 1, 2027 | sri | 3 | 1 | −Rp 200,000 | Private"]
     tab.click("My logs")
     expect tab.texts(css("td .status")) == ["Ready to sell", "Sold", "Sold", "Sold"]
+    tab.click("Log 2")
+    tab.click("See its sale")
+    expect tab.title() == "Sale to Jati Mulya"
   })
 }
 
