@@ -60,6 +60,8 @@ test "a grower can't find another's log" {
     _ = sri.send(Server.logs.add(medium_log, 1))
     expect budi.send(Server.logs.one(1)) fails e and e.kind is :not_found
     expect budi.send(Server.logs.remove(seen_log(sri, 1))) fails e and e.kind is :not_found
+    remeasuring = Server.logs.remeasure(1, Edit.of(medium_log, medium_log))
+    expect budi.send(remeasuring) fails e and e.kind is :not_found
     expect budi.send(Server.grading.yard()) fails e and e.kind is :forbidden
   })
 }
