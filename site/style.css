@@ -48,7 +48,6 @@ fieldset[name=code] { display: contents }
 .grade-c { --grade: #dfa85c; --on-grade: #33200c }
 .grade-d { --grade: #e3d3b5; --on-grade: #33200c }
 
-
 /* These say which way a buyer moved a log. */
 .shift-down { --shift: light-dark(#c8442c, #ea6f57) }
 .shift-kept { --shift: light-dark(#4f8a5b, #6fae7c) }

@@ -2,7 +2,7 @@
 // import that file here.
 import calls { CallError }
 import site
-import ./layout { Lobby }
+import ./layout { Layout }
 import ./account_screen
 import ./buyer_screen
 import ./buyers_screen
@@ -22,19 +22,28 @@ import ./sign_in { SignInForm }
 const config = site.Config {}
 
 // This takes a screen's place if there's no such address, or if a query that the screen awaits is
-// refused.
-view ErrorPage(error: CallError) at else in Lobby {
+// refused. It's drawn inside the Shell only if that has loaded, so it brings its own spacing.
+view ErrorPage(error: CallError) at else in Layout {
   // If a session has just ended, the layout is already offering a sign-in.
   if error.kind is :signed_out and not Server.session_ended {
+    <FrontDoor/>
+  } else {
+    <div class="empty">
+      <h1>{error.message}</h1>
+      <a class="button" href="/">"Back to the start"</a>
+    </div>
+  }
+}
+
+view FrontDoor() {
+  <main class="stack lobby">
     <div class="end-grain stack">
       <h1>"How Buyers Grade Our Teak"</h1>
       <p>
-        "The best price list doesn't always bring the best payment. We pool what each buyer makes of our logs, so that you know before you sell."
+        "The best price list doesn't always bring the best payment. "
+        "We pool what each buyer makes of our logs, so that you know before you sell."
       </p>
     </div>
     <SignInForm/>
-  } else {
-    <h1>{error.message}</h1>
-    <a href="/">"Compare buyers"</a>
-  }
+  </main>
 }
