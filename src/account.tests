@@ -80,3 +80,15 @@ test "nobody joins without the code that was mailed to their address" with scena
     expect anonymous().send(Server.account.sign_in("bo@example.com", "a-password")) fails _
   })
 }
+
+test "someone who joins through the form is asked to wait for the manager"
+    with scenarios, test_tabs {
+  play(() => {
+    tab = open_tab("/")
+    join_by_form(tab, "ann")
+    expect tab.is_visible("Welcome, ann")
+    tab.click("Account")
+    tab.click("Sign out")
+    expect tab.is_visible("Sign in")
+  })
+}
