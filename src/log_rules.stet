@@ -3,8 +3,8 @@
 import ./roles { Role }
 import ./state { TeakLog }
 
-// The person who is making the change.
-pub data Actor { id: Text, role: Role }
+// Who is making the change, and when.
+pub data Actor { id: Text, role: Role, at: Moment }
 
 fn Actor.is_grader_of(self, log: TeakLog) -> Bool { @role == :grader and @id != log.grower_id }
 
@@ -29,7 +29,8 @@ pub fn keeps_history(actor: Actor, was: TeakLog?, now: TeakLog?) -> Bool {
   log.gradings == earlier.gradings
     or (log.gradings.size == kept + 1
       and log.gradings[..kept] == earlier.gradings
-      and log.gradings[kept].grader_id == actor.id)
+      and log.gradings[kept].grader_id == actor.id
+      and log.gradings[kept].at == actor.at)
 }
 
 // A grower who could remove a graded log could enter it again, and so be rid of its grade.

@@ -7,6 +7,7 @@ import server/private_rows { Private }
 import server/saved_state
 import server/store
 import ../share/grades { Grade }
+import ../share/java_time { date_in_java }
 import ../share/prices { PriceList }
 import ../share/timber { Measures }
 import ./log_rules { Actor }
@@ -139,14 +140,25 @@ pub State is saved_state.Stored {
   // This runs after every change, and if a rule is broken, nothing is saved. Each `proved require`
   // also has `stet prove` show that no mutation can break that rule.
   fn rules(before: State, after: State, edit tx: saved_state.Tx) {
-    State { names, logs, last_log_number: _, buyers, price_lists, sales, payments } = after
-    actor = Actor { id: tx.user_id, role: roles.with_rank(tx.role) }
+    State { names, logs, last_log_number, buyers, price_lists, sales, payments } = after
+    actor = Actor { id: tx.user_id, role: roles.with_rank(tx.role), at: tx.now }
+    today = date_in_java(tx.now)
 
     only_own_name = names.all_changes(before.names, (member_id, _, _) => member_id == actor.id)
     tx.guard_rule(
       "only a manager can set someone else's name",
       only_own_name or actor.role == :manager,
     )
+
+    // A number is written on a real log, so it stays taken even once that log is removed.
+    kept_numbers = tx.keeps_rule(
+      "no log's number is used twice",
+      last_log_number >= before.last_log_number
+        and logs.all_changes(before.logs, (number, was, _) => {
+          was is not none or before.last_log_number < number <= last_log_number
+        }),
+    )
+    proved require kept_numbers
 
     kept_growers = tx.keeps_rule(
       "a log belongs to the member who entered it",
@@ -161,7 +173,7 @@ pub State is saved_state.Stored {
     proved require kept_graders
 
     kept_history = tx.keeps_rule(
-      "a log keeps every grade, under the name of who gave it",
+      "a log keeps every grade, with who gave it and when",
       logs.all_changes(before.logs, (_, was, now) => log_rules.keeps_history(actor, was, now)),
     )
     proved require kept_history
@@ -209,6 +221,21 @@ pub State is saved_state.Stored {
         and price_lists.all_changes(before.price_lists, (_, _, _) => is_office),
     )
     proved require kept_buyers
+
+    kept_listed = tx.keeps_rule(
+      "a buyer is never removed",
+      buyers.all_changes(before.buyers, (_, _, now) => now is not none),
+    )
+    proved require kept_listed
+
+    kept_postings = tx.keeps_rule(
+      "a price list is for a known buyer, under today's date and the name of who posted it",
+      price_lists.all_changes(before.price_lists, (key, _, now) => {
+        posted = now else return true
+        buyers.has(key.0) and posted.day == today and posted.poster_id == actor.id
+      }),
+    )
+    proved require kept_postings
 
     kept_prices = tx.keeps_rule(
       "a price list is never rewritten",

@@ -2,16 +2,18 @@
 // would notice if a rule were weakened or removed.
 import ./buyers { usual_prices }
 
-const sri = Actor { id: "sri", role: :grower }
-const budi = Actor { id: "budi", role: :grower }
-const grader = Actor { id: "joko", role: :grader }
-const manager = Actor { id: "dewi", role: :manager }
+const noon = Moment.epoch() + 5h
+const sri = Actor { id: "sri", role: :grower, at: noon }
+const budi = Actor { id: "budi", role: :grower, at: noon }
+const grader = Actor { id: "joko", role: :grader, at: noon }
+const manager = Actor { id: "dewi", role: :manager, at: noon }
 
-// Sri has a log at each stage, under these numbers.
+// Sri has a log at each stage, under these numbers, and has removed one.
 const waiting = 1
 const graded = 2
 const sold = 3
 const canceled = 4
+const removed = 5
 
 const new_log = TeakLog { grower_id: "sri", measures: Measures { diameter: 25, length: 200 } }
 
@@ -20,7 +22,7 @@ const day = time.date(Moment.epoch())
 const posted = PostedPrices { prices: usual_prices, day, poster_id: "joko" }
 
 fn sample_state() -> State {
-  var db = State {}
+  var db = State { last_log_number: removed }
   for number in [waiting, graded, sold, canceled] { db.logs.insert(number, new_log) }
   for number in [graded, sold, canceled] { regrade(edit db, number, grader) }
   db.buyers.insert("mill", mill)
@@ -31,6 +33,11 @@ fn sample_state() -> State {
   db
 }
 
+fn enter_log(edit db: State) {
+  db.last_log_number += 1
+  db.logs.put(db.last_log_number, new_log)
+}
+
 fn change_log(edit db: State, number: Int, change: fn(edit TeakLog)) {
   var log = db.logs.get(number) else panic("the sample has that log")
   change(edit log)
@@ -38,7 +45,7 @@ fn change_log(edit db: State, number: Int, change: fn(edit TeakLog)) {
 }
 
 fn regrade(edit db: State, number: Int, signer: Actor) {
-  grading = Grading { grade: :a, note: "", grader_id: signer.id, at: Moment.epoch() }
+  grading = Grading { grade: :a, note: "", grader_id: signer.id, at: signer.at }
   change_log(edit db, number, log => log.gradings.push(grading))
 }
 
@@ -55,7 +62,7 @@ fn cancel(edit db: State, number: Int) {
 
 fn is_allowed(actor: Actor, make_edit: fn(edit State)) -> Bool {
   before = sample_state()
-  var after = copy before, tx = saved_state.fake_tx(actor.id, Moment.epoch(), actor.role.rank())
+  var after = copy before, tx = saved_state.fake_tx(actor.id, actor.at, actor.role.rank())
   make_edit(edit after)
   saved_state.run_rules(before, after, edit tx)
   tx.broken_rule is none
@@ -66,9 +73,14 @@ test "only a manager can set someone else's name" {
   expect not is_allowed(each(budi, grader), db => db.names.put("sri", "Sri"))
 }
 
+test "no log's number is used twice" {
+  expect not is_allowed(sri, db => { db.last_log_number = each(0, removed - 1) })
+  expect not is_allowed(sri, db => db.logs.put(each(removed, removed + 1), new_log))
+}
+
 test "a log belongs to the member who entered it" {
-  expect is_allowed(sri, db => db.logs.put(9, new_log))
-  expect not is_allowed(each(budi, Actor { ..sri, role: :newcomer }), db => db.logs.put(9, new_log))
+  expect is_allowed(sri, db => enter_log(edit db))
+  expect not is_allowed(each(budi, Actor { ..sri, role: :newcomer }), db => enter_log(edit db))
   expect not is_allowed(budi, db => change_log(edit db, waiting, log => { log.grower_id = "budi" }))
 }
 
@@ -81,18 +93,19 @@ test "only a grader grades, and never their own log" {
 
 test "a log can't be entered with a grade" {
   expect not is_allowed(sri, db => {
-    db.logs.put(9, new_log)
-    regrade(edit db, 9, grader)
+    enter_log(edit db)
+    regrade(edit db, db.last_log_number, grader)
   })
 }
 
-test "a log keeps every grade, under the name of who gave it" {
+test "a log keeps every grade, with who gave it and when" {
   expect not is_allowed(grader, db => change_log(edit db, graded, log => log.gradings.clear()))
   expect not is_allowed(grader, db => change_log(edit db, graded, log => {
     log.gradings[0].grade = :d
   }))
 
   expect not is_allowed(grader, db => regrade(edit db, graded, manager))
+  expect not is_allowed(grader, db => regrade(edit db, graded, Actor { ..grader, at: noon - 1h }))
 }
 
 test "a log is corrected by a grader, or by its grower until it's graded" {
@@ -131,7 +144,18 @@ test "only its grower sells a log, once it's graded, and in one sale at a time" 
 test "only a grader or a manager changes buyers and prices" {
   (actor, may) = each((grader, true), (manager, true), (sri, false))
   expect may == is_allowed(actor, db => db.buyers.put("mill", Buyer { ..mill, place: "Jepara" }))
-  expect may == is_allowed(actor, db => db.price_lists.put(("mill", "2"), posted))
+  signed = PostedPrices { ..posted, poster_id: actor.id }
+  expect may == is_allowed(actor, db => db.price_lists.put(("mill", "2"), signed))
+}
+
+test "a buyer is never removed" {
+  expect not is_allowed(each(grader, manager), db => db.buyers.remove("mill"))
+}
+
+test "a price list is for a known buyer, under today's date and the name of who posted it" {
+  expect not is_allowed(grader, db => db.price_lists.put(("unknown", "2"), posted))
+  poster = each(manager, Actor { ..grader, at: noon + 12h })  // That's midnight in Java.
+  expect not is_allowed(poster, db => db.price_lists.put(("mill", "2"), posted))
 }
 
 test "a price list is never rewritten" {
