@@ -49,6 +49,10 @@ fn regrade(edit db: State, number: Int, signer: Actor) {
   change_log(edit db, number, log => log.gradings.push(grading))
 }
 
+fn lengthen(edit db: State, number: Int) {
+  change_log(edit db, number, log => { log.measures.length = 300 })
+}
+
 fn sell(edit db: State, number: Int, sale_id: Str, grade: Grade = :b) {
   db.sales.put(sale_id, Sale { grower_id: "sri", buyer_id: "mill", day, prices: none })
   change_log(edit db, number, log => {
@@ -60,52 +64,74 @@ fn cancel(edit db: State, number: Int) {
   change_log(edit db, number, log => { log.fate = :sale_canceled })
 }
 
-fn is_allowed(actor: Actor, make_edit: fn(edit State)) -> Bool {
+// Rules overlap, so a test names the one that it breaks. Otherwise another could hide its loss.
+fn broken_rule(actor: Actor, make_edit: fn(edit State)) -> Text? {
   before = sample_state()
   var after = copy before, tx = saved_state.fake_tx(actor.id, actor.at, actor.role.rank())
   make_edit(edit after)
   saved_state.run_rules(before, after, edit tx)
-  tx.broken_rule is none
+  tx.broken_rule.map(it => Text(it.text()))
+}
+
+fn is_allowed(actor: Actor, make_edit: fn(edit State)) -> Bool {
+  broken_rule(actor, make_edit) is none
+}
+
+fn breaks(rule: Str, actor: Actor, make_edit: fn(edit State)) -> Bool {
+  broken_rule(actor, make_edit) is some(name) and name.contains(rule)
 }
 
 test "only a manager can set someone else's name" {
   expect is_allowed(each(sri, manager), db => db.names.put("sri", "Sri"))
-  expect not is_allowed(each(budi, grader), db => db.names.put("sri", "Sri"))
+  expect breaks("someone else's name", each(budi, grader), db => db.names.put("sri", "Sri"))
 }
 
 test "no log's number is used twice" {
-  expect not is_allowed(sri, db => { db.last_log_number = each(0, removed - 1) })
-  expect not is_allowed(sri, db => db.logs.put(each(removed, removed + 1), new_log))
+  expect breaks("used twice", sri, db => { db.last_log_number = each(0, removed - 1) })
+  expect breaks("used twice", sri, db => db.logs.put(each(removed, removed + 1), new_log))
 }
 
 test "a log belongs to the member who entered it" {
   expect is_allowed(sri, db => enter_log(edit db))
-  expect not is_allowed(each(budi, Actor { ..sri, role: :newcomer }), db => enter_log(edit db))
-  expect not is_allowed(budi, db => change_log(edit db, waiting, log => { log.grower_id = "budi" }))
+  expect breaks(
+    "who entered it",
+    each(budi, Actor { ..sri, role: :newcomer }),
+    db => enter_log(edit db),
+  )
+  expect breaks("who entered it", budi, db => change_log(edit db, waiting, log => {
+    log.grower_id = "budi"
+  }))
 }
 
 test "only a grader grades, and never their own log" {
   number = each(waiting, graded)
   expect is_allowed(grader, db => regrade(edit db, number, grader))
   other = each(sri, budi, manager, Actor { ..sri, role: :grader })
-  expect not is_allowed(other, db => regrade(edit db, number, other))
+  expect breaks("grader grades", other, db => regrade(edit db, number, other))
 }
 
 test "a log can't be entered with a grade" {
-  expect not is_allowed(sri, db => {
+  expect breaks("grader grades", sri, db => {
     enter_log(edit db)
     regrade(edit db, db.last_log_number, grader)
   })
 }
 
 test "a log keeps every grade, with who gave it and when" {
-  expect not is_allowed(grader, db => change_log(edit db, graded, log => log.gradings.clear()))
-  expect not is_allowed(grader, db => change_log(edit db, graded, log => {
+  expect breaks(
+    "keeps every grade",
+    grader,
+    db => change_log(edit db, graded, log => log.gradings.clear()),
+  )
+  expect breaks("keeps every grade", grader, db => change_log(edit db, graded, log => {
     log.gradings[0].grade = :d
   }))
 
-  expect not is_allowed(grader, db => regrade(edit db, graded, manager))
-  expect not is_allowed(grader, db => regrade(edit db, graded, Actor { ..grader, at: noon - 1h }))
+  expect breaks("keeps every grade", grader, db => regrade(edit db, graded, manager))
+  expect breaks("keeps every grade", grader, db => regrade(edit db, graded, Actor {
+    ..grader,
+    at: noon - 1h,
+  }))
 }
 
 test "a log is corrected by a grader, or by its grower until it's graded" {
@@ -118,27 +144,30 @@ test "a log is corrected by a grader, or by its grower until it's graded" {
   )
 
   expect may == is_allowed(actor, db => db.logs.remove(number))
-  expect may
-    == is_allowed(actor, db => change_log(edit db, number, log => { log.measures.length = 300 }))
+  expect may == is_allowed(actor, db => lengthen(edit db, number))
 }
 
 test "nobody regrades, remeasures or removes a log once a sale is recorded" {
   (actor, number) = (each(grader, sri, manager), each(sold, canceled))
   expect not is_allowed(actor, db => regrade(edit db, number, actor))
   expect not is_allowed(actor, db => db.logs.remove(number))
-  expect not is_allowed(actor, db => change_log(edit db, number, log => {
-    log.measures.length = 300
+  expect not is_allowed(actor, db => lengthen(edit db, number))
+  expect breaks("once a sale", actor, db => change_log(edit db, number, log => {
+    log.fate = :unsold
   }))
 
-  expect not is_allowed(actor, db => change_log(edit db, number, log => { log.fate = :unsold }))
+  // For a grader, the lock is all that's in the way.
+  expect breaks("once a sale", grader, db => regrade(edit db, number, grader))
+  expect breaks("once a sale", grader, db => db.logs.remove(number))
+  expect breaks("once a sale", grader, db => lengthen(edit db, number))
 }
 
 test "only its grower sells a log, once it's graded, and in one sale at a time" {
   expect is_allowed(sri, db => sell(edit db, each(graded, canceled), "second"))
   expect is_allowed(sri, db => sell(edit db, sold, "first", grade: :d))
-  expect not is_allowed(sri, db => sell(edit db, each(waiting, sold), "second"))
+  expect breaks("grower sells", sri, db => sell(edit db, each(waiting, sold), "second"))
   other = each(budi, grader, manager)
-  expect not is_allowed(other, db => sell(edit db, each(graded, sold), "first", grade: :d))
+  expect breaks("grower sells", other, db => sell(edit db, each(graded, sold), "first", grade: :d))
 }
 
 test "only a grader or a manager changes buyers and prices" {
@@ -149,19 +178,19 @@ test "only a grader or a manager changes buyers and prices" {
 }
 
 test "a buyer is never removed" {
-  expect not is_allowed(each(grader, manager), db => db.buyers.remove("mill"))
+  expect breaks("buyer is never removed", each(grader, manager), db => db.buyers.remove("mill"))
 }
 
 test "a price list is for a known buyer, under today's date and the name of who posted it" {
-  expect not is_allowed(grader, db => db.price_lists.put(("unknown", "2"), posted))
+  expect breaks("known buyer", grader, db => db.price_lists.put(("unknown", "2"), posted))
   poster = each(manager, Actor { ..grader, at: noon + 12h })  // That's midnight in Java.
-  expect not is_allowed(poster, db => db.price_lists.put(("mill", "2"), posted))
+  expect breaks("known buyer", poster, db => db.price_lists.put(("mill", "2"), posted))
 }
 
 test "a price list is never rewritten" {
   rewritten = PostedPrices { ..posted, poster_id: "dewi" }
-  expect not is_allowed(manager, db => db.price_lists.put(("mill", "1"), rewritten))
-  expect not is_allowed(manager, db => db.price_lists.remove(("mill", "1")))
+  expect breaks("never rewritten", manager, db => db.price_lists.put(("mill", "1"), rewritten))
+  expect breaks("never rewritten", manager, db => db.price_lists.remove(("mill", "1")))
 }
 
 test "only its grower enters or changes a payment" {
@@ -174,19 +203,19 @@ test "only its grower enters or changes a payment" {
 test "only its grower or a manager takes a log out of its sale" {
   (actor, may) = each((sri, true), (manager, true), (budi, false), (grader, false))
   expect may == is_allowed(actor, db => cancel(edit db, sold))
-  expect not is_allowed(actor, db => cancel(edit db, graded))
+  expect breaks("out of its sale", actor, db => cancel(edit db, graded))
 }
 
 test "a sold log is in a sale by its grower to its buyer" {
   (sale_id, buyer_id) = each(("unknown", "mill"), ("first", "another mill"))
   fate = Fate.sold(Sold { sale_id, buyer_id, grade: :b })
-  expect not is_allowed(sri, db => change_log(edit db, graded, log => { log.fate = fate }))
+  expect breaks("a sold log", sri, db => change_log(edit db, graded, log => { log.fate = fate }))
 }
 
 test "a canceled sale has no logs left in it" {
-  expect not is_allowed(sri, db => {
+  expect breaks("no logs left", sri, db => {
     _ = db.sales.update("first", sale => { sale.canceler_id = "sri" })
   })
 
-  expect not is_allowed(sri, db => db.sales.remove("first"))
+  expect breaks("no logs left", sri, db => db.sales.remove("first"))
 }
