@@ -12,6 +12,7 @@ import ../share/prices { PriceList }
 import ../share/timber { Measures }
 import ./log_rules { Actor }
 import ./roles { Role }
+import ./sale_rules
 
 // A form shows the message that follows each `where`.
 pub type Name = Text
@@ -109,12 +110,47 @@ pub type State {
 
 pub State is store.Tables
 
+spec fn State.was_posted_by(self, buyer_id: Str, id: Str, day: time.Date) -> Bool {
+  @price_lists.row((buyer_id, id)) is some(posted) and posted.day <= day
+}
+
+// A later list has a later id.
 pub fn State.current_prices(self, buyer_id: Str) -> PostedPrices? {
-  @price_lists.all().under(buyer_id).reversed().limit(1).values().first()
+  claim (result is none) == every id: Text { @price_lists.row((buyer_id, id)) is none }
+  claim if result is some(posted) {
+    any id: Text {
+      @price_lists.row((buyer_id, id)) == posted
+        and every later: Text { later <= id or @price_lists.row((buyer_id, later)) is none }
+    }
+  }
+
+  newest = @price_lists.all().under(buyer_id).reversed().limit(1).to_list()
+  (key, posted) = try newest.first()
+  prove key.0 == buyer_id
+  prove @price_lists.row((buyer_id, key.1)) == posted
+  prove every later: Text {
+    later <= key.1 or @price_lists.row((buyer_id, later)) is none
+  }
+
+  posted
 }
 
 pub fn State.prices_on(self, buyer_id: Str, day: time.Date) -> PriceList? {
-  @price_lists.all().under(buyer_id).values().last_where(posted => posted.day <= day)?.prices
+  claim (result is none) == every id: Text { not @was_posted_by(buyer_id, id, day) }
+  claim if result is some(prices) {
+    any id: Text {
+      @was_posted_by(buyer_id, id, day)
+        and @price_lists.row((buyer_id, id))?.prices == prices
+        and every later: Text { later <= id or not @was_posted_by(buyer_id, later, day) }
+    }
+  }
+
+  lists = @price_lists.all().under(buyer_id).to_list()
+  (key, posted) = try lists.last_where(((_, it)) => it.day <= day)
+  prove key.0 == buyer_id
+  prove @price_lists.row((buyer_id, key.1)) == posted
+  prove every later: Text { later <= key.1 or not @was_posted_by(buyer_id, later, day) }
+  posted.prices
 }
 
 pub fn State.logs_in_sale(self, sale_id: Str) -> List<(Int, TeakLog)> {
@@ -203,6 +239,42 @@ pub State is saved_state.Stored {
     )
     proved require kept_cancelers
 
+    kept_terms = tx.keeps_rule(
+      "a sale is never removed, and keeps its grower, buyer, day and prices",
+      sales.all_changes(before.sales, (_, was, now) => sale_rules.keeps_terms(was, now)),
+    )
+    proved require kept_terms
+
+    kept_starts = tx.keeps_rule(
+      "a sale is recorded for a day that has come, at the buyer's prices of that day",
+      sales.all_changes(
+        before.sales,
+        (_, was, now) => sale_rules.starts_truly(actor, before, was, now),
+      ),
+    )
+    proved require kept_starts
+
+    kept_cancellations = tx.keeps_rule(
+      "a sale is canceled for good, in their own name, by its grower or a manager",
+      sales.all_changes(before.sales, (_, was, now) => sale_rules.may_cancel(actor, was, now)),
+    )
+    proved require kept_cancellations
+
+    kept_joining = tx.keeps_rule(
+      "a log joins a sale as that's recorded, and was graded by its day",
+      logs.all_changes(
+        before.logs,
+        (_, was, now) => sale_rules.joins_in_time(before, after, was, now),
+      ),
+    )
+    proved require kept_joining
+
+    kept_leaving = tx.keeps_rule(
+      "a log stays in its sale unless that's canceled",
+      logs.all_changes(before.logs, (_, was, now) => sale_rules.stays_in_sale(after, was, now)),
+    )
+    proved require kept_leaving
+
     kept_payments = tx.keeps_rule(
       "only its grower enters or changes a payment",
       payments.all_old_rows(before.payments, payment => payment.owner == actor.id)
@@ -242,6 +314,16 @@ pub State is saved_state.Stored {
       price_lists.all_old_rows(before.price_lists, _ => false),
     )
     proved require kept_prices
+
+    // This covers a grower who has been made a newcomer again, and still has logs and sales.
+    kept_newcomers = tx.keeps_rule(
+      "a newcomer changes no log, sale or payment",
+      actor.role != :newcomer
+        or (logs.all_changes(before.logs, (_, _, _) => false)
+          and sales.all_changes(before.sales, (_, _, _) => false)
+          and payments.all_changes(before.payments, (_, _, _) => false)),
+    )
+    proved require kept_newcomers
   }
 
   // These are checked on every change, and on all the rows when a new release starts.

@@ -20,6 +20,7 @@ const new_log = TeakLog { grower_id: "sri", measures: Measures { diameter: 25, l
 const mill = Buyer { name: "Mill", place: "", phone: "" }
 const day = time.date(Moment.epoch())
 const posted = PostedPrices { prices: usual_prices, day, poster_id: "joko" }
+const new_sale = Sale { grower_id: "sri", buyer_id: "mill", day, prices: usual_prices }
 
 fn sample_state() -> State {
   var db = State { last_log_number: removed }
@@ -29,7 +30,8 @@ fn sample_state() -> State {
   db.price_lists.insert(("mill", "1"), posted)
   sell(edit db, sold, "first")
   db.payments.insert("first", Private("sri", Payment { amount: 300_000 }))
-  cancel(edit db, canceled)
+  sell(edit db, canceled, "mistaken")
+  cancel(edit db, canceled, "mistaken", sri)
   db
 }
 
@@ -54,14 +56,23 @@ fn lengthen(edit db: State, number: Int) {
 }
 
 fn sell(edit db: State, number: Int, sale_id: Str, grade: Grade = :b) {
-  db.sales.put(sale_id, Sale { grower_id: "sri", buyer_id: "mill", day, prices: none })
+  db.sales.put(sale_id, new_sale)
   change_log(edit db, number, log => {
     log.fate = :sold(Sold { sale_id, buyer_id: "mill", grade })
   })
 }
 
-fn cancel(edit db: State, number: Int) {
+fn change_sale(edit db: State, id: Str, change: fn(edit Sale)) {
+  if not db.sales.update(id, change) { panic("the sample has that sale") }
+}
+
+fn take_out(edit db: State, number: Int) {
   change_log(edit db, number, log => { log.fate = :sale_canceled })
+}
+
+fn cancel(edit db: State, number: Int, sale_id: Str, signer: Actor) {
+  change_sale(edit db, sale_id, sale => { sale.canceler_id = signer.id })
+  take_out(edit db, number)
 }
 
 // Rules overlap, so a test names the one that it breaks. Otherwise another could hide its loss.
@@ -202,20 +213,80 @@ test "only its grower enters or changes a payment" {
 
 test "only its grower or a manager takes a log out of its sale" {
   (actor, may) = each((sri, true), (manager, true), (budi, false), (grader, false))
-  expect may == is_allowed(actor, db => cancel(edit db, sold))
-  expect breaks("out of its sale", actor, db => cancel(edit db, graded))
+  expect may == is_allowed(actor, db => cancel(edit db, sold, "first", actor))
+  expect may or breaks("out of its sale", actor, db => take_out(edit db, sold))
+  expect breaks("out of its sale", actor, db => take_out(edit db, graded))
+}
+
+test "a sale is never removed, and keeps its grower, buyer, day and prices" {
+  (actor, id) = (each(sri, budi, manager), each("first", "mistaken"))
+  expect breaks("sale is never removed", actor, db => db.sales.remove(id))
+  altered = each(
+    Sale { ..new_sale, prices: none },
+    Sale { ..new_sale, buyer_id: "another mill" },
+    Sale { ..new_sale, day: time.date(noon - 24h) },
+  )
+  expect breaks("keeps its grower", actor, db => change_sale(edit db, id, sale => {
+    sale = Sale { ..altered, canceler_id: sale.canceler_id }
+  }))
+
+  expect breaks("keeps its grower", budi, db => change_sale(edit db, id, sale => {
+    sale.grower_id = "budi"
+  }))
+}
+
+test "a sale is recorded for a day that has come, at the buyer's prices of that day" {
+  false_sale = each(
+    Sale { ..new_sale, day: time.date(noon + 24h) },
+    Sale { ..new_sale, day: time.date(noon - 24h) },  // The mill had no list yet.
+    Sale { ..new_sale, prices: none },
+  )
+  expect breaks("day that has come", sri, db => db.sales.put("second", false_sale))
+}
+
+test "a sale is canceled for good, in their own name, by its grower or a manager" {
+  outsider = each(budi, grader)
+  expect breaks("for good", outsider, db => change_sale(edit db, "first", sale => {
+    sale.canceler_id = outsider.id
+  }))
+
+  expect breaks("for good", manager, db => cancel(edit db, sold, "first", sri))
+  expect breaks("for good", manager, db => change_sale(edit db, "mistaken", sale => {
+    sale.canceler_id = each(none, some("dewi"))
+  }))
+
+  born_canceled = Sale { ..new_sale, canceler_id: "dewi" }
+  expect breaks("for good", sri, db => db.sales.put("second", born_canceled))
+}
+
+test "a log joins a sale as that's recorded, and was graded by its day" {
+  expect breaks("joins a sale", sri, db => sell(edit db, graded, "first"))
+  expect breaks("joins a sale", sri, db => {
+    sell(edit db, graded, "second")
+    db.sales.put("second", Sale { ..new_sale, day: time.date(noon - 24h), prices: none })
+  })
+}
+
+test "a log stays in its sale unless that's canceled" {
+  expect breaks("stays in its sale", each(sri, manager), db => take_out(edit db, sold))
+}
+
+test "a newcomer changes no log, sale or payment" {
+  demoted = Actor { ..sri, role: :newcomer }
+  expect breaks("a newcomer", demoted, db => lengthen(edit db, waiting))
+  expect breaks("a newcomer", demoted, db => db.sales.put("second", new_sale))
+  expect breaks("a newcomer", demoted, db => db.payments.remove("first"))
 }
 
 test "a sold log is in a sale by its grower to its buyer" {
-  (sale_id, buyer_id) = each(("unknown", "mill"), ("first", "another mill"))
-  fate = Fate.sold(Sold { sale_id, buyer_id, grade: :b })
-  expect breaks("a sold log", sri, db => change_log(edit db, graded, log => { log.fate = fate }))
+  lost = Fate.sold(Sold { sale_id: "unknown", buyer_id: "mill", grade: :b })
+  expect not is_allowed(sri, db => change_log(edit db, graded, log => { log.fate = lost }))
+  astray = Fate.sold(Sold { sale_id: "first", buyer_id: "another mill", grade: :b })
+  expect breaks("a sold log", sri, db => change_log(edit db, sold, log => { log.fate = astray }))
 }
 
 test "a canceled sale has no logs left in it" {
-  expect breaks("no logs left", sri, db => {
-    _ = db.sales.update("first", sale => { sale.canceler_id = "sri" })
-  })
-
-  expect breaks("no logs left", sri, db => db.sales.remove("first"))
+  expect breaks("no logs left", sri, db => change_sale(edit db, "first", sale => {
+    sale.canceler_id = "sri"
+  }))
 }
