@@ -49,13 +49,29 @@ export mutation correct(
 
 // The sale stays listed, so that its grower can see who canceled it.
 export mutation cancel(user: User, edit db: State, seen: Seen<Summary>) {
+  claim if succeeds {
+    every number: Int { db.logs.row(number)?.sold()?.sale_id != seen.value.id }
+  }
+
   id = seen.value.id
   sale = access.sale(db, user, id, :cancel)
   seen.check_unchanged(Receipt(db, user, id, sale).summary)
   db.sales.put(id, Sale { ..sale, canceler_id: user.id })
-  for number in db.logs.all_with_key(it => it.sale, id).keys() {
+  numbers = db.logs.all_with_key(it => it.sale, id).keys()
+  for done, number in numbers {
+    invariant every other: Int {
+      if db.logs.row(other)?.sold()?.sale_id == id {
+        any i in done..numbers.size { numbers[i] == other }
+      }
+    }
+
     db.logs.put(number, TeakLog { ..sold_log(db, id, sale, number), fate: :sale_canceled })
   }
+
+  // So the index, which `State.invariants` counts, has nothing left under this sale.
+  spec left = db.logs.rows_with(it => it.sale, id)
+  prove if left.size() > 0 { db.logs.row(left.keys()[0])?.sold()?.sale_id == id }
+  prove left.size() == 0
 }
 
 fn sold_log(db: State, id: Str, sale: Sale, number: Int) -> TeakLog {

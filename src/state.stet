@@ -326,24 +326,74 @@ pub State is saved_state.Stored {
     proved require kept_newcomers
   }
 
-  // These are checked on every change, and on all the rows when a new release starts.
+  // These are checked on every change, and on all the rows when a new release starts. Each looks
+  // only at the rows that changed, and the last line proves that this is enough for all of them.
   fn invariants(before: State, after: State, edit checks: saved_state.Checks) {
-    State { logs, sales, .. } = after
+    State { logs, buyers, sales, payments, .. } = after
     is_in_sale = logs.all_changes(before.logs, (_, _, now) => {
       log = now else return true
-      sold = log.sold() else return true
-      sale = sales.get(sold.sale_id) else return false
-      sale.grower_id == log.grower_id
-        and sale.buyer_id == sold.buyer_id
-        and sale.canceler_id is none
+      after.agrees_with_sale(log)
     })
 
-    checks.guard_rule("a sold log is in a sale by its grower to its buyer", is_in_sale)
+    kept_in_sale = checks.keeps_rule(
+      "a sold log is graded, and in a sale by its grower to its buyer",
+      is_in_sale,
+    )
+    proved require kept_in_sale
 
     is_emptied = sales.all_changes(before.sales, (id, _, now) => {
       (now is some(sale) and sale.canceler_id is none) or logs.count_by(it => it.sale, id) == 0
     })
 
-    checks.guard_rule("a canceled sale has no logs left in it", is_emptied)
+    kept_emptied = checks.keeps_rule("a canceled sale has no logs left in it", is_emptied)
+    proved require kept_emptied
+
+    has_buyer = sales.all_new_values(before.sales, sale => sale.buyer_id, id => buyers.has(id))
+    kept_buyers = checks.keeps_rule("a sale is to a known buyer", has_buyer)
+    proved require kept_buyers
+
+    is_growers = payments.all_changes(before.payments, (id, _, now) => {
+      payment = now else return true
+      sales.get(id)?.grower_id == payment.owner
+    })
+
+    kept_owners = checks.keeps_rule("a payment belongs to its sale's grower", is_growers)
+    proved require kept_owners
+
+    proved require if before.is_valid() and checks.have_passed() { after.is_valid() }
   }
 }
+
+fn State.agrees_with_sale(self, log: TeakLog) -> Bool {
+  sold = log.sold() else return true
+  sale = @sales.get(sold.sale_id) else return false
+  sale.grower_id == log.grower_id
+    and sale.buyer_id == sold.buyer_id
+    and sale.canceler_id is none
+    and log.grade() is not none
+}
+
+// How the tables agree with one another.
+pub spec fn State.is_valid(self) -> Bool {
+  logs_agree = every number: Int {
+    if @logs.row(number) is some(log) and log.fate is :sold(sold) {
+      @sales.row(sold.sale_id) is some(sale)
+        and sale.grower_id == log.grower_id
+        and sale.buyer_id == sold.buyer_id
+        and sale.canceler_id is none
+        and not log.gradings.is_empty()
+    }
+  }
+
+  buyers_are_known = every id: Text {
+    if @sales.row(id) is some(sale) { @buyers.row(sale.buyer_id) is not none }
+  }
+
+  payments_agree = every id: Text {
+    if @payments.row(id) is some(payment) { @sales.row(id)?.grower_id == payment.owner }
+  }
+
+  logs_agree and buyers_are_known and payments_agree
+}
+
+pub proof fn new_state_is_valid() { claim State {}.is_valid() }

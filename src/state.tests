@@ -66,6 +66,10 @@ fn change_sale(edit db: State, id: Str, change: fn(edit Sale)) {
   if not db.sales.update(id, change) { panic("the sample has that sale") }
 }
 
+fn pay(edit db: State, sale_id: Str, owner: Actor) {
+  db.payments.put(sale_id, Private(owner.id, Payment { amount: 1 }))
+}
+
 fn take_out(edit db: State, number: Int) {
   change_log(edit db, number, log => { log.fate = :sale_canceled })
 }
@@ -207,8 +211,8 @@ test "a price list is never rewritten" {
 test "only its grower enters or changes a payment" {
   (actor, may) = each((sri, true), (budi, false), (manager, false))
   expect may == is_allowed(actor, db => db.payments.remove("first"))
-  expect may
-    == is_allowed(actor, db => db.payments.put("second", Private("sri", Payment { amount: 1 })))
+  expect may == is_allowed(actor, db => pay(edit db, each("first", "mistaken"), sri))
+  expect may or breaks("changes a payment", actor, db => pay(edit db, "first", actor))
 }
 
 test "only its grower or a manager takes a log out of its sale" {
@@ -278,7 +282,7 @@ test "a newcomer changes no log, sale or payment" {
   expect breaks("a newcomer", demoted, db => db.payments.remove("first"))
 }
 
-test "a sold log is in a sale by its grower to its buyer" {
+test "a sold log is graded, and in a sale by its grower to its buyer" {
   lost = Fate.sold(Sold { sale_id: "unknown", buyer_id: "mill", grade: :b })
   expect not is_allowed(sri, db => change_log(edit db, graded, log => { log.fate = lost }))
   astray = Fate.sold(Sold { sale_id: "first", buyer_id: "another mill", grade: :b })
@@ -289,4 +293,13 @@ test "a canceled sale has no logs left in it" {
   expect breaks("no logs left", sri, db => change_sale(edit db, "first", sale => {
     sale.canceler_id = "sri"
   }))
+}
+
+test "a sale is to a known buyer" {
+  stray = Sale { ..new_sale, buyer_id: "unknown", prices: none }
+  expect breaks("to a known buyer", sri, db => db.sales.put("second", stray))
+}
+
+test "a payment belongs to its sale's grower" {
+  expect breaks("sale's grower", budi, db => pay(edit db, each("mistaken", "unknown"), budi))
 }
