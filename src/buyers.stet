@@ -25,11 +25,22 @@ fn BuyerReport.new(db: State, id: Str, buyer: Buyer) -> BuyerReport {
   BuyerReport { id, details: Details(buyer), current, pattern: learning.pattern_of(db, id) }
 }
 
+spec fn is_true_report(report: BuyerReport, db: State) -> Bool {
+  current = db.current_prices(report.id)
+  learning.is_pattern_of(report.pattern, db, report.id)
+    and report.current?.prices == current?.prices
+    and report.current?.day == current?.day
+}
+
 export query list(user: User, db: State) -> List<BuyerReport> {
+  claim if succeeds { every report in result { is_true_report(report, db) } }
+
   access.buyers(db, user).map(((id, buyer)) => BuyerReport(db, id, buyer))
 }
 
 export query one(user: User, db: State, id: Text) -> BuyerReport {
+  claim if succeeds { result.id == id and is_true_report(result, db) }
+
   BuyerReport(db, id, access.buyer(db, user, id, :take_part))
 }
 

@@ -4,13 +4,8 @@ import ../share/grades { Grade }
 import ../share/pattern { Counts, Pattern }
 import ./state { State, TeakLog }
 
-pub spec fn has_ever_bought(db: State, buyer_id: Str, ours: Grade) -> Bool {
-  any number: Int {
-    db.logs.row(number) is some(log) and log.grade() == ours and log.sold()?.buyer_id == buyer_id
-  }
-}
-
 pub fn pattern_of(db: State, buyer_id: Str) -> Pattern {
+  claim is_pattern_of(result, db, buyer_id)
   claim every ours: Grade {
     result.has_bought(ours) == has_ever_bought(db, buyer_id, ours)
   }
@@ -24,6 +19,7 @@ pub fn pattern_of(db: State, buyer_id: Str) -> Pattern {
 }
 
 fn counts_of(db: State, buyer_id: Str, ours: Grade) -> Counts {
+  claim are_counts_of(result, db, buyer_id, ours)
   claim (result.total() > 0) == has_ever_bought(db, buyer_id, ours)
 
   Counts {
@@ -34,14 +30,8 @@ fn counts_of(db: State, buyer_id: Str, ours: Grade) -> Counts {
   }
 }
 
-spec fn was_moved(log: TeakLog?, buyer_id: Str, ours: Grade, theirs: Grade) -> Bool {
-  log?.grade() == ours
-    and log?.sold() is some(sold)
-    and sold.buyer_id == buyer_id
-    and sold.grade == theirs
-}
-
 fn count_moved(db: State, buyer_id: Str, ours: Grade, theirs: Grade) -> Size {
+  claim result == times_moved(db, buyer_id, ours, theirs)
   claim (result > 0) == any number: Int { was_moved(db.logs.row(number), buyer_id, ours, theirs) }
 
   move: (Text, Int, Int) = (buyer_id, Int(ours), Int(theirs))
@@ -51,4 +41,38 @@ fn count_moved(db: State, buyer_id: Str, ours: Grade, theirs: Grade) -> Size {
   }
 
   db.logs.count_by(it => it.move, move)
+}
+
+// ## What the claims compare with
+// These read a log's own fields, so that a slip in the index or in a helper can't hide in both.
+
+pub spec fn is_pattern_of(pattern: Pattern, db: State, buyer_id: Str) -> Bool {
+  every ours: Grade { are_counts_of(pattern.counts(ours), db, buyer_id, ours) }
+}
+
+pub spec fn are_counts_of(counts: Counts, db: State, buyer_id: Str, ours: Grade) -> Bool {
+  every theirs: Grade {
+    counts.called(theirs) == times_moved(db, buyer_id, ours, theirs)
+  }
+}
+
+// The store counts no further than 2^50, which is far more logs than fit in memory.
+spec fn times_moved(db: State, buyer_id: Str, ours: Grade, theirs: Grade) -> Int {
+  moved = db.logs.contents().filter((_, log) => was_moved(log, buyer_id, ours, theirs))
+  min(moved.size(), 1 << 50)
+}
+
+pub spec fn has_ever_bought(db: State, buyer_id: Str, ours: Grade) -> Bool {
+  any number: Int { grade_given(db.logs.row(number), buyer_id, ours) is not none }
+}
+
+spec fn was_moved(log: TeakLog?, buyer_id: Str, ours: Grade, theirs: Grade) -> Bool {
+  grade_given(log, buyer_id, ours) == theirs
+}
+
+// What the buyer called this log, if it's one of our grade that they've bought.
+spec fn grade_given(row: TeakLog?, buyer_id: Str, ours: Grade) -> Grade? {
+  log = row else return none
+  :sold(sold) = log.fate else return none
+  if sold.buyer_id == buyer_id and log.gradings.last()?.grade == ours { sold.grade } else { none }
 }

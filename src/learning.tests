@@ -1,10 +1,11 @@
 import test_tabs { css }
 import server/scenarios
 import ./buyers { add_buyer, usual_prices }
+import ./grading { give_grade }
 import ./logs { table_rows }
 import ./main { play }
 import ./people { member }
-import ./sales { Village }
+import ./sales { Village, a_as_b }
 
 with scenarios
 
@@ -59,5 +60,16 @@ test "a buyer of fewer than ten logs isn't ranked above a known one" with test_t
     _ = Village { ..village, buyer_id: known_id }.sell(List.filled(10, (Grade.a, Grade.b)))
     expect village.grower.open_tab("/buyers").texts(css(".card h2, .card .badge"))
       == ["Raja Kayu", "Jati Mulya", "Too soon to judge"]
+  })
+}
+
+test "a log counts under the grade that it had when it was sold, and not an earlier one" {
+  play(() => {
+    village = Village()
+    number = village.graded_log(:c)
+    give_grade(village.grader, number, :a)
+    _ = village.grower.send(Server.sales.record([a_as_b(number)], village.terms()))
+    expect village.grower.send(Server.buyers.one(village.buyer_id)).pattern
+      == Pattern { a: Counts { b: 1 } }
   })
 }
