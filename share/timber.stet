@@ -15,6 +15,9 @@ pub Measures is fields.Fields
 
 // The volume of a cylinder, to the nearest liter. 0.7854 is a quarter of pi.
 pub fn Measures.volume(self) -> Liters {
+  spec exact = 7_854 * @diameter * @diameter * @length  // in ten-millionths of a liter
+  claim -5_000_000 < result * 10_000_000 - exact <= 5_000_000
+
   (7_854 * @diameter * @diameter * @length + 5_000_000) / 10_000_000
 }
 

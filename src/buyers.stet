@@ -33,7 +33,9 @@ spec fn is_true_report(report: BuyerReport, db: State) -> Bool {
 }
 
 export query list(user: User, db: State) -> List<BuyerReport> {
-  claim if succeeds { every report in result { is_true_report(report, db) } }
+  claim if succeeds {
+    every report in result { is_true_report(report, db) }
+  }
 
   access.buyers(db, user).map(((id, buyer)) => BuyerReport(db, id, buyer))
 }

@@ -1,19 +1,12 @@
 // What one buyer would probably pay for a load.
-import ../share/grades { Grade }
+import ../share/grades { Grade, Shift }
 import ../share/loads { Estimate, Outlook, Piece }
 import ../share/pattern { Counts, Pattern }
 import ../share/prices { PriceList, Rates }
 import ../share/timber { Liters, SizeClass }
 
 pub fn outlook(load: [Piece], pattern: Pattern, price_list: PriceList?) -> Outlook {
-  spec is_known = every piece in load { pattern.has_bought(piece.grade) }
-  spec is_priced = price_list is some(list)
-    and every piece in load { list.rates(piece.measures.size()) is not none }
-  claim (result is :never_bought(_)) == not is_known
-  claim (result is :estimate(_)) == (is_known and is_priced)
-  claim if result is :estimate(estimate) and price_list is some(current) {
-    estimate.probable == load.sum(piece => expected_for(piece, pattern, current))
-  }
+  claim is_outlook_for(result, load, pattern, price_list)
 
   if load.any(piece => not pattern.has_bought(piece.grade)) {
     return :never_bought(grades_in(load).filter(grade => not pattern.has_bought(grade)))
@@ -26,6 +19,7 @@ pub fn outlook(load: [Piece], pattern: Pattern, price_list: PriceList?) -> Outlo
 
   var total = Estimate { listed: 0, probable: 0 }
   for done, piece in load {
+    invariant total.listed == load[..done].sum(it => promised_for(it, prices))
     invariant total.probable == load[..done].sum(it => expected_for(it, pattern, prices))
 
     rates = prices.rates(piece.measures.size()) else never
@@ -61,6 +55,16 @@ fn probable_value(counts: Counts, rates: Rates, volume: Liters) -> Int {
     counts.called(worst) > 0 and result >= rates.value(worst, volume)
   }
 
+  // So a buyer who has never lowered a grade isn't shown to pay less than their list says, and one
+  // who has never raised it isn't shown to pay more.
+  claim every ours: Grade {
+    has_moved(counts, ours, :down) or result >= rates.value(ours, volume)
+  }
+
+  claim every ours: Grade {
+    has_moved(counts, ours, :up) or result <= rates.value(ours, volume)
+  }
+
   weighted = i128(counts.a) * rates.value(:a, volume)
     + i128(counts.b) * rates.value(:b, volume)
     + i128(counts.c) * rates.value(:c, volume)
@@ -70,8 +74,51 @@ fn probable_value(counts: Counts, rates: Rates, volume: Liters) -> Int {
 
 // ## What the claims compare with
 
-spec fn expected_for(piece: Piece, pattern: Pattern, prices: PriceList) -> Int {
-  rates = prices.rates(piece.measures.size()) else return 0
+pub spec fn is_outlook_for(
+  found: Outlook,
+  load: [Piece],
+  pattern: Pattern,
+  price_list: PriceList?,
+) -> Bool {
+  is_known = every piece in load { pattern.has_bought(piece.grade) }
+  match (found, price_list) {
+    (:never_bought(unknown), _) => not is_known and every grade: Grade {
+      unknown.has(grade)
+        == (not pattern.has_bought(grade) and any piece in load { piece.grade == grade })
+    }
+    (:no_prices, none) => is_known
+    (:sizes_not_taken(_), some(prices)) => is_known and not is_priced(load, prices)
+    (:estimate(estimate), some(prices)) => is_known
+      and is_priced(load, prices)
+      and estimate.listed == load.sum(piece => promised_for(piece, prices))
+      and estimate.probable == load.sum(piece => expected_for(piece, pattern, prices))
+    else => false
+  }
+}
+
+spec fn is_priced(load: [Piece], prices: PriceList) -> Bool {
+  every piece in load { rates_for(piece, prices) is not none }
+}
+
+spec fn rates_for(piece: Piece, prices: PriceList) -> Rates? {
+  diameter = piece.measures.diameter
+  if diameter < 20 { prices.small } else if diameter < 30 { prices.medium } else { prices.large }
+}
+
+pub spec fn promised_for(piece: Piece, prices: PriceList) -> Int {
+  rates = rates_for(piece, prices) else return 0
+  price = match piece.grade {
+    :a => rates.a
+    :b => rates.b
+    :c => rates.c
+    :d => rates.d
+  }
+
+  price * piece.measures.volume() / 1_000
+}
+
+pub spec fn expected_for(piece: Piece, pattern: Pattern, prices: PriceList) -> Int {
+  rates = rates_for(piece, prices) else return 0
   average_fetched(pattern.counts(piece.grade), rates, piece.measures.volume())
 }
 
@@ -82,4 +129,10 @@ spec fn average_fetched(counts: Counts, rates: Rates, volume: Liters) -> Int {
     + counts.c * (rates.c * volume / 1_000)
     + counts.d * (rates.d * volume / 1_000)
   if bought == 0 { 0 } else { fetched / bought }
+}
+
+spec fn has_moved(counts: Counts, ours: Grade, shift: Shift) -> Bool {
+  any theirs: Grade {
+    counts.called(theirs) > 0 and grades.shift(ours, theirs) == shift
+  }
 }

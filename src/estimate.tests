@@ -52,7 +52,10 @@ test "the estimate matches a plain model" (past: List<(Grade, Grade)>, ours: Lis
   }
 
   match outlook(ours.map(medium), pattern, usual_prices) {
-    :estimate(estimate) => { expect expected == estimate.probable }
+    :estimate(estimate) => {
+      expect expected == estimate.probable
+      expect estimate.listed == ours.sum(grade => (4 - Int(grade)) * 100_000)
+    }
     else => { expect expected is none }
   }
 }
