@@ -6,16 +6,42 @@ import ../share/prices { PriceList }
 import ./access
 import ./estimate { grades_in, outlook }
 import ./learning
+import ./roles
 import ./state { Buyer, State }
 
 // The load needn't be the user's, or even exist, since an offer tells only of the buyer.
 export query compare(user: User, db: State, load: List<Piece>) -> List<Offer> {
+  claim succeeds == (roles.with_rank(user.role) != :newcomer)
+  claim if succeeds {
+    every found in result { is_true_offer(found, db, load) }
+  }
+
+  // Every buyer who still buys is compared, and no other.
+  claim if succeeds and not load.is_empty() {
+    every id: Text {
+      (db.buyers.row(id)?.is_buying == true) == any found in result { found.buyer_id == id }
+    }
+  }
+
+  // This is the brief's rule, said without the pattern.
+  claim if succeeds {
+    every found in result {
+      if any piece in load {
+        not learning.has_ever_bought(db, found.buyer_id, piece.grade)
+      } {
+        found.outlook is :never_bought(_) and found.by_grade.is_empty()
+      }
+    }
+  }
+
   buying = access.buyers(db, user).filter(((_, buyer)) => buyer.is_buying)
   if load.is_empty() { return [] }
   buying.map(((id, buyer)) => offer(db, id, buyer, load))
 }
 
 fn offer(db: State, buyer_id: Str, buyer: Buyer, load: [Piece]) -> Offer {
+  claim result.buyer_id == buyer_id and result.buyer == buyer.name
+  claim if db.buyers.row(buyer_id) == buyer { is_true_offer(result, db, load) }
   claim if any piece in load { not learning.has_ever_bought(db, buyer_id, piece.grade) } {
     result.outlook is :never_bought(_) and result.by_grade.is_empty()
   }
@@ -33,4 +59,15 @@ fn split_by_grade(load: [Piece], pattern: Pattern, prices: PriceList?) -> List<G
     :estimate(estimate) = outlook(pieces, pattern, prices) else return none
     some(GradeShare { grade, log_count: pieces.size, record: pattern.counts(grade), estimate })
   })
+}
+
+// ## What the claims compare with
+
+// `pattern_of` and `current_prices` have claims of their own, which leave each just one answer.
+spec fn is_true_offer(found: Offer, db: State, load: [Piece]) -> Bool {
+  pattern = learning.pattern_of(db, found.buyer_id)
+  posted = db.current_prices(found.buyer_id)
+  db.buyers.row(found.buyer_id)?.name == found.buyer
+    and found.prices_day == posted?.day
+    and estimate.is_outlook_for(found.outlook, load, pattern, posted?.prices)
 }
