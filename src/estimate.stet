@@ -31,7 +31,7 @@ pub fn outlook(load: [Piece], pattern: Pattern, price_list: PriceList?) -> Outlo
   :estimate(total)
 }
 
-pub fn grades_in(load: [Piece]) -> List<Grade> {
+fn grades_in(load: [Piece]) -> List<Grade> {
   Grade.all.filter(grade => load.any(piece => piece.grade == grade))
 }
 
@@ -93,6 +93,12 @@ pub spec fn is_outlook_for(
       and estimate.listed == load.sum(piece => promised_for(piece, prices))
       and estimate.probable == load.sum(piece => expected_for(piece, pattern, prices))
     else => false
+  }
+}
+
+pub spec fn can_estimate(load: [Piece], pattern: Pattern, prices: PriceList) -> Bool {
+  every piece in load {
+    pattern.has_bought(piece.grade) and rates_for(piece, prices) is not none
   }
 }
 

@@ -1,10 +1,9 @@
 // Compares the buyers for one load.
 import server/backend { User }
-import ../share/loads { GradeShare, Offer, Piece }
-import ../share/pattern { Pattern }
-import ../share/prices { PriceList }
+import ../share/loads { Offer, Piece }
 import ./access
-import ./estimate { grades_in, outlook }
+import ./estimate { is_outlook_for, outlook }
+import ./grade_shares { are_workings, split_by_grade }
 import ./learning
 import ./roles
 import ./state { Buyer, State }
@@ -49,16 +48,13 @@ fn offer(db: State, buyer_id: Str, buyer: Buyer, load: [Piece]) -> Offer {
   pattern = learning.pattern_of(db, buyer_id)
   posted = db.current_prices(buyer_id)
   whole = outlook(load, pattern, posted?.prices)
-  by_grade = if whole is :estimate(_) { split_by_grade(load, pattern, posted?.prices) } else { [] }
-  Offer { buyer_id, buyer: buyer.name, prices_day: posted?.day, outlook: whole, by_grade }
-}
+  by_grade = if whole is :estimate(_) and posted is some(current) {
+    split_by_grade(load, pattern, current.prices)
+  } else {
+    []
+  }
 
-fn split_by_grade(load: [Piece], pattern: Pattern, prices: PriceList?) -> List<GradeShare> {
-  grades_in(load).filter_map(grade => {
-    pieces = load.filter(piece => piece.grade == grade)
-    :estimate(estimate) = outlook(pieces, pattern, prices) else return none
-    some(GradeShare { grade, log_count: pieces.size, record: pattern.counts(grade), estimate })
-  })
+  Offer { buyer_id, buyer: buyer.name, prices_day: posted?.day, outlook: whole, by_grade }
 }
 
 // ## What the claims compare with
@@ -69,5 +65,9 @@ spec fn is_true_offer(found: Offer, db: State, load: [Piece]) -> Bool {
   posted = db.current_prices(found.buyer_id)
   db.buyers.row(found.buyer_id)?.name == found.buyer
     and found.prices_day == posted?.day
-    and estimate.is_outlook_for(found.outlook, load, pattern, posted?.prices)
+    and is_outlook_for(found.outlook, load, pattern, posted?.prices)
+    and match found.outlook {
+      :estimate(whole) => are_workings(found.by_grade, whole, load, pattern, posted?.prices)
+      else => found.by_grade.is_empty()
+    }
 }
