@@ -32,7 +32,12 @@ pub fn split_by_grade(load: [Piece], pattern: Pattern, prices: PriceList) -> Lis
     pieces = load.filter(piece => piece.grade == grade)
     if pieces.is_empty() { continue }
     :estimate(estimate) = outlook(pieces, pattern, prices) else never
-    shares.push(GradeShare { grade, log_count: pieces.size, record: pattern.counts(grade), estimate })
+    shares.push(GradeShare {
+      grade,
+      log_count: pieces.size,
+      record: pattern.counts(grade),
+      estimate,
+    })
   }
 
   shares
@@ -59,7 +64,12 @@ spec fn are_best_first(shares: [GradeShare]) -> Bool {
   every i in 1..shares.size { Int(shares[i - 1].grade) < Int(shares[i].grade) }
 }
 
-spec fn is_share_of(share: GradeShare, load: [Piece], pattern: Pattern, prices: PriceList?) -> Bool {
+spec fn is_share_of(
+  share: GradeShare,
+  load: [Piece],
+  pattern: Pattern,
+  prices: PriceList?,
+) -> Bool {
   pieces = load.filter(piece => piece.grade == share.grade)
   share.log_count == pieces.size > 0
     and share.record == pattern.counts(share.grade)
