@@ -6,7 +6,7 @@ import ./buyers { Details, add_buyer, medium_prices, named, set_prices }
 import ./logs { medium_log }
 import ./main { play }
 import ./people { member }
-import ./sales { Village }
+import ./sales { Village, a_as_b }
 import ../share/grades { Grade }
 
 with scenarios
@@ -110,13 +110,56 @@ test "prices that are over 60 days old come with a warning" with test_tabs {
   })
 }
 
-test "a buyer who no longer buys is left out" {
+test "an estimate is a rough guess until the buyer has bought 10 logs of each grade in it"
+    with test_tabs {
+  play(() => {
+    village = Village()
+    _ = village.sell(List.filled(5, (Grade.a, Grade.a)) + List.filled(5, (Grade.a, Grade.c)))
+    _ = village.sell(List.filled(9, (Grade.b, Grade.b)))
+    _ = village.sell([(:d, :d)])  // That's few, but the load has no D.
+    for grade in [Grade.a, :b] { _ = village.graded_log(grade) }
+    tab = village.grower.open_tab("/")
+    expect tab.texts(css(".bid small.warning"))
+      == ["A rough guess: they've bought only 9 logs of grade B."]
+
+    _ = village.sell([(:b, :b)])
+    tab.reload()
+    expect tab.count(css(".bid")) == 1 and tab.count(css(".bid small.warning")) == 0
+  })
+}
+
+test "buyers who tie share a badge, and one with no estimate takes none away" with test_tabs {
+  play(() => {
+    village = Village()
+    _ = village.sell([(:a, :a)])
+    for (name, price_of_a, theirs) in [
+      ("Kembar", 4_000, Grade.a),
+      ("Licik", 5_000, :b),
+      ("Murah", 5_000, :d),
+    ] {
+      buyer_id = add_buyer(village.grader, name, medium_prices(price_of_a, 3_000, 2_000, 1_000))
+      _ = Village { ..village, buyer_id }.sell([(:a, theirs)])
+    }
+
+    _ = add_buyer(village.grader, "Baru", medium_prices(9_000, 9_000, 9_000, 9_000))
+    _ = village.graded_log(:a)
+    tab = village.grower.open_tab("/")
+    expect tab.texts(css(".bid h3, .bid .badge")) == [
+      "Jati Mulya", "Best payment", "Kembar", "Best payment",
+      "Licik", "Best price list", "Murah", "Best price list",
+    ]
+    expect tab.texts(css(".finding h2")) == ["The best price list isn't the best payment"]
+  })
+}
+
+test "a buyer who no longer buys is left out, though a sale to them can still be recorded" {
   play(() => {
     village = village_with_history()
     closing = Edit.of(named("Jati Mulya"), Details { ..named("Jati Mulya"), is_buying: false })
     _ = village.grader.send(Server.buyers.update(village.buyer_id, closing))
     offers = village.grower.send(Server.offers.compare([Piece { measures: medium_log, grade: :a }]))
     expect offers.map(it => it.buyer) == ["Raja Kayu"]
+    expect village.grower.send(Server.sales.record([a_as_b(6)], village.terms())) succeeds
   })
 }
 
