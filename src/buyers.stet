@@ -7,6 +7,7 @@ import ../share/pattern { Pattern }
 import ../share/prices { PriceList }
 import ./access
 import ./learning
+import ./sight
 import ./state { Buyer, Name, Note, PostedPrices, State }
 
 pub data Details { name: Name, place: Note, phone: Note, is_buying: Bool = true }
@@ -33,6 +34,7 @@ spec fn is_true_report(report: BuyerReport, db: State) -> Bool {
 }
 
 export query list(user: User, db: State) -> List<BuyerReport> {
+  claim succeeds == sight.is_member(user)
   claim if succeeds {
     every report in result { is_true_report(report, db) }
   }
@@ -41,6 +43,7 @@ export query list(user: User, db: State) -> List<BuyerReport> {
 }
 
 export query one(user: User, db: State, id: Text) -> BuyerReport {
+  claim succeeds == (sight.is_member(user) and db.buyers.row(id) is not none)
   claim if succeeds { result.id == id and is_true_report(result, db) }
 
   BuyerReport(db, id, access.buyer(db, user, id, :take_part))

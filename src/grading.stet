@@ -4,9 +4,15 @@ import server/backend { Tx, User }
 import ../share/grades { Grade }
 import ./access
 import ./logs { ListedLog, LogFacts }
+import ./sight
 import ./state { Grading, Note, State }
 
 export query yard(user: User, db: State) -> List<ListedLog> {
+  claim succeeds == sight.sees_all_logs(user)
+  claim if succeeds {
+    every listed in result { logs.is_true_listing(listed, db) }
+  }
+
   access.yard(db, user).map(((number, log)) => ListedLog(db, user, number, log))
 }
 

@@ -5,6 +5,7 @@ import ../share/grades { Grade }
 import ../share/timber { Measures }
 import ./access
 import ./account { name_of }
+import ./sight
 import ./state { State, TeakLog }
 
 pub type BatchSize = Int where 1 <= it <= 100, "Enter from 1 to 100 logs at a time."
@@ -38,6 +39,13 @@ pub fn ListedLog.new(db: State, user: User, number: Int, log: TeakLog) -> Listed
   }
 }
 
+pub spec fn is_true_listing(listed: ListedLog, db: State) -> Bool {
+  db.logs.row(listed.facts.number) is some(log)
+    and listed.grower_id == log.grower_id
+    and listed.facts.measures == log.measures
+    and listed.facts.grade == log.gradings.last()?.grade
+}
+
 pub data PastGrade { grade: Grade, note: Text, grader: Text, at: Moment }
 
 // The newest grade comes first in `history`. `sale_id` is only for those who may see that sale.
@@ -46,11 +54,45 @@ pub data LogStory { log: ListedLog, history: List<PastGrade>, is_locked: Bool, s
 pub data ReadyLog { key number: Int, measures: Measures, grade: Grade }
 
 export query mine(user: User, db: State) -> List<ListedLog> {
+  claim succeeds == sight.is_member(user)
+  claim if succeeds {
+    every number: Int {
+      (db.logs.row(number)?.grower_id == user.id)
+        == any listed in result { listed.facts.number == number }
+    }
+  }
+
+  claim if succeeds {
+    every listed in result { is_true_listing(listed, db) }
+  }
+
   access.own_logs(db, user).map(((number, log)) => ListedLog(db, user, number, log))
 }
 
 // The user's logs that are graded and not sold.
 export query ready(user: User, db: State) -> List<ReadyLog> {
+  claim succeeds == sight.is_member(user)
+  claim if succeeds {
+    every offered in result {
+      db.logs.row(offered.number) is some(log)
+        and log.grower_id == user.id
+        and log.fate is not :sold(_)
+        and offered.measures == log.measures
+        and offered.grade == log.gradings.last()?.grade
+    }
+  }
+
+  claim if succeeds {
+    every number: Int {
+      if db.logs.row(number) is some(log)
+          and log.grower_id == user.id
+          and log.fate is not :sold(_)
+          and not log.gradings.is_empty() {
+        any offered in result { offered.number == number }
+      }
+    }
+  }
+
   unsold = access.own_logs(db, user).filter(((_, log)) => log.sold() is none)
   unsold.filter_map(((number, log)) => {
     log.grade().map(grade => ReadyLog { number, measures: log.measures, grade })
@@ -58,6 +100,15 @@ export query ready(user: User, db: State) -> List<ReadyLog> {
 }
 
 export query one(user: User, db: State, number: Int) -> LogStory {
+  claim succeeds == sight.sees_log(user, db.logs.row(number))
+  claim if succeeds {
+    result.log.facts.number == number and is_true_listing(result.log, db)
+  }
+
+  claim if succeeds and result.sale_id is not none {
+    sight.sees_sales_of(user, result.log.grower_id)
+  }
+
   log = access.log(db, user, number, :see)
   history = log.gradings.reversed().map(it => {
     PastGrade { grade: it.grade, note: it.note, grader: name_of(db, it.grader_id), at: it.at }

@@ -5,12 +5,12 @@ import ./access
 import ./estimate { is_outlook_for, outlook }
 import ./grade_shares { are_workings, split_by_grade }
 import ./learning
-import ./roles
+import ./sight
 import ./state { Buyer, State }
 
 // The load needn't be the user's, or even exist, since an offer tells only of the buyer.
 export query compare(user: User, db: State, load: List<Piece>) -> List<Offer> {
-  claim succeeds == (roles.with_rank(user.role) != :newcomer)
+  claim succeeds == sight.is_member(user)
   claim if succeeds {
     every found in result { is_true_offer(found, db, load) }
   }

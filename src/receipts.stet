@@ -5,6 +5,7 @@ import ../share/grades { Grade }
 import ../share/timber { Measures }
 import ./access
 import ./account { name_of }
+import ./sight
 import ./state { Amount, Sale, State, TeakLog }
 
 // What something comes to on the buyer's price list, by our grades and by theirs.
@@ -30,10 +31,23 @@ pub data Summary {
 pub data Receipt { summary: Summary, lines: List<Line> }
 
 export query list(user: User, db: State) -> List<Summary> {
+  claim succeeds == sight.is_member(user)
+  claim if succeeds {
+    every id: Text {
+      sight.sees_sale(user, db.sales.row(id)) == any summary in result { summary.id == id }
+    }
+  }
+
   access.sales(db, user).map(((id, sale)) => Receipt(db, user, id, sale).summary)
 }
 
 export query one(user: User, db: State, id: Text) -> Receipt {
+  claim succeeds == sight.sees_sale(user, db.sales.row(id))
+  claim if succeeds { result.summary.id == id }
+  claim if succeeds {
+    every line in result.lines { db.logs.row(line.number)?.sold()?.sale_id == id }
+  }
+
   Receipt(db, user, id, access.sale(db, user, id, :see))
 }
 
