@@ -1,7 +1,9 @@
 import calls { Edit }
 import server/access_test { Customer }
-import server/scenarios { anonymous }
+import server/scenarios { TestClient, anonymous, wait }
 import server/two_worlds
+import ../share/loads { Piece }
+import ../share/timber { Measures }
 import ./account { joined, signed_in }
 import ./buyers { add_buyer, usual_prices }
 import ./corrections { Correction }
@@ -9,7 +11,8 @@ import ./grading { seen_log }
 import ./logs { medium_log }
 import ./main { play }
 import ./people { invited, member }
-import ./sales { Terms, Village, a_as_b }
+import ./sales { Terms, Verdict, Village, a_as_b }
+import ./offers
 
 // This fails if a grower can see or change what's another's, or if anyone can use what isn't for
 // their role. It finds each export by itself.
@@ -68,6 +71,67 @@ test "another grower can't tell what grade a log was given" with scenarios {
     )
   })
 }
+
+// Both sales add the same to the buyer's pattern, which is meant for everyone.
+test "a grader or another grower can't tell a sale's day, or which log was downgraded"
+    with scenarios {
+  set_time_limit(5m)
+  two_worlds.run(play, worlds => {
+    village = Village()
+    (first, second) = (village.graded_log(:a), village.graded_log(:a))
+    outsiders = [member("budi"), village.grader]
+    wait(24h)
+    _ = worlds.secretly_either(
+      owner: village.grower,
+      outsiders: outsiders,
+      () => village.grower.post_call(
+        Server.sales.record([a_as_b(first), a_as_a(second)], village.terms(1))
+      ),
+      () => village.grower.post_call(
+        Server.sales.record([a_as_a(first), a_as_b(second)], village.terms(2))
+      ),
+    )
+    for outsider in outsiders { ask_for_estimate(outsider) }
+  })
+}
+
+test "another grower can't tell who sold a log, or how large it was" with scenarios {
+  set_time_limit(5m)
+  two_worlds.run(play, worlds => {
+    village = Village()
+    (budi, neighbor) = (member("budi"), Village { ..village, grower: member("tari") })
+    sris = [a_as_b(village.graded_log(:a))]
+    taris = [a_as_b(neighbor.graded_log(:a, Measures { diameter: 28, length: 300 }))]
+    _ = worlds.secretly_either(
+      owner: village.grower,
+      outsiders: [budi],
+      () => village.grower.post_call(Server.sales.record(sris, village.terms())),
+      () => neighbor.grower.post_call(Server.sales.record(taris, village.terms())),
+    )
+    ask_for_estimate(budi)
+  })
+}
+
+test "a newcomer can't tell that anything has been sold" with scenarios {
+  set_time_limit(5m)
+  two_worlds.run(play, worlds => {
+    village = Village()
+    verdicts = [a_as_b(village.graded_log(:a))]
+    _ = worlds.secretly(
+      owner: village.grower,
+      outsiders: [joined("wagiman"), anonymous()],
+      () => village.grower.post_call(Server.sales.record(verdicts, village.terms())),
+    )
+  })
+}
+
+// This load gets an estimate, which few of those that two_worlds makes up would.
+fn ask_for_estimate(client: TestClient) {
+  offers = client.send(Server.offers.compare([Piece { measures: medium_log, grade: :a }]))
+  expect offers[0].outlook is :estimate(_)
+}
+
+fn a_as_a(number: Int) -> Verdict { Verdict { number, ours: :a, theirs: :a } }
 
 const buyer_reports = "/_calls/buyers/list /_calls/buyers/one"
 
