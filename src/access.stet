@@ -4,6 +4,7 @@ import calls
 import server/backend { User }
 import server/private_rows
 import ./roles { Role }
+import ./sight
 import ./state { Amount, Buyer, Sale, State, TeakLog }
 
 pub table Right | refusal: Str {
@@ -95,6 +96,13 @@ table log_refusals(action: LogAction, is_own: Bool, is_grader: Bool, stage: Stag
 // Returns the log if the user may do `action` to it. A grower can't tell another's log from one
 // that doesn't exist.
 pub fn log(db: State, user: User, number: Int, action: LogAction) -> TeakLog {
+  // `State.rules` would hold if everything were refused, so this says just when it isn't.
+  claim succeeds
+    == (db.logs.row(number) is some(saved) and sight.may_do_to_log(user, saved, action))
+  claim if succeeds {
+    db.logs.row(number) is some(saved) and identical(result, saved)
+  }
+
   permit(user, :take_part)
   missing = calls.not_found("That log can't be found. It may have been removed.")
   saved = db.logs.get(number) else fail missing
@@ -139,6 +147,9 @@ table sale_refusals(action: SaleAction, is_own: Bool, is_canceled: Bool) -> Str?
 }
 
 pub fn sale(db: State, user: User, id: Str, action: SaleAction) -> Sale {
+  claim succeeds == (db.sales.row(id) is some(saved) and sight.may_do_to_sale(user, saved, action))
+  claim if succeeds { db.sales.row(id) is some(saved) and identical(result, saved) }
+
   permit(user, :take_part)
   missing = calls.not_found("That sale can't be found.")
   saved = db.sales.get(id) else fail missing

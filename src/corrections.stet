@@ -25,6 +25,12 @@ export mutation correct(
   id: Text,
   change: Edit<Correction>,
 ) -> Correction {
+  claim if succeeds {
+    every verdict in result.verdicts {
+      db.logs.row(verdict.number)?.sold()?.grade == verdict.theirs
+    }
+  }
+
   sale = access.sale(db, user, id, :correct)
   saved = Correction(Receipt(db, user, id, sale))
   corrected = change.over(saved)
@@ -32,7 +38,16 @@ export mutation correct(
     fail calls.invalid("Only the buyer's grades and the payment can be corrected.")
   }
 
-  for verdict in corrected.verdicts {
+  spec verdicts = corrected.verdicts
+  prove every i, verdict in verdicts {
+    verdict.number == corrected.our_grades()[i].0 == saved.verdicts[i].number
+  }
+
+  for done, verdict in corrected.verdicts {
+    invariant every earlier in verdicts[..done] {
+      db.logs.row(earlier.number)?.sold()?.grade == earlier.theirs
+    }
+
     var log = sold_log(db, id, sale, verdict.number)
     log.fate = :sold(Sold { sale_id: id, buyer_id: sale.buyer_id, grade: verdict.theirs })
     db.logs.put(verdict.number, log)

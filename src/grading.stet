@@ -25,6 +25,8 @@ export mutation give(
   grade: Grade,
   note: Note,
 ) {
+  claim if succeeds { db.logs.row(seen.value.number)?.grade() == grade }
+
   number = seen.value.number
   var log = access.log(db, user, number, :grade)
   seen.check_unchanged(LogFacts(number, log))

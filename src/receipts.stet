@@ -52,7 +52,14 @@ export query one(user: User, db: State, id: Text) -> Receipt {
 }
 
 pub fn Receipt.new(db: State, user: User, id: Str, sale: Sale) -> Receipt {
-  lines = db.logs_in_sale(id).filter_map(((number, log)) => line_for(sale, number, log))
+  claim every i, line in result.lines {
+    every j in 0..i { result.lines[j].number < line.number }
+  }
+
+  claim result.summary.id == id
+  claim every line in result.lines { db.logs.row(line.number)?.sold()?.sale_id == id }
+
+  lines = db.logs_in_sale(id).map(((number, log)) => line_for(sale, number, log))
   summary = Summary {
     id,
     day: sale.day,
@@ -70,8 +77,9 @@ pub fn Receipt.new(db: State, user: User, id: Str, sale: Sale) -> Receipt {
   Receipt { summary, lines }
 }
 
-fn line_for(sale: Sale, number: Int, log: TeakLog) -> Line? {
-  (ours, theirs) = (try log.grade(), try log.sold()?.grade)
+fn line_for(sale: Sale, number: Int, log: TeakLog) -> Line {
+  (some(ours), some(theirs)) =
+    (log.grade(), log.sold()?.grade) else panic("a sold log has both grades")
   volume = log.measures.volume()
   worth = sale.prices?.rates(log.measures.size()).map(rates => {
     Worth { by_ours: rates.value(ours, volume), by_theirs: rates.value(theirs, volume) }

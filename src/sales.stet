@@ -20,6 +20,25 @@ export mutation record(
   verdicts: List<Verdict>,
   terms: Terms,
 ) -> Text {
+  // What's saved is what the grower said, about the grades that they saw.
+  claim if succeeds {
+    db.sales.row(result) is some(sale) and sale.buyer_id == terms.buyer_id and sale.day == terms.day
+  }
+
+  claim if succeeds {
+    every verdict in verdicts {
+      db.logs.row(verdict.number) is some(log)
+        and log.grade() == verdict.ours
+        and log.fate
+          == :sold(Sold { sale_id: result, buyer_id: terms.buyer_id, grade: verdict.theirs })
+    }
+  }
+
+  claim every number: Int {
+    db.logs.row(number) == (old db).logs.row(number)
+      or any verdict in verdicts { verdict.number == number }
+  }
+
   Terms { buyer_id, day, paid } = terms
   _ = access.buyer(db, user, buyer_id, :take_part)
   if verdicts.is_empty() {
