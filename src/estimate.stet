@@ -106,7 +106,7 @@ spec fn is_priced(load: [Piece], prices: PriceList) -> Bool {
   every piece in load { rates_for(piece, prices) is not none }
 }
 
-spec fn rates_for(piece: Piece, prices: PriceList) -> Rates? {
+pub spec fn rates_for(piece: Piece, prices: PriceList) -> Rates? {
   diameter = piece.measures.diameter
   if diameter < 20 { prices.small } else if diameter < 30 { prices.medium } else { prices.large }
 }

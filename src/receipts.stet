@@ -2,9 +2,11 @@
 import time
 import server/backend { User }
 import ../share/grades { Grade }
+import ../share/loads { Piece }
 import ../share/timber { Measures }
 import ./access
 import ./account { name_of }
+import ./estimate { promised_for }
 import ./sight
 import ./state { Amount, Sale, State, TeakLog }
 
@@ -44,9 +46,7 @@ export query list(user: User, db: State) -> List<Summary> {
 export query one(user: User, db: State, id: Text) -> Receipt {
   claim succeeds == sight.sees_sale(user, db.sales.row(id))
   claim if succeeds { result.summary.id == id }
-  claim if succeeds {
-    every line in result.lines { db.logs.row(line.number)?.sold()?.sale_id == id }
-  }
+  claim if succeeds and db.sales.row(id) is some(sale) { is_true_receipt(result, db, sale) }
 
   Receipt(db, user, id, access.sale(db, user, id, :see))
 }
@@ -57,7 +57,7 @@ pub fn Receipt.new(db: State, user: User, id: Str, sale: Sale) -> Receipt {
   }
 
   claim result.summary.id == id
-  claim every line in result.lines { db.logs.row(line.number)?.sold()?.sale_id == id }
+  claim is_true_receipt(result, db, sale)
 
   lines = db.logs_in_sale(id).map(((number, log)) => line_for(sale, number, log))
   summary = Summary {
@@ -90,13 +90,59 @@ fn line_for(sale: Sale, number: Int, log: TeakLog) -> Line {
 
 // A total that left out a log would mislead, so there's one only if every log has a price.
 fn total_worth(lines: [Line]) -> Worth? {
+  claim is_total(result, lines)
+
   if lines.is_empty() { return none }
   var total = Worth { by_ours: 0, by_theirs: 0 }
-  for line in lines {
+  for done, line in lines {
+    invariant every earlier in lines[..done] { earlier.worth is not none }
+    invariant total.by_ours == lines[..done].sum(it => it.worth?.by_ours else 0)
+    invariant total.by_theirs == lines[..done].sum(it => it.worth?.by_theirs else 0)
+
     worth = try line.worth
     total.by_ours += worth.by_ours
     total.by_theirs += worth.by_theirs
   }
 
   total
+}
+
+// ## What the claims compare with
+
+spec fn is_true_receipt(receipt: Receipt, db: State, sale: Sale) -> Bool {
+  Receipt { summary, lines } = receipt
+  has_its_logs = every number: Int {
+    (db.logs.row(number)?.sold()?.sale_id == summary.id)
+      == any line in lines { line.number == number }
+  }
+
+  has_its_logs
+    and (every line in lines {
+      db.logs.row(line.number) is some(log) and is_true_line(line, log, sale)
+    })
+    and summary.log_count == lines.size
+    and summary.downgraded == lines.count(line => Int(line.theirs) > Int(line.ours))
+    and is_total(summary.worth, lines)
+}
+
+spec fn is_true_line(line: Line, log: TeakLog, sale: Sale) -> Bool {
+  ours = Piece { measures: log.measures, grade: line.ours }
+  theirs = Piece { measures: log.measures, grade: line.theirs }
+  line.measures == log.measures
+    and line.ours == log.gradings.last()?.grade
+    and (log.fate is :sold(sold) and line.theirs == sold.grade)
+    and if sale.prices is some(prices) and estimate.rates_for(ours, prices) is not none {
+      line.worth?.by_ours == promised_for(ours, prices)
+        and line.worth?.by_theirs == promised_for(theirs, prices)
+    } else {
+      line.worth is none
+    }
+}
+
+spec fn is_total(total: Worth?, lines: [Line]) -> Bool {
+  is_priced = not lines.is_empty() and every line in lines { line.worth is not none }
+  worth = total else return not is_priced
+  is_priced
+    and worth.by_ours == lines.sum(it => it.worth?.by_ours else 0)
+    and worth.by_theirs == lines.sum(it => it.worth?.by_theirs else 0)
 }
