@@ -42,7 +42,7 @@ Estimates:
 - Each log's value is rounded down to a whole rupiah.
 - An estimate is called a rough guess if the buyer has bought fewer than 10 logs of a grade in the load. Prices over 60 days old get a warning, which saving them again clears.
 - "Best price list" and "best payment" compare only the buyers who have an estimate.
-- Buyers are listed by the share of logs that they've downgraded, least first. Those who have bought fewer than 10 come after the rest.
+- Buyers are listed by the share of logs that they've downgraded, least first. Those who have bought fewer than 10 come after the rest. Those who no longer buy come last.
 - A grower may add logs with a guessed grade to a load. Those are never saved.
 - A sale's day can't be after today in Java, or before the day that one of its logs was first graded.
 - A sale is valued by the latest price list that had been entered by its day. Later lists don't change that.

@@ -19,6 +19,10 @@ pub fn Rates.price(self, grade: Grade) -> Price {
   }
 }
 
+pub proof fn lower_grades_cost_no_more(rates: Rates, better: Grade, worse: Grade) {
+  claim Int(better) > Int(worse) or rates.price(better) >= rates.price(worse)
+}
+
 // What a log of this grade and volume comes to, leaving off any part of a rupiah.
 pub fn Rates.value(self, grade: Grade, volume: Liters) -> Int { @price(grade) * volume / 1_000 }
 
@@ -33,4 +37,9 @@ pub fn PriceList.rates(self, size: SizeClass) -> Rates? {
     :medium => @medium
     :large => @large
   }
+}
+
+test "a price is from Rp 50,000 to Rp 500,000,000" {
+  prices = [49_999, 50_000, 500_000_000, 500_000_001]
+  expect prices.filter(it => Price.of(it) is not none) == [50_000, 500_000_000]
 }

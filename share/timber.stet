@@ -43,3 +43,6 @@ table size_class(diameter: Diameter) -> SizeClass {
 
 expect size_class(19) == :small and size_class(20) == :medium
 expect size_class(29) == :medium and size_class(30) == :large
+
+expect [3, 4, 150, 151].filter(cm => Diameter.of(cm) is not none) == [4, 150]
+expect [39, 40, 2_000, 2_001].filter(cm => Length.of(cm) is not none) == [40, 2_000]

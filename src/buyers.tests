@@ -46,6 +46,9 @@ test "a buyer isn't listed twice, however their name is typed" {
     _ = joko.send(Server.buyers.add(named("Jati Mulya")))
     expect joko.send(Server.buyers.add(named(" jati  MULYA "))) fails e
       and e.message == "There's already a buyer with that name."
+    id = joko.send(Server.buyers.add(named("Raja Kayu")))
+    renaming = Server.buyers.update(id, Edit.of(named("Raja Kayu"), named("jati mulya")))
+    expect joko.send(renaming) fails e and e.message == "There's already a buyer with that name."
   })
 }
 

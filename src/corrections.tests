@@ -1,3 +1,4 @@
+import tasks
 import test_tabs { css }
 import server/scenarios { TestClient }
 import ../share/pattern { Counts, Pattern }
@@ -35,6 +36,18 @@ test "a grower corrects a buyer's grade and adds the payment, and the record fol
   })
 }
 
+test "a grower changes a payment, or clears it" {
+  play(() => {
+    village = Village()
+    id = village.sell([(:a, :b)], paid: 290_000)
+    paid: Amount? = each(some(310_000), none)
+    change =
+      Edit.of(Correction { ..as_recorded, paid: 290_000 }, Correction { ..as_recorded, paid })
+    _ = village.grower.send(Server.corrections.correct(id, change))
+    expect village.grower.send(Server.receipts.one(id)).summary.paid == paid
+  })
+}
+
 test "a correction can't change our grade or bring in another log" {
   play(() => {
     village = Village()
@@ -68,6 +81,7 @@ test "a canceled sale stops counting, and its log can be sold again but not regr
     canceling = Server.corrections.cancel(seen_sale(village.grower, id))
     village.grower.send(canceling)
     expect learned(village) == Pattern {}
+    expect village.grader.send(Server.grading.yard()).map(it => it.facts.number) == [1]
     expect give_grade(village.grader, 1, :b) fails e and e.message.contains("can't be changed")
 
     // A screen that still shows the first sale can't reach the log in the second.
@@ -106,5 +120,23 @@ test "a screen that's behind can't cancel or overwrite a sale that has since bee
     paying = Edit.of(as_recorded, Correction { ..as_recorded, paid: 1 })
     expect village.grower.send(Server.corrections.correct(id, paying)) fails e
       and e.code == "changed_elsewhere"
+  })
+}
+
+test "of a correction and two cancellations that race, just one is saved" {
+  play(() => {
+    (village, dewi) = (Village(), member("dewi", :manager))
+    id = village.sell([(:a, :b)])
+    regraded = Correction { verdicts: [Verdict { number: 1, ours: :a, theirs: :d }], paid: none }
+    racers = [
+      village.grower.new_call(Server.corrections.correct(id, Edit.of(as_recorded, regraded))),
+      village.grower.new_call(Server.corrections.cancel(seen_sale(village.grower, id))),
+      dewi.new_call(Server.corrections.cancel(seen_sale(dewi, id))),
+    ]
+    replies = simulate(only: [], () => tasks.map_index(racers.size, i => racers[i].send()))
+    [winner] = [0, 1, 2].filter(i => replies[i].status() == 200) else panic("not just one won")
+    cancelers: [Text?] = [none, "sri", "dewi"]
+    expect village.grower.send(Server.receipts.one(id)).summary.canceled_by == cancelers[winner]
+    expect learned(village).a == if winner == 0 { Counts { d: 1 } } else { Counts {} }
   })
 }

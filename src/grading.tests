@@ -77,6 +77,15 @@ test "of two graders who grade one log at once, one is told that it has changed"
   })
 }
 
+test "giving the same grade again is recorded only if it has a note" {
+  play(() => {
+    (sri, joko) = (member("sri"), member("joko", :grader))
+    _ = sri.send(Server.logs.add(medium_log, 1))
+    for note in ["", " ", "Looked again"] { give_grade(joko, 1, :b, note) }
+    expect sri.send(Server.logs.one(1)).history.map(it => it.note) == ["Looked again", ""]
+  })
+}
+
 // ## Through the page
 
 test "a grader works through the queue, and the grower sees the grade" with test_tabs {

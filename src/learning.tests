@@ -1,6 +1,7 @@
+import calls { Edit }
 import test_tabs { css }
 import server/scenarios
-import ./buyers { add_buyer, usual_prices }
+import ./buyers { Details, add_buyer, named, usual_prices }
 import ./grading { give_grade }
 import ./logs { table_rows }
 import ./main { play }
@@ -71,5 +72,16 @@ test "a log counts under the grade that it had when it was sold, and not an earl
     _ = village.grower.send(Server.sales.record([a_as_b(number)], village.terms()))
     expect village.grower.send(Server.buyers.one(village.buyer_id)).pattern
       == Pattern { a: Counts { b: 1 } }
+  })
+}
+
+test "a buyer who no longer buys is listed last, however fair they were" with test_tabs {
+  play(() => {
+    village = Village()
+    _ = village.sell(List.filled(10, (Grade.a, Grade.a)))
+    _ = add_buyer(village.grader, "Raja Kayu", usual_prices)
+    closing = Edit.of(named("Jati Mulya"), Details { ..named("Jati Mulya"), is_buying: false })
+    _ = village.grader.send(Server.buyers.update(village.buyer_id, closing))
+    expect village.grower.open_tab("/buyers").texts(css(".card h2")) == ["Raja Kayu", "Jati Mulya"]
   })
 }

@@ -83,3 +83,31 @@ test "a grower remeasures a log that hasn't been graded, and then removes it" wi
     expect tab.address() == "/logs" and tab.is_visible("You haven't entered any logs yet.")
   })
 }
+
+test "up to 100 logs are entered at a time" {
+  expect [0, 1, 100, 101].filter(count => BatchSize.of(count) is not none) == [1, 100]
+}
+
+test "a screen that's behind can't remove or overwrite a log that has since been remeasured" {
+  play(() => {
+    sri = member("sri")
+    _ = sri.send(Server.logs.add(medium_log, 1))
+    removing = Server.logs.remove(Seen.of(sri.send(Server.logs.one(1)).log.facts))
+    longer = Measures { ..medium_log, length: 300 }
+    _ = sri.send(Server.logs.remeasure(1, Edit.of(medium_log, longer)))
+
+    expect sri.send(removing) fails e and e.code == "changed_elsewhere"
+    widening = Edit.of(medium_log, Measures { ..medium_log, diameter: 40 })
+    expect sri.send(Server.logs.remeasure(1, widening)) fails e and e.code == "changed_elsewhere"
+    expect sri.send(Server.logs.one(1)).log.facts.measures == longer
+  })
+}
+
+test "a removed log's number isn't given out again" {
+  play(() => {
+    sri = member("sri")
+    _ = sri.send(Server.logs.add(medium_log, 1))
+    sri.send(Server.logs.remove(Seen.of(sri.send(Server.logs.one(1)).log.facts)))
+    expect sri.send(Server.logs.add(medium_log, 1)) == [2]
+  })
+}

@@ -102,6 +102,16 @@ test "a sale's day is from when its logs were graded until today in Java" {
   })
 }
 
+test "a sale's day may be before a regrading, since it goes by the first grade" {
+  play(() => {
+    village = Village()
+    number = village.graded_log(:c)
+    wait(24h)
+    give_grade(village.grader, number, :a)
+    expect village.grower.send(Server.sales.record([a_as_b(number)], village.terms(1))) succeeds
+  })
+}
+
 test "of two sales and a regrading that race for one log, just one is saved" {
   play(() => {
     village = Village()

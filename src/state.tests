@@ -142,6 +142,11 @@ test "a log keeps every grade, with who gave it and when" {
     log.gradings[0].grade = :d
   }))
 
+  expect breaks("keeps every grade", grader, db => {
+    regrade(edit db, graded, grader)
+    change_log(edit db, graded, log => { log.gradings[0].grade = :d })
+  })
+
   expect breaks("keeps every grade", grader, db => regrade(edit db, graded, manager))
   expect breaks("keeps every grade", grader, db => regrade(edit db, graded, Actor {
     ..grader,
@@ -183,6 +188,15 @@ test "only its grower sells a log, once it's graded, and in one sale at a time" 
   expect breaks("grower sells", sri, db => sell(edit db, each(waiting, sold), "second"))
   other = each(budi, grader, manager)
   expect breaks("grower sells", other, db => sell(edit db, each(graded, sold), "first", grade: :d))
+}
+
+test "a log can't be entered as sold, and a sale can't be recorded in another's name" {
+  expect breaks("grower sells", sri, db => {
+    enter_log(edit db)
+    sell(edit db, db.last_log_number, "second")
+  })
+
+  expect breaks("grower sells", each(budi, manager), db => db.sales.put("second", new_sale))
 }
 
 test "only a grader or a manager changes buyers and prices" {
