@@ -9,7 +9,7 @@
 
 ## Rules that must always hold
 Who may see and do what:
-- **Someone who has just joined** sees nothing of the cooperative until the manager lets them in.
+- **Someone who has just joined** sees nothing of the cooperative until the manager lets them in. One who is made a newcomer again can't change their logs or sales.
 - **A grower** enters their own logs, records their own sales, and sees every buyer's prices and grading record. They don't see anyone else's logs or sales.
 - **A grader** also sees everyone's logs, grades them, and keeps the buyers and their price lists. They don't see other people's sales.
 - **The manager** lets people in, gives roles, keeps the buyers and their price lists, sees every log and sale, and can cancel a false sale. The manager doesn't grade.
@@ -25,6 +25,7 @@ Grades:
 Sales:
 - A log is graded before it's sold, and is in one sale at most.
 - Only its grower says what grade the buyer gave a log.
+- A sale is never removed, and its grower, buyer, day, prices and logs don't change. It can only be canceled, which frees its logs and can't be undone.
 - Only you see the payment that you enter. The manager does see what a sale came to by the buyer's price list.
 
 Estimates:

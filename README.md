@@ -12,26 +12,52 @@ Open http://127.0.0.1:8081 and sign in with those, as the manager. Under People,
 
 ## What's proved, and what's tested
 
-NOTES.md has the rules. These are proved of every call that can change the data:
-- Only a grader gives or changes a grade, and never for their own log. Earlier grades stay in the log's history.
+NOTES.md has the rules. The proofs are about calls that return, and assume that Stet's store and sign-in work as their authors say.
+
+### Changes to the data
+These are proved of every call that can change the data, including any that's added later. They're also checked on each change.
+- Only a grader gives or changes a grade, and never for their own log. Earlier grades stay in the log's history, with who gave them and when, until the log is removed.
 - Once a log is graded, only a grader who isn't its grower can remeasure or remove it.
 - Once a sale is recorded, nobody can regrade, remeasure or remove its logs, even if it's canceled.
-- A log stays with the member who entered it. Only they can sell it or set the buyer's grade, only once it's graded, and in one sale at a time. Only they or a manager can take it out of that sale.
-- Nobody enters, changes or removes a payment in another's name.
-- Only a grader or a manager changes buyers and prices, and no price list is rewritten.
+- A log stays with the member who entered it, and no log's number is used twice.
+- Only its grower can sell a log or set the buyer's grade, only once it's graded, and in one sale at a time. It joins a sale as that's recorded, and leaves only if that's canceled.
+- A sale's day has come, and isn't before its logs were first graded. It's saved with the buyer's latest prices as of that day. Working out the date in Java is only tested.
+- A sale is never removed, and its grower, buyer, day and prices never change. Only its grower or a manager cancels it, in their own name, and for good.
+- Only a sale's grower enters, changes or removes its payment.
+- Only a grader or a manager changes buyers and prices. No buyer is removed, and no price list is rewritten, or posted under another's name or another day.
+- A newcomer changes no log, sale or payment.
+- Every sold log is in a sale by its grower to its buyer that hasn't been canceled, and every sale is to a known buyer. A new release also checks this of the rows that it finds.
 
-These are proved of the estimates:
-- A buyer gets no estimate if the load has a grade of which no saved log is sold to them.
-- Given a buyer's pattern and a price list, there's an estimate whenever they've bought every grade in the load and have a price for every size. It's the sum of what each log would fetch in each grade, weighted by how often they give that grade. No log is valued above the best grade that they've given its like, or below the worst.
+A server that refused everything would keep those rules. So it's also proved that the check of who may grade, correct, sell or cancel lets through just those whom NOTES.md allows, and that a grade from a grader or a buyer is saved as it was sent. That a valid request then gets all the way through is only tested.
 
-The compiler checks that just one function can read a saved payment, and it's proved to give one only to its owner. That a sold log agrees with its sale is checked on every change.
+### Estimates and receipts
+These are proved of what the server sends the page:
+- A buyer's pattern has exactly the number of logs that they've moved from each grade to each other, in everyone's sales that still stand.
+- Every member can compare, and a load with any logs in it gets an answer for just the buyers who still buy.
+- A buyer gets no estimate if the load has a grade of which no saved log is sold to them. Otherwise they get one whenever they have a price for every size in it.
+- An estimate uses that buyer's own pattern and their current price list. "Current" means the list with the latest id. That a newly posted list becomes the current one is only tested.
+- What their list promises is the sum of each log's price, by its size, volume and grade. The probable payment is the sum of what each log would fetch in each grade, weighted by how often they give that grade.
+- No log is valued above the best grade that they've given its like, or below the worst. So a buyer who has never lowered a grade is never shown to pay less than their list says.
+- The workings by grade add up to the whole, and each is the estimate for that grade's logs.
+- A sale's receipt has just its logs, valued at the prices that were saved with it, and its totals add up. The figures in the list of sales come from the same code, but are only tested.
 
-The rest is only tested. That includes the exact counts in a pattern, finding the current price list, a log's volume and size, the totals by list price, the dates of a sale, who may see logs and sales, accounts, and all that the page shows. The proofs assume that Stet's store works as its authors say.
+On the page, it's proved that the ranking has every buyer with an estimate, best payment first, and that the finding behind the headline is true of them. The headline's words, the two badges and the warnings are only tested.
+
+### Who sees what
+- It's proved that a newcomer is refused every log, sale, buyer and estimate, that a grower is sent only their own logs, and that only a manager is sent another's sales. Everyone is sent all of their own.
+- The compiler checks that just one function can read a saved payment. It's proved that another's payment makes no difference to any query's answer, or to whether a cancellation is accepted.
+- It's proved that the saved record of a sale that you may not see makes no difference to any query but the list of sales. Asking for a log tells you nothing of one that you may not see, and doesn't tell a grader its buyer or the buyer's grade.
+
+The last two cover the queries that are listed in src/privacy.stet, and say nothing of timing. That nothing more leaks through the lists of logs and sales, or through a write, is tested by playing a scene twice with a different secret: a grade, a payment, a sale's day, its seller, or which of its logs was downgraded. Buyers' patterns and the run of log numbers are meant for every member.
+
+### The rest
+That only a manager sets another's name, and that no two buyers share a name, are checked on every change and not proved. Everything else is only tested. That includes accounts, the refusal of a save from a screen that's behind, the amount that's saved as a payment, crashes and races, and all that the page shows.
 
 ## Finding your way
 
-- src/state.stet has the saved data and its rules, with those about logs in src/log_rules.stet. src/access.stet says who may see and do what.
-- src/learning.stet learns a buyer's pattern, src/estimate.stet applies it, and src/offers.stet compares the buyers.
+- src/state.stet has the saved data and its rules, with those about logs and sales in src/log_rules.stet and src/sale_rules.stet.
+- src/access.stet says who may see and do what. src/sight.stet says it again for claims to compare with, and src/privacy.stet has the proofs about secrets.
+- src/learning.stet learns a buyer's pattern, src/estimate.stet applies it, src/grade_shares.stet gives the workings, and src/offers.stet compares the buyers.
 - site/src/ has a file for each screen, and share/ has what both sides use.
 - Run `stet accept` after changing a saved type.
 

@@ -22,4 +22,6 @@ pub table with_rank(rank: Int) -> Role {
 claim every role: Role { with_rank(role.rank()) == role }
 
 // So a rank that no role has gives no rights.
-claim every rank: Int { with_rank(rank) == :newcomer or with_rank(rank).rank() == rank }
+claim every rank: Int {
+  with_rank(rank) == :newcomer or with_rank(rank).rank() == rank
+}
