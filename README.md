@@ -28,7 +28,7 @@ These are proved of every call that can change the data, including any that's ad
 - A newcomer changes no log, sale or payment.
 - Every sold log is in a sale by its grower to its buyer that hasn't been canceled, and every sale is to a known buyer. A new release also checks this of the rows that it finds.
 
-A server that refused everything would keep those rules. So it's also proved that the check of who may grade, correct, sell or cancel lets through just those whom NOTES.md allows, and that a grade from a grader or a buyer is saved as it was sent. That a valid request then gets all the way through is only tested.
+A server that refused everything would keep those rules. So it's also proved that the check of who may grade, correct, sell or cancel lets through just those whom NOTES.md allows, and that a grade that's given, or recorded with a sale, is saved as it was sent. That a correction saves what was typed, and that a valid request gets all the way through, are only tested.
 
 ### Estimates and receipts
 These are proved of what the server sends the page:
@@ -44,7 +44,7 @@ These are proved of what the server sends the page:
 On the page, it's proved that the ranking has every buyer with an estimate, best payment first, and that the finding behind the headline is true of them. The headline's words, the two badges and the warnings are only tested.
 
 ### Who sees what
-- It's proved that a newcomer is refused every log, sale, buyer and estimate, that a grower is sent only their own logs, and that only a manager is sent another's sales. Everyone is sent all of their own.
+- It's proved that a newcomer is refused every log, sale, buyer and estimate, that a grower is sent only their own logs, and that only a manager is sent another's sales. Every member is sent all of their own.
 - The compiler checks that just one function can read a saved payment. It's proved that another's payment makes no difference to any query's answer, or to whether a cancellation is accepted.
 - It's proved that the saved record of a sale that you may not see makes no difference to any query but the list of sales. Asking for a log tells you nothing of one that you may not see, and doesn't tell a grader its buyer or the buyer's grade.
 
