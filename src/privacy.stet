@@ -5,6 +5,7 @@ import error
 import server/backend { User }
 import server/private_rows { Private }
 import ../share/loads { Offer, Piece }
+import ./access
 import ./account { Me }
 import ./buyers { BuyerReport }
 import ./corrections
@@ -110,7 +111,10 @@ pub fn hides_payment_from_canceler(
 
   if db.payments.get(id)?.owner == user.id or other?.owner == user.id { return proof_only(true) }
   before = try_cancel(user, db, seen)
+  paid_before = access.own_payment(db, user, seen.value.id)
   if other is some(payment) { db.payments.put(id, payment) } else { db.payments.remove(id) }
+  paid_after = access.own_payment(db, user, seen.value.id)
+  prove paid_before == paid_after
   after = try_cancel(user, db, seen)
   proof_only(identical(before, after))
 }
