@@ -1,5 +1,6 @@
 import calls { Edit }
 import tasks
+import test_tabs
 import server/scenarios { TestClient, kill, start, wait }
 import ../share/timber { Measures }
 import ./buyers { add_buyer, usual_prices }
@@ -136,5 +137,21 @@ test "a sale is saved whole and once, even if the server crashes or its disk fai
     _ = same_call.send(recording)
     [sale] = village.grower.send(Server.receipts.list()) else panic("there isn't just one sale")
     expect sale.log_count == 2 and sale.paid == 590_000
+  })
+}
+
+// ## Through the page
+
+test "a regrading while the sale's form is open doesn't turn a downgrade into a raise"
+    with test_tabs {
+  play(() => {
+    village = Village()
+    number = village.graded_log(:a)
+    tab = village.grower.open_tab("/sales/new?buyer={village.buyer_id}")
+    tab.click("Sold log 1 as B")
+    give_grade(village.grader, number, :c)
+    wait(10s)
+    tab.click("Record sale of 1 log")
+    expect village.grower.send(Server.receipts.list()).is_empty()
   })
 }
