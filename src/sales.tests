@@ -1,6 +1,6 @@
 import calls { Edit }
 import tasks
-import test_tabs
+import test_tabs { css }
 import server/scenarios { TestClient, kill, start, wait }
 import ../share/timber { Measures }
 import ./buyers { add_buyer, usual_prices }
@@ -153,5 +153,51 @@ test "a regrading while the sale's form is open doesn't turn a downgrade into a 
     wait(10s)
     tab.click("Record sale of 1 log")
     expect village.grower.send(Server.receipts.list()).is_empty()
+  })
+}
+
+// Everything that can happen to a log that's ready to sell.
+type Event = regraded | remeasured | removed | sold_elsewhere
+
+fn Village.befall(self, number: Int, event: Event) {
+  match event {
+    :regraded => give_grade(@grader, number, :c)
+    :remeasured => {
+      shorter = Edit.of(medium_log, Measures { ..medium_log, length: 100 })
+      _ = @grader.send(Server.logs.remeasure(number, shorter))
+    }
+    :removed => @grader.send(Server.logs.remove(seen_log(@grader, number)))
+    :sold_elsewhere => {
+      _ = @grower.send(Server.sales.record([a_as_b(number)], @terms()))
+    }
+  }
+}
+
+test "a sale is saved with just the logs that were chosen, as they were then, or not at all"
+    with test_tabs {
+  play(() => {
+    village = Village()
+    (first, chosen, left) = (village.graded_log(:a), village.graded_log(:a), village.graded_log(:a))
+    tab = village.grower.open_tab("/sales/new?buyer={village.buyer_id}")
+    for number in [first, chosen] { tab.click("Sold log {number} as D") }
+
+    (event, changed) = (each(Event.all), each(chosen, left))
+    has_page_heard = each(true, false)
+    if has_page_heard {
+      village.befall(changed, event)
+      wait(10s)
+      tab.click(css("form .primary"))
+    } else {
+      tab.set_network(:late_request(2s))
+      tab.click(css("form .primary"))
+      village.befall(changed, event)
+      wait(10s)
+    }
+
+    saved = village.grower.send(Server.logs.one(first)).sale_id
+      .map(id => village.grower.send(Server.receipts.one(id)).lines)
+      .map(lines => lines.map(it => (it.number, it.measures, it.ours, it.theirs)))
+    as_chosen = [first, chosen].map(number => (number, medium_log, Grade.a, Grade.d))
+    expect saved == if changed == left { some(as_chosen) } else { none }
   })
 }
