@@ -46,6 +46,7 @@ Estimates:
 - Buyers are listed by the share of logs that they've downgraded, least first. Those who have bought fewer than 10 come after the rest. Those who no longer buy come last.
 - A grower may add logs with a guessed grade to a load. Those are never saved.
 - A sale's day can't be after today in Java, or before the day that one of its logs was first graded.
+- A sale is refused if one of its logs has been regraded, remeasured, sold or removed since the grower chose the buyer's grade for it. The form says which, and they choose again.
 - A sale is valued by the latest price list that had been entered by its day. Later lists don't change that.
 - Its grower can correct a sale's payment and the buyer's grades at any time. For a wrong buyer, day or log, they cancel it and record it again.
 - A canceled sale stays listed, with who canceled it, and no longer counts toward the buyer's pattern.

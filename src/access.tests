@@ -11,7 +11,7 @@ import ./grading { seen_log }
 import ./logs { medium_log }
 import ./main { play }
 import ./people { invited, member }
-import ./sales { Terms, Verdict, Village, a_as_b }
+import ./sales { Terms, Verdict, Village, a_as_b, sold_as }
 import ./offers
 
 // This fails if a grower can see or change what's another's, or if anyone can use what isn't for
@@ -101,7 +101,8 @@ test "another grower can't tell who sold a log, or how large it was" with scenar
     village = Village()
     (budi, neighbor) = (member("budi"), Village { ..village, grower: member("tari") })
     sris = [a_as_b(village.graded_log(:a))]
-    taris = [a_as_b(neighbor.graded_log(:a, Measures { diameter: 28, length: 300 }))]
+    measures = Measures { diameter: 28, length: 300 }
+    taris = [Verdict { ..a_as_b(neighbor.graded_log(:a, measures)), measures }]
     _ = worlds.secretly_either(
       owner: village.grower,
       outsiders: [budi],
@@ -131,7 +132,7 @@ fn ask_for_estimate(client: TestClient) {
   expect offers[0].outlook is :estimate(_)
 }
 
-fn a_as_a(number: Int) -> Verdict { Verdict { number, ours: :a, theirs: :a } }
+fn a_as_a(number: Int) -> Verdict { sold_as(number, :a, :a) }
 
 const buyer_reports = "/_calls/buyers/list /_calls/buyers/one"
 

@@ -3,6 +3,7 @@ import calls { Edit, Seen }
 import server/backend { User }
 import server/private_rows { Private }
 import ../share/grades { Grade }
+import ../share/timber { Measures }
 import ./access
 import ./receipts { Receipt, Summary }
 import ./sales { Verdict }
@@ -12,12 +13,16 @@ import ./state { Amount, Payment, Sale, Sold, State, TeakLog }
 pub data Correction { verdicts: List<Verdict>, paid: Amount? }
 
 fn Correction.new(receipt: Receipt) -> Correction {
-  verdicts =
-    receipt.lines.map(it => Verdict { number: it.number, ours: it.ours, theirs: it.theirs })
+  verdicts = receipt.lines.map(it => {
+    Verdict { number: it.number, measures: it.measures, ours: it.ours, theirs: it.theirs }
+  })
+
   Correction { verdicts, paid: receipt.summary.paid }
 }
 
-fn Correction.our_grades(self) -> List<(Int, Grade)> { @verdicts.map(it => (it.number, it.ours)) }
+fn Correction.locked_parts(self) -> List<(Int, Measures, Grade)> {
+  @verdicts.map(it => (it.number, it.measures, it.ours))
+}
 
 export mutation correct(
   user: User,
@@ -34,13 +39,13 @@ export mutation correct(
   sale = access.sale(db, user, id, :correct)
   saved = Correction(Receipt(db, user, id, sale))
   corrected = change.over(saved)
-  if corrected.our_grades() != saved.our_grades() {
+  if corrected.locked_parts() != saved.locked_parts() {
     fail calls.invalid("Only the buyer's grades and the payment can be corrected.")
   }
 
   spec verdicts = corrected.verdicts
   prove every i, verdict in verdicts {
-    verdict.number == corrected.our_grades()[i].0 == saved.verdicts[i].number
+    verdict.number == corrected.locked_parts()[i].0 == saved.verdicts[i].number
   }
 
   for done, verdict in corrected.verdicts {

@@ -6,7 +6,7 @@ import ./grading { give_grade }
 import ./logs { table_rows }
 import ./main { play }
 import ./people { member }
-import ./sales { Village, a_as_b }
+import ./sales { Village, a_as_b, sold_as }
 import ./buyers
 
 with scenarios
@@ -48,11 +48,12 @@ test "a grower changes a payment, or clears it" {
   })
 }
 
-test "a correction can't change our grade or bring in another log" {
+test "a correction can't change our grade or the size, or bring in another log" {
   play(() => {
     village = Village()
     id = village.sell([(:a, :b)])
-    for verdict in [Verdict { number: 1, ours: :b, theirs: :b }, a_as_b(village.graded_log(:a))] {
+    resized = Verdict { ..a_as_b(1), measures: Measures { diameter: 25, length: 100 } }
+    for verdict in [sold_as(1, :b, :b), resized, a_as_b(village.graded_log(:a))] {
       change = Edit.of(as_recorded, Correction { verdicts: [verdict], paid: none })
       expect village.grower.send(Server.corrections.correct(id, change)) fails e
         and e.message == "Only the buyer's grades and the payment can be corrected."
@@ -113,7 +114,7 @@ test "a screen that's behind can't cancel or overwrite a sale that has since bee
     (village, dewi) = (Village(), member("dewi", :manager))
     id = village.sell([(:a, :b)])
     canceling = Server.corrections.cancel(seen_sale(dewi, id))
-    regraded = Correction { verdicts: [Verdict { number: 1, ours: :a, theirs: :a }], paid: none }
+    regraded = Correction { verdicts: [sold_as(1, :a, :a)], paid: none }
     _ = village.grower.send(Server.corrections.correct(id, Edit.of(as_recorded, regraded)))
 
     expect dewi.send(canceling) fails e and e.code == "changed_elsewhere"
@@ -127,7 +128,7 @@ test "of a correction and two cancellations that race, just one is saved" {
   play(() => {
     (village, dewi) = (Village(), member("dewi", :manager))
     id = village.sell([(:a, :b)])
-    regraded = Correction { verdicts: [Verdict { number: 1, ours: :a, theirs: :d }], paid: none }
+    regraded = Correction { verdicts: [sold_as(1, :a, :d)], paid: none }
     racers = [
       village.grower.new_call(Server.corrections.correct(id, Edit.of(as_recorded, regraded))),
       village.grower.new_call(Server.corrections.cancel(seen_sale(village.grower, id))),

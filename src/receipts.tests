@@ -4,7 +4,7 @@ import ./buyers { medium_prices, set_prices }
 import ./logs { table_rows }
 import ./main { play }
 import ./people { member }
-import ./sales { Village, a_as_b }
+import ./sales { Verdict, Village, a_as_b }
 
 with scenarios
 
@@ -24,8 +24,9 @@ test "a sale is valued by the list of its day, whatever is posted later" {
 test "a sale has no total if the list has no price for one of its logs" {
   play(() => {
     village = Village()
-    large = village.graded_log(:a, measures: Measures { diameter: 40, length: 200 })
-    verdicts = [a_as_b(large), a_as_b(village.graded_log(:a))]
+    measures = Measures { diameter: 40, length: 200 }
+    large = Verdict { ..a_as_b(village.graded_log(:a, measures)), measures }
+    verdicts = [large, a_as_b(village.graded_log(:a))]
     id = village.grower.send(Server.sales.record(verdicts, village.terms()))
     receipt = village.grower.send(Server.receipts.one(id))
     expect receipt.summary.worth is none and receipt.lines[1].worth is not none

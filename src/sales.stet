@@ -5,11 +5,12 @@ import server/backend { Tx, User }
 import server/private_rows { Private }
 import ../share/grades { Grade }
 import ../share/java_time { date_in_java }
+import ../share/timber { Measures }
 import ./access
 import ./state { Amount, Payment, Sale, Sold, State, TeakLog }
 
-// One log's grade by the cooperative, as the grower saw it, and by the buyer.
-pub data Verdict { key number: Int, ours: Grade, theirs: Grade }
+// One log as the grower saw it, with the cooperative's grade, and the grade that the buyer gave it.
+pub data Verdict { key number: Int, measures: Measures, ours: Grade, theirs: Grade }
 
 pub data Terms { buyer_id: Text, day: time.Date, paid: Amount? }
 
@@ -20,7 +21,7 @@ export mutation record(
   verdicts: List<Verdict>,
   terms: Terms,
 ) -> Text {
-  // What's saved is what the grower said, about the grades that they saw.
+  // What's saved is what the grower said, about the logs as they saw them.
   claim if succeeds {
     db.sales.row(result) is some(sale) and sale.buyer_id == terms.buyer_id and sale.day == terms.day
   }
@@ -28,6 +29,7 @@ export mutation record(
   claim if succeeds {
     every verdict in verdicts {
       db.logs.row(verdict.number) is some(log)
+        and log.measures == verdict.measures
         and log.grade() == verdict.ours
         and log.fate
           == :sold(Sold { sale_id: result, buyer_id: terms.buyer_id, grade: verdict.theirs })
@@ -59,7 +61,7 @@ export mutation record(
 
   for verdict in verdicts {
     var log = access.log(db, user, verdict.number, :sell)
-    check_graded_as_seen(log, verdict, day)
+    check_as_seen(log, verdict, day)
     log.fate = :sold(Sold { sale_id, buyer_id, grade: verdict.theirs })
     db.logs.put(verdict.number, log)
   }
@@ -71,10 +73,14 @@ export mutation record(
   sale_id
 }
 
-// A sale locks the cooperative's grade for good, so that has to be the one that the grower saw.
-fn check_graded_as_seen(log: TeakLog, verdict: Verdict, day: time.Date) {
+// A sale locks a log's grade and size for good, so those have to be the ones that the grower saw.
+fn check_as_seen(log: TeakLog, verdict: Verdict, day: time.Date) {
   if log.grade() != verdict.ours {
     fail calls.invalid("Log {verdict.number} has just been regraded. Check it, and save again.")
+  }
+
+  if log.measures != verdict.measures {
+    fail calls.invalid("Log {verdict.number} has just been remeasured. Check it, and save again.")
   }
 
   if log.gradings.all(grading => date_in_java(grading.at) > day) {

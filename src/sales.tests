@@ -2,7 +2,7 @@ import calls { Edit }
 import tasks
 import test_tabs { css }
 import server/scenarios { TestClient, kill, start, wait }
-import ../share/timber { Measures }
+import ../share/pattern { Counts, Pattern }
 import ./buyers { add_buyer, usual_prices }
 import ./grading { give_grade, seen_log }
 import ./logs { medium_log }
@@ -28,7 +28,7 @@ pub fn Village.graded_log(self, grade: Grade, measures: Measures = medium_log) -
 
 // Sells a new log for each pair, which is our grade and then the buyer's.
 pub fn Village.sell(self, pairs: [(Grade, Grade)], paid: Amount? = none) -> Text {
-  verdicts = pairs.map(((ours, theirs)) => Verdict { number: @graded_log(ours), ours, theirs })
+  verdicts = pairs.map(((ours, theirs)) => sold_as(@graded_log(ours), ours, theirs))
   @grower.send(Server.sales.record(verdicts, Terms { ..@terms(), paid }))
 }
 
@@ -38,7 +38,11 @@ pub fn Village.terms(self, day_of_march: Int = 1) -> Terms {
   Terms { buyer_id: @buyer_id, day, paid: none }
 }
 
-pub fn a_as_b(number: Int) -> Verdict { Verdict { number, ours: :a, theirs: :b } }
+pub fn sold_as(number: Int, ours: Grade, theirs: Grade) -> Verdict {
+  Verdict { number, measures: medium_log, ours, theirs }
+}
+
+pub fn a_as_b(number: Int) -> Verdict { sold_as(number, :a, :b) }
 
 test "once a sale is recorded, the grader can't change its log, even after a restart" {
   play(() => {
@@ -199,5 +203,29 @@ test "a sale is saved with just the logs that were chosen, as they were then, or
       .map(lines => lines.map(it => (it.number, it.measures, it.ours, it.theirs)))
     as_chosen = [first, chosen].map(number => (number, medium_log, Grade.a, Grade.d))
     expect saved == if changed == left { some(as_chosen) } else { none }
+  })
+}
+
+test "a grower is shown which logs have changed, and records the sale once they've looked"
+    with test_tabs {
+  play(() => {
+    village = Village()
+    numbers = [village.graded_log(:a), village.graded_log(:a), village.graded_log(:a)]
+    tab = village.grower.open_tab("/sales/new?buyer={village.buyer_id}")
+    for number in numbers { tab.click("Sold log {number} as B") }
+    village.befall(1, :regraded)
+    village.befall(2, :removed)
+    wait(10s)
+    expect tab.texts(css(".list .warning")) == [
+      "It has been sold or removed since you chose it.",
+      "It was grade A, 25 × 204 cm, when you chose B. Choose again.",
+    ]
+
+    tab.click("Sold log 1 as B")
+    tab.click("Leave it out: log 2")
+    expect tab.count(css(".list .warning")) == 0
+    tab.click("Record sale of 2 logs")
+    expect village.grower.send(Server.buyers.one(village.buyer_id)).pattern
+      == Pattern { a: Counts { b: 1 }, c: Counts { b: 1 } }
   })
 }

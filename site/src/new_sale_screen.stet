@@ -31,20 +31,18 @@ view NewSaleScreen(buyer: Text = "") at "/sales/new" in Shell {
 }
 
 view SaleForm(ready: [ReadyLog], reports: [BuyerReport], buyer_id: Str) {
-  // No grade is filled in beforehand, since a default would flatter the buyer.
-  var theirs = Map<Int, Grade>()
-  live verdicts = ready.filter_map(log => {
-    @theirs.get(log.number)
-      .map(grade => Verdict { number: log.number, ours: log.grade, theirs: grade })
-  })
+  // No grade is filled in beforehand, since a default would flatter the buyer. A verdict keeps its
+  // log as that was shown, so the server refuses the sale if the log has changed since.
+  var verdicts = List<Verdict>()
+  live gone = @verdicts.filter(verdict => not ready.any(log => log.number == verdict.number))
+
+  fn leave_out(number: Int) { @verdicts.retain(it => it.number != number) }
 
   // A second press takes the log out of the sale.
-  fn pick(number: Int, grade: Grade) {
-    if @theirs.get(number) == grade {
-      _ = @theirs.swap_remove(number)
-    } else {
-      @theirs[number] = grade
-    }
+  fn pick(log: ReadyLog, theirs: Grade) {
+    is_second_press = @verdicts.has(verdict_on(log, theirs))
+    leave_out(log.number)
+    if not is_second_press { @verdicts.push(verdict_on(log, theirs)) }
   }
 
   <form
@@ -52,6 +50,7 @@ view SaleForm(ready: [ReadyLog], reports: [BuyerReport], buyer_id: Str) {
     on.submit={
       // allow(unchecked-edit): the form only suggests a buyer and today's date, for a new sale.
       id = await Server.sales.record(@verdicts, form)
+      @verdicts = []  // Otherwise they'd show as gone until the next screen has loaded.
       router.push("/sales/{id}")
     }
   >
@@ -60,8 +59,15 @@ view SaleForm(ready: [ReadyLog], reports: [BuyerReport], buyer_id: Str) {
         <h2>"What grade did the buyer give?"</h2>
         <p class="muted">"Leave a log blank if it wasn't sold. Press a grade again to clear it."</p>
         <ul class="list">
+          for verdict in @gone {
+            <GoneRow number={verdict.number} on.leave_out={leave_out(verdict.number)}/>
+          }
           for log in ready {
-            <LogRow log={log} theirs={@theirs.get(log.number)} on.pick={pick(log.number, value)}/>
+            <LogRow
+              log={log}
+              verdict={@verdicts.first_where(it => it.number == log.number)}
+              on.pick={pick(log, value)}
+            />
           }
         </ul>
       </section>
@@ -76,11 +82,41 @@ view SaleForm(ready: [ReadyLog], reports: [BuyerReport], buyer_id: Str) {
   </form>
 }
 
-view LogRow(log: ReadyLog, theirs: Grade?, on.pick: Grade) {
+fn verdict_on(log: ReadyLog, theirs: Grade) -> Verdict {
+  Verdict { number: log.number, measures: log.measures, ours: log.grade, theirs }
+}
+
+view LogRow(log: ReadyLog, verdict: Verdict?, on.pick: Grade) {
+  live has_changed = verdict is some(chosen) and chosen != verdict_on(log, chosen.theirs)
+
   <li>
     <GradeMark grade={log.grade}/>
-    <div>"Log {log.number}"<small>{dimensions(log.measures)}</small></div>
-    <GradePicker label="Sold log {log.number} as" chosen={theirs} on.pick={on.pick(value)}/>
+    <div>
+      "Log {log.number}"
+      <small>{dimensions(log.measures)}</small>
+      if @has_changed and verdict is some(chosen) {
+        <small class="warning" role="status">
+          "It was grade {chosen.ours.letter}, {dimensions(chosen.measures)}, when you chose {chosen.theirs.letter}. Choose again."
+        </small>
+      }
+    </div>
+    <GradePicker
+      label="Sold log {log.number} as"
+      chosen={if @has_changed { none } else { verdict?.theirs }}
+      on.pick={on.pick(value)}
+    />
+  </li>
+}
+
+view GoneRow(number: Int, on.leave_out) {
+  <li>
+    <div>
+      "Log {number}"
+      <small class="warning" role="status">"It has been sold or removed since you chose it."</small>
+    </div>
+    <button type="button" aria-label="Leave it out: log {number}" on.click={on.leave_out()}>
+      "Leave it out"
+    </button>
   </li>
 }
 

@@ -36,8 +36,10 @@ pub view SaleCorrections(receipt: Receipt) {
 }
 
 fn as_recorded(receipt: Receipt) -> Correction {
-  verdicts =
-    receipt.lines.map(it => Verdict { number: it.number, ours: it.ours, theirs: it.theirs })
+  verdicts = receipt.lines.map(it => {
+    Verdict { number: it.number, measures: it.measures, ours: it.ours, theirs: it.theirs }
+  })
+
   Correction { verdicts, paid: receipt.summary.paid }
 }
 
