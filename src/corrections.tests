@@ -141,3 +141,22 @@ test "of a correction and two cancellations that race, just one is saved" {
     expect learned(village).a == if winner == 0 { Counts { d: 1 } } else { Counts {} }
   })
 }
+
+test "a manager's screen that's behind can't cancel a sale whose false grade has been put right"
+    with test_tabs {
+  play(() => {
+    village = Village()
+    measures = Measures { diameter: 40, length: 200 }  // The buyer has no price for this size.
+    right = Verdict { ..a_as_b(village.graded_log(:a, measures)), measures }
+    wrong = Correction { verdicts: [Verdict { ..right, theirs: :d }], paid: none }
+    id = village.grower.send(Server.sales.record(wrong.verdicts, village.terms()))
+    office = member("dewi", :manager).open_tab("/sales/{id}")
+    office.click("Cancel sale")
+    office.set_network(:late_request(2s))
+    office.click("Cancel it")
+    correcting = Edit.of(wrong, Correction { verdicts: [right], paid: none })
+    _ = village.grower.send(Server.corrections.correct(id, correcting))
+    scenarios.wait(10s)
+    expect learned(village) == Pattern { a: Counts { b: 1 } }
+  })
+}

@@ -74,3 +74,17 @@ test "a manager can disable another, even the first, but not themselves" with sc
     expect ann.send(Server.people.set_disabled(ann_id, true)) fails e and e.kind is :forbidden
   })
 }
+
+test "letting someone in from a screen that's behind doesn't demote them"
+    with scenarios, test_tabs {
+  play(() => {
+    (ann, dewi) = (member("ann", :newcomer), member("dewi", :manager))
+    (office, other_office) = (signed_in("admin").open_tab("/people"), dewi.open_tab("/people"))
+    office.set_network(:late_request(2s))
+    office.click("Let ann@example.com in")
+    other_office.click("Change ann@example.com")
+    other_office.click("Make grader")
+    scenarios.wait(10s)
+    expect ann.send(Server.account.me()).rights.has(:grade)
+  })
+}
