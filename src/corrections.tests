@@ -160,3 +160,20 @@ test "a manager's screen that's behind can't cancel a sale whose false grade has
     expect learned(village) == Pattern { a: Counts { b: 1 } }
   })
 }
+
+test "a sale is canceled just if each of its logs has the buyer's grade that the canceler saw" {
+  play(() => {
+    (village, dewi) = (Village(), member("dewi", :manager))
+    id = village.sell([(:a, :a), (:a, :b)])
+    canceling = Server.corrections.cancel(seen_sale(dewi, id))
+    was = Correction { verdicts: [sold_as(1, :a, :a), sold_as(2, :a, :b)], paid: none }
+    verdicts = [sold_as(1, :a, each(Grade.all)), sold_as(2, :a, each(Grade.all))]
+    _ = village.grower.send(Server.corrections.correct(id, Edit.of(was, Correction {
+      ..was,
+      verdicts,
+    })))
+
+    _ = dewi.post_call(canceling)
+    expect (learned(village) == Pattern {}) == (verdicts == was.verdicts)
+  })
+}

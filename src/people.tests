@@ -88,3 +88,22 @@ test "letting someone in from a screen that's behind doesn't demote them"
     expect ann.send(Server.account.me()).rights.has(:grade)
   })
 }
+
+test "a role is given only in place of the one that the manager saw" with scenarios, test_tabs {
+  play(() => {
+    shown = each(Role.all)
+    (_, dewi) = (member("ann", shown), member("dewi", :manager))
+    (office, other_office) = (signed_in("admin").open_tab("/people"), dewi.open_tab("/people"))
+    offered = [Role.grower, :grader, :manager].filter(role => role != shown)
+    late = each(offered)
+    prompt = each(offered.filter(role => role != late))
+    office.set_network(:late_request(2s))
+    for (tab, role) in [(office, late), (other_office, prompt)] {
+      tab.click("Change ann@example.com")
+      tab.click("Make {role.name}")
+    }
+
+    scenarios.wait(10s)
+    expect dewi.send(Server.people.list()).first_where(it => it.name == "ann")?.role == prompt
+  })
+}
