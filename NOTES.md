@@ -49,4 +49,5 @@ Estimates:
 - A sale is refused if one of its logs has been regraded, remeasured, sold or removed since the grower chose the buyer's grade for it. The form says which, and they choose again.
 - A sale is valued by the latest price list that had been entered by its day. Later lists don't change that.
 - Its grower can correct a sale's payment and the buyer's grades at any time. For a wrong buyer, day or log, they cancel it and record it again.
+- Canceling a sale, or giving someone a role, is refused if that sale or role has changed since it was shown.
 - A canceled sale stays listed, with who canceled it, and no longer counts toward the buyer's pattern.

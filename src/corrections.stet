@@ -5,7 +5,7 @@ import server/private_rows { Private }
 import ../share/grades { Grade }
 import ../share/timber { Measures }
 import ./access
-import ./receipts { Receipt, Summary }
+import ./receipts { Receipt }
 import ./sales { Verdict }
 import ./state { Amount, Payment, Sale, Sold, State, TeakLog }
 
@@ -68,14 +68,16 @@ export mutation correct(
 }
 
 // The sale stays listed, so that its grower can see who canceled it.
-export mutation cancel(user: User, edit db: State, seen: Seen<Summary>) {
+export mutation cancel(user: User, edit db: State, seen: Seen<Receipt>) {
   claim if succeeds {
-    every number: Int { db.logs.row(number)?.sold()?.sale_id != seen.value.id }
+    every number: Int {
+      db.logs.row(number)?.sold()?.sale_id != seen.value.summary.id
+    }
   }
 
-  id = seen.value.id
+  id = seen.value.summary.id
   sale = access.sale(db, user, id, :cancel)
-  seen.check_unchanged(Receipt(db, user, id, sale).summary)
+  seen.check_unchanged(Receipt(db, user, id, sale))
   db.sales.put(id, Sale { ..sale, canceler_id: user.id })
   numbers = db.logs.all_with_key(it => it.sale, id).keys()
   for done, number in numbers {

@@ -11,8 +11,8 @@ import ./buyers
 
 with scenarios
 
-fn seen_sale(client: TestClient, id: Str) -> Seen<Summary> {
-  Seen.of(client.send(Server.receipts.one(id)).summary)
+fn seen_sale(client: TestClient, id: Str) -> Seen<Receipt> {
+  Seen.of(client.send(Server.receipts.one(id)))
 }
 
 fn learned(village: Village) -> Pattern {

@@ -6,7 +6,7 @@ import ../share/timber { Measures }
 import ./account { signed_in }
 import ./logs { medium_log, table_rows }
 import ./main { play }
-import ./people { invited, member }
+import ./people { invited, member, seen_as }
 
 with scenarios
 
@@ -151,7 +151,7 @@ test "a grader who has been made a grower can't grade from the screen that's sti
     tab = joko.open_tab("/grading")
     tab.set_network(:late_request(2s))
     tab.click("Grade log 1 as A")
-    signed_in("admin").send(Server.people.set_role(joko_id, :grower))
+    signed_in("admin").send(Server.people.set_role(seen_as(joko_id, :grader), :grower))
     scenarios.wait(10s)
     expect sri.send(Server.logs.one(1)).history.is_empty()
   })

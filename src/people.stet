@@ -3,6 +3,7 @@
 //
 // Nothing here sets a password or an address, since whoever can do that can sign in as anyone, and
 // read what's private to them. People choose their own passwords, by a link that's mailed to them.
+import calls { Seen }
 import server/backend { After, Staff, Tx }
 import server/members
 import server/password_reset
@@ -69,7 +70,19 @@ export mutation withdraw(staff: Staff, edit db: State, edit tx: Tx, id: Text) {
   db.names.remove(id)
 }
 
-export mutation set_role(staff: Staff, edit _db: State, edit tx: Tx, id: Text, role: Role) {
+pub data Standing { key id: Text, role: Role }
+
+// This is refused if another manager has given them a role since it was shown.
+export mutation set_role(
+  staff: Staff,
+  edit _db: State,
+  edit tx: Tx,
+  seen: Seen<Standing>,
+  role: Role,
+) {
+  id = seen.value.id
+  rank = tx.members.get(id)?.role else fail calls.not_found("There's no such account.")
+  seen.check_unchanged(Standing { id, role: roles.with_rank(rank) })
   members.set_role(edit tx, id, role.rank(), members.as_staff(staff), database)
 }
 

@@ -17,6 +17,8 @@ pub fn invited(name: Str, role: Role = :grower) -> (TestClient, Text) {
 
 pub fn member(name: Str, role: Role = :grower) -> TestClient { invited(name, role).0 }
 
+pub fn seen_as(id: Str, role: Role) -> Seen<Standing> { Seen.of(Standing { id, role }) }
+
 pub fn id_of(staff: TestClient, name: Str) -> Text {
   everyone = staff.send(Server.people.list())
   copy (everyone.first_where(it => it.email == "{name.lower_ascii()}@example.com")
@@ -57,11 +59,13 @@ test "the manager invites another, demotes them, and disables them" with scenari
 
 test "nobody but a manager can invite, give a role or disable" with scenarios {
   play(() => {
-    (ann, ann_id) = invited("ann", each(:newcomer, :grower, :grader))
+    role = each(Role.newcomer, :grower, :grader)
+    (ann, ann_id) = invited("ann", role)
     (_, bo_id) = invited("bo", :newcomer)
     inviting = Server.people.invite("cy", "cy@example.com", :grower)
     expect ann.send(inviting) fails e and e.kind is :forbidden
-    expect ann.send(Server.people.set_role(ann_id, :grader)) fails e and e.kind is :forbidden
+    promoting = Server.people.set_role(seen_as(ann_id, role), :grader)
+    expect ann.send(promoting) fails e and e.kind is :forbidden
     expect ann.send(Server.people.set_disabled(bo_id, true)) fails e and e.kind is :forbidden
   })
 }

@@ -57,7 +57,7 @@ fn ask(user: User, db: State, query: Query) -> Outcome<Reply> {
   outcome(() => answer(user, db, query))
 }
 
-fn try_cancel(user: User, db: State, seen: Seen<Summary>) -> Outcome<()> {
+fn try_cancel(user: User, db: State, seen: Seen<Receipt>) -> Outcome<()> {
   var scratch = copy db
 
   // allow(lost-edit): only the answer is wanted.
@@ -103,7 +103,7 @@ pub fn hides_payment(
 pub fn hides_payment_from_canceler(
   user: User,
   edit db: State,
-  seen: Seen<Summary>,
+  seen: Seen<Receipt>,
   id: Text,
   other: Private<Payment>?,
 ) -> ProofOnly<Bool> fails nothing {
@@ -111,9 +111,9 @@ pub fn hides_payment_from_canceler(
 
   if db.payments.get(id)?.owner == user.id or other?.owner == user.id { return proof_only(true) }
   before = try_cancel(user, db, seen)
-  paid_before = access.own_payment(db, user, seen.value.id)
+  paid_before = access.own_payment(db, user, seen.value.summary.id)
   if other is some(payment) { db.payments.put(id, payment) } else { db.payments.remove(id) }
-  paid_after = access.own_payment(db, user, seen.value.id)
+  paid_after = access.own_payment(db, user, seen.value.summary.id)
   prove paid_before == paid_after
   after = try_cancel(user, db, seen)
   proof_only(identical(before, after))

@@ -1,9 +1,10 @@
 // The manager's list of accounts. For anyone else the query is refused.
 import avatar { Avatar }
+import calls { Seen }
 import icons { Icon }
 import widgets/menus
 import widgets/toasts
-import ../../src/people { Person }
+import ../../src/people { Person, Standing }
 import ../../src/roles { Role }
 import ./layout { Field, Shell }
 
@@ -34,6 +35,8 @@ view PeopleScreen() at "/people" in Shell {
 fn is_waiting(person: Person) -> Bool { person.role is :newcomer and not person.is_disabled }
 
 view PersonRow(person: Person) {
+  live decision = calls.deciding_on(Standing { id: person.id, role: person.role })
+
   <li tabindex="-1">
     <Avatar name={person.name}/>
     <div>{person.name}<small>{person.email}</small></div>
@@ -42,22 +45,22 @@ view PersonRow(person: Person) {
     if is_waiting(person) {
       <button
         aria-label="Let {person.email} in"
-        on.click={await Server.people.set_role(person.id, :grower)}
+        on.click={await Server.people.set_role(@decision.seen, :grower)}
       >
         "Let in"
       </button>
     } else {
       <span class="badge">{person.role.name}</span>
     }
-    if person.may_change { <PersonMenu person={person}/> }
+    if person.may_change { <PersonMenu person={person} seen={@decision.seen}/> }
   </li>
 }
 
-view PersonMenu(person: Person) {
+view PersonMenu(person: Person, seen: Seen<Standing>) {
   <menus.Menu class="ghost icon" aria-label="Change {person.email}">
     view label() { <Icon name={icons.ellipsis}/> }
     for role in member_roles.filter(it => it != person.role) key role {
-      <menus.MenuItem on.click={Server.people.set_role(person.id, role)}>
+      <menus.MenuItem on.click={Server.people.set_role(seen, role)}>
         "Make {role.name}"
       </menus.MenuItem>
     }

@@ -10,7 +10,7 @@ import ./layout { Field, SaveOrCancel }
 import ../../share/grades { Grade }
 
 pub view SaleCorrections(receipt: Receipt) {
-  live decision = calls.deciding_on(receipt.summary)
+  live decision = calls.deciding_on(receipt)
   var is_correcting = false
 
   <button
