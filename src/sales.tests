@@ -229,3 +229,14 @@ test "a grower is shown which logs have changed, and records the sale once they'
       == Pattern { a: Counts { b: 1 }, c: Counts { b: 1 } }
   })
 }
+
+test "the buyer's grades that a grower has chosen are still there after a reload" with test_tabs {
+  play(() => {
+    village = Village()
+    _ = village.graded_log(:a)
+    tab = village.grower.open_tab("/sales/new?buyer={village.buyer_id}")
+    tab.click("Sold log 1 as B")
+    tab.reload()
+    expect tab.attribute("Sold log 1 as B", "aria-pressed") == "true"
+  })
+}
