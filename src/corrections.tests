@@ -6,7 +6,7 @@ import ./grading { give_grade }
 import ./logs { table_rows }
 import ./main { play }
 import ./people { member }
-import ./sales { Village, a_as_b, sold_as }
+import ./sales { Interruption, Village, a_as_b, interrupt, sold_as }
 import ./buyers
 
 with scenarios
@@ -175,5 +175,21 @@ test "a sale is canceled just if each of its logs has the buyer's grade that the
 
     _ = dewi.post_call(canceling)
     expect (learned(village) == Pattern {}) == (verdicts == was.verdicts)
+  })
+}
+
+test "a correction is saved as it was entered, however the grower was interrupted" with test_tabs {
+  play(() => {
+    village = Village()
+    id = village.sell([(:a, :b), (:a, :b)])
+    tab = village.grower.open_tab("/sales/{id}")
+    tab.click("Edit grades or payment")
+    tab.click("Sold log 2 as D")
+    tab.type("Rupiah paid", "390000")
+    interrupt(tab, each(Interruption.reload, :address_again))  // No link is reached from a dialog.
+    if not tab.is_visible("Save") { tab.click("Edit grades or payment") }
+    tab.click("Save")
+    expect learned(village) == Pattern { a: Counts { b: 1, d: 1 } }
+    expect village.grower.send(Server.receipts.one(id)).summary.paid == 390_000
   })
 }

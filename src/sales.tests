@@ -1,6 +1,6 @@
 import calls { Edit }
 import tasks
-import test_tabs { css }
+import test_tabs { BrowserTab, css }
 import server/scenarios { TestClient, kill, start, wait }
 import ../share/pattern { Counts, Pattern }
 import ./buyers { add_buyer, usual_prices }
@@ -238,5 +238,49 @@ test "the buyer's grades that a grower has chosen are still there after a reload
     tab.click("Sold log 1 as B")
     tab.reload()
     expect tab.attribute("Sold log 1 as B", "aria-pressed") == "true"
+  })
+}
+
+pub type Interruption = reload | link_and_back | address_again
+
+pub fn interrupt(tab: BrowserTab, interruption: Interruption) {
+  match interruption {
+    :reload => tab.reload()
+    :link_and_back => {
+      tab.click("My logs")
+      tab.back()
+    }
+    :address_again => {
+      address = tab.address()
+      tab.visit("/logs")
+      tab.visit(address)
+    }
+  }
+}
+
+test "a sale is saved as it was entered, wherever and however the grower was interrupted"
+    with test_tabs {
+  play(() => {
+    village = Village()
+    _ = (village.graded_log(:a), village.graded_log(:b))
+    wait(24h)
+    tab = village.grower.open_tab("/sales/new")
+    (interruption, after) = (each(Interruption.all), each(0..5))
+    for step in 0..5 {
+      match step {
+        0 => tab.type("Buyer", "Jati Mulya")
+        1 => tab.click("Sold log 1 as C")
+        2 => tab.type("Day of the sale", "2027-03-01")
+        3 => tab.click("Sold log 2 as D")
+        else => tab.type("Rupiah paid, if you know yet", "280000")
+      }
+
+      if step == after { interrupt(tab, interruption) }
+    }
+
+    tab.click(css("form .primary"))
+    sales = village.grower.send(Server.receipts.list())
+    expect sales.map(it => (it.buyer_id, it.day, it.worth?.by_theirs, it.paid))
+      == [(village.buyer_id, village.terms(1).day, some(300_000), some(280_000))]
   })
 }
