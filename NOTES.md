@@ -47,6 +47,7 @@ Estimates:
 - A grower may add logs with a guessed grade to a load. Those are never saved.
 - A sale's day can't be after today in Java, or before the day that one of its logs was first graded.
 - A sale is refused if one of its logs has been regraded, remeasured, sold or removed since the grower chose the buyer's grade for it. The form says which, and they choose again.
+- A sale or a correction that's half entered stays on that device until it's saved or discarded, or its grower signs out.
 - A sale is valued by the latest price list that had been entered by its day. Later lists don't change that.
 - Its grower can correct a sale's payment and the buyer's grades at any time. For a wrong buyer, day or log, they cancel it and record it again.
 - Canceling a sale, or giving someone a role, is refused if that sale or role has changed since it was shown.

@@ -187,9 +187,21 @@ test "a correction is saved as it was entered, however the grower was interrupte
     tab.click("Sold log 2 as D")
     tab.type("Rupiah paid", "390000")
     interrupt(tab, each(Interruption.reload, :address_again))  // No link is reached from a dialog.
-    if not tab.is_visible("Save") { tab.click("Edit grades or payment") }
     tab.click("Save")
     expect learned(village) == Pattern { a: Counts { b: 1, d: 1 } }
     expect village.grower.send(Server.receipts.one(id)).summary.paid == 390_000
+  })
+}
+
+test "a correction that's canceled doesn't come back" with test_tabs {
+  play(() => {
+    village = Village()
+    tab = village.grower.open_tab("/sales/{village.sell([(:a, :b)])}")
+    tab.click("Edit grades or payment")
+    tab.click("Sold log 1 as D")
+    tab.click("Cancel")
+    tab.reload()
+    tab.click("Edit grades or payment")
+    expect tab.attribute("Sold log 1 as B", "aria-pressed") == "true"
   })
 }

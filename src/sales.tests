@@ -3,6 +3,7 @@ import tasks
 import test_tabs { BrowserTab, css }
 import server/scenarios { TestClient, kill, start, wait }
 import ../share/pattern { Counts, Pattern }
+import ./account { sign_in_by_form }
 import ./buyers { add_buyer, usual_prices }
 import ./grading { give_grade, seen_log }
 import ./logs { medium_log }
@@ -282,5 +283,37 @@ test "a sale is saved as it was entered, wherever and however the grower was int
     sales = village.grower.send(Server.receipts.list())
     expect sales.map(it => (it.buyer_id, it.day, it.worth?.by_theirs, it.paid))
       == [(village.buyer_id, village.terms(1).day, some(300_000), some(280_000))]
+  })
+}
+
+test "a half-entered sale can be finished the next day, and keeps its own day" with test_tabs {
+  play(() => {
+    village = Village()
+    _ = (village.graded_log(:a), village.graded_log(:a))
+    earlier = village.grower.open_tab("/sales/new?buyer={village.buyer_id}")
+    earlier.click("Sold log 1 as B")
+    earlier.close()
+    wait(24h)
+    tab = village.grower.open_tab("/sales/new")
+    tab.click("Continue here")
+    tab.click("Record sale of 1 log")
+    expect village.grower.send(Server.receipts.list()).map(it => it.day) == [village.terms(1).day]
+
+    tab.visit("/sales/new")
+    expect tab.is_visible("Record sale of 0 logs") and not tab.is_visible("Discard")
+  })
+}
+
+test "signing out takes a half-entered sale's payment off the device" with test_tabs {
+  play(() => {
+    village = Village()
+    _ = village.graded_log(:a)
+    tab = village.grower.open_tab("/sales/new")
+    tab.type("Rupiah paid, if you know yet", "280000")
+    tab.click("Account")
+    tab.click("Sign out")
+    sign_in_by_form(tab, "sri", "a-password")
+    tab.visit("/sales/new")
+    expect tab.is_visible("Record sale of 0 logs") and not tab.screen().contains("280000")
   })
 }

@@ -18,8 +18,8 @@ import ./sale_screen
 import ./sales_screen
 import ./sign_in { SignInForm }
 
-// The page's settings, which an ordinary app leaves as they are.
-const config = site.Config {}
+// A half-entered sale may have a payment in it, and growers share phones.
+const config = site.Config { erase_unsent_at_sign_out: true }
 
 // This takes a screen's place if there's no such address, or if a query that the screen awaits is
 // refused. It's drawn inside the Shell only if that has loaded, so it brings its own spacing.

@@ -1,5 +1,6 @@
 // The frame around the screens.
 import avatar { Avatar }
+import drafts
 import icons { Icon }
 import router
 import widgets/dialog
@@ -40,6 +41,7 @@ pub view Shell(children: view()) in Layout {
       <AccountMenu name={@me.name}/>
     </header>
     <main class="flow">
+      <drafts.UnsavedDrafts/>
       if @me.rights.has(:take_part) { children() } else { <Waiting name={@me.name}/> }
     </main>
   </div>

@@ -1,10 +1,14 @@
 // Where a grower records a sale, and the grade that the buyer gave each log.
+import drafts
+import editing { Draft }
 import router
+import time
 import ../../share/grades { Grade }
 import ../../share/java_time { date_in_java }
 import ../../src/buyers { BuyerReport }
 import ../../src/logs { ReadyLog }
-import ../../src/sales { Verdict }
+import ../../src/sales { Terms, Verdict }
+import ../../src/state { Amount }
 import ./figures { dimensions }
 import ./grade_mark { GradeMark, GradePicker }
 import ./layout { Field, Shell }
@@ -30,30 +34,40 @@ view NewSaleScreen(buyer: Text = "") at "/sales/new" in Shell {
   }
 }
 
+// A verdict keeps its log as that was shown, so the server refuses the sale if the log has changed.
+data Entry { verdicts: List<Verdict>, buyer_id: Text, day: time.Date, paid: Amount? }
+
 view SaleForm(ready: [ReadyLog], reports: [BuyerReport], buyer_id: Str) {
-  // No grade is filled in beforehand, since a default would flatter the buyer. A verdict keeps its
-  // log as that was shown, so the server refuses the sale if the log has changed since.
-  var verdicts = List<Verdict>()
+  var today = date_in_java(Clock.now())
+
+  // No grade is filled in beforehand, since a default would flatter the buyer.
+  var draft = Draft<Entry>.blank().preset((edit new) => {
+    new.buyer_id.set(buyer_id)
+    new.day.set(@today)
+  })
+  live verdicts = @draft.verdicts.filter_map(it => it.value())
   live gone = @verdicts.filter(verdict => not ready.any(log => log.number == verdict.number))
 
-  fn leave_out(number: Int) { @verdicts.retain(it => it.number != number) }
+  fn leave_out(number: Int) { @draft.verdicts.retain(it => it.number.value() != number) }
 
   // A second press takes the log out of the sale.
   fn pick(log: ReadyLog, theirs: Grade) {
     is_second_press = @verdicts.has(verdict_on(log, theirs))
     leave_out(log.number)
-    if not is_second_press { @verdicts.push(verdict_on(log, theirs)) }
+    if not is_second_press { @draft.verdicts.push(Draft.of(verdict_on(log, theirs))) }
   }
 
   <form
     class="wide-form"
+    edits={edit @draft}
+    key={1}
     on.submit={
-      // allow(unchecked-edit): the form only suggests a buyer and today's date, for a new sale.
-      id = await Server.sales.record(@verdicts, form)
-      @verdicts = []  // Otherwise they'd show as gone until the next screen has loaded.
+      id = await record(form)
+      form.reset()
       router.push("/sales/{id}")
     }
   >
+    <drafts.Autosave name="sale"/>
     <div class="columns">
       <section class="wide">
         <h2>"What grade did the buyer give?"</h2>
@@ -72,7 +86,7 @@ view SaleForm(ready: [ReadyLog], reports: [BuyerReport], buyer_id: Str) {
         </ul>
       </section>
       <section class="card stack stays-in-view">
-        <TermsFields reports={reports} buyer_id={buyer_id}/>
+        <TermsFields reports={reports} entry={edit @draft}/>
         <button class="primary">"Record sale of {@verdicts.size.with_noun("log", "logs")}"</button>
         <small class="muted">
           "This locks our grade for those logs. Only you will see the payment."
@@ -80,6 +94,11 @@ view SaleForm(ready: [ReadyLog], reports: [BuyerReport], buyer_id: Str) {
       </section>
     </div>
   </form>
+}
+
+fn record(entry: Entry) -> Text {
+  Entry { verdicts, buyer_id, day, paid } = entry
+  await Server.sales.record(verdicts, Terms { buyer_id, day, paid })
 }
 
 fn verdict_on(log: ReadyLog, theirs: Grade) -> Verdict {
@@ -120,18 +139,16 @@ view GoneRow(number: Int, on.leave_out) {
   </li>
 }
 
-view TermsFields(reports: [BuyerReport], buyer_id: Str) {
-  var today = date_in_java(Clock.now())
-
+view TermsFields(reports: [BuyerReport], edit entry: Draft<Entry>) {
   <div>
     <label>
       "Buyer"
-      <select name="buyer_id" value={buyer_id} required>
+      <select value={edit @entry.buyer_id} required>
         <option value="">"Choose a buyer"</option>
         for report in reports { <option value={report.id}>{report.details.name}</option> }
       </select>
     </label>
   </div>
-  <Field label="Day of the sale" name="day" type="date" value="{@today}" required/>
-  <Field label="Rupiah paid, if you know yet" name="paid" inputmode="numeric" autocomplete="off"/>
+  <Field label="Day of the sale" type="date" value={edit @entry.day} required/>
+  <Field label="Rupiah paid, if you know yet" value={edit @entry.paid} inputmode="numeric" autocomplete="off"/>
 }

@@ -1,17 +1,18 @@
 // The buttons that correct or cancel a sale.
 import calls
+import drafts
 import editing { Draft }
 import widgets/dialog
 import ../../src/corrections { Correction }
 import ../../src/receipts { Receipt }
 import ../../src/sales { Verdict }
 import ./grade_mark { GradePicker }
-import ./layout { Field, SaveOrCancel }
+import ./layout { Field }
 import ../../share/grades { Grade }
 
 pub view SaleCorrections(receipt: Receipt) {
   live decision = calls.deciding_on(receipt)
-  var is_correcting = false
+  var is_correcting = drafts.exists("correction")
 
   <button
     on.click={
@@ -61,6 +62,7 @@ view CorrectionDialog(receipt: Receipt, on.close) {
       }
     >
       <h2>"What did {receipt.summary.buyer} give?"</h2>
+      <drafts.Autosave name="correction"/>
       <Field label="Rupiah paid" value={edit @draft.paid} inputmode="numeric" autocomplete="off"/>
       <ul class="list scrolls">
         for verdict in @draft.verdicts {
@@ -77,7 +79,10 @@ view CorrectionDialog(receipt: Receipt, on.close) {
           </li>
         }
       </ul>
-      <SaveOrCancel on.cancel={on.close()}/>
+      <footer>
+        <button type="button" on.click={form.reset(); on.close()}>"Cancel"</button>
+        <button class="primary">"Save"</button>
+      </footer>
     </form>
   </dialog.Dialog>
 }
