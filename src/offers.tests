@@ -206,3 +206,15 @@ test "a grower tries a load before it's graded, and nothing is saved" with test_
     expect tab.count(css(".bid")) == 2 and budi.send(Server.logs.mine()).is_empty()
   })
 }
+
+test "the workings can be read on a phone" with test_tabs {
+  play(() => {
+    village = Village()
+    _ = village.sell([(:a, :a), (:a, :c)])
+    _ = village.graded_log(:a)
+    tab = village.grower.open_tab("/")
+    tab.resize(360, 740)
+    tab.click("How this was worked out for Jati Mulya")
+    expect not tab.overflows_horizontally(css(".workings small"))
+  })
+}
