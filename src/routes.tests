@@ -11,7 +11,7 @@ import ./main { play }
 import ./people { member }
 import ./sales { Verdict, Village }
 
-test "no screen is wider than a phone" with scenarios, test_tabs {
+test "no screen is wider than a phone, or cuts its text off there" with scenarios, test_tabs {
   set_time_limit(5m)
   play(() => {
     village = busy_village()
@@ -29,6 +29,7 @@ fn check_fits(client: TestClient, addresses: [Text]) {
   for address in addresses {
     tab.visit(address)
     expect not tab.overflows_horizontally(css("html"))
+    expect not tab.overflows_horizontally(css("main :is(h1, h2, h3, p, a, dd, small, li > div)"))
   }
 }
 
@@ -59,7 +60,7 @@ pub fn busy_village() -> Village {
     for _ in 0..3 { _ = grower.send(Server.logs.add(any_measures(edit rng), 1)) }
   }
 
-  _ = joined("Wagiman")
+  _ = joined("Wagiman.Kartodikromo")
   village
 }
 
