@@ -22,6 +22,10 @@
 
 .end-grain :is(h1, h2) { color: inherit }
 
+/* Stet's look would cut these to one line, but they're often the reason for a figure or a refusal. */
+.list small { white-space: normal; overflow-wrap: anywhere }
+.list small.warning { color: var(--warning) }
+
 .card > details:last-child { border-bottom: 0; padding-bottom: 0 }
 .scrolls { max-height: 45vh; overflow-y: auto; padding: 0.25rem }
 
