@@ -205,3 +205,17 @@ test "a correction that's canceled doesn't come back" with test_tabs {
     expect tab.attribute("Sold log 1 as B", "aria-pressed") == "true"
   })
 }
+
+test "one grower can't bury the manager in canceled sales" {
+  set_time_limit(2m)
+  play(() => {
+    (village, dewi) = (Village(), member("dewi", :manager))
+    recording = Server.sales.record([a_as_b(village.graded_log(:a))], village.terms())
+    for _ in 0..101 {
+      id = village.grower.send(recording)
+      _ = village.grower.post_call(Server.corrections.cancel(seen_sale(village.grower, id)))
+    }
+
+    expect dewi.send(Server.receipts.list()).count(it => it.canceled_by is not none) == 100
+  })
+}

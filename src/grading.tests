@@ -86,6 +86,14 @@ test "giving the same grade again is recorded only if it has a note" {
   })
 }
 
+test "one grower can't bury the grader in logs" {
+  play(() => {
+    (sri, joko) = (member("sri"), member("joko", :grader))
+    for _ in 0..25 { _ = sri.post_call(Server.logs.add(medium_log, 100)) }
+    expect joko.send(Server.account.me()).logs_to_grade == 2_000
+  })
+}
+
 // ## Through the page
 
 test "a grader works through the queue, and the grower sees the grade" with test_tabs {
