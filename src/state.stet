@@ -46,6 +46,7 @@ pub fn TeakLog.grade(self) -> Grade? { @gradings.last()?.grade }
 
 pub data LogIndexes {
   grower: store.Index<Text>,
+  waiting: store.Index<Text>,  // By grower, until it's graded.
   in_yard: store.Index<Int>,
   sale: store.Index<Text>,
   move: store.Index<(Text, Int, Int)>,  // The buyer's id, our grade and their grade.
@@ -54,6 +55,7 @@ pub data LogIndexes {
 pub LogIndexes is store.Indexes<Int, TeakLog> {
   fn add_keys(edit self, number: Int, log: TeakLog) {
     @grower.add(log.grower_id)
+    if log.gradings.is_empty() { @waiting.add(log.grower_id) }
     sold = log.sold() else return @in_yard.add(number)
     @sale.add(sold.sale_id)
     if log.grade() is some(ours) { @move.add((sold.buyer_id, Int(ours), Int(sold.grade))) }
@@ -81,15 +83,23 @@ pub data Sale {
   canceler_id: Text? = none,
 }
 
-pub data SaleIndexes { grower: store.Index<Text> }
+pub data SaleIndexes { grower: store.Index<Text>, canceled_by_grower: store.Index<Text> }
 
 pub SaleIndexes is store.Indexes<Text, Sale> {
-  fn add_keys(edit self, _id: Text, sale: Sale) { @grower.add(sale.grower_id) }
+  fn add_keys(edit self, _id: Text, sale: Sale) {
+    @grower.add(sale.grower_id)
+    if sale.canceler_id == sale.grower_id { @canceled_by_grower.add(sale.grower_id) }
+  }
 }
 
 pub type Amount = Int where 0 <= it <= 1_000_000_000_000, "Enter an amount in whole rupiah."
 
 pub data Payment { amount: Amount }
+
+// The office's lists are sent whole, so one grower mustn't be able to lengthen them without end.
+// Every other row of theirs takes a grade or a manager.
+pub const most_waiting_logs = 2_000
+pub const most_own_cancellations = 100
 
 pub type State {
   // By user id. Show these to others, and not email addresses.
@@ -314,6 +324,24 @@ pub State is saved_state.Stored {
       price_lists.all_old_rows(before.price_lists, _ => false),
     )
     proved require kept_prices
+
+    kept_queue = tx.keeps_rule(
+      "a grower has no more than so many logs waiting for a grade",
+      logs.all_changes(before.logs, (_, was, _) => {
+        was is not none or logs.count_by(it => it.waiting, actor.id) <= most_waiting_logs
+      }),
+    )
+    proved require kept_queue
+
+    kept_few_canceled = tx.keeps_rule(
+      "a grower cancels no more than so many of their own sales",
+      sales.all_changes(before.sales, (_, was, now) => {
+        was?.canceler_id == now?.canceler_id
+          or actor.role == :manager
+          or sales.count_by(it => it.canceled_by_grower, actor.id) <= most_own_cancellations
+      }),
+    )
+    proved require kept_few_canceled
 
     // This covers a grower who has been made a newcomer again, and still has logs and sales.
     kept_newcomers = tx.keeps_rule(

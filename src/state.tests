@@ -81,7 +81,10 @@ fn cancel(edit db: State, number: Int, sale_id: Str, signer: Actor) {
 
 // Rules overlap, so a test names the one that it breaks. Otherwise another could hide its loss.
 fn broken_rule(actor: Actor, make_edit: fn(edit State)) -> Text? {
-  before = sample_state()
+  broken_rule_from(sample_state(), actor, make_edit)
+}
+
+fn broken_rule_from(before: State, actor: Actor, make_edit: fn(edit State)) -> Text? {
   var after = copy before, tx = saved_state.fake_tx(actor.id, actor.at, actor.role.rank())
   make_edit(edit after)
   saved_state.run_rules(before, after, edit tx)
@@ -287,6 +290,27 @@ test "a log joins a sale as that's recorded, and was graded by its day" {
 
 test "a log stays in its sale unless that's canceled" {
   expect breaks("stays in its sale", each(sri, manager), db => take_out(edit db, sold))
+}
+
+test "a grower has no more than so many logs waiting for a grade" {
+  (count, may) = each((1_999, true), (2_000, false))  // One is waiting already.
+  broken = broken_rule(sri, db => {
+    for _ in 0..count { enter_log(edit db) }
+  })
+
+  expect if may { broken is none } else { broken?.contains("logs waiting") == true }
+}
+
+test "a grower cancels no more than so many of their own sales" {
+  (actor, earlier, may) =
+    each((sri, 99, true), (sri, 100, false), (Actor { ..sri, role: :manager }, 100, true))
+  var before = sample_state()  // This has one that she has canceled.
+  for i in 1..earlier {
+    before.sales.put("old {i}", Sale { ..new_sale, canceler_id: "sri" })
+  }
+
+  broken = broken_rule_from(before, actor, db => cancel(edit db, sold, "first", actor))
+  expect if may { broken is none } else { broken?.contains("of their own sales") == true }
 }
 
 test "a newcomer changes no log, sale or payment" {
