@@ -35,7 +35,7 @@ Estimates:
 
 ## Other rules
 - The app numbers each log, for writing on its end. Numbers run across the whole cooperative, and none is used twice.
-- A log is 4 to 150 cm across and 40 to 2,000 cm long. Its volume is a cylinder's, to the nearest 0.001 m³. Up to 100 of one size are entered at a time.
+- A log is 4 to 150 cm across and 40 to 2,000 cm long. Its volume is a cylinder's, to the nearest 0.001 m³. Up to 100 of one size are entered at a time, and a grower may have 2,000 waiting for a grade.
 - A price is for a cubic meter, from Rp 50,000 to Rp 500,000,000, by grade and by diameter: under 20 cm, 20 to 29 cm, or 30 cm and up. A lower grade can't have a higher price.
 - A buyer may leave a size unpriced, and then gets no estimate for a load with that size in it. One who no longer buys is left out of comparisons, though a sale to them can still be recorded.
 - Buyers are never removed, and no two have names that differ only in capitals or spacing.
@@ -51,4 +51,5 @@ Estimates:
 - A sale is valued by the latest price list that had been entered by its day. Later lists don't change that.
 - Its grower can correct a sale's payment and the buyer's grades at any time. For a wrong buyer, day or log, they cancel it and record it again.
 - Canceling a sale, or giving someone a role, is refused if that sale or role has changed since it was shown.
+- Once a grower has canceled 100 of their own sales, only a manager can cancel more.
 - A canceled sale stays listed, with who canceled it, and no longer counts toward the buyer's pattern.

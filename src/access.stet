@@ -5,7 +5,7 @@ import server/backend { User }
 import server/private_rows
 import ./roles { Role }
 import ./sight
-import ./state { Amount, Buyer, Sale, State, TeakLog }
+import ./state { Amount, Buyer, Sale, State, TeakLog, most_own_cancellations, most_waiting_logs }
 
 pub table Right | refusal: Str {
   take_part     | "The cooperative's manager hasn't let you in yet."
@@ -48,6 +48,14 @@ pub fn count_to_grade(db: State, user: User) -> Int {
   if not may(user, :grade) { return 0 }
   yard(db, user)
     .count(((_, saved)) => saved.grade() is none and log_refusal(user, saved, :grade) is none)
+}
+
+// Call this once the logs are added, since a change that fails saves nothing.
+pub fn check_waiting_logs(db: State, user: User) {
+  if db.logs.count_by(it => it.waiting, user.id) > most_waiting_logs {
+    limit = most_waiting_logs.with_commas()
+    fail calls.invalid("Only {limit} of your logs can wait for a grade. Have some graded first.")
+  }
 }
 
 // To correct a log is to remeasure or remove it.
@@ -161,6 +169,14 @@ pub fn sale(db: State, user: User, id: Str, action: SaleAction) -> Sale {
   )
   if refusal is some(reason) { fail calls.forbidden(reason) }
   saved
+}
+
+// Call this once the sale is canceled, since a change that fails saves nothing.
+pub fn check_cancellations(db: State, user: User) {
+  if may(user, :audit_sales) { return }
+  if db.sales.count_by(it => it.canceled_by_grower, user.id) > most_own_cancellations {
+    fail calls.forbidden("You've canceled too many sales. Ask the manager to cancel this one.")
+  }
 }
 
 // This is the only function that can look inside a payment, as main.stet claims.

@@ -79,6 +79,7 @@ export mutation cancel(user: User, edit db: State, seen: Seen<Receipt>) {
   sale = access.sale(db, user, id, :cancel)
   seen.check_unchanged(Receipt(db, user, id, sale))
   db.sales.put(id, Sale { ..sale, canceler_id: user.id })
+  access.check_cancellations(db, user)
   numbers = db.logs.all_with_key(it => it.sale, id).keys()
   for done, number in numbers {
     invariant every other: Int {

@@ -217,5 +217,10 @@ test "one grower can't bury the manager in canceled sales" {
     }
 
     expect dewi.send(Server.receipts.list()).count(it => it.canceled_by is not none) == 100
+
+    id = village.grower.send(Server.logs.one(1)).sale_id else panic("the last sale stands")
+    expect village.grower.send(Server.corrections.cancel(seen_sale(village.grower, id))) fails e
+      and e.message == "You've canceled too many sales. Ask the manager to cancel this one."
+    expect dewi.send(Server.corrections.cancel(seen_sale(dewi, id))) succeeds
   })
 }

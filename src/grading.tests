@@ -91,6 +91,13 @@ test "one grower can't bury the grader in logs" {
     (sri, joko) = (member("sri"), member("joko", :grader))
     for _ in 0..25 { _ = sri.post_call(Server.logs.add(medium_log, 100)) }
     expect joko.send(Server.account.me()).logs_to_grade == 2_000
+
+    // Nobody else is held up, and each grade makes room for one more.
+    expect member("budi").send(Server.logs.add(medium_log, 100)) succeeds
+    give_grade(joko, 1, :a)
+    expect sri.send(Server.logs.add(medium_log, 2)) fails e
+      and e.message == "Only 2,000 of your logs can wait for a grade. Have some graded first."
+    expect sri.send(Server.logs.add(medium_log, 1)) == [2_101]
   })
 }
 

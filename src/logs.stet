@@ -132,6 +132,7 @@ export mutation add(user: User, edit db: State, measures: Measures, count: Batch
     numbers.push(db.last_log_number)
   }
 
+  access.check_waiting_logs(db, user)
   numbers
 }
 
