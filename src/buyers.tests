@@ -52,6 +52,16 @@ test "a buyer isn't listed twice, however their name is typed" {
   })
 }
 
+test "Jatimulya isn't listed beside Jati Mulya" {
+  play(() => {
+    joko = member("joko", :grader)
+    _ = joko.send(Server.buyers.add(named("Jati Mulya")))
+    twin = each("Jatimulya", "Jati\u{a0}Mulya")  // The second is as it's pasted from a message.
+    expect joko.send(Server.buyers.add(named(twin))) fails e
+      and e.message == "There's already a buyer with that name."
+  })
+}
+
 test "the latest price list stands, and one from a screen that's behind is refused" {
   play(() => {
     joko = member("joko", :grader)
