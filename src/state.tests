@@ -209,6 +209,43 @@ test "only a grader or a manager changes buyers and prices" {
   expect may == is_allowed(actor, db => db.price_lists.put(("mill", "2"), signed))
 }
 
+type Letter = small(Small) | capital(Small)
+type Small = u8 where 'a' <= it <= 'e'
+
+table Gap   | text: Str {
+  nothing   | ""
+  space     | " "
+  tab       | "\t"
+  no_break  | "\u{a0}"
+  wide      | "\u{2003}"
+  invisible | "\u{200b}"
+}
+
+// A name as someone might type it, and then its letters alone.
+fn spell(keys: [(Gap, Letter)]) -> (Text, Text) {
+  var typed = "", letters = ""
+  for (gap, letter) in keys {
+    (small, shown) = match letter {
+      :small(it) => (it, it)
+      :capital(it) => (it, it - 32)
+    }
+
+    typed.add("{gap.text}{Char(shown)}")
+    letters.add("{Char(small)}")
+  }
+
+  (typed, letters)
+}
+
+test "two names are the same just if they have the same letters" (
+  first: List<(Gap, Letter)>,
+  second: List<(Gap, Letter)>,
+) {
+  ((typed, letters), (other_typed, other_letters)) = (spell(first), spell(second))
+  expect name_key(typed) == name_key(letters)
+  expect (name_key(typed) == name_key(other_typed)) == (letters == other_letters)
+}
+
 test "a buyer is never removed" {
   expect breaks("buyer is never removed", each(grader, manager), db => db.buyers.remove("mill"))
 }
