@@ -51,7 +51,7 @@ On the page, it's proved that the ranking has every buyer with an estimate, best
 The last two cover the queries that are listed in src/privacy.stet, and say nothing of timing. That nothing more leaks through the lists of logs and sales, or through a write, is tested by playing a scene twice with a different secret: a grade, a payment, a sale's day, its seller, or which of its logs was downgraded. Buyers' patterns and the run of log numbers are meant for every member.
 
 ### The rest
-That only a manager sets another's name, and that no two buyers share a name, are checked on every change and not proved. Everything else is only tested. That includes accounts, the refusal of a save from a screen that's behind, the amount that's saved as a payment, crashes and races, and all that the page shows.
+That only a manager sets another's name, and that no buyer is given another's name, are checked on every change and not proved. Everything else is only tested. That includes accounts, the refusal of a save from a screen that's behind, the amount that's saved as a payment, crashes and races, and all that the page shows.
 
 ## Finding your way
 

@@ -65,8 +65,9 @@ export mutation update(user: User, edit db: State, id: Text, change: Edit<Detail
 // A buyer who was listed twice would have their record split in two.
 fn save(edit db: State, id: Str, details: Details) {
   Details { name, place, phone, is_buying } = details
-  namesake = db.buyers.find(it => it.name, state.name_key(name))
-  if namesake is some((other_id, _)) and other_id != id {
+  key = state.name_key(name)
+  is_new_name = db.buyers.get(id).map(it => state.name_key(it.name)) != key
+  if is_new_name and db.buyers.count_by(it => it.name, key) > 0 {
     fail calls.invalid("There's already a buyer with that name.", field: "name")
   }
 

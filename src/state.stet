@@ -65,12 +65,15 @@ pub LogIndexes is store.Indexes<Int, TeakLog> {
 pub data Buyer { name: Name, place: Note, phone: Note, is_buying: Bool = true }
 
 // Names that differ only in capitals or spacing have the same key.
-pub fn name_key(name: Str) -> Text { unicode.name_key(name).words().list().join(" ") }
+pub fn name_key(name: Str) -> Text {
+  pieces = unicode.split_where(name, unicode.is_default_ignorable).flat_map(unicode.words)
+  unicode.name_key(pieces.join(""))
+}
 
 pub data BuyerIndexes { name: store.Index<Text> }
 
 pub BuyerIndexes is store.Indexes<Text, Buyer> {
-  fn add_keys(edit self, _id: Text, buyer: Buyer) { @name.add_unique(name_key(buyer.name)) }
+  fn add_keys(edit self, _id: Text, buyer: Buyer) { @name.add(name_key(buyer.name)) }
 }
 
 pub data PostedPrices { prices: PriceList, day: time.Date, poster_id: Text }
@@ -303,6 +306,14 @@ pub State is saved_state.Stored {
         and price_lists.all_changes(before.price_lists, (_, _, _) => is_office),
     )
     proved require kept_buyers
+
+    // A unique index would stop the server from starting on namesakes that are already saved.
+    has_own_name = buyers.all_new_values(
+      before.buyers,
+      buyer => name_key(buyer.name),
+      key => buyers.count_by(it => it.name, key) == 1,
+    )
+    tx.guard_rule("no buyer is given another's name", has_own_name)
 
     kept_listed = tx.keeps_rule(
       "a buyer is never removed",

@@ -246,6 +246,16 @@ test "two names are the same just if they have the same letters" (
   expect (name_key(typed) == name_key(other_typed)) == (letters == other_letters)
 }
 
+test "no buyer is given another's name, though namesakes that are saved can still be edited" {
+  twin = Buyer { ..mill, name: "M ill" }
+  expect breaks("another's name", grader, db => db.buyers.put("twin", twin))
+
+  var before = sample_state()
+  before.buyers.put("twin", twin)
+  closed = Buyer { ..twin, is_buying: false }
+  expect broken_rule_from(before, grader, db => db.buyers.put("twin", closed)) is none
+}
+
 test "a buyer is never removed" {
   expect breaks("buyer is never removed", each(grader, manager), db => db.buyers.remove("mill"))
 }
