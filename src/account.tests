@@ -92,3 +92,15 @@ test "someone who joins through the form is asked to wait for the manager"
     expect tab.is_visible("Sign in")
   })
 }
+
+test "a newcomer changes their password from the menu" with scenarios, test_tabs {
+  play(() => {
+    tab = invited("ann", :newcomer).0.open_tab("/")
+    tab.click("Account")
+    tab.click("Change password")
+    tab.type("Current password", "a-password")
+    tab.type("New password", "a-new-password")
+    tab.press_in("New password", "enter")
+    expect tab.is_visible("Your password has been changed.")
+  })
+}
