@@ -5,6 +5,7 @@ import server/scenarios {
 }
 import ./main { play }
 import ./people { invited }
+import ./roles { Role }
 
 // `Server.FILE.NAME(…)` makes the call that the page would. A client's `send` sends it and returns
 // the result, or fails as it would on the page. `post_call` returns the whole reply.
@@ -93,9 +94,9 @@ test "someone who joins through the form is asked to wait for the manager"
   })
 }
 
-test "a newcomer changes their password from the menu" with scenarios, test_tabs {
+test "someone of any role changes their password from the menu" with scenarios, test_tabs {
   play(() => {
-    tab = invited("ann", :newcomer).0.open_tab("/")
+    tab = invited("ann", each(Role.all)).0.open_tab("/")
     tab.click("Account")
     tab.click("Change password")
     tab.type("Current password", "a-password")
