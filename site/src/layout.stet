@@ -31,6 +31,7 @@ pub view Lobby(children: view()) in Layout { <main class="stack lobby">children(
 // Goes around the screens that need an account.
 pub view Shell(children: view()) in Layout {
   live me = await Server.account.me()
+  live is_open = @me.rights.has(:take_part) or router.segments().first() == "account"
 
   task live { await Server.follow_changes() }
 
@@ -42,7 +43,7 @@ pub view Shell(children: view()) in Layout {
     </header>
     <main class="flow">
       <drafts.UnsavedDrafts/>
-      if @me.rights.has(:take_part) { children() } else { <Waiting name={@me.name}/> }
+      if @is_open { children() } else { <Waiting name={@me.name}/> }
     </main>
   </div>
 }
