@@ -171,3 +171,13 @@ test "a grader who has been made a grower can't grade from the screen that's sti
     expect sri.send(Server.logs.one(1)).history.is_empty()
   })
 }
+
+test "a grade is dated by the day in Java, wherever it's read" with test_tabs {
+  play(() => {
+    (sri, joko) = (member("sri"), member("joko", :grader))
+    _ = sri.send(Server.logs.add(medium_log, 1))
+    scenarios.wait(9h)  // It's now the second in Java, and still the first in the tab's zone.
+    give_grade(joko, 1, :a)
+    expect sri.open_tab("/logs/1").is_visible("joko, Mar 2, 2027")
+  })
+}
