@@ -6,6 +6,7 @@ import locale
 import router
 import widgets/dialog
 import ../../share/grades { Grade }
+import ../../share/java_time { date_in_java }
 import ../../src/grading
 import ../../src/logs { ListedLog, LogFacts, PastGrade }
 import ./figures { cubic_meters, dimensions }
@@ -46,7 +47,7 @@ view History(history: [PastGrade]) {
         <GradeMark grade={past.grade}/>
         <div>
           if past.note.is_blank() { {past.grade.meaning} } else { {past.note} }
-          <small>"{past.grader}, {locale.moment_date(past.at)}"</small>
+          <small>"{past.grader}, {locale.date(date_in_java(past.at))}"</small>
         </div>
         if i > 0 { <span class="badge">"Replaced"</span> }
       </li>
