@@ -28,9 +28,9 @@ test "a buyer's record counts every grower's sales to them, and nothing else" wi
     expect tab.texts(css(".legend small")) == ["3 downgraded", "1 kept", "1 raised"]
     expect tab.attribute(css(".bar .shift-down"), "style") == "flex-grow: 3;"
     expect table_rows(tab, "Their grades for each of ours") == [
-      "A | 4 | 25% | 25% | 50% | –",
+      "A | 4 | 25% (1) | 25% (1) | 50% (2) | –",
       "B | 0 | – | – | – | –",
-      "C | 1 | – | 100% | – | –",
+      "C | 1 | – | 100% (1) | – | –",
       "D | 0 | – | – | – | –",
     ]
   })
