@@ -11,7 +11,8 @@ import ./main { play }
 import ./people { member }
 import ./sales { Verdict, Village }
 
-test "no screen is wider than a phone, or cuts its text off there" with scenarios, test_tabs {
+test "no screen is wider than a phone, or has text that can't be read there"
+    with scenarios, test_tabs {
   set_time_limit(5m)
   play(() => {
     village = busy_village()
@@ -30,6 +31,9 @@ fn check_fits(client: TestClient, addresses: [Text]) {
     tab.visit(address)
     expect not tab.overflows_horizontally(css("html"))
     expect not tab.overflows_horizontally(css("main :is(h1, h2, h3, p, a, dd, small, li > div)"))
+
+    // A title shows only under a mouse. A grade's says no more than its letter does.
+    expect tab.count(css("main [title]:not(.grade-mark)")) == 0
   }
 }
 
