@@ -7,4 +7,5 @@
 .legend { display: flex; flex-wrap: wrap; gap: 0 1rem; color: var(--muted-foreground) }
 .legend small::before { content: "● " / ""; color: var(--shift) }
 
-.share { padding: 0.25rem 0.375rem; border-radius: 0.375rem; background: color-mix(in srgb, var(--shift) 25%, transparent) }
+.share small { display: block }
+.share { display: inline-block; text-align: center; padding: 0.25rem 0.375rem; border-radius: 0.375rem; background: color-mix(in srgb, var(--shift) 25%, transparent) }

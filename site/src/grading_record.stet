@@ -72,6 +72,9 @@ view Share(count: Int, total: Int, shift: Shift) {
   if count == 0 {
     <span class="muted">"–"</span>
   } else {
-    <span class="share shift-{shift.name}" title="{count} of {total}">{percent(count, total)}</span>
+    <span class="share shift-{shift.name}">
+      {percent(count, total)}
+      <small>" ({count})"</small>
+    </span>
   }
 }
