@@ -29,6 +29,7 @@ fn BuyerReport.new(db: State, id: Str, buyer: Buyer) -> BuyerReport {
 spec fn is_true_report(report: BuyerReport, db: State) -> Bool {
   current = db.current_prices(report.id)
   learning.is_pattern_of(report.pattern, db, report.id)
+    and report.details.name == db.buyers.row(report.id)?.name
     and report.current?.prices == current?.prices
     and report.current?.day == current?.day
 }
@@ -37,6 +38,13 @@ export query list(user: User, db: State) -> List<BuyerReport> {
   claim succeeds == sight.is_member(user)
   claim if succeeds {
     every report in result { is_true_report(report, db) }
+  }
+
+  // A buyer who was left out would have their record hidden.
+  claim if succeeds {
+    every id: Text {
+      (db.buyers.row(id) is not none) == any report in result { report.id == id }
+    }
   }
 
   access.buyers(db, user).map(((id, buyer)) => BuyerReport(db, id, buyer))
@@ -83,6 +91,14 @@ export mutation post_prices(
   id: Text,
   change: Edit<PriceList?>,
 ) -> PriceList? {
+  claim if succeeds {
+    any list_id: Text {
+      (old db).price_lists.row((id, list_id)) is none
+        and db.price_lists.row((id, list_id)) is some(saved)
+        and saved.prices == result
+    }
+  }
+
   _ = access.buyer(db, user, id, :keep_buyers)
   prices = change.over(db.current_prices(id)?.prices)
     else fail calls.invalid("Give prices for at least one size.")

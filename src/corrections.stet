@@ -30,6 +30,9 @@ export mutation correct(
   id: Text,
   change: Edit<Correction>,
 ) -> Correction {
+  // What's saved is what the grower typed.
+  claim if succeeds { Edit<Correction>.over returned result }
+  claim if succeeds { access.own_payment(db, user, id) == result.paid }
   claim if succeeds {
     every verdict in result.verdicts {
       db.logs.row(verdict.number)?.sold()?.grade == verdict.theirs

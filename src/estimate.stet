@@ -87,7 +87,13 @@ pub spec fn is_outlook_for(
         == (not pattern.has_bought(grade) and any piece in load { piece.grade == grade })
     }
     (:no_prices, none) => is_known
-    (:sizes_not_taken(_), some(prices)) => is_known and not is_priced(load, prices)
+    (:sizes_not_taken(sizes), some(prices)) => is_known
+      and not is_priced(load, prices)
+      and every size: SizeClass {
+        sizes.has(size) == any piece in load {
+          piece.measures.size() == size and rates_for(piece, prices) is none
+        }
+      }
     (:estimate(estimate), some(prices)) => is_known
       and is_priced(load, prices)
       and estimate.listed == load.sum(piece => promised_for(piece, prices))

@@ -13,6 +13,14 @@ export query yard(user: User, db: State) -> List<ListedLog> {
     every listed in result { logs.is_true_listing(listed, db) }
   }
 
+  // A log that was left out would never be graded.
+  claim if succeeds {
+    every number: Int {
+      (db.logs.row(number) is some(log) and log.fate is not :sold(_))
+        == any listed in result { listed.facts.number == number }
+    }
+  }
+
   access.yard(db, user).map(((number, log)) => ListedLog(db, user, number, log))
 }
 
@@ -26,6 +34,9 @@ export mutation give(
   note: Note,
 ) {
   claim if succeeds { db.logs.row(seen.value.number)?.grade() == grade }
+  claim every other: Int {
+    other == seen.value.number or db.logs.row(other) == (old db).logs.row(other)
+  }
 
   number = seen.value.number
   var log = access.log(db, user, number, :grade)

@@ -124,9 +124,22 @@ export query one(user: User, db: State, number: Int) -> LogStory {
 
 // Adds several logs of one size, and returns the numbers to write on them.
 export mutation add(user: User, edit db: State, measures: Measures, count: BatchSize) -> List<Int> {
+  claim if succeeds { result.size == count }
+  claim if succeeds {
+    every number in result {
+      db.logs.row(number) == TeakLog { grower_id: user.id, measures }
+    }
+  }
+
   access.permit(user, :take_part)
   var numbers = List<Int>()
-  for _ in 0..count {
+  for done in 0..count {
+    invariant numbers.size == done
+    invariant every number in numbers {
+      number <= db.last_log_number
+        and db.logs.row(number) == TeakLog { grower_id: user.id, measures }
+    }
+
     db.last_log_number += 1
     db.logs.insert(db.last_log_number, TeakLog { grower_id: user.id, measures })
     numbers.push(db.last_log_number)
@@ -142,6 +155,8 @@ export mutation remeasure(
   number: Int,
   change: Edit<Measures>,
 ) -> Measures {
+  claim if succeeds { db.logs.row(number)?.measures == result }
+
   var log = access.log(db, user, number, :correct)
   log.measures = change.over(log.measures)
   db.logs.put(number, log)

@@ -40,12 +40,20 @@ export query list(user: User, db: State) -> List<Summary> {
     }
   }
 
+  claim if succeeds {
+    every summary in result {
+      db.sales.row(summary.id) is some(sale)
+        and summary == Receipt(db, user, summary.id, sale).summary
+    }
+  }
+
   access.sales(db, user).map(((id, sale)) => Receipt(db, user, id, sale).summary)
 }
 
 export query one(user: User, db: State, id: Text) -> Receipt {
   claim succeeds == sight.sees_sale(user, db.sales.row(id))
   claim if succeeds { result.summary.id == id }
+  claim if succeeds { result.summary.paid == access.own_payment(db, user, id) }
   claim if succeeds and db.sales.row(id) is some(sale) { is_true_receipt(result, db, sale) }
 
   Receipt(db, user, id, access.sale(db, user, id, :see))
@@ -120,6 +128,10 @@ spec fn is_true_receipt(receipt: Receipt, db: State, sale: Sale) -> Bool {
     and (every line in lines {
       db.logs.row(line.number) is some(log) and is_true_line(line, log, sale)
     })
+    and summary.buyer_id == sale.buyer_id
+    and summary.buyer == db.buyers.row(sale.buyer_id)?.name
+    and summary.day == sale.day
+    and (summary.canceled_by is none) == (sale.canceler_id is none)
     and summary.log_count == lines.size
     and summary.downgraded == lines.count(line => Int(line.theirs) > Int(line.ours))
     and is_total(summary.worth, lines)

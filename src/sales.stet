@@ -36,6 +36,10 @@ export mutation record(
     }
   }
 
+  claim if succeeds and terms.paid is not none {
+    access.own_payment(db, user, result) == terms.paid
+  }
+
   claim every number: Int {
     db.logs.row(number) == (old db).logs.row(number)
       or any verdict in verdicts { verdict.number == number }

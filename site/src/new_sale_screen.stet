@@ -45,6 +45,7 @@ view SaleForm(ready: [ReadyLog], reports: [BuyerReport], buyer_id: Str) {
     new.buyer_id.set(buyer_id)
     new.day.set(@today)
   })
+
   live verdicts = @draft.verdicts.filter_map(it => it.value())
   live gone = @verdicts.filter(verdict => not ready.any(log => log.number == verdict.number))
 
@@ -150,5 +151,10 @@ view TermsFields(reports: [BuyerReport], edit entry: Draft<Entry>) {
     </label>
   </div>
   <Field label="Day of the sale" type="date" value={edit @entry.day} required/>
-  <Field label="Rupiah paid, if you know yet" value={edit @entry.paid} inputmode="numeric" autocomplete="off"/>
+  <Field
+    label="Rupiah paid, if you know yet"
+    value={edit @entry.paid}
+    inputmode="numeric"
+    autocomplete="off"
+  />
 }
