@@ -1,6 +1,7 @@
 import test_tabs { css }
 import server/scenarios { TestClient }
 import ../share/prices { Rates }
+import ./account { signed_in }
 import ./logs { table_rows }
 import ./main { play }
 import ./people { member }
@@ -74,6 +75,18 @@ test "the latest price list stands, and one from a screen that's behind is refus
     )
     expect joko.send(late) fails e and e.code == "changed_elsewhere"
     expect joko.send(Server.buyers.one(id)).current?.prices == raised
+  })
+}
+
+test "a new price list stands even if the server's clock has been set back" {
+  play(() => {
+    id = add_buyer(member("joko", :grader), "Jati Mulya", usual_prices)
+    scenarios.kill()
+    scenarios.move_clock(-48h)
+    scenarios.start([])
+    (joko, lowered) = (signed_in("joko"), medium_prices(900, 800, 700, 600))
+    set_prices(joko, id, lowered)
+    expect joko.send(Server.buyers.one(id)).current?.prices == lowered
   })
 }
 
