@@ -26,32 +26,33 @@ These are proved of every call that can change the data, including any that's ad
 - Only a sale's grower enters, changes or removes its payment.
 - Only a grader or a manager changes buyers and prices. No buyer is removed, and no price list is rewritten, or posted under another's name or another day.
 - A newcomer changes no log, sale or payment.
+- Nobody adds a log that leaves them with over 2,000 waiting for a grade, and only a manager cancels over 100 of their own sales. That these limits refuse nothing sooner is only tested.
 - Every sold log is in a sale by its grower to its buyer that hasn't been canceled, and every sale is to a known buyer. A new release also checks this of the rows that it finds.
 
-A server that refused everything would keep those rules. So it's also proved that the check of who may grade, correct, sell or cancel lets through just those whom NOTES.md allows, and that a grade that's given, or recorded with a sale, is saved as it was sent. That a correction saves what was typed, and that a valid request gets all the way through, are only tested.
+A server that refused everything would keep those rules. So it's also proved that the check of who may grade, correct, sell or cancel lets through just those whom NOTES.md allows, and that new logs, grades, a sale's payment and a correction are saved as they were sent. A sale is saved only if each log has the grade and size that were sent with it. That the page sends those that the grower saw, and that a valid request gets all the way through, are only tested.
 
 ### Estimates and receipts
 These are proved of what the server sends the page:
-- A buyer's pattern has exactly the number of logs that they've moved from each grade to each other, in everyone's sales that still stand.
+- Every member is sent every buyer. A buyer's pattern has exactly the number of logs that they've moved from each grade to each other, in everyone's sales that still stand.
 - Every member can compare, and a load with any logs in it gets an answer for just the buyers who still buy.
 - A buyer gets no estimate if the load has a grade of which no saved log is sold to them. Otherwise they get one whenever they have a price for every size in it.
 - An estimate uses that buyer's own pattern and their current price list. "Current" means the list with the latest id. That a newly posted list becomes the current one is only tested.
 - What their list promises is the sum of each log's price, by its size, volume and grade. The probable payment is the sum of what each log would fetch in each grade, weighted by how often they give that grade.
 - No log is valued above the best grade that they've given its like, or below the worst. So a buyer who has never lowered a grade is never shown to pay less than their list says.
 - The workings by grade add up to the whole, and each is the estimate for that grade's logs.
-- A sale's receipt has just its logs, valued at the prices that were saved with it, and its totals add up. The figures in the list of sales come from the same code, but are only tested.
+- A sale's receipt has its buyer, its day and just its logs, valued at the prices that were saved with it, and its totals add up. The list of sales has the same figures.
 
 On the page, it's proved that the ranking has every buyer with an estimate, best payment first, and that the finding behind the headline is true of them. The headline's words, the two badges and the warnings are only tested.
 
 ### Who sees what
-- It's proved that a newcomer is refused every log, sale, buyer and estimate, that a grower is sent only their own logs, and that only a manager is sent another's sales. Every member is sent all of their own.
+- It's proved that a newcomer is refused every log, sale, buyer and estimate, that a grower is sent only their own logs, and that only a manager is sent another's sales. Every member is sent all of their own, and a grader every log that's unsold.
 - The compiler checks that just one function can read a saved payment. It's proved that another's payment makes no difference to any query's answer, or to whether a cancellation is accepted.
 - It's proved that the saved record of a sale that you may not see makes no difference to any query but the list of sales. Asking for a log tells you nothing of one that you may not see, and doesn't tell a grader its buyer or the buyer's grade.
 
-The last two cover the queries that are listed in src/privacy.stet, and say nothing of timing. That nothing more leaks through the lists of logs and sales, or through a write, is tested by playing a scene twice with a different secret: a grade, a payment, a sale's day, its seller, or which of its logs was downgraded. Buyers' patterns and the run of log numbers are meant for every member.
+The last two cover the queries that are listed in src/privacy.stet, and say nothing of timing, or of what several answers reveal together. A grader who watches the buyers' patterns change can work out a sale, as NOTES.md explains. That nothing more leaks through the lists of logs and sales, or through a write, is tested by playing a scene twice with a different secret: a grade, a payment, a sale's day, its seller, or which of its logs was downgraded. Buyers' patterns and the run of log numbers are meant for every member.
 
 ### The rest
-That only a manager sets another's name, and that no buyer is given another's name, are checked on every change and not proved. Everything else is only tested. That includes accounts, the refusal of a save from a screen that's behind, the amount that's saved as a payment, crashes and races, and all that the page shows.
+That only a manager sets another's name, and that no buyer is given another's name, are checked on every change and not proved. Everything else is only tested. That includes accounts, the refusal of a save from a screen that's behind, keeping a half-entered sale, crashes and races, and all that the page shows.
 
 ## Finding your way
 
