@@ -336,11 +336,11 @@ pub State is saved_state.Stored {
     )
     proved require kept_prices
 
+    // By the rules above, a new log takes a new number, and is its maker's.
     kept_queue = tx.keeps_rule(
       "a grower has no more than so many logs waiting for a grade",
-      logs.all_changes(before.logs, (_, was, _) => {
-        was is not none or logs.count_by(it => it.waiting, actor.id) <= most_waiting_logs
-      }),
+      last_log_number == before.last_log_number
+        or logs.count_by(it => it.waiting, actor.id) <= most_waiting_logs,
     )
     proved require kept_queue
 
