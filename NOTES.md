@@ -1,17 +1,7 @@
 # Notes
 
 ## Open questions
-Please settle the first five before a release. Each is a harm that today's rules allow.
-- **May a grader work out other people's sales?** A sold log leaves the grader's list just as its buyer's counts change. By comparing the two, a grader can tell whose logs went to whom, and the buyer's grades, however many sales there have been. Updating the counts only in batches would blur that, but estimates would lag.
-- **Should a grade count if it was changed after the day of the sale?** The brief locks a grade once the sale is recorded. Until then, a grader who hears that a buyer called an A log a C can make it a C, and the buyer shows as having kept our grade. The alternative is to go by the grade that stood on the sale's day.
-- **May a sale be taken back?** Today one that was recorded by mistake can be canceled, but the grades of its logs stay locked. Otherwise canceling would be a way round the lock. So a grower can fix a too generous grade for good, by recording a false sale and canceling it, and a canceled sale doesn't say which logs it had. The alternative is to keep that list, and let the manager unlock them.
-- **Should these changes leave a record?** None is shown when a grader remeasures a graded log, or removes it with all its grades, when a grower changes the buyer's grades in an old sale, or when the office renames a buyer. Each could have a history, as grades do.
-- **How far is a manager trusted?** One can invite a second address of their own as a grader, and so grade their own logs. An invitation still works after the manager who sent it is disabled, even one to be a manager, so look through People when one leaves. The alternative is for a second manager to approve each grader and manager.
-- **Are the limits right?** The brief has none. A grower may have 2,000 logs waiting, and cancel 100 sales, so that they can't swamp the office's screens. Nothing limits what the office adds, or how many strangers wait under People, and false logs are removed one at a time.
-- **Which grades does the cooperative use?** The brief doesn't say. The app has four, from A (best) to D, and assumes that buyers use the same four.
-- **Do the growers need Indonesian or Javanese?** Today the app is in English only, as the brief is, and refuses an amount that's typed with dots, as in 1.500.000.
-- **Should old sales count for less?** Today every sale counts the same, however old, so a buyer who changes their ways is slow to show it.
-- **What about a log that a buyer turns away?** Today it's left out of the sale, stays ready to sell, and doesn't count against the buyer.
+There are none.
 
 ## Rules that must always hold
 Who may see and do what:
@@ -40,6 +30,7 @@ Estimates:
 - A price list is never rewritten. A new one takes its place.
 
 ## Other rules
+- There are four grades, from A (best) to D, and buyers use the same four.
 - The app numbers each log, for writing on its end. Numbers run across the whole cooperative, and none is used twice.
 - A log is 4 to 150 cm across and 40 to 2,000 cm long. Its volume is a cylinder's, to the nearest 0.001 m³. Up to 100 of one size are entered at a time, and a grower may have 2,000 waiting for a grade.
 - A price is for a cubic meter, from Rp 50,000 to Rp 500,000,000, by grade and by diameter: under 20 cm, 20 to 29 cm, or 30 cm and up. A lower grade can't have a higher price.

@@ -10,6 +10,17 @@ Open http://127.0.0.1:8081 and sign in with those, as the manager. Under People,
 
 `stet prove` and `stet test --scripts` check the app. The tests and `--watch` need Node 22.15 or later, and some tests need Chromium.
 
+## Limits that a cooperative should know of
+
+- **A grader may be able to work out a sale.** A sold log leaves the grader's list just as its buyer's counts change, which can show whose logs went to whom, and at what grades. The counts change at once so that estimates don't lag.
+- **A canceled sale's logs stay locked, and nobody can unlock them.** So a grower can fix a too generous grade for good, by recording a false sale and canceling it.
+- **Some changes leave no history.** None is shown when a grader remeasures a graded log, or removes it with all its grades, when a grower changes the buyer's grades in a sale, or when the office renames a buyer.
+- **A manager is trusted.** One can invite a second address of their own as a grader, and so grade their own logs. Their invitations still work after they're disabled, even one to be a manager, so look through People when one leaves.
+- **A grower may have 2,000 logs waiting for a grade, and cancel 100 of their own sales.** After that the manager cancels for them. Nothing limits what the office adds, or how many strangers wait under People.
+- **Old sales count as much as new,** so a buyer who changes their ways is slow to show it. A log that a buyer turns away stays ready to sell, and doesn't count against them.
+- **Grades are A to D,** for the cooperative and its buyers alike, and the app is in English only.
+- **Two members may share a name.** The manager can tell them apart by their addresses, under People.
+
 ## What's proved, and what's tested
 
 NOTES.md has the rules. The proofs are about calls that return, and assume that Stet's store and sign-in work as their authors say.
@@ -49,7 +60,7 @@ On the page, it's proved that the ranking has every buyer with an estimate, best
 - The compiler checks that just one function can read a saved payment. It's proved that another's payment makes no difference to any query's answer, or to whether a cancellation is accepted.
 - It's proved that the saved record of a sale that you may not see makes no difference to any query but the list of sales. Asking for a log tells you nothing of one that you may not see, and doesn't tell a grader its buyer or the buyer's grade.
 
-The last two cover the queries that are listed in src/privacy.stet, and say nothing of timing, or of what several answers reveal together. A grader who watches the buyers' patterns change can work out a sale, as NOTES.md explains. That nothing more leaks through the lists of logs and sales, or through a write, is tested by playing a scene twice with a different secret: a grade, a payment, a sale's day, its seller, or which of its logs was downgraded. Buyers' patterns and the run of log numbers are meant for every member.
+The last two cover the queries that are listed in src/privacy.stet, and say nothing of timing, or of what several answers reveal together. A grader who watches the buyers' patterns change can work out a sale, as the limits above explain. That nothing more leaks through the lists of logs and sales, or through a write, is tested by playing a scene twice with a different secret: a grade, a payment, a sale's day, its seller, or which of its logs was downgraded. Buyers' patterns and the run of log numbers are meant for every member.
 
 ### The rest
 That only a manager sets another's name, and that no buyer is given another's name, are checked on every change and not proved. Everything else is only tested. That includes accounts, the refusal of a save from a screen that's behind, keeping a half-entered sale, crashes and races, and all that the page shows.
