@@ -1,6 +1,8 @@
 import test_tabs { css }
 import server/scenarios { wait }
+import ../share/loads { Estimate }
 import ./buyers { medium_prices, set_prices }
+import ./grading { give_grade }
 import ./logs { table_rows }
 import ./main { play }
 import ./people { member }
@@ -80,6 +82,31 @@ test "a grower records the buyer's grades, and sees what they cost" with test_ta
     tab.click("Log 2")
     tab.click("See its sale")
     expect tab.title() == "Sale to Jati Mulya"
+  })
+}
+
+test "a regrading after the sale's day doesn't hide a downgrade" with test_tabs {
+  play(() => {
+    village = Village()
+    number = village.graded_log(:a)
+    wait(48h)
+    give_grade(village.grader, number, :c)
+    tab = village.grower.open_tab("/sales/new?buyer={village.buyer_id}")
+    tab.type("Day of the sale", "2027-03-02")
+    tab.click("Sold log 1 as C")
+    tab.click("Record sale of 1 log")
+    expect table_rows(tab, "Logs sold")
+      == ["Log 1 | 25 × 204 cm | A | C | Rp 200,000 | −Rp 200,000"]
+    expect tab.texts(css(".stats dd"))
+      == ["1 of 1", "Rp 400,000", "Rp 200,000", "−Rp 200,000", "Not entered"]
+    tab.click("Sales")
+    expect table_rows(tab, "Sales") == ["Jati Mulya | Mar 2, 2027 | 1 | 1 | −Rp 200,000 | –"]
+    expect village.outlook_for(:a) == :estimate(Estimate { listed: 400_000, probable: 200_000 })
+    expect village.outlook_for(:c) == :never_bought([:c])
+
+    tab.visit("/logs/1")
+    expect tab.texts(css(".stats dd"))[0] == "C"
+    expect tab.texts(css(".list .grade-mark")) == ["C", "A"]
   })
 }
 

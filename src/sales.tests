@@ -2,12 +2,14 @@ import calls { Edit }
 import tasks
 import test_tabs { BrowserTab, css }
 import server/scenarios { TestClient, kill, start, wait }
+import ../share/loads { Outlook, Piece }
 import ../share/pattern { Counts, Pattern }
 import ./account { sign_in_by_form }
 import ./buyers { add_buyer, usual_prices }
 import ./grading { give_grade, seen_log }
 import ./logs { medium_log }
 import ./main { play }
+import ./offers
 import ./people { member }
 import ./receipts
 
@@ -37,6 +39,11 @@ pub fn Village.sell(self, pairs: [(Grade, Grade)], paid: Amount? = none) -> Text
 pub fn Village.terms(self, day_of_march: Int = 1) -> Terms {
   day = time.Date.of(2027, 3, day_of_march) else panic("March has that day")
   Terms { buyer_id: @buyer_id, day, paid: none }
+}
+
+// What the only buyer would pay for one log.
+pub fn Village.outlook_for(self, grade: Grade) -> Outlook {
+  @grower.send(Server.offers.compare([Piece { measures: medium_log, grade }]))[0].outlook
 }
 
 pub fn sold_as(number: Int, ours: Grade, theirs: Grade) -> Verdict {
