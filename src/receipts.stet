@@ -87,7 +87,7 @@ pub fn Receipt.new(db: State, user: User, id: Str, sale: Sale) -> Receipt {
 
 fn line_for(sale: Sale, number: Int, log: TeakLog) -> Line {
   (some(ours), some(theirs)) =
-    (log.grade(), log.sold()?.grade) else panic("a sold log has both grades")
+    (log.grade_in_sale(), log.sold()?.grade) else panic("a sold log has both grades")
   volume = log.measures.volume()
   worth = sale.prices?.rates(log.measures.size()).map(rates => {
     Worth { by_ours: rates.value(ours, volume), by_theirs: rates.value(theirs, volume) }

@@ -110,6 +110,50 @@ test "a regrading after the sale's day doesn't hide a downgrade" with test_tabs 
   })
 }
 
+// The grades, if any, that a log is given in the first and the last minutes of one day.
+data Regradings { early: Grade?, late: Grade? }
+
+test "a sale counts the last grade given by its day, whatever is given before or after" (
+  first: Grade,
+  days: (Regradings, Regradings),
+  theirs: Grade,
+) with test_tabs {
+  set_time_limit(2m)
+  play(() => {
+    village = Village()
+    number = village.graded_log(first)
+    var by_day: List<Grade> = [first]
+    wait(8h)  // The second of March has just begun in Java.
+    for given in [days.0, days.1] {
+      if given.early is some(grade) { give_grade(village.grader, number, grade) }
+      wait(23h + 50m)
+      if given.late is some(grade) { give_grade(village.grader, number, grade) }
+      wait(10m)
+      by_day.push(given.late else given.early else by_day[by_day.size - 1])
+    }
+
+    day = each(1..=3)
+    ours = by_day[day - 1]
+    tab = village.grower.open_tab("/sales/new?buyer={village.buyer_id}")
+    tab.click("Sold log 1 as {theirs.letter}")
+    tab.type("Day of the sale", "2027-03-0{day}")
+    tab.click("Record sale of 1 log")
+
+    [sale] = village.grower.send(Server.receipts.list()) else panic("there isn't just one sale")
+    expect village.grower.send(Server.receipts.one(sale.id)).lines.map(it => it.ours) == [ours]
+    (listed, probable) = (400_000 - 100_000 * Int(ours), 400_000 - 100_000 * Int(theirs))
+    expect sale.worth == Worth { by_ours: listed, by_theirs: probable }
+    for grade in Grade.all {
+      expect village.outlook_for(grade)
+        == if grade == ours {
+          :estimate(Estimate { listed, probable })
+        } else {
+          :never_bought([grade])
+        }
+    }
+  })
+}
+
 test "a sale is recorded once, even if its reply is lost" with test_tabs {
   play(() => {
     village = Village()

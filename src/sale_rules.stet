@@ -38,6 +38,15 @@ pub fn joins_in_time(before: State, after: State, was: TeakLog?, now: TeakLog?) 
     and log.gradings.any(grading => date_in_java(grading.at) <= sale.day)
 }
 
+// Otherwise a grader who heard what the buyer had called a log could hide the downgrade.
+pub fn counts_days_grade(after: State, was: TeakLog?, now: TeakLog?) -> Bool {
+  log = now else return true
+  sold = log.sold() else return true
+  if was?.sold()?.sale_id == sold.sale_id { return log.grade_in_sale() == was?.grade_in_sale() }
+  sale = after.sales.get(sold.sale_id) else return false
+  log.grade_in_sale() == log.gradings.last_where(it => date_in_java(it.at) <= sale.day)?.grade
+}
+
 // A grower who could take out just the downgraded logs could flatter a buyer, with no trace of it.
 pub fn stays_in_sale(after: State, was: TeakLog?, now: TeakLog?) -> Bool {
   sold = was?.sold() else return true

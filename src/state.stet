@@ -44,6 +44,11 @@ pub fn TeakLog.sold(self) -> Sold? {
 // The cooperative's grade, or none while the log waits for one.
 pub fn TeakLog.grade(self) -> Grade? { @gradings.last()?.grade }
 
+// The cooperative's grade as the log's sale counts it, or none if it isn't sold.
+pub fn TeakLog.grade_in_sale(self) -> Grade? {
+  if @fate is :sold(_) { @grade() } else { none }
+}
+
 pub data LogIndexes {
   grower: store.Index<Text>,
   waiting: store.Index<Text>,  // By grower, until it's graded.
@@ -58,7 +63,7 @@ pub LogIndexes is store.Indexes<Int, TeakLog> {
     if log.gradings.is_empty() { @waiting.add(log.grower_id) }
     sold = log.sold() else return @in_yard.add(number)
     @sale.add(sold.sale_id)
-    if log.grade() is some(ours) { @move.add((sold.buyer_id, Int(ours), Int(sold.grade))) }
+    if log.grade_in_sale() is some(ours) { @move.add((sold.buyer_id, Int(ours), Int(sold.grade))) }
   }
 }
 
@@ -281,6 +286,12 @@ pub State is saved_state.Stored {
       ),
     )
     proved require kept_joining
+
+    kept_counting = tx.keeps_rule(
+      "our grade in a sale is the last one given by its day, and never changes",
+      logs.all_changes(before.logs, (_, was, now) => sale_rules.counts_days_grade(after, was, now)),
+    )
+    proved require kept_counting
 
     kept_leaving = tx.keeps_rule(
       "a log stays in its sale unless that's canceled",
