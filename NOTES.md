@@ -20,12 +20,13 @@ Grades:
 
 Sales:
 - A log is graded before it's sold, and is in one sale at most.
+- Our grade in a sale is the last one given by the end of the sale's day in Java, so no later grade changes what the sale says about its buyer. Sales that were saved before this rule keep the grade that their logs had when they were recorded.
 - Only its grower says what grade the buyer gave a log.
 - A sale is never removed, and its grower, buyer, day, prices and logs don't change. It can only be canceled, which frees its logs and can't be undone.
 - Only you see the payment that you enter. The manager does see what a sale came to by the buyer's price list.
 
 Estimates:
-- A buyer gets no estimate for a load containing a grade that they've never bought from the cooperative. That goes by the cooperative's grade, and not by what the buyer called the log.
+- A buyer gets no estimate for a load containing a grade that they've never bought from the cooperative. That goes by our grade in each sale, and not by what the buyer called the log.
 - An estimate applies how often that buyer has moved logs from each grade to each other, in everyone's sales, to that buyer's current prices.
 - A price list is never rewritten. A new one takes its place.
 
@@ -44,6 +45,7 @@ Estimates:
 - A grower may add logs with a guessed grade to a load. Those are never saved.
 - Every date is the one in Java, wherever it's read.
 - A sale's day can't be after today in Java, or before the day that one of its logs was first graded.
+- The sale's form shows each log's grade on the chosen day, and says so where that isn't its latest. Everywhere outside a sale, a log has its latest grade.
 - A sale is refused if one of its logs has been regraded, remeasured, sold or removed since the grower chose the buyer's grade for it. The form says which, and they choose again.
 - A sale or a correction that's half entered stays on that device until it's saved or discarded, or its grower signs out.
 - A sale is valued by the latest price list that had been entered by its day. Later lists don't change that.

@@ -7,7 +7,7 @@ import ../share/timber { Measures }
 import ./access
 import ./receipts { Receipt }
 import ./sales { Verdict }
-import ./state { Amount, Payment, Sale, Sold, State, TeakLog }
+import ./state { Amount, Payment, Sale, State, TeakLog }
 
 // The parts of a sale that its grower can change. For any other mistake, they cancel it.
 pub data Correction { verdicts: List<Verdict>, paid: Amount? }
@@ -20,8 +20,8 @@ fn Correction.new(receipt: Receipt) -> Correction {
   Correction { verdicts, paid: receipt.summary.paid }
 }
 
-fn Correction.locked_parts(self) -> List<(Int, Measures, Grade)> {
-  @verdicts.map(it => (it.number, it.measures, it.ours))
+fn Correction.locked_parts(self) -> List<(Int, Measures, Grade, Grade?)> {
+  @verdicts.map(it => (it.number, it.measures, it.ours, it.regraded_to))
 }
 
 export mutation correct(
@@ -57,7 +57,7 @@ export mutation correct(
     }
 
     var log = sold_log(db, id, sale, verdict.number)
-    log.fate = :sold(Sold { sale_id: id, buyer_id: sale.buyer_id, grade: verdict.theirs })
+    if edit log.fate is :sold(sold) { sold.grade = verdict.theirs }
     db.logs.put(verdict.number, log)
   }
 

@@ -36,6 +36,31 @@ test "a grower corrects a buyer's grade and adds the payment, and the record fol
   })
 }
 
+test "a sale has the grade of the last minute of its day, and a correction keeps that"
+    with test_tabs {
+  play(() => {
+    village = Village()
+    number = village.graded_log(:a)
+    scenarios.wait(31h + 59m)  // It's 23:59 on the second of March in Java.
+    give_grade(village.grader, number, :b)
+    scenarios.wait(2m)
+    give_grade(village.grader, number, :d)
+    tab = village.grower.open_tab("/sales/new?buyer={village.buyer_id}")
+    tab.type("Day of the sale", "2027-03-02")
+    tab.click("Sold log 1 as B")
+    tab.click("Record sale of 1 log")
+    expect tab.texts(css("td .grade-mark")) == ["B", "B"] and tab.is_visible("0 of 1")
+
+    tab.click("Edit grades or payment")
+    expect tab.is_visible("Our grade: B")
+    tab.click("Sold log 1 as C")
+    tab.click("Save")
+    expect tab.texts(css("td .grade-mark")) == ["B", "C"]
+    expect tab.texts(css(".stats dd"))[..3] == ["1 of 1", "Rp 300,000", "Rp 200,000"]
+    expect learned(village) == Pattern { b: Counts { c: 1 } }
+  })
+}
+
 test "a grower changes a payment, or clears it" {
   play(() => {
     village = Village()
@@ -53,7 +78,8 @@ test "a correction can't change our grade or the size, or bring in another log" 
     village = Village()
     id = village.sell([(:a, :b)])
     resized = Verdict { ..a_as_b(1), measures: Measures { diameter: 25, length: 100 } }
-    for verdict in [sold_as(1, :b, :b), resized, a_as_b(village.graded_log(:a))] {
+    regraded = Verdict { ..a_as_b(1), regraded_to: Grade.b }
+    for verdict in [sold_as(1, :b, :b), regraded, resized, a_as_b(village.graded_log(:a))] {
       change = Edit.of(as_recorded, Correction { verdicts: [verdict], paid: none })
       expect village.grower.send(Server.corrections.correct(id, change)) fails e
         and e.message == "Only the buyer's grades and the payment can be corrected."

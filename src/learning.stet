@@ -74,5 +74,6 @@ spec fn was_moved(log: TeakLog?, buyer_id: Str, ours: Grade, theirs: Grade) -> B
 spec fn grade_given(row: TeakLog?, buyer_id: Str, ours: Grade) -> Grade? {
   log = row else return none
   :sold(sold) = log.fate else return none
-  if sold.buyer_id == buyer_id and log.gradings.last()?.grade == ours { sold.grade } else { none }
+  counted = if sold.ours is none { log.gradings.last()?.grade } else { sold.ours }
+  if sold.buyer_id == buyer_id and counted == ours { sold.grade } else { none }
 }

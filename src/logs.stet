@@ -1,7 +1,9 @@
 // The logs that a grower has cut.
 import calls { Edit, Seen }
+import time
 import server/backend { User }
 import ../share/grades { Grade }
+import ../share/java_time { date_in_java }
 import ../share/timber { Measures }
 import ./access
 import ./account { name_of }
@@ -51,7 +53,10 @@ pub data PastGrade { grade: Grade, note: Text, grader: Text, at: Moment }
 // The newest grade comes first in `history`. `sale_id` is only for those who may see that sale.
 pub data LogStory { log: ListedLog, history: List<PastGrade>, is_locked: Bool, sale_id: Text? }
 
-pub data ReadyLog { key number: Int, measures: Measures, grade: Grade }
+pub data DatedGrade { grade: Grade, day: time.Date }
+
+// `grade` is the latest, and comes last in `history`.
+pub data ReadyLog { key number: Int, measures: Measures, grade: Grade, history: List<DatedGrade> }
 
 export query mine(user: User, db: State) -> List<ListedLog> {
   claim succeeds == sight.is_member(user)
@@ -95,7 +100,8 @@ export query ready(user: User, db: State) -> List<ReadyLog> {
 
   unsold = access.own_logs(db, user).filter(((_, log)) => log.sold() is none)
   unsold.filter_map(((number, log)) => {
-    log.grade().map(grade => ReadyLog { number, measures: log.measures, grade })
+    history = log.gradings.map(it => DatedGrade { grade: it.grade, day: date_in_java(it.at) })
+    log.grade().map(grade => ReadyLog { number, measures: log.measures, grade, history })
   })
 }
 

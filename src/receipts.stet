@@ -141,8 +141,9 @@ spec fn is_true_line(line: Line, log: TeakLog, sale: Sale) -> Bool {
   ours = Piece { measures: log.measures, grade: line.ours }
   theirs = Piece { measures: log.measures, grade: line.theirs }
   line.measures == log.measures
-    and line.ours == log.gradings.last()?.grade
-    and (log.fate is :sold(sold) and line.theirs == sold.grade)
+    and (log.fate is :sold(sold)
+      and line.ours == (if sold.ours is none { log.gradings.last()?.grade } else { sold.ours })
+      and line.theirs == sold.grade)
     and if sale.prices is some(prices) and estimate.rates_for(ours, prices) is not none {
       line.worth?.by_ours == promised_for(ours, prices)
         and line.worth?.by_theirs == promised_for(theirs, prices)

@@ -6,7 +6,7 @@ import ./grading { give_grade }
 import ./logs { table_rows }
 import ./main { play }
 import ./people { member }
-import ./sales { Verdict, Village, a_as_b }
+import ./sales { Verdict, Village, a_as_b, regraded_village }
 
 with scenarios
 
@@ -87,10 +87,7 @@ test "a grower records the buyer's grades, and sees what they cost" with test_ta
 
 test "a regrading after the sale's day doesn't hide a downgrade" with test_tabs {
   play(() => {
-    village = Village()
-    number = village.graded_log(:a)
-    wait(48h)
-    give_grade(village.grader, number, :c)
+    village = regraded_village()
     tab = village.grower.open_tab("/sales/new?buyer={village.buyer_id}")
     tab.type("Day of the sale", "2027-03-02")
     tab.click("Sold log 1 as C")
@@ -137,6 +134,8 @@ test "a sale counts the last grade given by its day, whatever is given before or
     tab = village.grower.open_tab("/sales/new?buyer={village.buyer_id}")
     tab.click("Sold log 1 as {theirs.letter}")
     tab.type("Day of the sale", "2027-03-0{day}")
+    expect tab.texts(css(".list .grade-mark")) == [ours.letter]
+    expect tab.has_text(css(".list"), "will count") == (ours != by_day[2])
     tab.click("Record sale of 1 log")
 
     [sale] = village.grower.send(Server.receipts.list()) else panic("there isn't just one sale")

@@ -9,8 +9,14 @@ import ../share/timber { Measures }
 import ./access
 import ./state { Amount, Payment, Sale, Sold, State, TeakLog }
 
-// One log as the grower saw it, with the cooperative's grade, and the grade that the buyer gave it.
-pub data Verdict { key number: Int, measures: Measures, ours: Grade, theirs: Grade }
+// One log as the grower saw it, and the grade that the buyer gave it.
+pub data Verdict {
+  key number: Int,
+  measures: Measures,
+  ours: Grade,  // The cooperative's grade on the sale's day.
+  theirs: Grade,
+  regraded_to: Grade? = none,  // In a new sale, the log's latest grade, if that isn't `ours`.
+}
 
 pub data Terms { buyer_id: Text, day: time.Date, paid: Amount? }
 
@@ -30,9 +36,13 @@ export mutation record(
     every verdict in verdicts {
       db.logs.row(verdict.number) is some(log)
         and log.measures == verdict.measures
-        and log.grade() == verdict.ours
-        and log.fate
-          == :sold(Sold { sale_id: result, buyer_id: terms.buyer_id, grade: verdict.theirs })
+        and log.grade() == (verdict.regraded_to else verdict.ours)
+        and log.fate == :sold(Sold {
+          sale_id: result,
+          buyer_id: terms.buyer_id,
+          grade: verdict.theirs,
+          ours: verdict.ours,
+        })
     }
   }
 
@@ -66,7 +76,7 @@ export mutation record(
   for verdict in verdicts {
     var log = access.log(db, user, verdict.number, :sell)
     check_as_seen(log, verdict, day)
-    log.fate = :sold(Sold { sale_id, buyer_id, grade: verdict.theirs })
+    log.fate = :sold(Sold { sale_id, buyer_id, grade: verdict.theirs, ours: verdict.ours })
     db.logs.put(verdict.number, log)
   }
 
@@ -79,7 +89,9 @@ export mutation record(
 
 // A sale locks a log's grade and size for good, so those have to be the ones that the grower saw.
 fn check_as_seen(log: TeakLog, verdict: Verdict, day: time.Date) {
-  if log.grade() != verdict.ours {
+  on_day = log.grade_on(day)
+  is_latest_seen = log.grade() == (verdict.regraded_to else verdict.ours)
+  if not is_latest_seen or (on_day is some(counted) and counted != verdict.ours) {
     fail calls.invalid("Log {verdict.number} has just been regraded. Check it, and save again.")
   }
 
@@ -87,7 +99,7 @@ fn check_as_seen(log: TeakLog, verdict: Verdict, day: time.Date) {
     fail calls.invalid("Log {verdict.number} has just been remeasured. Check it, and save again.")
   }
 
-  if log.gradings.all(grading => date_in_java(grading.at) > day) {
+  if on_day is none {
     fail calls.invalid("Log {verdict.number} hadn't been graded by that day.", field: "day")
   }
 }

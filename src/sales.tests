@@ -46,6 +46,15 @@ pub fn Village.outlook_for(self, grade: Grade) -> Outlook {
   @grower.send(Server.offers.compare([Piece { measures: medium_log, grade }]))[0].outlook
 }
 
+// Log 1 is graded A on the first of March and C on the third, which is now.
+pub fn regraded_village() -> Village {
+  village = Village()
+  number = village.graded_log(:a)
+  wait(48h)
+  give_grade(village.grader, number, :c)
+  village
+}
+
 pub fn sold_as(number: Int, ours: Grade, theirs: Grade) -> Verdict {
   Verdict { number, measures: medium_log, ours, theirs }
 }
@@ -115,13 +124,21 @@ test "a sale's day is from when its logs were graded until today in Java" {
   })
 }
 
-test "a sale's day may be before a regrading, since it goes by the first grade" {
+test "a sale's day may be before a regrading, and it's saved only with both grades as they are" {
   play(() => {
     village = Village()
     number = village.graded_log(:c)
     wait(24h)
     give_grade(village.grader, number, :a)
-    expect village.grower.send(Server.sales.record([a_as_b(number)], village.terms(1))) succeeds
+    (ours, regraded_to) = (each(Grade.a, :c), each(none, some(Grade.a), some(Grade.b)))
+    verdict = Verdict { ..sold_as(number, ours, :b), regraded_to }
+    recording = Server.sales.record([verdict], village.terms(1))
+    if ours == :c and regraded_to == Grade.a {
+      expect village.grower.send(recording) succeeds
+    } else {
+      expect village.grower.send(recording) fails e
+        and e.message == "Log 1 has just been regraded. Check it, and save again."
+    }
   })
 }
 
@@ -165,6 +182,46 @@ test "a regrading while the sale's form is open doesn't turn a downgrade into a 
     wait(10s)
     tab.click("Record sale of 1 log")
     expect village.grower.send(Server.receipts.list()).is_empty()
+  })
+}
+
+test "the form shows the grade that will count, and follows the sale's day" with test_tabs {
+  play(() => {
+    village = regraded_village()
+    tab = village.grower.open_tab("/sales/new?buyer={village.buyer_id}")
+    shown = css(".list .grade-mark, .list small")
+    reminder = "For 1 log, our grade on that day will count, and not the latest."
+    tab.type("Day of the sale", "2027-02-28")
+    expect tab.is_visible("It hadn't been graded by that day.")
+    tab.type("Day of the sale", "2027-03-02")
+    expect not tab.is_visible(reminder)
+    tab.click("Sold log 1 as C")
+    expect tab.texts(shown)
+      == ["A", "25 × 204 cm", "Grade A will count. It was regraded C after that day."]
+    expect tab.is_visible(reminder)
+
+    tab.type("Day of the sale", "2027-03-03")
+    expect tab.texts(shown) == ["C", "25 × 204 cm"] and not tab.is_visible(reminder)
+    tab.click("Record sale of 1 log")
+    expect tab.texts(css("td .grade-mark")) == ["C", "C"] and tab.is_visible("0 of 1")
+    expect village.outlook_for(:a) == :never_bought([:a])
+  })
+}
+
+test "a log that's regraded while the form is open is chosen again, and keeps its day's grade"
+    with test_tabs {
+  play(() => {
+    village = regraded_village()
+    tab = village.grower.open_tab("/sales/new?buyer={village.buyer_id}")
+    tab.type("Day of the sale", "2027-03-02")
+    tab.click("Sold log 1 as B")
+    give_grade(village.grader, 1, each(Grade.a, :d))
+    wait(10s)
+    tab.click("Record sale of 1 log")
+    expect tab.is_visible("Log 1 has just been regraded. Check it, and save again.")
+    tab.click("Sold log 1 as B")
+    tab.click("Record sale of 1 log")
+    expect tab.texts(css("td .grade-mark")) == ["A", "B"]
   })
 }
 

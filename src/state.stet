@@ -22,8 +22,14 @@ pub type Note = Text where it.char_count() <= 200, "Keep this to 200 characters.
 
 pub data Grading { grade: Grade, note: Note, grader_id: Text, at: Moment }
 
-// `grade` is the one that the buyer gave.
-pub data Sold { sale_id: Text, buyer_id: Text, grade: Grade }
+pub data Sold {
+  sale_id: Text,
+  buyer_id: Text,
+  grade: Grade,  // The one that the buyer gave.
+
+  // Our grade on the sale's day. Sales that were saved without it go by the log's latest.
+  ours: Grade? = none,
+}
 
 // A log whose sale was canceled can be sold again, but stays locked.
 pub type Fate = unsold | sold(Sold) | sale_canceled
@@ -44,9 +50,15 @@ pub fn TeakLog.sold(self) -> Sold? {
 // The cooperative's grade, or none while the log waits for one.
 pub fn TeakLog.grade(self) -> Grade? { @gradings.last()?.grade }
 
+// The last grade that was given by the end of that day.
+pub fn TeakLog.grade_on(self, day: time.Date) -> Grade? {
+  @gradings.last_where(it => date_in_java(it.at) <= day)?.grade
+}
+
 // The cooperative's grade as the log's sale counts it, or none if it isn't sold.
 pub fn TeakLog.grade_in_sale(self) -> Grade? {
-  if @fate is :sold(_) { @grade() } else { none }
+  sold = try @sold()
+  if sold.ours is none { @grade() } else { sold.ours }
 }
 
 pub data LogIndexes {

@@ -55,10 +55,10 @@ fn lengthen(edit db: State, number: Int) {
   change_log(edit db, number, log => { log.measures.length = 300 })
 }
 
-fn sell(edit db: State, number: Int, sale_id: Str, grade: Grade = :b) {
+fn sell(edit db: State, number: Int, sale_id: Str, grade: Grade = :b, ours: Grade? = Grade.a) {
   db.sales.put(sale_id, new_sale)
   change_log(edit db, number, log => {
-    log.fate = :sold(Sold { sale_id, buyer_id: "mill", grade })
+    log.fate = :sold(Sold { sale_id, buyer_id: "mill", grade, ours })
   })
 }
 
@@ -333,6 +333,20 @@ test "a log joins a sale as that's recorded, and was graded by its day" {
     sell(edit db, graded, "second")
     db.sales.put("second", Sale { ..new_sale, day: time.date(noon - 24h), prices: none })
   })
+}
+
+test "our grade in a sale is the last one given by its day, and never changes" {
+  var before = sample_state()
+  late = Grading { grade: :c, note: "", grader_id: "joko", at: noon + 12h }  // Midnight in Java.
+  change_log(edit before, graded, log => log.gradings.push(late))
+  (number, sale_id) = each((graded, "second"), (sold, "first"))
+  ours: Grade? = each(some(Grade.a), some(Grade.c), some(Grade.d))
+  broken = broken_rule_from(before, sri, db => sell(edit db, number, sale_id, ours: ours))
+  expect if ours == Grade.a { broken is none } else { broken?.contains("by its day, and") == true }
+
+  // That would go by the latest grade.
+  unsaid = broken_rule_from(before, sri, db => sell(edit db, graded, "second", ours: none))
+  expect unsaid?.contains("by its day, and") == true
 }
 
 test "a log stays in its sale unless that's canceled" {

@@ -35,6 +35,7 @@ view NewSaleScreen(buyer: Text = "") at "/sales/new" in Shell {
 }
 
 // A verdict keeps its log as that was shown, so the server refuses the sale if the log has changed.
+// Until the sale is sent, its `ours` is the log's latest grade, since the day may still change.
 data Entry { verdicts: List<Verdict>, buyer_id: Text, day: time.Date, paid: Amount? }
 
 view SaleForm(ready: [ReadyLog], reports: [BuyerReport], buyer_id: Str) {
@@ -48,6 +49,12 @@ view SaleForm(ready: [ReadyLog], reports: [BuyerReport], buyer_id: Str) {
 
   live verdicts = @draft.verdicts.filter_map(it => it.value())
   live gone = @verdicts.filter(verdict => not ready.any(log => log.number == verdict.number))
+  live day = @draft.day.value() else @today
+  live regraded = ready.filter(log => {
+    grade_on(log, @day) is some(ours)
+      and ours != log.grade
+      and @verdicts.any(it => it.number == log.number)
+  })
 
   fn leave_out(number: Int) { @draft.verdicts.retain(it => it.number.value() != number) }
 
@@ -63,7 +70,7 @@ view SaleForm(ready: [ReadyLog], reports: [BuyerReport], buyer_id: Str) {
     edits={edit @draft}
     key={1}
     on.submit={
-      id = await record(form)
+      id = await record(ready, form)
       form.reset()
       router.push("/sales/{id}")
     }
@@ -80,6 +87,7 @@ view SaleForm(ready: [ReadyLog], reports: [BuyerReport], buyer_id: Str) {
           for log in ready {
             <LogRow
               log={log}
+              ours={grade_on(log, @day)}
               verdict={@verdicts.first_where(it => it.number == log.number)}
               on.pick={pick(log, value)}
             />
@@ -88,6 +96,12 @@ view SaleForm(ready: [ReadyLog], reports: [BuyerReport], buyer_id: Str) {
       </section>
       <section class="card stack stays-in-view">
         <TermsFields reports={reports} entry={edit @draft}/>
+        // On a phone, the logs have scrolled away by the time that the day is chosen.
+        if not @regraded.is_empty() {
+          <small role="status">
+            "For {@regraded.size.with_noun("log", "logs")}, our grade on that day will count, and not the latest."
+          </small>
+        }
         <button class="primary">"Record sale of {@verdicts.size.with_noun("log", "logs")}"</button>
         <small class="muted">
           "This locks our grade for those logs. Only you will see the payment."
@@ -97,23 +111,48 @@ view SaleForm(ready: [ReadyLog], reports: [BuyerReport], buyer_id: Str) {
   </form>
 }
 
-fn record(entry: Entry) -> Text {
+fn record(ready: [ReadyLog], entry: Entry) -> Text {
   Entry { verdicts, buyer_id, day, paid } = entry
-  await Server.sales.record(verdicts, Terms { buyer_id, day, paid })
+  as_shown = verdicts.map(verdict => {
+    log = ready.first_where(it => it.number == verdict.number) else return verdict
+    ours = grade_on(log, day) else return verdict
+    if ours == verdict.ours {
+      verdict
+    } else {
+      Verdict { ..verdict, ours, regraded_to: verdict.ours }
+    }
+  })
+
+  await Server.sales.record(as_shown, Terms { buyer_id, day, paid })
+}
+
+// The grade that a sale on that day would count. The server refuses any other.
+fn grade_on(log: ReadyLog, day: time.Date) -> Grade? {
+  log.history.last_where(it => it.day <= day)?.grade
 }
 
 fn verdict_on(log: ReadyLog, theirs: Grade) -> Verdict {
   Verdict { number: log.number, measures: log.measures, ours: log.grade, theirs }
 }
 
-view LogRow(log: ReadyLog, verdict: Verdict?, on.pick: Grade) {
+// `ours` is the log's grade on the chosen day.
+view LogRow(log: ReadyLog, ours: Grade?, verdict: Verdict?, on.pick: Grade) {
   live has_changed = verdict is some(chosen) and chosen != verdict_on(log, chosen.theirs)
 
   <li>
-    <GradeMark grade={log.grade}/>
+    <GradeMark grade={ours else log.grade}/>
     <div>
       "Log {log.number}"
       <small>{dimensions(log.measures)}</small>
+      match ours {
+        none => <small>"It hadn't been graded by that day."</small>
+        some(earlier) if earlier != log.grade => {
+          <small>
+            "Grade {earlier.letter} will count. It was regraded {log.grade.letter} after that day."
+          </small>
+        }
+        else => {}
+      }
       if @has_changed and verdict is some(chosen) {
         <small class="warning" role="status">
           "It was grade {chosen.ours.letter}, {dimensions(chosen.measures)}, when you chose {chosen.theirs.letter}. Choose again."
