@@ -6,7 +6,7 @@ import ./grading { give_grade }
 import ./logs { table_rows }
 import ./main { play }
 import ./people { member }
-import ./sales { Interruption, Village, a_as_b, interrupt, sold_as }
+import ./sales { Interruption, Village, a_as_b, interrupt, regraded_village, sold_as }
 import ./buyers
 
 with scenarios
@@ -132,6 +132,36 @@ test "a grower sees that the manager has canceled their sale" with test_tabs {
     expect table_rows(tab, "Sales") == ["Jati Mulya (canceled) | Mar 1, 2027 | 0 | 0 | – | –"]
     tab.click("Jati Mulya")
     expect tab.has_text(css(".alert"), "dewi canceled this sale")
+  })
+}
+
+test "a canceled sale goes on listing its logs, even once they're sold again" with test_tabs {
+  play(() => {
+    (village, dewi) = (regraded_village(), member("dewi", :manager))
+    verdict = Verdict { ..sold_as(1, :a, :c), regraded_to: Grade.c }
+    id = village.grower.send(Server.sales.record([verdict], village.terms(2)))
+    tab = village.grower.open_tab("/sales/{id}")
+    tab.click("Cancel sale")
+    tab.click("Cancel it")
+    listed: List<Text> = ["Log 1 | 25 × 204 cm | A | C"]
+    expect table_rows(tab, "Logs in the canceled sale") == listed
+    expect tab.count(css(".stats")) == 0 and not tab.has_text(css("main"), "Rp")
+    expect learned(village) == Pattern {}
+    expect village.grower.send(Server.logs.ready()).map(it => (it.number, it.grade)) == [(1, :c)]
+    expect give_grade(village.grader, 1, :a) fails e and e.kind is :forbidden
+
+    _ = village.grower.send(Server.sales.record([sold_as(1, :c, :d)], village.terms(3)))
+    expect learned(village) == Pattern { c: Counts { d: 1 } }
+    tab.close()
+    scenarios.kill()
+    scenarios.start([])
+    for reader in [village.grower, dewi] {
+      expect table_rows(reader.open_tab("/sales/{id}"), "Logs in the canceled sale") == listed
+    }
+
+    for outsider in [village.grader, member("budi")] {
+      expect outsider.open_tab("/sales/{id}").texts(css("h1, td")) == ["That sale can't be found."]
+    }
   })
 }
 
