@@ -103,10 +103,11 @@ export mutation cancel(user: User, edit db: State, seen: Seen<Receipt>) {
 fn sold_log(db: State, id: Str, sale: Sale, number: Int) -> TeakLog {
   if db.logs.get(number) is some(log)
       and log.sold()?.sale_id == id
+      and log.sold()?.buyer_id == sale.buyer_id
       and log.grower_id == sale.grower_id
       and log.grade() is not none {
     return log
   }
 
-  panic("a sale has only graded logs of its own grower")
+  panic("a sale has only graded logs, of its own grower and buyer")
 }
