@@ -2,7 +2,7 @@
 // touches. `was` is none for a sale that's being recorded, and `now` for one that's being removed.
 import ../share/java_time { date_in_java }
 import ./log_rules { Actor }
-import ./state { Sale, State, TeakLog }
+import ./state { CanceledLog, Sale, State, TeakLog }
 
 // `before` is the data as it was when the change began.
 pub fn starts_truly(actor: Actor, before: State, was: Sale?, now: Sale?) -> Bool {
@@ -24,6 +24,13 @@ pub fn may_cancel(actor: Actor, was: Sale?, now: Sale?) -> Bool {
     or (earlier.canceler_id is none
       and sale.canceler_id == actor.id
       and (actor.id == earlier.grower_id or actor.role == :manager))
+}
+
+// This is applied to each new list of a canceled sale's logs.
+pub fn lists_truly(before: State, after: State, id: Str, list: List<CanceledLog>?) -> Bool {
+  before.sales.get(id)?.canceler_id is none
+    and after.sales.get(id)?.canceler_id is not none
+    and list == before.logs_to_cancel(id)
 }
 
 // ## A sale's logs

@@ -112,6 +112,9 @@ pub SaleIndexes is store.Indexes<Text, Sale> {
   }
 }
 
+// A log as it stood in a sale when that was canceled.
+pub data CanceledLog { number: Int, measures: Measures, ours: Grade, theirs: Grade }
+
 pub type Amount = Int where 0 <= it <= 1_000_000_000_000, "Enter an amount in whole rupiah."
 
 pub data Payment { amount: Amount }
@@ -136,6 +139,9 @@ pub type State {
 
   pub sales: store.Table<Text, Sale, store.InMemory, SaleIndexes> = store.Table(),
   pub payments: store.Table<Text, Private<Payment>> = store.Table(),  // By the sale's id.
+
+  // By the sale's id. A sale that was canceled before these were kept has none.
+  pub canceled_logs: store.Table<Text, List<CanceledLog>> = store.Table(),
 }
 
 pub State is store.Tables
@@ -187,6 +193,31 @@ pub fn State.logs_in_sale(self, sale_id: Str) -> List<(Int, TeakLog)> {
   @logs.all_with_key(it => it.sale, sale_id).to_list()
 }
 
+// What would be kept of a sale's logs if it were canceled now.
+pub fn State.logs_to_cancel(self, sale_id: Str) -> List<CanceledLog> {
+  claim every number: Int {
+    (@logs.row(number)?.sold()?.sale_id == sale_id) == any kept in result { kept.number == number }
+  }
+
+  claim every i, kept in result {
+    every j in 0..i { result[j].number < kept.number }
+  }
+
+  claim every kept in result {
+    @logs.row(kept.number) is some(log)
+      and log.fate is :sold(sold)
+      and kept.measures == log.measures
+      and kept.ours == (if sold.ours is none { log.gradings.last()?.grade } else { sold.ours })
+      and kept.theirs == sold.grade
+  }
+
+  @logs_in_sale(sale_id).map(((number, log)) => {
+    (some(ours), some(theirs)) =
+      (log.grade_in_sale(), log.sold()?.grade) else panic("a sold log has both grades")
+    CanceledLog { number, measures: log.measures, ours, theirs }
+  })
+}
+
 pub const database = saved_state.Database<State>.new()
 
 // Users sign in with an email address that they've shown is theirs. Their session is in a cookie.
@@ -206,7 +237,8 @@ pub State is saved_state.Stored {
   // This runs after every change, and if a rule is broken, nothing is saved. Each `proved require`
   // also has `stet prove` show that no mutation can break that rule.
   fn rules(before: State, after: State, edit tx: saved_state.Tx) {
-    State { names, logs, last_log_number, buyers, price_lists, sales, payments } = after
+    State { names, logs, last_log_number, buyers, price_lists, sales, payments, canceled_logs } =
+      after
     actor = Actor { id: tx.user_id, role: roles.with_rank(tx.role), at: tx.now }
     today = date_in_java(tx.now)
 
@@ -310,6 +342,25 @@ pub State is saved_state.Stored {
       logs.all_changes(before.logs, (_, was, now) => sale_rules.stays_in_sale(after, was, now)),
     )
     proved require kept_leaving
+
+    kept_listing = tx.keeps_rule(
+      "a sale is given a list of its logs, as they stood, just when it's canceled",
+      sales.all_changes(
+        before.sales,
+        (id, was, now) => was?.canceler_id == now?.canceler_id or canceled_logs.has(id),
+      )
+        and canceled_logs.all_changes(
+          before.canceled_logs,
+          (id, was, now) => was is not none or sale_rules.lists_truly(before, after, id, now),
+        ),
+    )
+    proved require kept_listing
+
+    kept_lists = tx.keeps_rule(
+      "a canceled sale's list of logs never changes",
+      canceled_logs.all_old_rows(before.canceled_logs, _ => false),
+    )
+    proved require kept_lists
 
     kept_payments = tx.keeps_rule(
       "only its grower enters or changes a payment",

@@ -74,7 +74,12 @@ fn take_out(edit db: State, number: Int) {
   change_log(edit db, number, log => { log.fate = :sale_canceled })
 }
 
+fn as_listed(number: Int) -> CanceledLog {
+  CanceledLog { number, measures: new_log.measures, ours: :a, theirs: :b }
+}
+
 fn cancel(edit db: State, number: Int, sale_id: Str, signer: Actor) {
+  db.canceled_logs.put(sale_id, [as_listed(number)])
   change_sale(edit db, sale_id, sale => { sale.canceler_id = signer.id })
   take_out(edit db, number)
 }
@@ -353,6 +358,41 @@ test "a log stays in its sale unless that's canceled" {
   expect breaks("stays in its sale", each(sri, manager), db => take_out(edit db, sold))
 }
 
+test "a sale is given a list of its logs, as they stood, just when it's canceled" {
+  (rule, right) = ("list of its logs", as_listed(sold))
+  expect breaks(rule, sri, db => {
+    cancel(edit db, sold, "first", sri)
+    db.canceled_logs.remove("first")
+  })
+
+  for wrong in [
+    List<CanceledLog>(),
+    [right, right],
+    [as_listed(graded)],
+    [CanceledLog { ..right, ours: :b }],
+    [CanceledLog { ..right, theirs: :a }],
+    [CanceledLog { ..right, measures: Measures { diameter: 25, length: 300 } }],
+  ] {
+    expect breaks(rule, sri, db => {
+      cancel(edit db, sold, "first", sri)
+      db.canceled_logs.put("first", wrong)
+    })
+  }
+
+  expect breaks(rule, sri, db => db.canceled_logs.put("first", [right]))
+
+  var before = sample_state()
+  before.canceled_logs.remove("mistaken")  // As if it was canceled before lists were kept.
+  broken = broken_rule_from(before, sri, db => db.canceled_logs.put("mistaken", []))
+  expect broken?.contains(rule) == true
+}
+
+test "a canceled sale's list of logs never changes" {
+  (rule, actor) = ("list of logs never changes", each(sri, manager))
+  expect breaks(rule, actor, db => db.canceled_logs.remove("mistaken"))
+  expect breaks(rule, actor, db => db.canceled_logs.put("mistaken", [as_listed(sold)]))
+}
+
 test "a grower has no more than so many logs waiting for a grade" {
   (count, may) = each((1_999, true), (2_000, false))  // One is waiting already.
   broken = broken_rule(sri, db => {
@@ -389,9 +429,10 @@ test "a sold log is graded, and in a sale by its grower to its buyer" {
 }
 
 test "a canceled sale has no logs left in it" {
-  expect breaks("no logs left", sri, db => change_sale(edit db, "first", sale => {
-    sale.canceler_id = "sri"
-  }))
+  expect breaks("no logs left", sri, db => {
+    db.canceled_logs.put("first", [as_listed(sold)])
+    change_sale(edit db, "first", sale => { sale.canceler_id = "sri" })
+  })
 }
 
 test "a sale is to a known buyer" {
