@@ -100,9 +100,13 @@ export query ready(user: User, db: State) -> List<ReadyLog> {
 
   unsold = access.own_logs(db, user).filter(((_, log)) => log.sold() is none)
   unsold.filter_map(((number, log)) => {
-    history = log.gradings.map(it => DatedGrade { grade: it.grade, day: date_in_java(it.at) })
-    log.grade().map(grade => ReadyLog { number, measures: log.measures, grade, history })
+    log.grade()
+      .map(grade => ReadyLog { number, measures: log.measures, grade, history: dated_grades(log) })
   })
+}
+
+fn dated_grades(log: TeakLog) -> List<DatedGrade> {
+  log.gradings.map(it => DatedGrade { grade: it.grade, day: date_in_java(it.at) })
 }
 
 export query one(user: User, db: State, number: Int) -> LogStory {
