@@ -23,6 +23,7 @@ Sales:
 - Our grade in a sale is the last one given by the end of the sale's day in Java, so no later grade changes what the sale says about its buyer. Sales that were saved before this rule keep the grade that their logs had when they were recorded.
 - Only its grower says what grade the buyer gave a log.
 - A sale is never removed, and its grower, buyer, day, prices and logs don't change. It can only be canceled, which frees its logs and can't be undone.
+- A canceled sale lists its logs, with their measures and both grades as they stood when it was canceled. That list never changes, counts toward nothing, and is shown only to those who may see the sale. Sales that were canceled before this rule have none.
 - Only you see the payment that you enter. The manager does see what a sale came to by the buyer's price list.
 
 Estimates:
@@ -52,4 +53,4 @@ Estimates:
 - Its grower can correct a sale's payment and the buyer's grades at any time. For a wrong buyer, day or log, they cancel it and record it again.
 - Canceling a sale, or giving someone a role, is refused if that sale or role has changed since it was shown.
 - Once a grower has canceled 100 of their own sales, only a manager can cancel more.
-- A canceled sale stays listed, with who canceled it, and no longer counts toward the buyer's pattern.
+- A canceled sale stays listed, with who canceled it, and no longer counts toward the buyer's pattern. It has no totals, so the list of sales counts no logs for it.

@@ -14,7 +14,7 @@ Open http://127.0.0.1:8081 and sign in with those, as the manager. Under People,
 
 - **A regrading on a sale's own day counts,** since nobody can tell whether it came first. So a grader who hears of a downgrade that day, before the sale is recorded, can still hide it. A grade that's given on a later day doesn't count, except in sales that were saved before the app went by the sale's day.
 - **A grader may be able to work out a sale.** A sold log leaves the grader's list just as its buyer's counts change, which can show whose logs went to whom, and at what grades. The counts change at once so that estimates don't lag.
-- **A canceled sale's logs stay locked, and nobody can unlock them.** So a grower can fix a too generous grade for good, by recording a false sale and canceling it.
+- **A canceled sale's logs stay locked, and nobody can unlock them.** So a grower can fix a too generous grade for good, by recording a false sale and canceling it. The manager can see which logs that sale had.
 - **Some changes leave no history.** None is shown when a grader remeasures a graded log, or removes it with all its grades, when a grower changes the buyer's grades in a sale, or when the office renames a buyer.
 - **A manager is trusted.** One can invite a second address of their own as a grader, and so grade their own logs. Their invitations still work after they're disabled, even one to be a manager, so look through People when one leaves.
 - **A grower may have 2,000 logs waiting for a grade, and cancel 100 of their own sales.** After that the manager cancels for them. Nothing limits what the office adds, or how many strangers wait under People.

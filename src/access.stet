@@ -5,7 +5,9 @@ import server/backend { User }
 import server/private_rows
 import ./roles { Role }
 import ./sight
-import ./state { Amount, Buyer, Sale, State, TeakLog, most_own_cancellations, most_waiting_logs }
+import ./state {
+  Amount, Buyer, CanceledLog, Sale, State, TeakLog, most_own_cancellations, most_waiting_logs,
+}
 
 pub table Right | refusal: Str {
   take_part     | "The cooperative's manager hasn't let you in yet."
@@ -169,6 +171,12 @@ pub fn sale(db: State, user: User, id: Str, action: SaleAction) -> Sale {
   )
   if refusal is some(reason) { fail calls.forbidden(reason) }
   saved
+}
+
+// This is empty unless the sale was canceled, and its list kept.
+pub fn canceled_logs(db: State, user: User, sale_id: Str) -> List<CanceledLog> {
+  _ = sale(db, user, sale_id, :see)
+  db.canceled_logs.get(sale_id) else []
 }
 
 // Call this once the sale is canceled, since a change that fails saves nothing.

@@ -1,12 +1,12 @@
 import calls { Edit }
 import server/access_test { Customer }
-import server/scenarios { TestClient, anonymous, wait }
+import server/scenarios { Reply, TestClient, anonymous, wait }
 import server/two_worlds
 import ../share/loads { Piece }
 import ../share/timber { Measures }
 import ./account { joined, signed_in }
 import ./buyers { add_buyer, usual_prices }
-import ./corrections { Correction }
+import ./corrections { Correction, seen_sale }
 import ./grading { seen_log }
 import ./logs { medium_log }
 import ./main { play }
@@ -113,6 +113,20 @@ test "another grower can't tell who sold a log, or how large it was" with scenar
   })
 }
 
+test "a grader or another grower can't tell what was in a canceled sale" with scenarios {
+  set_time_limit(5m)
+  two_worlds.run(play, worlds => {
+    village = Village()
+    number = village.graded_log(:a)
+    _ = worlds.secretly_either(
+      owner: village.grower,
+      outsiders: [member("budi"), village.grader],
+      () => sell_and_cancel(village, a_as_a(number)),
+      () => sell_and_cancel(village, a_as_b(number)),
+    )
+  })
+}
+
 test "a newcomer can't tell that anything has been sold" with scenarios {
   set_time_limit(5m)
   two_worlds.run(play, worlds => {
@@ -130,6 +144,11 @@ test "a newcomer can't tell that anything has been sold" with scenarios {
 fn ask_for_estimate(client: TestClient) {
   offers = client.send(Server.offers.compare([Piece { measures: medium_log, grade: :a }]))
   expect offers[0].outlook is :estimate(_)
+}
+
+fn sell_and_cancel(village: Village, verdict: Verdict) -> Reply {
+  id = village.grower.send(Server.sales.record([verdict], village.terms()))
+  village.grower.post_call(Server.corrections.cancel(seen_sale(village.grower, id)))
 }
 
 fn a_as_a(number: Int) -> Verdict { sold_as(number, :a, :a) }

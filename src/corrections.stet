@@ -70,7 +70,7 @@ export mutation correct(
   corrected
 }
 
-// The sale stays listed, so that its grower can see who canceled it.
+// The sale stays listed, so that its grower can see who canceled it, and what was in it.
 export mutation cancel(user: User, edit db: State, seen: Seen<Receipt>) {
   claim if succeeds {
     every number: Int {
@@ -81,6 +81,7 @@ export mutation cancel(user: User, edit db: State, seen: Seen<Receipt>) {
   id = seen.value.summary.id
   sale = access.sale(db, user, id, :cancel)
   seen.check_unchanged(Receipt(db, user, id, sale))
+  db.canceled_logs.insert(id, db.logs_to_cancel(id))
   db.sales.put(id, Sale { ..sale, canceler_id: user.id })
   access.check_cancellations(db, user)
   numbers = db.logs.all_with_key(it => it.sale, id).keys()

@@ -11,7 +11,7 @@ import ./buyers
 
 with scenarios
 
-fn seen_sale(client: TestClient, id: Str) -> Seen<Receipt> {
+pub fn seen_sale(client: TestClient, id: Str) -> Seen<Receipt> {
   Seen.of(client.send(Server.receipts.one(id)))
 }
 

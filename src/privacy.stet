@@ -12,9 +12,9 @@ import ./corrections
 import ./grading
 import ./logs { ListedLog, LogStory, ReadyLog }
 import ./offers
-import ./receipts { Receipt, Summary }
+import ./receipts { Line, Receipt, Summary }
 import ./sight
-import ./state { Payment, Sale, Sold, State, TeakLog }
+import ./state { CanceledLog, Payment, Sale, Sold, State, TeakLog }
 
 // Every query that takes the saved data. Add a case for each new one.
 pub type Query =
@@ -28,6 +28,7 @@ pub type Query =
   | offers(List<Piece>)
   | sales
   | sale(Text)
+  | canceled_lines(Text)
 
 type Reply =
   | me(Me)
@@ -39,6 +40,7 @@ type Reply =
   | offers(List<Offer>)
   | sales(List<Summary>)
   | sale(Receipt)
+  | lines(List<Line>)
 
 type Outcome<T> = replied(T) | refused(CallError) | failed(error.Error)
 
@@ -76,6 +78,7 @@ fn answer(user: User, db: State, query: Query) -> Reply {
     :offers(load) => :offers(offers.compare(user, db, load))
     :sales => :sales(receipts.list(user, db))
     :sale(id) => :sale(receipts.one(user, db, id))
+    :canceled_lines(id) => :lines(receipts.canceled_lines(user, db, id))
   }
 }
 
@@ -136,6 +139,25 @@ pub fn hides_sale(
   if other is some(sale) { db.sales.put(id, sale) } else { db.sales.remove(id) }
   after = ask(user, db, query)
   proof_only(is_seen or query is :sales or identical(before, after))
+}
+
+// A canceled sale's list of logs changes no answer but the one that asks for it, so it counts
+// toward nothing. It doesn't change that one either, for someone who may not see the sale.
+pub fn hides_canceled_logs(
+  user: User,
+  edit db: State,
+  query: Query,
+  id: Text,
+  other: List<CanceledLog>?,
+) -> ProofOnly<Bool> fails nothing {
+  claim result
+
+  spec is_seen =
+    query is :canceled_lines(asked) and asked == id and sight.sees_sale(user, db.sales.row(id))
+  before = ask(user, db, query)
+  if other is some(list) { db.canceled_logs.put(id, list) } else { db.canceled_logs.remove(id) }
+  after = ask(user, db, query)
+  proof_only(is_seen or identical(before, after))
 }
 
 // Asking for a log by its number tells nothing of one that the user may not see, even that it

@@ -8,12 +8,13 @@ import ./access
 import ./account { name_of }
 import ./estimate { promised_for }
 import ./sight
-import ./state { Amount, Sale, State, TeakLog }
+import ./state { Amount, CanceledLog, Sale, State, TeakLog }
 
 // What something comes to on the buyer's price list, by our grades and by theirs.
 pub data Worth { by_ours: Int, by_theirs: Int }
 
-// `worth` is none if the buyer's list had no price for this size on the day.
+// `worth` is none if the buyer's list had no price for this size on the day, or the sale is
+// canceled.
 pub data Line { key number: Int, measures: Measures, ours: Grade, theirs: Grade, worth: Worth? }
 
 pub data Summary {
@@ -57,6 +58,23 @@ export query one(user: User, db: State, id: Text) -> Receipt {
   claim if succeeds and db.sales.row(id) is some(sale) { is_true_receipt(result, db, sale) }
 
   Receipt(db, user, id, access.sale(db, user, id, :see))
+}
+
+// What was in a sale when it was canceled. These lines count toward nothing, so they aren't in its
+// receipt.
+export query canceled_lines(user: User, db: State, id: Text) -> List<Line> {
+  claim succeeds == sight.sees_sale(user, db.sales.row(id))
+  claim if succeeds {
+    if db.canceled_logs.row(id) is some(kept) {
+      are_lines_of(result, kept)
+    } else {
+      result.is_empty()
+    }
+  }
+
+  access.canceled_logs(db, user, id).map(it => {
+    Line { number: it.number, measures: it.measures, ours: it.ours, theirs: it.theirs, worth: none }
+  })
 }
 
 pub fn Receipt.new(db: State, user: User, id: Str, sale: Sale) -> Receipt {
@@ -150,6 +168,13 @@ spec fn is_true_line(line: Line, log: TeakLog, sale: Sale) -> Bool {
     } else {
       line.worth is none
     }
+}
+
+spec fn are_lines_of(lines: [Line], kept: [CanceledLog]) -> Bool {
+  lines.size == kept.size and every i, line in lines {
+    Line { number, measures, ours, theirs, worth } = line
+    kept[i] == CanceledLog { number, measures, ours, theirs } and worth is none
+  }
 }
 
 spec fn is_total(total: Worth?, lines: [Line]) -> Bool {

@@ -11,6 +11,7 @@ import ./sale_corrections { SaleCorrections }
 
 view SaleScreen(id: Text) at "/sales/{id}" in Shell {
   live receipt = await Server.receipts.one(id)
+  live canceled_lines = await Server.receipts.canceled_lines(id)
   live sale = @receipt.summary
 
   <title>"Sale to {@sale.buyer}"</title>
@@ -25,6 +26,7 @@ view SaleScreen(id: Text) at "/sales/{id}" in Shell {
     <p class="alert warning">
       "{name} canceled this sale, so it doesn't count toward the buyer's record."
     </p>
+    if not @canceled_lines.is_empty() { <LinesTable lines={@canceled_lines} is_canceled={true}/> }
   } else {
     <Totals sale={@sale}/>
     <LinesTable lines={@receipt.lines}/>
@@ -58,18 +60,21 @@ fn Row.new(line: Line) -> Row {
   Row { number, dimensions: dimensions(measures), ours, theirs, value: worth?.by_theirs, change }
 }
 
-view LinesTable(lines: [Line]) {
+view LinesTable(lines: [Line], is_canceled: Bool = false) {
   live columns = [
     column("number", "Log", width: 88),
     column("dimensions", "Diameter × length", sortable: false),
     column("ours", "Our grade"),
     column("theirs", "Their grade"),
-    column("value", "At their grade"),
-    column("change", "Their grading"),
+    column("value", "At their grade", hidden: is_canceled),
+    column("change", "Their grading", hidden: is_canceled),
   ]
   live table = data_table.table(lines.map(line => Row(line)), row => "{row.number}", @columns)
 
-  <data_table.Table table={@table} label="Logs sold">
+  <data_table.Table
+    table={@table}
+    label={if is_canceled { "Logs in the canceled sale" } else { "Logs sold" }}
+  >
     view cell(row, field) {
       match field {
         "number" => <a href="/logs/{row.number}">"Log {row.number}"</a>
