@@ -225,6 +225,18 @@ test "a log that's regraded while the form is open is chosen again, and keeps it
   })
 }
 
+test "a payment can be typed as rupiah are written in Java" with test_tabs {
+  play(() => {
+    village = Village()
+    _ = village.graded_log(:a)
+    tab = village.grower.open_tab("/sales/new?buyer={village.buyer_id}")
+    tab.click("Sold log 1 as B")
+    tab.type("Rupiah paid, if you know yet", "1.500.000")
+    tab.click("Record sale of 1 log")
+    expect village.grower.send(Server.receipts.list()).map(it => it.paid) == [1_500_000]
+  })
+}
+
 // Everything that can happen to a log that's ready to sell.
 type Event = regraded | remeasured | removed | sold_elsewhere
 
