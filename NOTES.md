@@ -31,11 +31,15 @@ Estimates:
 - An estimate applies how often that buyer has moved logs from each grade to each other, in everyone's sales, to that buyer's current prices.
 - A price list is never rewritten. A new one takes its place.
 
+Amounts:
+- A payment or a price is saved as the number that was typed, or is refused.
+
 ## Other rules
 - There are four grades, from A (best) to D, and buyers use the same four.
 - The app numbers each log, for writing on its end. Numbers run across the whole cooperative, and none is used twice.
 - A log is 4 to 150 cm across and 40 to 2,000 cm long. Its volume is a cylinder's, to the nearest 0.001 m³. Up to 100 of one size are entered at a time, and a grower may have 2,000 waiting for a grade.
 - A price is for a cubic meter, from Rp 50,000 to Rp 500,000,000, by grade and by diameter: under 20 cm, 20 to 29 cm, or 30 cm and up. A lower grade can't have a higher price.
+- A payment or a price is typed as plain digits, or as groups of three parted by dots alone or by commas alone. Anything else is refused with a message that shows those forms, and that includes a first group that begins with 0, as in 0.500.
 - A buyer may leave a size unpriced, and then gets no estimate for a load with that size in it. One who no longer buys is left out of comparisons, though a sale to them can still be recorded.
 - Buyers are never removed, and no two have names that differ only in capitals or spacing, as Jati Mulya and Jatimulya do. If such a pair is already saved, both stay.
 - A buyer's pattern counts logs, whatever their size. It shows no names, and changes as soon as a sale does.
@@ -48,7 +52,7 @@ Estimates:
 - A sale's day can't be after today in Java, or before the day that one of its logs was first graded.
 - The sale's form shows each log's grade on the chosen day, and says so where that isn't its latest. Everywhere outside a sale, a log has its latest grade.
 - A sale is refused if one of its logs has been regraded, remeasured, sold or removed since the grower chose the buyer's grade for it. The form says which, and they choose again.
-- A sale or a correction that's half entered stays on that device until it's saved or discarded, or its grower signs out.
+- A sale, a correction or a price list that's half entered stays on that device until it's saved or discarded, or whoever entered it signs out.
 - A sale is valued by the latest price list that had been entered by its day. Later lists don't change that.
 - Its grower can correct a sale's payment and the buyer's grades at any time. For a wrong buyer, day or log, they cancel it and record it again.
 - Canceling a sale, or giving someone a role, is refused if that sale or role has changed since it was shown.

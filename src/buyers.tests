@@ -5,6 +5,7 @@ import ./account { signed_in }
 import ./logs { table_rows }
 import ./main { play }
 import ./people { member }
+import ./sales { Interruption, interrupt }
 
 with scenarios
 
@@ -118,6 +119,37 @@ test "a grader adds a buyer and their prices, which a grower then reads" with te
     expect growers_tab.is_visible("Jepara") and not growers_tab.is_visible("Update prices")
     expect table_rows(growers_tab, "Prices")
       == ["Large, 30 cm and up | Rp 6,000,000 | Rp 5,000,000 | Rp 4,000,000 | Rp 3,000,000"]
+  })
+}
+
+test "a half-entered price list is kept until it's saved or canceled" with test_tabs {
+  play(() => {
+    joko = member("joko", :grader)
+    id = add_buyer(joko, "Jati Mulya", usual_prices)
+    tab = joko.open_tab("/buyers/{id}/prices")
+    tab.type("Medium A", "4.500.000")
+    interrupt(tab, each(Interruption.all))
+    expect tab.value("Medium A") == "4.500.000" and tab.is_visible("Rp 4,500,000")
+    (button, shown) = each(("Save", "4500000"), ("Cancel", "4000000"))
+    tab.click(button)
+    tab.click("Update prices")
+    expect tab.value("Medium A") == shown and not tab.is_visible("Discard")
+  })
+}
+
+test "a price that's blank or wrongly written is refused until it's put right" with test_tabs {
+  play(() => {
+    joko = member("joko", :grader)
+    id = add_buyer(joko, "Jati Mulya", usual_prices)
+    tab = joko.open_tab("/buyers/{id}/prices")
+    tab.type("Medium A", each("", "4.5"))
+    tab.click("Save")
+    expect tab.count(css(".field-error")) == 1
+    expect joko.send(Server.buyers.one(id)).current?.prices == usual_prices
+    tab.type("Medium A", "4.500.000")
+    tab.click("Save")
+    expect joko.send(Server.buyers.one(id)).current?.prices
+      == medium_prices(4_500, 3_000, 2_000, 1_000)
   })
 }
 

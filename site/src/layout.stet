@@ -92,10 +92,18 @@ view AccountMenu(name: Str) {
 // the div.
 pub view Field(label: Str, ...input) {<div><label>{label} <input .../></label></div>}
 
-// The buttons at the foot of a form.
+// The buttons at the foot of a form. Cancel discards any draft that the form has kept.
 pub view SaveOrCancel(on.cancel) {
   <footer>
-    <button type="button" on.click={on.cancel()}>"Cancel"</button>
+    <button
+      type="button"
+      on.click={
+        form.reset()
+        on.cancel()
+      }
+    >
+      "Cancel"
+    </button>
     <button class="primary">"Save"</button>
   </footer>
 }

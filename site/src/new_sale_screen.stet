@@ -12,6 +12,7 @@ import ../../src/state { Amount }
 import ./figures { dimensions }
 import ./grade_mark { GradeMark, GradePicker }
 import ./layout { Field, Shell }
+import ./rupiah_field { PaymentField }
 
 view NewSaleScreen(buyer: Text = "") at "/sales/new" in Shell {
   live ready = await Server.logs.ready()
@@ -190,10 +191,5 @@ view TermsFields(reports: [BuyerReport], edit entry: Draft<Entry>) {
     </label>
   </div>
   <Field label="Day of the sale" type="date" value={edit @entry.day} required/>
-  <Field
-    label="Rupiah paid, if you know yet"
-    value={edit @entry.paid}
-    inputmode="numeric"
-    autocomplete="off"
-  />
+  <PaymentField label="Rupiah paid, if you know yet" paid={edit @entry.paid}/>
 }

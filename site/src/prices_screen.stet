@@ -1,4 +1,5 @@
 // The form for a buyer's new price list, which starts from their current one.
+import drafts
 import editing { Draft }
 import router
 import ../../share/grades { Grade }
@@ -7,6 +8,7 @@ import ../../share/timber { SizeClass }
 import ../../src/buyers
 import ./figures { rupiah }
 import ./layout { SaveOrCancel, Shell }
+import ./rupiah_field { PriceInput }
 
 view PricesScreen(id: Text) at "/buyers/{id}/prices" in Shell {
   live report = await Server.buyers.one(id)
@@ -30,6 +32,7 @@ view PricesScreen(id: Text) at "/buyers/{id}/prices" in Shell {
       router.push("/buyers/{id}")
     }
   >
+    <drafts.Autosave name="prices"/>
     <RatesFields size={:small} rates={edit @draft.small}/>
     <RatesFields size={:medium} rates={edit @draft.medium}/>
     <RatesFields size={:large} rates={edit @draft.large}/>
@@ -59,12 +62,7 @@ view PriceField(size: SizeClass, grade: Grade, edit price: Draft<Price>) {
   <div>
     <label>
       "Grade {grade.letter}"
-      <input
-        aria-label="{size.label} {grade.letter}"
-        inputmode="numeric"
-        value={edit @price}
-        required
-      />
+      <PriceInput label="{size.label} {grade.letter}" price={edit @price}/>
       if @price.value() is some(typed) { <small>{rupiah(typed)}</small> }
     </label>
   </div>

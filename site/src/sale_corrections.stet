@@ -7,7 +7,7 @@ import ../../src/corrections { Correction }
 import ../../src/receipts { Receipt }
 import ../../src/sales { Verdict }
 import ./grade_mark { GradePicker }
-import ./layout { Field }
+import ./rupiah_field { PaymentField }
 import ../../share/grades { Grade }
 
 pub view SaleCorrections(receipt: Receipt) {
@@ -63,7 +63,7 @@ view CorrectionDialog(receipt: Receipt, on.close) {
     >
       <h2>"What did {receipt.summary.buyer} give?"</h2>
       <drafts.Autosave name="correction"/>
-      <Field label="Rupiah paid" value={edit @draft.paid} inputmode="numeric" autocomplete="off"/>
+      <PaymentField label="Rupiah paid" paid={edit @draft.paid}/>
       <ul class="list scrolls">
         for verdict in @draft.verdicts {
           <li>
