@@ -155,11 +155,29 @@ test "buyers who tie share a badge, and one with no estimate takes none away" wi
 test "a buyer who no longer buys is left out, though a sale to them can still be recorded" {
   play(() => {
     village = village_with_history()
-    closing = Edit.of(named("Jati Mulya"), Details { ..named("Jati Mulya"), is_buying: false })
-    _ = village.grader.send(Server.buyers.update(village.buyer_id, closing))
+    stop_buying(village, village.buyer_id, "Jati Mulya")
     offers = village.grower.send(Server.offers.compare([Piece { measures: medium_log, grade: :a }]))
     expect offers.map(it => it.buyer) == ["Raja Kayu"]
     expect village.grower.send(Server.sales.record([a_as_b(6)], village.terms())) succeeds
+  })
+}
+
+fn stop_buying(village: Village, id: Str, name: Str) {
+  closing = Edit.of(named(name), Details { ..named(name), is_buying: false })
+  _ = village.grader.send(Server.buyers.update(id, closing))
+}
+
+const none_buying = "None of the buyers is buying now. See the buyers"
+
+test "when every buyer has stopped, a grower is told so, and is led to their list" with test_tabs {
+  play(() => {
+    village = Village()
+    _ = village.graded_log(:a)
+    stop_buying(village, village.buyer_id, "Jati Mulya")
+    tab = village.grower.open_tab("/")
+    expect tab.texts(css(".empty")) == [none_buying]
+    tab.click("See the buyers")
+    expect tab.texts(css(".card h2, .card .badge")) == ["Jati Mulya", "No longer buying"]
   })
 }
 
