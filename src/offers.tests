@@ -181,6 +181,31 @@ test "when every buyer has stopped, a grower is told so, and is led to their lis
   })
 }
 
+test "what the screens say of the buyers is true, however many there are and have stopped"
+    with test_tabs {
+  play(() => {
+    village = Village { grower: member("sri"), grader: member("joko", :grader), buyer_id: "" }
+    _ = village.graded_log(:a)
+    tab = village.grower.open_tab("/")
+    (buying, stopped) = (each(0..=1), each(0..=2))
+    for i in 0..buying + stopped {
+      id = village.grader.send(Server.buyers.add(named("Mill {i}")))
+      if i < stopped { stop_buying(village, id, "Mill {i}") }
+    }
+
+    wait(15s)
+    no_buyers = "There are no buyers yet. A grader or the manager adds them."
+    expect tab.texts(css(".empty")) == match (buying, stopped) {
+      (0, 0) => [no_buyers]
+      (0, _) => [none_buying]
+      else => []
+    }
+
+    tab.click("Buyers")
+    expect tab.is_visible(no_buyers) == (buying + stopped == 0)
+  })
+}
+
 test "the workings show each grade's part, and lead on to recording the sale" with test_tabs {
   play(() => {
     tab = village_with_history().grower.open_tab("/")
