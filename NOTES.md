@@ -40,7 +40,7 @@ Amounts:
 - A log is 4 to 150 cm across and 40 to 2,000 cm long. Its volume is a cylinder's, to the nearest 0.001 m³. Up to 100 of one size are entered at a time, and a grower may have 2,000 waiting for a grade.
 - A price is for a cubic meter, from Rp 50,000 to Rp 500,000,000, by grade and by diameter: under 20 cm, 20 to 29 cm, or 30 cm and up. A lower grade can't have a higher price.
 - A payment or a price is typed as plain digits, or as groups of three parted by dots alone or by commas alone. Anything else is refused with a message that shows those forms, and that includes a first group that begins with 0, as in 0.500.
-- A buyer may leave a size unpriced, and then gets no estimate for a load with that size in it. One who no longer buys is left out of comparisons, though a sale to them can still be recorded.
+- A buyer may leave a size unpriced, and then gets no estimate for a load with that size in it. One who no longer buys is left out of comparisons, though a sale to them can still be recorded. If none is buying, the first screen says so, and links to their list.
 - Buyers are never removed, and no two have names that differ only in capitals or spacing, as Jati Mulya and Jatimulya do. If such a pair is already saved, both stay.
 - A buyer's pattern counts logs, whatever their size. It shows no names, and changes as soon as a sale does.
 - Each log's value is rounded down to a whole rupiah.

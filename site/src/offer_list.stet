@@ -2,6 +2,7 @@
 import icons { Icon }
 import locale
 import ../../share/loads { Offer, Outlook }
+import ../../src/buyers
 import ./bid_card { BidCard }
 import ./figures { rupiah }
 import ./ranking { Finding }
@@ -10,12 +11,25 @@ pub view OfferList(offers: [Offer]) {
   live bids = ranking.ranked(offers)
   live unranked = offers.filter(offer => offer.outlook is not :estimate(_))
 
-  if offers.is_empty() {
-    <p class="empty">"There are no buyers yet. A grader or the manager adds them."</p>
-  }
+  if offers.is_empty() { <NoOffers/> }
   if ranking.finding(@bids) is some(finding) { <Headline finding={finding}/> }
   for bid in @bids key bid.offer.buyer_id { <BidCard bid={bid} among={@bids}/> }
   if not @unranked.is_empty() { <NoEstimate offers={@unranked}/> }
+}
+
+// A comparison leaves out the buyers who have stopped, so it can't tell whether there are any.
+view NoOffers() {
+  live listed = Server.buyers.list()
+
+  reports = @listed else return
+  if reports.is_empty() {
+    <p class="empty">"There are no buyers yet. A grader or the manager adds them."</p>
+  } else if reports.all(report => not report.details.is_buying) {
+    <div class="empty">
+      <p>"None of the buyers is buying now."</p>
+      <a class="button" href="/buyers">"See the buyers"</a>
+    </div>
+  }
 }
 
 view NoEstimate(offers: [Offer]) {
