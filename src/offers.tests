@@ -27,7 +27,7 @@ fn village_with_history() -> Village {
 test "a grower sees that the best price list brings the worst payment" with test_tabs {
   play(() => {
     tab = village_with_history().grower.open_tab("/")
-    expect tab.is_visible("3 logs, 0.300 m³")
+    expect tab.is_visible("3 logs, 0.300\u{a0}m³")
     expect tab.texts(css(".finding h2, .finding p")) == [
       "The best price list brings the worst payment",
       "Of those with an estimate, Raja Kayu promises the most, but Jati Mulya would probably pay Rp 300,000 more.",
@@ -50,7 +50,7 @@ test "a grower sees that the best price list brings the worst payment" with test
     tab.click("Tick none")
     expect tab.count(css(".bid")) == 0
     tab.click("Tick all")
-    expect tab.is_visible("3 logs, 0.300 m³")
+    expect tab.is_visible("3 logs, 0.300\u{a0}m³")
   })
 }
 
@@ -239,13 +239,13 @@ test "a grower tries a load before it's graded, and nothing is saved" with test_
     tab.type("Likely grade", "A")
     tab.type("How many", "10")
     tab.click("Add to the load")
-    expect tab.is_visible("10 logs, 1.000 m³")
+    expect tab.is_visible("10 logs, 1.000\u{a0}m³")
     expect tab.texts(css(".probable")) == ["Rp 4,000,000", "Rp 3,500,000"]
 
     tab.type("Diameter (cm)", "35")
     tab.click("Add to the load")
     expect tab.count(css("small", text: "They have no price for large logs.")) == 2
-    tab.click("Take out 10 logs of 35 × 204 cm")
+    tab.click("Take out 10 logs of 35 × 204\u{a0}cm")
     expect tab.count(css(".bid")) == 2 and budi.send(Server.logs.mine()).is_empty()
   })
 }

@@ -2,11 +2,12 @@
 import locale
 import ../../share/timber { Measures }
 
+// This and `dimensions` put a no-break space before the unit, so that a line never ends there.
 pub fn cubic_meters(liters: Int) -> Text {
-  "{locale.number(F64(liters) / 1_000.0, decimals: 3)} m³"
+  "{locale.number(F64(liters) / 1_000.0, decimals: 3)}\u{a0}m³"
 }
 
-pub fn dimensions(measures: Measures) -> Text { "{measures.diameter} × {measures.length} cm" }
+pub fn dimensions(measures: Measures) -> Text { "{measures.diameter} × {measures.length}\u{a0}cm" }
 
 pub fn rupiah(amount: Int) -> Text { "Rp {locale.number(amount)}" }
 

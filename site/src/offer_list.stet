@@ -22,6 +22,7 @@ view NoOffers() {
   live listed = Server.buyers.list()
 
   reports = @listed else return
+
   if reports.is_empty() {
     <p class="empty">"There are no buyers yet. A grader or the manager adds them."</p>
   } else if reports.all(report => not report.details.is_buying) {
