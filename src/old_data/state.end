@@ -1,0 +1,2 @@
+
+4013002950 11086 9 4 7977

@@ -1,0 +1,65 @@
+// Starts the server on data that was saved before sales kept our grade, or canceled ones their
+// logs. In it, Sri's log 1 was graded A on 1 March, made a C on 3 March, and then recorded as sold
+// on 1 March as a C. Her log 2, a B, is from a sale of 2 March that she canceled.
+import test_tabs { css }
+import server/scenarios { TestClient, wait }
+import ../share/pattern { Counts, Pattern }
+import ./account { signed_in }
+import ./buyers
+import ./logs { table_rows }
+import ./main { play_from }
+import ./receipts
+
+with scenarios
+
+// That release wrote these in a scene.
+const state_0: [u8] = embed "old_data/state.0"
+const state_1: [u8] = embed "old_data/state.1"
+const state_end: [u8] = embed "old_data/state.end"
+
+fn play_as_sri(scene: fn(TestClient)) {
+  files: [(Str, [u8])] = [
+    ("data/state.0", state_0),
+    ("data/state.1", state_1),
+    ("data/state.end", state_end),
+  ]
+  play_from(files, () => {
+    wait(49h)  // This brings the clock up to when they were written.
+    scene(signed_in("sri"))
+  })
+}
+
+fn learned(client: TestClient) -> Pattern { client.send(Server.buyers.list())[0].pattern }
+
+test "a sale that was saved earlier keeps its grades, when it's corrected or canceled too"
+    with test_tabs {
+  play_as_sri(sri => {
+    tab = sri.open_tab("/sales/{sri.send(Server.receipts.list())[0].id}")
+    expect table_rows(tab, "Logs sold") == ["Log 1 | 25 × 204 cm | C | C | Rp 200,000 | No change"]
+    expect learned(sri) == Pattern { c: Counts { c: 1 } }
+
+    tab.click("Edit grades or payment")
+    tab.click("Sold log 1 as D")
+    tab.click("Save")
+    expect learned(sri) == Pattern { c: Counts { d: 1 } }
+
+    tab.click("Cancel sale")
+    tab.click("Cancel it")
+    expect table_rows(tab, "Logs in the canceled sale") == ["Log 1 | 25 × 204 cm | C | D"]
+
+    // Recording it again makes it a new sale, which goes by its day.
+    tab.visit("/sales/new")
+    tab.type("Buyer", "Jati Mulya")
+    tab.type("Day of the sale", "2027-03-01")
+    tab.click("Sold log 1 as C")
+    tab.click("Record sale of 1 log")
+    expect learned(sri) == Pattern { a: Counts { c: 1 } }
+  })
+}
+
+test "a sale that was canceled earlier opens with no list of logs" with test_tabs {
+  play_as_sri(sri => {
+    tab = sri.open_tab("/sales/{sri.send(Server.receipts.list())[1].id}")
+    expect tab.has_text(css(".alert"), "sri canceled this sale") and tab.count(css("table")) == 0
+  })
+}
