@@ -15,7 +15,7 @@ Open http://127.0.0.1:8081 and sign in with those, as the manager. Under People,
 - **A regrading on a sale's own day counts,** since nobody can tell whether it came first. So a grader who hears of a downgrade that day, before the sale is recorded, can still hide it. A grade that's given on a later day doesn't count, except in sales that were saved before the app went by the sale's day.
 - **A grader may be able to work out a sale.** A sold log leaves the grader's list just as its buyer's counts change, which can show whose logs went to whom, and at what grades. The counts change at once so that estimates don't lag.
 - **A canceled sale's logs stay locked, and nobody can unlock them.** So a grower can fix a too generous grade for good, by recording a false sale and canceling it. The manager can see which logs that sale had.
-- **Some changes leave no history.** None is shown when a grader remeasures a graded log, or removes it with all its grades, when a grower changes the buyer's grades in a sale, or when the office renames a buyer.
+- **Some changes leave no history.** None is shown when a grader remeasures a graded log, or removes it with all its grades, when a grower changes the buyer's grades in a sale, or when the office renames a buyer. A grader can still remeasure or remove a log between its sale and the recording, so record a sale soon.
 - **A manager is trusted.** One can invite a second address of their own as a grader, and so grade their own logs. Their invitations still work after they're disabled, even one to be a manager, so look through People when one leaves.
 - **A grower may have 2,000 logs waiting for a grade, and cancel 100 of their own sales.** After that the manager cancels for them. Nothing limits what the office adds, or how many strangers wait under People.
 - **Old sales count as much as new,** so a buyer who changes their ways is slow to show it. A log that a buyer turns away stays ready to sell, and doesn't count against them.
@@ -34,37 +34,40 @@ These are proved of every call that can change the data, including any that's ad
 - A log stays with the member who entered it, and no log's number is used twice.
 - Only its grower can sell a log or set the buyer's grade, only once it's graded, and in one sale at a time. It joins a sale as that's recorded, and leaves only if that's canceled.
 - A sale's day has come, and isn't before its logs were first graded. It's saved with the buyer's latest prices as of that day. Working out the date in Java is only tested.
+- Our grade in a new sale is the last one given by the end of its day, and our grade in any sale never changes while the sale stands.
 - A sale is never removed, and its grower, buyer, day and prices never change. Only its grower or a manager cancels it, in their own name, and for good.
+- When a sale is canceled, and only then, it's given a list of just its logs, with their measures and both grades as they stood. That list is never changed or removed.
 - Only a sale's grower enters, changes or removes its payment.
 - Only a grader or a manager changes buyers and prices. No buyer is removed, and no price list is rewritten, or posted under another's name or another day.
 - A newcomer changes no log, sale or payment.
 - Nobody adds a log that leaves them with over 2,000 waiting for a grade, and only a manager cancels over 100 of their own sales. That these limits refuse nothing sooner is only tested.
 - Every sold log is in a sale by its grower to its buyer that hasn't been canceled, and every sale is to a known buyer. A new release also checks this of the rows that it finds.
 
-A server that refused everything would keep those rules. So it's also proved that the check of who may grade, correct, sell or cancel lets through just those whom NOTES.md allows, and that new logs, grades, a sale's payment and a correction are saved as they were sent. A sale is saved only if each log has the grade and size that were sent with it. That the page sends those that the grower saw, and that a valid request gets all the way through, are only tested.
+A server that refused everything would keep those rules. So it's also proved that the check of who may grade, correct, sell or cancel lets through just those whom NOTES.md allows, and that new logs, grades, a sale's payment and a correction are saved as they were sent. A sale is saved only if each log has the size, the latest grade and the grade on the sale's day that were sent with it. That the page sends those that the grower saw, and that a valid request gets all the way through, are only tested.
 
 ### Estimates and receipts
 These are proved of what the server sends the page:
-- Every member is sent every buyer. A buyer's pattern has exactly the number of logs that they've moved from each grade to each other, in everyone's sales that still stand.
+- Every member is sent every buyer. A buyer's pattern has exactly the number of logs that they've moved from each grade to each other, in everyone's sales that still stand, going by our grade in each sale.
 - Every member can compare, and a load with any logs in it gets an answer for just the buyers who still buy.
-- A buyer gets no estimate if the load has a grade of which no saved log is sold to them. Otherwise they get one whenever they have a price for every size in it.
+- A buyer gets no estimate if the load has a grade that was never ours in a sale to them that still stands. Otherwise they get one whenever they have a price for every size in it.
 - An estimate uses that buyer's own pattern and their current price list. "Current" means the list with the latest id. That a newly posted list becomes the current one is only tested.
 - What their list promises is the sum of each log's price, by its size, volume and grade. The probable payment is the sum of what each log would fetch in each grade, weighted by how often they give that grade.
 - No log is valued above the best grade that they've given its like, or below the worst. So a buyer who has never lowered a grade is never shown to pay less than their list says.
 - The workings by grade add up to the whole, and each is the estimate for that grade's logs.
-- A sale's receipt has its buyer, its day and just its logs, valued at the prices that were saved with it, and its totals add up. The list of sales has the same figures.
+- A sale's receipt has its buyer, its day and just its logs, with our grade in that sale, valued at the prices that were saved with it, and its totals add up. The list of sales has the same figures.
+- A canceled sale's logs are sent as they were kept, with no values. They make no difference to any other query, so they count toward no record, estimate or total.
 
 On the page, it's proved that the ranking has every buyer with an estimate, best payment first, and that the finding behind the headline is true of them. The headline's words, the two badges and the warnings are only tested.
 
 ### Who sees what
-- It's proved that a newcomer is refused every log, sale, buyer and estimate, that a grower is sent only their own logs, and that only a manager is sent another's sales. Every member is sent all of their own, and a grader every log that's unsold.
+- It's proved that a newcomer is refused every log, sale, buyer and estimate, that a grower is sent only their own logs, and that only a manager is sent another's sales. A canceled sale's logs are sent to just those who may see that sale. Every member is sent all of their own logs and sales, and a grader every log that's unsold.
 - The compiler checks that just one function can read a saved payment. It's proved that another's payment makes no difference to any query's answer, or to whether a cancellation is accepted.
 - It's proved that the saved record of a sale that you may not see makes no difference to any query but the list of sales. Asking for a log tells you nothing of one that you may not see, and doesn't tell a grader its buyer or the buyer's grade.
 
-The last two cover the queries that are listed in src/privacy.stet, and say nothing of timing, or of what several answers reveal together. A grader who watches the buyers' patterns change can work out a sale, as the limits above explain. That nothing more leaks through the lists of logs and sales, or through a write, is tested by playing a scene twice with a different secret: a grade, a payment, a sale's day, its seller, or which of its logs was downgraded. Buyers' patterns and the run of log numbers are meant for every member.
+The proofs that something makes no difference cover the queries that are listed in src/privacy.stet, and say nothing of timing, or of what several answers reveal together. A grader who watches the buyers' patterns change can work out a sale, as the limits above explain. That nothing more leaks through the lists of logs and sales, or through a write, is tested by playing a scene twice with a different secret: a grade, a payment, a sale's day, its seller, which of its logs was downgraded, or what was in a canceled sale. Buyers' patterns and the run of log numbers are meant for every member.
 
 ### The rest
-That only a manager sets another's name, and that no buyer is given another's name, are checked on every change and not proved. Everything else is only tested. That includes accounts, the refusal of a save from a screen that's behind, keeping a half-entered sale, crashes and races, and all that the page shows.
+That only a manager sets another's name, and that no buyer is given another's name, are checked on every change and not proved. Everything else is only tested. That includes accounts, reading a typed amount, opening an earlier release's data, the refusal of a save from a screen that's behind, keeping a half-entered sale, crashes and races, and all that the page shows.
 
 ## Finding your way
 
@@ -72,6 +75,7 @@ That only a manager sets another's name, and that no buyer is given another's na
 - src/access.stet says who may see and do what. src/sight.stet says it again for claims to compare with, and src/privacy.stet has the proofs about secrets.
 - src/learning.stet learns a buyer's pattern, src/estimate.stet applies it, src/grade_shares.stet gives the workings, and src/offers.stet compares the buyers.
 - site/src/ has a file for each screen, and share/ has what both sides use.
+- src/old_data/ has data that an earlier release saved, which src/upgrade.tests opens.
 - Run `stet accept` after changing a saved type.
 
 The page uses Stet's look, data tables, dialogs, menus, tabs, toasts and icons. It leaves out the combobox, since a cooperative's few buyers fit a plain select, and tooltips, since growers mostly use phones. The grader's queue and the lists of logs to pick from are lists of controls, and not data tables. Stet has no part for charts, so the bars and ribbons are drawn here.
