@@ -1,4 +1,4 @@
-// Types amounts into every field that takes a payment or a price, and reads back what was saved.
+// Types amounts into every field that takes one, and reads back what was saved.
 import test_tabs { css }
 import server/scenarios
 import ./buyers
@@ -8,12 +8,15 @@ import ./sales { Interruption, Village, interrupt }
 
 with scenarios
 
-type Place = new_sale | correction | price
+type Place = new_sale | correction | price | delivery | cubic_meter
 
 // `:refused` has the messages that were shown, and means that nothing was saved.
 type Ending = saved(Int?) | refused(List<Text>)
 
 const wrong_form = Ending.refused(["Write whole rupiah, as in 1.500.000, 1,500,000 or 1500000."])
+const bad_price = Ending.refused(["Enter a price from 50,000 to 500,000,000 rupiah."])
+const bad_delivery = Ending.refused(["Enter an amount from 0 to 100,000,000 rupiah."])
+const bad_cubic_meter = Ending.refused(["Enter an amount from 0 to 10,000,000 rupiah."])
 
 fn enter(place: Place, typed: Str, interruption: Interruption? = none) -> Ending {
   village = Village()
@@ -29,9 +32,11 @@ fn enter(place: Place, typed: Str, interruption: Interruption? = none) -> Ending
 }
 
 table place_label(place: Place) -> Str {
-  :new_sale   => "Rupiah paid, if you know yet"
-  :correction => "Rupiah paid"
-  :price      => "Medium A"
+  :new_sale    => "Rupiah paid, if you know yet"
+  :correction  => "Rupiah paid"
+  :price       => "Medium A"
+  :delivery    => "Rupiah for each delivery"
+  :cubic_meter => "Rupiah for each cubic meter"
 }
 
 fn open_form(village: Village, place: Place) -> test_tabs.BrowserTab {
@@ -52,16 +57,23 @@ fn open_form(village: Village, place: Place) -> test_tabs.BrowserTab {
       buyers.set_prices(village.grader, village.buyer_id, buyers.medium_prices(51, 50, 50, 50))
       village.grader.open_tab("/buyers/{village.buyer_id}/prices")
     }
+    :delivery | :cubic_meter => {
+      buyers.enter_haulage(village.grader, village.buyer_id, 7, 7)
+      village.grader.open_tab("/buyers/{village.buyer_id}/haulage")
+    }
   }
 }
 
 fn saved_amounts(village: Village, place: Place) -> List<Int?> {
-  if place != :price {
-    return village.grower.send(Server.receipts.list()).map(it => it.paid.map(paid => Int(paid)))
+  report = village.grower.send(Server.buyers.one(village.buyer_id))
+  match place {
+    :new_sale | :correction => {
+      village.grower.send(Server.receipts.list()).map(it => it.paid.map(paid => Int(paid)))
+    }
+    :price => [report.current?.prices.medium.map(rates => Int(rates.a))]
+    :delivery => [report.haulage.map(it => Int(it.per_delivery))]
+    :cubic_meter => [report.haulage.map(it => Int(it.per_cubic_meter))]
   }
-
-  current = village.grower.send(Server.buyers.one(village.buyer_id)).current
-  [current?.prices.medium.map(rates => Int(rates.a))]
 }
 
 test "an amount is saved as it was typed, with dots, commas or neither" with test_tabs {
@@ -89,7 +101,6 @@ test "any other use of dots or commas is refused, with a right form" with test_t
 test "an amount with dots has the same limits, and only a payment can be left out" with test_tabs {
   set_time_limit(2m)
   play(() => {
-    bad_price = Ending.refused(["Enter a price from 50,000 to 500,000,000 rupiah."])
     bad_payment = Ending.refused(["Enter an amount in whole rupiah."])
     (place, typed, ending) = each(
       (Place.price, "49.999", bad_price),
@@ -102,6 +113,23 @@ test "an amount with dots has the same limits, and only a payment can be left ou
       (Place.new_sale, "", Ending.saved(none)),
       (Place.correction, "", Ending.saved(none)),
       (Place.correction, " ", Ending.saved(none)),
+    )
+    expect enter(place, typed) == ending
+  })
+}
+
+test "an amount of haulage is from 0 to its own limit" with test_tabs {
+  set_time_limit(2m)
+  play(() => {
+    (place, typed, ending) = each(
+      (Place.delivery, "0", Ending.saved(0)),
+      (Place.delivery, "100.000.000", Ending.saved(100_000_000)),
+      (Place.delivery, "100.000.001", bad_delivery),
+      (Place.delivery, "-1", wrong_form),
+      (Place.cubic_meter, "0", Ending.saved(0)),
+      (Place.cubic_meter, "10.000.000", Ending.saved(10_000_000)),
+      (Place.cubic_meter, "10.000.001", bad_cubic_meter),
+      (Place.cubic_meter, "-1", wrong_form),
     )
     expect enter(place, typed) == ending
   })
@@ -146,13 +174,12 @@ test "whatever is typed is saved as that number, or is refused" (
     }
 
     ending = enter(place, typed)
-    if not is_right {
-      expect ending == wrong_form
-    } else if digits.to_int() is some(amount)
-        and (place != :price or 50_000 <= amount <= 500_000_000) {
-      expect ending == :saved(amount)
-    } else {
-      expect ending == :refused(["Enter a price from 50,000 to 500,000,000 rupiah."])
+    expect ending == match (place, digits.to_int()) {
+      _ if not is_right => wrong_form
+      (:price, some(amount)) if not 50_000 <= amount <= 500_000_000 => bad_price
+      (:delivery, some(amount)) if amount > 100_000_000 => bad_delivery
+      (:cubic_meter, some(amount)) if amount > 10_000_000 => bad_cubic_meter
+      (_, amount) => :saved(amount)
     }
   })
 }

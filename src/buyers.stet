@@ -1,7 +1,8 @@
-// The buyers and their price lists, which the cooperative's office keeps for everyone.
+// The buyers, with the price lists and haulage that the cooperative's office keeps for everyone.
 import calls { Edit }
 import time
 import server/backend { Tx, User }
+import ../share/haulage { Haulage }
 import ../share/java_time { date_in_java }
 import ../share/pattern { Pattern }
 import ../share/prices { PriceList }
@@ -19,17 +20,25 @@ fn Details.new(buyer: Buyer) -> Details {
 pub data DatedPrices { prices: PriceList, day: time.Date }
 
 // `current` is none until the buyer's first price list is entered.
-pub data BuyerReport { key id: Text, details: Details, current: DatedPrices?, pattern: Pattern }
+pub data BuyerReport {
+  key id: Text,
+  details: Details,
+  current: DatedPrices?,
+  haulage: Haulage?,
+  pattern: Pattern,
+}
 
 fn BuyerReport.new(db: State, id: Str, buyer: Buyer) -> BuyerReport {
   current = db.current_prices(id).map(it => DatedPrices { prices: it.prices, day: it.day })
-  BuyerReport { id, details: Details(buyer), current, pattern: learning.pattern_of(db, id) }
+  pattern = learning.pattern_of(db, id)
+  BuyerReport { id, details: Details(buyer), current, haulage: buyer.haulage, pattern }
 }
 
 spec fn is_true_report(report: BuyerReport, db: State) -> Bool {
   current = db.current_prices(report.id)
   learning.is_pattern_of(report.pattern, db, report.id)
     and report.details.name == db.buyers.row(report.id)?.name
+    and report.haulage == db.buyers.row(report.id)?.haulage
     and report.current?.prices == current?.prices
     and report.current?.day == current?.day
 }
@@ -72,6 +81,8 @@ export mutation update(user: User, edit db: State, id: Text, change: Edit<Detail
 
 // A buyer who was listed twice would have their record split in two.
 fn save(edit db: State, id: Str, details: Details) {
+  claim db.buyers.row(id)?.haulage == (old db).buyers.row(id)?.haulage
+
   Details { name, place, phone, is_buying } = details
   key = state.name_key(name)
   is_new_name = db.buyers.get(id).map(it => state.name_key(it.name)) != key
@@ -79,7 +90,7 @@ fn save(edit db: State, id: Str, details: Details) {
     fail calls.invalid("There's already a buyer with that name.", field: "name")
   }
 
-  db.buyers.put(id, Buyer { name, place, phone, is_buying })
+  db.buyers.put(id, Buyer { name, place, phone, is_buying, haulage: db.buyers.get(id)?.haulage })
 }
 
 // Posting the same prices again records that they still stand today. The form begins from none if
@@ -105,4 +116,24 @@ export mutation post_prices(
   posted = PostedPrices { prices, day: date_in_java(tx.now), poster_id: user.id }
   db.price_lists.insert((id, tx.new_id()), posted)
   prices
+}
+
+// The form begins from none if the buyer's haulage hasn't been entered.
+export mutation set_haulage(
+  user: User,
+  edit db: State,
+  id: Text,
+  change: Edit<Haulage?>,
+) -> Haulage? {
+  claim if succeeds {
+    (old db).buyers.row(id) is some(was) and db.buyers.row(id) == Buyer { ..was, haulage: result }
+  }
+
+  // So no price list is made fresh, and no sale or grading record changes.
+  claim identical(db, State { ..old db, buyers: db.buyers })
+
+  var buyer = access.buyer(db, user, id, :keep_buyers)
+  buyer.haulage = change.over(buyer.haulage) else fail calls.invalid("Enter both amounts.")
+  db.buyers.put(id, buyer)
+  buyer.haulage
 }

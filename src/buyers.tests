@@ -1,5 +1,7 @@
+import tasks
 import test_tabs { css }
 import server/scenarios { TestClient }
+import ../share/haulage { DeliveryCost, VolumeCost }
 import ../share/prices { Rates }
 import ./account { signed_in }
 import ./logs { table_rows }
@@ -26,6 +28,12 @@ pub fn add_buyer(office: TestClient, name: Str, prices: PriceList) -> Text {
   id = office.send(Server.buyers.add(named(name)))
   set_prices(office, id, prices)
   id
+}
+
+pub fn enter_haulage(office: TestClient, id: Str, delivery: DeliveryCost, cubic_meter: VolumeCost) {
+  current = office.send(Server.buyers.one(id)).haulage
+  entered = Haulage { per_delivery: delivery, per_cubic_meter: cubic_meter }
+  _ = office.send(Server.buyers.set_haulage(id, Edit.of(current, some(entered))))
 }
 
 pub const usual_prices = medium_prices(4_000, 3_000, 2_000, 1_000)
@@ -91,7 +99,62 @@ test "a new price list stands even if the server's clock has been set back" {
   })
 }
 
+test "only the office changes haulage, which outlasts a change of details and a restart" {
+  play(() => {
+    (sri, joko) = (member("sri"), member("joko", each(:grader, :manager)))
+    id = add_buyer(joko, "Jati Mulya", usual_prices)
+    expect sri.send(Server.buyers.one(id)).haulage is none
+    enter_haulage(joko, id, 50_000, 0)
+    expect enter_haulage(sri, id, 0, 0) fails e and e.kind is :forbidden
+    _ = joko.send(Server.buyers.update(id, Edit.of(named("Jati Mulya"), named("Jati Baru"))))
+    scenarios.kill()
+    scenarios.start([])
+    expect sri.send(Server.buyers.one(id)).haulage
+      == Haulage { per_delivery: 50_000, per_cubic_meter: 0 }
+  })
+}
+
+test "of two people who enter haulage at once, one is refused, and a renaming undoes neither" {
+  play(() => {
+    (joko, dewi) = (member("joko", :grader), member("dewi", :manager))
+    id = add_buyer(joko, "Jati Mulya", usual_prices)
+    near = Haulage { per_delivery: 1, per_cubic_meter: 2 }
+    far = Haulage { per_delivery: 3, per_cubic_meter: 4 }
+    racers = [
+      joko.new_call(Server.buyers.set_haulage(id, Edit.of(none, some(near)))),
+      dewi.new_call(Server.buyers.set_haulage(id, Edit.of(none, some(far)))),
+      dewi.new_call(Server.buyers.update(id, Edit.of(named("Jati Mulya"), named("Jati Baru")))),
+    ]
+    saved = simulate(only: [], () => tasks.map_index(3, i => racers[i].send().status() == 200))
+    report = joko.send(Server.buyers.one(id))
+    expect saved[0] != saved[1] and report.haulage == (if saved[0] { near } else { far })
+    expect report.details.name == "Jati Baru"
+  })
+}
+
 // ## Through the page
+
+test "a grader enters both amounts of haulage, which a grower then reads" with test_tabs {
+  play(() => {
+    joko = member("joko", :grader)
+    id = add_buyer(joko, "Jati Mulya", usual_prices)
+    growers_tab = member("sri").open_tab("/buyers/{id}")
+    expect growers_tab.is_visible("Haulage hasn't been entered, so it counts as nothing.")
+    expect not growers_tab.is_visible("Update haulage")
+
+    tab = joko.open_tab("/buyers/{id}")
+    tab.click("Update haulage")
+    tab.click("Save")
+    tab.type("Rupiah for each delivery", "50.000")
+    tab.click("Save")
+    expect tab.count(css(".field-error")) == 1 and joko.send(Server.buyers.one(id)).haulage is none
+    tab.type("Rupiah for each cubic meter", "0")
+    tab.click("Save")
+    scenarios.wait(15s)
+    expect growers_tab.texts(css(".haulage > div > *"))
+      == ["Each delivery", "Rp 50,000", "Each cubic meter", "Rp 0"]
+  })
+}
 
 test "a grader adds a buyer and their prices, which a grower then reads" with test_tabs {
   play(() => {

@@ -19,7 +19,7 @@ test "no screen is wider than a phone, or has text that can't be read there"
     sale_id = village.grower.send(Server.receipts.list())[0].id
     buyer: Text = "/buyers/{village.buyer_id}"
     check_fits(village.grower, ["/", "/logs", "/sales/new", "/sales/{sale_id}", "/buyers"])
-    check_fits(village.grader, ["/grading", "/logs/1", buyer, "{buyer}/prices"])
+    check_fits(village.grader, ["/grading", "/logs/1", buyer, "{buyer}/prices", "{buyer}/haulage"])
     check_fits(signed_in("admin"), ["/people", "/sales"])
   })
 }

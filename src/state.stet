@@ -7,6 +7,7 @@ import server/private_rows { Private }
 import server/saved_state
 import server/store
 import ../share/grades { Grade }
+import ../share/haulage { Haulage }
 import ../share/java_time { date_in_java }
 import ../share/prices { PriceList }
 import ../share/timber { Measures }
@@ -79,7 +80,13 @@ pub LogIndexes is store.Indexes<Int, TeakLog> {
   }
 }
 
-pub data Buyer { name: Name, place: Note, phone: Note, is_buying: Bool = true }
+pub data Buyer {
+  name: Name,
+  place: Note,
+  phone: Note,
+  is_buying: Bool = true,
+  haulage: Haulage? = none,  // This is none until it's entered.
+}
 
 // Names that differ only in capitals or spacing have the same key.
 pub fn name_key(name: Str) -> Text {

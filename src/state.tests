@@ -210,6 +210,8 @@ test "a log can't be entered as sold, and a sale can't be recorded in another's 
 test "only a grader or a manager changes buyers and prices" {
   (actor, may) = each((grader, true), (manager, true), (sri, false))
   expect may == is_allowed(actor, db => db.buyers.put("mill", Buyer { ..mill, place: "Jepara" }))
+  hauled = Buyer { ..mill, haulage: Haulage { per_delivery: 1, per_cubic_meter: 0 } }
+  expect may == is_allowed(actor, db => db.buyers.put("mill", hauled))
   signed = PostedPrices { ..posted, poster_id: actor.id }
   expect may == is_allowed(actor, db => db.price_lists.put(("mill", "2"), signed))
 }

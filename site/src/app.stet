@@ -8,6 +8,7 @@ import ./buyer_screen
 import ./buyers_screen
 import ./compare_screen
 import ./grading_screen
+import ./haulage_screen
 import ./log_screen
 import ./logs_screen
 import ./new_sale_screen

@@ -3,6 +3,7 @@ import locale
 import ../../src/account
 import ../../src/buyers
 import ./buyer_forms { EditBuyerDialog }
+import ./figures { rupiah }
 import ./flow_diagram { FlowDiagram }
 import ./grading_record { PatternTable, RecordSummary }
 import ./layout { Shell }
@@ -22,6 +23,7 @@ view BuyerScreen(id: Text) at "/buyers/{id}" in Shell {
     </hgroup>
     if @me.rights.has(:keep_buyers) {
       <button on.click={@is_editing = true}>"Edit details"</button>
+      <a class="button" href="/buyers/{id}/haulage">"Update haulage"</a>
       <a class="button primary" href="/buyers/{id}/prices">"Update prices"</a>
     }
   </header>
@@ -49,6 +51,17 @@ view BuyerScreen(id: Text) at "/buyers/{id}" in Shell {
       <PriceTable prices={current.prices}/>
     } else {
       <p class="empty">"No prices have been entered yet."</p>
+    }
+  </section>
+  <section>
+    <h2>"Haulage"</h2>
+    if @report.haulage is some(haulage) {
+      <dl class="stats haulage">
+        <div><dt>"Each delivery"</dt><dd>{rupiah(haulage.per_delivery)}</dd></div>
+        <div><dt>"Each cubic meter"</dt><dd>{rupiah(haulage.per_cubic_meter)}</dd></div>
+      </dl>
+    } else {
+      <p class="empty">"Haulage hasn't been entered, so it counts as nothing."</p>
     }
   </section>
   if @is_editing {

@@ -1,6 +1,7 @@
-// The fields for a payment and a price. Each gives its draft just the digits, which the draft tests
-// against its type's limits. There are two since a view can't edit a draft of any type.
+// The fields for amounts of money. Each gives its draft just the digits, which the draft tests
+// against its type's limits. Each type has its own, since a view can't edit a draft of any type.
 import editing { Draft }
+import ../../share/haulage { DeliveryCost, VolumeCost }
 import ../../share/prices { Price }
 import ../../src/state { Amount }
 
@@ -34,6 +35,40 @@ pub view PriceInput(label: Str, edit price: Draft<Price>) {
       none => editing.enter_invalid(edit @price, value)
     }}
   />
+}
+
+pub view DeliveryCostField(edit cost: Draft<DeliveryCost>) {
+  <div>
+    <label>
+      "Rupiah for each delivery"
+      <RupiahInput
+        typed={@cost.text()}
+        form-part={edit @cost}
+        required
+        on.input={match digits_of(value) {
+          some(digits) => editing.enter(edit @cost, digits, shown: value)
+          none => editing.enter_invalid(edit @cost, value)
+        }}
+      />
+    </label>
+  </div>
+}
+
+pub view VolumeCostField(edit cost: Draft<VolumeCost>) {
+  <div>
+    <label>
+      "Rupiah for each cubic meter"
+      <RupiahInput
+        typed={@cost.text()}
+        form-part={edit @cost}
+        required
+        on.input={match digits_of(value) {
+          some(digits) => editing.enter(edit @cost, digits, shown: value)
+          none => editing.enter_invalid(edit @cost, value)
+        }}
+      />
+    </label>
+  </div>
 }
 
 view RupiahInput(typed: Str, ...input) {
