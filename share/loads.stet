@@ -26,4 +26,17 @@ pub data Offer {
   prices_day: time.Date?,
   outlook: Outlook,
   by_grade: List<GradeShare>,  // This is empty unless there's an estimate.
+  haulage: Int?,  // For the whole load. This is none until the buyer's haulage is entered.
 }
+
+// An offer that has an estimate.
+pub data Bid { offer: Offer, listed: Int, probable: Int }
+
+pub fn Offer.bid(self) -> Bid? {
+  :estimate(estimate) = @outlook else return none
+  Bid { offer: self, listed: estimate.listed, probable: estimate.probable }
+}
+
+pub fn Bid.haulage(self) -> Int { @offer.haulage else 0 }
+
+pub fn Bid.take_home(self) -> Int { @probable - @haulage() }

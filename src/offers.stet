@@ -1,5 +1,6 @@
 // Compares the buyers for one load.
 import server/backend { User }
+import ../share/haulage { Haulage }
 import ../share/loads { Offer, Piece }
 import ./access
 import ./estimate { is_outlook_for, outlook }
@@ -54,7 +55,11 @@ fn offer(db: State, buyer_id: Str, buyer: Buyer, load: [Piece]) -> Offer {
     []
   }
 
-  Offer { buyer_id, buyer: buyer.name, prices_day: posted?.day, outlook: whole, by_grade }
+  haulage = buyer.haulage.map(it => {
+    it.per_delivery + load.sum(piece => it.for_log(piece.measures.volume()))
+  })
+
+  Offer { buyer_id, buyer: buyer.name, prices_day: posted?.day, outlook: whole, by_grade, haulage }
 }
 
 // ## What the claims compare with
@@ -65,9 +70,16 @@ spec fn is_true_offer(found: Offer, db: State, load: [Piece]) -> Bool {
   posted = db.current_prices(found.buyer_id)
   db.buyers.row(found.buyer_id)?.name == found.buyer
     and found.prices_day == posted?.day
+    and is_haulage_for(found.haulage, load, db.buyers.row(found.buyer_id)?.haulage)
     and is_outlook_for(found.outlook, load, pattern, posted?.prices)
     and match found.outlook {
       :estimate(whole) => are_workings(found.by_grade, whole, load, pattern, posted?.prices)
       else => found.by_grade.is_empty()
     }
+}
+
+spec fn is_haulage_for(found: Int?, load: [Piece], entered: Haulage?) -> Bool {
+  haulage = entered else return found is none
+  by_volume = load.sum(piece => haulage.per_cubic_meter * piece.measures.volume() / 1_000)
+  found is some(cost) and cost == haulage.per_delivery + by_volume
 }

@@ -1,11 +1,13 @@
 import calls { Edit }
 import test_tabs { css }
-import server/scenarios { becomes_true, wait }
+import server/scenarios { becomes_true, kill, start, wait }
 import ./account { signed_in }
-import ./buyers { Details, add_buyer, medium_prices, named, set_prices }
+import ./buyers { Details, add_buyer, enter_haulage, medium_prices, named, set_prices }
 import ./logs { medium_log }
 import ./main { play }
+import ./market { Market }
 import ./people { member }
+import ./receipts
 import ./sales { Village, a_as_b }
 import ../share/grades { Grade }
 
@@ -33,7 +35,8 @@ test "a grower sees that the best price list brings the worst payment" with test
       "Of those with an estimate, Raja Kayu promises the most, but Jati Mulya would probably pay Rp 300,000 more.",
     ]
     expect tab.texts(css(".bid h3, .bid .badge, .probable")) == [
-      "Jati Mulya", "Best payment", "Rp 1,100,000", "Raja Kayu", "Best price list", "Rp 800,000",
+      "Jati Mulya", "Best take-home", "Best payment", "Rp 1,100,000",
+      "Raja Kayu", "Best price list", "Rp 800,000",
     ]
     expect tab.texts(css(".sums > span")) == [
       "Their list says Rp 1,100,000",
@@ -145,7 +148,7 @@ test "buyers who tie share a badge, and one with no estimate takes none away" wi
     _ = village.graded_log(:a)
     tab = village.grower.open_tab("/")
     expect tab.texts(css(".bid h3, .bid .badge")) == [
-      "Jati Mulya", "Best payment", "Kembar", "Best payment",
+      "Jati Mulya", "Best take-home", "Best payment", "Kembar", "Best take-home", "Best payment",
       "Licik", "Best price list", "Murah", "Best price list",
     ]
     expect tab.texts(css(".finding h2")) == ["The best price list isn't the best payment"]
@@ -162,7 +165,7 @@ test "a buyer who no longer buys is left out, though a sale to them can still be
   })
 }
 
-fn stop_buying(village: Village, id: Str, name: Str) {
+pub fn stop_buying(village: Village, id: Str, name: Str) {
   closing = Edit.of(named(name), Details { ..named(name), is_buying: false })
   _ = village.grader.send(Server.buyers.update(id, closing))
 }
@@ -259,5 +262,75 @@ test "the workings can be read on a phone" with test_tabs {
     tab.resize(360, 740)
     tab.click("How this was worked out for Jati Mulya")
     expect not tab.overflows_horizontally(css(".workings small"))
+  })
+}
+
+// ## Haulage
+
+pub const card_figures = css(".bid :is(h3, .badge, .probable, .take-home > span)")
+
+test "cards go by take-home, while the headline and the old badges are about payment"
+    with test_tabs {
+  play(() => {
+    tab = Market().grower.open_tab("/")
+    expect tab.texts(card_figures) == [
+      "Jati Mulya", "Best take-home",
+      "Rp 2,900,000", "Haulage Rp 50,000", "Take-home Rp 2,850,000",
+      "Raja Kayu", "Best payment", "Best price list",
+      "Rp 2,930,000", "Haulage Rp 280,000", "Take-home Rp 2,650,000",
+    ]
+    expect tab.texts(css(".finding h2, .finding p")) == [
+      "This time, the best price list holds up",
+      "Even after their grading, nobody with an estimate beats Raja Kayu.",
+      "Jati Mulya leaves Rp 200,000 more after haulage than Raja Kayu.",
+    ]
+    expect tab.texts(css(".no-estimate a")) == ["Sumber Baru"]
+    expect not tab.has_text(css("main"), "hasn't been entered")
+  })
+}
+
+test "a card says when haulage hasn't been entered, and its take-home may be negative"
+    with test_tabs {
+  play(() => {
+    village = Village()
+    _ = (village.sell([(:c, :c)]), village.graded_log(:c))
+    tab = village.grower.open_tab("/")
+    expect tab.texts(card_figures)
+      == ["Jati Mulya", "Rp 200,000", "Haulage Rp 0", "Take-home Rp 200,000"]
+    expect tab.has_text(css(".bid"), "Haulage hasn't been entered, so it counts as nothing.")
+
+    enter_haulage(village.grader, village.buyer_id, 250_000, 0)
+    wait(15s)
+    expect tab.texts(card_figures)
+      == ["Jati Mulya", "Rp 200,000", "Haulage Rp 250,000", "Take-home −Rp 50,000"]
+    expect not tab.has_text(css(".bid"), "hasn't been entered")
+  })
+}
+
+test "haulage is rounded down for each log, and leaves receipts and old prices as they were"
+    with test_tabs {
+  play(() => {
+    market = Market()
+    wait(24h * 61)
+    (sri, joko) = (signed_in("sri"), signed_in("joko"))
+    receipts = sri.send(Server.receipts.list()).map(it => sri.send(Server.receipts.one(it.id)))
+    form = joko.open_tab("/buyers/{market.jati}/haulage")
+    form.type("Rupiah for each cubic meter", "33.333")
+    form.click("Save")
+    if each(false, true) {
+      kill()
+      start([])
+    }
+
+    tab = sri.open_tab("/")
+    expect tab.texts(card_figures)[..5] == [
+      "Jati Mulya",
+      "Best take-home",
+      "Rp 2,900,000",
+      "Haulage Rp 79,997",
+      "Take-home Rp 2,820,003",
+    ]
+    expect tab.has_text(css(`.bid[aria-label="Jati Mulya"]`), "These prices are from Mar 1, 2027")
+    expect receipts.map(it => sri.send(Server.receipts.one(it.summary.id))) == receipts
   })
 }

@@ -1,6 +1,8 @@
 .bid { --gap: 0.625rem }
-.top, .sums { display: flex; flex-wrap: wrap; align-items: baseline; justify-content: space-between; gap: 0.25rem 1rem }
+.top, .sums, .take-home { display: flex; flex-wrap: wrap; align-items: baseline; justify-content: space-between; gap: 0.25rem 1rem }
 .sums { max-width: none; color: var(--muted-foreground) }
+.take-home { max-width: none; padding-top: 0.5rem; border-top: 1px solid var(--border) }
+.take-home strong { font-size: 1.125rem; font-variant-numeric: tabular-nums }
 
 h3 { font-size: 1.125rem }
 h3 a { color: inherit; text-decoration: none }

@@ -1,11 +1,10 @@
-// One buyer's estimate, beside what their price list promises.
+// One buyer's estimate, beside what their price list promises and what's left after haulage.
 import locale
 import time
 import ../../share/java_time { date_in_java }
-import ../../share/loads { Offer }
+import ../../share/loads { Bid, Offer }
 import ../../share/pattern { enough_logs }
 import ./figures { Change, rupiah }
-import ./ranking { Bid }
 import ./workings { Workings }
 
 const days_prices_stay_fresh = 60
@@ -18,6 +17,9 @@ pub view BidCard(bid: Bid, among: [Bid]) {
     <div class="top">
       <div class="row">
         <h3><a href="/buyers/{@offer.buyer_id}">{@offer.buyer}</a></h3>
+        if among.size > 1 and among.all(it => it.take_home() <= bid.take_home()) {
+          <span class="badge primary">"Best take-home"</span>
+        }
         if among.size > 1 and among.all(it => it.probable <= bid.probable) {
           <span class="badge success">"Best payment"</span>
         }
@@ -35,6 +37,7 @@ pub view BidCard(bid: Bid, among: [Bid]) {
       <span>"Their list says {rupiah(bid.listed)}"</span>
       <span>"Their grading: " <Change amount={bid.probable - bid.listed}/></span>
     </p>
+    <TakeHome bid={bid}/>
     <Cautions offer={@offer}/>
     <Workings offer={@offer}/>
   </div>
@@ -49,6 +52,16 @@ view PaymentBar(bid: Bid, longest: Int) {
     <span class="paid" style.width="{@paid}%"></span>
     if @lost > 0.0 { <span class="lost shift-down" style.width="{@lost}%"></span> }
   </div>
+}
+
+view TakeHome(bid: Bid) {
+  <p class="take-home">
+    <span class="muted">"Haulage {rupiah(bid.haulage())}"</span>
+    <span>"Take-home " <strong class.danger={bid.take_home() < 0}>{rupiah(bid.take_home())}</strong></span>
+  </p>
+  if bid.offer.haulage is none {
+    <small class="muted">"Haulage hasn't been entered, so it counts as nothing."</small>
+  }
 }
 
 view Cautions(offer: Offer) {

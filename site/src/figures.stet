@@ -9,7 +9,9 @@ pub fn cubic_meters(liters: Int) -> Text {
 
 pub fn dimensions(measures: Measures) -> Text { "{measures.diameter} × {measures.length}\u{a0}cm" }
 
-pub fn rupiah(amount: Int) -> Text { "Rp {locale.number(amount)}" }
+pub fn rupiah(amount: Int) -> Text {
+  "{if amount < 0 { "−" } else { "" }}Rp {locale.number(amount.abs())}"
+}
 
 pub fn percent(part: Int, whole: Int) -> Text { locale.percent(F64(part) / F64(whole)) }
 
@@ -19,6 +21,6 @@ pub view Change(amount: Int?) {
     none => <span class="muted">"–"</span>
     some(0) => <span class="muted">"No change"</span>
     some(gain) if gain > 0 => <span class="success">"+{rupiah(gain)}"</span>
-    some(loss) => <span class="danger">"−{rupiah(-loss)}"</span>
+    some(loss) => <span class="danger">{rupiah(loss)}</span>
   }
 }

@@ -1,19 +1,19 @@
-// What each buyer would probably pay, best first, and why the rest have no estimate.
+// What each buyer would probably pay, best take-home first, and why the rest have no estimate.
 import icons { Icon }
 import locale
 import ../../share/loads { Offer, Outlook }
 import ../../src/buyers
 import ./bid_card { BidCard }
 import ./figures { rupiah }
-import ./ranking { Finding }
+import ./ranking { Finding, Upset }
 
 pub view OfferList(offers: [Offer]) {
   live bids = ranking.ranked(offers)
   live unranked = offers.filter(offer => offer.outlook is not :estimate(_))
 
   if offers.is_empty() { <NoOffers/> }
-  if ranking.finding(@bids) is some(finding) { <Headline finding={finding}/> }
-  for bid in @bids key bid.offer.buyer_id { <BidCard bid={bid} among={@bids}/> }
+  if ranking.finding(@bids) is some(finding) { <Headline finding={finding} upset={ranking.upset_by_haulage(@bids)}/> }
+  for bid in ranking.by_take_home(@bids) key bid.offer.buyer_id { <BidCard bid={bid} among={@bids}/> }
   if not @unranked.is_empty() { <NoEstimate offers={@unranked}/> }
 }
 
@@ -49,7 +49,7 @@ view NoEstimate(offers: [Offer]) {
   </div>
 }
 
-view Headline(finding: Finding) {
+view Headline(finding: Finding, upset: Upset?) {
   <div class="end-grain finding" role="status">
     <Icon name={icons.scale}/>
     match finding {
@@ -71,6 +71,13 @@ view Headline(finding: Finding) {
           "."
         </p>
       }
+    }
+    if upset is some(it) {
+      <p>
+        "{it.nearer.offer.buyer} leaves "
+        <strong>"{rupiah(it.amount)} more"</strong>
+        " after haulage than {it.payer.offer.buyer}."
+      </p>
     }
   </div>
 }

@@ -1,7 +1,5 @@
 // Puts the buyers who have an estimate in order, and says what the comparison shows.
-import ../../share/loads { Estimate, Offer }
-
-pub data Bid { offer: Offer, listed: Int, probable: Int }
+import ../../share/loads { Bid, Estimate, Offer }
 
 // The best probable payment comes first.
 pub fn ranked(offers: [Offer]) -> List<Bid> {
@@ -16,12 +14,15 @@ pub fn ranked(offers: [Offer]) -> List<Bid> {
       and bid.offer.outlook == :estimate(Estimate { listed: bid.listed, probable: bid.probable })
   }
 
-  bids = offers.filter_map(offer => {
-    :estimate(estimate) = offer.outlook else return none
-    some(Bid { offer, listed: estimate.listed, probable: estimate.probable })
-  })
+  offers.filter_map(offer => offer.bid()).sorted_by(bid => (-bid.probable, -bid.listed))
+}
 
-  bids.sorted_by(bid => (-bid.probable, -bid.listed))
+// The order of the cards. Bids that take home the same stay in the order that they came in.
+pub fn by_take_home(bids: [Bid]) -> List<Bid> {
+  claim is_permutation(result, bids)
+  claim every i in 1..result.size { result[i - 1].take_home() >= result[i].take_home() }
+
+  bids.sorted_by(bid => -bid.take_home())
 }
 
 // `tempting` is the buyer with the best price list, and `best` the one with the best payment.
@@ -36,6 +37,25 @@ pub fn finding(bids: [Bid]) -> Finding? {
   tempting = try bids.max_by(bid => (bid.listed, bid.probable))
   if tempting.probable == best.probable { return :list_holds(best) }
   :list_misleads(tempting, best, tempting.probable == worst.probable)
+}
+
+// `nearer` has the best take-home, which is `amount` more than that of `payer`, who pays the most.
+pub data Upset { nearer: Bid, payer: Bid, amount: Int }
+
+// There's none if any buyer with the best payment also has the best take-home.
+pub fn upset_by_haulage(bids: [Bid]) -> Upset? {
+  claim (result is none)
+    == (bids.is_empty() or any bid in bids { pays_most(bid, bids) and leaves_most(bid, bids) })
+  claim if result is some(upset) {
+    leaves_most(upset.nearer, bids)
+      and pays_most(upset.payer, bids)
+      and upset.amount == upset.nearer.take_home() - upset.payer.take_home() > 0
+  }
+
+  nearer = try bids.max_by(bid => bid.take_home())
+  payer = try bids.max_by(bid => (bid.probable, bid.take_home()))
+  amount = nearer.take_home() - payer.take_home()
+  if amount == 0 { none } else { Upset { nearer, payer, amount } }
 }
 
 // ## What the claims compare with
@@ -60,6 +80,10 @@ spec fn is_true_of(found: Finding, bids: [Bid]) -> Bool {
 
 spec fn pays_most(bid: Bid, bids: [Bid]) -> Bool {
   bids.has(bid) and every other in bids { other.probable <= bid.probable }
+}
+
+spec fn leaves_most(bid: Bid, bids: [Bid]) -> Bool {
+  bids.has(bid) and every other in bids { other.take_home() <= bid.take_home() }
 }
 
 spec fn lists_most(bid: Bid, bids: [Bid]) -> Bool {
