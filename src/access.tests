@@ -3,6 +3,7 @@ import server/access_test { Customer }
 import server/scenarios { Reply, TestClient, anonymous, wait }
 import server/two_worlds
 import ../share/loads { Piece }
+import ../share/plan { Choices, LoadLog }
 import ../share/timber { Measures }
 import ./account { joined, signed_in }
 import ./buyers { add_buyer, usual_prices }
@@ -13,6 +14,7 @@ import ./main { play }
 import ./people { invited, member }
 import ./sales { Terms, Verdict, Village, a_as_b, sold_as }
 import ./offers
+import ./plans
 
 // This fails if a grower can see or change what's another's, or if anyone can use what isn't for
 // their role. It finds each export by itself.
@@ -23,6 +25,7 @@ test "each route keeps users apart" with scenarios {
     :shared("/_calls/reset/*"),
     :shared(buyer_reports),
     :shared("/_calls/offers/compare"),
+    :shared("/_calls/plans/best"),
   ])
 }
 
@@ -46,15 +49,17 @@ test "nobody else can tell what a grower was paid" with scenarios {
   two_worlds.run(play, worlds => {
     village = Village()
     verdicts = [a_as_b(village.graded_log(:a))]
+    outsiders = [member("budi"), village.grader, signed_in("admin")]
     _ = worlds.secretly_either(
       owner: village.grower,
-      outsiders: [member("budi"), village.grader, signed_in("admin")],
+      outsiders: outsiders,
       () => village.grower.post_call(Server.sales.record(verdicts, Terms {
         ..village.terms(),
         paid: 290_000,
       })),
       () => village.grower.post_call(Server.sales.record(verdicts, village.terms())),
     )
+    for outsider in outsiders { ask_for_estimate(outsider) }
   })
 }
 
@@ -142,8 +147,10 @@ test "a newcomer can't tell that anything has been sold" with scenarios {
 
 // This load gets an estimate, which few of those that two_worlds makes up would.
 fn ask_for_estimate(client: TestClient) {
-  offers = client.send(Server.offers.compare([Piece { measures: medium_log, grade: :a }]))
-  expect offers[0].outlook is :estimate(_)
+  piece = Piece { measures: medium_log, grade: :a }
+  expect client.send(Server.offers.compare([piece]))[0].outlook is :estimate(_)
+  plan = client.send(Server.plans.best([LoadLog { number: 1, piece }], Choices {}))
+  expect plan.parts.size == 1
 }
 
 fn sell_and_cancel(village: Village, verdict: Verdict) -> Reply {

@@ -1,6 +1,6 @@
 import calls { Edit }
 import test_tabs { css }
-import server/scenarios { becomes_true, kill, start, wait }
+import server/scenarios { TestClient, becomes_true, kill, start, wait }
 import ./account { signed_in }
 import ./buyers { Details, add_buyer, enter_haulage, medium_prices, named, set_prices }
 import ./logs { medium_log }
@@ -158,16 +158,16 @@ test "buyers who tie share a badge, and one with no estimate takes none away" wi
 test "a buyer who no longer buys is left out, though a sale to them can still be recorded" {
   play(() => {
     village = village_with_history()
-    stop_buying(village, village.buyer_id, "Jati Mulya")
+    stop_buying(village.grader, village.buyer_id, "Jati Mulya")
     offers = village.grower.send(Server.offers.compare([Piece { measures: medium_log, grade: :a }]))
     expect offers.map(it => it.buyer) == ["Raja Kayu"]
     expect village.grower.send(Server.sales.record([a_as_b(6)], village.terms())) succeeds
   })
 }
 
-pub fn stop_buying(village: Village, id: Str, name: Str) {
+pub fn stop_buying(office: TestClient, id: Str, name: Str) {
   closing = Edit.of(named(name), Details { ..named(name), is_buying: false })
-  _ = village.grader.send(Server.buyers.update(id, closing))
+  _ = office.send(Server.buyers.update(id, closing))
 }
 
 const none_buying = "None of the buyers is buying now. See the buyers"
@@ -176,7 +176,7 @@ test "when every buyer has stopped, a grower is told so, and is led to their lis
   play(() => {
     village = Village()
     _ = village.graded_log(:a)
-    stop_buying(village, village.buyer_id, "Jati Mulya")
+    stop_buying(village.grader, village.buyer_id, "Jati Mulya")
     tab = village.grower.open_tab("/")
     expect tab.texts(css(".empty")) == [none_buying]
     tab.click("See the buyers")
@@ -193,7 +193,7 @@ test "what the screens say of the buyers is true, however many there are and hav
     (buying, stopped) = (each(0..=1), each(0..=2))
     for i in 0..buying + stopped {
       id = village.grader.send(Server.buyers.add(named("Mill {i}")))
-      if i < stopped { stop_buying(village, id, "Mill {i}") }
+      if i < stopped { stop_buying(village.grader, id, "Mill {i}") }
     }
 
     wait(15s)

@@ -5,6 +5,7 @@ import error
 import server/backend { User }
 import server/private_rows { Private }
 import ../share/loads { Offer, Piece }
+import ../share/plan { Choices, LoadLog, Plan }
 import ./access
 import ./account { Me }
 import ./buyers { BuyerReport }
@@ -12,6 +13,7 @@ import ./corrections
 import ./grading
 import ./logs { ListedLog, LogStory, ReadyLog }
 import ./offers
+import ./plans
 import ./receipts { Line, Receipt, Summary }
 import ./sight
 import ./state { CanceledLog, Payment, Sale, Sold, State, TeakLog }
@@ -26,6 +28,7 @@ pub type Query =
   | ready_logs
   | log(Int)
   | offers(List<Piece>)
+  | plan(List<LoadLog>, Choices)
   | sales
   | sale(Text)
   | canceled_lines(Text)
@@ -38,6 +41,7 @@ type Reply =
   | ready_logs(List<ReadyLog>)
   | log(LogStory)
   | offers(List<Offer>)
+  | plan(Plan)
   | sales(List<Summary>)
   | sale(Receipt)
   | lines(List<Line>)
@@ -76,6 +80,7 @@ fn answer(user: User, db: State, query: Query) -> Reply {
     :ready_logs => :ready_logs(logs.ready(user, db))
     :log(number) => :log(logs.one(user, db, number))
     :offers(load) => :offers(offers.compare(user, db, load))
+    :plan(load, choices) => :plan(plans.best(user, db, load, choices))
     :sales => :sales(receipts.list(user, db))
     :sale(id) => :sale(receipts.one(user, db, id))
     :canceled_lines(id) => :lines(receipts.canceled_lines(user, db, id))

@@ -9,6 +9,7 @@ import ./grading
 import ./logs
 import ./offers
 import ./people
+import ./plans
 import ./receipts
 import ./reset
 import ./sales
@@ -30,6 +31,7 @@ pub fn add(edit router: backend.Router) {
   logs.add_routes(edit router)
   offers.add_routes(edit router)
   people.add_routes(edit router)
+  plans.add_routes(edit router)
   receipts.add_routes(edit router)
   reset.add_routes(edit router)
   sales.add_routes(edit router)

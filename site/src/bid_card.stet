@@ -57,7 +57,9 @@ view PaymentBar(bid: Bid, longest: Int) {
 view TakeHome(bid: Bid) {
   <p class="take-home">
     <span class="muted">"Haulage {rupiah(bid.haulage())}"</span>
-    <span>"Take-home " <strong class.danger={bid.take_home() < 0}>{rupiah(bid.take_home())}</strong></span>
+    <span>
+      "Take-home " <strong class.danger={bid.take_home() < 0}>{rupiah(bid.take_home())}</strong>
+    </span>
   </p>
   if bid.offer.haulage is none {
     <small class="muted">"Haulage hasn't been entered, so it counts as nothing."</small>

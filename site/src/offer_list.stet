@@ -12,8 +12,12 @@ pub view OfferList(offers: [Offer]) {
   live unranked = offers.filter(offer => offer.outlook is not :estimate(_))
 
   if offers.is_empty() { <NoOffers/> }
-  if ranking.finding(@bids) is some(finding) { <Headline finding={finding} upset={ranking.upset_by_haulage(@bids)}/> }
-  for bid in ranking.by_take_home(@bids) key bid.offer.buyer_id { <BidCard bid={bid} among={@bids}/> }
+  if ranking.finding(@bids) is some(finding) {
+    <Headline finding={finding} upset={ranking.upset_by_haulage(@bids)}/>
+  }
+  for bid in ranking.by_take_home(@bids) key bid.offer.buyer_id {
+    <BidCard bid={bid} among={@bids}/>
+  }
   if not @unranked.is_empty() { <NoEstimate offers={@unranked}/> }
 }
 
