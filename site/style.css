@@ -29,6 +29,10 @@
 .card > details:last-child { border-bottom: 0; padding-bottom: 0 }
 .scrolls { max-height: 45vh; overflow-y: auto; padding: 0.25rem }
 
+/* Figures that are for an earlier load, and the place of those that haven't come yet. */
+.stale { opacity: 0.5 }
+.skeleton { height: 12rem }
+
 .lobby { max-width: 28rem; margin-inline: auto; padding: 10vh 1rem 2rem }
 .sign-in { width: 100%; max-width: 26rem; margin-inline: auto }
 .signed-out { visibility: hidden }

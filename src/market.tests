@@ -2,6 +2,7 @@
 import server/scenarios { TestClient }
 import ../share/grades { Grade }
 import ./buyers { add_buyer, enter_haulage, medium_prices }
+import ./people { member }
 import ./sales { Village }
 
 pub const usual_load: List<Grade> = [:a, :a, :a, :a, :b, :b, :b, :c, :c]
@@ -19,7 +20,9 @@ pub fn Market.new(load: [Grade] = usual_load) -> Market {
   sumber = add_buyer(grader, "Sumber Baru", medium_prices(4_200, 3_400, 2_000, 1_000))
   sell(village, buyer_id, [(10, :a, :a), (10, :b, :b), (10, :c, :c)])
   sell(village, raja, [(8, :a, :a), (2, :a, :b), (5, :b, :b), (5, :b, :c), (10, :c, :c)])
-  sell(village, sumber, [(2, :b, :b)])
+
+  // This is a neighbor's sale, so that canceling it adds no logs to the load.
+  sell(Village { ..village, grower: member("budi") }, sumber, [(2, :b, :b)])
   enter_haulage(grader, buyer_id, 50_000, 0)
   enter_haulage(grader, raja, 100_000, 200_000)
   enter_haulage(grader, sumber, 0, 0)

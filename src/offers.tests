@@ -85,7 +85,7 @@ test "a buyer gets no estimate until they've bought every grade in the load" wit
     reason = "They've never bought a grade C log from the cooperative."
     expect tab.texts(css(".no-estimate a, .no-estimate small"))
       == ["Jati Mulya", reason, "Raja Kayu", reason]
-    expect not tab.has_text(css("main"), "Rp")
+    expect not tab.has_text(css(".offers"), "Rp")
 
     _ = village.sell([(:c, :d)])
     expect becomes_true(15s, () => tab.texts(css(".probable")) == ["Rp 1,200,000"])
@@ -330,7 +330,10 @@ test "haulage is rounded down for each log, and leaves receipts and old prices a
       "Haulage Rp 79,997",
       "Take-home Rp 2,820,003",
     ]
-    expect tab.has_text(css(`.bid[aria-label="Jati Mulya"]`), "These prices are from Mar 1, 2027")
+    for label in ["Jati Mulya", "Part for Jati Mulya"] {
+      expect tab.has_text(css(".card[aria-label=\"{label}\"]"), "These prices are from Mar 1, 2027")
+    }
+
     expect receipts.map(it => sri.send(Server.receipts.one(it.summary.id))) == receipts
   })
 }

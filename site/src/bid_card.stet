@@ -54,7 +54,7 @@ view PaymentBar(bid: Bid, longest: Int) {
   </div>
 }
 
-view TakeHome(bid: Bid) {
+pub view TakeHome(bid: Bid) {
   <p class="take-home">
     <span class="muted">"Haulage {rupiah(bid.haulage())}"</span>
     <span>
@@ -66,7 +66,7 @@ view TakeHome(bid: Bid) {
   }
 }
 
-view Cautions(offer: Offer) {
+pub view Cautions(offer: Offer) {
   var today = date_in_java(Clock.now())
   live scarce = offer.by_grade
     .filter(share => share.record.total() < enough_logs)

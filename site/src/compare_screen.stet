@@ -1,7 +1,9 @@
-// The first screen: a grower picks a load, and sees what each buyer would probably pay for it.
+// The first screen: a grower picks a load, and sees what each buyer would probably pay for it,
+// and how best to split it.
 import calls
 import icons { Icon }
 import ../../share/loads { Piece }
+import ../../share/plan { Choices, LoadLog }
 import ../../src/account
 import ../../src/logs { ReadyLog }
 import ../../src/offers
@@ -9,20 +11,22 @@ import ./figures { cubic_meters, dimensions }
 import ./grade_mark { GradeMark }
 import ./layout { Shell }
 import ./offer_list { OfferList }
+import ./plan_section { PlanSection }
 import ./trial_logs { Trial, TrialLogs }
 
 // These outlast the screen, so the load is still there after a look at a buyer. Keeping the logs
 // that are left out lets a newly graded one join the load by itself.
 var left_out = Set<Int>()
 var trials = List<Trial>()
+var choices = Choices {}
 
 view CompareScreen() at "/" in Shell {
   live me = await Server.account.me()
   live ready = await Server.logs.ready()
   live ticked = @ready.filter(log => not @left_out.has(log.number))
-  live load = @ticked.map(log => Piece { measures: log.measures, grade: log.grade })
-    + @trials.flat_map(trial => List.filled(trial.count, trial.piece))
-  live volume = @load.sum(piece => Int(piece.measures.volume()))
+  live load = @ticked.map(as_loaded)
+    + @trials.flat_map(it => List.filled(it.count, LoadLog { number: none, piece: it.piece }))
+  live volume = @load.sum(log => Int(log.piece.measures.volume()))
 
   <title>"Compare buyers"</title>
   <header>
@@ -45,6 +49,7 @@ view CompareScreen() at "/" in Shell {
       </hgroup>
       <LogPicker ready={@ready}/>
       <TrialLogs trials={edit @trials} starts_open={@ready.is_empty()}/>
+      if not @load.is_empty() { <a href="#plan">"See the best split"</a> }
     </div>
     if @load.is_empty() {
       <div class="empty">
@@ -55,6 +60,10 @@ view CompareScreen() at "/" in Shell {
       <Offers load={@load}/>
     }
   </div>
+}
+
+fn as_loaded(log: ReadyLog) -> LoadLog {
+  LoadLog { number: log.number, piece: Piece { measures: log.measures, grade: log.grade } }
 }
 
 view LogPicker(ready: [ReadyLog]) {
@@ -93,16 +102,19 @@ view LogPicker(ready: [ReadyLog]) {
   </div>
 }
 
-view Offers(load: List<Piece>) {
-  live latest = Server.offers.compare(load)
+view Offers(load: List<LoadLog>) {
+  live latest = Server.offers.compare(load.map(log => log.piece))
   live shown = calls.keep_previous(@latest)
 
-  // The last load's figures stay, dimmed, until those for this one have come.
-  <div class="stack" class.stale={@shown.is_stale} aria-busy={@latest is none}>
-    if @shown.value is some(found) {
-      <OfferList offers={found}/>
-    } else {
-      <div class="skeleton"></div>
-    }
+  <div class="stack">
+    // The last load's figures stay, dimmed, until those for this one have come.
+    <div class="stack offers" class.stale={@shown.is_stale} aria-busy={@latest is none}>
+      if @shown.value is some(found) {
+        <OfferList offers={found}/>
+      } else {
+        <div class="skeleton"></div>
+      }
+    </div>
+    <PlanSection load={load} offers={@shown.value else []} choices={edit @choices}/>
   </div>
 }

@@ -1,0 +1,211 @@
+// What the first screen says of a load's plan.
+import test_tabs { BrowserTab, css }
+import server/scenarios { wait }
+import ./account { signed_in }
+import ./buyers { enter_haulage }
+import ./corrections { seen_sale }
+import ./main { play }
+import ./market { Market }
+import ./offers { card_figures, stop_buying }
+import ./receipts
+
+with scenarios, test_tabs
+
+// Returns the outcome, each part's buyer, logs and take-home, and what stays at home.
+pub fn shown_plan(tab: BrowserTab) -> List<Text> {
+  tab.texts(css(".plan :is(.outcome p, h3, .log-names, .list small, .take-home strong)"))
+}
+
+const three_parts: List<Text> = [
+  "To Raja Kayu", "Logs 1–4", "Rp 1,700,000",
+  "To Sumber Baru", "Logs 5–7", "Rp 1,020,000",
+  "To Jati Mulya", "Logs 8, 9", "Rp 350,000",
+]
+
+const usual_plan: List<Text> =
+  ["Total take-home Rp 3,070,000", "That's Rp 220,000 more than Jati Mulya alone."] + three_parts
+
+const without_sumber: List<Text> = [
+  "Total take-home Rp 2,950,000",
+  "That's Rp 100,000 more than Jati Mulya alone.",
+  "To Raja Kayu",
+  "Logs 1–4",
+  "Rp 1,700,000",
+  "To Jati Mulya",
+  "Logs 5–7",
+  "Logs 8, 9",
+  "Rp 1,250,000",
+]
+
+const no_estimate = "No buyer who may be used has an estimate."
+const not_worth_it = "Not worth hauling in this plan."
+
+fn guess(tab: BrowserTab, grade: Str, count: Int) {
+  tab.click("Try logs that aren't graded yet")
+  tab.type("Diameter (cm)", "25")
+  tab.type("Length (cm)", "204")
+  tab.type("Likely grade", grade)
+  tab.type("How many", "{count}")
+  tab.click("Add to the load")
+}
+
+test "the plan sends each grade where it does best, even to a buyer with no estimate for it all" {
+  play(() => {
+    tab = Market().grower.open_tab("/")
+    expect shown_plan(tab) == usual_plan and tab.texts(css(".no-estimate a")) == ["Sumber Baru"]
+    expect tab.texts(css(".part :is(.top p, .take-home .muted, .warning)")) == [
+      "4 logs, 0.400 m³",
+      "probably Rp 1,880,000",
+      "Haulage Rp 180,000",
+      "3 logs, 0.300 m³",
+      "probably Rp 1,020,000",
+      "Haulage Rp 0",
+      "A rough guess: they've bought only 2 logs of grade B.",
+      "2 logs, 0.200 m³",
+      "probably Rp 400,000",
+      "Haulage Rp 50,000",
+    ]
+  })
+}
+
+test "the plan keeps to the number of buyers that the grower allows" {
+  play(() => {
+    tab = Market().grower.open_tab("/")
+    tab.click("At most 2 buyers")
+    expect shown_plan(tab) == [
+      "Total take-home Rp 2,980,000",
+      "That's Rp 130,000 more than Jati Mulya alone.",
+      "To Raja Kayu",
+      "Logs 1–4",
+      "Logs 8, 9",
+      "Rp 1,960,000",
+      "To Sumber Baru",
+      "Logs 5–7",
+      "Rp 1,020,000",
+    ]
+    tab.click("At most 1 buyer")
+    expect shown_plan(tab) == [
+      "Total take-home Rp 2,850,000",
+      "To Jati Mulya",
+      "Logs 1–4",
+      "Logs 5–7",
+      "Logs 8, 9",
+      "Rp 2,850,000",
+    ]
+  })
+}
+
+test "of equal plans, the one with the fewest buyers is shown" {
+  play(() => {
+    expect shown_plan(Market([:a, :a, :c, :c]).grower.open_tab("/"))
+      == ["Total take-home Rp 1,150,000", "To Jati Mulya", "Logs 1, 2", "Logs 3, 4", "Rp 1,150,000"]
+  })
+}
+
+test "a guessed log that nobody has an estimate for stays at home, and the rest are still planned" {
+  play(() => {
+    tab = Market().grower.open_tab("/")
+    guess(tab, "D", 1)
+    expect tab.count(css(".bid")) == 0
+    expect shown_plan(tab)
+      == ["Total take-home Rp 3,070,000"]
+        + three_parts
+        + ["Staying at home", "1 guessed log of 25 × 204 cm", no_estimate]
+  })
+}
+
+test "guessed logs are planned with the graded ones, and unticked ones aren't" {
+  play(() => {
+    tab = Market([:a, :b]).grower.open_tab("/")
+    tab.click("Log 1, grade A")
+    guess(tab, "B", 2)
+    expect shown_plan(tab) == [
+      "Total take-home Rp 1,020,000",
+      "To Sumber Baru",
+      "Log 2; 2 guessed logs of 25 × 204 cm",
+      "Rp 1,020,000",
+    ]
+  })
+}
+
+test "leaving a buyer out changes only the plan, which also follows a canceled sale" {
+  play(() => {
+    market = Market()
+    tab = market.grower.open_tab("/")
+    cards = tab.texts(card_figures)
+    tab.click("Buyers to use: 3 of 3")
+    tab.click("Use Sumber Baru")
+    expect shown_plan(tab) == without_sumber and tab.is_visible("Buyers to use: 2 of 3")
+    expect tab.texts(card_figures) == cards and tab.texts(css(".no-estimate a")) == ["Sumber Baru"]
+    tab.click("Use Sumber Baru")
+    expect shown_plan(tab) == usual_plan
+
+    admin = signed_in("admin")
+    [sale] = admin.send(Server.receipts.list()).filter(it => it.buyer_id == market.sumber)
+      else panic("they've had just one sale")
+    admin.send(Server.corrections.cancel(seen_sale(admin, sale.id)))
+    wait(15s)
+    expect shown_plan(tab) == without_sumber
+  })
+}
+
+test "a buyer who is left out counts toward neither the gain nor a log's reason to stay" {
+  play(() => {
+    tab = Market([:b, :c]).grower.open_tab("/")
+    tab.click("Buyers to use: 3 of 3")
+    tab.click("Use Jati Mulya")
+    expect tab.is_visible("That's Rp 110,000 more than Raja Kayu alone.")
+    tab.click("Use Raja Kayu")
+    expect shown_plan(tab) == [
+      "Total take-home Rp 340,000", "To Sumber Baru", "Log 1", "Rp 340,000",
+      "Staying at home", "Log 2", no_estimate,
+    ]
+  })
+}
+
+test "the choices last as long as the ticked logs do" {
+  play(() => {
+    tab = Market().grower.open_tab("/")
+    tab.click("Log 9, grade C")
+    tab.click("At most 2 buyers")
+    tab.click("Buyers to use: 3 of 3")
+    tab.click("Use Raja Kayu")
+    chosen = shown_plan(tab)
+    tab.click("My logs")
+    tab.click("Compare")
+    expect shown_plan(tab) == chosen and tab.is_visible("Buyers to use: 2 of 3")
+    expect tab.attribute("At most 2 buyers", "aria-pressed") == "true"
+    tab.reload()
+    expect shown_plan(tab) == usual_plan
+  })
+}
+
+test "a log that isn't worth hauling stays at home, and the plan says so if all do" {
+  play(() => {
+    market = Market([:b, :b, :b, :c])
+    stop_buying(market.grader, market.raja, "Raja Kayu")
+    enter_haulage(market.grader, market.jati, 250_000, 0)
+    tab = market.grower.open_tab("/")
+    expect shown_plan(tab) == [
+      "Total take-home Rp 1,020,000",
+      "That's Rp 170,000 more than Jati Mulya alone.",
+      "To Sumber Baru",
+      "Logs 1–3",
+      "Rp 1,020,000",
+      "Staying at home",
+      "Log 4",
+      not_worth_it,
+    ]
+
+    for number in 1..=3 { tab.click("Log {number}, grade B") }
+    expect tab.has_text(css(".bid"), "Take-home −Rp 50,000")
+    expect shown_plan(tab) == [
+      "Everything stays at home.",
+      "Total take-home Rp 0",
+      "That's Rp 50,000 more than Jati Mulya alone.",
+      "Staying at home",
+      "Log 4",
+      not_worth_it,
+    ]
+  })
+}
