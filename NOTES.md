@@ -62,7 +62,7 @@ Amounts:
 - Of equal plans, one with the fewest buyers is taken. The same load, choices and data always give the same plan. Its parts go by take-home.
 - A log that stays at home says either that no buyer who may be used has an estimate for it, or that it isn't worth hauling in this plan.
 - A plan says how much it beats the best take-home for the whole load from one buyer who may be used, if there is one and it does. So one that keeps everything at home says how much that saves.
-- A part with a graded log links to the sale's form, with its buyer chosen, and its logs first and marked. No buyer's grade is filled in, other logs can still be sold, and a half-entered sale isn't lost.
+- A part with a graded log links to the sale's form, with its buyer chosen, and its logs first and marked. No buyer's grade is filled in, other logs can still be sold, and a half-entered sale isn't lost: one that was begun that day from a link to the same buyer comes back as it was, and any other waits for "Continue here". The form warns if the buyer who is chosen isn't the part's.
 - Every date is the one in Java, wherever it's read.
 - A sale's day can't be after today in Java, or before the day that one of its logs was first graded.
 - The sale's form shows each log's grade on the chosen day, and says so where that isn't its latest. Everywhere outside a sale, a log has its latest grade.

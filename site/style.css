@@ -25,6 +25,7 @@
 /* Stet's look would cut these to one line, but they're often the reason for a figure or a refusal. */
 .list small { white-space: normal; overflow-wrap: anywhere }
 .list small.warning { color: var(--warning) }
+.list small.planned { color: var(--success); font-weight: 600 }
 
 .card > details:last-child { border-bottom: 0; padding-bottom: 0 }
 .scrolls { max-height: 45vh; overflow-y: auto; padding: 0.25rem }

@@ -8,6 +8,7 @@ import ./main { play }
 import ./market { Market }
 import ./offers { card_figures, stop_buying }
 import ./receipts
+import ./sales { Interruption, interrupt }
 
 with scenarios, test_tabs
 
@@ -207,5 +208,94 @@ test "a log that isn't worth hauling stays at home, and the plan says so if all 
       "Log 4",
       not_worth_it,
     ]
+  })
+}
+
+// ## From a part to its sale
+
+const sale_rows = css("form .list > li > div")
+const chosen_grades = css("form [aria-pressed=true]")
+
+test "a part leads to its sale, and the plan then covers what's left" {
+  play(() => {
+    market = Market()
+    tab = market.grower.open_tab("/")
+    tab.click("Record this sale to Sumber Baru")
+    if each(false, true) { tab.reload() }
+    expect tab.value("Buyer") == market.sumber and tab.count(chosen_grades) == 0
+    expect tab.texts(sale_rows)
+      == [5, 6, 7].map(number => "Log {number} 25 × 204 cm Planned for Sumber Baru")
+        + [1, 2, 3, 4, 8, 9].map(number => "Log {number} 25 × 204 cm")
+
+    for number in 5..=7 { tab.click("Sold log {number} as B") }
+    tab.click("Record sale of 3 logs")
+    expect tab.title() == "Sale to Sumber Baru"
+    tab.click("Compare")
+    expect shown_plan(tab) == [
+      "Total take-home Rp 2,050,000",
+      "That's Rp 90,000 more than Raja Kayu alone.",
+      "To Raja Kayu",
+      "Logs 1–4",
+      "Rp 1,700,000",
+      "To Jati Mulya",
+      "Logs 8, 9",
+      "Rp 350,000",
+    ]
+  })
+}
+
+test "a part with only guessed logs has no link, and a log from another part can still be sold" {
+  play(() => {
+    tab = Market([:a, :a, :a, :b]).grower.open_tab("/")
+    guess(tab, "C", 2)
+    expect tab.count(css(".part")) == 3
+    expect tab.texts(css(".part a"))
+      == ["Record this sale to Raja Kayu", "Record this sale to Sumber Baru"]
+    tab.click("Record this sale to Sumber Baru")
+    tab.click("Sold log 1 as A")
+    interrupt(tab, each(Interruption.all))
+    expect tab.count(css(".planned")) == 1
+    tab.click("Record sale of 1 log")
+    expect tab.title() == "Sale to Sumber Baru" and tab.is_visible("Log 1")
+  })
+}
+
+test "a half-entered sale to another buyer outlasts a part's link, and that part's sale too" {
+  play(() => {
+    market = Market([:a, :b])
+    tab = market.grower.open_tab("/sales/new")
+    tab.type("Buyer", "Raja Kayu")
+    tab.click("Sold log 1 as B")
+    tab.type("Rupiah paid, if you know yet", "350.000")
+    tab.click("Compare")
+    tab.click("Record this sale to Sumber Baru")
+    expect tab.value("Buyer") == market.sumber and tab.count(chosen_grades) == 0
+    if each(false, true) {
+      tab.click("Sold log 2 as B")
+      tab.click("Record sale of 1 log")
+      tab.visit("/sales/new")
+    } else {
+      tab.click("Continue here")
+    }
+
+    expect tab.texts(chosen_grades) == ["B"]
+    tab.click("Record sale of 1 log")
+    expect market.grower.send(Server.receipts.list())
+      .any(it => it.buyer_id == market.raja and it.paid == 350_000)
+  })
+}
+
+test "a sale that was begun for the part's buyer comes back, with a warning if that was changed" {
+  play(() => {
+    market = Market([:a, :b])
+    tab = market.grower.open_tab("/sales/new?buyer={market.sumber}")
+    tab.click("Sold log 1 as C")
+    is_changed = each(false, true)
+    if is_changed { tab.type("Buyer", "Raja Kayu") }
+    tab.click("Compare")
+    tab.click("Record this sale to Sumber Baru")
+    expect tab.texts(chosen_grades) == ["C"] and tab.count(css(".planned")) == 1
+    expect tab.is_visible("The marked logs were planned for Sumber Baru, who isn't chosen.")
+      == is_changed
   })
 }

@@ -14,11 +14,15 @@ pub fn best_team(outlets: [Outlet], log_count: Size, most_members: Size) -> Team
 
 // `so_far` is what each log gains without these members.
 fn best_from(outlets: [Outlet], from: Size, room: Size, so_far: [Int]) -> Team {
+  claim terminates
+
   var best = Team { members: [], worth: so_far.sum() }
   if room == 0 { return best }
   for first in from..outlets.size {
     outlet = outlets[first]
     raised = List.filled_by(so_far.size, log => max(so_far[log], outlet.gains[log]))
+
+    // allow(deep-input): each call has room for one member fewer, and a plan has at most three.
     rest = best_from(outlets, first + 1, room - 1, raised)
     team = Team { members: [first] + rest.members, worth: rest.worth - outlet.delivery }
     if team.beats(best) { best = team }

@@ -8,7 +8,7 @@ import ../../share/java_time { date_in_java }
 import ../../src/buyers { BuyerReport }
 import ../../src/logs { ReadyLog }
 import ../../src/sales { Terms, Verdict }
-import ../../src/state { Amount }
+import ../../src/state { Amount, Name }
 import ./figures { dimensions }
 import ./grade_mark { GradeMark, GradePicker }
 import ./layout { Field, Shell }
@@ -57,6 +57,10 @@ view SaleForm(ready: [ReadyLog], reports: [BuyerReport], buyer_id: Str) {
       and @verdicts.any(it => it.number == log.number)
   })
 
+  // A plan's link has the numbers of its part's logs.
+  live planned = Set.of(router.fragment().split('.').list().filter_map(it => it.to_int()))
+  live planned_buyer = reports.first_where(report => report.id == buyer_id)?.details.name
+
   fn leave_out(number: Int) { @draft.verdicts.retain(it => it.number.value() != number) }
 
   // A second press takes the log out of the sale.
@@ -85,11 +89,12 @@ view SaleForm(ready: [ReadyLog], reports: [BuyerReport], buyer_id: Str) {
           for verdict in @gone {
             <GoneRow number={verdict.number} on.leave_out={leave_out(verdict.number)}/>
           }
-          for log in ready {
+          for log in ready.sorted_by(it => not @planned.has(it.number)) {
             <LogRow
               log={log}
               ours={grade_on(log, @day)}
               verdict={@verdicts.first_where(it => it.number == log.number)}
+              planned_for={if @planned.has(log.number) { @planned_buyer } else { none }}
               on.pick={pick(log, value)}
             />
           }
@@ -97,6 +102,14 @@ view SaleForm(ready: [ReadyLog], reports: [BuyerReport], buyer_id: Str) {
       </section>
       <section class="card stack stays-in-view">
         <TermsFields reports={reports} entry={edit @draft}/>
+        // A half-entered sale that's brought back may be to another buyer.
+        if not @planned.is_empty()
+            and @draft.buyer_id.text() != buyer_id
+            and @planned_buyer is some(name) {
+          <small class="warning" role="status">
+            "The marked logs were planned for {name}, who isn't chosen."
+          </small>
+        }
         // On a phone, the logs have scrolled away by the time that the day is chosen.
         if not @regraded.is_empty() {
           <small role="status">
@@ -137,7 +150,7 @@ fn verdict_on(log: ReadyLog, theirs: Grade) -> Verdict {
 }
 
 // `ours` is the log's grade on the chosen day.
-view LogRow(log: ReadyLog, ours: Grade?, verdict: Verdict?, on.pick: Grade) {
+view LogRow(log: ReadyLog, ours: Grade?, verdict: Verdict?, planned_for: Name?, on.pick: Grade) {
   live has_changed = verdict is some(chosen) and chosen != verdict_on(log, chosen.theirs)
 
   <li>
@@ -145,6 +158,7 @@ view LogRow(log: ReadyLog, ours: Grade?, verdict: Verdict?, on.pick: Grade) {
     <div>
       "Log {log.number}"
       <small>{dimensions(log.measures)}</small>
+      if planned_for is some(buyer) { <small class="planned">"Planned for {buyer}"</small> }
       match ours {
         none => <small>"It hadn't been graded by that day."</small>
         some(earlier) if earlier != log.grade => {

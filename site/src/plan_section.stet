@@ -101,6 +101,7 @@ view Split(plan: Plan) {
 view PartCard(part: Part) {
   live offer = part.bid.offer
   live volume = part.logs.sum(log => Int(log.piece.measures.volume()))
+  live numbers = part.logs.filter_map(log => log.number).map(number => "{number}")
 
   <div role="group" class="card stack part" aria-label="Part for {@offer.buyer}">
     <div class="top">
@@ -113,5 +114,11 @@ view PartCard(part: Part) {
     <ul class="list scrolls"><LogGroups logs={part.logs}/></ul>
     <TakeHome bid={part.bid}/>
     <Cautions offer={@offer}/>
+    if not @numbers.is_empty() {
+      // The numbers follow a #, which isn't sent, since the server refuses a long address.
+      <a class="button small" href="/sales/new?buyer={@offer.buyer_id}#{@numbers.join(".")}">
+        "Record this sale to {@offer.buyer}"
+      </a>
+    }
   </div>
 }
