@@ -8,6 +8,8 @@ import ./account { signed_in }
 import ./buyers
 import ./logs { table_rows }
 import ./main { play_from }
+import ./offers { card_figures }
+import ./plan_screen { shown_plan }
 import ./receipts
 
 with scenarios
@@ -61,5 +63,46 @@ test "a sale that was canceled earlier opens with no list of logs" with test_tab
   play_as_sri(sri => {
     tab = sri.open_tab("/sales/{sri.send(Server.receipts.list())[1].id}")
     expect tab.has_text(css(".alert"), "sri canceled this sale") and tab.count(css("table")) == 0
+  })
+}
+
+// ## Before haulage
+// The last release without haulage saved the buyers, the sales and the usual load of `Market`.
+
+const market_0: [u8] = embed "old_data/market/state.0"
+const market_1: [u8] = embed "old_data/market/state.1"
+const market_end: [u8] = embed "old_data/market/state.end"
+
+test "buyers who were saved earlier have no haulage, which their cards and parts say"
+    with test_tabs {
+  files: [(Str, [u8])] = [
+    ("data/state.0", market_0),
+    ("data/state.1", market_1),
+    ("data/state.end", market_end),
+  ]
+  play_from(files, () => {
+    tab = signed_in("sri").open_tab("/")
+    expect tab.texts(card_figures) == [
+      "Raja Kayu", "Best take-home", "Best payment", "Best price list",
+      "Rp 2,930,000", "Haulage Rp 0", "Take-home Rp 2,930,000",
+      "Jati Mulya", "Rp 2,900,000", "Haulage Rp 0", "Take-home Rp 2,900,000",
+    ]
+    expect shown_plan(tab) == [
+      "Total take-home Rp 3,300,000",
+      "That's Rp 370,000 more than Raja Kayu alone.",
+      "To Raja Kayu",
+      "Logs 1–4",
+      "Rp 1,880,000",
+      "To Sumber Baru",
+      "Logs 5–7",
+      "Rp 1,020,000",
+      "To Jati Mulya",
+      "Logs 8, 9",
+      "Rp 400,000",
+    ]
+    unentered = "Haulage hasn't been entered, so it counts as nothing."
+    expect tab.count(css(".bid small", text: unentered)) == 2
+    expect tab.count(css(".part small", text: unentered)) == 3
+    expect not tab.has_text(css(".finding"), "after haulage")
   })
 }
