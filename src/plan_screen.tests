@@ -1,9 +1,13 @@
 // What the first screen says of a load's plan.
+import calls { Seen }
 import test_tabs { BrowserTab, css }
 import server/scenarios { wait }
+import ../share/grades { Grade }
 import ./account { signed_in }
 import ./buyers { enter_haulage }
 import ./corrections { seen_sale }
+import ./grading
+import ./logs { LogFacts, medium_log }
 import ./main { play }
 import ./market { Market }
 import ./offers { card_figures, stop_buying }
@@ -297,5 +301,34 @@ test "a sale that was begun for the part's buyer comes back, with a warning if t
     expect tab.texts(chosen_grades) == ["C"] and tab.count(css(".planned")) == 1
     expect tab.is_visible("The marked logs were planned for Sumber Baru, who isn't chosen.")
       == is_changed
+  })
+}
+
+// ## At full size
+
+test "a plan of 1,000 logs fits a phone, follows a change, and leads to its sale" {
+  set_time_limit(5m)
+  play(() => {
+    market = Market([])
+    for _ in 0..10 {
+      for i, number in market.grower.send(Server.logs.add(medium_log, 100)) {
+        seen = Seen.of(LogFacts { number, measures: medium_log, grade: none })
+        market.grader.send(
+          Server.grading.give(seen, if i % 2 == 0 { Grade.b } else { Grade.c }, "")
+        )
+      }
+    }
+
+    tab = market.grower.open_tab("/")
+    tab.resize(360, 740)
+    expect tab.is_visible("Total take-home Rp 269,950,000")
+    expect not tab.overflows_horizontally(css("html, .plan :is(h3, p, a, ul, li > div)"))
+
+    enter_haulage(market.grader, market.sumber, 100_000_000, 0)
+    wait(15s)
+    expect tab.is_visible("Total take-home Rp 249,950,000")
+    tab.click("Record this sale to Jati Mulya")
+    tab.reload()
+    expect tab.count(css(".planned")) == 1_000
   })
 }
