@@ -151,7 +151,7 @@ test "a grader enters both amounts of haulage, which a grower then reads" with t
     tab.type("Rupiah for each cubic meter", "0")
     tab.click("Save")
     scenarios.wait(15s)
-    expect growers_tab.texts(css(".haulage > div > *"))
+    expect growers_tab.texts(css(".haulage > li > *"))
       == ["Each delivery", "Rp 50,000", "Each cubic meter", "Rp 0"]
   })
 }

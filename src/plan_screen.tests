@@ -1,10 +1,10 @@
 // What the first screen says of a load's plan.
-import calls { Seen }
+import calls { Edit, Seen }
 import test_tabs { BrowserTab, css }
 import server/scenarios { wait }
 import ../share/grades { Grade }
 import ./account { signed_in }
-import ./buyers { enter_haulage }
+import ./buyers { enter_haulage, named }
 import ./corrections { seen_sale }
 import ./grading
 import ./logs { LogFacts, medium_log }
@@ -330,5 +330,25 @@ test "a plan of 1,000 logs fits a phone, follows a change, and leads to its sale
     tab.click("Record this sale to Jati Mulya")
     tab.reload()
     expect tab.count(css(".planned")) == 1_000
+  })
+}
+
+test "a long name and the largest haulage fit a phone" {
+  play(() => {
+    market = Market()
+    name = "Perusahaan Dagang Sumber Rejeki Baru Makmur Sentosa Gunungkidul"
+    _ = market.grader.send(
+      Server.buyers.update(market.sumber, Edit.of(named("Sumber Baru"), named(name)))
+    )
+    enter_haulage(market.grader, market.raja, 100_000_000, 10_000_000)
+    tab = market.grower.open_tab("/")
+    tab.resize(360, 740)
+    texts = css("html, main :is(h3, p, a, strong, small, label)")
+    tab.click("Buyers to use: 3 of 3")
+    expect not tab.overflows_horizontally(texts)
+    tab.click("Record this sale to {name}")
+    expect not tab.overflows_horizontally(texts)
+    tab.visit("/buyers/{market.raja}")
+    expect not tab.overflows_horizontally(texts)
   })
 }

@@ -56,10 +56,10 @@ view BuyerScreen(id: Text) at "/buyers/{id}" in Shell {
   <section>
     <h2>"Haulage"</h2>
     if @report.haulage is some(haulage) {
-      <dl class="stats haulage">
-        <div><dt>"Each delivery"</dt><dd>{rupiah(haulage.per_delivery)}</dd></div>
-        <div><dt>"Each cubic meter"</dt><dd>{rupiah(haulage.per_cubic_meter)}</dd></div>
-      </dl>
+      <ul class="list short-form haulage">
+        <li><div>"Each delivery"</div><strong>{rupiah(haulage.per_delivery)}</strong></li>
+        <li><div>"Each cubic meter"</div><strong>{rupiah(haulage.per_cubic_meter)}</strong></li>
+      </ul>
     } else {
       <p class="empty">"Haulage hasn't been entered, so it counts as nothing."</p>
     }

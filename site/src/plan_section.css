@@ -7,3 +7,4 @@
 .at-home { border-style: dashed; background: none }
 .top { display: flex; flex-wrap: wrap; align-items: baseline; justify-content: space-between; gap: 0.25rem 1rem }
 h3 { font-size: 1.125rem }
+.part > a { height: auto; min-height: 2.25rem; white-space: normal; text-align: center }
