@@ -49,6 +49,9 @@ pub fn upset_by_haulage(bids: [Bid]) -> Upset? {
   claim if result is some(upset) {
     leaves_most(upset.nearer, bids)
       and pays_most(upset.payer, bids)
+      and (every bid in bids {
+        not pays_most(bid, bids) or bid.take_home() <= upset.payer.take_home()
+      })
       and upset.amount == upset.nearer.take_home() - upset.payer.take_home() > 0
   }
 
