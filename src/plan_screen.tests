@@ -215,6 +215,20 @@ test "a log that isn't worth hauling stays at home, and the plan says so if all 
   })
 }
 
+test "a plan that can't be fetched doesn't leave the last load's in its place, or take the cards" {
+  play(() => {
+    tab = Market().grower.open_tab("/")
+    tab.set_network(:lost_request(1_000), only: "POST /_calls/plans/best")
+    tab.click("Log 9, grade C")
+    wait(60s)
+    expect tab.has_text(css(".plan"), "This load couldn't be planned.")
+    expect shown_plan(tab).is_empty() and tab.count(css(".bid")) == 2
+    tab.set_network(:ok)
+    tab.click("Log 9, grade C")
+    expect shown_plan(tab) == usual_plan
+  })
+}
+
 // ## From a part to its sale
 
 const sale_rows = css("form .list > li > div")

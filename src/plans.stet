@@ -3,14 +3,14 @@ import server/backend { User }
 import ../share/loads { Piece }
 import ../share/plan { BuyerLimit, Choices, LoadLog, Part, Plan }
 import ./estimate { outlook }
-import ./offers { Bidder, saved_bidder }
 import ./learning
+import ./offers { Bidder, saved_bidder }
 import ./plan_proofs {
-  are_outlets_of, are_parts_by, best_gain, delivery_of, gain_of, members_of, team_at, team_worth,
+  are_outlets_of, are_parts_by, best_gain, delivery_of, gain_of, team_at, team_worth,
 }
 import ./plan_rules {
   has_each_log_once, has_estimate_for, has_no_buyer_twice, is_bid_by, is_no_better_alone,
-  is_no_worse, is_within, logs_in, may_be_used, taken_home, total_of,
+  is_no_worse, is_within, logs_in, may_be_used, total_of,
 }
 import ./sight
 import ./state { State }
@@ -157,7 +157,7 @@ fn share_out(team: [Bidder], load: [LoadLog]) -> (List<Part>, List<LoadLog>) {
     logs = rest.filter(log => is_best_for(bidder, team, log))
     rest = rest.filter(log => not is_best_for(bidder, team, log))
     if logs.is_empty() { continue }
-    bid = bidder.offer(pieces(logs)).bid() else panic("a log only gains if it has an estimate")
+    bid = bidder.offer(pieces(logs)).bid() else never
     proof plan_proofs.takes_home_its_gains(bid, bidder, logs)
     parts.push(Part { bid, logs })
   }
