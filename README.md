@@ -1,14 +1,14 @@
 # How Buyers Grade Our Teak
 
-A web app for a Javanese teak growers' cooperative. Growers enter their logs, a grader grades them, and after a sale the grower records what grade the buyer gave. The app learns how often each buyer moves logs from one grade to another, and applies that to the buyer's current prices. A grower then sees what each buyer would probably pay for a load, and when the best price list brings the worst payment.
+A web app for a Javanese teak growers' cooperative. Growers enter their logs, a grader grades them, and after a sale the grower records what grade the buyer gave. The app learns how often each buyer moves logs from one grade to another, and applies that to the buyer's current prices. A grower then sees what each buyer would probably pay for a load, and when the best price list brings the worst payment. They also see what's left after haulage, and how to split the load between up to three buyers so as to take home the most.
 
 ## Starting it
 
     ADMIN_EMAIL=you@example.com ADMIN_PASSWORD=a-long-password stet run --watch
 
-Open http://127.0.0.1:8081 and sign in with those, as the manager. Under People, invite a grader and some growers, or let in those who have joined by themselves. With no mail settings, `stet run` prints each mail instead. Under Buyers, add the buyers and their prices. A buyer's estimates begin once a sale to them is recorded.
+Open http://127.0.0.1:8081 and sign in with those, as the manager. Under People, invite a grader and some growers, or let in those who have joined by themselves. With no mail settings, `stet run` prints each mail instead. Under Buyers, add the buyers, their prices and their haulage. A buyer's estimates begin once a sale to them is recorded.
 
-`stet prove` and `stet test --scripts` check the app. The tests and `--watch` need Node 22.15 or later, and some tests need Chromium.
+`stet prove` and `stet test --scripts` check the app. The tests and `--watch` need Node 22.15 or later, some tests need Chromium, and one script needs Python 3.9 or later.
 
 ## Limits that a cooperative should know of
 
@@ -19,6 +19,9 @@ Open http://127.0.0.1:8081 and sign in with those, as the manager. Under People,
 - **A manager is trusted.** One can invite a second address of their own as a grader, and so grade their own logs. Their invitations still work after they're disabled, even one to be a manager, so look through People when one leaves.
 - **A grower may have 2,000 logs waiting for a grade, and cancel 100 of their own sales.** After that the manager cancels for them. Nothing limits what the office adds, or how many strangers wait under People.
 - **Old sales count as much as new,** so a buyer who changes their ways is slow to show it. A log that a buyer turns away stays ready to sell, and doesn't count against them.
+- **Haulage is the same for every grower, and doesn't count trucks.** A load is one delivery, however large it is and wherever it starts from. A change of haulage leaves no history.
+- **A plan trusts a rough guess as much as any estimate.** So it may send logs to a buyer on the strength of one sale, and the part warns of that.
+- **A plan tries every set of up to three buyers.** For 1,000 logs that takes about 0.02 s with 30 who still buy, and a second with 200. A load of over about 25,000 logs is too large a request to plan.
 - **Grades are A to D,** for the cooperative and its buyers alike, and the app is in English only.
 - **Two members may share a name.** The manager can tell them apart by their addresses, under People.
 
@@ -38,7 +41,7 @@ These are proved of every call that can change the data, including any that's ad
 - A sale is never removed, and its grower, buyer, day and prices never change. Only its grower or a manager cancels it, in their own name, and for good.
 - When a sale is canceled, and only then, it's given a list of just its logs, with their measures and both grades as they stood. That list is never changed or removed.
 - Only a sale's grower enters, changes or removes its payment.
-- Only a grader or a manager changes buyers and prices. No buyer is removed, and no price list is rewritten, or posted under another's name or another day.
+- Only a grader or a manager changes buyers, prices and haulage. No buyer is removed, and no price list is rewritten, or posted under another's name or another day.
 - A newcomer changes no log, sale or payment.
 - Nobody adds a log that leaves them with over 2,000 waiting for a grade, and only a manager cancels over 100 of their own sales. That these limits refuse nothing sooner is only tested.
 - Every sold log is in a sale by its grower to its buyer that hasn't been canceled, and every sale is to a known buyer. A new release also checks this of the rows that it finds.
@@ -53,14 +56,26 @@ These are proved of what the server sends the page:
 - An estimate uses that buyer's own pattern and their current price list. "Current" means the list with the latest id. That a newly posted list becomes the current one is only tested.
 - What their list promises is the sum of each log's price, by its size, volume and grade. The probable payment is the sum of what each log would fetch in each grade, weighted by how often they give that grade.
 - No log is valued above the best grade that they've given its like, or below the worst. So a buyer who has never lowered a grade is never shown to pay less than their list says.
+- A load's haulage is that buyer's amount for a delivery, plus each log's by its volume, rounded down for each log. It's marked as not entered just when it hasn't been. Saving haulage changes nothing but that buyer's haulage, and saving their details keeps it.
 - The workings by grade add up to the whole, and each is the estimate for that grade's logs.
 - A sale's receipt has its buyer, its day and just its logs, with our grade in that sale, valued at the prices that were saved with it, and its totals add up. The list of sales has the same figures.
 - A canceled sale's logs are sent as they were kept, with no values. They make no difference to any other query, so they count toward no record, estimate or total.
 
-On the page, it's proved that the ranking has every buyer with an estimate, best payment first, and that the finding behind the headline is true of them. The headline's words, the two badges and the warnings are only tested.
+On the page, it's proved that the ranking has every buyer with an estimate, and that the cards' order has them all, best take-home first. The finding behind the headline is true of them, and so is the one about who leaves more after haulage, and how much. The headline's words, the order of cards that tie, the three badges and the warnings are only tested.
+
+### Plans
+These are proved of the plan that the server sends the page, for any load and choices:
+- It has each log of the load exactly once, in a part or at home.
+- It has no more parts than the grower allows, and each is for a different buyer, who still buys and isn't left out.
+- No other plan within those choices takes home more, and none that takes home the same has fewer buyers.
+- A part's figures are just those that its buyer's card would be sent for those logs alone. No part has a grade that its buyer has never bought, or a log that would fetch no more than its own volume costs to haul.
+- A log at home is listed as having no estimate just when no buyer who may be used has one for it.
+- The plan is compared with the best take-home for the whole load from one buyer who may be used, whenever there is one.
+
+That the page sends the load and choices that it shows, how it lists the plan and works out the gain, the link to a sale, and the plan's speed are only tested. Plans are also compared with a slow model that tries every way to place a few logs, and with a second search on the built server, for 30 buyers and 1,000 logs.
 
 ### Who sees what
-- It's proved that a newcomer is refused every log, sale, buyer and estimate, that a grower is sent only their own logs, and that only a manager is sent another's sales. A canceled sale's logs are sent to just those who may see that sale. Every member is sent all of their own logs and sales, and a grader every log that's unsold.
+- It's proved that a newcomer is refused every log, sale, buyer, estimate and plan, that a grower is sent only their own logs, and that only a manager is sent another's sales. A canceled sale's logs are sent to just those who may see that sale. Every member is sent all of their own logs and sales, and a grader every log that's unsold.
 - The compiler checks that just one function can read a saved payment. It's proved that another's payment makes no difference to any query's answer, or to whether a cancellation is accepted.
 - It's proved that the saved record of a sale that you may not see makes no difference to any query but the list of sales. Asking for a log tells you nothing of one that you may not see, and doesn't tell a grader its buyer or the buyer's grade.
 
@@ -74,11 +89,12 @@ That only a manager sets another's name, and that no buyer is given another's na
 - src/state.stet has the saved data and its rules, with those about logs and sales in src/log_rules.stet and src/sale_rules.stet.
 - src/access.stet says who may see and do what. src/sight.stet says it again for claims to compare with, and src/privacy.stet has the proofs about secrets.
 - src/learning.stet learns a buyer's pattern, src/estimate.stet applies it, src/grade_shares.stet gives the workings, and src/offers.stet compares the buyers.
+- src/plans.stet plans a load, among the buyers that src/teams.stet picks. src/plan_rules.stet says what a plan has to be, and src/plan_proofs.stet why the best team gives the best plan.
 - site/src/ has a file for each screen, and share/ has what both sides use.
-- src/old_data/ has data that an earlier release saved, which src/upgrade.tests opens.
+- src/old_data/ has data that earlier releases saved, which src/upgrade.tests opens.
 - Run `stet accept` after changing a saved type.
 
-The page uses Stet's look, data tables, dialogs, menus, tabs, toasts and icons. It leaves out the combobox, since a cooperative's few buyers fit a plain select, and tooltips, since growers mostly use phones. The grader's queue and the lists of logs to pick from are lists of controls, and not data tables. Stet has no part for charts, so the bars and ribbons are drawn here.
+The page uses Stet's look, data tables, dialogs, menus, tabs, toasts and icons. It leaves out the combobox, since a cooperative's few buyers fit a plain select, or a list of ticks for a plan, with no typing, and tooltips, since growers mostly use phones. The grader's queue and the lists of logs to pick from are lists of controls, and not data tables. A plan's parts are cards, like the buyers'. Stet has no part for charts, so the bars and ribbons are drawn here.
 
 ## Putting it online
 Stet's pages are experimental.
