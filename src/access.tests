@@ -123,12 +123,14 @@ test "a grader or another grower can't tell what was in a canceled sale" with sc
   two_worlds.run(play, worlds => {
     village = Village()
     number = village.graded_log(:a)
+    outsiders = [member("budi"), village.grader]
     _ = worlds.secretly_either(
       owner: village.grower,
-      outsiders: [member("budi"), village.grader],
+      outsiders: outsiders,
       () => sell_and_cancel(village, a_as_a(number)),
       () => sell_and_cancel(village, a_as_b(number)),
     )
+    for outsider in outsiders { expect try_for_estimate(outsider) == (200, 200) }
   })
 }
 
@@ -137,11 +139,14 @@ test "a newcomer can't tell that anything has been sold" with scenarios {
   two_worlds.run(play, worlds => {
     village = Village()
     verdicts = [a_as_b(village.graded_log(:a))]
+    outsiders = [joined("wagiman"), anonymous()]
     _ = worlds.secretly(
       owner: village.grower,
-      outsiders: [joined("wagiman"), anonymous()],
+      outsiders: outsiders,
       () => village.grower.post_call(Server.sales.record(verdicts, village.terms())),
     )
+    expect try_for_estimate(outsiders[0]) == (403, 403)
+    expect try_for_estimate(outsiders[1]) == (401, 401)
   })
 }
 
@@ -151,6 +156,14 @@ fn ask_for_estimate(client: TestClient) {
   expect client.send(Server.offers.compare([piece]))[0].outlook is :estimate(_)
   plan = client.send(Server.plans.best([LoadLog { number: 1, piece }], Choices {}))
   expect plan.parts.size == 1
+}
+
+// The same for someone who may get no estimate, or be refused. It returns the two statuses.
+fn try_for_estimate(client: TestClient) -> (Int, Int) {
+  piece = Piece { measures: medium_log, grade: :a }
+  compared = client.post_call(Server.offers.compare([piece]))
+  planned = client.post_call(Server.plans.best([LoadLog { number: 1, piece }], Choices {}))
+  (compared.status(), planned.status())
 }
 
 fn sell_and_cancel(village: Village, verdict: Verdict) -> Reply {

@@ -131,6 +131,9 @@ export mutation set_haulage(
 
   // So no price list is made fresh, and no sale or grading record changes.
   claim identical(db, State { ..old db, buyers: db.buyers })
+  claim every other: Text {
+    other == id or db.buyers.row(other) == (old db).buyers.row(other)
+  }
 
   var buyer = access.buyer(db, user, id, :keep_buyers)
   buyer.haulage = change.over(buyer.haulage) else fail calls.invalid("Enter both amounts.")
