@@ -1,7 +1,7 @@
 # Notes
 
 ## Open questions
-There are none.
+- **Should "What they paid" pool everyone's sales?** Its ticket speaks of the sales to a buyer, and doesn't say whose. But a grower or a grader sees nobody else's sales, and only you see the payment that you enter, so those rules stand. The section lists the sales that its reader may already see, and sums only the reader's own payments. A member who has never sold to a buyer therefore learns nothing there of how they pay. Even a pooled total with no names would give each payment away, by how it changes as that payment is entered, so pooling needs the owner to change those rules.
 
 ## Rules that must always hold
 Who may see and do what:
@@ -35,6 +35,10 @@ Estimates:
 Plans:
 - A plan has each log of the load exactly once, and no other plan within the grower's choices takes home more.
 - A part's figures are just those that its buyer's card would show for those logs alone, so no part has a grade that its buyer has never bought.
+
+What a buyer paid:
+- The figures under "What they paid" are those of the receipts that it counts, as its reader is shown them, and its totals are their exact sums. So it has no sale that they may not see, and nobody else's payment, even in a total.
+- No payment changes an estimate, a card, a plan or the order of the buyers.
 
 Amounts:
 - A payment, a price or an amount of haulage is saved as the number that was typed, or is refused.
@@ -73,3 +77,8 @@ Amounts:
 - Canceling a sale, or giving someone a role, is refused if that sale or role has changed since it was shown.
 - Once a grower has canceled 100 of their own sales, only a manager can cancel more.
 - A canceled sale stays listed, with who canceled it, and no longer counts toward the buyer's pattern. It has no totals, so the list of sales counts no logs for it.
+- A sale's due is what its receipt shows "At their grades", and its difference is the payment less the due.
+- "What they paid" is on every buyer's screen, even if they no longer buy. It lists the five latest sales to them that aren't canceled, by day and then by when they were recorded, and each leads to its receipt. A missing figure is a dash.
+- The manager's list has everyone's sales, and anyone else's has their own. Another's payment reads "Private", whether or not it's been entered, and has a dash for its difference. The section says whose sales it covers.
+- Its summary covers all the reader's own sales to that buyer that aren't canceled, and have both a due and a payment, even one of 0. A sale that's over offsets one that's short. Only equal totals are "paid in full", so a small gap may show as 0% of the due.
+- A buyer's grading table and "What they paid" fit a phone that's 360 px wide, with no scrolling sideways.
