@@ -7,6 +7,7 @@ import ../share/prices { PriceList, Rates }
 import ../share/timber { Measures }
 import ./account { joined, signed_in }
 import ./buyers { Details, set_prices }
+import ./logs { table_rows }
 import ./main { play }
 import ./people { member }
 import ./sales { Verdict, Village }
@@ -21,6 +22,20 @@ test "no screen is wider than a phone, or has text that can't be read there"
     check_fits(village.grower, ["/", "/logs", "/sales/new", "/sales/{sale_id}", "/buyers"])
     check_fits(village.grader, ["/grading", "/logs/1", buyer, "{buyer}/prices", "{buyer}/haulage"])
     check_fits(signed_in("admin"), ["/people", "/sales"])
+  })
+}
+
+test "all six columns of a buyer's grading table can be read on a phone" with scenarios, test_tabs {
+  set_time_limit(5m)
+  play(() => {
+    village = Village()
+    for grade in Grade.all { _ = village.sell(List.filled(100, (grade, grade))) }
+    tab = village.grower.open_tab("/buyers/{village.buyer_id}")
+    expect table_rows(tab, "Their grades for each of ours")[3] == "D | 100 | – | – | – | 100% (100)"
+    for width in [360, 600, 700, 768, 1_280] {
+      tab.resize(width, 740)
+      expect not tab.overflows_horizontally(css("html, .pattern, .pattern :is(div, th, td)"))
+    }
   })
 }
 

@@ -7,5 +7,8 @@
 .legend { display: flex; flex-wrap: wrap; gap: 0 1rem; color: var(--muted-foreground) }
 .legend small::before { content: "● " / ""; color: var(--shift) }
 
+/* The table's usual padding leaves a phone no room for six columns. Any spare width still spaces them. */
+.pattern :global(:is(th, td)) { padding-inline: 0.125rem }
+
 .share small { display: block }
-.share { display: inline-block; text-align: center; padding: 0.25rem 0.375rem; border-radius: 0.375rem; background: color-mix(in srgb, var(--shift) 25%, transparent) }
+.share { display: inline-block; text-align: center; padding: 0.25rem; border-radius: 0.375rem; background: color-mix(in srgb, var(--shift) 25%, transparent) }
