@@ -14,6 +14,7 @@ import ./main { play }
 import ./people { invited, member }
 import ./sales { Terms, Verdict, Village, a_as_b, sold_as }
 import ./offers
+import ./payments
 import ./plans
 
 // This fails if a grower can see or change what's another's, or if anyone can use what isn't for
@@ -60,6 +61,7 @@ test "nobody else can tell what a grower was paid" with scenarios {
       () => village.grower.post_call(Server.sales.record(verdicts, village.terms())),
     )
     for outsider in outsiders { ask_for_estimate(outsider) }
+    for outsider in outsiders { ask_what_was_paid(outsider, village) }
   })
 }
 
@@ -97,6 +99,7 @@ test "a grader or another grower can't tell a sale's day, or which log was downg
       ),
     )
     for outsider in outsiders { ask_for_estimate(outsider) }
+    for outsider in outsiders { ask_what_was_paid(outsider, village) }
   })
 }
 
@@ -115,6 +118,7 @@ test "another grower can't tell who sold a log, or how large it was" with scenar
       () => neighbor.grower.post_call(Server.sales.record(taris, village.terms())),
     )
     ask_for_estimate(budi)
+    ask_what_was_paid(budi, village)
   })
 }
 
@@ -164,6 +168,10 @@ fn try_for_estimate(client: TestClient) -> (Int, Int) {
   compared = client.post_call(Server.offers.compare([piece]))
   planned = client.post_call(Server.plans.best([LoadLog { number: 1, piece }], Choices {}))
   (compared.status(), planned.status())
+}
+
+fn ask_what_was_paid(client: TestClient, village: Village) {
+  expect client.send(Server.payments.by_buyer(village.buyer_id)).totals.sale_count == 0
 }
 
 fn sell_and_cancel(village: Village, verdict: Verdict) -> Reply {

@@ -13,6 +13,7 @@ import ./corrections
 import ./grading
 import ./logs { ListedLog, LogStory, ReadyLog }
 import ./offers
+import ./payments { PaymentRecord }
 import ./plans
 import ./receipts { Line, Receipt, Summary }
 import ./sight
@@ -32,6 +33,7 @@ pub type Query =
   | sales
   | sale(Text)
   | canceled_lines(Text)
+  | payments(Text)
 
 type Reply =
   | me(Me)
@@ -45,6 +47,7 @@ type Reply =
   | sales(List<Summary>)
   | sale(Receipt)
   | lines(List<Line>)
+  | payments(PaymentRecord)
 
 type Outcome<T> = replied(T) | refused(CallError) | failed(error.Error)
 
@@ -84,6 +87,7 @@ fn answer(user: User, db: State, query: Query) -> Reply {
     :sales => :sales(receipts.list(user, db))
     :sale(id) => :sale(receipts.one(user, db, id))
     :canceled_lines(id) => :lines(receipts.canceled_lines(user, db, id))
+    :payments(id) => :payments(payments.by_buyer(user, db, id))
   }
 }
 

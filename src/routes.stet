@@ -8,6 +8,7 @@ import ./corrections
 import ./grading
 import ./logs
 import ./offers
+import ./payments
 import ./people
 import ./plans
 import ./receipts
@@ -30,6 +31,7 @@ pub fn add(edit router: backend.Router) {
   grading.add_routes(edit router)
   logs.add_routes(edit router)
   offers.add_routes(edit router)
+  payments.add_routes(edit router)
   people.add_routes(edit router)
   plans.add_routes(edit router)
   receipts.add_routes(edit router)
