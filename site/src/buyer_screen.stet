@@ -1,17 +1,20 @@
-// One buyer: how they grade, and what they say that they pay.
+// One buyer: how they grade, what they paid, and what they say that they pay.
 import locale
 import ../../src/account
 import ../../src/buyers
+import ../../src/payments
 import ./buyer_forms { EditBuyerDialog }
 import ./figures { rupiah }
 import ./flow_diagram { FlowDiagram }
 import ./grading_record { PatternTable, RecordSummary }
 import ./layout { Shell }
+import ./payment_section { PaymentSection }
 import ./price_table { PriceTable }
 
 view BuyerScreen(id: Text) at "/buyers/{id}" in Shell {
   live me = await Server.account.me()
   live report = await Server.buyers.one(id)
+  live payment_record = await Server.payments.by_buyer(id)
   live buyer = @report.details
   var is_editing = false
 
@@ -42,6 +45,7 @@ view BuyerScreen(id: Text) at "/buyers/{id}" in Shell {
       <section><h2>"Where our logs end up"</h2><FlowDiagram pattern={@report.pattern}/></section>
     }
   </div>
+  <PaymentSection record={@payment_record} sees_all_sales={@me.rights.has(:audit_sales)}/>
   <section>
     <h2>"Price list"</h2>
     if @report.current is some(current) {

@@ -16,10 +16,10 @@ pub fn rupiah(amount: Int) -> Text {
 pub fn percent(part: Int, whole: Int) -> Text { locale.percent(F64(part) / F64(whole)) }
 
 // Money that was lost or gained, or none if that isn't known.
-pub view Change(amount: Int?) {
+pub view Change(amount: Int?, if_zero: Str = "No change") {
   match amount {
     none => <span class="muted">"–"</span>
-    some(0) => <span class="muted">"No change"</span>
+    some(0) => <span class="muted">{if_zero}</span>
     some(gain) if gain > 0 => <span class="success">"+{rupiah(gain)}"</span>
     some(loss) => <span class="danger">{rupiah(loss)}</span>
   }

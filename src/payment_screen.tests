@@ -1,0 +1,230 @@
+// "What they paid", on a buyer's screen.
+import calls { Edit }
+import test_tabs { BrowserTab, css }
+import server/scenarios { kill, start, wait }
+import ../share/grades { Grade }
+import ./buyers { Details, add_buyer, enter_haulage, medium_prices, named, set_prices }
+import ./logs { table_rows }
+import ./main { play }
+import ./offers { card_figures }
+import ./payments { large_log }
+import ./people { member }
+import ./plan_screen { shown_plan }
+import ./sales { Terms, Verdict, Village, sold_as }
+import ./state { Amount }
+
+with scenarios, test_tabs
+
+fn open_buyer(village: Village) -> BrowserTab {
+  village.grower.open_tab("/buyers/{village.buyer_id}")
+}
+
+// The summary, or what's said in its place, and then each listed sale.
+fn shown(tab: BrowserTab) -> List<Text> {
+  tab.texts(css(".payments :is(.sum, .empty)")) + table_rows(tab, "Latest sales")
+}
+
+fn record(village: Village, verdicts: [Verdict], day_of_march: Int, paid: Amount?) -> Text {
+  village.grower.send(Server.sales.record(verdicts, Terms { ..village.terms(day_of_march), paid }))
+}
+
+fn kept(village: Village, grade: Grade) -> Verdict {
+  sold_as(village.graded_log(grade), grade, grade)
+}
+
+// Returns the village and its two sales, oldest first. It's then the second of March.
+fn after_two_sales() -> (Village, Text, Text) {
+  village = Village()
+  first = village.sell([(:a, :a), (:a, :b)], paid: 650_000)
+  verdicts = List.filled_by(3, _ => kept(village, :b))
+  wait(24h)
+  second = record(village, verdicts, 2, 900_000)
+  (village, first, second)
+}
+
+const two_summed =
+  "For 2 sales, you were paid Rp 1,550,000 of Rp 1,600,000 due. That's Rp 50,000 short, or 3%."
+
+const first_row = "Mar 1, 2027 | 2 | Rp 700,000 | Rp 650,000 | −Rp 50,000"
+const second_row = "Mar 2, 2027 | 3 | Rp 900,000 | Rp 900,000 | No difference"
+const two_sales: List<Text> = [two_summed, second_row, first_row]
+
+const nothing_to_sum =
+  "There's nothing to sum up, since no sale of yours has both a due and a payment."
+
+const no_sale = "There's no sale to show."
+
+test "the sales are listed newest first under their sum, and each leads to its receipt" {
+  play(() => {
+    (village, first, second) = after_two_sales()
+    tab = open_buyer(village)
+    expect shown(tab) == two_sales
+    for (day, id) in [("Mar 1, 2027", first), ("Mar 2, 2027", second)] {
+      tab.click(day)
+      expect tab.address() == "/sales/{id}"
+      tab.back()
+    }
+  })
+}
+
+test "a payment counts once it's entered, even if it's 0, and changes no card or plan" {
+  play(() => {
+    (village, _, _) = after_two_sales()
+    tab = open_buyer(village)
+    id = record(village, [kept(village, :c)], 2, none)
+    _ = village.graded_log(:a)
+    wait(15s)
+    expect shown(tab) == [two_summed, "Mar 2, 2027 | 1 | Rp 200,000 | – | –", second_row, first_row]
+
+    comparing = village.grower.open_tab("/")
+    before = (comparing.texts(card_figures), shown_plan(comparing))
+    expect before.0.has("Rp 350,000") and before.1.has("Total take-home Rp 350,000")
+    receipt = village.grower.open_tab("/sales/{id}")
+    for (typed, sum, cells) in [
+      (
+        "250,000",
+        "Rp 1,800,000 of Rp 1,800,000 due. That's paid in full.",
+        "Rp 250,000 | +Rp 50,000",
+      ),
+      (
+        "0",
+        "Rp 1,550,000 of Rp 1,800,000 due. That's Rp 250,000 short, or 14%.",
+        "Rp 0 | −Rp 200,000",
+      ),
+    ] {
+      receipt.click("Edit grades or payment")
+      receipt.type("Rupiah paid", typed)
+      receipt.click("Save")
+      wait(15s)
+      expect shown(tab) == [
+        "For 3 sales, you were paid {sum}",
+        "Mar 2, 2027 | 1 | Rp 200,000 | {cells}",
+        second_row,
+        first_row,
+      ]
+      expect (comparing.texts(card_figures), shown_plan(comparing)) == before
+    }
+  })
+}
+
+test "five sales are listed, by day and then as they were recorded, and all are summed" {
+  play(() => {
+    village = Village()
+    verdicts = List.filled_by(8, _ => kept(village, :a))
+    wait(24h)
+    for i in 0..7 {
+      _ = record(village, [verdicts[i]], 2, Amount.of(380_000 + 1_000 * i))
+    }
+
+    rows =
+      [6, 5, 4, 3, 2].map(i => "Mar 2, 2027 | 1 | Rp 400,000 | Rp 38{i},000 | −Rp {20 - i},000")
+    tab = open_buyer(village)
+    expect shown(tab)[1..] == rows
+      and shown(tab)[0]
+        == "For 7 sales, you were paid Rp 2,681,000 of Rp 2,800,000 due. That's Rp 119,000 short, or 4%."
+
+    _ = record(village, [verdicts[7]], 1, 400_000)
+    wait(15s)
+    expect shown(tab)[1..] == rows
+      and shown(tab)[0]
+        == "For 8 sales, you were paid Rp 3,081,000 of Rp 3,200,000 due. That's Rp 119,000 short, or 4%."
+  })
+}
+
+test "new prices and haulage change no due, and a sale with no due isn't summed" {
+  play(() => {
+    (village, _, _) = after_two_sales()
+    wait(24h)
+    set_prices(village.grader, village.buyer_id, medium_prices(8_000, 6_000, 4_000, 2_000))
+    enter_haulage(village.grader, village.buyer_id, 50_000, 200_000)
+    expect shown(open_buyer(village)) == two_sales
+
+    large = Verdict { ..sold_as(village.graded_log(:a, large_log), :a, :a), measures: large_log }
+    _ = record(village, [large], 3, 1_000_000)
+    expected: List<Text> = [
+      two_summed,
+      "Mar 3, 2027 | 1 | – | Rp 1,000,000 | –",
+      second_row,
+      first_row,
+    ]
+    expect shown(open_buyer(village)) == expected
+    kill()
+    start([])
+    expect shown(open_buyer(village)) == expected
+  })
+}
+
+test "an open screen follows a correction and each cancellation" {
+  play(() => {
+    (village, first, second) = after_two_sales()
+    (tab, receipt) = (open_buyer(village), village.grower.open_tab("/sales/{first}"))
+    receipt.click("Edit grades or payment")
+    receipt.click("Sold log 1 as B")
+    receipt.click("Save")
+    wait(15s)
+    expect shown(tab) == [
+      "For 2 sales, you were paid Rp 1,550,000 of Rp 1,500,000 due. That's Rp 50,000 over, or 3%.",
+      second_row,
+      "Mar 1, 2027 | 2 | Rp 600,000 | Rp 650,000 | +Rp 50,000",
+    ]
+
+    receipt.click("Cancel sale")
+    receipt.click("Cancel it")
+    wait(15s)
+    expect shown(tab) == [
+      "For 1 sale, you were paid Rp 900,000 of Rp 900,000 due. That's paid in full.",
+      second_row,
+    ]
+
+    receipt.visit("/sales/{second}")
+    receipt.click("Cancel sale")
+    receipt.click("Cancel it")
+    wait(15s)
+    expect shown(tab) == [no_sale]
+  })
+}
+
+test "each buyer has just their own sales, even once they no longer buy" {
+  play(() => {
+    (jati, _, _) = after_two_sales()
+    buyer_id = add_buyer(jati.grader, "Raja Kayu", medium_prices(5_000, 3_500, 1_500, 1_000))
+    raja = Village { ..jati, buyer_id }
+    _ = record(raja, [kept(raja, :a)], 2, none)
+    expect shown(open_buyer(jati)) == two_sales
+    expected: List<Text> = [nothing_to_sum, "Mar 2, 2027 | 1 | Rp 500,000 | – | –"]
+    expect shown(open_buyer(raja)) == expected
+
+    stopping = Edit.of(named("Raja Kayu"), Details { ..named("Raja Kayu"), is_buying: false })
+    _ = raja.grader.send(Server.buyers.update(buyer_id, stopping))
+    tab = open_buyer(raja)
+    expect tab.has_text(css(".alert"), "no longer buys") and shown(tab) == expected
+  })
+}
+
+test "the manager sees another's sales with no payments, and anyone else doesn't see them" {
+  play(() => {
+    (village, _, _) = after_two_sales()
+    for grower in [member("budi"), village.grader] {
+      tab = open_buyer(Village { ..village, grower })
+      expect shown(tab) == [no_sale] and tab.has_text(css(".payments"), "Only your own sales")
+    }
+
+    dewis = Village { ..village, grower: member("dewi", :manager) }
+    tab = open_buyer(dewis)
+    sris: List<Text> = [
+      "Mar 2, 2027 | 3 | Rp 900,000 | Private | –",
+      "Mar 1, 2027 | 2 | Rp 700,000 | Private | –",
+    ]
+    expect shown(tab)[0] == nothing_to_sum and shown(tab)[1..] == sris
+    expect tab.has_text(css(".payments"), "Everyone's sales are listed")
+
+    _ = record(dewis, [kept(dewis, :d)], 2, 99_999)
+    wait(15s)
+    expect shown(tab)[2..] == sris
+      and shown(tab)[..2] == [
+        "For 1 sale, you were paid Rp 99,999 of Rp 100,000 due. That's Rp 1 short, or 0%.",
+        "Mar 2, 2027 | 1 | Rp 100,000 | Rp 99,999 | −Rp 1",
+      ]
+    expect shown(open_buyer(village)) == two_sales
+  })
+}
