@@ -3,6 +3,8 @@ import calls { Edit }
 import test_tabs { BrowserTab, css }
 import server/scenarios { kill, start, wait }
 import ../share/grades { Grade }
+import ../share/prices { PriceList, Rates }
+import ../share/timber { Measures }
 import ./buyers { Details, add_buyer, enter_haulage, medium_prices, named, set_prices }
 import ./logs { table_rows }
 import ./main { play }
@@ -226,5 +228,67 @@ test "the manager sees another's sales with no payments, and anyone else doesn't
         "Mar 2, 2027 | 1 | Rp 100,000 | Rp 99,999 | −Rp 1",
       ]
     expect shown(open_buyer(village)) == two_sales
+  })
+}
+
+// ## On a phone
+
+fn check_fits(tab: BrowserTab) {
+  for width in [360, 600, 700, 768, 1_280] {
+    tab.resize(width, 740)
+    expect not tab.overflows_horizontally(css("html, .pattern, .payments :is(p, div, th, td)"))
+  }
+}
+
+test "400 logs and a payment of a billion fit a phone" {
+  set_time_limit(5m)
+  play(() => {
+    village = Village()
+    paid: [Amount?] = [1_000_000_000, 30_000_000, 19_000_000, none]
+    for i, grade in Grade.all {
+      _ = village.sell(List.filled(100, (grade, grade)), paid: paid[i])
+    }
+
+    tab = open_buyer(village)
+    expect shown(tab) == [
+      "For 3 sales, you were paid Rp 1,049,000,000 of Rp 90,000,000 due. That's Rp 959,000,000 over, or 1,066%.",
+      "Mar 1, 2027 | 100 | Rp 10,000,000 | – | –",
+      "Mar 1, 2027 | 100 | Rp 20,000,000 | Rp 19,000,000 | −Rp 1,000,000",
+      "Mar 1, 2027 | 100 | Rp 30,000,000 | Rp 30,000,000 | No difference",
+      "Mar 1, 2027 | 100 | Rp 40,000,000 | Rp 1,000,000,000 | +Rp 960,000,000",
+    ]
+    check_fits(tab)
+  })
+}
+
+test "the largest payment, for the cheapest log or for a load of the dearest, fits a phone" {
+  set_time_limit(5m)
+  play(() => {
+    village = Village()
+    small = Rates { a: 50_000, b: 50_000, c: 50_000, d: 50_000 }
+    large = Rates { ..small, a: 500_000_000 }
+    set_prices(village.grader, village.buyer_id, PriceList { small, medium: none, large })
+    tab = open_buyer(village)
+    for (measures, count, sum) in [
+      (
+        Measures { diameter: 4, length: 40 },
+        1,
+        "For 1 sale, you were paid Rp 1,000,000,000,000 of Rp 50 due. That's Rp 999,999,999,950 over, or 1,999,999,999,900%.",
+      ),
+      (
+        Measures { diameter: 150, length: 2_000 },
+        120,
+        "For 2 sales, you were paid Rp 2,000,000,000,000 of Rp 2,120,580,000,050 due. That's Rp 120,580,000,050 short, or 6%.",
+      ),
+    ] {
+      verdicts = List.filled_by(count, _ => {
+        Verdict { ..sold_as(village.graded_log(:a, measures), :a, :a), measures }
+      })
+
+      _ = record(village, verdicts, 1, 1_000_000_000_000)
+      tab.reload()
+      expect shown(tab)[0] == sum
+      check_fits(tab)
+    }
   })
 }
