@@ -1,46 +1,11 @@
 #!/usr/bin/env python3
 # Has the built server plan 1,000 logs among 30 buyers, which has to take under a second, and then
 # about the largest load that a request can hold.
-import itertools, json, os, random, re, subprocess, time, urllib.request, uuid
+import itertools, random, time
+from helpers.served import served, today_in_java
 
-URL, PASSWORD = os.environ["URL"], "a-long-password"
 GRADES, DIAMETERS = "abcd", {"small": range(4, 20), "medium": range(20, 30), "large": range(30, 60)}
 rng = random.Random(14)
-
-
-def client():
-    opener = urllib.request.build_opener(urllib.request.ProxyHandler({}))
-    cookies = []
-
-    def call(export, **arguments):
-        headers = {"Content-Type": "application/json", "Idempotency-Key": str(uuid.uuid4())}
-        if cookies:
-            headers["Cookie"] = "; ".join(cookies)
-        body = json.dumps(arguments, separators=(",", ":")).encode()
-        with opener.open(urllib.request.Request(f"{URL}/_calls/{export}", body, headers), timeout=60) as reply:
-            cookies.extend(it.split(";")[0] for it in reply.headers.get_all("Set-Cookie", []))
-            return json.loads(reply.read() or "null")
-
-    return call
-
-
-def wait_for_log(pattern):
-    for _ in range(300):
-        with open("server.log") as log:
-            if found := re.search(pattern, log.read()):
-                return found
-        time.sleep(0.1)
-    raise SystemExit(f"The server never logged {pattern}.")
-
-
-def sign_in():
-    manager, grader = client(), client()
-    wait_for_log("listening")
-    manager("account/sign_in", email="admin@example.com", password=PASSWORD)
-    manager("people/invite", name="Joko", email="joko@example.com", role="grader")
-    grader("reset/set_password", code=wait_for_log(r"http\S+#([\w.-]+)")[1], password=PASSWORD)
-    grader("account/sign_in", email="joko@example.com", password=PASSWORD)
-    return manager, grader
 
 
 # Each buyer has bought one log of each grade and kept its grade, so they'd pay what they list.
@@ -58,8 +23,7 @@ def add_buyer(manager, grader, name):
         seen = {"number": number, "measures": measures, "grade": None}
         grader("grading/give", seen=seen, grade=grade, note="")
         verdicts.append({"number": number, "measures": measures, "ours": grade, "theirs": grade})
-    today = time.strftime("%Y-%m-%d", time.gmtime(time.time() + 7 * 3600))
-    manager("sales/record", verdicts=verdicts, terms={"buyer_id": id, "day": today, "paid": None})
+    manager("sales/record", verdicts=verdicts, terms={"buyer_id": id, "day": today_in_java(), "paid": None})
     return prices, haulage
 
 
@@ -98,16 +62,9 @@ def plan(manager, load):
     return sum(it["bid"]["probable"] - it["bid"]["offer"]["haulage"] for it in found["parts"]), min(times)
 
 
-settings = {"ADMIN_EMAIL": "admin@example.com", "ADMIN_PASSWORD": PASSWORD, "SMTP": "log"}
-with open("server.log", "w") as log:
-    server = subprocess.Popen([os.environ["PROGRAM"]], env=os.environ | settings, stdout=log, stderr=log)
-try:
-    manager, grader = sign_in()
+with served() as (manager, grader):
     buyers = [add_buyer(manager, grader, f"Mill {i}") for i in range(30)]
     load = [any_log(number) for number in range(1, 1_001)]
     total, seconds = plan(manager, load)
     assert total == best_total(buyers, load) and seconds < 1
     plan(manager, [any_log(number) for number in range(1, 25_001)])
-finally:
-    server.terminate()
-    server.wait()
