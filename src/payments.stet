@@ -3,7 +3,8 @@
 import server/backend { User }
 import ./access
 import ./receipts { Receipt, Summary }
-import ./state { State }
+import ./sight
+import ./state { Sale, State }
 
 const most_listed = 5
 
@@ -13,21 +14,81 @@ pub data Totals { sale_count: Int, paid: Int, due: Int }
 pub data PaymentRecord { latest: List<Summary>, totals: Totals }
 
 export query by_buyer(user: User, db: State, id: Text) -> PaymentRecord {
+  claim succeeds == (sight.is_member(user) and db.buyers.row(id) is not none)
+  claim if succeeds { are_latest(result.latest, sales_to(db, user, id)) }
+  claim if succeeds { are_totals(result.totals, sales_to(db, user, id)) }
+
+  // Nobody is shown a sale that they may not see, or a payment that isn't theirs.
+  claim if succeeds {
+    every sale in result.latest {
+      sight.sees_sale(user, db.sales.row(sale.id))
+        and (sale.paid is none or db.payments.row(sale.id)?.owner == user.id)
+    }
+  }
+
   _ = access.buyer(db, user, id, :take_part)
-  sales = access.sales(db, user)
-    .filter(((_, sale)) => sale.buyer_id == id and sale.canceler_id is none)
-    .map(((sale_id, sale)) => Receipt(db, user, sale_id, sale).summary)
+  sales = sales_to(db, user, id)
   PaymentRecord { latest: latest_of(sales), totals: totals_of(sales) }
+}
+
+// The sales to this buyer that still stand, and that the user may see.
+fn sales_to(db: State, user: User, buyer_id: Str) -> List<Summary> {
+  claim succeeds == sight.is_member(user)
+  claim if succeeds {
+    every id: Text {
+      is_wanted(user, db.sales.row(id), buyer_id) == any summary in result { summary.id == id }
+    }
+  }
+
+  claim if succeeds {
+    every summary in result {
+      db.sales.row(summary.id) is some(sale)
+        and summary == Receipt(db, user, summary.id, sale).summary
+    }
+  }
+
+  claim if succeeds { are_distinct(result) }
+
+  seen = access.sales(db, user)
+  prove every i, row in seen {
+    every j in 0..i { seen[j].0 < row.0 }
+  }
+
+  wanted = seen.filter(((_, sale)) => sale.buyer_id == buyer_id and sale.canceler_id is none)
+  prove every i, row in wanted {
+    every j in 0..i { wanted[j].0 < row.0 }
+  }
+
+  prove every id: Text {
+    if is_wanted(user, db.sales.row(id), buyer_id) {
+      any row in seen { row.0 == id }
+    }
+  }
+
+  prove every id: Text {
+    if is_wanted(user, db.sales.row(id), buyer_id) {
+      any row in wanted { row.0 == id }
+    }
+  }
+
+  summaries = wanted.map(((id, sale)) => Receipt(db, user, id, sale).summary)
+  prove every i, row in wanted { summaries[i].id == row.0 }
+  summaries
 }
 
 // A sale that was recorded later has a later id.
 fn latest_of(sales: [Summary]) -> List<Summary> {
+  proved require are_distinct(sales)
+  claim are_latest(result, sales)
+
   var latest = sales.sorted_by(sale => (sale.day, sale.id[..])).reversed()
   latest.truncate(most_listed)
   latest
 }
 
 fn totals_of(sales: [Summary]) -> Totals {
+  claim are_totals(result, sales)
+
   var totals = Totals { sale_count: 0, paid: 0, due: 0 }
   for sale in sales {
     (some(paid), some(worth)) = (sale.paid, sale.worth) else continue
@@ -37,4 +98,38 @@ fn totals_of(sales: [Summary]) -> Totals {
   }
 
   totals
+}
+
+// ## What the claims compare with
+
+spec fn is_wanted(user: User, sale: Sale?, buyer_id: Str) -> Bool {
+  sight.sees_sale(user, sale) and sale?.buyer_id == buyer_id and sale?.canceler_id is none
+}
+
+spec fn are_distinct(sales: [Summary]) -> Bool {
+  every i, sale in sales {
+    every j in 0..i { sales[j].id != sale.id }
+  }
+}
+
+spec fn is_no_later(sale: Summary, other: Summary) -> Bool {
+  sale.day < other.day or (sale.day == other.day and sale.id <= other.id)
+}
+
+spec fn are_latest(listed: [Summary], sales: [Summary]) -> Bool {
+  listed.size == min(5, sales.size)
+    and are_distinct(listed)
+    and (every i, sale in listed {
+      sales.has(sale) and every j in 0..i { is_no_later(sale, listed[j]) }
+    })
+    and every sale in sales {
+      listed.has(sale) or every shown in listed { is_no_later(sale, shown) }
+    }
+}
+
+spec fn are_totals(totals: Totals, sales: [Summary]) -> Bool {
+  counted = sales.filter(it => it.paid is not none and it.worth is not none)
+  totals.sale_count == counted.size
+    and totals.paid == counted.sum(it => it.paid else 0)
+    and totals.due == counted.sum(it => it.worth?.by_theirs else 0)
 }

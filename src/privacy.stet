@@ -110,6 +110,23 @@ pub fn hides_payment(
   proof_only(identical(before, after))
 }
 
+// Not even the user's own payment changes an estimate, a card, a plan or the list of buyers. It
+// shows only in sales and in what their buyers paid.
+pub fn ignores_payment(
+  user: User,
+  edit db: State,
+  query: Query,
+  id: Text,
+  other: Private<Payment>?,
+) -> ProofOnly<Bool> fails nothing {
+  claim result
+
+  before = ask(user, db, query)
+  if other is some(payment) { db.payments.put(id, payment) } else { db.payments.remove(id) }
+  after = ask(user, db, query)
+  proof_only(query is :sales | :sale(_) | :payments(_) or identical(before, after))
+}
+
 // A manager who cancels a sale sends back what they saw of it, so they could send a guess at its
 // payment. The answer is the same whether or not it's right.
 pub fn hides_payment_from_canceler(
@@ -132,8 +149,8 @@ pub fn hides_payment_from_canceler(
 }
 
 // A sale that the user may not see could be any other such sale, or none. A proof can't tell that
-// an index finds the same rows in a changed table, so `receipts.list` is left to its own claims
-// and to access.tests.
+// an index finds the same rows in a changed table, so `receipts.list` and `payments.by_buyer` are
+// left to their own claims and to access.tests.
 pub fn hides_sale(
   user: User,
   edit db: State,
@@ -147,7 +164,7 @@ pub fn hides_sale(
   before = ask(user, db, query)
   if other is some(sale) { db.sales.put(id, sale) } else { db.sales.remove(id) }
   after = ask(user, db, query)
-  proof_only(is_seen or query is :sales or identical(before, after))
+  proof_only(is_seen or query is :sales | :payments(_) or identical(before, after))
 }
 
 // A canceled sale's list of logs changes no answer but the one that asks for it, so it counts

@@ -51,7 +51,12 @@ pub view PatternTable(pattern: Pattern) {
   ] + Grade.all.map(it => column(it.name, "→ {it.letter}", numeric: true, has_data: false))
   live table = data_table.table(@rows, row => Text(row.ours.name), @columns)
 
-  <data_table.Table table={@table} label="Their grades for each of ours" cards={false} class="pattern">
+  <data_table.Table
+    table={@table}
+    label="Their grades for each of ours"
+    cards={false}
+    class="pattern"
+  >
     view cell(row, field) {
       if Grade.from_name(field) is some(theirs) {
         <Share
