@@ -1,6 +1,6 @@
 # How Buyers Grade Our Teak
 
-A web app for a Javanese teak growers' cooperative. Growers enter their logs, a grader grades them, and after a sale the grower records what grade the buyer gave. The app learns how often each buyer moves logs from one grade to another, and applies that to the buyer's current prices. A grower then sees what each buyer would probably pay for a load, and when the best price list brings the worst payment. They also see what's left after haulage, and how to split the load between up to three buyers so as to take home the most.
+A web app for a Javanese teak growers' cooperative. Growers enter their logs, a grader grades them, and after a sale the grower records what grade the buyer gave. The app learns how often each buyer moves logs from one grade to another, and applies that to the buyer's current prices. A grower then sees what each buyer would probably pay for a load, and when the best price list brings the worst payment. They also see what's left after haulage, and how to split the load between up to three buyers so as to take home the most. A buyer's screen shows a grower whether that buyer has paid them what the list said.
 
 ## Starting it
 
@@ -8,7 +8,7 @@ A web app for a Javanese teak growers' cooperative. Growers enter their logs, a 
 
 Open http://127.0.0.1:8081 and sign in with those, as the manager. Under People, invite a grader and some growers, or let in those who have joined by themselves. With no mail settings, `stet run` prints each mail instead. Under Buyers, add the buyers, their prices and their haulage. A buyer's estimates begin once a sale to them is recorded.
 
-`stet prove` and `stet test --scripts` check the app. The tests and `--watch` need Node 22.15 or later, some tests need Chromium, and one script needs Python 3.9 or later.
+`stet prove` and `stet test --scripts` check the app. The tests and `--watch` need Node 22.15 or later, some tests need Chromium, and two scripts need Python 3.9 or later.
 
 ## Limits that a cooperative should know of
 
@@ -22,6 +22,8 @@ Open http://127.0.0.1:8081 and sign in with those, as the manager. Under People,
 - **Haulage is the same for every grower, and doesn't count trucks.** A load is one delivery, however large it is and wherever it starts from. A change of haulage leaves no history.
 - **A plan trusts a rough guess as much as any estimate.** So it may send logs to a buyer on the strength of one sale, and the part warns of that.
 - **A plan tries every set of up to three buyers.** For 1,000 logs that takes about 0.02 s with 30 who still buy, and a second with 200. A load of over about 25,000 logs is too large a request to plan.
+- **"What they paid" doesn't pool payments,** since only you see the ones that you enter. A grower or a grader sees their own sales there. The manager's list has everyone's, but sums only the manager's own payments. So it can't warn a grower of a buyer who has paid others short.
+- **A due goes by the list that the office had entered by the sale's day,** and leaves out haulage. A buyer may look short because that list was out of date, or because they took haulage off the payment.
 - **Grades are A to D,** for the cooperative and its buyers alike, and the app is in English only.
 - **Two members may share a name.** The manager can tell them apart by their addresses, under People.
 
@@ -74,12 +76,21 @@ These are proved of the plan that the server sends the page, for any load and ch
 
 That the page sends the load and choices that it shows, how it lists the plan and works out the gain, the link to a sale, and the plan's speed are only tested. Plans are also compared with a slow model that tries every way to place a few logs, and with a second search on the built server, for 30 buyers and 1,000 logs.
 
+### What a buyer paid
+These are proved of what the server sends the page:
+- Every member gets an answer for every buyer, even one who no longer buys. It's drawn from just the sales to that buyer that they may see, and that aren't canceled, each once and with its receipt's figures.
+- The list has the five latest of those, or all if there are fewer, by day and then by id. That a sale which is recorded later has a later id is only tested.
+- The summary counts just those that have both a due and a payment, listed or not, and its totals are their exact sums.
+- No saved payment, not even your own, makes a difference to an estimate, a plan, or the buyers' records from which the page puts them in order. That saving a payment leaves the sale's grades alone is only tested.
+
+The page works out each difference, how much is short or over, and the percent. Those, the links, following changes and the fit on a phone are only tested. The list and the totals are also compared with a slow model, and checked on the built server for 2,000 sales. 20,000 take about 0.05 s.
+
 ### Who sees what
 - It's proved that a newcomer is refused every log, sale, buyer, estimate and plan, that a grower is sent only their own logs, and that only a manager is sent another's sales. A canceled sale's logs are sent to just those who may see that sale. Every member is sent all of their own logs and sales, and a grader every log that's unsold.
 - The compiler checks that just one function can read a saved payment. It's proved that another's payment makes no difference to any query's answer, or to whether a cancellation is accepted.
-- It's proved that the saved record of a sale that you may not see makes no difference to any query but the list of sales. Asking for a log tells you nothing of one that you may not see, and doesn't tell a grader its buyer or the buyer's grade.
+- It's proved that the saved record of a sale that you may not see makes no difference to any query but the list of sales and what a buyer paid. Those two are proved to have only sales that you may see. Asking for a log tells you nothing of one that you may not see, and doesn't tell a grader its buyer or the buyer's grade.
 
-The proofs that something makes no difference cover the queries that are listed in src/privacy.stet, and say nothing of timing, or of what several answers reveal together. A grader who watches the buyers' patterns change can work out a sale, as the limits above explain. That nothing more leaks through the lists of logs and sales, or through a write, is tested by playing a scene twice with a different secret: a grade, a payment, a sale's day, its seller, which of its logs was downgraded, or what was in a canceled sale. Buyers' patterns and the run of log numbers are meant for every member.
+The proofs that something makes no difference cover the queries that are listed in src/privacy.stet, and say nothing of timing, or of what several answers reveal together. A grader who watches the buyers' patterns change can work out a sale, as the limits above explain. That nothing more leaks through the lists of logs and sales, through what a buyer paid, or through a write, is tested by playing a scene twice with a different secret: a grade, a payment, a sale's day, its seller, which of its logs was downgraded, or what was in a canceled sale. Buyers' patterns and the run of log numbers are meant for every member.
 
 ### The rest
 That only a manager sets another's name, and that no buyer is given another's name, are checked on every change and not proved. Everything else is only tested. That includes accounts, reading a typed amount, opening an earlier release's data, the refusal of a save from a screen that's behind, keeping a half-entered sale, crashes and races, and all that the page shows.
@@ -90,6 +101,7 @@ That only a manager sets another's name, and that no buyer is given another's na
 - src/access.stet says who may see and do what. src/sight.stet says it again for claims to compare with, and src/privacy.stet has the proofs about secrets.
 - src/learning.stet learns a buyer's pattern, src/estimate.stet applies it, src/grade_shares.stet gives the workings, and src/offers.stet compares the buyers.
 - src/plans.stet plans a load, among the buyers that src/teams.stet picks. src/plan_rules.stet says what a plan has to be, and src/plan_proofs.stet why the best team gives the best plan.
+- src/receipts.stet values a sale, and src/payments.stet sums up what a buyer paid.
 - site/src/ has a file for each screen, and share/ has what both sides use.
 - src/old_data/ has data that earlier releases saved, which src/upgrade.tests opens.
 - Run `stet accept` after changing a saved type.

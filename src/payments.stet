@@ -49,6 +49,7 @@ fn sales_to(db: State, user: User, buyer_id: Str) -> List<Summary> {
 
   claim if succeeds { are_distinct(result) }
 
+  // The steps follow the ids through the filter: they stay in order, and no wanted one is lost.
   seen = access.sales(db, user)
   prove every i, row in seen {
     every j in 0..i { seen[j].0 < row.0 }
