@@ -29,7 +29,11 @@ Open http://127.0.0.1:8081 and sign in with those, as the manager. Under People,
 
 ## What's proved, and what's tested
 
-NOTES.md has the rules. The proofs are about calls that return, and assume that Stet's store and sign-in work as their authors say.
+NOTES.md has the rules. The proofs are about calls that return, and assume that Stet's store and sign-in work as their authors say. They also rest on these, which are only tested:
+- Only a manager gives roles. The proofs go by whatever role a member has.
+- A price list or a sale that's saved later gets a later id. The proofs take "latest" and "current" from those ids.
+- The date in Java is worked out correctly.
+- The page sends what its user chose or typed, and shows what it's sent.
 
 ### Changes to the data
 These are proved of every call that can change the data, including any that's added later. They're also checked on each change.
@@ -38,32 +42,35 @@ These are proved of every call that can change the data, including any that's ad
 - Once a sale is recorded, nobody can regrade, remeasure or remove its logs, even if it's canceled.
 - A log stays with the member who entered it, and no log's number is used twice.
 - Only its grower can sell a log or set the buyer's grade, only once it's graded, and in one sale at a time. It joins a sale as that's recorded, and leaves only if that's canceled.
-- A sale's day has come, and isn't before its logs were first graded. It's saved with the buyer's latest prices as of that day. Working out the date in Java is only tested.
+- A sale's day has come, and isn't before its logs were first graded. It's saved with the buyer's latest prices as of that day.
 - Our grade in a new sale is the last one given by the end of its day, and our grade in any sale never changes while the sale stands.
 - A sale is never removed, and its grower, buyer, day and prices never change. Only its grower or a manager cancels it, in their own name, and for good.
 - When a sale is canceled, and only then, it's given a list of just its logs, with their measures and both grades as they stood. That list is never changed or removed.
 - Only a sale's grower enters, changes or removes its payment.
 - Only a grader or a manager changes buyers, prices and haulage. No buyer is removed, and no price list is rewritten, or posted under another's name or another day.
 - A newcomer changes no log, sale or payment.
-- Nobody adds a log that leaves them with over 2,000 waiting for a grade, and only a manager cancels over 100 of their own sales. That these limits refuse nothing sooner is only tested.
+- Nobody adds a log that leaves them with over 2,000 waiting for a grade, and only a manager cancels over 100 of their own sales. The two numbers, and that nothing is refused sooner, are only tested.
 - Every sold log is in a sale by its grower to its buyer that hasn't been canceled, and every sale is to a known buyer. A new release also checks this of the rows that it finds.
 
-A server that refused everything would keep those rules. So it's also proved that the check of who may grade, correct, sell or cancel lets through just those whom NOTES.md allows, and that new logs, grades, a sale's payment and a correction are saved as they were sent. A sale is saved only if each log has the size, the latest grade and the grade on the sale's day that were sent with it. That the page sends those that the grower saw, and that a valid request gets all the way through, are only tested.
+A server that refused everything would keep those rules. So these are proved too:
+- The check of who may grade, correct, sell or cancel lets through just those whom NOTES.md allows. That a valid request then gets all the way through is only tested.
+- New logs, grades, a new sale and a correction are saved as they were sent. It's only tested that prices and haulage are, that a payment left blank in a new sale stays blank, and that a correction leaves the grower's other sales alone.
+- A sale is saved only if each log has the size, the latest grade and the grade on the sale's day that were sent with it. That doesn't catch a log that was regraded and then regraded back while the form was open (REVIEWS.md, bug 1).
 
 ### Estimates and receipts
 These are proved of what the server sends the page:
 - Every member is sent every buyer. A buyer's pattern has exactly the number of logs that they've moved from each grade to each other, in everyone's sales that still stand, going by our grade in each sale.
 - Every member can compare, and a load with any logs in it gets an answer for just the buyers who still buy.
 - A buyer gets no estimate if the load has a grade that was never ours in a sale to them that still stands. Otherwise they get one whenever they have a price for every size in it.
-- An estimate uses that buyer's own pattern and their current price list. "Current" means the list with the latest id. That a newly posted list becomes the current one is only tested.
+- An estimate uses that buyer's own pattern and their current price list.
 - What their list promises is the sum of each log's price, by its size, volume and grade. The probable payment is the sum of what each log would fetch in each grade, weighted by how often they give that grade.
-- No log is valued above the best grade that they've given its like, or below the worst. So a buyer who has never lowered a grade is never shown to pay less than their list says.
+- No log is valued above the best grade that they've given its like, or below the worst. So if a buyer has never lowered a grade, their probable payment is never less than their list promises.
 - A load's haulage is that buyer's amount for a delivery, plus each log's by its volume, rounded down for each log. It's marked as not entered just when it hasn't been. Saving haulage changes nothing but that buyer's haulage, and saving their details keeps it.
 - The workings by grade add up to the whole, and each is the estimate for that grade's logs.
-- A sale's receipt has its buyer, its day and just its logs, with our grade in that sale, valued at the prices that were saved with it, and its totals add up. The list of sales has the same figures.
-- A canceled sale's logs are sent as they were kept, with no values. They make no difference to any other query, so they count toward no record, estimate or total.
+- A sale's receipt has its buyer, its day and just its logs, each with our grade in that sale and the buyer's. They're valued at the prices that were saved with the sale. It has totals just when every log has a price, and those add up. The list of sales has the same figures.
+- A canceled sale's list of logs is sent as it was kept, with no values. That list counts toward no record, estimate or total.
 
-On the page, it's proved that the ranking has every buyer with an estimate, and that the cards' order has them all, best take-home first. The finding behind the headline is true of them, and so is the one about who leaves more after haulage, and how much. The headline's words, the order of cards that tie, the three badges and the warnings are only tested.
+Two things that the page works out are proved. The cards' order has every buyer with an estimate, best take-home first. The facts behind the headline are true: who promises the most, who would probably pay the most, and who leaves how much more after haulage. The headline's words, the order of cards that tie, the three badges and the warnings are only tested.
 
 ### Plans
 These are proved of the plan that the server sends the page, for any load and choices:
@@ -74,23 +81,32 @@ These are proved of the plan that the server sends the page, for any load and ch
 - A log at home is listed as having no estimate just when no buyer who may be used has one for it.
 - The plan is compared with the best take-home for the whole load from one buyer who may be used, whenever there is one.
 
-That the page sends the load and choices that it shows, how it lists the plan and works out the gain, the link to a sale, and the plan's speed are only tested. Plans are also compared with a slow model that tries every way to place a few logs, and with a second search on the built server, for 30 buyers and 1,000 logs.
+How much the plan beats that one buyer by, the link to a sale, and the plan's speed are only tested. Plans are also compared with a slow model that tries every way to place a few logs, and with a second search on the built server, for 30 buyers and 1,000 logs.
 
 ### What a buyer paid
 These are proved of what the server sends the page:
-- Every member gets an answer for every buyer, even one who no longer buys. It's drawn from just the sales to that buyer that they may see, and that aren't canceled, each once and with its receipt's figures.
-- The list has the five latest of those, or all if there are fewer, by day and then by id. That a sale which is recorded later has a later id is only tested.
-- The summary counts just those that have both a due and a payment, listed or not, and its totals are their exact sums.
+- Every member gets an answer for every buyer, even one who no longer buys. It covers just the sales to that buyer that the member may see and that aren't canceled. Each counts once, with its receipt's figures.
+- The list has the five latest of those, or all if there are fewer, by day and then by when they were recorded.
+- The summary counts just those that have both a due and a payment of the member's own, listed or not, and its totals are their exact sums.
 - No saved payment, not even your own, makes a difference to an estimate, a plan, or the buyers' records from which the page puts them in order. That saving a payment leaves the sale's grades alone is only tested.
 
 The page works out each difference, how much is short or over, and the percent. Those, the links, following changes and the fit on a phone are only tested. The list and the totals are also compared with a slow model, and checked on the built server for 2,000 sales. 20,000 take about 0.05 s.
 
 ### Who sees what
-- It's proved that a newcomer is refused every log, sale, buyer, estimate and plan, that a grower is sent only their own logs, and that only a manager is sent another's sales. A canceled sale's logs are sent to just those who may see that sale. Every member is sent all of their own logs and sales, and a grader every log that's unsold.
-- The compiler checks that just one function can read a saved payment. It's proved that another's payment makes no difference to any query's answer, or to whether a cancellation is accepted.
-- It's proved that the saved record of a sale that you may not see makes no difference to any query but the list of sales and what a buyer paid. Those two are proved to have only sales that you may see. Asking for a log tells you nothing of one that you may not see, and doesn't tell a grader its buyer or the buyer's grade.
+These are proved of what the server sends the page:
+- A newcomer is refused every log, sale, buyer, estimate and plan.
+- Every member is sent all of their own logs and sales, and a grader every log that's unsold.
+- A grower is sent only their own logs. Asking for another's by its number tells them nothing, not even that it exists.
+- Only a manager is sent another's sale, or what was in it when it was canceled.
+- Asking for another's log doesn't tell a grader its buyer or the buyer's grade.
+- Another's payment makes no difference to anything that you're sent, or to whether your canceling a sale is accepted. The compiler also checks that just one function can read a saved payment.
+- The day and prices of a sale that you may not see make no difference to anything that you're sent. For the list of sales and "What they paid", less is proved: just that they have no such sale.
 
-The proofs that something makes no difference cover the queries that are listed in src/privacy.stet, and say nothing of timing, or of what several answers reveal together. A grader who watches the buyers' patterns change can work out a sale, as the limits above explain. That nothing more leaks through the lists of logs and sales, through what a buyer paid, or through a write, is tested by playing a scene twice with a different secret: a grade, a payment, a sale's day, its seller, which of its logs was downgraded, or what was in a canceled sale. Buyers' patterns and the run of log numbers are meant for every member.
+A sale isn't wholly secret. Its logs' grades count in its buyer's pattern, and so in everyone's estimates and plans. A grader who watches the patterns change can work out a sale, as the limits above explain. The run of log numbers is no secret either.
+
+The proofs that something makes no difference cover the queries that are listed in src/privacy.stet, which today are all but the manager's list of people. They say nothing of timing, or of what several answers reveal together.
+
+That nothing more leaks through the lists of logs and sales, through "What they paid" or through saving a change is only tested. Those tests play a scene twice with a different secret: a grade, a payment, a sale's day, its seller, which of its logs was downgraded, or what was in a canceled sale.
 
 ### The rest
 That only a manager sets another's name, and that no buyer is given another's name, are checked on every change and not proved. Everything else is only tested. That includes accounts, reading a typed amount, opening an earlier release's data, the refusal of a save from a screen that's behind, keeping a half-entered sale, crashes and races, and all that the page shows.
