@@ -1,4 +1,5 @@
 // What becomes of a manager's invitations when they stop being one.
+import tasks
 import server/scenarios { TestClient, anonymous, checkpoint, kill, start, wait }
 import ./account { mailed_code, signed_in }
 import ./main { play }
@@ -80,5 +81,91 @@ test "an invitation belongs to whoever sent it last" {
     newer = invite(if is_dewi_first { admin } else { dewi }, "eko", role)
     dismiss(admin, dewi_id, none)
     expect not is_accepted(older) and is_accepted(newer) == is_dewi_first
+  })
+}
+
+test "an invitation that races its sender's dismissal is refused or withdrawn" {
+  play(() => {
+    (admin, (dewi, dewi_id)) = (signed_in("admin"), invited("dewi", :manager))
+    racers = [
+      dewi.new_call(Server.people.invite("eko", "eko@example.com", :manager)),
+      if each(true, false) {
+        admin.new_call(Server.people.set_disabled(dewi_id, true))
+      } else {
+        admin.new_call(Server.people.set_role(seen_as(dewi_id, :manager), :grower))
+      },
+    ]
+    replies = simulate(only: [], () => tasks.map_index(racers.size, i => racers[i].send()))
+    expect replies[0].status() < 500 and replies[1].status() == 200
+    expect listed(admin) == ["Manager", "dewi"]
+  })
+}
+
+type Sender = dewi | tari
+type Guest = ani | bima | eko
+
+// A dismissal is undone straight away, so that the sender can go on.
+type Step =
+  | invite(Sender, Guest, Role)
+  | accept(Guest)
+  | withdraw(Sender, Guest)
+  | give_role(Sender, Guest, Role)
+  | dismiss(Sender, Role?)
+  | restart
+
+data Link { sender: Sender, code: Text }
+
+test "whatever managers do, a link works just until its last sender stops being one" (
+  steps: [Step; 16],
+) {
+  set_time_limit(5m)
+  play(() => {
+    admin = signed_in("admin")
+    var senders = Sender.all.map(it => invited(it.name, :manager).0)
+    var open = Map<Guest, Link>(), members = Set<Guest>(), ended = List<Text>()
+    for step in steps {
+      match step {
+        :invite(sender, guest, role) => if not members.has(guest) {
+          if open.get(guest) is some(older) { ended.push(older.code) }
+          open[guest] = Link { sender, code: invite(senders[Int(sender)], guest.name, role) }
+        }
+        :accept(guest) => if open.swap_remove(guest) is some(link) {
+          expect is_accepted(link.code)
+          _ = members.add(guest)
+        }
+        :withdraw(sender, guest) => if open.swap_remove(guest) is some(link) {
+          senders[Int(sender)].send(Server.people.withdraw(id_of(admin, guest.name)))
+          ended.push(link.code)
+        }
+        :give_role(sender, guest, role) => {
+          everyone = admin.send(Server.people.list())
+          person = everyone.first_where(it => it.name == guest.name) else continue
+          senders[Int(sender)].send(Server.people.set_role(seen_as(person.id, person.role), role))
+        }
+        :dismiss(sender, role) => {
+          id = id_of(admin, sender.name)
+          dismiss(admin, id, role)
+          reinstate(admin, id, role)
+          if role == Role.manager { continue }
+          senders[Int(sender)] = signed_in(sender.name)
+          for _, link in open {
+            if link.sender == sender { ended.push(link.code) }
+          }
+
+          open.retain((_, link) => link.sender != sender)
+        }
+        :restart => {
+          kill()
+          start([])
+        }
+      }
+
+      for guest in Guest.all {
+        expect listed(admin).has(guest.name) == (open.has(guest) or members.has(guest))
+      }
+    }
+
+    for code in ended { expect not is_accepted(code) }
+    for _, link in open { expect is_accepted(link.code) }
   })
 }
