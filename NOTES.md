@@ -9,6 +9,7 @@ Who may see and do what:
 - **A grower** enters their own logs, records their own sales, and sees every buyer's prices, haulage and grading record. They don't see anyone else's logs or sales.
 - **A grader** also sees everyone's logs, grades them, and keeps the buyers, their price lists and their haulage. They don't see other people's sales.
 - **The manager** lets people in, gives roles, keeps the buyers, their price lists and their haulage, sees every log and sale, and can cancel a false sale. The manager doesn't grade.
+- Nobody gets in by an invitation once its sender has been disabled or demoted. That withdraws all their unaccepted invitations, whatever the role, for good. An invitation belongs to whoever sent it last. One that was last sent before this rule belongs to nobody, and stays.
 - Graders and the manager may grow teak too. For their own logs, they're growers like any other.
 
 Grades:

@@ -16,7 +16,7 @@ Open http://127.0.0.1:8081 and sign in with those, as the manager. Under People,
 - **A grader may be able to work out a sale.** A sold log leaves the grader's list just as its buyer's counts change, which can show whose logs went to whom, and at what grades. The counts change at once so that estimates don't lag.
 - **A canceled sale's logs stay locked, and nobody can unlock them.** So a grower can fix a too generous grade for good, by recording a false sale and canceling it. The manager can see which logs that sale had.
 - **Some changes leave no history.** None is shown when a grader remeasures a graded log, or removes it with all its grades, when a grower changes the buyer's grades in a sale, or when the office renames a buyer. A grader can still remeasure or remove a log between its sale and the recording, so record a sale soon.
-- **A manager is trusted.** One can invite a second address of their own as a grader, and so grade their own logs. Their invitations still work after they're disabled, even one to be a manager, so look through People when one leaves.
+- **A manager is trusted.** One can invite a second address of their own as a grader, and so grade their own logs. Disabling or demoting one withdraws their unaccepted invitations, but not those sent before the app kept who sent each, and anyone who has already accepted stays. So look through People when one leaves.
 - **A grower may have 2,000 logs waiting for a grade, and cancel 100 of their own sales.** After that the manager cancels for them. Nothing limits what the office adds, or how many strangers wait under People.
 - **Old sales count as much as new,** so a buyer who changes their ways is slow to show it. A log that a buyer turns away stays ready to sell, and doesn't count against them.
 - **Haulage is the same for every grower, and doesn't count trucks.** A load is one delivery, however large it is and wherever it starts from. A change of haulage leaves no history.
@@ -109,7 +109,7 @@ The proofs that something makes no difference cover the queries that are listed 
 That nothing more leaks through the lists of logs and sales, through "What they paid" or through saving a change is only tested. Those tests play a scene twice with a different secret: a grade, a payment, a sale's day, its seller, which of its logs was downgraded, or what was in a canceled sale.
 
 ### The rest
-That only a manager sets another's name, and that no buyer is given another's name, are checked on every change and not proved. Everything else is only tested. That includes accounts, reading a typed amount, opening an earlier release's data, the refusal of a save from a screen that's behind, keeping a half-entered sale, crashes and races, and all that the page shows.
+That only a manager sets another's name, that no invitation stays open once its recorded sender is disabled or demoted, and that no buyer is given another's name, are checked on every change and not proved. Everything else is only tested. That includes accounts, recording who sent an invitation, ending its link, reading a typed amount, opening an earlier release's data, the refusal of a save from a screen that's behind, keeping a half-entered sale, crashes and races, and all that the page shows.
 
 ## Finding your way
 

@@ -10,13 +10,13 @@ import ./roles { Role }
 with scenarios
 
 // Returns the code in their link.
-fn invite(manager: TestClient, name: Str, role: Role = :grower) -> Text {
+pub fn invite(manager: TestClient, name: Str, role: Role = :grower) -> Text {
   since = checkpoint()
   manager.send(Server.people.invite(name, "{name}@example.com", role))
   mailed_code(name, since)
 }
 
-fn is_accepted(code: Str) -> Bool {
+pub fn is_accepted(code: Str) -> Bool {
   anonymous().post_call(Server.reset.set_password(code, "a-password")).status() == 200
 }
 
@@ -98,6 +98,19 @@ test "an invitation that races its sender's dismissal is refused or withdrawn" {
     replies = simulate(only: [], () => tasks.map_index(racers.size, i => racers[i].send()))
     expect replies[0].status() < 500 and replies[1].status() == 200
     expect listed(admin) == ["Manager", "dewi"]
+  })
+}
+
+test "a link that's used as its sender is disabled is either accepted first or refused" {
+  play(() => {
+    (admin, (dewi, dewi_id)) = (signed_in("admin"), invited("dewi", :manager))
+    racers = [
+      anonymous().new_call(Server.reset.set_password(invite(dewi, "eko"), "a-password")),
+      admin.new_call(Server.people.set_disabled(dewi_id, true)),
+    ]
+    replies = simulate(only: [], () => tasks.map_index(racers.size, i => racers[i].send()))
+    expect replies[0].status() < 500 and replies[1].status() == 200
+    expect listed(admin).has("eko") == (replies[0].status() == 200)
   })
 }
 

@@ -10,7 +10,7 @@ import server/password_reset
 import ./account { UserName }
 import ./account_mail
 import ./roles { Role }
-import ./state { database, State }
+import ./state { database, OpenInvitation, State }
 
 // If the role went to whoever joined first, a stranger could take over a new server. If no manager
 // can sign in, a new ADMIN_EMAIL adds another, who can then disable the old ones.
@@ -61,6 +61,7 @@ Invitation is backend.Change {
     member = password_reset.invite(edit tx, @email, members.as_staff(staff), database)
     members.set_role(edit tx, member.id, @role.rank(), members.as_staff(staff), database)
     db.names.put(member.id, @name)
+    db.invitations.put(member.id, OpenInvitation { sender_id: staff.id })
   }
 }
 
@@ -68,6 +69,14 @@ Invitation is backend.Change {
 export mutation withdraw(staff: Staff, edit db: State, edit tx: Tx, id: Text) {
   members.withdraw_invitation(edit tx, id, members.as_staff(staff), database)
   db.names.remove(id)
+  db.invitations.remove(id)
+}
+
+// Otherwise a manager who is on their way out could invite themselves back in.
+fn withdraw_all_from(staff: Staff, edit db: State, edit tx: Tx, sender_id: Str) {
+  for (id, invitation) in db.invitations.all().to_list() {
+    if invitation.sender_id == sender_id { withdraw(staff, edit db, edit tx, id) }
+  }
 }
 
 pub data Standing { key id: Text, role: Role }
@@ -75,7 +84,7 @@ pub data Standing { key id: Text, role: Role }
 // This is refused if another manager has given them a role since it was shown.
 export mutation set_role(
   staff: Staff,
-  edit _db: State,
+  edit db: State,
   edit tx: Tx,
   seen: Seen<Standing>,
   role: Role,
@@ -84,18 +93,20 @@ export mutation set_role(
   rank = tx.members.get(id)?.role else fail calls.not_found("There's no such account.")
   seen.check_unchanged(Standing { id, role: roles.with_rank(rank) })
   members.set_role(edit tx, id, role.rank(), members.as_staff(staff), database)
+  if role != :manager { withdraw_all_from(staff, edit db, edit tx, id) }
 }
 
 // For someone who has left. They're signed out and can't sign in, and their rows stay.
 export mutation set_disabled(
   staff: Staff,
-  edit _db: State,
+  edit db: State,
   edit tx: Tx,
   id: Text,
   is_disabled: Bool,
 ) {
   if is_disabled {
     members.disable(edit tx, id, members.as_staff(staff), database)
+    withdraw_all_from(staff, edit db, edit tx, id)
   } else {
     members.enable(edit tx, id, members.as_staff(staff), database)
   }

@@ -21,6 +21,8 @@ pub type Name = Text
 
 pub type Note = Text where it.char_count() <= 200, "Keep this to 200 characters."
 
+pub data OpenInvitation { sender_id: Text }  // Whoever sent it last.
+
 pub data Grading { grade: Grade, note: Note, grader_id: Text, at: Moment }
 
 pub data Sold {
@@ -135,6 +137,9 @@ pub type State {
   // By user id. Show these to others, and not email addresses.
   pub names: store.Table<Text, Name> = store.Table(),
 
+  // By the invited member's id, until they accept. One sent before these were kept has no row.
+  pub invitations: store.Table<Text, OpenInvitation> = store.Table(),
+
   // By the number that's written on the log's end. No number is given out twice.
   pub logs: store.Table<Int, TeakLog, store.InMemory, LogIndexes> = store.Table(),
   pub last_log_number: Int = 0,
@@ -244,8 +249,18 @@ pub State is saved_state.Stored {
   // This runs after every change, and if a rule is broken, nothing is saved. Each `proved require`
   // also has `stet prove` show that no mutation can break that rule.
   fn rules(before: State, after: State, edit tx: saved_state.Tx) {
-    State { names, logs, last_log_number, buyers, price_lists, sales, payments, canceled_logs } =
-      after
+    State {
+      names,
+      invitations,
+      logs,
+      last_log_number,
+      buyers,
+      price_lists,
+      sales,
+      payments,
+      canceled_logs,
+    } = after
+
     actor = Actor { id: tx.user_id, role: roles.with_rank(tx.role), at: tx.now }
     today = date_in_java(tx.now)
 
@@ -254,6 +269,15 @@ pub State is saved_state.Stored {
       "only a manager can set someone else's name",
       only_own_name or actor.role == :manager,
     )
+
+    // An account can change while no row here does, so this looks at them all.
+    have_senders = invitations.all().values().all(it => {
+      tx.members.get(it.sender_id) is some(sender)
+        and roles.with_rank(sender.role) == :manager
+        and not sender.disabled
+    })
+
+    tx.guard_rule("an invitation is open only while its sender is a manager", have_senders)
 
     // A number is written on a real log, so it stays taken even once that log is removed.
     kept_numbers = tx.keeps_rule(

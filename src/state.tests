@@ -109,6 +109,12 @@ test "only a manager can set someone else's name" {
   expect breaks("someone else's name", each(budi, grader), db => db.names.put("sri", "Sri"))
 }
 
+// This sample has no accounts, so invitations.tests has the invitations that are allowed.
+test "an invitation is open only while its sender is a manager" {
+  stray = OpenInvitation { sender_id: "nobody" }
+  expect breaks("its sender is a manager", manager, db => db.invitations.put("eko", stray))
+}
+
 test "no log's number is used twice" {
   expect breaks("used twice", sri, db => { db.last_log_number = each(0, removed - 1) })
   expect breaks("used twice", sri, db => db.logs.put(each(removed, removed + 1), new_log))

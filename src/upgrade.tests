@@ -6,9 +6,11 @@ import server/scenarios { TestClient, wait }
 import ../share/pattern { Counts, Pattern }
 import ./account { signed_in }
 import ./buyers
+import ./invitations { invite, is_accepted }
 import ./logs { table_rows }
 import ./main { play_from }
 import ./offers { card_figures }
+import ./people { id_of }
 import ./plan_screen { shown_plan }
 import ./receipts
 
@@ -104,5 +106,28 @@ test "buyers who were saved earlier have no haulage, which their cards and parts
     expect tab.count(css(".bid small", text: unentered)) == 2
     expect tab.count(css(".part small", text: unentered)) == 3
     expect not tab.has_text(css(".finding"), "after haulage")
+  })
+}
+
+// ## Before invitations had senders
+// In that release Dewi, a second manager, invited Eko, who hasn't accepted.
+
+const invited_0: [u8] = embed "old_data/invited/state.0"
+const invited_1: [u8] = embed "old_data/invited/state.1"
+const invited_end: [u8] = embed "old_data/invited/state.end"
+const ekos_code = "1d14f298811f907c5f6dcef0fd164d9n"
+
+test "an invitation that was saved earlier outlasts its sender, unless they send it again" {
+  files: [(Str, [u8])] = [
+    ("data/state.0", invited_0),
+    ("data/state.1", invited_1),
+    ("data/state.end", invited_end),
+  ]
+  play_from(files, () => {
+    wait(48h)  // Any sooner, a call here would be taken for a repeat of that scene's.
+    (admin, is_sent_again) = (signed_in("admin"), each(false, true))
+    code = if is_sent_again { invite(signed_in("dewi"), "eko") } else { Text(ekos_code) }
+    admin.send(Server.people.set_disabled(id_of(admin, "dewi"), true))
+    expect is_accepted(code) == not is_sent_again
   })
 }

@@ -1,0 +1,2 @@
+
+373579130 10255 15 2 5384
