@@ -1,12 +1,15 @@
 // The grader's queue, while other people work on its logs.
+import calls { Edit }
 import test_tabs { BoundingBox, BrowserTab, css }
 import server/scenarios { TestClient, wait }
 import ../share/grades { Grade }
+import ../share/timber { Measures }
+import ./corrections { seen_sale }
 import ./grading { give_grade, seen_log }
 import ./logs { medium_log }
 import ./main { play }
 import ./people { member }
-import ./sales { Village, a_as_b }
+import ./sales { Verdict, Village, a_as_b }
 
 with scenarios, test_tabs
 
@@ -85,5 +88,98 @@ test "a new log joins the end of the queue, and can be graded there" {
     _ = sri.send(Server.logs.add(medium_log, 1))
     tab.reload()
     expect tab.texts(headings) == ["sri", "Log 1", "Log 2", "Log 7", "budi", "Log 3", "Log 5"]
+  })
+}
+
+type Grower = sri | budi | tono
+type Position = Int where 0 <= it < 8
+
+type Event =
+  | add(Grower)
+  | grade(Position, Grade)
+  | remeasure(Position, Bool)
+  | remove(Position)
+  | sell(Position)
+  | sell_and_cancel(Position)
+
+// These take the least and the most room to write.
+const smallest = Measures { diameter: 4, length: 40 }
+const largest = Measures { diameter: 150, length: 2_000 }
+
+// Makes the event happen, to one of the logs that the village's grader may still change.
+fn Village.undergo(self, event: Event, growers: [TestClient]) {
+  position = match event {
+    :add(grower) => {
+      _ = growers[Int(grower)].send(Server.logs.add(medium_log, 1))
+      return
+    }
+    :grade(at, _) | :remeasure(at, _) | :remove(at) | :sell(at) | :sell_and_cancel(at) => at
+  }
+
+  open = @grader.send(Server.grading.yard()).filter(it => it.may_grade)
+  if open.is_empty() { return }
+  log = open[position % open.size]
+  (number, measures) = (log.facts.number, log.facts.measures)
+  match event {
+    :add(_) => {}
+    :grade(_, grade) => give_grade(@grader, number, grade)
+    :remeasure(_, is_larger) => {
+      change = Edit.of(measures, if is_larger { largest } else { smallest })
+      _ = @grader.send(Server.logs.remeasure(number, change))
+    }
+    :remove(_) => @grader.send(Server.logs.remove(seen_log(@grader, number)))
+    :sell(_) | :sell_and_cancel(_) => {
+      grower = growers[Int(Grower.from_name(log.grower) else panic("there are no others"))]
+      if log.facts.grade is none { give_grade(@grader, number, :a) }
+      verdict = Verdict { ..a_as_b(number), measures, ours: log.facts.grade else :a }
+      id = grower.send(Server.sales.record([verdict], @terms()))
+      wait(1s)
+      if event is :sell_and_cancel(_) {
+        grower.send(Server.corrections.cancel(seen_sale(grower, id)))
+      }
+    }
+  }
+}
+
+// Where each log's row is, and its last button if it has any.
+fn places(tab: BrowserTab) -> Map<Text, (BoundingBox, BoundingBox?)> {
+  (names, boxes) = (tab.texts(css("{rows} a")), tab.bounding_boxes(css(rows)))
+  Map.of(List.filled_by(names.size, i => i), i => {
+    button: Text = "Grade {names[i].lower_ascii()} as D"
+    (
+      copy names[i],
+      (boxes[i], if tab.is_visible(button) { tab.bounding_box(button) } else { none }),
+    )
+  })
+}
+
+test "nothing that others do moves a row or a button, and no waiting log is left out" (
+  events: [Event; 10],
+) {
+  set_time_limit(5m)
+  play(() => {
+    village = Village()
+    growers = [village.grower, member("budi"), member("tono", :grader)]
+    for i in [0, 2, 1, 0, 1] { _ = growers[i].send(Server.logs.add(medium_log, 1)) }
+    queues = [open_queue(growers[2], 360), open_queue(growers[2], 1_280)]
+    for event in events {
+      before = queues.map(tab => places(tab))
+      village.undergo(event, growers)
+      wait(2s)
+      yard = growers[2].send(Server.grading.yard())
+      for i, tab in queues {
+        after = places(tab)
+        for name, (row, button) in before[i] {
+          expect after.get(name) is some((now, _)) and (now.x, now.y) == (row.x, row.y)
+          if button is not none and after.get(name)?.1 is some(now) { expect now == button }
+        }
+
+        for log in yard {
+          place = after.get("Log {log.facts.number}")
+          expect place is not none or log.facts.grade is not none
+          if place is some((_, button)) { expect (button is not none) == log.may_grade }
+        }
+      }
+    }
   })
 }
