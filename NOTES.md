@@ -18,6 +18,7 @@ Grades:
 - Once a sale is recorded, nobody can regrade, remeasure or remove its logs, even if the sale is canceled.
 - A log keeps every grade that it has been given, with who gave it and when, unless a grader removes the log.
 - A log never passes to another grower.
+- Nothing that someone else does puts another log under a grader's finger. While the queue is open, none of its rows moves.
 
 Sales:
 - A log is graded before it's sold, and is in one sale at most.
@@ -48,6 +49,7 @@ Amounts:
 - There are four grades, from A (best) to D, and buyers use the same four.
 - The app numbers each log, for writing on its end. Numbers run across the whole cooperative, and none is used twice.
 - A log is 4 to 150 cm across and 40 to 2,000 cm long. Its volume is a cylinder's, to the nearest 0.001 m³. Up to 100 of one size are entered at a time, and a grower may have 2,000 waiting for a grade.
+- In an open queue, a log that's graded elsewhere stays, with its grade. One that's sold or removed stays, marked as gone, and can't be graded. If that sale is canceled, the row shows the locked grade. New logs join at the end, under their grower's name. Opening the queue again, even from the tab beside it, starts it afresh.
 - A price is for a cubic meter, from Rp 50,000 to Rp 500,000,000, by grade and by diameter: under 20 cm, 20 to 29 cm, or 30 cm and up. A lower grade can't have a higher price.
 - A payment, a price or an amount of haulage is typed as plain digits, or as groups of three parted by dots alone or by commas alone. Anything else is refused with a message that shows those forms, and that includes a first group that begins with 0, as in 0.500.
 - A buyer may leave a size unpriced, and then gets no estimate for a load with that size in it. One who no longer buys is left out of comparisons, though a sale to them can still be recorded. If none is buying, the first screen says so, and links to their list.

@@ -12,6 +12,9 @@
 .card-grid { display: grid; grid-template-columns: repeat(auto-fill, minmax(min(24rem, 100%), 1fr)); gap: 1rem; padding: 0; list-style: none }
 .card-grid > * { margin: 0 }
 
+/* Otherwise a new log could bring a scroll bar, which would shift the grader's buttons. */
+html:has(.queue) { overflow-y: scroll }
+
 /* A dark panel with the rings of a log's end. */
 .end-grain {
   padding: 1.25rem;

@@ -143,7 +143,8 @@ fn Village.undergo(self, event: Event, growers: [TestClient]) {
 
 // Where each log's row is, and its last button if it has any.
 fn places(tab: BrowserTab) -> Map<Text, (BoundingBox, BoundingBox?)> {
-  (names, boxes) = (tab.texts(css("{rows} a")), tab.bounding_boxes(css(rows)))
+  names = tab.texts(css(rows)).map(text => text.words().list()[..2].join(" "))
+  boxes = tab.bounding_boxes(css(rows))
   Map.of(List.filled_by(names.size, i => i), i => {
     button: Text = "Grade {names[i].lower_ascii()} as D"
     (

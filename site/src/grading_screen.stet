@@ -61,15 +61,36 @@ view FindLogForm() {
   </form>
 }
 
-view Queue(yard: [ListedLog]) {
-  // A log that was graded here stays in its place. Otherwise the next would slide under the
-  // grader's finger, and a slip couldn't be put right at once.
-  var touched = Set<Int>()
-  live queue = yard.filter(log => log.facts.grade is none or @touched.has(log.facts.number))
-  live growers = Map.of(@queue, log => (log.grower_id, log.grower))
+// Some of one grower's logs, in the order that they joined the queue.
+data Card { grower_id: Text, grower: Text, numbers: List<Int> }
 
-  <div class="stack">
-    if @queue.is_empty() {
+// Gives a row to each waiting log that has none. Only the last card grows, so no row is pushed down.
+fn with_arrivals(take cards: List<Card>, yard: [ListedLog]) -> List<Card> {
+  placed = Set.of(cards.flat_map(card => copy card.numbers))
+  arrivals = yard.filter(log => log.facts.grade is none and not placed.has(log.facts.number))
+  for grower_id, grower in Map.of(arrivals, log => (log.grower_id, log.grower)) {
+    if cards.last()?.grower_id != grower_id { cards.push(Card { grower_id, grower, numbers: [] }) }
+    numbers = arrivals.filter(log => log.grower_id == grower_id).map(log => log.facts.number)
+    cards[cards.size - 1].numbers.extend(numbers)
+  }
+
+  cards
+}
+
+view Queue(yard: [ListedLog]) {
+  // A row stays for as long as the queue is open, whatever becomes of its log. Otherwise the next
+  // would slide under the grader's finger, and a slip couldn't be put right at once.
+  var cards = with_arrivals([], yard)
+  live unsold = Map.of(yard, log => (log.facts.number, log))
+
+  task take_in_arrivals {
+    restart on yard
+
+    @cards = with_arrivals(@cards, yard)
+  }
+
+  <div class="stack queue">
+    if @cards.is_empty() {
       <div class="empty">
         <Icon name={icons.check_check}/><p>"No logs are waiting for a grade."</p>
       </div>
@@ -77,12 +98,16 @@ view Queue(yard: [ListedLog]) {
       <GradeGuide/>
     }
     <div class="card-grid">
-      for id, name in @growers {
+      for i, card in @cards key i {
         <section class="card">
-          <h2>{name}</h2>
+          <h2>{card.grower}</h2>
           <ul class="list">
-            for log in @queue.filter(it => it.grower_id == id) key log.facts.number {
-              <QueueRow log={log} on.touch={_ = @touched.add(log.facts.number)}/>
+            for number in card.numbers {
+              if @unsold.get(number) is some(log) {
+                <QueueRow log={log}/>
+              } else {
+                <GoneRow number={number}/>
+              }
             }
           </ul>
         </section>
@@ -91,28 +116,32 @@ view Queue(yard: [ListedLog]) {
   </div>
 }
 
-view QueueRow(log: ListedLog, on.touch) {
+view QueueRow(log: ListedLog) {
   live facts = log.facts
   live decision = calls.deciding_on(@facts)
 
   <li>
-    <div>
-      <a href="/logs/{@facts.number}">"Log {@facts.number}"</a>
-      <small>"{dimensions(@facts.measures)} · {cubic_meters(@facts.measures.volume())}"</small>
-    </div>
+    <a href="/logs/{@facts.number}">"Log {@facts.number}"</a>
+    <small class="muted detail">
+      "{dimensions(@facts.measures)} · {cubic_meters(@facts.measures.volume())}"
+    </small>
     if log.may_grade {
       <GradePicker
         label="Grade log {@facts.number} as"
         chosen={@facts.grade}
-        on.pick={
-          on.touch()
-          await Server.grading.give(@decision.seen, value, "")
-        }
+        on.pick={await Server.grading.give(@decision.seen, value, "")}
       />
     } else if @facts.grade is some(grade) {
       <GradeMark grade={grade}/>
     } else {
       <small class="muted">"Not yours to grade"</small>
     }
+  </li>
+}
+
+view GoneRow(number: Int) {
+  <li>
+    <span class="muted">"Log {number}"</span>
+    <small class="muted detail">"Gone: it has been sold or removed."</small>
   </li>
 }
