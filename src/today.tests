@@ -1,0 +1,81 @@
+// Screens that stay open while the date changes in Java.
+import test_tabs { BrowserTab, css }
+import server/scenarios { wait }
+import ./account { signed_in }
+import ./buyers { medium_prices, set_prices }
+import ./main { play }
+import ./sales { Village }
+import ./receipts
+
+with scenarios, test_tabs
+
+const not_today = "This day isn't today."
+
+// Log 1 is an A, and the sale's form is open.
+fn open_form() -> (Village, BrowserTab) {
+  village = Village()
+  _ = village.graded_log(:a)
+  (village, village.grower.open_tab("/sales/new"))
+}
+
+// On the second of March, the price of an A goes from Rp 400,000 to Rp 500,000.
+fn wait_for_the_third(village: Village) {
+  wait(24h)
+  set_prices(village.grader, village.buyer_id, medium_prices(5_000, 3_000, 2_000, 1_000))
+  wait(24h)
+}
+
+fn choose(tab: BrowserTab) {
+  tab.type("Buyer", "Jati Mulya")
+  tab.click("Sold log 1 as A")
+}
+
+// Returns the saved sale's day and its due.
+fn save(village: Village, tab: BrowserTab) -> (Text, Int?) {
+  tab.click("Record sale of 1 log")
+  [sale] = village.grower.send(Server.receipts.list()) else panic("there isn't just one sale")
+  ("{sale.day}", sale.worth?.by_theirs)
+}
+
+test "a sale's form that was opened days ago, with nothing entered, has today's date" {
+  play(() => {
+    (village, tab) = open_form()
+    is_hidden = each(false, true)
+    if is_hidden { tab.hide() }
+    wait_for_the_third(village)
+    if is_hidden { tab.show() }
+    expect tab.value("Day of the sale") == "2027-03-03" and not tab.is_visible(not_today)
+    choose(tab)
+    expect save(village, tab) == ("2027-03-03", 500_000)
+  })
+}
+
+test "a sale that was begun days ago keeps its day, and says that it isn't today" {
+  play(() => {
+    (village, tab) = open_form()
+    choose(tab)
+    wait_for_the_third(village)
+    expect tab.value("Day of the sale") == "2027-03-01" and tab.is_visible(not_today)
+    if each(false, true) {
+      tab.type("Day of the sale", "2027-03-03")
+      expect not tab.is_visible(not_today)
+      expect save(village, tab) == ("2027-03-03", 500_000)
+    } else {
+      expect save(village, tab) == ("2027-03-01", 400_000)
+    }
+  })
+}
+
+test "prices that pass 60 days while the first screen is open get their warning" {
+  play(() => {
+    village = Village()
+    _ = (village.sell([(:a, :a)]), village.graded_log(:a))
+    wait(1_440h)
+    tab = signed_in("sri").open_tab("/")
+    warning =
+      css(".bid small", text: "These prices are from Mar 1, 2027, so ask if they still stand.")
+    expect tab.count(css(".bid")) == 1 and tab.count(warning) == 0
+    wait(24h)
+    expect tab.count(warning) == 1
+  })
+}
