@@ -13,6 +13,8 @@ limits site
   may connect to self
   // These go by the reader's time zone. The app's dates are Java's, from `date_in_java`.
   only deps/extra.data_table may use locale.moment_date, locale.local_date, locale.date_time
+  // A screen that read the clock itself would keep that date for as long as it stayed open.
+  only site/src/today may use Clock.now
 
 ui site/
 shared share/  // Both the server and the page may import these files, so anyone can read them.

@@ -1,6 +1,7 @@
 // Screens that stay open while the date changes in Java.
 import test_tabs { BrowserTab, css }
 import server/scenarios { wait }
+import ../share/java_time { date_in_java }
 import ./account { signed_in }
 import ./buyers { medium_prices, set_prices }
 import ./main { play }
@@ -77,5 +78,52 @@ test "prices that pass 60 days while the first screen is open get their warning"
     expect tab.count(css(".bid")) == 1 and tab.count(warning) == 0
     wait(24h)
     expect tab.count(warning) == 1
+  })
+}
+
+type Hours = Int where 1 <= it <= 30
+type Day = Int where 1 <= it <= 3
+
+// Pressing the grade a second time clears it.
+type Step = pass(Hours) | pass_hidden(Hours) | buyer(Bool) | grade | payment(Bool) | day(Day)
+
+test "the form's day is today until the first entry, then stays, and is remarked on if it isn't" (
+  steps: [Step; 8],
+) {
+  set_time_limit(5m)
+  play(() => {
+    (_, tab) = open_form()
+    var kept: Text? = none
+    for step in steps {
+      shown = tab.value("Day of the sale")
+      match step {
+        :pass(hours) => wait(1h * hours)
+        :pass_hidden(hours) => {
+          tab.hide()
+          wait(1h * hours)
+          tab.show()
+        }
+        :buyer(is_chosen) => {
+          tab.type("Buyer", "Jati Mulya")
+          if not is_chosen { tab.type("Buyer", "Choose a buyer") }
+        }
+        :grade => tab.click("Sold log 1 as A")
+        :payment(is_kept) => {
+          tab.type("Rupiah paid, if you know yet", "400000")
+          if not is_kept { tab.type("Rupiah paid, if you know yet", "") }
+        }
+        :day(day) => {
+          if shown == "2027-03-0{day}" { continue }
+          tab.type("Day of the sale", "2027-03-0{day}")
+          kept = "2027-03-0{day}"
+        }
+      }
+
+      if step is not :pass(_) | :pass_hidden(_) and kept is none { kept = shown }
+      wait(2s)
+      today: Text = "{date_in_java(Clock.now())}"
+      expect tab.value("Day of the sale") == (kept else today)
+      expect tab.is_visible(not_today) == ((kept else today) != today)
+    }
   })
 }
