@@ -56,7 +56,7 @@ Amounts:
 - Buyers are never removed, and no two have names that differ only in capitals or spacing, as Jati Mulya and Jatimulya do. If such a pair is already saved, both stay.
 - A buyer's pattern counts logs, whatever their size. It shows no names, and changes as soon as a sale does.
 - Each log's value is rounded down to a whole rupiah.
-- An estimate is called a rough guess if the buyer has bought fewer than 10 logs of a grade in the load. Prices over 60 days old get a warning, which saving them again clears.
+- An estimate is called a rough guess if the buyer has bought fewer than 10 logs of a grade in the load. Prices over 60 days old get a warning, even on a screen that was already open, which saving them again clears.
 - A buyer's haulage is up to Rp 100,000,000 for each delivery, and up to Rp 10,000,000 for each cubic meter. Both are entered together, and either may be 0. Until then it counts as nothing, and the buyer's card and part say so.
 - A load's haulage is one delivery, plus each log's amount by its volume, rounded down for each log. Take-home is the probable payment less haulage, and may be negative.
 - Cards go by take-home, then by probable payment, then by what the list says, and then by name.
@@ -72,6 +72,7 @@ Amounts:
 - A part with a graded log links to the sale's form, with its buyer chosen, and its logs first and marked. No buyer's grade is filled in, other logs can still be sold, and a half-entered sale isn't lost: one that was begun that day from a link to the same buyer comes back as it was, and any other waits for "Continue here". The form warns if the buyer who is chosen isn't the part's.
 - Every date is the one in Java, wherever it's read.
 - A sale's day can't be after today in Java, or before the day that one of its logs was first graded.
+- The sale's form has today's date, even past midnight, until something is entered. Then its day stays, even if that entry is cleared. Whenever its day isn't today, the form says so.
 - The sale's form shows each log's grade on the chosen day, and says so where that isn't its latest. Everywhere outside a sale, a log has its latest grade.
 - A sale is refused if one of its logs has been regraded, remeasured, sold or removed since the grower chose the buyer's grade for it. The form says which, and they choose again.
 - A sale, a correction, a price list or haulage that's half entered stays on that device until it's saved or discarded, or whoever entered it signs out.

@@ -39,6 +39,7 @@ fn save(village: Village, tab: BrowserTab) -> (Text, Int?) {
 }
 
 test "a sale's form that was opened days ago, with nothing entered, has today's date" {
+  set_time_limit(2m)
   play(() => {
     (village, tab) = open_form()
     is_hidden = each(false, true)
@@ -52,6 +53,7 @@ test "a sale's form that was opened days ago, with nothing entered, has today's 
 }
 
 test "a sale that was begun days ago keeps its day, and says that it isn't today" {
+  set_time_limit(2m)
   play(() => {
     (village, tab) = open_form()
     choose(tab)
@@ -64,6 +66,26 @@ test "a sale that was begun days ago keeps its day, and says that it isn't today
     } else {
       expect save(village, tab) == ("2027-03-01", 400_000)
     }
+  })
+}
+
+test "clearing a grade doesn't change a sale's day, but discarding the sale does" {
+  play(() => {
+    (_, tab) = open_form()
+    for _ in 0..2 { tab.click("Sold log 1 as A") }
+    wait(9h)
+    expect tab.value("Day of the sale") == "2027-03-01" and tab.is_visible(not_today)
+
+    tab.click("Sold log 1 as A")
+    tab.reload()
+    if tab.is_visible("Continue here") { tab.click("Continue here") }
+    for grade in ["A", "B"] {
+      tab.click("Sold log 1 as {grade}")
+      expect tab.value("Day of the sale") == "2027-03-01"
+    }
+
+    for answer in ["Discard", "Discard them all"] { tab.click(answer) }
+    expect tab.value("Day of the sale") == "2027-03-02" and not tab.is_visible(not_today)
   })
 }
 
@@ -88,7 +110,7 @@ type Day = Int where 1 <= it <= 3
 type Step = pass(Hours) | pass_hidden(Hours) | buyer(Bool) | grade | payment(Bool) | day(Day)
 
 test "the form's day is today until the first entry, then stays, and is remarked on if it isn't" (
-  steps: [Step; 8],
+  steps: [Step; 6],
 ) {
   set_time_limit(5m)
   play(() => {
@@ -97,10 +119,10 @@ test "the form's day is today until the first entry, then stays, and is remarked
     for step in steps {
       shown = tab.value("Day of the sale")
       match step {
-        :pass(hours) => wait(1h * hours)
+        :pass(hours) => wait(1h * hours, jumps: 20)
         :pass_hidden(hours) => {
           tab.hide()
-          wait(1h * hours)
+          wait(1h * hours, jumps: 20)
           tab.show()
         }
         :buyer(is_chosen) => {

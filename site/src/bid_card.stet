@@ -1,10 +1,10 @@
 // One buyer's estimate, beside what their price list promises and what's left after haulage.
 import locale
 import time
-import ../../share/java_time { date_in_java }
 import ../../share/loads { Bid, Offer }
 import ../../share/pattern { enough_logs }
 import ./figures { Change, rupiah }
+import ./today
 import ./workings { Workings }
 
 const days_prices_stay_fresh = 60
@@ -67,7 +67,6 @@ pub view TakeHome(bid: Bid) {
 }
 
 pub view Cautions(offer: Offer) {
-  var today = date_in_java(Clock.now())
   live scarce = offer.by_grade
     .filter(share => share.record.total() < enough_logs)
     .map(share => "{share.record.total().with_noun("log", "logs")} of grade {share.grade.letter}")
@@ -75,7 +74,7 @@ pub view Cautions(offer: Offer) {
   if not @scarce.is_empty() {
     <small class="warning">"A rough guess: they've bought only {locale.list(@scarce)}."</small>
   }
-  if offer.prices_day is some(day) and time.days_between(day, @today) > days_prices_stay_fresh {
+  if offer.prices_day is some(day) and time.days_between(day, today.date) > days_prices_stay_fresh {
     <small class="warning">
       "These prices are from {locale.date(day)}, so ask if they still stand."
     </small>

@@ -4,7 +4,6 @@ import editing { Draft }
 import router
 import time
 import ../../share/grades { Grade }
-import ../../share/java_time { date_in_java }
 import ../../src/buyers { BuyerReport }
 import ../../src/logs { ReadyLog }
 import ../../src/sales { Terms, Verdict }
@@ -13,6 +12,7 @@ import ./figures { dimensions }
 import ./grade_mark { GradeMark, GradePicker }
 import ./layout { Field, Shell }
 import ./rupiah_field { PaymentField }
+import ./today
 
 view NewSaleScreen(buyer: Text = "") at "/sales/new" in Shell {
   live ready = await Server.logs.ready()
@@ -37,20 +37,27 @@ view NewSaleScreen(buyer: Text = "") at "/sales/new" in Shell {
 
 // A verdict keeps its log as that was shown, so the server refuses the sale if the log has changed.
 // Until the sale is sent, its `ours` is the log's latest grade, since the day may still change.
-data Entry { verdicts: List<Verdict>, buyer_id: Text, day: time.Date, paid: Amount? }
+data Entry {
+  verdicts: List<Verdict>,
+  buyer_id: Text,
+  day: time.Date,
+  paid: Amount?,
+
+  // Without this, clearing the only grade would leave no edit, and the day would follow today again.
+  is_begun: Bool = false,
+}
 
 view SaleForm(ready: [ReadyLog], reports: [BuyerReport], buyer_id: Str) {
-  var today = date_in_java(Clock.now())
-
-  // No grade is filled in beforehand, since a default would flatter the buyer.
+  // No grade is filled in beforehand, since a default would flatter the buyer. The preset follows
+  // today until the draft is edited.
   var draft = Draft<Entry>.blank().preset((edit new) => {
     new.buyer_id.set(buyer_id)
-    new.day.set(@today)
+    new.day.set(today.date)
   })
 
   live verdicts = @draft.verdicts.filter_map(it => it.value())
   live gone = @verdicts.filter(verdict => not ready.any(log => log.number == verdict.number))
-  live day = @draft.day.value() else @today
+  live day = @draft.day.value() else today.date
   live regraded = ready.filter(log => {
     grade_on(log, @day) is some(ours)
       and ours != log.grade
@@ -65,6 +72,7 @@ view SaleForm(ready: [ReadyLog], reports: [BuyerReport], buyer_id: Str) {
 
   // A second press takes the log out of the sale.
   fn pick(log: ReadyLog, theirs: Grade) {
+    @draft.is_begun.set(true)
     is_second_press = @verdicts.has(verdict_on(log, theirs))
     leave_out(log.number)
     if not is_second_press { @draft.verdicts.push(Draft.of(verdict_on(log, theirs))) }
@@ -126,7 +134,7 @@ view SaleForm(ready: [ReadyLog], reports: [BuyerReport], buyer_id: Str) {
 }
 
 fn record(ready: [ReadyLog], entry: Entry) -> Text {
-  Entry { verdicts, buyer_id, day, paid } = entry
+  Entry { verdicts, buyer_id, day, paid, .. } = entry
   as_shown = verdicts.map(verdict => {
     log = ready.first_where(it => it.number == verdict.number) else return verdict
     ours = grade_on(log, day) else return verdict
@@ -205,5 +213,8 @@ view TermsFields(reports: [BuyerReport], edit entry: Draft<Entry>) {
     </label>
   </div>
   <Field label="Day of the sale" type="date" value={edit @entry.day} required/>
+  if @entry.day.value() is some(day) and day != today.date {
+    <small class="warning" role="status">"This day isn't today."</small>
+  }
   <PaymentField label="Rupiah paid, if you know yet" paid={edit @entry.paid}/>
 }
