@@ -20,9 +20,13 @@ fn asks_again(tab: BrowserTab) -> Bool {
   tab.count(css(".list .warning"), showing: "Choose again.") == 1
 }
 
-// Presses the form's button, and returns our grade and the buyer's if the sale is saved.
 fn try_saving(village: Village, tab: BrowserTab) -> (Grade, Grade)? {
   tab.click("Record sale of 1 log")
+  saved_grades(village)
+}
+
+// Our grade and the buyer's, if the sale is saved.
+fn saved_grades(village: Village) -> (Grade, Grade)? {
   wait(5s)
   id = try village.grower.send(Server.logs.one(1)).sale_id
   line = copy village.grower.send(Server.receipts.one(id)).lines[0]
@@ -55,5 +59,61 @@ test "a log that's regraded and regraded back is chosen again, but one that gets
 
     tab.click("Sold log 1 as B")
     expect not asks_again(tab) and try_saving(village, tab) == (Grade.c, Grade.b)
+  })
+}
+
+// With two grades, a regrading often repeats the last one or goes back to it.
+type Given = a | c
+type Step = give(Given) | choose | reload
+
+fn grade_of(given: Given) -> Grade {
+  if given == :a { :a } else { :c }
+}
+
+test "a sale is saved just if its log's grade hasn't changed since the last choice" (
+  earlier: [Given; 2],
+  steps: [Step; 4],
+  late: [Given; 2]?,
+) {
+  set_time_limit(2m)
+  play(() => {
+    village = Village()
+    _ = village.graded_log(:a)
+    for given in earlier {
+      give_grade(village.grader, 1, grade_of(given), note: "Looked")
+    }
+
+    tab = begin_sale(village)
+    var latest = grade_of(earlier[1]), has_changed = false
+    for step in steps {
+      match step {
+        :give(given) => {
+          give_grade(village.grader, 1, grade_of(given), note: "Looked")
+          has_changed = has_changed or grade_of(given) != latest
+          latest = grade_of(given)
+        }
+        :choose => {
+          if not has_changed { tab.click("Sold log 1 as D") }
+          tab.click("Sold log 1 as B")
+          has_changed = false
+        }
+        :reload => tab.reload()
+      }
+
+      wait(2s)
+      expect asks_again(tab) == has_changed
+    }
+
+    // These come while the sale is on its way, so only the server can refuse it.
+    tab.set_network(:late_request(2s))
+    tab.click("Record sale of 1 log")
+    if late is some(givens) {
+      for given in givens {
+        give_grade(village.grader, 1, grade_of(given), note: "Looked")
+        has_changed = has_changed or grade_of(given) != latest
+      }
+    }
+
+    expect saved_grades(village) == if has_changed { none } else { some((latest, Grade.b)) }
   })
 }
