@@ -23,6 +23,7 @@ Grades:
 Sales:
 - A log is graded before it's sold, and is in one sale at most.
 - Our grade in a sale is the last one given by the end of the sale's day in Java, so no later grade changes what the sale says about its buyer. Sales that were saved before this rule keep the grade that their logs had when they were recorded.
+- A sale is refused if one of its logs has changed grade, however often, since the grower chose the buyer's grade for it. A note that keeps the grade isn't a change.
 - Only its grower says what grade the buyer gave a log.
 - A sale is never removed, and its grower, buyer, day, prices and logs don't change. It can only be canceled, which frees its logs and can't be undone.
 - A canceled sale lists its logs, with their measures and both grades as they stood when it was canceled. That list never changes, counts toward nothing, and is shown only to those who may see the sale. Sales that were canceled before this rule have none.
@@ -74,7 +75,7 @@ Amounts:
 - A sale's day can't be after today in Java, or before the day that one of its logs was first graded.
 - The sale's form has today's date, even past midnight, until something is entered. Then its day stays, even if that entry is cleared. Whenever its day isn't today, the form says so.
 - The sale's form shows each log's grade on the chosen day, and says so where that isn't its latest. Everywhere outside a sale, a log has its latest grade.
-- A sale is refused if one of its logs has been regraded, remeasured, sold or removed since the grower chose the buyer's grade for it. The form says which, and they choose again.
+- A sale is also refused if one of its logs is now sold or removed, or has other measures than when the grower chose the buyer's grade for it. After that or a change of grade, the form says which, and they choose again.
 - A sale, a correction, a price list or haulage that's half entered stays on that device until it's saved or discarded, or whoever entered it signs out.
 - A sale is valued by the latest price list that had been entered by its day. Later lists don't change that.
 - Its grower can correct a sale's payment and the buyer's grades at any time. For a wrong buyer, day or log, they cancel it and record it again.

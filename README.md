@@ -55,7 +55,7 @@ These are proved of every call that can change the data, including any that's ad
 A server that refused everything would keep those rules. So these are proved too:
 - The check of who may grade, correct, sell or cancel lets through just those whom NOTES.md allows. That a valid request then gets all the way through is only tested.
 - New logs, grades, a new sale and a correction are saved as they were sent. It's only tested that prices and haulage are, that a payment left blank in a new sale stays blank, and that a correction leaves the grower's other sales alone.
-- A sale is saved only if each log has the size, the latest grade and the grade on the sale's day that were sent with it. That doesn't catch a log that was regraded and then regraded back while the form was open (REVIEWS.md, bug 1).
+- A sale is saved only if each log has the size, the latest grade and the grade on the sale's day that were sent with it, and has had no other grade, however briefly, since the point in its history that was sent. That the page sends the point at which the grower chose is only tested.
 
 ### Estimates and receipts
 These are proved of what the server sends the page:

@@ -18,3 +18,13 @@ pub fn shift(ours: Grade, theirs: Grade) -> Shift {
 }
 
 expect shift(:b, :a) == :up and shift(:b, :b) == :kept and shift(:b, :d) == :down
+
+pub type GradeCount = Int where it >= 1
+
+// Whether a log has kept one grade ever since its history, oldest first, had `seen` of them.
+pub fn is_unchanged_since(history: [Grade], seen: GradeCount) -> Bool {
+  seen <= history.size and history[seen..].all(grade => grade == history[seen - 1])
+}
+
+expect is_unchanged_since([:c, :a, :a], 2) and not is_unchanged_since([:a, :c, :a], 1)
+expect not is_unchanged_since([:a], 2)

@@ -6,7 +6,7 @@ import ./grading { give_grade }
 import ./logs { table_rows }
 import ./main { play }
 import ./people { member }
-import ./sales { Interruption, Village, a_as_b, interrupt, regraded_village, sold_as }
+import ./sales { Interruption, Village, a_as_b, having_seen, interrupt, regraded_village, sold_as }
 import ./buyers
 
 with scenarios
@@ -139,7 +139,7 @@ test "a canceled sale goes on listing its logs, even once they're sold again" wi
   play(() => {
     (village, dewi) = (regraded_village(), member("dewi", :manager))
     verdict = Verdict { ..sold_as(1, :a, :c), regraded_to: Grade.c }
-    id = village.grower.send(Server.sales.record([verdict], village.terms(2)))
+    id = village.grower.send(Server.sales.record([verdict], village.terms(2), having_seen(1, 2)))
     tab = village.grower.open_tab("/sales/{id}")
     tab.click("Cancel sale")
     tab.click("Cancel it")
@@ -150,7 +150,9 @@ test "a canceled sale goes on listing its logs, even once they're sold again" wi
     expect village.grower.send(Server.logs.ready()).map(it => (it.number, it.grade)) == [(1, :c)]
     expect give_grade(village.grader, 1, :a) fails e and e.kind is :forbidden
 
-    _ = village.grower.send(Server.sales.record([sold_as(1, :c, :d)], village.terms(3)))
+    _ = village.grower.send(
+      Server.sales.record([sold_as(1, :c, :d)], village.terms(3), having_seen(1, 2))
+    )
     expect learned(village) == Pattern { c: Counts { d: 1 } }
     tab.close()
     scenarios.kill()

@@ -84,6 +84,7 @@ export query ready(user: User, db: State) -> List<ReadyLog> {
         and log.fate is not :sold(_)
         and offered.measures == log.measures
         and offered.grade == log.gradings.last()?.grade
+        and offered.history.size == log.gradings.size
     }
   }
 

@@ -3,7 +3,7 @@ import calls
 import time
 import server/backend { Tx, User }
 import server/private_rows { Private }
-import ../share/grades { Grade }
+import ../share/grades { Grade, GradeCount }
 import ../share/java_time { date_in_java }
 import ../share/timber { Measures }
 import ./access
@@ -20,12 +20,16 @@ pub data Verdict {
 
 pub data Terms { buyer_id: Text, day: time.Date, paid: Amount? }
 
+// `grades_seen` says how many grades each log had been given when the grower chose, since its
+// latest wouldn't show a regrading that was undone. For a log that's left out, they saw only the
+// first.
 export mutation record(
   user: User,
   edit db: State,
   edit tx: Tx,
   verdicts: List<Verdict>,
   terms: Terms,
+  grades_seen: Map<Int, GradeCount> = Map(),
 ) -> Text {
   // What's saved is what the grower said, about the logs as they saw them.
   claim if succeeds {
@@ -43,6 +47,14 @@ export mutation record(
           grade: verdict.theirs,
           ours: verdict.ours,
         })
+    }
+  }
+
+  // No log has had another grade, even for a moment, since the last one that the grower saw.
+  claim if succeeds {
+    every verdict in verdicts {
+      db.logs.row(verdict.number) is some(log)
+        and has_kept_grade(log, grades_seen.get(verdict.number) else 1)
     }
   }
 
@@ -75,7 +87,7 @@ export mutation record(
 
   for verdict in verdicts {
     var log = access.log(db, user, verdict.number, :sell)
-    check_as_seen(log, verdict, day)
+    check_as_seen(log, verdict, grades_seen.get(verdict.number) else 1, day)
     log.fate = :sold(Sold { sale_id, buyer_id, grade: verdict.theirs, ours: verdict.ours })
     db.logs.put(verdict.number, log)
   }
@@ -88,9 +100,10 @@ export mutation record(
 }
 
 // A sale locks a log's grade and size for good, so those have to be the ones that the grower saw.
-fn check_as_seen(log: TeakLog, verdict: Verdict, day: time.Date) {
+fn check_as_seen(log: TeakLog, verdict: Verdict, grades_seen: GradeCount, day: time.Date) {
   on_day = log.grade_on(day)
   is_latest_seen = log.grade() == (verdict.regraded_to else verdict.ours)
+    and grades.is_unchanged_since(log.gradings.map(it => it.grade), grades_seen)
   if not is_latest_seen or (on_day is some(counted) and counted != verdict.ours) {
     fail calls.invalid("Log {verdict.number} has just been regraded. Check it, and save again.")
   }
@@ -102,4 +115,9 @@ fn check_as_seen(log: TeakLog, verdict: Verdict, day: time.Date) {
   if on_day is none {
     fail calls.invalid("Log {verdict.number} hadn't been graded by that day.", field: "day")
   }
+}
+
+spec fn has_kept_grade(log: TeakLog, seen: Int) -> Bool {
+  1 <= seen <= log.gradings.size
+    and every i in seen - 1..log.gradings.size { log.gradings[i].grade == log.grade() }
 }

@@ -59,6 +59,10 @@ pub fn sold_as(number: Int, ours: Grade, theirs: Grade) -> Verdict {
   Verdict { number, measures: medium_log, ours, theirs }
 }
 
+pub fn having_seen(number: Int, grades: GradeCount) -> Map<Int, GradeCount> {
+  Map.of([number], it => (it, grades))
+}
+
 pub fn a_as_b(number: Int) -> Verdict { sold_as(number, :a, :b) }
 
 test "once a sale is recorded, the grader can't change its log, even after a restart" {
@@ -132,8 +136,9 @@ test "a sale's day may be before a regrading, and it's saved only with both grad
     give_grade(village.grader, number, :a)
     (ours, regraded_to) = (each(Grade.a, :c), each(none, some(Grade.a), some(Grade.b)))
     verdict = Verdict { ..sold_as(number, ours, :b), regraded_to }
-    recording = Server.sales.record([verdict], village.terms(1))
-    if ours == :c and regraded_to == Grade.a {
+    seen = each(1, 2, 3)
+    recording = Server.sales.record([verdict], village.terms(1), having_seen(number, seen))
+    if ours == :c and regraded_to == Grade.a and seen == 2 {
       expect village.grower.send(recording) succeeds
     } else {
       expect village.grower.send(recording) fails e

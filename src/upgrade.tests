@@ -3,16 +3,19 @@
 // on 1 March as a C. Her log 2, a B, is from a sale of 2 March that she canceled.
 import test_tabs { css }
 import server/scenarios { TestClient, wait }
+import ../share/grades { Grade }
 import ../share/pattern { Counts, Pattern }
 import ./account { signed_in }
 import ./buyers
+import ./grading { give_grade }
 import ./invitations { invite, is_accepted }
 import ./logs { table_rows }
-import ./main { play_from }
+import ./main { play, play_from }
 import ./offers { card_figures }
 import ./people { id_of }
 import ./plan_screen { shown_plan }
 import ./receipts
+import ./sales { Village }
 
 with scenarios
 
@@ -129,5 +132,33 @@ test "an invitation that was saved earlier outlasts its sender, unless they send
     code = if is_sent_again { invite(signed_in("dewi"), "eko") } else { Text(ekos_code) }
     admin.send(Server.people.set_disabled(id_of(admin, "dewi"), true))
     expect is_accepted(code) == not is_sent_again
+  })
+}
+
+// ## A half-entered sale
+// The page of that release stored this on Sri's device, with B for log 1 and a payment. A draft
+// only comes back if the types of its edited parts haven't changed, and one of those is `Verdict`.
+
+const half_entered: [u8] = embed "old_data/half_entered_sale.json"
+
+test "a sale that was half entered earlier comes back, and is refused if it may be out of date"
+    with test_tabs {
+  play(() => {
+    village = Village()
+    _ = village.graded_log(:a)
+    is_regraded = each(false, true)
+    if is_regraded {
+      for grade in [Grade.c, :a] { give_grade(village.grader, 1, grade) }
+    }
+
+    tab = village.grower.open_tab("/logs")
+    tab.store(:unsent, "stet-draft/610f261f-cbeb-4198-a5d4-df098f131403", half_entered.utf8_lossy())
+    tab.reload()
+    tab.visit("/sales/new?buyer=0668a13e0d10f8fbee16c1297b9c73c5")
+    tab.type("Buyer", "Jati Mulya")
+    tab.click("Record sale of 1 log")
+    expect tab.has_text(css("main"), "Choose again.") == is_regraded
+    saved = village.grower.send(Server.receipts.list()).map(it => (it.downgraded, it.paid))
+    expect saved.first() == if is_regraded { none } else { some((1, some(280_000))) }
   })
 }

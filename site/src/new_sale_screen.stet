@@ -3,7 +3,7 @@ import drafts
 import editing { Draft }
 import router
 import time
-import ../../share/grades { Grade }
+import ../../share/grades { Grade, GradeCount }
 import ../../src/buyers { BuyerReport }
 import ../../src/logs { ReadyLog }
 import ../../src/sales { Terms, Verdict }
@@ -35,6 +35,9 @@ view NewSaleScreen(buyer: Text = "") at "/sales/new" in Shell {
   }
 }
 
+// How many grades a log had been given when the grower last pressed one of its buttons.
+data Press { key number: Int, grades_seen: GradeCount }
+
 // A verdict keeps its log as that was shown, so the server refuses the sale if the log has changed.
 // Until the sale is sent, its `ours` is the log's latest grade, since the day may still change.
 data Entry {
@@ -43,8 +46,8 @@ data Entry {
   day: time.Date,
   paid: Amount?,
 
-  // Without this, clearing the only grade would leave no edit, and the day would follow today again.
-  is_begun: Bool = false,
+  // One that cleared a grade stays too, so the draft is still edited, and keeps its day.
+  presses: List<Press>,
 }
 
 view SaleForm(ready: [ReadyLog], reports: [BuyerReport], buyer_id: Str) {
@@ -56,6 +59,7 @@ view SaleForm(ready: [ReadyLog], reports: [BuyerReport], buyer_id: Str) {
   })
 
   live verdicts = @draft.verdicts.filter_map(it => it.value())
+  live grades_seen = by_number(@draft.presses.filter_map(it => it.value()))
   live gone = @verdicts.filter(verdict => not ready.any(log => log.number == verdict.number))
   live day = @draft.day.value() else today.date
   live regraded = ready.filter(log => {
@@ -72,8 +76,10 @@ view SaleForm(ready: [ReadyLog], reports: [BuyerReport], buyer_id: Str) {
 
   // A second press takes the log out of the sale.
   fn pick(log: ReadyLog, theirs: Grade) {
-    @draft.is_begun.set(true)
-    is_second_press = @verdicts.has(verdict_on(log, theirs))
+    is_second_press = @verdicts.has(verdict_on(log, theirs)) and has_kept_grade(log, @grades_seen)
+    grade_count = GradeCount.of(log.history.size) else panic("a ready log is graded")
+    @draft.presses.retain(it => it.number.value() != log.number)
+    @draft.presses.push(Draft.of(Press { number: log.number, grades_seen: grade_count }))
     leave_out(log.number)
     if not is_second_press { @draft.verdicts.push(Draft.of(verdict_on(log, theirs))) }
   }
@@ -102,6 +108,7 @@ view SaleForm(ready: [ReadyLog], reports: [BuyerReport], buyer_id: Str) {
               log={log}
               ours={grade_on(log, @day)}
               verdict={@verdicts.first_where(it => it.number == log.number)}
+              is_regraded={not has_kept_grade(log, @grades_seen)}
               planned_for={if @planned.has(log.number) { @planned_buyer } else { none }}
               on.pick={pick(log, value)}
             />
@@ -134,7 +141,7 @@ view SaleForm(ready: [ReadyLog], reports: [BuyerReport], buyer_id: Str) {
 }
 
 fn record(ready: [ReadyLog], entry: Entry) -> Text {
-  Entry { verdicts, buyer_id, day, paid, .. } = entry
+  Entry { verdicts, buyer_id, day, paid, presses } = entry
   as_shown = verdicts.map(verdict => {
     log = ready.first_where(it => it.number == verdict.number) else return verdict
     ours = grade_on(log, day) else return verdict
@@ -145,7 +152,16 @@ fn record(ready: [ReadyLog], entry: Entry) -> Text {
     }
   })
 
-  await Server.sales.record(as_shown, Terms { buyer_id, day, paid })
+  await Server.sales.record(as_shown, Terms { buyer_id, day, paid }, by_number(presses))
+}
+
+fn by_number(presses: [Press]) -> Map<Int, GradeCount> {
+  Map.of(presses, press => (press.number, press.grades_seen))
+}
+
+// A draft from an earlier release has no presses, and is read as the server would read it.
+fn has_kept_grade(log: ReadyLog, grades_seen: Map<Int, GradeCount>) -> Bool {
+  grades.is_unchanged_since(log.history.map(it => it.grade), grades_seen.get(log.number) else 1)
 }
 
 // The grade that a sale on that day would count. The server refuses any other.
@@ -157,9 +173,9 @@ fn verdict_on(log: ReadyLog, theirs: Grade) -> Verdict {
   Verdict { number: log.number, measures: log.measures, ours: log.grade, theirs }
 }
 
-// `ours` is the log's grade on the chosen day.
-view LogRow(log: ReadyLog, ours: Grade?, verdict: Verdict?, planned_for: Name?, on.pick: Grade) {
-  live has_changed = verdict is some(chosen) and chosen != verdict_on(log, chosen.theirs)
+// `ours` is the log's grade on the chosen day, and `is_regraded` is since the verdict was chosen.
+view LogRow(log: ReadyLog, ours: Grade?, verdict: Verdict?, is_regraded: Bool, planned_for: Name?, on.pick: Grade) {
+  live has_changed = verdict is some(chosen) and (is_regraded or chosen != verdict_on(log, chosen.theirs))
 
   <li>
     <GradeMark grade={ours else log.grade}/>
@@ -178,7 +194,11 @@ view LogRow(log: ReadyLog, ours: Grade?, verdict: Verdict?, planned_for: Name?, 
       }
       if @has_changed and verdict is some(chosen) {
         <small class="warning" role="status">
-          "It was grade {chosen.ours.letter}, {dimensions(chosen.measures)}, when you chose {chosen.theirs.letter}. Choose again."
+          if chosen == verdict_on(log, chosen.theirs) {
+            "It has been regraded since you chose {chosen.theirs.letter}. Choose again."
+          } else {
+            "It was grade {chosen.ours.letter}, {dimensions(chosen.measures)}, when you chose {chosen.theirs.letter}. Choose again."
+          }
         </small>
       }
     </div>
