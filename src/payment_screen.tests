@@ -6,6 +6,7 @@ import ../share/grades { Grade }
 import ../share/prices { PriceList, Rates }
 import ../share/timber { Measures }
 import ./buyers { Details, add_buyer, enter_haulage, medium_prices, named, set_prices }
+import ./corrections { seen_sale }
 import ./logs { table_rows }
 import ./main { play }
 import ./offers { card_figures }
@@ -228,6 +229,48 @@ test "the manager sees another's sales with no payments, and anyone else doesn't
         "Mar 2, 2027 | 1 | Rp 100,000 | Rp 99,999 | −Rp 1",
       ]
     expect shown(open_buyer(village)) == two_sales
+  })
+}
+
+test "the summary says how many of the reader's own sales it leaves out, and why" {
+  play(() => {
+    village = Village()
+    large = List.filled_by(2, _ => {
+      Verdict { ..sold_as(village.graded_log(:a, large_log), :a, :a), measures: large_log }
+    })
+
+    tab = open_buyer(village)
+    managers = open_buyer(Village { ..village, grower: member("dewi", :manager) })
+    one_summed: Text =
+      "For 1 sale, you were paid Rp 400,000 of Rp 400,000 due. That's paid in full."
+    _ = record(village, [kept(village, :a)], 1, 400_000)
+    second = record(village, [kept(village, :a), large[0]], 1, 0)
+    wait(15s)
+    expect shown(tab)[0] == "{one_summed} This leaves out 1 sale with no due."
+
+    third = record(village, [kept(village, :b)], 1, none)
+    fourth = record(village, [large[1]], 1, none)
+    wait(15s)
+    expect shown(tab)[0]
+      == "{one_summed} This leaves out 2 sales with no due, and 1 more with no payment yet."
+    expect shown(managers)[0] == nothing_to_sum
+    check_fits(tab)
+
+    receipt = village.grower.open_tab("/sales/{third}")
+    receipt.click("Edit grades or payment")
+    receipt.type("Rupiah paid", "300,000")
+    receipt.click("Save")
+    wait(15s)
+    both_summed: Text =
+      "For 2 sales, you were paid Rp 700,000 of Rp 700,000 due. That's paid in full."
+    expect shown(tab)[0] == "{both_summed} This leaves out 2 sales with no due."
+
+    for id in [second, fourth] {
+      village.grower.send(Server.corrections.cancel(seen_sale(village.grower, id)))
+    }
+
+    wait(15s)
+    expect shown(tab)[0] == both_summed and shown(managers)[0] == nothing_to_sum
   })
 }
 
