@@ -8,8 +8,17 @@ import ./state { Sale, State }
 
 const most_listed = 5
 
-// These cover the sales that have both a due and a payment, whether or not they're listed.
-pub data Totals { sale_count: Int, paid: Int, due: Int }
+// These cover the user's own sales, whether or not they're listed.
+pub data Totals {
+  // Those that have both a due and a payment.
+  sale_count: Int,
+  paid: Int,
+  due: Int,
+
+  // The rest. One that has neither is only counted as having no due.
+  without_due: Int = 0,
+  without_payment: Int = 0,
+}
 
 pub data PaymentRecord { latest: List<Summary>, totals: Totals }
 
@@ -17,6 +26,12 @@ export query by_buyer(user: User, db: State, id: Text) -> PaymentRecord {
   claim succeeds == (sight.is_member(user) and db.buyers.row(id) is not none)
   claim if succeeds { are_latest(result.latest, sales_to(db, user, id)) }
   claim if succeeds { are_totals(result.totals, sales_to(db, user, id)) }
+
+  // None of the user's own sales goes unmentioned, and nobody else's is counted.
+  claim if succeeds and db.is_valid() {
+    result.totals.sale_count + result.totals.without_due + result.totals.without_payment
+      == sales_to(db, user, id).count(sale => db.sales.row(sale.id)?.grower_id == user.id)
+  }
 
   // Nobody is shown a sale that they may not see, or a payment that isn't theirs.
   claim if succeeds {
@@ -133,4 +148,7 @@ spec fn are_totals(totals: Totals, sales: [Summary]) -> Bool {
   totals.sale_count == counted.size
     and totals.paid == counted.sum(it => it.paid else 0)
     and totals.due == counted.sum(it => it.worth?.by_theirs else 0)
+    and totals.without_due == sales.count(it => it.is_own and it.worth is none)
+    and totals.without_payment
+      == sales.count(it => it.is_own and it.worth is not none and it.paid is none)
 }

@@ -88,10 +88,15 @@ fn slow_model(deals: [Deal], is_manager: Bool) -> (List<Int>, Totals) {
       if deal.day != day or deal.oddity is :canceled | :to_another_buyer { continue }
       is_own = is_manager == (deal.oddity == :by_the_manager)
       if is_own or is_manager { positions.push(i) }
-      if is_own and deal.oddity != :unpriced and deal.paid is some(paid) {
+      if not is_own { continue }
+      if deal.oddity == :unpriced {
+        totals.without_due += 1
+      } else if deal.paid is some(paid) {
         totals.sale_count += 1
         totals.paid += paid
         totals.due += 400_000 - 100_000 * Int(deal.theirs)
+      } else {
+        totals.without_payment += 1
       }
     }
   }
