@@ -86,4 +86,5 @@ Amounts:
 - "What they paid" is on every buyer's screen, even if they no longer buy. It lists the five latest sales to them that aren't canceled, by day and then by when they were recorded, and each leads to its receipt. A missing figure is a dash.
 - The manager's list has everyone's sales, and anyone else's has their own. Another's payment reads "Private", whether or not it's been entered, and has a dash for its difference. The section says whose sales it covers.
 - Its summary covers all the reader's own sales to that buyer that aren't canceled, and have both a due and a payment, even one of 0. A sale that's over offsets one that's short. Only equal totals are "paid in full", so a small gap may show as 0% of the due.
+- The summary also says how many of the reader's own sales it leaves out for having no due, and how many more for having no payment yet, even when there's nothing to sum up. It omits a count of 0, and counts no canceled sale.
 - A buyer's grading table and "What they paid" fit a phone that's 360 px wide, with no scrolling sideways.

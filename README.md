@@ -88,6 +88,7 @@ These are proved of what the server sends the page:
 - Every member gets an answer for every buyer, even one who no longer buys. It covers just the sales to that buyer that the member may see and that aren't canceled. Each counts once, with its receipt's figures.
 - The list has the five latest of those, or all if there are fewer, by day and then by when they were recorded.
 - The summary counts just those that have both a due and a payment of the member's own, listed or not, and its totals are their exact sums.
+- Each other sale of the member's own is counted once as left out: for having no due, or else for having no payment yet. Nobody else's is.
 - No saved payment, not even your own, makes a difference to an estimate, a plan, or the buyers' records from which the page puts them in order. That saving a payment leaves the sale's grades alone is only tested.
 
 The page works out each difference, how much is short or over, and the percent. Those, the links, following changes and the fit on a phone are only tested. The list and the totals are also compared with a slow model, and checked on the built server for 2,000 sales. 20,000 take about 0.05 s.

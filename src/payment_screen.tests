@@ -55,6 +55,7 @@ const two_sales: List<Text> = [two_summed, second_row, first_row]
 const nothing_to_sum =
   "There's nothing to sum up, since no sale of yours has both a due and a payment."
 
+const one_unpaid = "This leaves out 1 sale with no payment yet."
 const no_sale = "There's no sale to show."
 
 test "the sales are listed newest first under their sum, and each leads to its receipt" {
@@ -77,7 +78,12 @@ test "a payment counts once it's entered, even if it's 0, and changes no card or
     id = record(village, [kept(village, :c)], 2, none)
     _ = village.graded_log(:a)
     wait(15s)
-    expect shown(tab) == [two_summed, "Mar 2, 2027 | 1 | Rp 200,000 | – | –", second_row, first_row]
+    expect shown(tab) == [
+      "{two_summed} {one_unpaid}",
+      "Mar 2, 2027 | 1 | Rp 200,000 | – | –",
+      second_row,
+      first_row,
+    ]
 
     comparing = village.grower.open_tab("/")
     before = (comparing.texts(card_figures), shown_plan(comparing))
@@ -145,7 +151,7 @@ test "new prices and haulage change no due, and a sale with no due isn't summed"
     large = Verdict { ..sold_as(village.graded_log(:a, large_log), :a, :a), measures: large_log }
     _ = record(village, [large], 3, 1_000_000)
     expected: List<Text> = [
-      two_summed,
+      "{two_summed} This leaves out 1 sale with no due.",
       "Mar 3, 2027 | 1 | – | Rp 1,000,000 | –",
       second_row,
       first_row,
@@ -194,7 +200,7 @@ test "each buyer has just their own sales, even once they no longer buy" {
     raja = Village { ..jati, buyer_id }
     _ = record(raja, [kept(raja, :a)], 2, none)
     expect shown(open_buyer(jati)) == two_sales
-    expected: List<Text> = [nothing_to_sum, "Mar 2, 2027 | 1 | Rp 500,000 | – | –"]
+    expected: List<Text> = ["{nothing_to_sum} {one_unpaid}", "Mar 2, 2027 | 1 | Rp 500,000 | – | –"]
     expect shown(open_buyer(raja)) == expected
 
     stopping = Edit.of(named("Raja Kayu"), Details { ..named("Raja Kayu"), is_buying: false })
@@ -294,7 +300,7 @@ test "400 logs and a payment of a billion fit a phone" {
 
     tab = open_buyer(village)
     expect shown(tab) == [
-      "For 3 sales, you were paid Rp 1,049,000,000 of Rp 90,000,000 due. That's Rp 959,000,000 over, or 1,066%.",
+      "For 3 sales, you were paid Rp 1,049,000,000 of Rp 90,000,000 due. That's Rp 959,000,000 over, or 1,066%. {one_unpaid}",
       "Mar 1, 2027 | 100 | Rp 10,000,000 | – | –",
       "Mar 1, 2027 | 100 | Rp 20,000,000 | Rp 19,000,000 | −Rp 1,000,000",
       "Mar 1, 2027 | 100 | Rp 30,000,000 | Rp 30,000,000 | No difference",

@@ -47,7 +47,7 @@ export query by_buyer(user: User, db: State, id: Text) -> PaymentRecord {
 }
 
 // The sales to this buyer that still stand, and that the user may see.
-fn sales_to(db: State, user: User, buyer_id: Str) -> List<Summary> {
+pub fn sales_to(db: State, user: User, buyer_id: Str) -> List<Summary> {
   claim succeeds == sight.is_member(user)
   claim if succeeds {
     every id: Text {
@@ -63,6 +63,15 @@ fn sales_to(db: State, user: User, buyer_id: Str) -> List<Summary> {
   }
 
   claim if succeeds { are_distinct(result) }
+  claim if succeeds {
+    every summary in result {
+      summary.is_own == (db.sales.row(summary.id)?.grower_id == user.id)
+    }
+  }
+
+  claim if succeeds and db.is_valid() {
+    every summary in result { summary.is_own or summary.paid is none }
+  }
 
   // The steps follow the ids through the filter: they stay in order, and no wanted one is lost.
   seen = access.sales(db, user)
@@ -104,9 +113,14 @@ fn latest_of(sales: [Summary]) -> List<Summary> {
 
 fn totals_of(sales: [Summary]) -> Totals {
   claim are_totals(result, sales)
+  claim if every sale in sales { sale.is_own or sale.paid is none } {
+    result.sale_count + result.without_due + result.without_payment == sales.count(it => it.is_own)
+  }
 
   var totals = Totals { sale_count: 0, paid: 0, due: 0 }
   for sale in sales {
+    if sale.is_own and sale.worth is none { totals.without_due += 1 }
+    if sale.is_own and sale.worth is not none and sale.paid is none { totals.without_payment += 1 }
     (some(paid), some(worth)) = (sale.paid, sale.worth) else continue
     totals.sale_count += 1
     totals.paid += paid

@@ -105,8 +105,15 @@ pub fn hides_payment(
 
   if db.payments.get(id)?.owner == user.id or other?.owner == user.id { return proof_only(true) }
   before = ask(user, db, query)
+
+  // What a buyer paid is worked out from these sales alone.
+  buyer_id = if query is :payments(asked) { asked } else { "" }
+  sales_before = outcome(() => payments.sales_to(db, user, buyer_id))
   if other is some(payment) { db.payments.put(id, payment) } else { db.payments.remove(id) }
+  sales_after = outcome(() => payments.sales_to(db, user, buyer_id))
+  prove identical(sales_before, sales_after)
   after = ask(user, db, query)
+  prove if query is :payments(_) { identical(before, after) }
   proof_only(identical(before, after))
 }
 

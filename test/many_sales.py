@@ -36,4 +36,5 @@ with served() as (manager, grader):
     print(f"{len(sales)} sales in {min(times):.3f} s")
     assert [(it["id"], it["paid"]) for it in record["latest"]] == sales[::-1][:5]
     totals = {"sale_count": len(sales), "paid": sum(paid for _, paid in sales), "due": DUE * len(sales)}
+    totals |= {"without_due": 0, "without_payment": 0}
     assert record["totals"] == totals and min(times) < 1, record["totals"]

@@ -64,7 +64,8 @@ view FindLogForm() {
 // Some of one grower's logs, in the order that they joined the queue.
 data Card { grower_id: Text, grower: Text, numbers: List<Int> }
 
-// Gives a row to each waiting log that has none. Only the last card grows, so no row is pushed down.
+// Gives a row to each waiting log that has none. Only the last card grows, so no row is pushed
+// down.
 fn with_arrivals(take cards: List<Card>, yard: [ListedLog]) -> List<Card> {
   placed = Set.of(cards.flat_map(card => copy card.numbers))
   arrivals = yard.filter(log => log.facts.grade is none and not placed.has(log.facts.number))

@@ -174,8 +174,16 @@ fn verdict_on(log: ReadyLog, theirs: Grade) -> Verdict {
 }
 
 // `ours` is the log's grade on the chosen day, and `is_regraded` is since the verdict was chosen.
-view LogRow(log: ReadyLog, ours: Grade?, verdict: Verdict?, is_regraded: Bool, planned_for: Name?, on.pick: Grade) {
-  live has_changed = verdict is some(chosen) and (is_regraded or chosen != verdict_on(log, chosen.theirs))
+view LogRow(
+  log: ReadyLog,
+  ours: Grade?,
+  verdict: Verdict?,
+  is_regraded: Bool,
+  planned_for: Name?,
+  on.pick: Grade,
+) {
+  live has_changed =
+    verdict is some(chosen) and (is_regraded or chosen != verdict_on(log, chosen.theirs))
 
   <li>
     <GradeMark grade={ours else log.grade}/>

@@ -45,7 +45,17 @@ view SumOfSales(totals: Totals) {
         ", or {percent(@gap, totals.due)}."
       }
     }
+    if left_out(totals) is some(sales) { " This leaves out {sales}." }
   </p>
+}
+
+fn left_out(totals: Totals) -> Text? {
+  match (totals.without_due, totals.without_payment) {
+    (0, 0) => none
+    (no_due, 0) => "{no_due.with_noun("sale", "sales")} with no due"
+    (0, unpaid) => "{unpaid.with_noun("sale", "sales")} with no payment yet"
+    (no_due, unpaid) => "{no_due.with_noun("sale", "sales")} with no due, and {unpaid.with_commas()} more with no payment yet"
+  }
 }
 
 data Row {
