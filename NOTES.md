@@ -1,7 +1,7 @@
 # Notes
 
 ## Open questions
-- **Should "What they paid" pool everyone's sales?** Its ticket speaks of the sales to a buyer, and doesn't say whose. But a grower or a grader sees nobody else's sales, and only you see the payment that you enter, so those rules stand. The section lists the sales that its reader may already see, and sums only the reader's own payments. A member who has never sold to a buyer therefore learns nothing there of how they pay. Even a pooled total with no names would give each payment away, by how it changes as that payment is entered, so pooling needs the owner to change those rules.
+There are none.
 
 ## Rules that must always hold
 Who may see and do what:
@@ -40,7 +40,7 @@ Plans:
 - A part's figures are just those that its buyer's card would show for those logs alone, so no part has a grade that its buyer has never bought.
 
 What a buyer paid:
-- The figures under "What they paid" are those of the receipts that it counts, as its reader is shown them, and its totals are their exact sums. So it has no sale that they may not see, and nobody else's payment, even in a total.
+- The figures under "What they paid" are those of the receipts that it counts, as its reader is shown them, and its totals are their exact sums. It pools no sales or payments, so it has no sale that they may not see, and nobody else's payment, even in a total.
 - No payment changes an estimate, a card, a plan or the order of the buyers.
 
 Amounts:
@@ -76,7 +76,7 @@ Amounts:
 - The sale's form has today's date, even past midnight, until something is entered. Then its day stays, even if that entry is cleared. Whenever its day isn't today, the form says so.
 - The sale's form shows each log's grade on the chosen day, and says so where that isn't its latest. Everywhere outside a sale, a log has its latest grade.
 - A sale is also refused if one of its logs is now sold or removed, or has other measures than when the grower chose the buyer's grade for it. After that or a change of grade, the form says which, and they choose again.
-- A sale, a correction, a price list or haulage that's half entered stays on that device until it's saved or discarded, or whoever entered it signs out.
+- A sale, a correction, a price list or haulage that's half entered stays on that device until it's saved or discarded, or whoever entered it signs out. It may also be erased once their session has ended, since phones are shared.
 - A sale is valued by the latest price list that had been entered by its day. Later lists don't change that.
 - Its grower can correct a sale's payment and the buyer's grades at any time. For a wrong buyer, day or log, they cancel it and record it again.
 - Canceling a sale, or giving someone a role, is refused if that sale or role has changed since it was shown.

@@ -13,17 +13,25 @@ Open http://127.0.0.1:8081 and sign in with those, as the manager. Under People,
 ## Limits that a cooperative should know of
 
 - **A regrading on a sale's own day counts,** since nobody can tell whether it came first. So a grader who hears of a downgrade that day, before the sale is recorded, can still hide it. A grade that's given on a later day doesn't count, except in sales that were saved before the app went by the sale's day.
+- **A grower picks among a log's past grades by picking the sale's day.** A log that was an A on 1 March and a C on the 2nd counts as an A if its sale is recorded for the 1st, and nothing checks that day. That can add a false downgrade to everyone's estimates.
 - **A grader may be able to work out a sale.** A sold log leaves the grader's list just as its buyer's counts change, which can show whose logs went to whom, and at what grades. The counts change at once so that estimates don't lag.
 - **A canceled sale's logs stay locked, and nobody can unlock them.** So a grower can fix a too generous grade for good, by recording a false sale and canceling it. The manager can see which logs that sale had.
-- **Some changes leave no history.** None is shown when a grader remeasures a graded log, or removes it with all its grades, when a grower changes the buyer's grades in a sale, or when the office renames a buyer. A grader can still remeasure or remove a log between its sale and the recording, so record a sale soon.
+- **Some changes leave no history.** None is shown when a grader remeasures a graded log, or removes it with all its grades, when a grower changes the buyer's grades in a sale, or when the office renames a buyer. A grader can still remeasure or remove a log between its sale and the recording, so record a sale soon. A new size changes the due, so a buyer who paid half may read "paid in full".
 - **A manager is trusted.** One can invite a second address of their own as a grader, and so grade their own logs. Disabling or demoting one withdraws their unaccepted invitations, but not those sent before the app kept who sent each, and anyone who has already accepted stays. So look through People when one leaves.
 - **A grower may have 2,000 logs waiting for a grade, and cancel 100 of their own sales.** After that the manager cancels for them. Nothing limits what the office adds, or how many strangers wait under People.
 - **Old sales count as much as new,** so a buyer who changes their ways is slow to show it. A log that a buyer turns away stays ready to sell, and doesn't count against them.
 - **Haulage is the same for every grower, and doesn't count trucks.** A load is one delivery, however large it is and wherever it starts from. A change of haulage leaves no history.
-- **A plan trusts a rough guess as much as any estimate.** So it may send logs to a buyer on the strength of one sale, and the part warns of that.
+- **A plan trusts a rough guess as much as any estimate.** So one log in one member's sale can redirect everyone's plans, and the part only warns that it's a rough guess.
 - **A plan tries every set of up to three buyers.** For 1,000 logs that takes about 0.02 s with 30 who still buy, and a second with 200. A load of over about 25,000 logs is too large a request to plan.
 - **"What they paid" doesn't pool payments,** since only you see the ones that you enter. A grower or a grader sees their own sales there. The manager's list has everyone's, but sums only the manager's own payments. So it can't warn a grower of a buyer who has paid others short.
 - **A due goes by the list that the office had entered by the sale's day,** and leaves out haulage. A buyer may look short because that list was out of date, or because they took haulage off the payment.
+- **A wrong price list can't be put right for a day that's past.** Sales on that day keep the wrong due, even if they're canceled and recorded again. A list that's entered later on a sale's own day does value it, if it's recorded after, so a buyer who paid the earlier price may look short.
+- **A sale has no due if one of its logs is unpriced,** or if its day is before its buyer's first list was entered. The summary only says how many such sales it leaves out.
+- **A half-entered form may be erased once its session has ended.** That's 30 days after signing in, or when the password is changed on another device.
+- **The page takes today's date from the device's clock.** If a computer wakes from sleep without hiding and showing the tab, the date may be ten minutes late in catching up.
+- **Only the grader's queue holds its rows still.** "Graded, not sold" follows other people's changes, but a press there only opens a log.
+- **To search a list of logs, type just the number.** "Log 1" finds nothing.
+- **A sale of 2,000 logs takes five to ten seconds to save or correct** in a browser, and a name with an unbroken word of 40 letters makes its screens too wide for a phone.
 - **Grades are A to D,** for the cooperative and its buyers alike, and the app is in English only.
 - **Two members may share a name.** The manager can tell them apart by their addresses, under People.
 
@@ -91,7 +99,7 @@ These are proved of what the server sends the page:
 - Each other sale of the member's own is counted once as left out: for having no due, or else for having no payment yet. Nobody else's is.
 - No saved payment, not even your own, makes a difference to an estimate, a plan, or the buyers' records from which the page puts them in order. That saving a payment leaves the sale's grades alone is only tested.
 
-The page works out each difference, how much is short or over, and the percent. Those, the links, following changes and the fit on a phone are only tested. The list and the totals are also compared with a slow model, and checked on the built server for 2,000 sales. 20,000 take about 0.05 s.
+The page works out each difference, how much is short or over, the percent and the words for what's left out. Those, the links, following changes and the fit on a phone are only tested. The list and the totals are also compared with a slow model, and checked on the built server for 2,000 sales. 20,000 take about 0.05 s.
 
 ### Who sees what
 These are proved of what the server sends the page:
@@ -110,7 +118,7 @@ The proofs that something makes no difference cover the queries that are listed 
 That nothing more leaks through the lists of logs and sales, through "What they paid" or through saving a change is only tested. Those tests play a scene twice with a different secret: a grade, a payment, a sale's day, its seller, which of its logs was downgraded, or what was in a canceled sale.
 
 ### The rest
-That only a manager sets another's name, that no invitation stays open once its recorded sender is disabled or demoted, and that no buyer is given another's name, are checked on every change and not proved. Everything else is only tested. That includes accounts, recording who sent an invitation, ending its link, reading a typed amount, opening an earlier release's data, the refusal of a save from a screen that's behind, keeping a half-entered sale, crashes and races, and all that the page shows.
+That only a manager sets another's name, that no invitation stays open once its recorded sender is disabled or demoted, and that no buyer is given another's name, are checked on every change and not proved. Everything else is only tested. That includes accounts, recording who sent an invitation, ending its link, reading a typed amount, opening an earlier release's data, the refusal of a save from a screen that's behind, keeping a half-entered sale and its day, keeping the queue's rows in place, crashes and races, and all that the page shows.
 
 ## Finding your way
 
@@ -120,7 +128,8 @@ That only a manager sets another's name, that no invitation stays open once its 
 - src/plans.stet plans a load, among the buyers that src/teams.stet picks. src/plan_rules.stet says what a plan has to be, and src/plan_proofs.stet why the best team gives the best plan.
 - src/receipts.stet values a sale, and src/payments.stet sums up what a buyer paid.
 - site/src/ has a file for each screen, and share/ has what both sides use.
-- src/old_data/ has data that earlier releases saved, which src/upgrade.tests opens.
+- site/src/today.stet keeps today's date, and is the only part of the page that may read the clock.
+- src/old_data/ has data that earlier releases saved or kept on a device, which src/upgrade.tests opens.
 - Run `stet accept` after changing a saved type.
 
 The page uses Stet's look, data tables, dialogs, menus, tabs, toasts and icons. It leaves out the combobox, since a cooperative's few buyers fit a plain select, or a list of ticks for a plan, with no typing, and tooltips, since growers mostly use phones. The grader's queue and the lists of logs to pick from are lists of controls, and not data tables. A plan's parts are cards, like the buyers'. Stet has no part for charts, so the bars and ribbons are drawn here.

@@ -1,4 +1,5 @@
 # Reviews
+Findings 1, 3, 6 and 11 have been fixed, and so have the first review's gaps 3 and 5. The owner has accepted 2. The rest are among the limits in README.md.
 
 ## 8 January 2027, at 9a4c014
 One small bug, and no lost data, leak or wrong sum.
