@@ -86,6 +86,12 @@ export mutation record(
   })
 
   for verdict in verdicts {
+    // A log that has been edited is sold, so it can't be edited again.
+    invariant every number: Int {
+      identical(db.logs.row(number), (old db).logs.row(number))
+        or db.logs.row(number)?.fate is some(:sold(_))
+    }
+
     var log = access.log(db, user, verdict.number, :sell)
     check_as_seen(log, verdict, grades_seen.get(verdict.number) else 1, day)
     log.fate = :sold(Sold { sale_id, buyer_id, grade: verdict.theirs, ours: verdict.ours })
@@ -101,6 +107,8 @@ export mutation record(
 
 // A sale locks a log's grade and size for good, so those have to be the ones that the grower saw.
 fn check_as_seen(log: TeakLog, verdict: Verdict, grades_seen: GradeCount, day: time.Date) {
+  claim if succeeds { has_kept_grade(log, grades_seen) }
+
   on_day = log.grade_on(day)
   is_latest_seen = log.grade() == (verdict.regraded_to else verdict.ours)
     and grades.is_unchanged_since(log.gradings.map(it => it.grade), grades_seen)
