@@ -6,7 +6,7 @@ import ./grading { give_grade }
 import ./logs { table_rows }
 import ./main { play }
 import ./people { member }
-import ./sales { Village, a_as_b }
+import ./sales { Village, a_as_b, having_seen }
 
 with scenarios
 
@@ -69,7 +69,9 @@ test "a log counts under the grade that it had when it was sold, and not an earl
     village = Village()
     number = village.graded_log(:c)
     give_grade(village.grader, number, :a)
-    _ = village.grower.send(Server.sales.record([a_as_b(number)], village.terms()))
+    _ = village.grower.send(
+      Server.sales.record([a_as_b(number)], village.terms(), having_seen(number, 2))
+    )
     expect village.grower.send(Server.buyers.one(village.buyer_id)).pattern
       == Pattern { a: Counts { b: 1 } }
   })

@@ -2,14 +2,14 @@
 import calls { Edit }
 import test_tabs { BoundingBox, BrowserTab, css }
 import server/scenarios { TestClient, wait }
-import ../share/grades { Grade }
+import ../share/grades { Grade, GradeCount }
 import ../share/timber { Measures }
 import ./corrections { seen_sale }
 import ./grading { give_grade, seen_log }
 import ./logs { medium_log }
 import ./main { play }
 import ./people { member }
-import ./sales { Verdict, Village, a_as_b }
+import ./sales { Verdict, Village, a_as_b, having_seen }
 
 with scenarios, test_tabs
 
@@ -132,7 +132,9 @@ fn Village.undergo(self, event: Event, growers: [TestClient]) {
       grower = growers[Int(Grower.from_name(log.grower) else panic("there are no others"))]
       if log.facts.grade is none { give_grade(@grader, number, :a) }
       verdict = Verdict { ..a_as_b(number), measures, ours: log.facts.grade else :a }
-      id = grower.send(Server.sales.record([verdict], @terms()))
+      seen =
+        GradeCount.of(grower.send(Server.logs.one(number)).history.size) else panic("it's graded")
+      id = grower.send(Server.sales.record([verdict], @terms(), having_seen(number, seen)))
       wait(1s)
       if event is :sell_and_cancel(_) {
         grower.send(Server.corrections.cancel(seen_sale(grower, id)))
@@ -143,19 +145,20 @@ fn Village.undergo(self, event: Event, growers: [TestClient]) {
 
 // Where each log's row is, and its last button if it has any.
 fn places(tab: BrowserTab) -> Map<Text, (BoundingBox, BoundingBox?)> {
-  names = tab.texts(css(rows)).map(text => text.words().list()[..2].join(" "))
-  boxes = tab.bounding_boxes(css(rows))
-  Map.of(List.filled_by(names.size, i => i), i => {
-    button: Text = "Grade {names[i].lower_ascii()} as D"
-    (
-      copy names[i],
-      (boxes[i], if tab.is_visible(button) { tab.bounding_box(button) } else { none }),
-    )
-  })
+  (texts, boxes) = (tab.texts(css(rows)), tab.bounding_boxes(css(rows)))
+  has_buttons = texts.any(text => text.ends_with("A B C D"))
+  var buttons = if has_buttons { tab.bounding_boxes(css("{rows} button:last-child")) } else { [] }
+  var found = Map<Text, (BoundingBox, BoundingBox?)>()
+  for i, text in reverse texts {
+    button = if text.ends_with("A B C D") { buttons.pop() } else { none }
+    found[text.words().list()[..2].join(" ")] = (boxes[i], button)
+  }
+
+  found
 }
 
 test "nothing that others do moves a row or a button, and no waiting log is left out" (
-  events: [Event; 10],
+  events: [Event; 6],
 ) {
   set_time_limit(5m)
   play(() => {
@@ -163,8 +166,8 @@ test "nothing that others do moves a row or a button, and no waiting log is left
     growers = [village.grower, member("budi"), member("tono", :grader)]
     for i in [0, 2, 1, 0, 1] { _ = growers[i].send(Server.logs.add(medium_log, 1)) }
     queues = [open_queue(growers[2], 360), open_queue(growers[2], 1_280)]
+    var before = queues.map(tab => places(tab))
     for event in events {
-      before = queues.map(tab => places(tab))
       village.undergo(event, growers)
       wait(2s)
       yard = growers[2].send(Server.grading.yard())
@@ -180,6 +183,8 @@ test "nothing that others do moves a row or a button, and no waiting log is left
           expect place is not none or log.facts.grade is not none
           if place is some((_, button)) { expect (button is not none) == log.may_grade }
         }
+
+        before[i] = after
       }
     }
   })

@@ -103,26 +103,29 @@ test "prices that pass 60 days while the first screen is open get their warning"
   })
 }
 
-type Hours = Int where 1 <= it <= 30
+type Minutes = Int where 1 <= it <= 4
 type Day = Int where 1 <= it <= 3
 
 // Pressing the grade a second time clears it.
-type Step = pass(Hours) | pass_hidden(Hours) | buyer(Bool) | grade | payment(Bool) | day(Day)
+type Step = pass(Minutes) | pass_hidden(Minutes) | buyer(Bool) | grade | payment(Bool) | day(Day)
 
 test "the form's day is today until the first entry, then stays, and is remarked on if it isn't" (
-  steps: [Step; 6],
+  steps: [Step; 8],
 ) {
   set_time_limit(5m)
   play(() => {
-    (_, tab) = open_form()
+    village = Village()
+    _ = village.graded_log(:a)
+    wait(7h + 57m, jumps: 1)  // It's now three minutes to midnight in Java.
+    tab = village.grower.open_tab("/sales/new")
     var kept: Text? = none
     for step in steps {
       shown = tab.value("Day of the sale")
       match step {
-        :pass(hours) => wait(1h * hours, jumps: 20)
-        :pass_hidden(hours) => {
+        :pass(minutes) => wait(1m * minutes)
+        :pass_hidden(minutes) => {
           tab.hide()
-          wait(1h * hours, jumps: 20)
+          wait(1m * minutes)
           tab.show()
         }
         :buyer(is_chosen) => {
