@@ -5,17 +5,19 @@ import server/two_worlds
 import ../share/loads { Piece }
 import ../share/plan { Choices, LoadLog }
 import ../share/timber { Measures }
-import ./account { joined, signed_in }
-import ./buyers { add_buyer, usual_prices }
-import ./corrections { Correction, seen_sale }
-import ./grading { seen_log }
-import ./logs { medium_log }
+import ./corrections { Correction }
+import ./grading
+import ./helpers/accounts { invited, joined, member, signed_in }
+import ./helpers/village {
+  Village, a_as_b, add_buyer, medium_log, seen_log, seen_sale, sold_as, usual_prices,
+}
+import ./logs
 import ./main { play }
-import ./people { invited, member }
-import ./sales { Terms, Verdict, Village, a_as_b, sold_as }
 import ./offers
 import ./payments
+import ./people
 import ./plans
+import ./sales { Terms, Verdict }
 
 // This fails if a grower can see or change what's another's, or if anyone can use what isn't for
 // their role. It finds each export by itself.

@@ -2,9 +2,10 @@
 import test_tabs { css }
 import server/scenarios
 import ./buyers
+import ./helpers/screens { Interruption, interrupt }
+import ./helpers/village { Village, enter_haulage, medium_prices, set_prices }
 import ./main { play }
 import ./receipts
-import ./sales { Interruption, Village, interrupt }
 
 with scenarios
 
@@ -54,11 +55,11 @@ fn open_form(village: Village, place: Place) -> test_tabs.BrowserTab {
     }
     :price => {
       // These leave A free to have any price.
-      buyers.set_prices(village.grader, village.buyer_id, buyers.medium_prices(51, 50, 50, 50))
+      set_prices(village.grader, village.buyer_id, medium_prices(51, 50, 50, 50))
       village.grader.open_tab("/buyers/{village.buyer_id}/prices")
     }
     :delivery | :cubic_meter => {
-      buyers.enter_haulage(village.grader, village.buyer_id, 7, 7)
+      enter_haulage(village.grader, village.buyer_id, 7, 7)
       village.grader.open_tab("/buyers/{village.buyer_id}/haulage")
     }
   }

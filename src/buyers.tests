@@ -1,42 +1,14 @@
 import tasks
 import test_tabs { css }
-import server/scenarios { TestClient }
-import ../share/haulage { DeliveryCost, VolumeCost }
-import ../share/prices { Rates }
-import ./account { signed_in }
-import ./logs { table_rows }
+import server/scenarios
+import ./helpers/accounts { member, signed_in }
+import ./helpers/screens { Interruption, interrupt, table_rows }
+import ./helpers/village {
+  add_buyer, enter_haulage, medium_prices, named, set_prices, usual_prices,
+}
 import ./main { play }
-import ./people { member }
-import ./sales { Interruption, interrupt }
 
 with scenarios
-
-// A list for medium logs only, in thousands of rupiah.
-pub fn medium_prices(a: Int, b: Int, c: Int, d: Int) -> PriceList {
-  medium = Rates { a: a * 1_000, b: b * 1_000, c: c * 1_000, d: d * 1_000 }
-  PriceList { small: none, medium, large: none }
-}
-
-pub fn named(name: Str) -> Details { Details { name, place: "", phone: "" } }
-
-pub fn set_prices(office: TestClient, id: Str, prices: PriceList) {
-  current = office.send(Server.buyers.one(id)).current?.prices
-  _ = office.send(Server.buyers.post_prices(id, Edit.of(current, some(prices))))
-}
-
-pub fn add_buyer(office: TestClient, name: Str, prices: PriceList) -> Text {
-  id = office.send(Server.buyers.add(named(name)))
-  set_prices(office, id, prices)
-  id
-}
-
-pub fn enter_haulage(office: TestClient, id: Str, delivery: DeliveryCost, cubic_meter: VolumeCost) {
-  current = office.send(Server.buyers.one(id)).haulage
-  entered = Haulage { per_delivery: delivery, per_cubic_meter: cubic_meter }
-  _ = office.send(Server.buyers.set_haulage(id, Edit.of(current, some(entered))))
-}
-
-pub const usual_prices = medium_prices(4_000, 3_000, 2_000, 1_000)
 
 test "a grower sees the buyers, but can't change them or their prices" {
   play(() => {

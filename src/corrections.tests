@@ -1,19 +1,19 @@
 import tasks
 import test_tabs { css }
-import server/scenarios { TestClient }
+import server/scenarios
 import ../share/pattern { Counts, Pattern }
-import ./grading { give_grade }
-import ./logs { table_rows }
-import ./main { play }
-import ./people { member }
-import ./sales { Interruption, Village, a_as_b, having_seen, interrupt, regraded_village, sold_as }
 import ./buyers
+import ./grading
+import ./helpers/accounts { member }
+import ./helpers/screens { Interruption, interrupt, table_rows }
+import ./helpers/village {
+  Village, a_as_b, give_grade, having_seen, regraded_village, seen_sale, sold_as,
+}
+import ./logs
+import ./main { play }
+import ./sales
 
 with scenarios
-
-pub fn seen_sale(client: TestClient, id: Str) -> Seen<Receipt> {
-  Seen.of(client.send(Server.receipts.one(id)))
-}
 
 fn learned(village: Village) -> Pattern {
   village.grower.send(Server.buyers.one(village.buyer_id)).pattern

@@ -1,6 +1,5 @@
 import ../share/timber { Measures }
-import ./buyers { usual_prices }
-import ./logs { medium_log }
+import ./helpers/village { medium_log, usual_prices }
 
 fn medium(grade: Grade) -> Piece { Piece { measures: medium_log, grade } }
 

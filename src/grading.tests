@@ -1,22 +1,17 @@
 import calls { Edit }
 import tasks
 import test_tabs { css }
-import server/scenarios { TestClient }
+import server/scenarios
 import ../share/timber { Measures }
-import ./account { signed_in }
-import ./logs { medium_log, table_rows }
+import ./account
+import ./helpers/accounts { invited, member, seen_as, signed_in }
+import ./helpers/screens { table_rows }
+import ./helpers/village { give_grade, medium_log, seen_log }
+import ./logs
 import ./main { play }
-import ./people { invited, member, seen_as }
+import ./people
 
 with scenarios
-
-pub fn seen_log(client: TestClient, number: Int) -> Seen<LogFacts> {
-  Seen.of(client.send(Server.logs.one(number)).log.facts)
-}
-
-pub fn give_grade(grader: TestClient, number: Int, grade: Grade, note: Str = "") {
-  grader.send(Server.grading.give(seen_log(grader, number), grade, note))
-}
 
 test "a grower can't grade, and nor can the manager" {
   play(() => {

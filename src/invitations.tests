@@ -1,24 +1,14 @@
 // What becomes of a manager's invitations when they stop being one.
 import tasks
 import server/scenarios { TestClient, anonymous, checkpoint, kill, start, wait }
-import ./account { mailed_code, signed_in }
+import ./account
+import ./helpers/accounts { id_of, invite, invited, is_accepted, seen_as, signed_in }
 import ./main { play }
-import ./people { id_of, invited, seen_as }
+import ./people
 import ./reset
 import ./roles { Role }
 
 with scenarios
-
-// Returns the code in their link.
-pub fn invite(manager: TestClient, name: Str, role: Role = :grower) -> Text {
-  since = checkpoint()
-  manager.send(Server.people.invite(name, "{name}@example.com", role))
-  mailed_code(name, since)
-}
-
-pub fn is_accepted(code: Str) -> Bool {
-  anonymous().post_call(Server.reset.set_password(code, "a-password")).status() == 200
-}
 
 // Whether "Forgot your password?" mails them a link. It never does just after another.
 fn can_reset(name: Str) -> Bool {

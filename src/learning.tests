@@ -1,12 +1,14 @@
 import calls { Edit }
 import test_tabs { css }
 import server/scenarios
-import ./buyers { Details, add_buyer, named, usual_prices }
-import ./grading { give_grade }
-import ./logs { table_rows }
+import ./buyers { Details }
+import ./helpers/accounts { member }
+import ./helpers/screens { table_rows }
+import ./helpers/village {
+  Village, a_as_b, add_buyer, give_grade, having_seen, named, usual_prices,
+}
 import ./main { play }
-import ./people { member }
-import ./sales { Village, a_as_b, having_seen }
+import ./sales
 
 with scenarios
 

@@ -1,20 +1,11 @@
-import test_tabs { BrowserTab, css }
+import test_tabs { css }
 import server/scenarios { kill, start, wait }
+import ./helpers/accounts { member }
+import ./helpers/screens { table_rows }
+import ./helpers/village { medium_log }
 import ./main { play }
-import ./people { member }
 
 with scenarios
-
-// This comes to 0.100 m³, which keeps sums easy to check by hand.
-pub const medium_log = Measures { diameter: 25, length: 204 }
-
-// Returns each row of a table, with " | " between its cells.
-pub fn table_rows(tab: BrowserTab, label: Str) -> List<Text> {
-  rows: Text = "table[aria-label=\"{label}\"] tbody tr"
-  List.filled_by(tab.count(css(rows)), i => {
-    tab.texts(css("{rows}:nth-child({i + 1}) > *")).join(" | ")
-  })
-}
 
 test "a grower enters logs, and sees their numbers and volumes" with test_tabs {
   play(() => {

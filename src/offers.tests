@@ -1,15 +1,18 @@
-import calls { Edit }
 import test_tabs { css }
-import server/scenarios { TestClient, becomes_true, kill, start, wait }
-import ./account { signed_in }
-import ./buyers { Details, add_buyer, enter_haulage, medium_prices, named, set_prices }
-import ./logs { medium_log }
-import ./main { play }
-import ./market { Market }
-import ./people { member }
-import ./receipts
-import ./sales { Village, a_as_b }
+import server/scenarios { becomes_true, kill, start, wait }
 import ../share/grades { Grade }
+import ./buyers
+import ./helpers/accounts { member, signed_in }
+import ./helpers/market { Market }
+import ./helpers/screens { card_figures }
+import ./helpers/village {
+  Village, a_as_b, add_buyer, enter_haulage, medium_log, medium_prices, named, set_prices,
+  stop_buying,
+}
+import ./logs
+import ./main { play }
+import ./receipts
+import ./sales
 
 with scenarios
 
@@ -165,11 +168,6 @@ test "a buyer who no longer buys is left out, though a sale to them can still be
   })
 }
 
-pub fn stop_buying(office: TestClient, id: Str, name: Str) {
-  closing = Edit.of(named(name), Details { ..named(name), is_buying: false })
-  _ = office.send(Server.buyers.update(id, closing))
-}
-
 const none_buying = "None of the buyers is buying now. See the buyers"
 
 test "when every buyer has stopped, a grower is told so, and is led to their list" with test_tabs {
@@ -266,8 +264,6 @@ test "the workings can be read on a phone" with test_tabs {
 }
 
 // ## Haulage
-
-pub const card_figures = css(".bid :is(h3, .badge, .probable, .take-home > span)")
 
 test "cards go by take-home, while the headline and the old badges are about payment"
     with test_tabs {

@@ -5,15 +5,16 @@ import server/scenarios { kill, start, wait }
 import ../share/grades { Grade }
 import ../share/prices { PriceList, Rates }
 import ../share/timber { Measures }
-import ./buyers { Details, add_buyer, enter_haulage, medium_prices, named, set_prices }
-import ./corrections { seen_sale }
-import ./logs { table_rows }
+import ./buyers { Details }
+import ./corrections
+import ./helpers/accounts { member }
+import ./helpers/screens { card_figures, shown_plan, table_rows }
+import ./helpers/village {
+  Village, add_buyer, enter_haulage, large_log, medium_prices, named, seen_sale, set_prices,
+  sold_as,
+}
 import ./main { play }
-import ./offers { card_figures }
-import ./payments { large_log }
-import ./people { member }
-import ./plan_screen { shown_plan }
-import ./sales { Terms, Verdict, Village, sold_as }
+import ./sales { Terms, Verdict }
 import ./state { Amount }
 
 with scenarios, test_tabs

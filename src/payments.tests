@@ -1,14 +1,12 @@
-import calls { Edit }
-import server/scenarios { TestClient, wait }
+import server/scenarios { wait }
 import ../share/grades { Grade }
-import ../share/timber { Measures }
-import ./account { joined }
-import ./buyers { add_buyer, usual_prices }
-import ./corrections { seen_sale }
-import ./logs { medium_log }
+import ./corrections
+import ./helpers/accounts { joined, member }
+import ./helpers/village {
+  Village, add_buyer, large_log, medium_log, seen_sale, sold_as, usual_prices,
+}
 import ./main { play }
-import ./people { member }
-import ./sales { Terms, Verdict, Village, sold_as }
+import ./sales { Terms, Verdict }
 import ./state { Amount }
 
 with scenarios
@@ -77,8 +75,6 @@ test "any mix of sales is listed and summed as a slow model does it" (drawn: [De
     }
   })
 }
-
-pub const large_log = Measures { diameter: 35, length: 204 }
 
 // Returns the positions of the deals that the reader may list, latest first, and their totals.
 fn slow_model(deals: [Deal], is_manager: Bool) -> (List<Int>, Totals) {

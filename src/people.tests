@@ -1,29 +1,12 @@
 import test_tabs
-import server/scenarios { TestClient, anonymous, becomes_true, checkpoint }
-import ./account { joined, mailed_code, signed_in }
+import server/scenarios { anonymous, becomes_true, checkpoint }
+import ./account
+import ./helpers/accounts { id_of, invited, joined, mailed_code, member, seen_as, signed_in }
+import ./logs
 import ./main { play }
 import ./people
 import ./reset
 import ./roles { Role }
-import ./logs
-
-// Returns someone whom the manager has invited, and their account's id.
-pub fn invited(name: Str, role: Role = :grower) -> (TestClient, Text) {
-  (admin, since) = (signed_in("admin"), checkpoint())
-  admin.send(Server.people.invite(name, "{name.lower_ascii()}@example.com", role))
-  anonymous().send(Server.reset.set_password(mailed_code(name, since), "a-password"))
-  (signed_in(name), id_of(admin, name))
-}
-
-pub fn member(name: Str, role: Role = :grower) -> TestClient { invited(name, role).0 }
-
-pub fn seen_as(id: Str, role: Role) -> Seen<Standing> { Seen.of(Standing { id, role }) }
-
-pub fn id_of(staff: TestClient, name: Str) -> Text {
-  everyone = staff.send(Server.people.list())
-  copy (everyone.first_where(it => it.email == "{name.lower_ascii()}@example.com")
-    else panic("not listed")).id
-}
 
 test "a newcomer sees nothing until the manager lets them in" with scenarios, test_tabs {
   play(() => {

@@ -3,23 +3,18 @@ import calls { Edit, Seen }
 import test_tabs { BrowserTab, css }
 import server/scenarios { wait }
 import ../share/grades { Grade }
-import ./account { signed_in }
-import ./buyers { enter_haulage, named }
-import ./corrections { seen_sale }
+import ./buyers
+import ./corrections
 import ./grading
-import ./logs { LogFacts, medium_log }
+import ./helpers/accounts { signed_in }
+import ./helpers/market { Market }
+import ./helpers/screens { Interruption, card_figures, interrupt, shown_plan }
+import ./helpers/village { enter_haulage, medium_log, named, seen_sale, stop_buying }
+import ./logs { LogFacts }
 import ./main { play }
-import ./market { Market }
-import ./offers { card_figures, stop_buying }
 import ./receipts
-import ./sales { Interruption, interrupt }
 
 with scenarios, test_tabs
-
-// Returns the outcome, each part's buyer, logs and take-home, and what stays at home.
-pub fn shown_plan(tab: BrowserTab) -> List<Text> {
-  tab.texts(css(".plan :is(.outcome p, h3, .log-names, .list small, .take-home strong)"))
-}
 
 const three_parts: List<Text> = [
   "To Raja Kayu", "Logs 1–4", "Rp 1,700,000",

@@ -7,9 +7,9 @@ import ../share/loads { Bid }
 import ../share/pattern { Counts, Pattern }
 import ../share/prices { PriceList, Rates }
 import ../share/timber { Measures }
-import ./logs { medium_log }
+import ./helpers/market { Market }
+import ./helpers/village { medium_log, stop_buying }
 import ./main { play }
-import ./market { Market }
 import ./state { Buyer, PostedPrices }
 
 test "a plan uses only buyers who still buy and aren't left out" with scenarios {
@@ -20,7 +20,7 @@ test "a plan uses only buyers who still buy and aren't left out" with scenarios 
     expect names(market.grower.send(Server.plans.best(load, choices))) == ["Sumber Baru"]
     choices.left_out.push(market.sumber)
     expect names(market.grower.send(Server.plans.best(load, choices))) == ["Jati Mulya"]
-    offers.stop_buying(market.grader, market.jati, "Jati Mulya")
+    stop_buying(market.grader, market.jati, "Jati Mulya")
     expect names(market.grower.send(Server.plans.best(load, choices))) == ["Raja Kayu"]
   })
 }

@@ -4,12 +4,15 @@ import test_tabs { BoundingBox, BrowserTab, css }
 import server/scenarios { TestClient, wait }
 import ../share/grades { Grade, GradeCount }
 import ../share/timber { Measures }
-import ./corrections { seen_sale }
-import ./grading { give_grade, seen_log }
-import ./logs { medium_log }
+import ./corrections
+import ./grading
+import ./helpers/accounts { member }
+import ./helpers/village {
+  Village, a_as_b, give_grade, having_seen, medium_log, seen_log, seen_sale,
+}
+import ./logs
 import ./main { play }
-import ./people { member }
-import ./sales { Verdict, Village, a_as_b, having_seen }
+import ./sales { Verdict }
 
 with scenarios, test_tabs
 

@@ -1,12 +1,13 @@
 import test_tabs { css }
 import server/scenarios { wait }
 import ../share/loads { Estimate }
-import ./buyers { medium_prices, set_prices }
-import ./grading { give_grade }
-import ./logs { table_rows }
+import ./helpers/accounts { member }
+import ./helpers/screens { table_rows }
+import ./helpers/village {
+  Village, a_as_b, give_grade, medium_prices, regraded_village, set_prices,
+}
 import ./main { play }
-import ./people { member }
-import ./sales { Verdict, Village, a_as_b, regraded_village }
+import ./sales { Verdict }
 
 with scenarios
 

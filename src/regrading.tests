@@ -2,11 +2,10 @@
 import test_tabs { BrowserTab, css }
 import server/scenarios { wait }
 import ../share/grades { Grade }
-import ./grading { give_grade }
+import ./helpers/village { Village, give_grade }
+import ./logs
 import ./main { play }
 import ./receipts
-import ./sales { Village }
-import ./logs
 
 with scenarios, test_tabs
 

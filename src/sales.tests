@@ -1,69 +1,20 @@
 import calls { Edit }
 import tasks
-import test_tabs { BrowserTab, css }
-import server/scenarios { TestClient, kill, start, wait }
-import ../share/loads { Outlook, Piece }
+import test_tabs { css }
+import server/scenarios { kill, start, wait }
 import ../share/pattern { Counts, Pattern }
-import ./account { sign_in_by_form }
-import ./buyers { add_buyer, usual_prices }
-import ./grading { give_grade, seen_log }
-import ./logs { medium_log }
+import ./buyers
+import ./grading
+import ./helpers/accounts { member, sign_in_by_form }
+import ./helpers/screens { Interruption, interrupt }
+import ./helpers/village {
+  Village, a_as_b, give_grade, having_seen, medium_log, regraded_village, seen_log, sold_as,
+}
+import ./logs
 import ./main { play }
-import ./offers
-import ./people { member }
 import ./receipts
 
 with scenarios
-
-// A grower, a grader and a buyer, which is the least that a sale takes.
-pub data Village { grower: TestClient, grader: TestClient, buyer_id: Text }
-
-pub fn Village.new() -> Village {
-  grader = member("joko", :grader)
-  Village { grower: member("sri"), buyer_id: add_buyer(grader, "Jati Mulya", usual_prices), grader }
-}
-
-pub fn Village.graded_log(self, grade: Grade, measures: Measures = medium_log) -> Int {
-  number = @grower.send(Server.logs.add(measures, 1))[0]
-  give_grade(@grader, number, grade)
-  number
-}
-
-// Sells a new log for each pair, which is our grade and then the buyer's.
-pub fn Village.sell(self, pairs: [(Grade, Grade)], paid: Amount? = none) -> Text {
-  verdicts = pairs.map(((ours, theirs)) => sold_as(@graded_log(ours), ours, theirs))
-  @grower.send(Server.sales.record(verdicts, Terms { ..@terms(), paid }))
-}
-
-// A scene starts on the first of March.
-pub fn Village.terms(self, day_of_march: Int = 1) -> Terms {
-  day = time.Date.of(2027, 3, day_of_march) else panic("March has that day")
-  Terms { buyer_id: @buyer_id, day, paid: none }
-}
-
-// What the only buyer would pay for one log.
-pub fn Village.outlook_for(self, grade: Grade) -> Outlook {
-  @grower.send(Server.offers.compare([Piece { measures: medium_log, grade }]))[0].outlook
-}
-
-// Log 1 is graded A on the first of March and C on the third, which is now.
-pub fn regraded_village() -> Village {
-  village = Village()
-  number = village.graded_log(:a)
-  wait(48h)
-  give_grade(village.grader, number, :c)
-  village
-}
-
-pub fn sold_as(number: Int, ours: Grade, theirs: Grade) -> Verdict {
-  Verdict { number, measures: medium_log, ours, theirs }
-}
-
-pub fn having_seen(number: Int, grades: GradeCount) -> Map<Int, GradeCount> {
-  Map.of([number], it => (it, grades))
-}
-
-pub fn a_as_b(number: Int) -> Verdict { sold_as(number, :a, :b) }
 
 test "once a sale is recorded, the grader can't change its log, even after a restart" {
   play(() => {
@@ -321,23 +272,6 @@ test "the buyer's grades that a grower has chosen are still there after a reload
     tab.reload()
     expect tab.attribute("Sold log 1 as B", "aria-pressed") == "true"
   })
-}
-
-pub type Interruption = reload | link_and_back | address_again
-
-pub fn interrupt(tab: BrowserTab, interruption: Interruption) {
-  match interruption {
-    :reload => tab.reload()
-    :link_and_back => {
-      tab.click("My logs")
-      tab.back()
-    }
-    :address_again => {
-      address = tab.address()
-      tab.visit("/logs")
-      tab.visit(address)
-    }
-  }
 }
 
 test "a sale is saved as it was entered, wherever and however the grower was interrupted"

@@ -1,6 +1,6 @@
 // These tests break each rule in `State.rules` on purpose. The mutations never do, so nothing else
 // would notice if a rule were weakened or removed.
-import ./buyers { usual_prices }
+import ./helpers/village { usual_prices }
 
 const noon = Moment.epoch() + 5h
 const sri = Actor { id: "sri", role: :grower, at: noon }

@@ -2,10 +2,9 @@
 import test_tabs { BrowserTab, css }
 import server/scenarios { wait }
 import ../share/java_time { date_in_java }
-import ./account { signed_in }
-import ./buyers { medium_prices, set_prices }
+import ./helpers/accounts { signed_in }
+import ./helpers/village { Village, medium_prices, set_prices }
 import ./main { play }
-import ./sales { Village }
 import ./receipts
 
 with scenarios, test_tabs

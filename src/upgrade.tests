@@ -5,17 +5,13 @@ import test_tabs { css }
 import server/scenarios { TestClient, wait }
 import ../share/grades { Grade }
 import ../share/pattern { Counts, Pattern }
-import ./account { signed_in }
 import ./buyers
-import ./grading { give_grade }
-import ./invitations { invite, is_accepted }
-import ./logs { table_rows }
+import ./helpers/accounts { id_of, invite, is_accepted, signed_in }
+import ./helpers/screens { card_figures, shown_plan, table_rows }
+import ./helpers/village { Village, give_grade }
 import ./main { play, play_from }
-import ./offers { card_figures }
-import ./people { id_of }
-import ./plan_screen { shown_plan }
+import ./people
 import ./receipts
-import ./sales { Village }
 
 with scenarios
 

@@ -1,9 +1,8 @@
 // Three buyers who each do best by a different grade, for the tests of haulage and of plans.
 import server/scenarios { TestClient }
-import ../share/grades { Grade }
-import ./buyers { add_buyer, enter_haulage, medium_prices }
-import ./people { member }
-import ./sales { Village }
+import ../../share/grades { Grade }
+import ./accounts { member }
+import ./village { Village, add_buyer, enter_haulage, medium_prices }
 
 pub const usual_load: List<Grade> = [:a, :a, :a, :a, :b, :b, :b, :c, :c]
 

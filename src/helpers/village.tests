@@ -1,0 +1,122 @@
+// Sets up logs, buyers and sales by calling the server. Most scenes begin with `Village()`.
+import calls { Edit, Seen }
+import time
+import server/scenarios { TestClient, wait }
+import ../../share/grades { Grade, GradeCount }
+import ../../share/haulage { DeliveryCost, Haulage, VolumeCost }
+import ../../share/loads { Outlook, Piece }
+import ../../share/prices { PriceList, Rates }
+import ../../share/timber { Measures }
+import ../buyers { Details }
+import ../grading
+import ../logs { LogFacts }
+import ../offers
+import ../receipts { Receipt }
+import ../sales { Terms, Verdict }
+import ../state { Amount }
+import ./accounts { member }
+
+// A grower, a grader and a buyer, which is the least that a sale takes.
+pub data Village { grower: TestClient, grader: TestClient, buyer_id: Text }
+
+pub fn Village.new() -> Village {
+  grader = member("joko", :grader)
+  Village { grower: member("sri"), buyer_id: add_buyer(grader, "Jati Mulya", usual_prices), grader }
+}
+
+// Log 1 is graded A on the first of March and C on the third, which is now.
+pub fn regraded_village() -> Village {
+  village = Village()
+  number = village.graded_log(:a)
+  wait(48h)
+  give_grade(village.grader, number, :c)
+  village
+}
+
+// ## Logs
+
+// This comes to 0.100 m³, which keeps sums easy to check by hand.
+pub const medium_log = Measures { diameter: 25, length: 204 }
+
+pub const large_log = Measures { diameter: 35, length: 204 }
+
+pub fn Village.graded_log(self, grade: Grade, measures: Measures = medium_log) -> Int {
+  number = @grower.send(Server.logs.add(measures, 1))[0]
+  give_grade(@grader, number, grade)
+  number
+}
+
+pub fn give_grade(grader: TestClient, number: Int, grade: Grade, note: Str = "") {
+  grader.send(Server.grading.give(seen_log(grader, number), grade, note))
+}
+
+pub fn seen_log(client: TestClient, number: Int) -> Seen<LogFacts> {
+  Seen.of(client.send(Server.logs.one(number)).log.facts)
+}
+
+// ## Buyers
+
+pub const usual_prices = medium_prices(4_000, 3_000, 2_000, 1_000)
+
+// A list for medium logs only, in thousands of rupiah.
+pub fn medium_prices(a: Int, b: Int, c: Int, d: Int) -> PriceList {
+  medium = Rates { a: a * 1_000, b: b * 1_000, c: c * 1_000, d: d * 1_000 }
+  PriceList { small: none, medium, large: none }
+}
+
+pub fn named(name: Str) -> Details { Details { name, place: "", phone: "" } }
+
+pub fn add_buyer(office: TestClient, name: Str, prices: PriceList) -> Text {
+  id = office.send(Server.buyers.add(named(name)))
+  set_prices(office, id, prices)
+  id
+}
+
+pub fn set_prices(office: TestClient, id: Str, prices: PriceList) {
+  current = office.send(Server.buyers.one(id)).current?.prices
+  _ = office.send(Server.buyers.post_prices(id, Edit.of(current, some(prices))))
+}
+
+pub fn enter_haulage(office: TestClient, id: Str, delivery: DeliveryCost, cubic_meter: VolumeCost) {
+  current = office.send(Server.buyers.one(id)).haulage
+  entered = Haulage { per_delivery: delivery, per_cubic_meter: cubic_meter }
+  _ = office.send(Server.buyers.set_haulage(id, Edit.of(current, some(entered))))
+}
+
+pub fn stop_buying(office: TestClient, id: Str, name: Str) {
+  closing = Edit.of(named(name), Details { ..named(name), is_buying: false })
+  _ = office.send(Server.buyers.update(id, closing))
+}
+
+// What the only buyer would pay for one log.
+pub fn Village.outlook_for(self, grade: Grade) -> Outlook {
+  @grower.send(Server.offers.compare([Piece { measures: medium_log, grade }]))[0].outlook
+}
+
+// ## Sales
+
+// Sells a new log for each pair, which is our grade and then the buyer's.
+pub fn Village.sell(self, pairs: [(Grade, Grade)], paid: Amount? = none) -> Text {
+  verdicts = pairs.map(((ours, theirs)) => sold_as(@graded_log(ours), ours, theirs))
+  @grower.send(Server.sales.record(verdicts, Terms { ..@terms(), paid }))
+}
+
+// A scene starts on the first of March.
+pub fn Village.terms(self, day_of_march: Int = 1) -> Terms {
+  day = time.Date.of(2027, 3, day_of_march) else panic("March has that day")
+  Terms { buyer_id: @buyer_id, day, paid: none }
+}
+
+pub fn sold_as(number: Int, ours: Grade, theirs: Grade) -> Verdict {
+  Verdict { number, measures: medium_log, ours, theirs }
+}
+
+pub fn a_as_b(number: Int) -> Verdict { sold_as(number, :a, :b) }
+
+pub fn having_seen(number: Int, grades: GradeCount) -> Map<Int, GradeCount> {
+  Map.of([number], it => (it, grades))
+}
+
+pub fn seen_sale(client: TestClient, id: Str) -> Seen<Receipt> {
+  Seen.of(client.send(Server.receipts.one(id)))
+}
