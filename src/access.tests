@@ -111,8 +111,7 @@ test "another grower can't tell who sold a log, or how large it was" with scenar
     village = Village()
     (budi, neighbor) = (member("budi"), Village { ..village, grower: member("tari") })
     sris = [a_as_b(village.graded_log(:a))]
-    measures = Measures { diameter: 28, length: 300 }
-    taris = [Verdict { ..a_as_b(neighbor.graded_log(:a, measures)), measures }]
+    taris = [neighbor.new_verdict(:a, :b, Measures { diameter: 28, length: 300 })]
     _ = worlds.secretly_either(
       owner: village.grower,
       outsiders: [budi],

@@ -2,7 +2,6 @@ import tasks
 import test_tabs { css }
 import server/scenarios
 import ../share/pattern { Counts, Pattern }
-import ./buyers
 import ./grading
 import ./helpers/accounts { member }
 import ./helpers/screens { Interruption, interrupt, table_rows }
@@ -14,10 +13,6 @@ import ./main { play }
 import ./sales
 
 with scenarios
-
-fn learned(village: Village) -> Pattern {
-  village.grower.send(Server.buyers.one(village.buyer_id)).pattern
-}
 
 const as_recorded = Correction { verdicts: [a_as_b(1)], paid: none }
 
@@ -32,7 +27,7 @@ test "a grower corrects a buyer's grade and adds the payment, and the record fol
     tab.click("Save")
     expect tab.texts(css(".stats dd"))
       == ["1 of 2", "Rp 800,000", "Rp 700,000", "−Rp 100,000", "Rp 650,000"]
-    expect learned(village) == Pattern { a: Counts { a: 1, b: 1 } }
+    expect village.learned() == Pattern { a: Counts { a: 1, b: 1 } }
   })
 }
 
@@ -57,7 +52,7 @@ test "a sale has the grade of the last minute of its day, and a correction keeps
     tab.click("Save")
     expect tab.texts(css("td .grade-mark")) == ["B", "C"]
     expect tab.texts(css(".stats dd"))[..3] == ["1 of 1", "Rp 300,000", "Rp 200,000"]
-    expect learned(village) == Pattern { b: Counts { c: 1 } }
+    expect village.learned() == Pattern { b: Counts { c: 1 } }
   })
 }
 
@@ -77,7 +72,7 @@ test "a correction can't change our grade or the size, or bring in another log" 
   play(() => {
     village = Village()
     id = village.sell([(:a, :b)])
-    resized = Verdict { ..a_as_b(1), measures: Measures { diameter: 25, length: 100 } }
+    resized = sold_as(1, :a, :b, Measures { diameter: 25, length: 100 })
     regraded = Verdict { ..a_as_b(1), regraded_to: Grade.b }
     for verdict in [sold_as(1, :b, :b), regraded, resized, a_as_b(village.graded_log(:a))] {
       change = Edit.of(as_recorded, Correction { verdicts: [verdict], paid: none })
@@ -107,7 +102,7 @@ test "a canceled sale stops counting, and its log can be sold again but not regr
     id = village.sell([(:a, :b)])
     canceling = Server.corrections.cancel(seen_sale(village.grower, id))
     village.grower.send(canceling)
-    expect learned(village) == Pattern {}
+    expect village.learned() == Pattern {}
     expect village.grader.send(Server.grading.yard()).map(it => it.facts.number) == [1]
     expect give_grade(village.grader, 1, :b) fails e and e.message.contains("can't be changed")
 
@@ -116,7 +111,7 @@ test "a canceled sale stops counting, and its log can be sold again but not regr
     expect village.grower.send(canceling) fails e and e.message == "That sale has been canceled."
     correcting = Server.corrections.correct(id, Edit.of(as_recorded, as_recorded))
     expect village.grower.send(correcting) fails e and e.message == "That sale has been canceled."
-    expect learned(village) == Pattern { a: Counts { b: 1 } }
+    expect village.learned() == Pattern { a: Counts { b: 1 } }
   })
 }
 
@@ -146,14 +141,14 @@ test "a canceled sale goes on listing its logs, even once they're sold again" wi
     listed: List<Text> = ["Log 1 | 25 × 204 cm | A | C"]
     expect table_rows(tab, "Logs in the canceled sale") == listed
     expect tab.count(css(".stats")) == 0 and not tab.has_text(css("main"), "Rp")
-    expect learned(village) == Pattern {}
+    expect village.learned() == Pattern {}
     expect village.grower.send(Server.logs.ready()).map(it => (it.number, it.grade)) == [(1, :c)]
     expect give_grade(village.grader, 1, :a) fails e and e.kind is :forbidden
 
     _ = village.grower.send(
       Server.sales.record([sold_as(1, :c, :d)], village.terms(3), having_seen(1, 2))
     )
-    expect learned(village) == Pattern { c: Counts { d: 1 } }
+    expect village.learned() == Pattern { c: Counts { d: 1 } }
     tab.close()
     scenarios.kill()
     scenarios.start([])
@@ -196,7 +191,7 @@ test "of a correction and two cancellations that race, just one is saved" {
     [winner] = [0, 1, 2].filter(i => replies[i].status() == 200) else panic("not just one won")
     cancelers: [Text?] = [none, "sri", "dewi"]
     expect village.grower.send(Server.receipts.one(id)).summary.canceled_by == cancelers[winner]
-    expect learned(village).a == if winner == 0 { Counts { d: 1 } } else { Counts {} }
+    expect village.learned().a == if winner == 0 { Counts { d: 1 } } else { Counts {} }
   })
 }
 
@@ -205,7 +200,7 @@ test "a manager's screen that's behind can't cancel a sale whose false grade has
   play(() => {
     village = Village()
     measures = Measures { diameter: 40, length: 200 }  // The buyer has no price for this size.
-    right = Verdict { ..a_as_b(village.graded_log(:a, measures)), measures }
+    right = village.new_verdict(:a, :b, measures)
     wrong = Correction { verdicts: [Verdict { ..right, theirs: :d }], paid: none }
     id = village.grower.send(Server.sales.record(wrong.verdicts, village.terms()))
     office = member("dewi", :manager).open_tab("/sales/{id}")
@@ -215,7 +210,7 @@ test "a manager's screen that's behind can't cancel a sale whose false grade has
     correcting = Edit.of(wrong, Correction { verdicts: [right], paid: none })
     _ = village.grower.send(Server.corrections.correct(id, correcting))
     scenarios.wait(10s)
-    expect learned(village) == Pattern { a: Counts { b: 1 } }
+    expect village.learned() == Pattern { a: Counts { b: 1 } }
   })
 }
 
@@ -232,7 +227,7 @@ test "a sale is canceled just if each of its logs has the buyer's grade that the
     })))
 
     _ = dewi.post_call(canceling)
-    expect (learned(village) == Pattern {}) == (verdicts == was.verdicts)
+    expect (village.learned() == Pattern {}) == (verdicts == was.verdicts)
   })
 }
 
@@ -246,7 +241,7 @@ test "a correction is saved as it was entered, however the grower was interrupte
     tab.type("Rupiah paid", "390000")
     interrupt(tab, each(Interruption.reload, :address_again))  // No link is reached from a dialog.
     tab.click("Save")
-    expect learned(village) == Pattern { a: Counts { b: 1, d: 1 } }
+    expect village.learned() == Pattern { a: Counts { b: 1, d: 1 } }
     expect village.grower.send(Server.receipts.one(id)).summary.paid == 390_000
   })
 }

@@ -1,11 +1,9 @@
-import calls { Edit }
 import test_tabs { css }
 import server/scenarios
-import ./buyers { Details }
 import ./helpers/accounts { member }
 import ./helpers/screens { table_rows }
 import ./helpers/village {
-  Village, a_as_b, add_buyer, give_grade, having_seen, named, usual_prices,
+  Village, a_as_b, add_buyer, give_grade, having_seen, stop_buying, usual_prices,
 }
 import ./main { play }
 import ./sales
@@ -74,8 +72,7 @@ test "a log counts under the grade that it had when it was sold, and not an earl
     _ = village.grower.send(
       Server.sales.record([a_as_b(number)], village.terms(), having_seen(number, 2))
     )
-    expect village.grower.send(Server.buyers.one(village.buyer_id)).pattern
-      == Pattern { a: Counts { b: 1 } }
+    expect village.learned() == Pattern { a: Counts { b: 1 } }
   })
 }
 
@@ -84,8 +81,7 @@ test "a buyer who no longer buys is listed last, however fair they were" with te
     village = Village()
     _ = village.sell(List.filled(10, (Grade.a, Grade.a)))
     _ = add_buyer(village.grader, "Raja Kayu", usual_prices)
-    closing = Edit.of(named("Jati Mulya"), Details { ..named("Jati Mulya"), is_buying: false })
-    _ = village.grader.send(Server.buyers.update(village.buyer_id, closing))
+    stop_buying(village.grader, village.buyer_id, "Jati Mulya")
     expect village.grower.open_tab("/buyers").texts(css(".card h2")) == ["Raja Kayu", "Jati Mulya"]
   })
 }

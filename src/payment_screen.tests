@@ -5,13 +5,11 @@ import server/scenarios { kill, start, wait }
 import ../share/grades { Grade }
 import ../share/prices { PriceList, Rates }
 import ../share/timber { Measures }
-import ./buyers { Details }
 import ./corrections
 import ./helpers/accounts { member }
-import ./helpers/screens { card_figures, shown_plan, table_rows }
+import ./helpers/screens { card_figures, check_fits, shown_plan, table_rows }
 import ./helpers/village {
-  Village, add_buyer, enter_haulage, large_log, medium_prices, named, seen_sale, set_prices,
-  sold_as,
+  Village, add_buyer, enter_haulage, large_log, medium_prices, seen_sale, set_prices, stop_buying,
 }
 import ./main { play }
 import ./sales { Terms, Verdict }
@@ -32,9 +30,7 @@ fn record(village: Village, verdicts: [Verdict], day_of_march: Int, paid: Amount
   village.grower.send(Server.sales.record(verdicts, Terms { ..village.terms(day_of_march), paid }))
 }
 
-fn kept(village: Village, grade: Grade) -> Verdict {
-  sold_as(village.graded_log(grade), grade, grade)
-}
+fn kept(village: Village, grade: Grade) -> Verdict { village.new_verdict(grade, grade) }
 
 // Returns the village and its two sales, oldest first. It's then the second of March.
 fn after_two_sales() -> (Village, Text, Text) {
@@ -58,6 +54,8 @@ const nothing_to_sum =
 
 const one_unpaid = "This leaves out 1 sale with no payment yet."
 const no_sale = "There's no sale to show."
+
+const both_tables = ".pattern, .payments :is(p, div, th, td)"
 
 test "the sales are listed newest first under their sum, and each leads to its receipt" {
   play(() => {
@@ -149,7 +147,7 @@ test "new prices and haulage change no due, and a sale with no due isn't summed"
     enter_haulage(village.grader, village.buyer_id, 50_000, 200_000)
     expect shown(open_buyer(village)) == two_sales
 
-    large = Verdict { ..sold_as(village.graded_log(:a, large_log), :a, :a), measures: large_log }
+    large = village.new_verdict(:a, :a, large_log)
     _ = record(village, [large], 3, 1_000_000)
     expected: List<Text> = [
       "{two_summed} This leaves out 1 sale with no due.",
@@ -204,8 +202,7 @@ test "each buyer has just their own sales, even once they no longer buy" {
     expected: List<Text> = ["{nothing_to_sum} {one_unpaid}", "Mar 2, 2027 | 1 | Rp 500,000 | – | –"]
     expect shown(open_buyer(raja)) == expected
 
-    stopping = Edit.of(named("Raja Kayu"), Details { ..named("Raja Kayu"), is_buying: false })
-    _ = raja.grader.send(Server.buyers.update(buyer_id, stopping))
+    stop_buying(raja.grader, buyer_id, "Raja Kayu")
     tab = open_buyer(raja)
     expect tab.has_text(css(".alert"), "no longer buys") and shown(tab) == expected
   })
@@ -242,10 +239,7 @@ test "the manager sees another's sales with no payments, and anyone else doesn't
 test "the summary says how many of the reader's own sales it leaves out, and why" {
   play(() => {
     village = Village()
-    large = List.filled_by(2, _ => {
-      Verdict { ..sold_as(village.graded_log(:a, large_log), :a, :a), measures: large_log }
-    })
-
+    large = List.filled_by(2, _ => village.new_verdict(:a, :a, large_log))
     tab = open_buyer(village)
     managers = open_buyer(Village { ..village, grower: member("dewi", :manager) })
     one_summed: Text =
@@ -261,7 +255,7 @@ test "the summary says how many of the reader's own sales it leaves out, and why
     expect shown(tab)[0]
       == "{one_summed} This leaves out 2 sales with no due, and 1 more with no payment yet."
     expect shown(managers)[0] == nothing_to_sum
-    check_fits(tab)
+    check_fits(tab, both_tables)
 
     receipt = village.grower.open_tab("/sales/{third}")
     receipt.click("Edit grades or payment")
@@ -283,13 +277,6 @@ test "the summary says how many of the reader's own sales it leaves out, and why
 
 // ## On a phone
 
-fn check_fits(tab: BrowserTab) {
-  for width in [360, 600, 700, 768, 1_280] {
-    tab.resize(width, 740)
-    expect not tab.overflows_horizontally(css("html, .pattern, .payments :is(p, div, th, td)"))
-  }
-}
-
 test "400 logs and a payment of a billion fit a phone" {
   set_time_limit(5m)
   play(() => {
@@ -307,7 +294,7 @@ test "400 logs and a payment of a billion fit a phone" {
       "Mar 1, 2027 | 100 | Rp 30,000,000 | Rp 30,000,000 | No difference",
       "Mar 1, 2027 | 100 | Rp 40,000,000 | Rp 1,000,000,000 | +Rp 960,000,000",
     ]
-    check_fits(tab)
+    check_fits(tab, both_tables)
   })
 }
 
@@ -331,14 +318,11 @@ test "the largest payment, for the cheapest log or for a load of the dearest, fi
         "For 2 sales, you were paid Rp 2,000,000,000,000 of Rp 2,120,580,000,050 due. That's Rp 120,580,000,050 short, or 6%.",
       ),
     ] {
-      verdicts = List.filled_by(count, _ => {
-        Verdict { ..sold_as(village.graded_log(:a, measures), :a, :a), measures }
-      })
-
+      verdicts = List.filled_by(count, _ => village.new_verdict(:a, :a, measures))
       _ = record(village, verdicts, 1, 1_000_000_000_000)
       tab.reload()
       expect shown(tab)[0] == sum
-      check_fits(tab)
+      check_fits(tab, both_tables)
     }
   })
 }

@@ -2,11 +2,9 @@ import server/scenarios { wait }
 import ../share/grades { Grade }
 import ./corrections
 import ./helpers/accounts { joined, member }
-import ./helpers/village {
-  Village, add_buyer, large_log, medium_log, seen_sale, sold_as, usual_prices,
-}
+import ./helpers/village { Village, add_buyer, large_log, medium_log, seen_sale, usual_prices }
 import ./main { play }
-import ./sales { Terms, Verdict }
+import ./sales { Terms }
 import ./state { Amount }
 
 with scenarios
@@ -52,8 +50,7 @@ test "any mix of sales is listed and summed as a slow model does it" (drawn: [De
     sellers = deals.map(it => if it.oddity == :by_the_manager { dewi } else { village.grower })
     verdicts = List.filled_by(deals.size, i => {
       measures = if deals[i].oddity == :unpriced { large_log } else { medium_log }
-      number = Village { ..village, grower: sellers[i] }.graded_log(:a, measures)
-      Verdict { ..sold_as(number, :a, deals[i].theirs), measures }
+      Village { ..village, grower: sellers[i] }.new_verdict(:a, deals[i].theirs, measures)
     })
 
     wait(48h)

@@ -1,18 +1,14 @@
 // The grader's queue, while other people work on its logs.
-import calls { Edit }
 import test_tabs { BoundingBox, BrowserTab, css }
 import server/scenarios { TestClient, wait }
-import ../share/grades { Grade, GradeCount }
+import ../share/grades { Grade }
 import ../share/timber { Measures }
-import ./corrections
 import ./grading
 import ./helpers/accounts { member }
-import ./helpers/village {
-  Village, a_as_b, give_grade, having_seen, medium_log, seen_log, seen_sale,
-}
+import ./helpers/village { Change, Village, a_as_b, give_grade, medium_log, seen_log }
 import ./logs
 import ./main { play }
-import ./sales { Verdict }
+import ./sales
 
 with scenarios, test_tabs
 
@@ -110,40 +106,24 @@ const smallest = Measures { diameter: 4, length: 40 }
 const largest = Measures { diameter: 150, length: 2_000 }
 
 // Makes the event happen, to one of the logs that the village's grader may still change.
-fn Village.undergo(self, event: Event, growers: [TestClient]) {
-  position = match event {
+fn bring_about(event: Event, village: Village, growers: [TestClient]) {
+  (position, change) = match event {
     :add(grower) => {
       _ = growers[Int(grower)].send(Server.logs.add(medium_log, 1))
       return
     }
-    :grade(at, _) | :remeasure(at, _) | :remove(at) | :sell(at) | :sell_and_cancel(at) => at
+    :grade(at, grade) => (at, Change.graded(grade))
+    :remeasure(at, is_larger) => (at, Change.remeasured(if is_larger { largest } else { smallest }))
+    :remove(at) => (at, Change.removed)
+    :sell(at) => (at, Change.sold)
+    :sell_and_cancel(at) => (at, Change.sold_and_canceled)
   }
 
-  open = @grader.send(Server.grading.yard()).filter(it => it.may_grade)
+  open = village.grader.send(Server.grading.yard()).filter(it => it.may_grade)
   if open.is_empty() { return }
   log = open[position % open.size]
-  (number, measures) = (log.facts.number, log.facts.measures)
-  match event {
-    :add(_) => {}
-    :grade(_, grade) => give_grade(@grader, number, grade)
-    :remeasure(_, is_larger) => {
-      change = Edit.of(measures, if is_larger { largest } else { smallest })
-      _ = @grader.send(Server.logs.remeasure(number, change))
-    }
-    :remove(_) => @grader.send(Server.logs.remove(seen_log(@grader, number)))
-    :sell(_) | :sell_and_cancel(_) => {
-      grower = growers[Int(Grower.from_name(log.grower) else panic("there are no others"))]
-      if log.facts.grade is none { give_grade(@grader, number, :a) }
-      verdict = Verdict { ..a_as_b(number), measures, ours: log.facts.grade else :a }
-      seen =
-        GradeCount.of(grower.send(Server.logs.one(number)).history.size) else panic("it's graded")
-      id = grower.send(Server.sales.record([verdict], @terms(), having_seen(number, seen)))
-      wait(1s)
-      if event is :sell_and_cancel(_) {
-        grower.send(Server.corrections.cancel(seen_sale(grower, id)))
-      }
-    }
-  }
+  grower = growers[Int(Grower.from_name(log.grower) else panic("there are no others"))]
+  Village { ..village, grower }.befall(log.facts.number, change)
 }
 
 // Where each log's row is, and its last button if it has any.
@@ -171,7 +151,7 @@ test "nothing that others do moves a row or a button, and no waiting log is left
     queues = [open_queue(growers[2], 360), open_queue(growers[2], 1_280)]
     var before = queues.map(tab => places(tab))
     for event in events {
-      village.undergo(event, growers)
+      bring_about(event, village, growers)
       wait(2s)
       yard = growers[2].send(Server.grading.yard())
       for i, tab in queues {

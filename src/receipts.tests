@@ -7,7 +7,7 @@ import ./helpers/village {
   Village, a_as_b, give_grade, medium_prices, regraded_village, set_prices,
 }
 import ./main { play }
-import ./sales { Verdict }
+import ./sales
 
 with scenarios
 
@@ -27,8 +27,7 @@ test "a sale is valued by the list of its day, whatever is posted later" {
 test "a sale has no total if the list has no price for one of its logs" {
   play(() => {
     village = Village()
-    measures = Measures { diameter: 40, length: 200 }
-    large = Verdict { ..a_as_b(village.graded_log(:a, measures)), measures }
+    large = village.new_verdict(:a, :b, Measures { diameter: 40, length: 200 })
     verdicts = [large, a_as_b(village.graded_log(:a))]
     id = village.grower.send(Server.sales.record(verdicts, village.terms()))
     receipt = village.grower.send(Server.receipts.one(id))

@@ -4,7 +4,7 @@ import server/scenarios { TestClient }
 import ../share/grades { Grade }
 import ./helpers/accounts { signed_in }
 import ./helpers/busy_village { busy_village }
-import ./helpers/screens { table_rows }
+import ./helpers/screens { check_fits, phone_width, table_rows }
 import ./helpers/village { Village }
 import ./main { play }
 
@@ -15,9 +15,15 @@ test "no screen is wider than a phone, or has text that can't be read there"
     village = busy_village()
     sale_id = village.grower.send(Server.receipts.list())[0].id
     buyer: Text = "/buyers/{village.buyer_id}"
-    check_fits(village.grower, ["/", "/logs", "/sales/new", "/sales/{sale_id}", "/buyers"])
-    check_fits(village.grader, ["/grading", "/logs/1", buyer, "{buyer}/prices", "{buyer}/haulage"])
-    check_fits(signed_in("admin"), ["/people", "/sales"])
+    check_screens(village.grower, ["/", "/logs", "/sales/new", "/sales/{sale_id}", "/buyers"])
+    check_screens(village.grader, [
+      "/grading",
+      "/logs/1",
+      buyer,
+      "{buyer}/prices",
+      "{buyer}/haulage",
+    ])
+    check_screens(signed_in("admin"), ["/people", "/sales"])
   })
 }
 
@@ -28,20 +34,16 @@ test "all six columns of a buyer's grading table can be read on a phone" with sc
     for grade in Grade.all { _ = village.sell(List.filled(100, (grade, grade))) }
     tab = village.grower.open_tab("/buyers/{village.buyer_id}")
     expect table_rows(tab, "Their grades for each of ours")[3] == "D | 100 | – | – | – | 100% (100)"
-    for width in [360, 600, 700, 768, 1_280] {
-      tab.resize(width, 740)
-      expect not tab.overflows_horizontally(css("html, .pattern, .pattern :is(div, th, td)"))
-    }
+    check_fits(tab, ".pattern, .pattern :is(div, th, td)")
   })
 }
 
-fn check_fits(client: TestClient, addresses: [Text]) {
+fn check_screens(client: TestClient, addresses: [Text]) {
   tab = client.open_tab("/")
-  tab.resize(360, 740)
+  tab.resize(phone_width, 740)
   for address in addresses {
     tab.visit(address)
-    expect not tab.overflows_horizontally(css("html"))
-    expect not tab.overflows_horizontally(css("main :is(h1, h2, h3, p, a, dd, small, li > div)"))
+    check_fits(tab, "main :is(h1, h2, h3, p, a, dd, small, li > div)", widths: [phone_width])
 
     // A title shows only under a mouse. A grade's says no more than its letter does.
     expect tab.count(css("main [title]:not(.grade-mark)")) == 0

@@ -3,12 +3,11 @@ import tasks
 import test_tabs { css }
 import server/scenarios { kill, start, wait }
 import ../share/pattern { Counts, Pattern }
-import ./buyers
 import ./grading
 import ./helpers/accounts { member, sign_in_by_form }
 import ./helpers/screens { Interruption, interrupt }
 import ./helpers/village {
-  Village, a_as_b, give_grade, having_seen, medium_log, regraded_village, seen_log, sold_as,
+  Change, Village, a_as_b, give_grade, having_seen, medium_log, regraded_village, seen_log, sold_as,
 }
 import ./logs
 import ./main { play }
@@ -193,23 +192,6 @@ test "a payment can be typed as rupiah are written in Java" with test_tabs {
   })
 }
 
-// Everything that can happen to a log that's ready to sell.
-type Event = regraded | remeasured | removed | sold_elsewhere
-
-fn Village.befall(self, number: Int, event: Event) {
-  match event {
-    :regraded => give_grade(@grader, number, :c)
-    :remeasured => {
-      shorter = Edit.of(medium_log, Measures { ..medium_log, length: 100 })
-      _ = @grader.send(Server.logs.remeasure(number, shorter))
-    }
-    :removed => @grader.send(Server.logs.remove(seen_log(@grader, number)))
-    :sold_elsewhere => {
-      _ = @grower.send(Server.sales.record([a_as_b(number)], @terms()))
-    }
-  }
-}
-
 test "a sale is saved with just the logs that were chosen, as they were then, or not at all"
     with test_tabs {
   play(() => {
@@ -218,16 +200,18 @@ test "a sale is saved with just the logs that were chosen, as they were then, or
     tab = village.grower.open_tab("/sales/new?buyer={village.buyer_id}")
     for number in [first, chosen] { tab.click("Sold log {number} as D") }
 
-    (event, changed) = (each(Event.all), each(chosen, left))
+    shorter = Measures { ..medium_log, length: 100 }
+    change = each(Change.graded(:c), :remeasured(shorter), :removed, :sold)
+    changed = each(chosen, left)
     has_page_heard = each(true, false)
     if has_page_heard {
-      village.befall(changed, event)
+      village.befall(changed, change)
       wait(10s)
       tab.click(css("form .primary"))
     } else {
       tab.set_network(:late_request(2s))
       tab.click(css("form .primary"))
-      village.befall(changed, event)
+      village.befall(changed, change)
       wait(10s)
     }
 
@@ -246,7 +230,7 @@ test "a grower is shown which logs have changed, and records the sale once they'
     numbers = [village.graded_log(:a), village.graded_log(:a), village.graded_log(:a)]
     tab = village.grower.open_tab("/sales/new?buyer={village.buyer_id}")
     for number in numbers { tab.click("Sold log {number} as B") }
-    village.befall(1, :regraded)
+    village.befall(1, :graded(:c))
     village.befall(2, :removed)
     wait(10s)
     expect tab.texts(css(".list .warning")) == [
@@ -258,8 +242,7 @@ test "a grower is shown which logs have changed, and records the sale once they'
     tab.click("Leave it out: log 2")
     expect tab.count(css(".list .warning")) == 0
     tab.click("Record sale of 2 logs")
-    expect village.grower.send(Server.buyers.one(village.buyer_id)).pattern
-      == Pattern { a: Counts { b: 1 }, c: Counts { b: 1 } }
+    expect village.learned() == Pattern { a: Counts { b: 1 }, c: Counts { b: 1 } }
   })
 }
 

@@ -2,7 +2,7 @@
 // logs. In it, Sri's log 1 was graded A on 1 March, made a C on 3 March, and then recorded as sold
 // on 1 March as a C. Her log 2, a B, is from a sale of 2 March that she canceled.
 import test_tabs { css }
-import server/scenarios { TestClient, wait }
+import server/scenarios { wait }
 import ../share/grades { Grade }
 import ../share/pattern { Counts, Pattern }
 import ./buyers
@@ -20,7 +20,7 @@ const state_0: [u8] = embed "old_data/state.0"
 const state_1: [u8] = embed "old_data/state.1"
 const state_end: [u8] = embed "old_data/state.end"
 
-fn play_as_sri(scene: fn(TestClient)) {
+fn play_in_old_village(scene: fn(Village)) {
   files: [(Str, [u8])] = [
     ("data/state.0", state_0),
     ("data/state.1", state_1),
@@ -28,23 +28,24 @@ fn play_as_sri(scene: fn(TestClient)) {
   ]
   play_from(files, () => {
     wait(49h)  // This brings the clock up to when they were written.
-    scene(signed_in("sri"))
+    grower = signed_in("sri")
+    buyer_id = grower.send(Server.buyers.list())[0].id
+    scene(Village { grower, grader: signed_in("joko"), buyer_id })
   })
 }
 
-fn learned(client: TestClient) -> Pattern { client.send(Server.buyers.list())[0].pattern }
-
 test "a sale that was saved earlier keeps its grades, when it's corrected or canceled too"
     with test_tabs {
-  play_as_sri(sri => {
+  play_in_old_village(village => {
+    sri = village.grower
     tab = sri.open_tab("/sales/{sri.send(Server.receipts.list())[0].id}")
     expect table_rows(tab, "Logs sold") == ["Log 1 | 25 × 204 cm | C | C | Rp 200,000 | No change"]
-    expect learned(sri) == Pattern { c: Counts { c: 1 } }
+    expect village.learned() == Pattern { c: Counts { c: 1 } }
 
     tab.click("Edit grades or payment")
     tab.click("Sold log 1 as D")
     tab.click("Save")
-    expect learned(sri) == Pattern { c: Counts { d: 1 } }
+    expect village.learned() == Pattern { c: Counts { d: 1 } }
 
     tab.click("Cancel sale")
     tab.click("Cancel it")
@@ -56,12 +57,13 @@ test "a sale that was saved earlier keeps its grades, when it's corrected or can
     tab.type("Day of the sale", "2027-03-01")
     tab.click("Sold log 1 as C")
     tab.click("Record sale of 1 log")
-    expect learned(sri) == Pattern { a: Counts { c: 1 } }
+    expect village.learned() == Pattern { a: Counts { c: 1 } }
   })
 }
 
 test "a sale that was canceled earlier opens with no list of logs" with test_tabs {
-  play_as_sri(sri => {
+  play_in_old_village(village => {
+    sri = village.grower
     tab = sri.open_tab("/sales/{sri.send(Server.receipts.list())[1].id}")
     expect tab.has_text(css(".alert"), "sri canceled this sale") and tab.count(css("table")) == 0
   })

@@ -1,4 +1,7 @@
 // Gives scenes their people, who are signed in. `member` is the usual way to get one.
+//
+// `Server.FILE.NAME(…)` makes the call that the page would. A client's `send` sends it and returns
+// the result, or fails as it would on the page. `post_call` returns the whole reply.
 import calls { Seen }
 import test_tabs { BrowserTab }
 import server/scenarios {
@@ -13,25 +16,24 @@ pub fn member(name: Str, role: Role = :grower) -> TestClient { invited(name, rol
 
 // Returns someone whom the manager has invited, and their account's id.
 pub fn invited(name: Str, role: Role = :grower) -> (TestClient, Text) {
-  (admin, since) = (signed_in("admin"), checkpoint())
-  admin.send(Server.people.invite(name, "{name.lower_ascii()}@example.com", role))
-  anonymous().send(Server.reset.set_password(mailed_code(name, since), "a-password"))
+  admin = signed_in("admin")
+  expect is_accepted(invite(admin, name, role))
   (signed_in(name), id_of(admin, name))
 }
 
 // Returns the code in their link.
 pub fn invite(manager: TestClient, name: Str, role: Role = :grower) -> Text {
   since = checkpoint()
-  manager.send(Server.people.invite(name, "{name}@example.com", role))
+  manager.send(Server.people.invite(name, "{name.lower_ascii()}@example.com", role))
   mailed_code(name, since)
 }
 
+// Tries to choose the usual password with a link's code.
 pub fn is_accepted(code: Str) -> Bool {
   anonymous().post_call(Server.reset.set_password(code, "a-password")).status() == 200
 }
 
-// `Server.FILE.NAME(…)` makes the call that the page would. A client's `send` sends it and returns
-// the result, or fails as it would on the page. `post_call` returns the whole reply.
+// Returns someone who has joined by themselves, and so is a newcomer.
 pub fn joined(name: Str) -> TestClient {
   since = checkpoint()
   _ = post_join(name, none)

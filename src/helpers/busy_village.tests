@@ -45,8 +45,7 @@ fn sell_to(village: Village, dealer: Dealer, edit rng: random.Rng) {
   for i in 0..dealer.bought {
     drop = if rng.below(100) < dealer.harshness { 1 + rng.below(3) / 2 } else { 0 }
     (ours, theirs) = (Grade.all[i % 4], Grade.all[min(i % 4 + drop, 3)])
-    measures = any_measures(edit rng)
-    verdicts.push(Verdict { number: village.graded_log(ours, measures), measures, ours, theirs })
+    verdicts.push(village.new_verdict(ours, theirs, any_measures(edit rng)))
   }
 
   _ = village.grower.send(Server.sales.record(verdicts, village.terms()))

@@ -32,3 +32,17 @@ pub fn interrupt(tab: BrowserTab, interruption: Interruption) {
     }
   }
 }
+
+pub const phone_width = 360
+
+// Checks that neither the page nor any of these parts of it overflows sideways.
+pub fn check_fits(
+  tab: BrowserTab,
+  parts: Str,
+  widths: [Int] = [phone_width, 600, 700, 768, 1_280],
+) {
+  for width in widths {
+    tab.resize(width, 740)
+    expect not tab.overflows_horizontally(css("html, {parts}"))
+  }
+}

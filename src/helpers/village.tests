@@ -5,9 +5,11 @@ import server/scenarios { TestClient, wait }
 import ../../share/grades { Grade, GradeCount }
 import ../../share/haulage { DeliveryCost, Haulage, VolumeCost }
 import ../../share/loads { Outlook, Piece }
+import ../../share/pattern { Pattern }
 import ../../share/prices { PriceList, Rates }
 import ../../share/timber { Measures }
 import ../buyers { Details }
+import ../corrections
 import ../grading
 import ../logs { LogFacts }
 import ../offers
@@ -88,6 +90,8 @@ pub fn stop_buying(office: TestClient, id: Str, name: Str) {
   _ = office.send(Server.buyers.update(id, closing))
 }
 
+pub fn Village.learned(self) -> Pattern { @grower.send(Server.buyers.one(@buyer_id)).pattern }
+
 // What the only buyer would pay for one log.
 pub fn Village.outlook_for(self, grade: Grade) -> Outlook {
   @grower.send(Server.offers.compare([Piece { measures: medium_log, grade }]))[0].outlook
@@ -97,8 +101,18 @@ pub fn Village.outlook_for(self, grade: Grade) -> Outlook {
 
 // Sells a new log for each pair, which is our grade and then the buyer's.
 pub fn Village.sell(self, pairs: [(Grade, Grade)], paid: Amount? = none) -> Text {
-  verdicts = pairs.map(((ours, theirs)) => sold_as(@graded_log(ours), ours, theirs))
+  verdicts = pairs.map(((ours, theirs)) => @new_verdict(ours, theirs))
   @grower.send(Server.sales.record(verdicts, Terms { ..@terms(), paid }))
+}
+
+// Enters and grades a log, and returns what to send in order to sell it.
+pub fn Village.new_verdict(
+  self,
+  ours: Grade,
+  theirs: Grade,
+  measures: Measures = medium_log,
+) -> Verdict {
+  sold_as(@graded_log(ours, measures), ours, theirs, measures)
 }
 
 // A scene starts on the first of March.
@@ -107,8 +121,13 @@ pub fn Village.terms(self, day_of_march: Int = 1) -> Terms {
   Terms { buyer_id: @buyer_id, day, paid: none }
 }
 
-pub fn sold_as(number: Int, ours: Grade, theirs: Grade) -> Verdict {
-  Verdict { number, measures: medium_log, ours, theirs }
+pub fn sold_as(
+  number: Int,
+  ours: Grade,
+  theirs: Grade,
+  measures: Measures = medium_log,
+) -> Verdict {
+  Verdict { number, measures, ours, theirs }
 }
 
 pub fn a_as_b(number: Int) -> Verdict { sold_as(number, :a, :b) }
@@ -119,4 +138,31 @@ pub fn having_seen(number: Int, grades: GradeCount) -> Map<Int, GradeCount> {
 
 pub fn seen_sale(client: TestClient, id: Str) -> Seen<Receipt> {
   Seen.of(client.send(Server.receipts.one(id)))
+}
+
+// ## Behind a screen's back
+
+// Everything that can happen to an unsold log while someone has it on their screen.
+pub type Change = graded(Grade) | remeasured(Measures) | removed | sold | sold_and_canceled
+
+pub fn Village.befall(self, number: Int, change: Change) {
+  seen = seen_log(@grader, number)
+  match change {
+    :graded(grade) => give_grade(@grader, number, grade)
+    :remeasured(measures) => {
+      _ = @grader.send(Server.logs.remeasure(number, Edit.of(seen.value.measures, measures)))
+    }
+    :removed => @grader.send(Server.logs.remove(seen))
+    :sold | :sold_and_canceled => {
+      if seen.value.grade is none { give_grade(@grader, number, :a) }
+      verdict = sold_as(number, seen.value.grade else :a, :b, seen.value.measures)
+      history = @grower.send(Server.logs.one(number)).history
+      count = GradeCount.of(history.size) else panic("it's graded")
+      id = @grower.send(Server.sales.record([verdict], @terms(), having_seen(number, count)))
+      if change is :sold_and_canceled {
+        wait(1s)  // An open screen then sees it sold.
+        @grower.send(Server.corrections.cancel(seen_sale(@grower, id)))
+      }
+    }
+  }
 }
