@@ -1,6 +1,5 @@
-// Starts the server on data that was saved before sales kept our grade, or canceled ones their
-// logs. In it, Sri's log 1 was graded A on 1 March, made a C on 3 March, and then recorded as sold
-// on 1 March as a C. Her log 2, a B, is from a sale of 2 March that she canceled.
+// Opens what earlier releases left behind: the server's data, and forms that were half entered on a
+// device. Each was written in a scene, by the release that its section names, and is in old_data/.
 import test_tabs { css }
 import server/scenarios { wait }
 import ../share/grades { Grade }
@@ -15,18 +14,22 @@ import ./receipts
 
 with scenarios
 
-// That release wrote these in a scene.
-const state_0: [u8] = embed "old_data/state.0"
-const state_1: [u8] = embed "old_data/state.1"
-const state_end: [u8] = embed "old_data/state.end"
+// Starts the server with these files in its data folder.
+fn play_on(folder: [(Str, [u8])], scene: fn()) {
+  paths: List<Text> = folder.map(((name, _)) => "data/{name}")
+  var files = List<(Str, [u8])>()
+  for i, path in paths { files.push((path, folder[i].1)) }
+  play_from(files, scene)
+}
+
+// ## Before sales kept our grade, or canceled ones their logs
+// Sri's log 1 was graded A on 1 March, made a C on 3 March, and then recorded as sold on 1 March as
+// a C. Her log 2, a B, is from a sale of 2 March that she canceled.
+
+const old_village = embed "old_data/village/"
 
 fn play_in_old_village(scene: fn(Village)) {
-  files: [(Str, [u8])] = [
-    ("data/state.0", state_0),
-    ("data/state.1", state_1),
-    ("data/state.end", state_end),
-  ]
-  play_from(files, () => {
+  play_on(old_village, () => {
     wait(49h)  // This brings the clock up to when they were written.
     grower = signed_in("sri")
     buyer_id = grower.send(Server.buyers.list())[0].id
@@ -72,18 +75,11 @@ test "a sale that was canceled earlier opens with no list of logs" with test_tab
 // ## Before haulage
 // The last release without haulage saved the buyers, the sales and the usual load of `Market`.
 
-const market_0: [u8] = embed "old_data/market/state.0"
-const market_1: [u8] = embed "old_data/market/state.1"
-const market_end: [u8] = embed "old_data/market/state.end"
+const old_market = embed "old_data/market/"
 
 test "buyers who were saved earlier have no haulage, which their cards and parts say"
     with test_tabs {
-  files: [(Str, [u8])] = [
-    ("data/state.0", market_0),
-    ("data/state.1", market_1),
-    ("data/state.end", market_end),
-  ]
-  play_from(files, () => {
+  play_on(old_market, () => {
     tab = signed_in("sri").open_tab("/")
     expect tab.texts(card_figures) == [
       "Raja Kayu", "Best take-home", "Best payment", "Best price list",
@@ -113,18 +109,12 @@ test "buyers who were saved earlier have no haulage, which their cards and parts
 // ## Before invitations had senders
 // In that release Dewi, a second manager, invited Eko, who hasn't accepted.
 
-const invited_0: [u8] = embed "old_data/invited/state.0"
-const invited_1: [u8] = embed "old_data/invited/state.1"
-const invited_end: [u8] = embed "old_data/invited/state.end"
+const old_invitation = embed "old_data/invited/"
+
 const ekos_code = "1d14f298811f907c5f6dcef0fd164d9n"
 
 test "an invitation that was saved earlier outlasts its sender, unless they send it again" {
-  files: [(Str, [u8])] = [
-    ("data/state.0", invited_0),
-    ("data/state.1", invited_1),
-    ("data/state.end", invited_end),
-  ]
-  play_from(files, () => {
+  play_on(old_invitation, () => {
     wait(48h)  // Any sooner, a call here would be taken for a repeat of that scene's.
     (admin, is_sent_again) = (signed_in("admin"), each(false, true))
     code = if is_sent_again { invite(signed_in("dewi"), "eko") } else { Text(ekos_code) }
@@ -137,7 +127,7 @@ test "an invitation that was saved earlier outlasts its sender, unless they send
 // The page of that release stored this on Sri's device, with B for log 1 and a payment. A draft
 // only comes back if the types of its edited parts haven't changed, and one of those is `Verdict`.
 
-const half_entered: [u8] = embed "old_data/half_entered_sale.json"
+const half_entered: [u8] = embed "old_data/drafts/sale_without_presses.json"
 
 test "a sale that was half entered earlier comes back, and is refused if it may be out of date"
     with test_tabs {
