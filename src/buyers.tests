@@ -128,6 +128,22 @@ test "a grader enters both amounts of haulage, which a grower then reads" with t
   })
 }
 
+test "half-entered haulage outlasts a reload, but not Cancel" with test_tabs {
+  play(() => {
+    joko = member("joko", :grader)
+    id = add_buyer(joko, "Jati Mulya", usual_prices)
+    enter_haulage(joko, id, 50_000, 200_000)
+    tab = joko.open_tab("/buyers/{id}/haulage")
+    tab.type("Rupiah for each delivery", "75.000")
+    tab.reload()
+    expect tab.value("Rupiah for each delivery") == "75.000"
+    tab.click("Cancel")
+    expect tab.texts(css(".haulage strong")) == ["Rp 50,000", "Rp 200,000"]
+    tab.click("Update haulage")
+    expect tab.value("Rupiah for each delivery") == "50000" and not tab.is_visible("Discard")
+  })
+}
+
 test "a grader adds a buyer and their prices, which a grower then reads" with test_tabs {
   play(() => {
     tab = member("joko", :grader).open_tab("/buyers")

@@ -259,6 +259,23 @@ test "a correction that's canceled doesn't come back" with test_tabs {
   })
 }
 
+test "a correction that's refused and then canceled leaves the sale as it was" with test_tabs {
+  play(() => {
+    village = Village()
+    tab = village.grower.open_tab("/sales/{village.sell([(:a, :b)], paid: 290_000)}")
+    tab.click("Edit grades or payment")
+    tab.type("Rupiah paid", "1.5")
+    tab.click("Sold log 1 as D")
+    tab.click("Save")
+    expect tab.is_visible("Write whole rupiah, as in 1.500.000, 1,500,000 or 1500000.")
+    tab.click("Cancel")
+    expect tab.texts(css(".stats dd"))[2..] == ["Rp 300,000", "−Rp 100,000", "Rp 290,000"]
+    tab.click("Edit grades or payment")
+    expect tab.attribute("Sold log 1 as B", "aria-pressed") == "true"
+    expect tab.value("Rupiah paid") == "290000"
+  })
+}
+
 test "one grower can't bury the manager in canceled sales" {
   set_time_limit(2m)
   play(() => {

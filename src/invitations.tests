@@ -1,8 +1,9 @@
 // What becomes of a manager's invitations when they stop being one.
 import tasks
+import test_tabs
 import server/scenarios { TestClient, anonymous, checkpoint, kill, start, wait }
 import ./account
-import ./helpers/accounts { id_of, invite, invited, is_accepted, seen_as, signed_in }
+import ./helpers/accounts { id_of, invite, invited, is_accepted, mailed_code, seen_as, signed_in }
 import ./main { play }
 import ./people
 import ./reset
@@ -59,6 +60,32 @@ test "disabling or demoting a manager withdraws their unaccepted invitations for
     expect signed_in("bima").send(Server.account.me()).rights == [:take_part]
     expect can_reset("bima") and is_accepted(citras)
     expect is_accepted(invite(admin, "eko"))
+  })
+}
+
+test "an invitation is withdrawn from the page, and one that's accepted by a reset link stays"
+    with test_tabs {
+  play(() => {
+    (admin, (dewi, dewi_id)) = (signed_in("admin"), invited("dewi", :manager))
+    (_, anis) = (invite(dewi, "eko"), invite(dewi, "ani"))
+    office = admin.open_tab("/people")
+    office.click("Change ani@example.com")
+    office.click("Withdraw invitation")
+    expect not office.is_visible("ani@example.com") and office.is_visible("eko@example.com")
+    expect not is_accepted(anis)
+
+    wait(11m)
+    (tab, since) = (test_tabs.open_tab("/", browser: "eko's phone"), checkpoint())
+    tab.click("Forgot your password?")
+    tab.type("Email", "eko@example.com")
+    tab.click("Send a link")
+    tab.visit("/reset#{mailed_code("eko", since)}")
+    tab.type("Password", "a-password")
+    tab.click("Set password")
+
+    dismiss(admin, dewi_id, none)
+    expect listed(admin) == ["Manager", "dewi", "eko"]
+    expect signed_in("eko").send(Server.account.me()).rights == [:take_part]
   })
 }
 

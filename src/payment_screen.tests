@@ -5,11 +5,13 @@ import server/scenarios { kill, start, wait }
 import ../share/grades { Grade }
 import ../share/prices { PriceList, Rates }
 import ../share/timber { Measures }
+import ./buyers
 import ./corrections
 import ./helpers/accounts { member }
 import ./helpers/screens { card_figures, check_fits, shown_plan, table_rows }
 import ./helpers/village {
-  Village, add_buyer, enter_haulage, large_log, medium_prices, seen_sale, set_prices, stop_buying,
+  Village, add_buyer, enter_haulage, large_log, medium_prices, named, seen_sale, set_prices,
+  stop_buying, usual_prices,
 }
 import ./main { play }
 import ./sales { Terms, Verdict }
@@ -159,6 +161,28 @@ test "new prices and haulage change no due, and a sale with no due isn't summed"
     kill()
     start([])
     expect shown(open_buyer(village)) == expected
+  })
+}
+
+test "a buyer's first price list gives them an estimate, but gives no due to an earlier sale" {
+  play(() => {
+    jati = Village()
+    baru = Village { ..jati, buyer_id: jati.grader.send(Server.buyers.add(named("Baru"))) }
+    id = baru.sell([(:a, :b)], paid: 250_000)
+    _ = baru.graded_log(:a)
+    tab = baru.grower.open_tab("/")
+    expect tab.texts(css(".no-estimate :is(a, small)"))[..2]
+      == ["Baru", "Their prices haven't been entered."]
+
+    wait(9h)  // It's now the second in Java.
+    set_prices(baru.grader, baru.buyer_id, usual_prices)
+    wait(15s)
+    expect tab.texts(css(".bid :is(h3, .probable)")) == ["Baru", "Rp 300,000"]
+    expect tab.is_visible("Their list says Rp 400,000")
+
+    tab.visit("/sales/{id}")
+    expect table_rows(tab, "Logs sold") == ["Log 1 | 25 × 204 cm | A | B | No price | –"]
+    expect shown(open_buyer(baru))[0] == "{nothing_to_sum} This leaves out 1 sale with no due."
   })
 }
 

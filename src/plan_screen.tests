@@ -3,13 +3,16 @@ import calls { Edit, Seen }
 import test_tabs { BrowserTab, css }
 import server/scenarios { wait }
 import ../share/grades { Grade }
+import ../share/timber { Measures }
 import ./buyers
 import ./corrections
 import ./grading
 import ./helpers/accounts { signed_in }
 import ./helpers/market { Market }
 import ./helpers/screens { Interruption, card_figures, interrupt, shown_plan }
-import ./helpers/village { enter_haulage, medium_log, named, seen_sale, stop_buying }
+import ./helpers/village {
+  Village, enter_haulage, large_log, medium_log, named, seen_sale, stop_buying,
+}
 import ./logs { LogFacts }
 import ./main { play }
 import ./receipts
@@ -111,6 +114,30 @@ test "a guessed log that nobody has an estimate for stays at home, and the rest 
       == ["Total take-home Rp 3,070,000"]
         + three_parts
         + ["Staying at home", "1 guessed log of 25 × 204 cm", no_estimate]
+  })
+}
+
+test "a buyer's reason names every grade or size that they lack, and the plan keeps those at home" {
+  play(() => {
+    village = Village()
+    _ = (village.sell([(:a, :a)]), village.graded_log(:c), village.graded_log(:d))
+    for measures in [Measures { ..medium_log, diameter: 15 }, large_log] {
+      _ = village.graded_log(:a, measures)
+    }
+
+    tab = village.grower.open_tab("/")
+    reasons = css(".no-estimate small")
+    expect tab.texts(reasons) == ["They've never bought a grade C or D log from the cooperative."]
+    tab.click("Log 2, grade C")
+    tab.click("Log 3, grade D")
+    expect tab.texts(reasons) == ["They have no price for small or large logs."]
+    expect shown_plan(tab) == [
+      "Everything stays at home.",
+      "Total take-home Rp 0",
+      "Staying at home",
+      "Logs 4, 5",
+      no_estimate,
+    ]
   })
 }
 

@@ -3,9 +3,12 @@ import test_tabs { BoundingBox, BrowserTab, css }
 import server/scenarios { TestClient, wait }
 import ../share/grades { Grade }
 import ../share/timber { Measures }
+import ./corrections
 import ./grading
-import ./helpers/accounts { member }
-import ./helpers/village { Change, Village, a_as_b, give_grade, medium_log, seen_log }
+import ./helpers/accounts { member, signed_in }
+import ./helpers/village {
+  Change, Village, a_as_b, give_grade, medium_log, seen_log, seen_sale, sold_as,
+}
 import ./logs
 import ./main { play }
 import ./sales
@@ -64,6 +67,32 @@ test "a log that's graded, removed or sold elsewhere keeps its row until the que
     }
 
     expect tab.texts(css(rows)) == ["Log 4 25 × 204 cm · 0.100 m³ A B C D"]
+  })
+}
+
+test "a gone log whose sale is canceled shows its locked grade, to a grader and to the manager" {
+  play(() => {
+    village = Village()
+    sri = village.grower
+    _ = sri.send(Server.logs.add(medium_log, 2))
+    (jokos, managers) = (open_queue(village.grader), open_queue(signed_in("admin")))
+    size = "25 × 204 cm · 0.100 m³"
+    expect managers.texts(css(rows)) == [1, 2].map(it => "Log {it} {size} Not yours to grade")
+
+    jokos.click("Grade log 1 as B")
+    id = sri.send(Server.sales.record([sold_as(1, :b, :b)], village.terms()))
+    wait(2s)
+    expect jokos.texts(css(rows))[0] == "Log 1 Gone: it has been sold or removed."
+
+    sri.send(Server.corrections.cancel(seen_sale(sri, id)))
+    wait(2s)
+    for tab in [jokos, managers] {
+      expect tab.texts(css(rows))[0] == "Log 1 {size} B"
+      expect tab.count(css("{rows}:first-child button")) == 0
+    }
+
+    jokos.click("Grade log 2 as C")
+    expect grades_of(sri) == [some(Grade.b), some(Grade.c)]
   })
 }
 

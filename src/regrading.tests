@@ -1,8 +1,9 @@
-// Logs that are regraded, perhaps back again, while their sale is half entered.
+// Logs that are regraded or remeasured, perhaps back again, while their sale is half entered.
 import test_tabs { BrowserTab, css }
 import server/scenarios { wait }
 import ../share/grades { Grade }
-import ./helpers/village { Village, give_grade }
+import ../share/timber { Measures }
+import ./helpers/village { Village, give_grade, medium_log }
 import ./logs
 import ./main { play }
 import ./receipts
@@ -58,6 +59,24 @@ test "a log that's regraded and regraded back is chosen again, but one that gets
 
     tab.click("Sold log 1 as B")
     expect not asks_again(tab) and try_saving(village, tab) == (Grade.c, Grade.b)
+  })
+}
+
+test "a log that's remeasured and put back needn't be chosen again" {
+  play(() => {
+    village = Village()
+    _ = village.graded_log(:a)
+    tab = begin_sale(village)
+    village.befall(1, :remeasured(Measures { ..medium_log, length: 100 }))
+    wait(2s)
+    expect tab.texts(css(".list .warning"))
+      == ["It was grade A, 25 × 204 cm, when you chose B. Choose again."]
+
+    village.befall(1, :remeasured(medium_log))
+    wait(2s)
+    expect tab.count(css(".list .warning")) == 0
+    expect try_saving(village, tab) == (Grade.a, Grade.b)
+    expect tab.texts(css(".stats dd"))[2] == "Rp 300,000"
   })
 }
 

@@ -1,13 +1,13 @@
 // Opens what earlier releases left behind: the server's data, and forms that were half entered on a
 // device. Each was written in a scene, by the release that its section names, and is in old_data/.
-import test_tabs { css }
-import server/scenarios { wait }
+import test_tabs { BrowserTab, css }
+import server/scenarios { TestClient, wait }
 import ../share/grades { Grade }
 import ../share/pattern { Counts, Pattern }
 import ./buyers
 import ./helpers/accounts { id_of, invite, is_accepted, signed_in }
 import ./helpers/screens { card_figures, shown_plan, table_rows }
-import ./helpers/village { Village, give_grade }
+import ./helpers/village { Village, enter_haulage, give_grade }
 import ./main { play, play_from }
 import ./people
 import ./receipts
@@ -123,11 +123,25 @@ test "an invitation that was saved earlier outlasts its sender, unless they send
   })
 }
 
-// ## A half-entered sale
-// The page of that release stored this on Sri's device, with B for log 1 and a payment. A draft
-// only comes back if the types of its edited parts haven't changed, and one of those is `Verdict`.
+// ## Half-entered forms
+// Such a form only comes back if the types of its edited parts haven't changed, so don't write any
+// of these afresh to make its test pass.
 
-const half_entered: [u8] = embed "old_data/drafts/sale_without_presses.json"
+// Opens a tab on a device that holds this draft, with `new_id` in place of the id of its buyer or
+// sale.
+fn open_with_draft(client: TestClient, draft: [u8], old_id: Str, new_id: Str) -> BrowserTab {
+  text = draft.utf8_lossy().replace(old_id, new_id)
+  tab = client.open_tab("/logs")
+  tab.store(:unsent, "stet-draft/{text.split('"').list()[3]}", text)  // Its own id comes first.
+  tab.reload()
+  tab
+}
+
+const old_buyer_id = "0668a13e0d10f8fbee16c1297b9c73c5"
+const old_sale_id = "0668a13e0df7701e6ab27771fd08fe6e"
+
+// This is from before the form kept where a log's history stood. It has B for log 1, and a payment.
+const sale_without_presses: [u8] = embed "old_data/drafts/sale_without_presses.json"
 
 test "a sale that was half entered earlier comes back, and is refused if it may be out of date"
     with test_tabs {
@@ -139,14 +153,62 @@ test "a sale that was half entered earlier comes back, and is refused if it may 
       for grade in [Grade.c, :a] { give_grade(village.grader, 1, grade) }
     }
 
-    tab = village.grower.open_tab("/logs")
-    tab.store(:unsent, "stet-draft/610f261f-cbeb-4198-a5d4-df098f131403", half_entered.utf8_lossy())
-    tab.reload()
-    tab.visit("/sales/new?buyer=0668a13e0d10f8fbee16c1297b9c73c5")
+    tab = open_with_draft(village.grower, sale_without_presses, old_buyer_id, village.buyer_id)
+    tab.visit("/sales/new?buyer={village.buyer_id}")
     tab.type("Buyer", "Jati Mulya")
     tab.click("Record sale of 1 log")
     expect tab.has_text(css("main"), "Choose again.") == is_regraded
     saved = village.grower.send(Server.receipts.list()).map(it => (it.downgraded, it.paid))
     expect saved.first() == if is_regraded { none } else { some((1, some(280_000))) }
+  })
+}
+
+// The rest are from the first release that did keep that. Each test's set-up is the one that its
+// draft was begun in.
+const sale_draft: [u8] = embed "old_data/drafts/sale.json"
+const correction_draft: [u8] = embed "old_data/drafts/correction.json"
+const prices_draft: [u8] = embed "old_data/drafts/prices.json"
+const haulage_draft: [u8] = embed "old_data/drafts/haulage.json"
+
+test "a half-entered sale of a log that had been regraded comes back, and is saved at once"
+    with test_tabs {
+  play(() => {
+    village = Village()
+    give_grade(village.grader, village.graded_log(:c), :a)
+    tab = open_with_draft(village.grower, sale_draft, old_buyer_id, village.buyer_id)
+    tab.visit("/sales/new")
+    expect tab.attribute("Sold log 1 as B", "aria-pressed") == "true"
+    expect tab.value("Rupiah paid, if you know yet") == "280.000"
+    expect not tab.has_text(css("main"), "Choose again.")
+    tab.click("Record sale of 1 log")
+    expect tab.texts(css("td .grade-mark")) == ["A", "B"]
+    expect tab.texts(css(".stats dd"))
+      == ["1 of 1", "Rp 400,000", "Rp 300,000", "−Rp 100,000", "Rp 280,000"]
+  })
+}
+
+test "a correction that was half entered earlier comes back" with test_tabs {
+  play(() => {
+    village = Village()
+    id = village.sell([(:a, :b), (:a, :b)], paid: 590_000)
+    tab = open_with_draft(village.grower, correction_draft, old_sale_id, id)
+    tab.visit("/sales/{id}")
+    tab.click("Save")
+    expect tab.texts(css("td .grade-mark")) == ["A", "B", "A", "D"]
+    expect village.grower.send(Server.receipts.one(id)).summary.paid == 390_000
+  })
+}
+
+test "a price list or haulage that was half entered earlier comes back" with test_tabs {
+  play(() => {
+    village = Village()
+    enter_haulage(village.grader, village.buyer_id, 50_000, 200_000)
+    (draft, screen, field, typed) = each(
+      (prices_draft, "prices", "Medium A", "4.500.000"),
+      (haulage_draft, "haulage", "Rupiah for each delivery", "75.000"),
+    )
+    tab = open_with_draft(village.grader, draft, old_buyer_id, village.buyer_id)
+    tab.visit("/buyers/{village.buyer_id}/{screen}")
+    expect tab.value(field) == typed
   })
 }
