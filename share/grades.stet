@@ -19,11 +19,12 @@ pub fn shift(ours: Grade, theirs: Grade) -> Shift {
 
 expect shift(:b, :a) == :up and shift(:b, :b) == :kept and shift(:b, :d) == :down
 
-pub type GradeCount = Int where it >= 1
+// A point in a log's history, which is 1 at its first grade, 2 at the next, and so on.
+pub type HistoryPoint = Int where it >= 1
 
-// Whether a log has kept one grade ever since its history, oldest first, had `seen` of them.
-pub fn is_unchanged_since(history: [Grade], seen: GradeCount) -> Bool {
-  seen <= history.size and history[seen..].all(grade => grade == history[seen - 1])
+// Whether a log has kept one grade ever since that point. A history is always oldest first.
+pub fn is_unchanged_since(history: [Grade], point: HistoryPoint) -> Bool {
+  point <= history.size and history[point..].all(grade => grade == history[point - 1])
 }
 
 expect is_unchanged_since([:c, :a, :a], 2) and not is_unchanged_since([:a, :c, :a], 1)

@@ -68,7 +68,7 @@ test "of two graders who grade one log at once, one is told that it has changed"
     seen = seen_log(sri, 1)
     replies = tasks.map_index(2, i => graders[i].post_call(Server.grading.give(seen, :b, "")))
     expect replies.count(reply => reply.contains("changed since you saw it")) == 1
-    expect sri.send(Server.logs.one(1)).history.size == 1
+    expect sri.send(Server.logs.one(1)).grades_newest_first.size == 1
   })
 }
 
@@ -77,7 +77,8 @@ test "giving the same grade again is recorded only if it has a note" {
     (sri, joko) = (member("sri"), member("joko", :grader))
     _ = sri.send(Server.logs.add(medium_log, 1))
     for note in ["", " ", "Looked again"] { give_grade(joko, 1, :b, note) }
-    expect sri.send(Server.logs.one(1)).history.map(it => it.note) == ["Looked again", ""]
+    expect sri.send(Server.logs.one(1)).grades_newest_first.map(it => it.note)
+      == ["Looked again", ""]
   })
 }
 
@@ -163,7 +164,7 @@ test "a grader who has been made a grower can't grade from the screen that's sti
     tab.click("Grade log 1 as A")
     signed_in("admin").send(Server.people.set_role(seen_as(joko_id, :grader), :grower))
     scenarios.wait(10s)
-    expect sri.send(Server.logs.one(1)).history.is_empty()
+    expect sri.send(Server.logs.one(1)).grades_newest_first.is_empty()
   })
 }
 

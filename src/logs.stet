@@ -50,8 +50,13 @@ pub spec fn is_true_listing(listed: ListedLog, db: State) -> Bool {
 
 pub data PastGrade { grade: Grade, note: Text, grader: Text, at: Moment }
 
-// The newest grade comes first in `history`. `sale_id` is only for those who may see that sale.
-pub data LogStory { log: ListedLog, history: List<PastGrade>, is_locked: Bool, sale_id: Text? }
+// `sale_id` is only for those who may see that sale.
+pub data LogStory {
+  log: ListedLog,
+  grades_newest_first: List<PastGrade>,
+  is_locked: Bool,
+  sale_id: Text?,
+}
 
 pub data DatedGrade { grade: Grade, day: time.Date }
 
@@ -121,13 +126,13 @@ export query one(user: User, db: State, number: Int) -> LogStory {
   }
 
   log = access.log(db, user, number, :see)
-  history = log.gradings.reversed().map(it => {
+  grades_newest_first = log.gradings.reversed().map(it => {
     PastGrade { grade: it.grade, note: it.note, grader: name_of(db, it.grader_id), at: it.at }
   })
 
   LogStory {
     log: ListedLog(db, user, number, log),
-    history,
+    grades_newest_first,
     is_locked: log.is_locked(),
     sale_id: if access.may_see_sales_of(user, log.grower_id) { log.sold()?.sale_id } else { none },
   }

@@ -3,7 +3,7 @@ import calls
 import time
 import server/backend { Tx, User }
 import server/private_rows { Private }
-import ../share/grades { Grade, GradeCount }
+import ../share/grades { Grade, HistoryPoint }
 import ../share/java_time { date_in_java }
 import ../share/timber { Measures }
 import ./access
@@ -29,7 +29,7 @@ export mutation record(
   edit tx: Tx,
   verdicts: List<Verdict>,
   terms: Terms,
-  grades_seen: Map<Int, GradeCount> = Map(),
+  grades_seen: Map<Int, HistoryPoint> = Map(),
 ) -> Text {
   // What's saved is what the grower said, about the logs as they saw them.
   claim if succeeds {
@@ -106,7 +106,7 @@ export mutation record(
 }
 
 // A sale locks a log's grade and size for good, so those have to be the ones that the grower saw.
-fn check_as_seen(log: TeakLog, verdict: Verdict, grades_seen: GradeCount, day: time.Date) {
+fn check_as_seen(log: TeakLog, verdict: Verdict, grades_seen: HistoryPoint, day: time.Date) {
   claim if succeeds { has_kept_grade(log, grades_seen) }
 
   on_day = log.grade_on(day)

@@ -9,23 +9,23 @@ import ../../src/logs { ReadyLog }
 import ../../src/offers
 import ./figures { cubic_meters, dimensions }
 import ./grade_mark { GradeMark }
+import ./guessed_logs { Guess, GuessedLogs }
 import ./layout { Shell }
 import ./offer_list { OfferList }
 import ./plan_section { PlanSection }
-import ./trial_logs { Trial, TrialLogs }
 
 // These outlast the screen, so the load is still there after a look at a buyer. Keeping the logs
-// that are left out lets a newly graded one join the load by itself.
-var left_out = Set<Int>()
-var trials = List<Trial>()
+// that are unticked lets a newly graded one join the load by itself.
+var unticked = Set<Int>()
+var guesses = List<Guess>()
 var choices = Choices {}
 
 view CompareScreen() at "/" in Shell {
   live me = await Server.account.me()
   live ready = await Server.logs.ready()
-  live ticked = @ready.filter(log => not @left_out.has(log.number))
+  live ticked = @ready.filter(log => not @unticked.has(log.number))
   live load = @ticked.map(as_loaded)
-    + @trials.flat_map(it => List.filled(it.count, LoadLog { number: none, piece: it.piece }))
+    + @guesses.flat_map(it => List.filled(it.count, LoadLog { number: none, piece: it.piece }))
   live volume = @load.sum(log => Int(log.piece.measures.volume()))
 
   <title>"Compare buyers"</title>
@@ -48,7 +48,7 @@ view CompareScreen() at "/" in Shell {
         <p>"{@load.size.with_noun("log", "logs")}, {cubic_meters(@volume)}"</p>
       </hgroup>
       <LogPicker ready={@ready}/>
-      <TrialLogs trials={edit @trials} starts_open={@ready.is_empty()}/>
+      <GuessedLogs guesses={edit @guesses} starts_open={@ready.is_empty()}/>
       if not @load.is_empty() { <a href="#plan">"See the best split"</a> }
     </div>
     if @load.is_empty() {
@@ -67,8 +67,8 @@ fn as_loaded(log: ReadyLog) -> LoadLog {
 }
 
 view LogPicker(ready: [ReadyLog]) {
-  fn include(number: Int, is_included: Bool) {
-    if is_included { _ = @left_out.swap_remove(number) } else { _ = @left_out.add(number) }
+  fn tick(number: Int, is_ticked: Bool) {
+    if is_ticked { _ = @unticked.swap_remove(number) } else { _ = @unticked.add(number) }
   }
 
   if ready.is_empty() {
@@ -85,8 +85,8 @@ view LogPicker(ready: [ReadyLog]) {
         <input
           type="checkbox"
           aria-label="Log {log.number}, grade {log.grade.letter}"
-          checked={not @left_out.has(log.number)}
-          on.change={include(log.number, checked)}
+          checked={not @unticked.has(log.number)}
+          on.change={tick(log.number, checked)}
         />
         <GradeMark grade={log.grade}/>
         "Log {log.number}"
@@ -95,8 +95,8 @@ view LogPicker(ready: [ReadyLog]) {
     }
   </div>
   <div class="row">
-    <button class="small" on.click={@left_out = Set()}>"Tick all"</button>
-    <button class="small" on.click={@left_out = Set.of(ready.map(log => log.number))}>
+    <button class="small" on.click={@unticked = Set()}>"Tick all"</button>
+    <button class="small" on.click={@unticked = Set.of(ready.map(log => log.number))}>
       "Tick none"
     </button>
   </div>

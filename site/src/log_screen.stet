@@ -32,17 +32,19 @@ view LogScreen(number: Int) at "/logs/{number}" in Shell {
     <div><dt>"Volume"</dt><dd>{cubic_meters(@facts.measures.volume())}</dd></div>
   </dl>
   <div class="columns">
-    <section><h2>"Grades given"</h2><History history={@story.history}/></section>
+    <section>
+      <h2>"Grades given"</h2><GradesGiven newest_first={@story.grades_newest_first}/>
+    </section>
     if @story.log.may_grade {
       <section><h2>"Give a grade"</h2><GradeForm facts={@facts}/></section>
     }
   </div>
 }
 
-view History(history: [PastGrade]) {
-  if history.is_empty() { <p class="empty">"This log is waiting for the grader."</p> }
+view GradesGiven(newest_first: [PastGrade]) {
+  if newest_first.is_empty() { <p class="empty">"This log is waiting for the grader."</p> }
   <ul class="list" aria-label="Grades given">
-    for i, past in history key i {
+    for i, past in newest_first key i {
       <li>
         <GradeMark grade={past.grade}/>
         <div>

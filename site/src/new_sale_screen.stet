@@ -3,7 +3,7 @@ import drafts
 import editing { Draft }
 import router
 import time
-import ../../share/grades { Grade, GradeCount }
+import ../../share/grades { Grade, HistoryPoint }
 import ../../src/buyers { BuyerReport }
 import ../../src/logs { ReadyLog }
 import ../../src/sales { Terms, Verdict }
@@ -36,7 +36,7 @@ view NewSaleScreen(buyer: Text = "") at "/sales/new" in Shell {
 }
 
 // How many grades a log had been given when the grower last pressed one of its buttons.
-data Press { key number: Int, grades_seen: GradeCount }
+data Press { key number: Int, grades_seen: HistoryPoint }
 
 // A verdict keeps its log as that was shown, so the server refuses the sale if the log has changed.
 // Until the sale is sent, its `ours` is the log's latest grade, since the day may still change.
@@ -77,7 +77,7 @@ view SaleForm(ready: [ReadyLog], reports: [BuyerReport], buyer_id: Str) {
   // A second press takes the log out of the sale.
   fn pick(log: ReadyLog, theirs: Grade) {
     is_second_press = @verdicts.has(verdict_on(log, theirs)) and has_kept_grade(log, @grades_seen)
-    grade_count = GradeCount.of(log.history.size) else panic("a ready log is graded")
+    grade_count = HistoryPoint.of(log.history.size) else panic("a ready log is graded")
     @draft.presses.retain(it => it.number.value() != log.number)
     @draft.presses.push(Draft.of(Press { number: log.number, grades_seen: grade_count }))
     leave_out(log.number)
@@ -155,12 +155,12 @@ fn record(ready: [ReadyLog], entry: Entry) -> Text {
   await Server.sales.record(as_shown, Terms { buyer_id, day, paid }, by_number(presses))
 }
 
-fn by_number(presses: [Press]) -> Map<Int, GradeCount> {
+fn by_number(presses: [Press]) -> Map<Int, HistoryPoint> {
   Map.of(presses, press => (press.number, press.grades_seen))
 }
 
 // A draft from an earlier release has no presses, and is read as the server would read it.
-fn has_kept_grade(log: ReadyLog, grades_seen: Map<Int, GradeCount>) -> Bool {
+fn has_kept_grade(log: ReadyLog, grades_seen: Map<Int, HistoryPoint>) -> Bool {
   grades.is_unchanged_since(log.history.map(it => it.grade), grades_seen.get(log.number) else 1)
 }
 

@@ -45,11 +45,11 @@ view SumOfSales(totals: Totals) {
         ", or {percent(@gap, totals.due)}."
       }
     }
-    if left_out(totals) is some(sales) { " This leaves out {sales}." }
+    if uncounted_sales(totals) is some(sales) { " This leaves out {sales}." }
   </p>
 }
 
-fn left_out(totals: Totals) -> Text? {
+fn uncounted_sales(totals: Totals) -> Text? {
   match (totals.without_due, totals.without_payment) {
     (0, 0) => none
     (no_due, 0) => "{no_due.with_noun("sale", "sales")} with no due"

@@ -28,12 +28,12 @@ view SaleScreen(id: Text) at "/sales/{id}" in Shell {
     </p>
     if not @canceled_lines.is_empty() { <LinesTable lines={@canceled_lines} is_canceled={true}/> }
   } else {
-    <Totals sale={@sale}/>
+    <SaleStats sale={@sale}/>
     <LinesTable lines={@receipt.lines}/>
   }
 }
 
-view Totals(sale: Summary) {
+view SaleStats(sale: Summary) {
   <dl class="stats">
     <div><dt>"Logs downgraded"</dt><dd>"{sale.downgraded} of {sale.log_count}"</dd></div>
     if sale.worth is some(worth) {

@@ -2,7 +2,7 @@
 import calls { Edit, Seen }
 import time
 import server/scenarios { TestClient, wait }
-import ../../share/grades { Grade, GradeCount }
+import ../../share/grades { Grade, HistoryPoint }
 import ../../share/haulage { DeliveryCost, Haulage, VolumeCost }
 import ../../share/loads { Outlook, Piece }
 import ../../share/pattern { Pattern }
@@ -132,7 +132,7 @@ pub fn sold_as(
 
 pub fn a_as_b(number: Int) -> Verdict { sold_as(number, :a, :b) }
 
-pub fn having_seen(number: Int, grades: GradeCount) -> Map<Int, GradeCount> {
+pub fn having_seen(number: Int, grades: HistoryPoint) -> Map<Int, HistoryPoint> {
   Map.of([number], it => (it, grades))
 }
 
@@ -156,8 +156,8 @@ pub fn Village.befall(self, number: Int, change: Change) {
     :sold | :sold_and_canceled => {
       if seen.value.grade is none { give_grade(@grader, number, :a) }
       verdict = sold_as(number, seen.value.grade else :a, :b, seen.value.measures)
-      history = @grower.send(Server.logs.one(number)).history
-      count = GradeCount.of(history.size) else panic("it's graded")
+      given = @grower.send(Server.logs.one(number)).grades_newest_first
+      count = HistoryPoint.of(given.size) else panic("it's graded")
       id = @grower.send(Server.sales.record([verdict], @terms(), having_seen(number, count)))
       if change is :sold_and_canceled {
         wait(1s)  // An open screen then sees it sold.

@@ -9,24 +9,24 @@ import ./figures { dimensions }
 import ./grade_mark { GradeMark }
 import ./layout { Field }
 
-pub data Trial { key id: Int, piece: Piece, count: BatchSize }
+pub data Guess { key id: Int, piece: Piece, count: BatchSize }
 
-pub view TrialLogs(edit trials: List<Trial>, starts_open: Bool) {
+pub view GuessedLogs(edit guesses: List<Guess>, starts_open: Bool) {
   fn add(grade: Grade, measures: Measures, count: BatchSize) {
-    @trials.push(Trial { id: Random.below(1 << 50), piece: Piece { measures, grade }, count })
+    @guesses.push(Guess { id: Random.below(1 << 50), piece: Piece { measures, grade }, count })
   }
 
-  if not @trials.is_empty() {
+  if not @guesses.is_empty() {
     <ul class="list">
-      for trial in @trials {
-        label = "{trial.count.with_noun("log", "logs")} of {dimensions(trial.piece.measures)}"
+      for guess in @guesses {
+        label = "{guess.count.with_noun("log", "logs")} of {dimensions(guess.piece.measures)}"
         <li>
-          <GradeMark grade={trial.piece.grade}/>
+          <GradeMark grade={guess.piece.grade}/>
           <div>{label}<small>"Your guess at the grade"</small></div>
           <button
             class="ghost icon"
             aria-label="Take out {label}"
-            on.click={@trials.retain(other => other.id != trial.id)}
+            on.click={@guesses.retain(other => other.id != guess.id)}
           >
             <Icon name={icons.x}/>
           </button>
