@@ -17,4 +17,7 @@ limits site
   only site/src/today may use Clock.now
 
 ui site/
-shared share/  // Both the server and the page may import these files, so anyone can read them.
+
+// Both the server and the page may import these files, so anyone can read them. The last one says
+// why it isn't in share/.
+shared share/, src/sales.stet

@@ -9,7 +9,7 @@ import ./corrections { Correction }
 import ./grading
 import ./helpers/accounts { invited, joined, member, signed_in }
 import ./helpers/village {
-  Village, a_as_b, add_buyer, medium_log, seen_log, seen_sale, sold_as, usual_prices,
+  Village, a_as_b, add_buyer, medium_log, seen_log, seen_sale, sold_as, usual_prices, verdict_on,
 }
 import ./logs
 import ./main { play }
@@ -17,7 +17,7 @@ import ./offers
 import ./payments
 import ./people
 import ./plans
-import ./sales { Terms, Verdict }
+import ./selling { LogToSell, Terms }
 
 // This fails if a grower can see or change what's another's, or if anyone can use what isn't for
 // their role. It finds each export by itself.
@@ -51,16 +51,16 @@ test "nobody else can tell what a grower was paid" with scenarios {
   set_time_limit(5m)
   two_worlds.run(play, worlds => {
     village = Village()
-    verdicts = [a_as_b(village.graded_log(:a))]
+    to_sell = [a_as_b(village.graded_log(:a))]
     outsiders = [member("budi"), village.grader, signed_in("admin")]
     _ = worlds.secretly_either(
       owner: village.grower,
       outsiders: outsiders,
-      () => village.grower.post_call(Server.sales.record(verdicts, Terms {
+      () => village.grower.post_call(Server.selling.record(to_sell, Terms {
         ..village.terms(),
         paid: 290_000,
       })),
-      () => village.grower.post_call(Server.sales.record(verdicts, village.terms())),
+      () => village.grower.post_call(Server.selling.record(to_sell, village.terms())),
     )
     for outsider in outsiders { ask_for_estimate(outsider) }
     for outsider in outsiders { ask_what_was_paid(outsider, village) }
@@ -94,10 +94,10 @@ test "a grader or another grower can't tell a sale's day, or which log was downg
       owner: village.grower,
       outsiders: outsiders,
       () => village.grower.post_call(
-        Server.sales.record([a_as_b(first), a_as_a(second)], village.terms(1))
+        Server.selling.record([a_as_b(first), a_as_a(second)], village.terms(1))
       ),
       () => village.grower.post_call(
-        Server.sales.record([a_as_a(first), a_as_b(second)], village.terms(2))
+        Server.selling.record([a_as_a(first), a_as_b(second)], village.terms(2))
       ),
     )
     for outsider in outsiders { ask_for_estimate(outsider) }
@@ -111,12 +111,12 @@ test "another grower can't tell who sold a log, or how large it was" with scenar
     village = Village()
     (budi, neighbor) = (member("budi"), Village { ..village, grower: member("tari") })
     sris = [a_as_b(village.graded_log(:a))]
-    taris = [neighbor.new_verdict(:a, :b, Measures { diameter: 28, length: 300 })]
+    taris = [neighbor.log_to_sell(:a, :b, Measures { diameter: 28, length: 300 })]
     _ = worlds.secretly_either(
       owner: village.grower,
       outsiders: [budi],
-      () => village.grower.post_call(Server.sales.record(sris, village.terms())),
-      () => neighbor.grower.post_call(Server.sales.record(taris, village.terms())),
+      () => village.grower.post_call(Server.selling.record(sris, village.terms())),
+      () => neighbor.grower.post_call(Server.selling.record(taris, village.terms())),
     )
     ask_for_estimate(budi)
     ask_what_was_paid(budi, village)
@@ -143,12 +143,12 @@ test "a newcomer can't tell that anything has been sold" with scenarios {
   set_time_limit(5m)
   two_worlds.run(play, worlds => {
     village = Village()
-    verdicts = [a_as_b(village.graded_log(:a))]
+    to_sell = [a_as_b(village.graded_log(:a))]
     outsiders = [joined("wagiman"), anonymous()]
     _ = worlds.secretly(
       owner: village.grower,
       outsiders: outsiders,
-      () => village.grower.post_call(Server.sales.record(verdicts, village.terms())),
+      () => village.grower.post_call(Server.selling.record(to_sell, village.terms())),
     )
     expect try_for_estimate(outsiders[0]) == (403, 403)
     expect try_for_estimate(outsiders[1]) == (401, 401)
@@ -175,12 +175,12 @@ fn ask_what_was_paid(client: TestClient, village: Village) {
   expect client.send(Server.payments.by_buyer(village.buyer_id)).totals.sale_count == 0
 }
 
-fn sell_and_cancel(village: Village, verdict: Verdict) -> Reply {
-  id = village.grower.send(Server.sales.record([verdict], village.terms()))
+fn sell_and_cancel(village: Village, log: LogToSell) -> Reply {
+  id = village.grower.send(Server.selling.record([log], village.terms()))
   village.grower.post_call(Server.corrections.cancel(seen_sale(village.grower, id)))
 }
 
-fn a_as_a(number: Int) -> Verdict { sold_as(number, :a, :a) }
+fn a_as_a(number: Int) -> LogToSell { sold_as(number, :a, :a) }
 
 const buyer_reports = "/_calls/buyers/list /_calls/buyers/one"
 
@@ -197,9 +197,10 @@ fn set_up_users(name: Str) -> Customer {
   (leaver, leaver_id) = invited("left-{name}", :manager)
   buyer_id = add_buyer(grader, "Mill of {name}", usual_prices)
   village = Village { grower, grader, buyer_id }
-  verdicts = [a_as_b(village.graded_log(:a))]
-  sale_id = grower.send(Server.sales.record(verdicts, village.terms()))
-  paying = Edit.of(Correction { verdicts, paid: none }, Correction { verdicts, paid: 290_000 })
+  to_sell = [a_as_b(village.graded_log(:a))]
+  sale_id = grower.send(Server.selling.record(to_sell, village.terms()))
+  unpaid = Correction { verdicts: [verdict_on(to_sell[0].number, :a, :b)], paid: none }
+  paying = Edit.of(unpaid, Correction { ..unpaid, paid: 290_000 })
   _ = grower.send(Server.corrections.correct(sale_id, paying))
   number = grower.send(Server.logs.add(medium_log, 2))[0]
   _ = grower.send(Server.logs.remeasure(number, Edit.of(medium_log, medium_log)))

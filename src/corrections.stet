@@ -2,8 +2,6 @@
 import calls { Edit, Seen }
 import server/backend { User }
 import server/private_rows { Private }
-import ../share/grades { Grade }
-import ../share/timber { Measures }
 import ./access
 import ./receipts { Receipt }
 import ./sales { Verdict }
@@ -20,8 +18,18 @@ fn Correction.new(receipt: Receipt) -> Correction {
   Correction { verdicts, paid: receipt.summary.paid }
 }
 
-fn Correction.locked_parts(self) -> List<(Int, Measures, Grade, Grade?)> {
-  @verdicts.map(it => (it.number, it.measures, it.ours, it.regraded_to))
+fn differ_only_in_their_grades(corrected: [Verdict], saved: [Verdict]) -> Bool {
+  claim if result {
+    corrected.size == saved.size
+      and every i, verdict in corrected { verdict.number == saved[i].number }
+  }
+
+  if corrected.size != saved.size { return false }
+  for i, verdict in corrected {
+    if verdict != (Verdict { ..saved[i], theirs: verdict.theirs }) { return false }
+  }
+
+  true
 }
 
 export mutation correct(
@@ -42,15 +50,11 @@ export mutation correct(
   sale = access.sale(db, user, id, :correct)
   saved = Correction(Receipt(db, user, id, sale))
   corrected = change.over(saved)
-  if corrected.locked_parts() != saved.locked_parts() {
+  if not differ_only_in_their_grades(corrected.verdicts, saved.verdicts) {
     fail calls.invalid("Only the buyer's grades and the payment can be corrected.")
   }
 
   spec verdicts = corrected.verdicts
-  prove every i, verdict in verdicts {
-    verdict.number == corrected.locked_parts()[i].0 == saved.verdicts[i].number
-  }
-
   for done, verdict in corrected.verdicts {
     invariant every earlier in verdicts[..done] {
       db.logs.row(earlier.number)?.sold()?.grade == earlier.theirs

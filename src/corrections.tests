@@ -1,20 +1,22 @@
 import tasks
 import test_tabs { css }
 import server/scenarios
+import ../share/grades
 import ../share/pattern { Counts, Pattern }
+import ../share/timber { Measures }
 import ./grading
 import ./helpers/accounts { member }
 import ./helpers/screens { Interruption, interrupt, table_rows }
 import ./helpers/village {
-  Village, a_as_b, give_grade, having_seen, regraded_village, seen_sale, sold_as,
+  Village, a_as_b, give_grade, regraded_village, seen_at, seen_sale, sold_as, verdict_on,
 }
 import ./logs
 import ./main { play }
-import ./sales
+import ./selling
 
 with scenarios
 
-const as_recorded = Correction { verdicts: [a_as_b(1)], paid: none }
+const as_recorded = Correction { verdicts: [verdict_on(1, :a, :b)], paid: none }
 
 test "a grower corrects a buyer's grade and adds the payment, and the record follows"
     with test_tabs {
@@ -72,13 +74,29 @@ test "a correction can't change our grade or the size, or bring in another log" 
   play(() => {
     village = Village()
     id = village.sell([(:a, :b)])
-    resized = sold_as(1, :a, :b, Measures { diameter: 25, length: 100 })
-    regraded = Verdict { ..a_as_b(1), regraded_to: Grade.b }
-    for verdict in [sold_as(1, :b, :b), regraded, resized, a_as_b(village.graded_log(:a))] {
+    for verdict in [
+      verdict_on(1, :b, :b),
+      Verdict { ..verdict_on(1, :a, :b), regraded_to: grades.Grade.b },
+      verdict_on(1, :a, :b, Measures { diameter: 25, length: 100 }),
+      verdict_on(village.graded_log(:a), :a, :b),
+    ] {
       change = Edit.of(as_recorded, Correction { verdicts: [verdict], paid: none })
       expect village.grower.send(Server.corrections.correct(id, change)) fails e
         and e.message == "Only the buyer's grades and the payment can be corrected."
     }
+  })
+}
+
+test "a correction can't drop a log, add one or change their order" {
+  play(() => {
+    village = Village()
+    id = village.sell([(:a, :b), (:a, :b)])
+    (first, second) = (verdict_on(1, :a, :b), verdict_on(2, :a, :b))
+    saved = Correction { verdicts: [first, second], paid: none }
+    verdicts: List<Verdict> = each([first], [first, second, second], [second, first])
+    change = Edit.of(saved, Correction { verdicts, paid: none })
+    expect village.grower.send(Server.corrections.correct(id, change)) fails e
+      and e.message == "Only the buyer's grades and the payment can be corrected."
   })
 }
 
@@ -107,7 +125,7 @@ test "a canceled sale stops counting, and its log can be sold again but not regr
     expect give_grade(village.grader, 1, :b) fails e and e.message.contains("can't be changed")
 
     // A screen that still shows the first sale can't reach the log in the second.
-    _ = village.grower.send(Server.sales.record([a_as_b(1)], village.terms()))
+    _ = village.grower.send(Server.selling.record([a_as_b(1)], village.terms()))
     expect village.grower.send(canceling) fails e and e.message == "That sale has been canceled."
     correcting = Server.corrections.correct(id, Edit.of(as_recorded, as_recorded))
     expect village.grower.send(correcting) fails e and e.message == "That sale has been canceled."
@@ -133,8 +151,8 @@ test "a grower sees that the manager has canceled their sale" with test_tabs {
 test "a canceled sale goes on listing its logs, even once they're sold again" with test_tabs {
   play(() => {
     (village, dewi) = (regraded_village(), member("dewi", :manager))
-    verdict = Verdict { ..sold_as(1, :a, :c), regraded_to: Grade.c }
-    id = village.grower.send(Server.sales.record([verdict], village.terms(2), having_seen(1, 2)))
+    log = seen_at(sold_as(1, :a, :c), 2, :c)
+    id = village.grower.send(Server.selling.record([log], village.terms(2)))
     tab = village.grower.open_tab("/sales/{id}")
     tab.click("Cancel sale")
     tab.click("Cancel it")
@@ -146,7 +164,7 @@ test "a canceled sale goes on listing its logs, even once they're sold again" wi
     expect give_grade(village.grader, 1, :a) fails e and e.kind is :forbidden
 
     _ = village.grower.send(
-      Server.sales.record([sold_as(1, :c, :d)], village.terms(3), having_seen(1, 2))
+      Server.selling.record([seen_at(sold_as(1, :c, :d), 2, :c)], village.terms(3))
     )
     expect village.learned() == Pattern { c: Counts { d: 1 } }
     tab.close()
@@ -167,7 +185,7 @@ test "a screen that's behind can't cancel or overwrite a sale that has since bee
     (village, dewi) = (Village(), member("dewi", :manager))
     id = village.sell([(:a, :b)])
     canceling = Server.corrections.cancel(seen_sale(dewi, id))
-    regraded = Correction { verdicts: [sold_as(1, :a, :a)], paid: none }
+    regraded = Correction { verdicts: [verdict_on(1, :a, :a)], paid: none }
     _ = village.grower.send(Server.corrections.correct(id, Edit.of(as_recorded, regraded)))
 
     expect dewi.send(canceling) fails e and e.code == "changed_elsewhere"
@@ -181,7 +199,7 @@ test "of a correction and two cancellations that race, just one is saved" {
   play(() => {
     (village, dewi) = (Village(), member("dewi", :manager))
     id = village.sell([(:a, :b)])
-    regraded = Correction { verdicts: [sold_as(1, :a, :d)], paid: none }
+    regraded = Correction { verdicts: [verdict_on(1, :a, :d)], paid: none }
     racers = [
       village.grower.new_call(Server.corrections.correct(id, Edit.of(as_recorded, regraded))),
       village.grower.new_call(Server.corrections.cancel(seen_sale(village.grower, id))),
@@ -200,9 +218,10 @@ test "a manager's screen that's behind can't cancel a sale whose false grade has
   play(() => {
     village = Village()
     measures = Measures { diameter: 40, length: 200 }  // The buyer has no price for this size.
-    right = village.new_verdict(:a, :b, measures)
-    wrong = Correction { verdicts: [Verdict { ..right, theirs: :d }], paid: none }
-    id = village.grower.send(Server.sales.record(wrong.verdicts, village.terms()))
+    log = village.log_to_sell(:a, :d, measures)
+    id = village.grower.send(Server.selling.record([log], village.terms()))
+    wrong = Correction { verdicts: [verdict_on(1, :a, :d, measures)], paid: none }
+    right = verdict_on(1, :a, :b, measures)
     office = member("dewi", :manager).open_tab("/sales/{id}")
     office.click("Cancel sale")
     office.set_network(:late_request(2s))
@@ -219,8 +238,11 @@ test "a sale is canceled just if each of its logs has the buyer's grade that the
     (village, dewi) = (Village(), member("dewi", :manager))
     id = village.sell([(:a, :a), (:a, :b)])
     canceling = Server.corrections.cancel(seen_sale(dewi, id))
-    was = Correction { verdicts: [sold_as(1, :a, :a), sold_as(2, :a, :b)], paid: none }
-    verdicts = [sold_as(1, :a, each(Grade.all)), sold_as(2, :a, each(Grade.all))]
+    was = Correction { verdicts: [verdict_on(1, :a, :a), verdict_on(2, :a, :b)], paid: none }
+    verdicts = [
+      verdict_on(1, :a, each(grades.Grade.all)),
+      verdict_on(2, :a, each(grades.Grade.all)),
+    ]
     _ = village.grower.send(Server.corrections.correct(id, Edit.of(was, Correction {
       ..was,
       verdicts,
@@ -280,7 +302,7 @@ test "one grower can't bury the manager in canceled sales" {
   set_time_limit(2m)
   play(() => {
     (village, dewi) = (Village(), member("dewi", :manager))
-    recording = Server.sales.record([a_as_b(village.graded_log(:a))], village.terms())
+    recording = Server.selling.record([a_as_b(village.graded_log(:a))], village.terms())
     for _ in 0..101 {
       id = village.grower.send(recording)
       _ = village.grower.post_call(Server.corrections.cancel(seen_sale(village.grower, id)))

@@ -3,10 +3,10 @@ import server/scenarios
 import ./helpers/accounts { member }
 import ./helpers/screens { table_rows }
 import ./helpers/village {
-  Village, a_as_b, add_buyer, give_grade, having_seen, stop_buying, usual_prices,
+  Village, a_as_b, add_buyer, give_grade, seen_at, stop_buying, usual_prices,
 }
 import ./main { play }
-import ./sales
+import ./selling
 
 with scenarios
 
@@ -70,7 +70,7 @@ test "a log counts under the grade that it had when it was sold, and not an earl
     number = village.graded_log(:c)
     give_grade(village.grader, number, :a)
     _ = village.grower.send(
-      Server.sales.record([a_as_b(number)], village.terms(), having_seen(number, 2))
+      Server.selling.record([seen_at(a_as_b(number), 2, :a)], village.terms())
     )
     expect village.learned() == Pattern { a: Counts { b: 1 } }
   })

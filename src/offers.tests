@@ -12,7 +12,7 @@ import ./helpers/village {
 import ./logs
 import ./main { play }
 import ./receipts
-import ./sales
+import ./selling
 
 with scenarios
 
@@ -164,7 +164,7 @@ test "a buyer who no longer buys is left out, though a sale to them can still be
     stop_buying(village.grader, village.buyer_id, "Jati Mulya")
     offers = village.grower.send(Server.offers.compare([Piece { measures: medium_log, grade: :a }]))
     expect offers.map(it => it.buyer) == ["Raja Kayu"]
-    expect village.grower.send(Server.sales.record([a_as_b(6)], village.terms())) succeeds
+    expect village.grower.send(Server.selling.record([a_as_b(6)], village.terms())) succeeds
   })
 }
 

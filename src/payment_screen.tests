@@ -14,7 +14,7 @@ import ./helpers/village {
   stop_buying, usual_prices,
 }
 import ./main { play }
-import ./sales { Terms, Verdict }
+import ./selling { LogToSell, Terms }
 import ./state { Amount }
 
 with scenarios, test_tabs
@@ -28,19 +28,19 @@ fn shown(tab: BrowserTab) -> List<Text> {
   tab.texts(css(".payments :is(.sum, .empty)")) + table_rows(tab, "Latest sales")
 }
 
-fn record(village: Village, verdicts: [Verdict], day_of_march: Int, paid: Amount?) -> Text {
-  village.grower.send(Server.sales.record(verdicts, Terms { ..village.terms(day_of_march), paid }))
+fn record(village: Village, to_sell: [LogToSell], day_of_march: Int, paid: Amount?) -> Text {
+  village.grower.send(Server.selling.record(to_sell, Terms { ..village.terms(day_of_march), paid }))
 }
 
-fn kept(village: Village, grade: Grade) -> Verdict { village.new_verdict(grade, grade) }
+fn kept(village: Village, grade: Grade) -> LogToSell { village.log_to_sell(grade, grade) }
 
 // Returns the village and its two sales, oldest first. It's then the second of March.
 fn after_two_sales() -> (Village, Text, Text) {
   village = Village()
   first = village.sell([(:a, :a), (:a, :b)], paid: 650_000)
-  verdicts = List.filled_by(3, _ => kept(village, :b))
+  to_sell = List.filled_by(3, _ => kept(village, :b))
   wait(24h)
-  second = record(village, verdicts, 2, 900_000)
+  second = record(village, to_sell, 2, 900_000)
   (village, first, second)
 }
 
@@ -120,10 +120,10 @@ test "a payment counts once it's entered, even if it's 0, and changes no card or
 test "five sales are listed, by day and then as they were recorded, and all are summed" {
   play(() => {
     village = Village()
-    verdicts = List.filled_by(8, _ => kept(village, :a))
+    to_sell = List.filled_by(8, _ => kept(village, :a))
     wait(24h)
     for i in 0..7 {
-      _ = record(village, [verdicts[i]], 2, Amount.of(380_000 + 1_000 * i))
+      _ = record(village, [to_sell[i]], 2, Amount.of(380_000 + 1_000 * i))
     }
 
     rows =
@@ -133,7 +133,7 @@ test "five sales are listed, by day and then as they were recorded, and all are 
       and shown(tab)[0]
         == "For 7 sales, you were paid Rp 2,681,000 of Rp 2,800,000 due. That's Rp 119,000 short, or 4%."
 
-    _ = record(village, [verdicts[7]], 1, 400_000)
+    _ = record(village, [to_sell[7]], 1, 400_000)
     wait(15s)
     expect shown(tab)[1..] == rows
       and shown(tab)[0]
@@ -149,7 +149,7 @@ test "new prices and haulage change no due, and a sale with no due isn't summed"
     enter_haulage(village.grader, village.buyer_id, 50_000, 200_000)
     expect shown(open_buyer(village)) == two_sales
 
-    large = village.new_verdict(:a, :a, large_log)
+    large = village.log_to_sell(:a, :a, large_log)
     _ = record(village, [large], 3, 1_000_000)
     expected: List<Text> = [
       "{two_summed} This leaves out 1 sale with no due.",
@@ -263,7 +263,7 @@ test "the manager sees another's sales with no payments, and anyone else doesn't
 test "the summary says how many of the reader's own sales it leaves out, and why" {
   play(() => {
     village = Village()
-    large = List.filled_by(2, _ => village.new_verdict(:a, :a, large_log))
+    large = List.filled_by(2, _ => village.log_to_sell(:a, :a, large_log))
     tab = open_buyer(village)
     managers = open_buyer(Village { ..village, grower: member("dewi", :manager) })
     one_summed: Text =
@@ -342,8 +342,8 @@ test "the largest payment, for the cheapest log or for a load of the dearest, fi
         "For 2 sales, you were paid Rp 2,000,000,000,000 of Rp 2,120,580,000,050 due. That's Rp 120,580,000,050 short, or 6%.",
       ),
     ] {
-      verdicts = List.filled_by(count, _ => village.new_verdict(:a, :a, measures))
-      _ = record(village, verdicts, 1, 1_000_000_000_000)
+      to_sell = List.filled_by(count, _ => village.log_to_sell(:a, :a, measures))
+      _ = record(village, to_sell, 1, 1_000_000_000_000)
       tab.reload()
       expect shown(tab)[0] == sum
       check_fits(tab, both_tables)

@@ -4,7 +4,7 @@ import ./corrections
 import ./helpers/accounts { joined, member }
 import ./helpers/village { Village, add_buyer, large_log, medium_log, seen_sale, usual_prices }
 import ./main { play }
-import ./sales { Terms }
+import ./selling { Terms }
 import ./state { Amount }
 
 with scenarios
@@ -48,9 +48,9 @@ test "any mix of sales is listed and summed as a slow model does it" (drawn: [De
     (dewi, other_id) = (member("dewi", :manager), add_buyer(village.grader, "Raja", usual_prices))
     deals = drawn.flat_map(deal => [deal, Deal { ..deal, theirs: :b, oddity: :plain }])
     sellers = deals.map(it => if it.oddity == :by_the_manager { dewi } else { village.grower })
-    verdicts = List.filled_by(deals.size, i => {
+    to_sell = List.filled_by(deals.size, i => {
       measures = if deals[i].oddity == :unpriced { large_log } else { medium_log }
-      Village { ..village, grower: sellers[i] }.new_verdict(:a, deals[i].theirs, measures)
+      Village { ..village, grower: sellers[i] }.log_to_sell(:a, deals[i].theirs, measures)
     })
 
     wait(48h)
@@ -58,7 +58,7 @@ test "any mix of sales is listed and summed as a slow model does it" (drawn: [De
     for i, deal in deals {
       buyer_id = if deal.oddity == :to_another_buyer { other_id } else { village.buyer_id }
       terms = Terms { ..village.terms(deal.day), buyer_id, paid: deal.paid }
-      ids.push(sellers[i].send(Server.sales.record([verdicts[i]], terms)))
+      ids.push(sellers[i].send(Server.selling.record([to_sell[i]], terms)))
       if deal.oddity == :canceled {
         dewi.send(Server.corrections.cancel(seen_sale(dewi, ids[i])))
       }

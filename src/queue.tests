@@ -11,7 +11,7 @@ import ./helpers/village {
 }
 import ./logs
 import ./main { play }
-import ./sales
+import ./selling
 
 with scenarios, test_tabs
 
@@ -50,7 +50,7 @@ test "a log that's graded, removed or sold elsewhere keeps its row until the que
     expect tab.attribute("Grade log 1 as A", "aria-pressed") == "true"
 
     sri.send(Server.logs.remove(seen_log(sri, 3)))
-    _ = sri.send(Server.sales.record([a_as_b(1)], village.terms()))
+    _ = sri.send(Server.selling.record([a_as_b(1)], village.terms()))
     wait(2s)
     expect tab.texts(css(rows)) == [
       "Log 1 Gone: it has been sold or removed.",
@@ -80,7 +80,7 @@ test "a gone log whose sale is canceled shows its locked grade, to a grader and 
     expect managers.texts(css(rows)) == [1, 2].map(it => "Log {it} {size} Not yours to grade")
 
     jokos.click("Grade log 1 as B")
-    id = sri.send(Server.sales.record([sold_as(1, :b, :b)], village.terms()))
+    id = sri.send(Server.selling.record([sold_as(1, :b, :b)], village.terms()))
     wait(2s)
     expect jokos.texts(css(rows))[0] == "Log 1 Gone: it has been sold or removed."
 

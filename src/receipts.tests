@@ -7,18 +7,18 @@ import ./helpers/village {
   Village, a_as_b, give_grade, medium_prices, regraded_village, set_prices,
 }
 import ./main { play }
-import ./sales
+import ./selling
 
 with scenarios
 
 test "a sale is valued by the list of its day, whatever is posted later" {
   play(() => {
     village = Village()
-    verdicts = [a_as_b(village.graded_log(:a))]
+    to_sell = [a_as_b(village.graded_log(:a))]
     set_prices(village.grader, village.buyer_id, medium_prices(5_000, 4_500, 2_000, 1_000))
     wait(24h)
     set_prices(village.grader, village.buyer_id, medium_prices(9_000, 8_000, 7_000, 6_000))
-    id = village.grower.send(Server.sales.record(verdicts, village.terms(1)))
+    id = village.grower.send(Server.selling.record(to_sell, village.terms(1)))
     expect village.grower.send(Server.receipts.one(id)).summary.worth
       == Worth { by_ours: 500_000, by_theirs: 450_000 }
   })
@@ -27,9 +27,9 @@ test "a sale is valued by the list of its day, whatever is posted later" {
 test "a sale has no total if the list has no price for one of its logs" {
   play(() => {
     village = Village()
-    large = village.new_verdict(:a, :b, Measures { diameter: 40, length: 200 })
-    verdicts = [large, a_as_b(village.graded_log(:a))]
-    id = village.grower.send(Server.sales.record(verdicts, village.terms()))
+    large = village.log_to_sell(:a, :b, Measures { diameter: 40, length: 200 })
+    to_sell = [large, a_as_b(village.graded_log(:a))]
+    id = village.grower.send(Server.selling.record(to_sell, village.terms()))
     receipt = village.grower.send(Server.receipts.one(id))
     expect receipt.summary.worth is none and receipt.lines[1].worth is not none
   })
@@ -170,10 +170,10 @@ test "a sale is recorded once, even if its reply is lost" with test_tabs {
 test "the grader's form goes away when the log is sold" with test_tabs {
   play(() => {
     village = Village()
-    verdicts = [a_as_b(village.graded_log(:a))]
+    to_sell = [a_as_b(village.graded_log(:a))]
     tab = village.grader.open_tab("/logs/1")
     expect tab.is_visible("Save grade")
-    _ = village.grower.send(Server.sales.record(verdicts, village.terms()))
+    _ = village.grower.send(Server.selling.record(to_sell, village.terms()))
     wait(15s)
     expect tab.is_visible("This grade was locked when a sale was recorded.")
     expect tab.count(css("main button")) == 0 and not tab.is_visible("See its sale")

@@ -13,7 +13,7 @@ import ./people
 import ./plans
 import ./receipts
 import ./reset
-import ./sales
+import ./selling
 import ./state { database }
 
 // To keep one user from filling the server, add `calls_per_tenant` (`stet doc OVERLOAD`).
@@ -36,7 +36,7 @@ pub fn add(edit router: backend.Router) {
   plans.add_routes(edit router)
   receipts.add_routes(edit router)
   reset.add_routes(edit router)
-  sales.add_routes(edit router)
+  selling.add_routes(edit router)
   backend.add_sign_out(edit router, database)
   router.background(() => account_mail.send_codes(database))
   router.background(() => account_mail.send_links(database))

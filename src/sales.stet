@@ -1,131 +1,15 @@
-// Recording a sale, with the grade that the buyer gave each log.
-import calls
-import time
-import server/backend { Tx, User }
-import server/private_rows { Private }
-import ../share/grades { Grade, HistoryPoint }
-import ../share/java_time { date_in_java }
+// The shape in which the forms that record and correct a sale keep its logs on a grower's device.
+//
+// A half-entered form only comes back if its rows still have the same type, which it knows by its
+// fields, its name and this file's path. So change none of those, and don't move this to share/.
+// upgrade.tests has stored forms that check it.
+import ../share/grades { Grade }
 import ../share/timber { Measures }
-import ./access
-import ./state { Amount, Payment, Sale, Sold, State, TeakLog }
 
-// One log as the grower saw it, and the grade that the buyer gave it.
 pub data Verdict {
   key number: Int,
   measures: Measures,
-  ours: Grade,  // The cooperative's grade on the sale's day.
+  ours: Grade,  // Our grade in the sale, or the log's latest while there's no sale yet.
   theirs: Grade,
-  regraded_to: Grade? = none,  // In a new sale, the log's latest grade, if that isn't `ours`.
-}
-
-pub data Terms { buyer_id: Text, day: time.Date, paid: Amount? }
-
-// `grades_seen` says how many grades each log had been given when the grower chose, since its
-// latest wouldn't show a regrading that was undone. For a log that's left out, they saw only the
-// first.
-export mutation record(
-  user: User,
-  edit db: State,
-  edit tx: Tx,
-  verdicts: List<Verdict>,
-  terms: Terms,
-  grades_seen: Map<Int, HistoryPoint> = Map(),
-) -> Text {
-  // What's saved is what the grower said, about the logs as they saw them.
-  claim if succeeds {
-    db.sales.row(result) is some(sale) and sale.buyer_id == terms.buyer_id and sale.day == terms.day
-  }
-
-  claim if succeeds {
-    every verdict in verdicts {
-      db.logs.row(verdict.number) is some(log)
-        and log.measures == verdict.measures
-        and log.grade() == (verdict.regraded_to else verdict.ours)
-        and log.fate == :sold(Sold {
-          sale_id: result,
-          buyer_id: terms.buyer_id,
-          grade: verdict.theirs,
-          ours: verdict.ours,
-        })
-    }
-  }
-
-  // No log has had another grade, even for a moment, since the last one that the grower saw.
-  claim if succeeds {
-    every verdict in verdicts {
-      db.logs.row(verdict.number) is some(log)
-        and has_kept_grade(log, grades_seen.get(verdict.number) else 1)
-    }
-  }
-
-  claim if succeeds and terms.paid is not none {
-    access.own_payment(db, user, result) == terms.paid
-  }
-
-  claim every number: Int {
-    db.logs.row(number) == (old db).logs.row(number)
-      or any verdict in verdicts { verdict.number == number }
-  }
-
-  Terms { buyer_id, day, paid } = terms
-  _ = access.buyer(db, user, buyer_id, :take_part)
-  if verdicts.is_empty() {
-    fail calls.invalid("Choose the buyer's grade for each log that you sold.")
-  }
-
-  if day > date_in_java(tx.now) {
-    fail calls.invalid("That day hasn't come yet.", field: "day")
-  }
-
-  sale_id = tx.new_id()
-  db.sales.insert(sale_id, Sale {
-    grower_id: user.id,
-    buyer_id,
-    day,
-    prices: db.prices_on(buyer_id, day),
-  })
-
-  for verdict in verdicts {
-    // A log that has been edited is sold, so it can't be edited again.
-    invariant every number: Int {
-      identical(db.logs.row(number), (old db).logs.row(number))
-        or db.logs.row(number)?.fate is some(:sold(_))
-    }
-
-    var log = access.log(db, user, verdict.number, :sell)
-    check_as_seen(log, verdict, grades_seen.get(verdict.number) else 1, day)
-    log.fate = :sold(Sold { sale_id, buyer_id, grade: verdict.theirs, ours: verdict.ours })
-    db.logs.put(verdict.number, log)
-  }
-
-  if paid is some(amount) {
-    db.payments.insert(sale_id, Private(user.id, Payment { amount }))
-  }
-
-  sale_id
-}
-
-// A sale locks a log's grade and size for good, so those have to be the ones that the grower saw.
-fn check_as_seen(log: TeakLog, verdict: Verdict, grades_seen: HistoryPoint, day: time.Date) {
-  claim if succeeds { has_kept_grade(log, grades_seen) }
-
-  on_day = log.grade_on(day)
-  is_latest_seen = log.grade() == (verdict.regraded_to else verdict.ours)
-    and grades.is_unchanged_since(log.gradings.map(it => it.grade), grades_seen)
-  if not is_latest_seen or (on_day is some(counted) and counted != verdict.ours) {
-    fail calls.invalid("Log {verdict.number} has just been regraded. Check it, and save again.")
-  }
-
-  if log.measures != verdict.measures {
-    fail calls.invalid("Log {verdict.number} has just been remeasured. Check it, and save again.")
-  }
-
-  if on_day is none {
-    fail calls.invalid("Log {verdict.number} hadn't been graded by that day.", field: "day")
-  }
-}
-
-spec fn has_kept_grade(log: TeakLog, seen: Int) -> Bool {
-  1 <= seen <= log.gradings.size
-    and every i in seen - 1..log.gradings.size { log.gradings[i].grade == log.grade() }
+  regraded_to: Grade? = none,  // Nothing sets or reads this, but stored forms have it.
 }

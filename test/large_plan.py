@@ -18,12 +18,13 @@ def add_buyer(manager, grader, name):
     haulage = {"per_delivery": rng.randrange(5_000_000), "per_cubic_meter": rng.randrange(2_000_000)}
     grader("buyers/post_prices", id=id, change={"was": None, "now": prices})
     grader("buyers/set_haulage", id=id, change={"was": None, "now": haulage})
-    measures, verdicts = {"diameter": 25, "length": 204}, []
+    measures, logs = {"diameter": 25, "length": 204}, []
     for number, grade in zip(manager("logs/add", measures=measures, count=4), GRADES):
         seen = {"number": number, "measures": measures, "grade": None}
         grader("grading/give", seen=seen, grade=grade, note="")
-        verdicts.append({"number": number, "measures": measures, "ours": grade, "theirs": grade})
-    manager("sales/record", verdicts=verdicts, terms={"buyer_id": id, "day": today_in_java(), "paid": None})
+        sighting = {"measures": measures, "latest": grade, "point": 1}
+        logs.append({"number": number, "seen": sighting, "ours": grade, "theirs": grade})
+    manager("selling/record", logs=logs, terms={"buyer_id": id, "day": today_in_java(), "paid": None})
     return prices, haulage
 
 

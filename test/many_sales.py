@@ -18,9 +18,9 @@ def add_buyer(grader):
 # Returns the sale's id and its payment.
 def sell(manager, grader, buyer_id, number):
     grader("grading/give", seen={"number": number, "measures": MEASURES, "grade": None}, grade="a", note="")
-    verdict = {"number": number, "measures": MEASURES, "ours": "a", "theirs": "b"}
+    log = {"number": number, "seen": {"measures": MEASURES, "latest": "a", "point": 1}, "ours": "a", "theirs": "b"}
     terms = {"buyer_id": buyer_id, "day": today_in_java(), "paid": 10**12 - number * number}
-    return manager("sales/record", verdicts=[verdict], terms=terms), terms["paid"]
+    return manager("selling/record", logs=[log], terms=terms), terms["paid"]
 
 
 with served() as (manager, grader):

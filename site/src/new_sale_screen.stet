@@ -6,7 +6,8 @@ import time
 import ../../share/grades { Grade, HistoryPoint }
 import ../../src/buyers { BuyerReport }
 import ../../src/logs { ReadyLog }
-import ../../src/sales { Terms, Verdict }
+import ../../src/sales { Verdict }
+import ../../src/selling { LogToSell, Sighting, Terms }
 import ../../src/state { Amount, Name }
 import ./figures { dimensions }
 import ./grade_mark { GradeMark, GradePicker }
@@ -39,7 +40,7 @@ view NewSaleScreen(buyer: Text = "") at "/sales/new" in Shell {
 data Press { key number: Int, grades_seen: HistoryPoint }
 
 // A verdict keeps its log as that was shown, so the server refuses the sale if the log has changed.
-// Until the sale is sent, its `ours` is the log's latest grade, since the day may still change.
+// Its `ours` is the log's latest grade, since the day may still change.
 data Entry {
   verdicts: List<Verdict>,
   buyer_id: Text,
@@ -142,26 +143,28 @@ view SaleForm(ready: [ReadyLog], reports: [BuyerReport], buyer_id: Str) {
 
 fn record(ready: [ReadyLog], entry: Entry) -> Text {
   Entry { verdicts, buyer_id, day, paid, presses } = entry
-  as_shown = verdicts.map(verdict => {
-    log = ready.first_where(it => it.number == verdict.number) else return verdict
-    ours = grade_on(log, day) else return verdict
-    if ours == verdict.ours {
-      verdict
-    } else {
-      Verdict { ..verdict, ours, regraded_to: verdict.ours }
-    }
+  grades_seen = by_number(presses)
+  logs = verdicts.map(verdict => {
+    Verdict { number, measures, ours: latest, theirs, .. } = verdict
+    seen = Sighting { measures, latest, point: point_seen(number, grades_seen) }
+    on_day = ready.find_where(it => it.number == number).map(i => grade_on(ready[i], day) else latest)
+    LogToSell { number, seen, ours: on_day else latest, theirs }
   })
 
-  await Server.sales.record(as_shown, Terms { buyer_id, day, paid }, by_number(presses))
+  await Server.selling.record(logs, Terms { buyer_id, day, paid })
 }
 
 fn by_number(presses: [Press]) -> Map<Int, HistoryPoint> {
   Map.of(presses, press => (press.number, press.grades_seen))
 }
 
-// A draft from an earlier release has no presses, and is read as the server would read it.
+// A draft from an earlier release has no presses, so it may be from as early as the first grade.
+fn point_seen(number: Int, grades_seen: Map<Int, HistoryPoint>) -> HistoryPoint {
+  grades_seen.get(number) else 1
+}
+
 fn has_kept_grade(log: ReadyLog, grades_seen: Map<Int, HistoryPoint>) -> Bool {
-  grades.is_unchanged_since(log.history.map(it => it.grade), grades_seen.get(log.number) else 1)
+  grades.is_unchanged_since(log.history.map(it => it.grade), point_seen(log.number, grades_seen))
 }
 
 // The grade that a sale on that day would count. The server refuses any other.

@@ -5,7 +5,7 @@ import ../../share/prices { PriceList, Rates }
 import ../../share/timber { Measures }
 import ../buyers { Details }
 import ../logs
-import ../sales { Verdict }
+import ../selling { LogToSell }
 import ./accounts { joined, member }
 import ./village { Village, set_prices }
 
@@ -41,14 +41,14 @@ pub fn busy_village() -> Village {
 }
 
 fn sell_to(village: Village, dealer: Dealer, edit rng: random.Rng) {
-  var verdicts = List<Verdict>()
+  var to_sell = List<LogToSell>()
   for i in 0..dealer.bought {
     drop = if rng.below(100) < dealer.harshness { 1 + rng.below(3) / 2 } else { 0 }
     (ours, theirs) = (Grade.all[i % 4], Grade.all[min(i % 4 + drop, 3)])
-    verdicts.push(village.new_verdict(ours, theirs, any_measures(edit rng)))
+    to_sell.push(village.log_to_sell(ours, theirs, any_measures(edit rng)))
   }
 
-  _ = village.grower.send(Server.sales.record(verdicts, village.terms()))
+  _ = village.grower.send(Server.selling.record(to_sell, village.terms()))
 }
 
 fn any_measures(edit rng: random.Rng) -> Measures {

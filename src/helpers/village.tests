@@ -14,7 +14,8 @@ import ../grading
 import ../logs { LogFacts }
 import ../offers
 import ../receipts { Receipt }
-import ../sales { Terms, Verdict }
+import ../sales { Verdict }
+import ../selling { LogToSell, Sighting, Terms }
 import ../state { Amount }
 import ./accounts { member }
 
@@ -101,17 +102,17 @@ pub fn Village.outlook_for(self, grade: Grade) -> Outlook {
 
 // Sells a new log for each pair, which is our grade and then the buyer's.
 pub fn Village.sell(self, pairs: [(Grade, Grade)], paid: Amount? = none) -> Text {
-  verdicts = pairs.map(((ours, theirs)) => @new_verdict(ours, theirs))
-  @grower.send(Server.sales.record(verdicts, Terms { ..@terms(), paid }))
+  to_sell = pairs.map(((ours, theirs)) => @log_to_sell(ours, theirs))
+  @grower.send(Server.selling.record(to_sell, Terms { ..@terms(), paid }))
 }
 
 // Enters and grades a log, and returns what to send in order to sell it.
-pub fn Village.new_verdict(
+pub fn Village.log_to_sell(
   self,
   ours: Grade,
   theirs: Grade,
   measures: Measures = medium_log,
-) -> Verdict {
+) -> LogToSell {
   sold_as(@graded_log(ours, measures), ours, theirs, measures)
 }
 
@@ -121,19 +122,31 @@ pub fn Village.terms(self, day_of_march: Int = 1) -> Terms {
   Terms { buyer_id: @buyer_id, day, paid: none }
 }
 
+// This is for a log that has been graded just once.
 pub fn sold_as(
+  number: Int,
+  ours: Grade,
+  theirs: Grade,
+  measures: Measures = medium_log,
+) -> LogToSell {
+  LogToSell { number, seen: Sighting { measures, latest: ours, point: 1 }, ours, theirs }
+}
+
+pub fn a_as_b(number: Int) -> LogToSell { sold_as(number, :a, :b) }
+
+// The same log, from a grower who saw that point in its history, and that grade there.
+pub fn seen_at(log: LogToSell, point: HistoryPoint, latest: Grade) -> LogToSell {
+  LogToSell { ..log, seen: Sighting { ..log.seen, latest, point } }
+}
+
+// A sold log, as a correction has it.
+pub fn verdict_on(
   number: Int,
   ours: Grade,
   theirs: Grade,
   measures: Measures = medium_log,
 ) -> Verdict {
   Verdict { number, measures, ours, theirs }
-}
-
-pub fn a_as_b(number: Int) -> Verdict { sold_as(number, :a, :b) }
-
-pub fn having_seen(number: Int, grades: HistoryPoint) -> Map<Int, HistoryPoint> {
-  Map.of([number], it => (it, grades))
 }
 
 pub fn seen_sale(client: TestClient, id: Str) -> Seen<Receipt> {
@@ -155,10 +168,11 @@ pub fn Village.befall(self, number: Int, change: Change) {
     :removed => @grader.send(Server.logs.remove(seen))
     :sold | :sold_and_canceled => {
       if seen.value.grade is none { give_grade(@grader, number, :a) }
-      verdict = sold_as(number, seen.value.grade else :a, :b, seen.value.measures)
+      latest = seen.value.grade else :a
       given = @grower.send(Server.logs.one(number)).grades_newest_first
-      count = HistoryPoint.of(given.size) else panic("it's graded")
-      id = @grower.send(Server.sales.record([verdict], @terms(), having_seen(number, count)))
+      point = HistoryPoint.of(given.size) else panic("it's graded")
+      log = seen_at(sold_as(number, latest, :b, seen.value.measures), point, latest)
+      id = @grower.send(Server.selling.record([log], @terms()))
       if change is :sold_and_canceled {
         wait(1s)  // An open screen then sees it sold.
         @grower.send(Server.corrections.cancel(seen_sale(@grower, id)))

@@ -7,7 +7,7 @@ import ./grading
 import ./helpers/accounts { member, sign_in_by_form }
 import ./helpers/screens { Interruption, interrupt }
 import ./helpers/village {
-  Change, Village, a_as_b, give_grade, having_seen, medium_log, regraded_village, seen_log, sold_as,
+  Change, Village, a_as_b, give_grade, medium_log, regraded_village, seen_at, seen_log, sold_as,
 }
 import ./logs
 import ./main { play }
@@ -44,7 +44,7 @@ test "a sale with a mistake in it is refused whole, and says why" {
       (ungraded, "A log has to be graded before it's sold."),
       (99, "That log can't be found. It may have been removed."),
     ] {
-      sale = Server.sales.record([a_as_b(ready), a_as_b(number)], village.terms())
+      sale = Server.selling.record([a_as_b(ready), a_as_b(number)], village.terms())
       expect village.grower.send(sale) fails e and e.message == reason
     }
 
@@ -55,7 +55,7 @@ test "a sale with a mistake in it is refused whole, and says why" {
 test "nobody records a sale of someone else's log" {
   play(() => {
     village = Village()
-    sale = Server.sales.record([a_as_b(village.graded_log(:a))], village.terms())
+    sale = Server.selling.record([a_as_b(village.graded_log(:a))], village.terms())
     expect member("budi").send(sale) fails e and e.kind is :not_found
     expect village.grader.send(sale) fails e
       and e.message == "Only its grower can record a log's sale."
@@ -65,16 +65,16 @@ test "nobody records a sale of someone else's log" {
 test "a sale's day is from when its logs were graded until today in Java" {
   play(() => {
     village = Village()
-    verdicts = [a_as_b(village.graded_log(:a))]
-    expect village.grower.send(Server.sales.record(verdicts, village.terms(2))) fails e
+    to_sell = [a_as_b(village.graded_log(:a))]
+    expect village.grower.send(Server.selling.record(to_sell, village.terms(2))) fails e
       and e.message == "That day hasn't come yet."
 
     wait(9h)  // It's now the second in Java, and still the first in UTC.
     later = [a_as_b(village.graded_log(:a))]
-    expect village.grower.send(Server.sales.record(later, village.terms(1))) fails e
+    expect village.grower.send(Server.selling.record(later, village.terms(1))) fails e
       and e.message == "Log 2 hadn't been graded by that day."
-    _ = village.grower.send(Server.sales.record(later, village.terms(2)))
-    _ = village.grower.send(Server.sales.record(verdicts, village.terms(1)))
+    _ = village.grower.send(Server.selling.record(later, village.terms(2)))
+    _ = village.grower.send(Server.selling.record(to_sell, village.terms(1)))
   })
 }
 
@@ -84,11 +84,10 @@ test "a sale's day may be before a regrading, and it's saved only with both grad
     number = village.graded_log(:c)
     wait(24h)
     give_grade(village.grader, number, :a)
-    (ours, regraded_to) = (each(Grade.a, :c), each(none, some(Grade.a), some(Grade.b)))
-    verdict = Verdict { ..sold_as(number, ours, :b), regraded_to }
-    seen = each(1, 2, 3)
-    recording = Server.sales.record([verdict], village.terms(1), having_seen(number, seen))
-    if ours == :c and regraded_to == Grade.a and seen == 2 {
+    (ours, latest, point) = (each(Grade.a, :c), each(Grade.a, :b, :c), each(1, 2, 3))
+    log = seen_at(sold_as(number, ours, :b), point, latest)
+    recording = Server.selling.record([log], village.terms(1))
+    if ours == :c and latest == :a and point == 2 {
       expect village.grower.send(recording) succeeds
     } else {
       expect village.grower.send(recording) fails e
@@ -102,9 +101,9 @@ test "of two sales and a regrading that race for one log, just one is saved" {
     village = Village()
     number = village.graded_log(:a)
     racers = [
-      village.grower.new_call(Server.sales.record([a_as_b(number)], village.terms())),
+      village.grower.new_call(Server.selling.record([a_as_b(number)], village.terms())),
       village.grader.new_call(Server.grading.give(seen_log(village.grader, number), :b, "")),
-      village.grower.new_call(Server.sales.record([a_as_b(number)], village.terms())),
+      village.grower.new_call(Server.selling.record([a_as_b(number)], village.terms())),
     ]
     replies = simulate(only: [], () => tasks.map_index(racers.size, i => racers[i].send()))
     expect replies.count(reply => reply.status() == 200) == 1
@@ -114,8 +113,8 @@ test "of two sales and a regrading that race for one log, just one is saved" {
 test "a sale is saved whole and once, even if the server crashes or its disk fails" {
   play(() => {
     village = Village()
-    verdicts = [a_as_b(village.graded_log(:a)), a_as_b(village.graded_log(:a))]
-    recording = Server.sales.record(verdicts, Terms { ..village.terms(), paid: 590_000 })
+    to_sell = [a_as_b(village.graded_log(:a)), a_as_b(village.graded_log(:a))]
+    recording = Server.selling.record(to_sell, Terms { ..village.terms(), paid: 590_000 })
     same_call = village.grower.with_header("idempotency-key", "first-sale")
     _ = simulate(() => same_call.post_call(recording))
     _ = same_call.send(recording)
