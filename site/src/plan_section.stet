@@ -6,6 +6,7 @@ import ../../src/plans
 import ./bid_card { Cautions, TakeHome }
 import ./figures { cubic_meters, rupiah }
 import ./log_groups { LogGroups }
+import ./plan_link { sale_link }
 
 // `offers` has every buyer who still buys.
 pub view PlanSection(load: List<LoadLog>, offers: [Offer], edit choices: Choices) {
@@ -101,7 +102,7 @@ view Split(plan: Plan) {
 view PartCard(part: Part) {
   live offer = part.bid.offer
   live volume = part.logs.sum(log => Int(log.piece.measures.volume()))
-  live numbers = part.logs.filter_map(log => log.number).map(number => "{number}")
+  live numbers = part.logs.filter_map(log => log.number)
 
   <div role="group" class="card stack part" aria-label="Part for {@offer.buyer}">
     <div class="top">
@@ -115,8 +116,7 @@ view PartCard(part: Part) {
     <TakeHome bid={part.bid}/>
     <Cautions offer={@offer}/>
     if not @numbers.is_empty() {
-      // The numbers follow a #, which isn't sent, since the server refuses a long address.
-      <a class="button small" href="/sales/new?buyer={@offer.buyer_id}#{@numbers.join(".")}">
+      <a class="button small" href={sale_link(@offer.buyer_id, @numbers)}>
         "Record this sale to {@offer.buyer}"
       </a>
     }
