@@ -1,10 +1,13 @@
-// What a buyer says that they pay. All money is in whole rupiah.
+// What a buyer says that they pay, and what they do pay. All money is in whole rupiah.
 import ./grades { Grade }
 import ./timber { Liters, SizeClass }
 
 // This is for a cubic meter. The lower limit catches a price that was typed in thousands.
 pub type Price = Int
   where 50_000 <= it <= 500_000_000, "Enter a price from 50,000 to 500,000,000 rupiah."
+
+// What a buyer paid for a sale.
+pub type Amount = Int where 0 <= it <= 1_000_000_000_000, "Enter an amount in whole rupiah."
 
 // The prices for logs of one size.
 pub data Rates { a: Price, b: Price, c: Price, d: Price }

@@ -3,10 +3,11 @@
 import calls
 import server/backend { User }
 import server/private_rows
+import ../share/prices { Amount }
 import ./roles { Role }
 import ./sight
 import ./state {
-  Amount, Buyer, CanceledLog, Sale, State, TeakLog, most_own_cancellations, most_waiting_logs,
+  Buyer, CanceledLog, Sale, State, TeakLog, most_own_cancellations, most_waiting_logs,
 }
 
 pub table Right | refusal: Str {

@@ -5,7 +5,7 @@ import server/two_worlds
 import ../share/loads { Piece }
 import ../share/plan { Choices, LoadLog }
 import ../share/timber { Measures }
-import ./corrections { Correction }
+import ./corrections
 import ./grading
 import ./helpers/accounts { invited, joined, member, signed_in }
 import ./helpers/village {
@@ -17,6 +17,7 @@ import ./offers
 import ./payments
 import ./people
 import ./plans
+import ./sales { Correction }
 import ./selling { LogToSell, Terms }
 
 // This fails if a grower can see or change what's another's, or if anyone can use what isn't for

@@ -4,33 +4,8 @@ import server/backend { User }
 import server/private_rows { Private }
 import ./access
 import ./receipts { Receipt }
-import ./sales { Verdict }
-import ./state { Amount, Payment, Sale, State, TeakLog }
-
-// The parts of a sale that its grower can change. For any other mistake, they cancel it.
-pub data Correction { verdicts: List<Verdict>, paid: Amount? }
-
-fn Correction.new(receipt: Receipt) -> Correction {
-  verdicts = receipt.lines.map(it => {
-    Verdict { number: it.number, measures: it.measures, ours: it.ours, theirs: it.theirs }
-  })
-
-  Correction { verdicts, paid: receipt.summary.paid }
-}
-
-fn differ_only_in_their_grades(corrected: [Verdict], saved: [Verdict]) -> Bool {
-  claim if result {
-    corrected.size == saved.size
-      and every i, verdict in corrected { verdict.number == saved[i].number }
-  }
-
-  if corrected.size != saved.size { return false }
-  for i, verdict in corrected {
-    if verdict != (Verdict { ..saved[i], theirs: verdict.theirs }) { return false }
-  }
-
-  true
-}
+import ./sales { Correction, Verdict }
+import ./state { Payment, Sale, State, TeakLog }
 
 export mutation correct(
   user: User,
@@ -48,7 +23,8 @@ export mutation correct(
   }
 
   sale = access.sale(db, user, id, :correct)
-  saved = Correction(Receipt(db, user, id, sale))
+  receipt = Receipt(db, user, id, sale)
+  saved = Correction(receipt.lines, receipt.summary.paid)
   corrected = change.over(saved)
   if not differ_only_in_their_grades(corrected.verdicts, saved.verdicts) {
     fail calls.invalid("Only the buyer's grades and the payment can be corrected.")
@@ -72,6 +48,20 @@ export mutation correct(
   db.payments.remove(id)
   if corrected.paid is some(amount) { db.payments.insert(id, Private(user.id, Payment { amount })) }
   corrected
+}
+
+fn differ_only_in_their_grades(corrected: [Verdict], saved: [Verdict]) -> Bool {
+  claim if result {
+    corrected.size == saved.size
+      and every i, verdict in corrected { verdict.number == saved[i].number }
+  }
+
+  if corrected.size != saved.size { return false }
+  for i, verdict in corrected {
+    if verdict != (Verdict { ..saved[i], theirs: verdict.theirs }) { return false }
+  }
+
+  true
 }
 
 // The sale stays listed, so that its grower can see who canceled it, and what was in it.

@@ -13,6 +13,7 @@ import ./helpers/village {
 import ./logs
 import ./main { play }
 import ./selling
+import ../share/prices
 
 with scenarios
 
@@ -62,7 +63,7 @@ test "a grower changes a payment, or clears it" {
   play(() => {
     village = Village()
     id = village.sell([(:a, :b)], paid: 290_000)
-    paid: Amount? = each(some(310_000), none)
+    paid: prices.Amount? = each(some(310_000), none)
     change =
       Edit.of(Correction { ..as_recorded, paid: 290_000 }, Correction { ..as_recorded, paid })
     _ = village.grower.send(Server.corrections.correct(id, change))

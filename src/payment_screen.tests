@@ -3,7 +3,7 @@ import calls { Edit }
 import test_tabs { BrowserTab, css }
 import server/scenarios { kill, start, wait }
 import ../share/grades { Grade }
-import ../share/prices { PriceList, Rates }
+import ../share/prices { Amount, PriceList, Rates }
 import ../share/timber { Measures }
 import ./buyers
 import ./corrections
@@ -15,7 +15,6 @@ import ./helpers/village {
 }
 import ./main { play }
 import ./selling { LogToSell, Terms }
-import ./state { Amount }
 
 with scenarios, test_tabs
 

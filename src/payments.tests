@@ -1,11 +1,11 @@
 import server/scenarios { wait }
 import ../share/grades { Grade }
+import ../share/prices { Amount }
 import ./corrections
 import ./helpers/accounts { joined, member }
 import ./helpers/village { Village, add_buyer, large_log, medium_log, seen_sale, usual_prices }
 import ./main { play }
 import ./selling { Terms }
-import ./state { Amount }
 
 with scenarios
 

@@ -6,6 +6,7 @@ import server/backend { User }
 import server/private_rows { Private }
 import ../share/loads { Offer, Piece }
 import ../share/plan { Choices, LoadLog, Plan }
+import ../share/receipt_lines { Line }
 import ./access
 import ./account { Me }
 import ./buyers { BuyerReport }
@@ -15,7 +16,7 @@ import ./logs { ListedLog, LogStory, ReadyLog }
 import ./offers
 import ./payments { PaymentRecord }
 import ./plans
-import ./receipts { Line, Receipt, Summary }
+import ./receipts { Receipt, Summary }
 import ./sight
 import ./state { CanceledLog, Payment, Sale, Sold, State, TeakLog }
 

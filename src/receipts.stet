@@ -1,21 +1,15 @@
 // Recorded sales, and what the buyer's grading did to each.
 import time
 import server/backend { User }
-import ../share/grades { Grade }
+import ../share/grades
 import ../share/loads { Piece }
-import ../share/timber { Measures }
+import ../share/prices { Amount }
+import ../share/receipt_lines { Line, Worth }
 import ./access
 import ./account { name_of }
 import ./estimate { promised_for }
 import ./sight
-import ./state { Amount, CanceledLog, Sale, State, TeakLog }
-
-// What something comes to on the buyer's price list, by our grades and by theirs.
-pub data Worth { by_ours: Int, by_theirs: Int }
-
-// `worth` is none if the buyer's list had no price for this size on the day, or the sale is
-// canceled.
-pub data Line { key number: Int, measures: Measures, ours: Grade, theirs: Grade, worth: Worth? }
+import ./state { CanceledLog, Sale, State, TeakLog }
 
 pub data Summary {
   key id: Text,

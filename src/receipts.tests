@@ -8,6 +8,7 @@ import ./helpers/village {
 }
 import ./main { play }
 import ./selling
+import ../share/timber
 
 with scenarios
 
@@ -27,7 +28,7 @@ test "a sale is valued by the list of its day, whatever is posted later" {
 test "a sale has no total if the list has no price for one of its logs" {
   play(() => {
     village = Village()
-    large = village.log_to_sell(:a, :b, Measures { diameter: 40, length: 200 })
+    large = village.log_to_sell(:a, :b, timber.Measures { diameter: 40, length: 200 })
     to_sell = [large, a_as_b(village.graded_log(:a))]
     id = village.grower.send(Server.selling.record(to_sell, village.terms()))
     receipt = village.grower.send(Server.receipts.one(id))
@@ -53,7 +54,7 @@ test "the manager sees a sale but not its payment, and a grader or another growe
 test "a grower records the buyer's grades, and sees what they cost" with test_tabs {
   play(() => {
     village = Village()
-    for grade in [Grade.a, :b, :c, :d] { _ = village.graded_log(grade) }
+    for grade in [grades.Grade.a, :b, :c, :d] { _ = village.graded_log(grade) }
     tab = village.grower.open_tab("/sales")
     expect tab.is_visible("No sales have been recorded yet.")
     tab.click("Record a sale")
@@ -108,18 +109,18 @@ test "a regrading after the sale's day doesn't hide a downgrade" with test_tabs 
 }
 
 // The grades, if any, that a log is given in the first and the last minutes of one day.
-data Regradings { early: Grade?, late: Grade? }
+data Regradings { early: grades.Grade?, late: grades.Grade? }
 
 test "a sale counts the last grade given by its day, whatever is given before or after" (
-  first: Grade,
+  first: grades.Grade,
   days: (Regradings, Regradings),
-  theirs: Grade,
+  theirs: grades.Grade,
 ) with test_tabs {
   set_time_limit(2m)
   play(() => {
     village = Village()
     number = village.graded_log(first)
-    var by_day: List<Grade> = [first]
+    var by_day: List<grades.Grade> = [first]
     wait(8h)  // The second of March has just begun in Java.
     for given in [days.0, days.1] {
       if given.early is some(grade) { give_grade(village.grader, number, grade) }
@@ -142,7 +143,7 @@ test "a sale counts the last grade given by its day, whatever is given before or
     expect village.grower.send(Server.receipts.one(sale.id)).lines.map(it => it.ours) == [ours]
     (listed, probable) = (400_000 - 100_000 * Int(ours), 400_000 - 100_000 * Int(theirs))
     expect sale.worth == Worth { by_ours: listed, by_theirs: probable }
-    for grade in Grade.all {
+    for grade in grades.Grade.all {
       expect village.outlook_for(grade)
         == if grade == ours {
           :estimate(Estimate { listed, probable })
@@ -183,7 +184,7 @@ test "the grader's form goes away when the log is sold" with test_tabs {
 test "every log of a long sale can be reached" with test_tabs {
   play(() => {
     village = Village()
-    id = village.sell(List.filled(26, (Grade.a, Grade.b)))
+    id = village.sell(List.filled(26, (grades.Grade.a, grades.Grade.b)))
     tab = village.grower.open_tab("/sales/{id}")
     tab.click("Next page")
     expect tab.is_visible("Log 26")

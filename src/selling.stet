@@ -5,9 +5,10 @@ import server/backend { Tx, User }
 import server/private_rows { Private }
 import ../share/grades { Grade, HistoryPoint }
 import ../share/java_time { date_in_java }
+import ../share/prices { Amount }
 import ../share/timber { Measures }
 import ./access
-import ./state { Amount, Payment, Sale, Sold, State, TeakLog }
+import ./state { Payment, Sale, Sold, State, TeakLog }
 
 // A log as the grower saw it when they chose the buyer's grade for it.
 pub data Sighting {

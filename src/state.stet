@@ -9,7 +9,7 @@ import server/store
 import ../share/grades { Grade }
 import ../share/haulage { Haulage }
 import ../share/java_time { date_in_java }
-import ../share/prices { PriceList }
+import ../share/prices { Amount, PriceList }
 import ../share/timber { Measures }
 import ./log_rules { Actor }
 import ./roles { Role }
@@ -123,8 +123,6 @@ pub SaleIndexes is store.Indexes<Text, Sale> {
 
 // A log as it stood in a sale when that was canceled.
 pub data CanceledLog { number: Int, measures: Measures, ours: Grade, theirs: Grade }
-
-pub type Amount = Int where 0 <= it <= 1_000_000_000_000, "Enter an amount in whole rupiah."
 
 pub data Payment { amount: Amount }
 

@@ -2,17 +2,14 @@
 import drafts
 import editing { Draft }
 import router
-import time
-import ../../share/grades { Grade, HistoryPoint }
+import ../../share/grades { Grade }
 import ../../src/buyers { BuyerReport }
 import ../../src/logs { ReadyLog }
-import ../../src/sales { Verdict }
-import ../../src/selling { LogToSell, Sighting, Terms }
-import ../../src/state { Amount }
+import ../../src/selling { LogToSell, Terms }
 import ./layout { Field, Shell }
 import ./plan_link { OtherBuyerWarning, PlannedPart }
 import ./rupiah_field { PaymentField }
-import ./sale_picks { EarlierGradesNotice, Pick, PickList, Picks, after_press, grade_on }
+import ./sale_picks { EarlierGradesNotice, PickList, after_press, grade_on }
 import ./today
 
 part sale_draft

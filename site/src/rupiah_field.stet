@@ -2,8 +2,7 @@
 // against its type's limits. Each type has its own, since a view can't edit a draft of any type.
 import editing { Draft }
 import ../../share/haulage { DeliveryCost, VolumeCost }
-import ../../share/prices { Price }
-import ../../src/state { Amount }
+import ../../share/prices { Amount, Price }
 
 const right_forms = "Write whole rupiah, as in 1.500.000, 1,500,000 or 1500000."
 

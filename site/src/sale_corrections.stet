@@ -3,12 +3,12 @@ import calls
 import drafts
 import editing { Draft }
 import widgets/dialog
-import ../../src/corrections { Correction }
+import ../../share/grades { Grade }
+import ../../src/corrections
 import ../../src/receipts { Receipt }
-import ../../src/sales { Verdict }
+import ../../src/sales { Correction }
 import ./grade_mark { GradePicker }
 import ./rupiah_field { PaymentField }
-import ../../share/grades { Grade }
 
 pub view SaleCorrections(receipt: Receipt) {
   live decision = calls.deciding_on(receipt)
@@ -36,16 +36,8 @@ pub view SaleCorrections(receipt: Receipt) {
   }
 }
 
-fn as_recorded(receipt: Receipt) -> Correction {
-  verdicts = receipt.lines.map(it => {
-    Verdict { number: it.number, measures: it.measures, ours: it.ours, theirs: it.theirs }
-  })
-
-  Correction { verdicts, paid: receipt.summary.paid }
-}
-
 view CorrectionDialog(receipt: Receipt, on.close) {
-  var draft = Draft.of(as_recorded(receipt))
+  var draft = Draft.of(Correction(receipt.lines, receipt.summary.paid))
 
   fn pick(number: Int?, grade: Grade) {
     position = @draft.verdicts.find_where(it => it.number.value() == number) else return

@@ -5,6 +5,13 @@
 // includes each row's module, which is why this file is a part. Adding a field to Entry is safe.
 part of new_sale_screen
 
+import time
+import ../../share/grades { HistoryPoint }
+import ../../share/prices { Amount }
+import ../../src/sales { Verdict }
+import ../../src/selling { Sighting }
+import ./sale_picks { Pick, Picks }
+
 data Entry {
   buyer_id: Text,
   day: time.Date,

@@ -3,7 +3,8 @@ import fields
 import locale
 import extra/data_table { column }
 import ../../share/grades { Grade }
-import ../../src/receipts { Line, Summary }
+import ../../share/receipt_lines { Line }
+import ../../src/receipts { Summary }
 import ./figures { Change, dimensions, rupiah }
 import ./grade_mark { GradeMark }
 import ./layout { Shell }
@@ -41,7 +42,7 @@ view SaleStats(sale: Summary) {
       <div>
         <dt>"At their grades"</dt>
         <dd>{rupiah(worth.by_theirs)}</dd>
-        <dd><Change amount={worth.by_theirs - worth.by_ours}/></dd>
+        <dd><Change amount={worth.change()}/></dd>
       </div>
     }
     if sale.is_own {
@@ -56,7 +57,7 @@ Row is fields.Fields
 
 fn Row.new(line: Line) -> Row {
   Line { number, measures, ours, theirs, worth } = line
-  change = worth.map(it => it.by_theirs - it.by_ours)
+  change = worth.map(it => it.change())
   Row { number, dimensions: dimensions(measures), ours, theirs, value: worth?.by_theirs, change }
 }
 

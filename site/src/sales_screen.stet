@@ -24,7 +24,7 @@ Row is fields.Fields
 
 fn Row.new(sale: Summary) -> Row {
   Summary { id, day, buyer, grower, log_count, downgraded, paid, is_own, .. } = sale
-  change = sale.worth.map(worth => worth.by_theirs - worth.by_ours)
+  change = sale.worth.map(worth => worth.change())
   is_canceled = sale.canceled_by is not none
   Row { id, day, buyer, grower, log_count, downgraded, change, paid, is_own, is_canceled }
 }

@@ -6,7 +6,7 @@ import ../../share/grades { Grade, HistoryPoint }
 import ../../share/haulage { DeliveryCost, Haulage, VolumeCost }
 import ../../share/loads { Outlook, Piece }
 import ../../share/pattern { Pattern }
-import ../../share/prices { PriceList, Rates }
+import ../../share/prices { Amount, PriceList, Rates }
 import ../../share/timber { Measures }
 import ../buyers { Details }
 import ../corrections
@@ -16,7 +16,6 @@ import ../offers
 import ../receipts { Receipt }
 import ../sales { Verdict }
 import ../selling { LogToSell, Sighting, Terms }
-import ../state { Amount }
 import ./accounts { member }
 
 // A grower, a grader and a buyer, which is the least that a sale takes.
