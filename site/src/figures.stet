@@ -24,3 +24,8 @@ pub view Change(amount: Int?, if_zero: Str = "No change") {
     some(loss) => <span class="danger">{rupiah(loss)}</span>
   }
 }
+
+// What was paid for a sale. Another's reads the same whether or not it has been entered.
+pub view Payment(paid: Int?, is_own: Bool) {
+  if is_own { "{paid.map(rupiah) else "–"}" } else { <span class="muted">"Private"</span> }
+}

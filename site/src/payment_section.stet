@@ -5,7 +5,7 @@ import time
 import extra/data_table { column }
 import ../../src/payments { PaymentRecord, Totals }
 import ../../src/receipts { Summary }
-import ./figures { Change, percent, rupiah }
+import ./figures { Change, Payment, percent, rupiah }
 
 pub view PaymentSection(record: PaymentRecord, sees_all_sales: Bool) {
   <section class="payments">
@@ -92,11 +92,7 @@ view LatestSales(sales: [Summary]) {
       match field {
         "day" => <a class="row-link" href="/sales/{row.id}">{locale.date(row.day)}</a>
         "due" => "{row.due.map(rupiah) else "–"}"
-        "paid" => if row.is_own {
-          "{row.paid.map(rupiah) else "–"}"
-        } else {
-          <span class="muted">"Private"</span>
-        }
+        "paid" => <Payment paid={row.paid} is_own={row.is_own}/>
         "difference" => <Change amount={row.difference} if_zero="No difference"/>
         else => "{@table.cell_text(row, field)}"
       }

@@ -1,5 +1,6 @@
-// The fields for amounts of money. Each gives its draft just the digits, which the draft tests
-// against its type's limits. Each type has its own, since a view can't edit a draft of any type.
+// The fields for amounts of money. `RupiahInput` reads what's typed, and each field only passes the
+// result to its draft, which tests it against its type's limits. Each type needs a field of its own
+// for that, since neither a view nor a function can take a draft of any type.
 import editing { Draft }
 import ../../share/haulage { DeliveryCost, VolumeCost }
 import ../../share/prices { Amount, Price }
@@ -14,10 +15,8 @@ pub view PaymentField(label: Str, edit paid: Draft<Amount?>) {
         typed={@paid.text()}
         form-part={edit @paid}
         autocomplete="off"
-        on.input={match digits_of(value) {
-          some(digits) => editing.enter(edit @paid, digits, shown: value)
-          none => editing.enter_invalid(edit @paid, value)
-        }}
+        on.amount={editing.enter(edit @paid, value.digits, shown: value.typed)}
+        on.wrong_form={editing.enter_invalid(edit @paid, value)}
       />
     </label>
   </div>
@@ -29,10 +28,8 @@ pub view PriceInput(label: Str, edit price: Draft<Price>) {
     form-part={edit @price}
     aria-label={label}
     required
-    on.input={match digits_of(value) {
-      some(digits) => editing.enter(edit @price, digits, shown: value)
-      none => editing.enter_invalid(edit @price, value)
-    }}
+    on.amount={editing.enter(edit @price, value.digits, shown: value.typed)}
+    on.wrong_form={editing.enter_invalid(edit @price, value)}
   />
 }
 
@@ -44,10 +41,8 @@ pub view DeliveryCostField(edit cost: Draft<DeliveryCost>) {
         typed={@cost.text()}
         form-part={edit @cost}
         required
-        on.input={match digits_of(value) {
-          some(digits) => editing.enter(edit @cost, digits, shown: value)
-          none => editing.enter_invalid(edit @cost, value)
-        }}
+        on.amount={editing.enter(edit @cost, value.digits, shown: value.typed)}
+        on.wrong_form={editing.enter_invalid(edit @cost, value)}
       />
     </label>
   </div>
@@ -61,20 +56,24 @@ pub view VolumeCostField(edit cost: Draft<VolumeCost>) {
         typed={@cost.text()}
         form-part={edit @cost}
         required
-        on.input={match digits_of(value) {
-          some(digits) => editing.enter(edit @cost, digits, shown: value)
-          none => editing.enter_invalid(edit @cost, value)
-        }}
+        on.amount={editing.enter(edit @cost, value.digits, shown: value.typed)}
+        on.wrong_form={editing.enter_invalid(edit @cost, value)}
       />
     </label>
   </div>
 }
 
-view RupiahInput(typed: Str, ...input) {
+data TypedAmount { typed: Text, digits: Text }
+
+view RupiahInput(typed: Str, on.amount: TypedAmount, on.wrong_form: Text, ...input) {
   <input
     inputmode="numeric"
     value={typed}
     form-problem={if digits_of(typed) is none { right_forms }}
+    on.input={match digits_of(value) {
+      some(digits) => on.amount(TypedAmount { typed: value, digits })
+      none => on.wrong_form(value)
+    }}
     ...
   />
 }

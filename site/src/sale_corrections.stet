@@ -8,6 +8,7 @@ import ../../src/corrections
 import ../../src/receipts { Receipt }
 import ../../src/sales { Correction }
 import ./grade_mark { GradePicker }
+import ./layout { SaveOrCancel }
 import ./rupiah_field { PaymentField }
 
 pub view SaleCorrections(receipt: Receipt) {
@@ -71,18 +72,7 @@ view CorrectionDialog(receipt: Receipt, on.close) {
           </li>
         }
       </ul>
-      <footer>
-        <button
-          type="button"
-          on.click={
-            form.reset()
-            on.close()
-          }
-        >
-          "Cancel"
-        </button>
-        <button class="primary">"Save"</button>
-      </footer>
+      <SaveOrCancel on.cancel={on.close()}/>
     </form>
   </dialog.Dialog>
 }

@@ -4,7 +4,7 @@ import locale
 import time
 import extra/data_table { column }
 import ../../src/receipts { Summary }
-import ./figures { Change, rupiah }
+import ./figures { Change, Payment, rupiah }
 import ./layout { Shell }
 
 data Row {
@@ -61,11 +61,7 @@ view SalesTable(rows: List<Row>) {
         }
         "day" => "{locale.date(row.day)}"
         "change" => <Change amount={row.change}/>
-        "paid" => if row.is_own {
-          "{row.paid.map(rupiah) else "–"}"
-        } else {
-          <span class="muted">"Private"</span>
-        }
+        "paid" => <Payment paid={row.paid} is_own={row.is_own}/>
         else => "{@table.cell_text(row, field)}"
       }
     }
