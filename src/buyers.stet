@@ -8,6 +8,7 @@ import ../share/pattern { Pattern }
 import ../share/prices { PriceList }
 import ./access
 import ./learning
+import ./price_lists { current_prices }
 import ./sight
 import ./state { Buyer, Name, Note, PostedPrices, State }
 
@@ -29,13 +30,13 @@ pub data BuyerReport {
 }
 
 fn BuyerReport.new(db: State, id: Str, buyer: Buyer) -> BuyerReport {
-  current = db.current_prices(id).map(it => DatedPrices { prices: it.prices, day: it.day })
+  current = current_prices(db, id).map(it => DatedPrices { prices: it.prices, day: it.day })
   pattern = learning.pattern_of(db, id)
   BuyerReport { id, details: Details(buyer), current, haulage: buyer.haulage, pattern }
 }
 
 spec fn is_true_report(report: BuyerReport, db: State) -> Bool {
-  current = db.current_prices(report.id)
+  current = current_prices(db, report.id)
   learning.is_pattern_of(report.pattern, db, report.id)
     and report.details.name == db.buyers.row(report.id)?.name
     and report.haulage == db.buyers.row(report.id)?.haulage
@@ -111,7 +112,7 @@ export mutation post_prices(
   }
 
   _ = access.buyer(db, user, id, :keep_buyers)
-  prices = change.over(db.current_prices(id)?.prices)
+  prices = change.over(current_prices(db, id)?.prices)
     else fail calls.invalid("Give prices for at least one size.")
   posted = PostedPrices { prices, day: date_in_java(tx.now), poster_id: user.id }
   db.price_lists.insert((id, tx.new_id()), posted)

@@ -5,6 +5,7 @@ import server/private_rows { Private }
 import ./access
 import ./receipts { Receipt }
 import ./sales { Correction, Verdict }
+import ./sold_logs { logs_to_cancel }
 import ./state { Payment, Sale, State, TeakLog }
 
 export mutation correct(
@@ -75,7 +76,7 @@ export mutation cancel(user: User, edit db: State, seen: Seen<Receipt>) {
   id = seen.value.summary.id
   sale = access.sale(db, user, id, :cancel)
   seen.check_unchanged(Receipt(db, user, id, sale))
-  db.canceled_logs.insert(id, db.logs_to_cancel(id))
+  db.canceled_logs.insert(id, logs_to_cancel(db, id))
   db.sales.put(id, Sale { ..sale, canceler_id: user.id })
   access.check_cancellations(db, user)
   numbers = db.logs.all_with_key(it => it.sale, id).keys()

@@ -7,6 +7,7 @@ import ./access
 import ./estimate { is_outlook_for, outlook }
 import ./grade_shares { are_workings, split_by_grade }
 import ./learning
+import ./price_lists { current_prices }
 import ./sight
 import ./state { Buyer, PostedPrices, State }
 
@@ -58,7 +59,7 @@ pub fn bidders(db: State, user: User) -> List<Bidder> {
 
   buying = access.buyers(db, user).filter(((_, buyer)) => buyer.is_buying)
   buying.map(((id, buyer)) => {
-    Bidder { id, buyer, pattern: learning.pattern_of(db, id), posted: db.current_prices(id) }
+    Bidder { id, buyer, pattern: learning.pattern_of(db, id), posted: current_prices(db, id) }
   })
 }
 
@@ -91,7 +92,7 @@ pub fn Bidder.offer(self, load: [Piece]) -> Offer {
 // `pattern_of` and `current_prices` have claims of their own, which leave each just one answer.
 pub spec fn saved_bidder(db: State, id: Str) -> Bidder? {
   buyer = try db.buyers.row(id)
-  Bidder { id, buyer, pattern: learning.pattern_of(db, id), posted: db.current_prices(id) }
+  Bidder { id, buyer, pattern: learning.pattern_of(db, id), posted: current_prices(db, id) }
 }
 
 spec fn is_true_bidder(bidder: Bidder, db: State) -> Bool { saved_bidder(db, bidder.id) == bidder }

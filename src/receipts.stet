@@ -9,6 +9,7 @@ import ./access
 import ./account { name_of }
 import ./estimate { promised_for }
 import ./sight
+import ./sold_logs { logs_in_sale }
 import ./state { CanceledLog, Sale, State, TeakLog }
 
 pub data Summary {
@@ -79,7 +80,7 @@ pub fn Receipt.new(db: State, user: User, id: Str, sale: Sale) -> Receipt {
   claim result.summary.id == id
   claim is_true_receipt(result, db, sale)
 
-  lines = db.logs_in_sale(id).map(((number, log)) => line_for(sale, number, log))
+  lines = logs_in_sale(db, id).map(((number, log)) => line_for(sale, number, log))
   summary = Summary {
     id,
     day: sale.day,

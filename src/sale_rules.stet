@@ -2,13 +2,15 @@
 // touches. `was` is none for a sale that's being recorded, and `now` for one that's being removed.
 import ../share/java_time { date_in_java }
 import ./log_rules { Actor }
+import ./price_lists { prices_on }
+import ./sold_logs { logs_to_cancel }
 import ./state { CanceledLog, Sale, State, TeakLog }
 
 // `before` is the data as it was when the change began.
 pub fn starts_truly(actor: Actor, before: State, was: Sale?, now: Sale?) -> Bool {
   if was is not none { return true }
   sale = now else return true
-  sale.day <= date_in_java(actor.at) and sale.prices == before.prices_on(sale.buyer_id, sale.day)
+  sale.day <= date_in_java(actor.at) and sale.prices == prices_on(before, sale.buyer_id, sale.day)
 }
 
 pub fn keeps_terms(was: Sale?, now: Sale?) -> Bool {
@@ -30,7 +32,7 @@ pub fn may_cancel(actor: Actor, was: Sale?, now: Sale?) -> Bool {
 pub fn lists_truly(before: State, after: State, id: Str, list: List<CanceledLog>?) -> Bool {
   before.sales.get(id)?.canceler_id is none
     and after.sales.get(id)?.canceler_id is not none
-    and list == before.logs_to_cancel(id)
+    and list == logs_to_cancel(before, id)
 }
 
 // ## A sale's logs

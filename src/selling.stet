@@ -8,6 +8,7 @@ import ../share/java_time { date_in_java }
 import ../share/prices { Amount }
 import ../share/timber { Measures }
 import ./access
+import ./price_lists { prices_on }
 import ./state { Payment, Sale, Sold, State, TeakLog }
 
 // A log as the grower saw it when they chose the buyer's grade for it.
@@ -82,7 +83,7 @@ export mutation record(
     grower_id: user.id,
     buyer_id,
     day,
-    prices: db.prices_on(buyer_id, day),
+    prices: prices_on(db, buyer_id, day),
   })
 
   for sent in logs {

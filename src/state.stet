@@ -156,78 +156,6 @@ pub type State {
 
 pub State is store.Tables
 
-spec fn State.was_posted_by(self, buyer_id: Str, id: Str, day: time.Date) -> Bool {
-  @price_lists.row((buyer_id, id)) is some(posted) and posted.day <= day
-}
-
-// A later list has a later id.
-pub fn State.current_prices(self, buyer_id: Str) -> PostedPrices? {
-  claim (result is none) == every id: Text { @price_lists.row((buyer_id, id)) is none }
-  claim if result is some(posted) {
-    any id: Text {
-      @price_lists.row((buyer_id, id)) == posted
-        and every later: Text { later <= id or @price_lists.row((buyer_id, later)) is none }
-    }
-  }
-
-  newest = @price_lists.all().under(buyer_id).reversed().limit(1).to_list()
-  (key, posted) = try newest.first()
-  prove key.0 == buyer_id
-  prove @price_lists.row((buyer_id, key.1)) == posted
-  prove every later: Text {
-    later <= key.1 or @price_lists.row((buyer_id, later)) is none
-  }
-
-  posted
-}
-
-pub fn State.prices_on(self, buyer_id: Str, day: time.Date) -> PriceList? {
-  claim (result is none) == every id: Text { not @was_posted_by(buyer_id, id, day) }
-  claim if result is some(prices) {
-    any id: Text {
-      @was_posted_by(buyer_id, id, day)
-        and @price_lists.row((buyer_id, id))?.prices == prices
-        and every later: Text { later <= id or not @was_posted_by(buyer_id, later, day) }
-    }
-  }
-
-  lists = @price_lists.all().under(buyer_id).to_list()
-  (key, posted) = try lists.last_where(((_, it)) => it.day <= day)
-  prove key.0 == buyer_id
-  prove @price_lists.row((buyer_id, key.1)) == posted
-  prove every later: Text { later <= key.1 or not @was_posted_by(buyer_id, later, day) }
-  posted.prices
-}
-
-pub fn State.logs_in_sale(self, sale_id: Str) -> List<(Int, TeakLog)> {
-  @logs.all_with_key(it => it.sale, sale_id).to_list()
-}
-
-// What would be kept of a sale's logs if it were canceled now.
-pub fn State.logs_to_cancel(self, sale_id: Str) -> List<CanceledLog> {
-  claim every number: Int {
-    (@logs.row(number)?.sold()?.sale_id == sale_id) == any kept in result { kept.number == number }
-  }
-
-  claim every i, kept in result {
-    every j in 0..i { result[j].number < kept.number }
-  }
-
-  claim every kept in result {
-    @logs.row(kept.number) is some(log)
-      and log.fate is :sold(sold)
-      and kept.measures == log.measures
-      and kept.ours == (if sold.ours is none { log.gradings.last()?.grade } else { sold.ours })
-      and kept.theirs == sold.grade
-  }
-
-  @logs_in_sale(sale_id).map(((number, log)) => {
-    (some(ours), some(theirs)) =
-      (log.grade_in_sale(), log.sold()?.grade) else panic("a sold log has both grades")
-    CanceledLog { number, measures: log.measures, ours, theirs }
-  })
-}
-
 pub const database = saved_state.Database<State>.new()
 
 // Users sign in with an email address that they've shown is theirs. Their session is in a cookie.
