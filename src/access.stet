@@ -4,11 +4,11 @@ import calls
 import server/backend { User }
 import server/private_rows
 import ../share/prices { Amount }
+import ./log_rules { most_waiting_logs }
 import ./roles { Role }
+import ./sale_rules { most_own_cancellations }
 import ./sight
-import ./state {
-  Buyer, CanceledLog, Sale, State, TeakLog, most_own_cancellations, most_waiting_logs,
-}
+import ./state { Buyer, CanceledLog, Sale, State, TeakLog }
 
 pub table Right | refusal: Str {
   take_part     | "The cooperative's manager hasn't let you in yet."
