@@ -106,16 +106,20 @@ pub fn hides_payment(
 
   if db.payments.get(id)?.owner == user.id or other?.owner == user.id { return proof_only(true) }
   before = ask(user, db, query)
-
-  // What a buyer paid is worked out from these sales alone.
-  buyer_id = if query is :payments(asked) { asked } else { "" }
-  sales_before = outcome(() => payments.sales_to(db, user, buyer_id))
+  sales_before = sales_behind(user, db, query)
   if other is some(payment) { db.payments.put(id, payment) } else { db.payments.remove(id) }
-  sales_after = outcome(() => payments.sales_to(db, user, buyer_id))
+  sales_after = sales_behind(user, db, query)
   prove identical(sales_before, sales_after)
   after = ask(user, db, query)
   prove if query is :payments(_) { identical(before, after) }
   proof_only(identical(before, after))
+}
+
+// What a buyer paid is worked out from these sales alone, so the proof above compares them first.
+// No other query needs that step.
+fn sales_behind(user: User, db: State, query: Query) -> Outcome<List<Summary>>? {
+  :payments(buyer_id) = query else return none
+  outcome(() => payments.sales_to(db, user, buyer_id))
 }
 
 // Not even the user's own payment changes an estimate, a card, a plan or the list of buyers. It
